@@ -1,0 +1,120 @@
+// The two grids that patterns are laid on, and the flips and turns that each allows.
+import ./motion { Facing, Motion, matrix, unturned }
+import ./point { Point, cell, point }
+
+// The axes of a square grid meet at 90°, and those of a honeycomb at 60°.
+pub type Grid = square | honeycomb
+
+// The direction of a mirror line, clockwise from level as it's seen on the screen.
+pub table Slope | degrees: Int {
+  level         | 0
+  gentle_fall   | 30
+  falling       | 45
+  steep_fall    | 60
+  upright       | 90
+  steep_rise    | 120
+  rising        | 135
+  gentle_rise   | 150
+}
+
+// A clockwise turn, and how many of it make a full circle.
+pub table Turn | order: Int {
+  half         | 2
+  third        | 3
+  quarter      | 4
+  sixth        | 6
+}
+
+// Every pattern is one block that's laid again and again. This is the block's side.
+pub fn Grid.period(self) -> Int {
+  if self == :square { 2 * cell } else { 3 * cell }
+}
+
+// The matching place in the block at the origin.
+pub fn Grid.wrap(self, place: Point) -> Point {
+  point(place.x.floor_mod(@period()), place.y.floor_mod(@period()))
+}
+
+// The one motion that stands for all those that differ from this by whole blocks.
+pub fn Grid.reduce(self, motion: Motion) -> Motion {
+  Motion { facing: motion.facing, shift: @wrap(motion.shift) }
+}
+
+// The corner of each cell in the block.
+pub fn Grid.cells(self) -> List<Point> {
+  var corners = List<Point>()
+  for y in 0..@period() by cell {
+    for x in 0..@period() by cell { corners.push(point(x, y)) }
+  }
+
+  corners
+}
+
+// The places in one cell that a mark can be pinned to. They're the centers of the bare grid's
+// turns, and each of its mirrors passes through one.
+pub fn Grid.pins(self) -> List<Point> {
+  (half, third) = (cell / 2, cell / 3)
+  halves: List<Point> = [point(0, 0), point(half, 0), point(0, half), point(half, half)]
+  if self == :square { return halves }
+  halves + [point(third, third), point(2 * third, 2 * third)]
+}
+
+pub fn Grid.length_squared(self, step: Point) -> Int {
+  skew = if self == :honeycomb { step.x * step.y } else { 0 }
+  step.x * step.x + skew + step.y * step.y
+}
+
+// It's none for a turn that no pattern on this grid can have.
+pub table turning(grid: Grid, turn: Turn) -> Facing? {
+  _          | :half    => matrix(-1, 0, 0, -1)
+  :square    | :quarter => matrix(0, -1, 1, 0)
+  :honeycomb | :third   => matrix(-1, -1, 1, 0)
+  :honeycomb | :sixth   => matrix(0, -1, 1, 1)
+  _          | _        => none
+}
+
+// The shortest whole step along a mirror line, and the flip across that line.
+pub data Axis { along: Point, flip: Facing }
+
+fn axis_of(along: Point, flip: Facing) -> Axis { Axis { along, flip } }
+
+// It's none for a mirror that no pattern on this grid can have.
+pub table axis(grid: Grid, slope: Slope) -> Axis? {
+  :square    | :level       => axis_of(point(1, 0), matrix(1, 0, 0, -1))
+  :square    | :falling     => axis_of(point(1, 1), matrix(0, 1, 1, 0))
+  :square    | :upright     => axis_of(point(0, 1), matrix(-1, 0, 0, 1))
+  :square    | :rising      => axis_of(point(-1, 1), matrix(0, -1, -1, 0))
+  :honeycomb | :level       => axis_of(point(1, 0), matrix(1, 1, 0, -1))
+  :honeycomb | :gentle_fall => axis_of(point(1, 1), matrix(0, 1, 1, 0))
+  :honeycomb | :steep_fall  => axis_of(point(0, 1), matrix(-1, 0, 1, 1))
+  :honeycomb | :upright     => axis_of(point(-1, 2), matrix(-1, -1, 0, 1))
+  :honeycomb | :steep_rise  => axis_of(point(-1, 1), matrix(0, -1, -1, 0))
+  :honeycomb | :gentle_rise => axis_of(point(-2, 1), matrix(1, 0, -1, -1))
+  _          | _            => none
+}
+
+pub fn Grid.slopes(self) -> List<Slope> { Slope.all.filter(slope => axis(self, slope) is not none) }
+
+// Every way that a copy can face and still lie on the grid.
+pub fn Grid.facings(self) -> List<Facing> {
+  turns = Turn.all.filter_map(turn => turning(self, turn))
+  turns_back = turns.map(turn => Motion { facing: turn }.inverse().facing)
+  flips = Slope.all.filter_map(slope => axis(self, slope)?.flip)
+  [unturned] + turns + turns_back.filter(back => not turns.has(back)) + flips
+}
+
+// A flip leaves its own line where it is, turns the copy over, and stretches nothing.
+pub proof fn flips_are_rigid(grid: Grid, slope: Slope, step: Point) {
+  claim if axis(grid, slope) is some(line) {
+    line.flip.apply(line.along) == line.along
+      and line.flip.is_flipped()
+      and grid.length_squared(line.flip.apply(step)) == grid.length_squared(step)
+  }
+}
+
+// A turn keeps the copy face up, and stretches nothing.
+pub proof fn turns_are_rigid(grid: Grid, turn: Turn, step: Point) {
+  claim if turning(grid, turn) is some(turned) {
+    not turned.is_flipped() and grid.length_squared(turned.apply(step)) == grid.length_squared(step)
+  }
+}
