@@ -1,7 +1,7 @@
 // The ways to move a copy of the pattern: turns, flips, slides, and any of those in a row.
 import ./point { Point, origin, point }
 
-type Unit = Int where -1 <= it <= 1
+pub type Unit = Int where -1 <= it <= 1
 
 // Which way a copy faces. It's a matrix that sends (x, y) to (xx x + xy y, yx x + yy y).
 pub data Facing { xx: Unit, xy: Unit, yx: Unit, yy: Unit }

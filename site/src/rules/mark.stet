@@ -1,0 +1,48 @@
+// What the apprentice can claim about a pattern, and when she's right.
+import ./grid { Grid, Slope, Turn, axis, turning }
+import ./motion { Motion, carrying, slide }
+import ./pattern { Pattern }
+import ./point { Point }
+
+// A parallelogram, which claims that the pattern repeats along each of its two sides.
+pub data Patch { corner: Point, across: Point, down: Point }
+
+pub type Mark =
+  | mirror(through: Point, slope: Slope)
+  | turn(center: Point, turn: Turn)
+  | repeat(Patch)
+
+pub fn Patch.area(self) -> Int { @across.cross(@down).abs() }
+
+// The motions that the mark says are symmetries. It's none if there's no way that they could be: a
+// flip or a turn that leaves the grid, or a patch that has no area.
+pub fn Mark.motions(self, grid: Grid) -> List<Motion>? {
+  match self {
+    :mirror(through, slope) => [carrying(try axis(grid, slope)?.flip, through, through)]
+    :turn(center, turn) => [carrying(try turning(grid, turn), center, center)]
+    :repeat(patch) if patch.area() == 0 => none
+    :repeat(patch) => [slide(patch.across), slide(patch.down)]
+  }
+}
+
+// The pattern's own pieces decide this, and so a symmetry that nobody planned is as good as any.
+pub fn Mark.is_right(self, pattern: Pattern) -> Bool {
+  claim result
+    == (@motions(pattern.grid) is some(motions) and every motion in motions {
+      every spot: Point {
+        if pattern.carries(motion, spot) returns is_carried { is_carried }
+      }
+    })
+
+  motions = @motions(pattern.grid) else return false
+  motions.all(motion => pattern.fits(motion))
+}
+
+// The same mark, somewhere else.
+pub fn Mark.shifted(self, shift: Point) -> Mark {
+  match self {
+    :mirror(through, slope) => :mirror(through.plus(shift), slope)
+    :turn(center, turn) => :turn(center.plus(shift), turn)
+    :repeat(patch) => :repeat(Patch { ..patch, corner: patch.corner.plus(shift) })
+  }
+}
