@@ -1,0 +1,72 @@
+// Everything that there is to find in a pattern.
+import ./grid { Grid, Turn, axis }
+import ./mark { Mark, Patch }
+import ./pattern { Pattern }
+import ./point { Point, cell, origin, point }
+import ./symmetries
+
+// The answers are one mark for each mirror and each center of a repeat, and the smallest patch.
+pub type Survey {
+  pub readonly pattern: Pattern,
+  pub readonly slides: List<Point>,
+  pub readonly answers: List<Mark>,
+}
+  claim @slides == symmetries.slides(@pattern)
+
+pub fn Survey.new(take pattern: Pattern) -> Survey {
+  slides = symmetries.slides(pattern)
+  var answers = List<Mark>()
+  for mark in candidates(pattern.grid) {
+    is_listed = answers.any(answer => includes(answer, mark, pattern.grid, slides))
+    if not is_listed and mark.is_right(pattern) { answers.push(mark) }
+  }
+
+  answers.push(:repeat(smallest_patch(pattern.grid, slides)))
+  Survey { pattern, slides, answers }
+}
+
+// Whether `mark`, if it's right, already says all that `other` does. It may be the same symmetry in
+// another repeat, a finer turn about a matching center, or a patch that's no larger.
+pub fn Survey.includes(self, mark: Mark, other: Mark) -> Bool {
+  includes(mark, other, @pattern.grid, @slides)
+}
+
+fn includes(mark: Mark, other: Mark, grid: Grid, slides: [Point]) -> Bool {
+  match (mark, other) {
+    (:mirror(through, slope), :mirror(other_through, other_slope)) if slope == other_slope => {
+      line = axis(grid, slope) else return false
+      gap = grid.wrap(other_through.minus(through))
+      slides.any(shift => line.along.cross(gap.minus(shift)) % grid.period() == 0)
+    }
+    (:turn(center, turn), :turn(other_center, other_turn)) =>
+      turn.order % other_turn.order == 0 and slides.has(grid.wrap(other_center.minus(center)))
+    (:repeat(patch), :repeat(other_patch)) => patch.area() <= other_patch.area()
+    else => false
+  }
+}
+
+// The cells round the origin, which between them cover a block.
+fn neighbors(size: Int) -> List<Point> {
+  [0, -1, 1].flat_map(y => [0, -1, 1].map(x => point(x * size, y * size)))
+}
+
+// Every mirror and turn in a block. The finest turns come first, and so do the pins that are
+// nearest to the origin, which is the middle of the board.
+fn candidates(grid: Grid) -> List<Mark> {
+  var pins = neighbors(cell).flat_map(corner => grid.pins().map(pin => corner.plus(pin)))
+  pins.sort_by(pin => grid.length_squared(pin))
+  mirrors = grid.slopes().flat_map(slope => pins.map(pin => Mark.mirror(pin, slope)))
+  turns = Turn.all.reversed().flat_map(turn => pins.map(pin => Mark.turn(pin, turn)))
+  mirrors + turns
+}
+
+// The shortest slide, and the shortest in another direction, always make a smallest patch.
+fn smallest_patch(grid: Grid, slides: [Point]) -> Patch {
+  var steps = neighbors(grid.period()).flat_map(block => slides.map(shift => block.plus(shift)))
+  steps.sort_by(step => (grid.length_squared(step), -step.x, -step.y))
+  across = steps.first_where(step => step != origin) else panic("a pattern has pieces")
+  down = steps.first_where(step => across.cross(step) > 0) else panic("blocks repeat two ways")
+  diagonal = across.plus(down)
+  corner = point(diagonal.x / (2 * cell), diagonal.y / (2 * cell)).times(-cell)
+  Patch { corner, across, down }
+}
