@@ -1,6 +1,7 @@
 // Everything that there is to find in a pattern.
 import ./grid { Grid, Turn, axis }
 import ./mark { Mark, Patch }
+import ./motion { Motion }
 import ./pattern { Pattern }
 import ./point { Point, cell, origin, point }
 import ./symmetries
@@ -11,7 +12,12 @@ pub type Survey {
   pub readonly slides: List<Point>,
   pub readonly answers: List<Mark>,
 }
-  claim @slides == symmetries.slides(@pattern)
+  // No slide that fits the pattern is left out, whether it was planned or not.
+  claim every shift: Point {
+    if @pattern.fits(Motion { shift }) returns true {
+      @pattern.pieces.is_empty() or @slides.has(@pattern.grid.wrap(shift))
+    }
+  }
 
 pub fn Survey.new(take pattern: Pattern) -> Survey {
   slides = symmetries.slides(pattern)
@@ -42,6 +48,32 @@ fn includes(mark: Mark, other: Mark, grid: Grid, slides: [Point]) -> Bool {
       turn.order % other_turn.order == 0 and slides.has(grid.wrap(other_center.minus(center)))
     (:repeat(patch), :repeat(other_patch)) => patch.area() <= other_patch.area()
     else => false
+  }
+}
+
+// Whether `other` is the very same mark in another repeat, which the pattern reaches by this slide.
+pub spec fn Survey.is_repeated(self, mark: Mark, shift: Point, other: Mark) -> Bool {
+  @pattern.fits(Motion { shift }) returns _
+    and mark.shifted(shift) returns _
+    and @pattern.fits(Motion { shift })
+    and mark.shifted(shift) == other
+    and not @pattern.pieces.is_empty()
+}
+
+pub proof fn repeats_are_included(survey: Survey, mark: Mark, shift: Point, other: Mark) {
+  claim if survey.is_repeated(mark, shift, other) and other.is_right(survey.pattern) {
+    if survey.includes(mark, other) returns is_included { is_included }
+  }
+
+  if not survey.is_repeated(mark, shift, other) { return }
+  prove survey.slides.has(survey.pattern.grid.wrap(shift))
+  match (mark, other) {
+    (:mirror(here, _), :mirror(there, _)) => prove there.minus(here) == shift
+    (:turn(here, turn), :turn(there, _)) => {
+      prove there.minus(here) == shift
+      prove turn.order % turn.order == 0
+    }
+    else => {}
   }
 }
 

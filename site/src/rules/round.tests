@@ -1,0 +1,67 @@
+import ./grid { Slope, Turn }
+import ./mark { Patch }
+import ./point { origin }
+import ./samples { checkerboard, pin, plain, squares }
+import ./piece { Glaze }
+
+fn outcome(edit round: Round, mark: Mark) -> (Verdict, Int) {
+  attempt = round.submit(mark)
+  (attempt.verdict, attempt.points)
+}
+
+fn patch(across: Point, down: Point) -> Mark { :repeat(Patch { corner: origin, across, down }) }
+
+test "a mirror earns its points once, however many repeats it's marked in" {
+  var round = Round(Survey(checkerboard()))
+  expect outcome(edit round, :mirror(pin(0, 0), :rising)) == (:found, 10)
+  expect outcome(edit round, :mirror(pin(0, 0), :rising)) == (:known, 0)
+  expect outcome(edit round, :mirror(pin(5, -1), :rising)) == (:known, 0)
+  expect outcome(edit round, :mirror(pin(2, 0), :rising)) == (:found, 10)
+  expect outcome(edit round, :mirror(pin(1, 0), :upright)) == (:wrong, 0)
+  expect round.points() == 20 and round.most_points() == 110
+  expect round.missed().size == 9 and round.false_sightings() == [Mark.mirror(pin(1, 0), :upright)]
+}
+
+test "a half turn where there's a quarter earns half, and the quarter earns the rest" {
+  var round = Round(Survey(checkerboard()))
+  expect outcome(edit round, :turn(pin(0, 0), :half)) == (:partial, 5)
+  expect round.missed().size == 11
+  expect outcome(edit round, :turn(pin(2, 2), :quarter)) == (:found, 5)
+  expect outcome(edit round, :turn(pin(2, 0), :quarter)) == (:found, 10)
+  expect outcome(edit round, :turn(pin(2, 0), :half)) == (:known, 0)
+  expect round.missed().size == 9
+}
+
+test "any smallest patch will do, and larger ones earn half between them" {
+  var round = Round(Survey(plain()))
+  expect outcome(edit round, patch(pin(4, 0), pin(0, 4))) == (:partial, 5)
+  expect outcome(edit round, patch(pin(2, 0), pin(0, 4))) == (:partial, 0)
+  expect outcome(edit round, patch(pin(6, 2), pin(2, 0))) == (:found, 5)
+  expect outcome(edit round, patch(pin(2, 0), pin(0, 2))) == (:known, 0)
+}
+
+test "a false sighting doesn't stand in the way of a right mark" {
+  var round = Round(Survey(checkerboard()))
+  expect outcome(edit round, :turn(pin(1, 1), :quarter)) == (:wrong, 0)
+  expect outcome(edit round, :turn(pin(1, 1), :half)) == (:found, 10)
+}
+
+type Near = Int where -4 <= it <= 4
+type Guess = mirror(Near, Near, Slope) | turn(Near, Near, Turn) | patch(Near, Near, Near, Near)
+
+test "whatever she tries first, finding everything earns exactly full points" (
+  is_dark: [Bool; 4],
+  guesses: List<Guess>,
+) {
+  var round = Round(Survey(squares(is_dark.map(dark => if dark { Glaze.cobalt } else { :ivory }))))
+  for guess in guesses {
+    _ = round.submit(match guess {
+      :mirror(x, y, slope) => :mirror(pin(x, y), slope)
+      :turn(x, y, turn) => :turn(pin(x, y), turn)
+      :patch(x, y, other_x, other_y) => patch(pin(x, y), pin(other_x, other_y))
+    })
+  }
+
+  for answer in round.missed() { expect round.submit(answer).verdict == :found }
+  expect round.missed().is_empty() and round.points() == round.most_points()
+}
