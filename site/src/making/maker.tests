@@ -1,0 +1,39 @@
+import random
+import ../rules/mark { Mark }
+import ../rules/survey { Survey }
+import ../rules/wallpaper { Wallpaper }
+import ./recipe { recipes }
+
+// How many mirrors and centers a repeat has, from the standard tables of the wallpaper groups.
+table census(family: Wallpaper) -> (Int, List<Int>) {
+  :p1 or :pg     => (0, [])
+  :p2 or :pgg    => (0, [2, 2, 2, 2])
+  :pm            => (2, [])
+  :cm            => (1, [])
+  :pmm           => (4, [2, 2, 2, 2])
+  :pmg or :cmm   => (2, [2, 2, 2, 2])
+  :p4            => (0, [4, 4, 2, 2])
+  :p4m           => (6, [4, 4, 2, 2])
+  :p4g           => (2, [4, 4, 2, 2])
+  :p3            => (0, [3, 3, 3])
+  :p3m1 or :p31m => (3, [3, 3, 3])
+  :p6            => (0, [6, 3, 3, 2, 2, 2])
+  :p6m           => (6, [6, 3, 3, 2, 2, 2])
+}
+
+fn order_of(mark: Mark) -> Int? {
+  if mark is :turn(_, turn) { turn.order } else { none }
+}
+
+expect Wallpaper.all.all(family => recipes.any(recipe => recipe.wallpaper == family))
+
+test "each recipe makes its own family, with the mirrors and centers that the tables give" {
+  recipe = recipes[each(0..recipes.size)]
+  for seed in 0..4 {
+    var rng = random.new(seed)
+    survey = Survey(make(recipe, edit rng).pattern)
+    expect wallpaper.classify(survey) == recipe.wallpaper
+    mirrors = survey.answers.count(answer => answer is :mirror(..))
+    expect (mirrors, survey.answers.filter_map(order_of)) == census(recipe.wallpaper)
+  }
+}
