@@ -5,36 +5,13 @@ import ../rules/pattern { Pattern }
 import ../rules/piece { Glaze, Piece, covers }
 import ../rules/point { Point }
 import ../rules/symmetries
-import ./cutting { Blank, Family, Role }
+import ./cutting { Blank, Family }
 import ./inlay
-
-// The figures stand out from the ground, and the accents stand out from both.
-data Scheme { ground: Glaze, figures: List<Glaze>, accents: List<Glaze> }
-
-const schemes: List<Scheme> = [
-  Scheme { ground: :ivory, figures: [:cobalt, :turquoise], accents: [:saffron, :terracotta] },
-  Scheme { ground: :ivory, figures: [:emerald, :saffron], accents: [:charcoal, :terracotta] },
-  Scheme { ground: :ivory, figures: [:cobalt, :terracotta], accents: [:saffron, :turquoise] },
-  Scheme { ground: :cobalt, figures: [:ivory, :turquoise], accents: [:saffron, :terracotta] },
-  Scheme { ground: :charcoal, figures: [:ivory, :turquoise], accents: [:saffron, :terracotta] },
-  Scheme { ground: :emerald, figures: [:ivory, :saffron], accents: [:terracotta, :charcoal] },
-  Scheme { ground: :charcoal, figures: [:saffron, :emerald], accents: [:ivory, :terracotta] },
-]
-
-// Rings that touch take their glazes from different lists.
-fn Scheme.glazes_for(self, role: Role) -> List<Glaze> {
-  match role {
-    :ground => [@ground, @accents[1]]
-    :ring(0) => @figures
-    :ring(_) => [@ground, @accents[0]]
-    :heart => @accents
-  }
-}
+import ./scheme { Scheme }
 
 // The first pass gives each family one glaze. The second varies them one at a time, and stops as
 // soon as no symmetry is left over, since a pattern that varies less is calmer and easier to read.
-pub fn glaze(blank: Blank, motions: [Motion], edit rng: Rng) -> Pattern {
-  scheme = rng.choice(schemes) else panic("there are schemes")
+pub fn glaze(blank: Blank, scheme: Scheme, motions: [Motion], edit rng: Rng) -> Pattern {
   var pattern = blank.pattern
   for i, family in blank.families {
     glazes = scheme.glazes_for(family.role)
@@ -71,7 +48,7 @@ fn boldest_first(blank: Blank, edit rng: Rng) -> List<Family> {
   families
 }
 
-pub fn paint(edit pattern: Pattern, spots: [Point], glaze: Glaze) {
+fn paint(edit pattern: Pattern, spots: [Point], glaze: Glaze) {
   for spot in spots {
     pattern.lay(spot, Piece { ..piece_on(pattern, spot), glaze })
   }

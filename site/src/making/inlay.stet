@@ -4,7 +4,7 @@ import ../rules/piece { Outline }
 import ./vector { Vector, on_wall, polar }
 
 // An inlay with less room than this would be too small to see on a phone.
-const least_room = 0.085
+const least_room = 0.11
 const most_room = 0.24
 
 // Every inlay that suits a piece with this outline. There are none for a small piece.
