@@ -84,7 +84,7 @@ fn neighbors(size: Int) -> List<Point> {
 
 // Every mirror and turn in a block. The finest turns come first, and so do the pins that are
 // nearest to the origin, which is the middle of the board.
-fn candidates(grid: Grid) -> List<Mark> {
+pub fn candidates(grid: Grid) -> List<Mark> {
   var pins = neighbors(cell).flat_map(corner => grid.pins().map(pin => corner.plus(pin)))
   pins.sort_by(pin => grid.length_squared(pin))
   mirrors = grid.slopes().flat_map(slope => pins.map(pin => Mark.mirror(pin, slope)))

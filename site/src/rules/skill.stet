@@ -1,0 +1,36 @@
+// The kinds of symmetry that the page keeps track of, and the two ways to get one wrong.
+import ./mark { Mark }
+
+pub table Skill   | label: Str        | one: Str {
+  upright_mirror  | "Upright mirror"  | "an upright mirror"
+  level_mirror    | "Level mirror"    | "a level mirror"
+  diagonal_mirror | "Diagonal mirror" | "a diagonal mirror"
+  slanted_mirror  | "Slanted mirror"  | "a slanted mirror"
+  half_turn       | "Half turn"       | "a half turn"
+  third_turn      | "Third turn"      | "a third turn"
+  quarter_turn    | "Quarter turn"    | "a quarter turn"
+  sixth_turn      | "Sixth turn"      | "a sixth turn"
+  repeat          | "Repeat"          | "a repeat"
+}
+
+pub type Slip = missed | imagined
+
+pub data Weakness { skill: Skill, slip: Slip }
+
+pub table skill_for(mark: Mark) -> Skill {
+  :mirror(_, :upright)           => :upright_mirror
+  :mirror(_, :level)             => :level_mirror
+  :mirror(_, :rising | :falling) => :diagonal_mirror
+  :mirror(_, _)                  => :slanted_mirror
+  :turn(_, :half)                => :half_turn
+  :turn(_, :third)               => :third_turn
+  :turn(_, :quarter)             => :quarter_turn
+  :turn(_, :sixth)               => :sixth_turn
+  :repeat(_)                     => :repeat
+}
+
+// Whether a near miss for this skill may change the verdict on a mark. A third turn and a half turn
+// together make a sixth, so no pattern can lose its sixth turns and keep both.
+pub fn Skill.may_change(self, mark: Mark) -> Bool {
+  skill_for(mark) == self or (self == :sixth_turn and skill_for(mark) == :half_turn)
+}
