@@ -1,4 +1,5 @@
 // The kinds of symmetry that the page keeps track of, and the two ways to get one wrong.
+import json { Json }
 import ./mark { Mark }
 
 pub table Skill   | label: Str        | one: Str {
@@ -16,6 +17,10 @@ pub table Skill   | label: Str        | one: Str {
 pub type Slip = missed | imagined
 
 pub data Weakness { skill: Skill, slip: Slip }
+
+pub Skill is Json
+pub Slip is Json
+pub Weakness is Json
 
 pub table skill_for(mark: Mark) -> Skill {
   :mirror(_, :upright)           => :upright_mirror

@@ -1,4 +1,5 @@
 // Every repeating pattern belongs to one of just 17 families, the wallpaper groups.
+import json { Json }
 import ./grid { Slope }
 import ./mark { Mark }
 import ./survey { Survey }
@@ -24,6 +25,8 @@ pub table Wallpaper | summary: Str {
   p6                | "It has sixth turns, and no mirrors."
   p6m               | "It has sixth turns, each where six mirrors meet."
 }
+
+pub Wallpaper is Json
 
 pub fn classify(survey: Survey) -> Wallpaper {
   slopes = survey.answers.filter_map(slope_of)

@@ -1,0 +1,52 @@
+// The pattern for a lesson. A plan always gives the same one, so only plans need saving.
+import json { Json }
+import random { Rng }
+import ../rules/near_miss { NearMiss }
+import ../rules/notebook { Lesson }
+import ../rules/pattern { Pattern }
+import ../rules/skill { Slip }
+import ../rules/wallpaper { Wallpaper }
+import ./maker
+import ./recipe { recipes }
+import ./spoiler
+
+pub data Plan { lesson: Lesson, seed: u32 }
+pub Plan is Json
+
+// What she's shown is one of the pair, and its twin is the other.
+pub data Trick { pair: NearMiss, slip: Slip }
+
+// A symmetry that she misses is there to be found, and one that she imagines only seems to be.
+pub fn Trick.shown(self) -> read Pattern {
+  if @slip == :missed { @pair.whole } else { @pair.spoiled }
+}
+
+pub fn Trick.twin(self) -> read Pattern {
+  if @slip == :missed { @pair.spoiled } else { @pair.whole }
+}
+
+pub proof fn tricks_go_the_right_way(trick: Trick) {
+  claim trick.pair.mark.is_right(trick.shown()) == (trick.slip == :missed)
+  claim trick.pair.mark.is_right(trick.twin()) == (trick.slip == :imagined)
+}
+
+pub data Puzzle { design_name: Text, pattern: Pattern, trick: Trick? = none }
+
+pub fn make(plan: Plan) -> Puzzle {
+  var rng = random.new(plan.seed)
+  match plan.lesson {
+    :fresh(family) => fresh(family, edit rng)
+    :near_miss(weakness) => {
+      // The search has never been seen to give up, but she'd still get a pattern if it did.
+      found = spoiler.find(weakness.skill, edit rng) else return fresh(:p4m, edit rng)
+      trick = Trick { pair: found.pair, slip: weakness.slip }
+      Puzzle { design_name: found.design_name, pattern: trick.shown(), trick }
+    }
+  }
+}
+
+fn fresh(family: Wallpaper, edit rng: Rng) -> Puzzle {
+  recipe = rng.choice(recipes.filter(recipe => recipe.wallpaper == family))
+  panel = maker.make(recipe else panic("each family has a recipe"), edit rng)
+  Puzzle { design_name: panel.design_name, pattern: panel.pattern }
+}

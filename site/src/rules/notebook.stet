@@ -1,0 +1,121 @@
+// What the page has learned about the apprentice's eye, and what it sets her next.
+import json { Json }
+import ./round { Round }
+import ./skill { Skill, Slip, Weakness, skill_for }
+import ./wallpaper { Wallpaper }
+
+// However often she has slipped, a few good patterns are enough to clear it.
+const most_urgent = 6
+
+// A false sighting would waste more tile than a miss, so it's dealt with sooner.
+const miss_weight = 2
+const false_sighting_weight = 3
+
+const most_near_misses_in_a_row = 2
+
+// The order in which new patterns come, from the plainest symmetries to the best hidden.
+const course: List<Wallpaper> = [
+  :p4m, :p4, :p6m, :pmm, :p6, :cmm, :p3m1, :pm, :p2, :p31m, :p4g, :cm, :p3, :pmg, :pgg, :p1, :pg,
+]
+
+pub type Lesson = fresh(Wallpaper) | near_miss(Weakness)
+pub Lesson is Json
+
+type Urgency = Int where 0 <= it <= most_urgent
+
+pub data Tally {
+  found: u32 = 0,
+  missed: u32 = 0,
+  imagined: u32 = 0,
+  miss_urgency: Urgency = 0,
+  false_sighting_urgency: Urgency = 0,
+}
+
+pub Tally is Json
+
+pub type Notebook {
+  tallies: Map<Skill, Tally> = Map(),
+  fresh_count: u32 = 0,
+  near_misses_in_a_row: u32 = 0,
+}
+
+pub Notebook is Json
+
+pub fn Notebook.new() -> Notebook { Notebook {} }
+
+pub fn Notebook.tally(self, skill: Skill) -> Tally { @tallies.get(skill) else Tally {} }
+
+// It's zero for a slip that she hasn't made, or has since got over.
+pub fn Notebook.urgency(self, weakness: Weakness) -> Int {
+  tally = @tally(weakness.skill)
+  if weakness.slip == :missed { tally.miss_urgency } else { tally.false_sighting_urgency }
+}
+
+pub fn Notebook.learn(edit self, lesson: Lesson, round: Round) {
+  for skill in Skill.all { @tallies[skill] = @tally(skill).after(skill, lesson, round) }
+  if lesson is :fresh(_) {
+    @fresh_count += 1
+    @near_misses_in_a_row = 0
+  } else {
+    @near_misses_in_a_row += 1
+  }
+}
+
+fn Tally.after(self, skill: Skill, lesson: Lesson, round: Round) -> Tally {
+  present = round.survey.answers.count(answer => skill_for(answer) == skill)
+  missed = round.missed().count(answer => skill_for(answer) == skill)
+  imagined = round.false_sightings().count(mark => skill_for(mark) == skill)
+
+  // Walking past a trap shows nothing unless she was looking.
+  was_tempted = lesson == :near_miss(Weakness { skill, slip: :imagined }) and round.points() > 0
+  Tally {
+    found: @found + u32(present - missed),
+    missed: @missed + u32(missed),
+    imagined: @imagined + u32(imagined),
+    miss_urgency: adjust(@miss_urgency, miss_weight, missed > 0, present > 0),
+    false_sighting_urgency: adjust(
+      @false_sighting_urgency,
+      false_sighting_weight,
+      imagined > 0,
+      was_tempted,
+    ),
+  }
+}
+
+fn adjust(urgency: Urgency, weight: Int, has_slipped: Bool, was_tested: Bool) -> Urgency {
+  if has_slipped { return min(urgency + weight, most_urgent) }
+  if was_tested { max(urgency - weight, 0) } else { urgency }
+}
+
+pub fn Notebook.next_lesson(self) -> Lesson {
+  // A near miss is always for a slip that she has made, and no other slip is more urgent.
+  claim if result is :near_miss(chosen) {
+    @urgency(chosen) > 0 and every other: Weakness { @urgency(other) <= @urgency(chosen) }
+  }
+
+  // She gets a new pattern exactly when there's nothing to work on, or she's due a change.
+  claim (result is :fresh(_))
+    == (@near_misses_in_a_row >= most_near_misses_in_a_row
+      or every weakness: Weakness { @urgency(weakness) == 0 })
+
+  weakest = @weakest()
+  if @urgency(weakest) > 0 and @near_misses_in_a_row < most_near_misses_in_a_row {
+    return :near_miss(weakest)
+  }
+
+  :fresh(course[Int(@fresh_count) % course.size])
+}
+
+fn Notebook.weakest(self) -> Weakness {
+  missed = @weakest_by(:missed)
+  imagined = @weakest_by(:imagined)
+  if @urgency(missed) > @urgency(imagined) { missed } else { imagined }
+}
+
+fn Notebook.weakest_by(self, slip: Slip) -> Weakness {
+  claim result.slip == slip
+  claim every skill: Skill { @urgency(Weakness { skill, slip }) <= @urgency(result) }
+
+  skill = Skill.all.min_by(skill => -@urgency(Weakness { skill, slip }))
+  Weakness { skill: skill else panic("there are skills"), slip }
+}

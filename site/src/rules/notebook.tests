@@ -1,0 +1,74 @@
+import ./mark { Mark }
+import ./samples { checkerboard, pin, stripes }
+import ./survey { Survey }
+
+const first_lesson = Lesson.fresh(:p4m)
+const false_quarter = Mark.turn(pin(1, 1), :quarter)
+const quarter_trap = Lesson.near_miss(Weakness { skill: :quarter_turn, slip: :imagined })
+const diagonal_drill = Lesson.near_miss(Weakness { skill: :diagonal_mirror, slip: :missed })
+
+// A round in which she finds everything but some skills, and makes some other marks too.
+fn played(survey: Survey, skipping: [Skill] = [], also: [Mark] = []) -> Round {
+  var round = Round(survey)
+  for answer in survey.answers {
+    if not skipping.has(skill_for(answer)) { _ = round.submit(answer) }
+  }
+
+  for mark in also { _ = round.submit(mark) }
+  round
+}
+
+expect Set.of(course).size == Wallpaper.all.size
+
+test "with no slips, she goes through the course and begins it again" {
+  var notebook = Notebook()
+  for i in 0..20 {
+    expect notebook.next_lesson() == :fresh(course[i % 17])
+    notebook.learn(notebook.next_lesson(), played(Survey(stripes())))
+  }
+}
+
+test "a false sighting comes before a miss, and each goes once she gets it right" {
+  var notebook = Notebook()
+  board = Survey(checkerboard())
+  notebook.learn(first_lesson, played(board, skipping: [:diagonal_mirror], also: [false_quarter]))
+  expect notebook.tally(:quarter_turn) == Tally { found: 2, imagined: 1, false_sighting_urgency: 3 }
+  expect notebook.tally(:diagonal_mirror) == Tally { missed: 4, miss_urgency: 2 }
+  expect notebook.next_lesson() == quarter_trap
+
+  notebook.learn(quarter_trap, played(Survey(stripes())))
+  expect notebook.next_lesson() == diagonal_drill
+  notebook.learn(diagonal_drill, played(board))
+  expect notebook.next_lesson() == :fresh(:p4)
+  expect Skill.all.all(skill => notebook.tally(skill).miss_urgency == 0)
+}
+
+test "a false sighting isn't cleared by an ordinary pattern, or by skipping its trap" {
+  var notebook = Notebook()
+  notebook.learn(first_lesson, played(Survey(checkerboard()), also: [false_quarter]))
+  notebook.learn(first_lesson, played(Survey(checkerboard())))
+  notebook.learn(quarter_trap, Round(Survey(stripes())))
+  expect notebook.next_lesson() == quarter_trap
+}
+
+test "settling for a half turn counts as missing the quarter" {
+  var notebook = Notebook()
+  halves = [Mark.turn(pin(0, 0), :half), Mark.turn(pin(2, 0), :half)]
+  notebook.learn(
+    first_lesson,
+    played(Survey(checkerboard()), skipping: [:quarter_turn], also: halves),
+  )
+  expect notebook.next_lesson() == :near_miss(Weakness { skill: :quarter_turn, slip: :missed })
+}
+
+test "someone who keeps slipping still gets a new pattern every third time" {
+  var notebook = Notebook(), lessons = List<Lesson>()
+  for _ in 0..7 {
+    lesson = notebook.next_lesson()
+    lessons.push(lesson)
+    notebook.learn(lesson, played(Survey(checkerboard()), also: [false_quarter]))
+  }
+
+  trap = quarter_trap
+  expect lessons == [first_lesson, trap, trap, :fresh(:p4), trap, trap, :fresh(:p6m)]
+}
