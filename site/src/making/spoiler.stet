@@ -65,7 +65,7 @@ fn spoil(panel: Panel, skill: Skill, edit rng: Rng) -> NearMiss? {
     lost = survey.answers.filter(answer => not answer.is_right(spoiled))
     if not lost.all(answer => skill.may_change(answer)) { continue }
     mark = lost.first_where(answer => skill_for(answer) == skill) else continue
-    if NearMiss.of(panel.pattern, spoiled, change.spot, mark) is some(pair) { return pair }
+    if NearMiss.of(copy panel.pattern, spoiled, change.spot, mark) is some(pair) { return pair }
   }
 
   none

@@ -1,5 +1,4 @@
 import random
-import ../rules/wallpaper
 
 test "a near miss is found for every skill, from every seed" {
   set_time_limit(120s)

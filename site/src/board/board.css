@@ -1,0 +1,19 @@
+.board {
+  position: relative;
+  aspect-ratio: 1;
+  overflow: hidden;
+  border-radius: 6px;
+  box-shadow: 0 0 0 3px #2c2620, 0 12px 32px -8px rgb(40 25 5 / 0.5);
+  user-select: none;
+}
+
+.board > svg { position: absolute; inset: 0; width: 100%; height: 100% }
+
+/* Light falls across the glaze. */
+.board::after {
+  content: "";
+  position: absolute;
+  inset: 0;
+  background: linear-gradient(135deg, rgb(255 255 255 / 0.1), transparent 45%, rgb(0 0 0 / 0.06));
+  pointer-events: none;
+}

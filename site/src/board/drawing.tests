@@ -1,0 +1,108 @@
+// These check the judge against the picture, with ruler and compass and none of the judge's code.
+import random { Rng }
+import ../making/maker
+import ../making/puzzle { Plan }
+import ../making/recipe { recipes }
+import ../making/vector { polar }
+import ../rules/grid { Slope, Turn }
+import ../rules/mark { Mark, Patch }
+import ../rules/skill { Skill, Weakness }
+import ../rules/survey { Survey }
+
+// A disk of this radius holds every piece of a block.
+const block_radius = 1.8
+const tolerance = 0.004
+
+data Shape { glaze: Glaze, corners: List<Vector>, middle: Vector }
+
+fn read_place(text: Str) -> Vector {
+  (x, y) = text.cut(' ')
+  Vector { x: x.to_float() else panic("no x"), y: y?.to_float() else panic("no y") } / scale
+}
+
+fn read_shapes(pattern: Pattern) -> List<Shape> {
+  var found = List<Shape>()
+  for layer in layers(pattern, Area { half_width: 4.0 }) {
+    for part in layer.path.replace("M", "").split('Z') {
+      if part.is_empty() { continue }
+      corners = part.split('L').list().map(read_place)
+      var total = Vector {}
+      for corner in corners { total += corner }
+      found.push(Shape { glaze: layer.glaze, corners, middle: total / F64(corners.size) })
+    }
+  }
+
+  found
+}
+
+fn is_close(a: Vector, b: Vector) -> Bool { (a - b).dot(a - b) < tolerance * tolerance }
+
+fn all_land(shapes: [Shape], near: Vector, move: fn(Vector) -> Vector) -> Bool {
+  shapes.all(shape => {
+    if (shape.middle - near).length() > block_radius { return true }
+    middle = move(shape.middle)
+    shapes.any(other => {
+      is_close(other.middle, middle)
+        and other.glaze == shape.glaze
+        and other.corners.size == shape.corners.size
+        and shape.corners.all(corner => other.corners.any(there => is_close(there, move(corner))))
+    })
+  })
+}
+
+fn looks_right(mark: Mark, grid: Grid, shapes: [Shape]) -> Bool {
+  match mark {
+    :mirror(through, slope) => {
+      (pin, normal) = (on_wall(through, grid), polar(1.0, F64(slope.degrees + 90)))
+      all_land(shapes, pin, place => place - normal * (2.0 * normal.dot(place - pin)))
+    }
+    :turn(center, turn) => {
+      pin = on_wall(center, grid)
+      all_land(shapes, pin, place => pin + (place - pin).turned(360.0 / F64(turn.order)))
+    }
+    :repeat(patch) => [patch.across, patch.down].all(side => {
+      step = on_wall(side, grid)
+      all_land(shapes, step * -0.5, place => place + step)
+    })
+  }
+}
+
+// Marks of every kind at a few pins, including those that the grid doesn't allow.
+fn guesses(grid: Grid, edit rng: Rng) -> List<Mark> {
+  var marks = List<Mark>()
+  for pin in grid.pins() {
+    place = pin.plus(point(rng.between(-1, 0), rng.between(-1, 0)).times(3600))
+    marks += Slope.all.map(slope => Mark.mirror(place, slope))
+    marks += Turn.all.map(turn => Mark.turn(place, turn))
+    across = point(rng.between(1, 4), rng.between(-1, 1) * 2).times(1800)
+    marks.push(:repeat(Patch { corner: place, across, down: point(0, rng.between(1, 2) * 3600) }))
+  }
+
+  marks
+}
+
+fn check_against_the_picture(pattern: Pattern, edit rng: Rng) {
+  shapes = read_shapes(pattern)
+  survey = Survey(pattern)
+  for mark in survey.answers + guesses(pattern.grid, edit rng) {
+    is_right = mark.is_right(pattern)
+    expect (mark, is_right) == (mark, looks_right(mark, pattern.grid, shapes))
+    expect is_right == survey.answers.any(answer => survey.includes(answer, mark))
+      or mark is :repeat(_)
+  }
+}
+
+test "a mark is right exactly when it carries the drawn shapes onto their like" {
+  set_time_limit(120s)
+  index = each(0..recipes.size)
+  var rng = random.new(100 + index)
+  check_against_the_picture(maker.make(recipes[index], edit rng).pattern, edit rng)
+}
+
+test "that holds for near misses too" {
+  set_time_limit(120s)
+  weakness = Weakness { skill: Skill.all[each(0..Skill.all.size)], slip: :imagined }
+  var rng = random.new(1)
+  made = puzzle.make(Plan { lesson: :near_miss(weakness), seed: 3 })
+  check_against_the_picture(made.pattern, edit rng)
+}

@@ -1,0 +1,1 @@
+.tiles { stroke: #b9ab90; stroke-width: 1.8; stroke-linejoin: round }
