@@ -12,6 +12,10 @@ pub type Mark =
   | turn(center: Point, turn: Turn)
   | repeat(Patch)
 
+pub fn Patch.corners(self) -> List<Point> {
+  [@corner, @corner.plus(@across), @corner.plus(@across).plus(@down), @corner.plus(@down)]
+}
+
 pub fn Patch.area(self) -> Int { @across.cross(@down).abs() }
 
 // The motions that the mark says are symmetries. It's none if there's no way that they could be: a

@@ -1,0 +1,92 @@
+// Turns the places that she points at into a mark. Everything snaps to pins, which lie where the
+// bare grid could have a symmetry, so they give nothing away about the glazes.
+import ../making/vector { Vector, on_wall, polar }
+import ../rules/grid { Grid, Slope, Turn }
+import ../rules/mark { Mark, Patch }
+import ../rules/point { Point, cell, point }
+import ./drawing { half_width }
+
+// Pins keep this far from the board's edge, in cells.
+const margin = 0.1
+
+// A mirror has no direction until the pointer is this far from its pin.
+const least_pull = 0.14
+
+pub type Tool = mirror | turn(Turn) | repeat
+
+// A mark that's under way, and the pins that it has so far.
+pub type Sketch { pub readonly tool: Tool, pub readonly pins: List<Point> = [] }
+
+pub fn Sketch.new(tool: Tool) -> Sketch { Sketch { tool } }
+
+// The mark that pointing here would finish, if there is one.
+pub fn Sketch.preview(self, aim: Vector, grid: Grid) -> Mark? {
+  pin = nearest_pin(aim, grid)
+  match (@tool, @pins[..]) {
+    (:turn(turn), _) => :turn(pin, turn)
+    (:mirror, [through]) => :mirror(through, try slope_toward(aim - on_wall(through, grid), grid))
+    (:repeat, [first, second]) => {
+      patch = Patch { corner: first, across: second.minus(first), down: pin.minus(second) }
+      if patch.area() == 0 { none } else { :repeat(patch) }
+    }
+    else => none
+  }
+}
+
+// Adds a pin, or takes back the last if it's chosen again. It returns the mark once that's whole.
+pub fn Sketch.place(edit self, aim: Vector, grid: Grid) -> Mark? {
+  if @preview(aim, grid) is some(mark) {
+    @pins.clear()
+    return mark
+  }
+
+  pin = nearest_pin(aim, grid)
+  if @pins.last() == pin {
+    _ = @pins.pop()
+  } else if @pins.is_empty() or (@tool == :repeat and @pins.size == 1) {
+    @pins.push(pin)
+  }
+
+  none
+}
+
+fn slope_toward(pull: Vector, grid: Grid) -> Slope? {
+  if pull.length() < least_pull { return none }
+  grid.slopes().max_by(slope => polar(1.0, F64(slope.degrees)).dot(pull).abs())
+}
+
+pub fn is_on_board(place: Vector) -> Bool { max(place.x.abs(), place.y.abs()) <= half_width }
+
+const square_pins = lay_pins(:square)
+const honeycomb_pins = lay_pins(:honeycomb)
+
+pub fn pins_on_board(grid: Grid) -> [Point] {
+  if grid == :square { square_pins } else { honeycomb_pins }
+}
+
+fn lay_pins(grid: Grid) -> List<Point> {
+  var pins = List<Point>()
+  for y in -4..=4 {
+    for x in -4..=4 {
+      pins += grid.pins().map(pin => pin.plus(point(x, y).times(cell)))
+    }
+  }
+
+  pins.filter(pin => is_on_board(on_wall(pin, grid) * (half_width / (half_width - margin))))
+}
+
+pub fn nearest_pin(aim: Vector, grid: Grid) -> Point {
+  nearest = pins_on_board(grid).min_by(pin => (on_wall(pin, grid) - aim).length())
+  nearest else panic("the board has pins")
+}
+
+// The pin that an arrow key leads to. One that's straight ahead counts as nearer than one aside.
+pub fn next_pin(from: Point, direction: Vector, grid: Grid) -> Point {
+  ahead = pins_on_board(grid).filter(pin => on_wall(pin.minus(from), grid).dot(direction) > 0.01)
+  nearest = ahead.min_by(pin => {
+    step = on_wall(pin.minus(from), grid)
+    step.length() + 2.0 * step.dot(direction.turned(90.0)).abs()
+  })
+
+  nearest else from
+}

@@ -1,0 +1,68 @@
+import random
+import ../making/maker
+import ../making/recipe { recipes }
+import ../rules/point { origin }
+import ../rules/samples { pin }
+import ../rules/survey { Survey }
+
+fn at(x: F64, y: F64) -> Vector { Vector { x, y } }
+
+test "a turn snaps to the nearest pin, even from off the board" {
+  var sketch = Sketch(:turn(:half))
+  expect sketch.place(at(0.6, -0.9), :square) == Mark.turn(pin(1, -2), :half)
+  expect sketch.place(at(9.0, 0.1), :square) == Mark.turn(pin(4, 0), :half)
+  expect sketch.place(at(0.5, 0.3), :honeycomb) == Mark.turn(point(1200, 1200), :half)
+}
+
+test "a mirror snaps to the nearest of its grid's directions" {
+  (grid, aim, slope) = each(
+    (Grid.square, at(-1.0, 0.2), Slope.level),
+    (Grid.square, at(1.0, -0.6), Slope.rising),
+    (Grid.honeycomb, at(1.0, -0.6), Slope.gentle_rise),
+    (Grid.honeycomb, at(-0.5, -0.9), Slope.steep_fall),
+  )
+
+  var sketch = Sketch(:mirror)
+  expect sketch.place(at(0.05, 0.0), grid) is none
+  expect sketch.place(aim, grid) == Mark.mirror(origin, slope) and sketch.pins.is_empty()
+}
+
+test "a patch takes three corners that aren't in a line, and a pin can be taken back" {
+  var sketch = Sketch(:repeat)
+  for aim in [at(0.0, 0.0), at(0.5, 0.0), at(0.5, 0.0), at(1.0, 0.0), at(2.0, 0.0)] {
+    expect sketch.place(aim, :square) is none
+  }
+
+  expect sketch.pins == [pin(0, 0), pin(2, 0)]
+  expect sketch.place(at(1.5, 1.0), :square)
+    == Mark.repeat(Patch { corner: origin, across: pin(2, 0), down: pin(1, 2) })
+}
+
+test "the arrow keys reach every pin" {
+  grid = each(Grid.square, Grid.honeycomb)
+  var reached: List<Point> = [origin], done = 0
+  while done < reached.size {
+    for quarter in 0..4 {
+      next = next_pin(reached[done], polar(1.0, F64(90 * quarter)), grid)
+      if not reached.has(next) { reached.push(next) }
+    }
+
+    done += 1
+  }
+
+  expect reached.size == pins_on_board(grid).size
+}
+
+test "every answer can be marked with the board's pins" {
+  index = each(0..recipes.size)
+  var rng = random.new(index)
+  pattern = maker.make(recipes[index], edit rng).pattern
+  for answer in Survey(pattern).answers {
+    needed: List<Point> = match answer {
+      :mirror(place, _) | :turn(place, _) => [place]
+      :repeat(patch) => patch.corners()
+    }
+
+    expect needed.all(place => pins_on_board(pattern.grid).has(place))
+  }
+}
