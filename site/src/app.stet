@@ -1,5 +1,5 @@
 import ./board/board { Board }
-import ./workshop
+import ./panel/panel { Panel }
 
 view Page() {
   <div class="workshop">
@@ -9,7 +9,7 @@ view Page() {
     </header>
     <main>
       <Board/>
-      <div class="panel"><h2>{workshop.puzzle.design_name}</h2></div>
+      <Panel/>
     </main>
   </div>
 }

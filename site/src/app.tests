@@ -1,6 +1,108 @@
-import test_tabs { css, open_tab }
+// The first pattern is a checkerboard of two rosettes, one cell apart, with one in the middle. Its
+// mirrors all pass through rosettes, and the octagons between them have only half turns.
+import test_tabs { css, open_blank_tab, open_tab, wait }
+import ./hands { click_at, drag, paths, point_at, points, slide_finger, touch }
 
-test "the page opens on a pattern" with test_tabs {
+with test_tabs
+
+test "a mirror can be dragged, or clicked at two places" {
   tab = open_tab("/")
-  expect tab.count(css(".wall path")) >= 4
+  expect tab.is_visible("Eight-fold rosettes") and points(tab) == "0 points"
+  drag(tab, (0.0, 0.0), (0.1, 1.5))
+  expect points(tab) == "10 points"
+  expect tab.attribute(css(".found .line"), "d") == "M0 -1380L0 1380"
+  click_at(tab, 1.0, 1.0)
+  click_at(tab, -1.0, 1.1)
+  expect points(tab) == "20 points" and paths(tab, "found") == 2
+}
+
+test "a false mirror earns nothing and isn't drawn" {
+  tab = open_tab("/")
+  drag(tab, (0.5, 0.0), (0.5, 1.0))
+  expect points(tab) == "0 points" and paths(tab, "found") == 0
+}
+
+test "the same turn in another repeat earns nothing extra" {
+  tab = open_tab("/")
+  tab.click("Quarter turn")
+  click_at(tab, 0.0, 0.0)
+  click_at(tab, 1.0, 1.0)
+  click_at(tab, 0.0, 0.0)
+  expect points(tab) == "10 points"
+  click_at(tab, 1.0, 0.0)
+  expect points(tab) == "20 points"
+}
+
+test "her marks spread to every repeat once she has found the smallest" {
+  tab = open_tab("/")
+  drag(tab, (0.0, 0.0), (0.0, 1.0))
+  tab.click("Quarter turn")
+  click_at(tab, 0.0, 0.0)
+  tab.click("Repeat")
+  for (x, y) in [(0.0, 0.0), (2.0, 0.0), (2.0, 2.0)] { click_at(tab, x, y) }
+  expect points(tab) == "25 points" and paths(tab, "echo") == 0
+
+  drag(tab, (0.0, -1.0), (1.0, 0.0))
+  click_at(tab, 0.0, 1.0)
+  expect points(tab) == "30 points"
+  expect tab.attribute(css(".found.patch .line"), "d") == "M0 -200L200 0L0 200L-200 0Z"
+
+  // Thirteen of the 25 rosettes match the middle one, and all five upright mirrors match.
+  expect tab.count(css(".echo.badge-sign")) == 12 and paths(tab, "echo") == 12 + 4
+}
+
+test "a mark that's half made is dropped by a change of tool, or by letting go off the board" {
+  tab = open_tab("/")
+  click_at(tab, 0.0, 0.0)
+  tab.click("Repeat")
+  tab.click("Mirror")
+  click_at(tab, 0.0, 1.0)
+  expect points(tab) == "0 points"
+  tab.click("Quarter turn")
+  drag(tab, (2.0, 0.0), (2.6, 0.0))
+  expect points(tab) == "0 points"
+}
+
+test "a finger can mark too, and a second finger or a canceled touch does no harm" {
+  tab = open_blank_tab()
+  tab.add_touch_screen()
+  tab.visit("/")
+  touch(tab, 0.0, 0.0)
+  slide_finger(tab, 0.0, 1.0)
+  expect paths(tab, "draft") == 1
+  tab.cancel_touch()
+  expect paths(tab, "draft") == 0 and points(tab) == "0 points"
+
+  touch(tab, 0.0, 0.0)
+  touch(tab, 1.5, 0.5, finger: 2)
+  tab.finger_up(finger: 2)
+  slide_finger(tab, 1.0, 0.0)
+  tab.finger_up()
+  expect points(tab) == "10 points"
+  expect tab.attribute(css(".found .line"), "d") == "M-1380 0L1380 0"
+}
+
+test "the keyboard can make a mark" {
+  tab = open_tab("/")
+  tab.focus(css("#board"))
+  for key in ["right", "enter", "right", "up", "enter"] { tab.press(key) }
+  expect points(tab) == "10 points"
+}
+
+test "marks are kept over a reload, and shared with another tab" {
+  tab = open_tab("/")
+  drag(tab, (0.0, 0.0), (0.0, 1.0))
+  tab.reload()
+  expect points(tab) == "10 points"
+  other = open_tab("/")
+  drag(other, (0.0, 0.0), (1.0, 0.0))
+  drag(tab, (0.0, 0.0), (1.0, 1.0))
+  expect points(tab) == "30 points" and points(other) == "30 points"
+}
+
+test "saved marks that make no sense are set aside" {
+  tab = open_tab("/")
+  tab.store(:local, "zellige", `{"marks":[{"turn":[{"x":9223372036854775807,"y":0},"half"]}]}`)
+  tab.reload()
+  expect points(tab) == "0 points"
 }

@@ -4,10 +4,14 @@
   overflow: hidden;
   border-radius: 6px;
   box-shadow: 0 0 0 3px #2c2620, 0 12px 32px -8px rgb(40 25 5 / 0.5);
+  cursor: crosshair;
+  touch-action: none;
   user-select: none;
 }
 
-.board > svg { position: absolute; inset: 0; width: 100%; height: 100% }
+.board:focus-visible { outline: 3px solid var(--ring); outline-offset: 5px }
+
+.board > svg { position: absolute; inset: 0; width: 100%; height: 100%; will-change: transform }
 
 /* Light falls across the glaze. */
 .board::after {

@@ -1,12 +1,50 @@
 // The wall of tiles that she works on.
-import ../workshop
+import ../making/vector { Vector }
+import ../state/hand
+import ../state/workshop
 import ./drawing { edge, whole_board }
+import ./overlay { Draft, Finds, Pins }
 import ./tiles { Tiles }
 
 pub view Board() {
-  <div class="board">
-    <svg class="wall" viewBox="{-edge} {-edge} {2 * edge} {2 * edge}" aria-hidden="true">
-      <Tiles pattern={workshop.puzzle.pattern} area={whole_board}/>
-    </svg>
+  <div
+    id="board"
+    class="board"
+    role="application"
+    tabindex="0"
+    aria-label="The pattern"
+    aria-describedby="instruction"
+    on.pointerdown={hand.pointer_down(event)}
+    on.pointermove={hand.pointer_move(event)}
+    on.pointerup={hand.pointer_up(event)}
+    on.pointerleave={hand.pointer_leave()}
+    on.pointercancel={hand.interrupt()}
+    on.keydown={press_key(event)}
+  >
+    <Layer class="wall"><Tiles pattern={workshop.puzzle.pattern} area={whole_board}/></Layer>
+    <Layer class="marks">
+      <Pins/>
+      <Finds/>
+      <Draft/>
+    </Layer>
   </div>
+}
+
+// Each layer is a picture of its own, so that a change to one doesn't repaint the others.
+view Layer(children: view(), ...svg) {
+  <svg viewBox="{-edge} {-edge} {2 * edge} {2 * edge}" aria-hidden="true" ...>children()</svg>
+}
+
+fn press_key(event: KeyEvent) {
+  if event.alt or event.ctrl or event.meta { return }
+  match event.key {
+    "ArrowLeft" => hand.step(Vector { x: -1.0 })
+    "ArrowRight" => hand.step(Vector { x: 1.0 })
+    "ArrowUp" => hand.step(Vector { y: -1.0 })
+    "ArrowDown" => hand.step(Vector { y: 1.0 })
+    "Enter" | " " => if not event.repeat { hand.place_pin() }
+    else => return
+  }
+
+  event.prevent_default()
 }

@@ -9,9 +9,6 @@ import ./drawing { half_width }
 // Pins keep this far from the board's edge, in cells.
 const margin = 0.1
 
-// A mirror has no direction until the pointer is this far from its pin.
-const least_pull = 0.14
-
 pub type Tool = mirror | turn(Turn) | repeat
 
 // A mark that's under way, and the pins that it has so far.
@@ -24,7 +21,8 @@ pub fn Sketch.preview(self, aim: Vector, grid: Grid) -> Mark? {
   pin = nearest_pin(aim, grid)
   match (@tool, @pins[..]) {
     (:turn(turn), _) => :turn(pin, turn)
-    (:mirror, [through]) => :mirror(through, try slope_toward(aim - on_wall(through, grid), grid))
+    (:mirror, [through]) if pin != through =>
+      :mirror(through, slope_toward(aim - on_wall(through, grid), grid))
     (:repeat, [first, second]) => {
       patch = Patch { corner: first, across: second.minus(first), down: pin.minus(second) }
       if patch.area() == 0 { none } else { :repeat(patch) }
@@ -50,9 +48,9 @@ pub fn Sketch.place(edit self, aim: Vector, grid: Grid) -> Mark? {
   none
 }
 
-fn slope_toward(pull: Vector, grid: Grid) -> Slope? {
-  if pull.length() < least_pull { return none }
-  grid.slopes().max_by(slope => polar(1.0, F64(slope.degrees)).dot(pull).abs())
+fn slope_toward(pull: Vector, grid: Grid) -> Slope {
+  nearest = grid.slopes().max_by(slope => polar(1.0, F64(slope.degrees)).dot(pull).abs())
+  nearest else panic("a grid has mirrors")
 }
 
 pub fn is_on_board(place: Vector) -> Bool { max(place.x.abs(), place.y.abs()) <= half_width }

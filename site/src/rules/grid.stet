@@ -1,4 +1,5 @@
 // The two grids that patterns are laid on, and the flips and turns that each allows.
+import json { Json }
 import ./motion { Facing, Motion, matrix, unturned }
 import ./point { Point, cell, point }
 
@@ -24,6 +25,9 @@ pub table Turn | order: Int {
   quarter      | 4
   sixth        | 6
 }
+
+pub Slope is Json
+pub Turn is Json
 
 // Every pattern is one block that's laid again and again. This is the block's side.
 pub fn Grid.period(self) -> Int {

@@ -1,4 +1,5 @@
 // What the apprentice can claim about a pattern, and when she's right.
+import json { Json }
 import ./grid { Grid, Slope, Turn, axis, turning }
 import ./motion { Motion, carrying, slide }
 import ./pattern { Pattern }
@@ -11,6 +12,9 @@ pub type Mark =
   | mirror(through: Point, slope: Slope)
   | turn(center: Point, turn: Turn)
   | repeat(Patch)
+
+pub Patch is Json
+pub Mark is Json
 
 pub fn Patch.corners(self) -> List<Point> {
   [@corner, @corner.plus(@across), @corner.plus(@across).plus(@down), @corner.plus(@down)]

@@ -1,10 +1,12 @@
 // The rules work in whole numbers, so that no verdict depends on a rounding error.
+import json { Json }
 
 // The side of one cell of the grid. Its halves and thirds, where turns can be, are whole too.
 pub const cell = 3600
 
 // A place or a step, measured along the grid's two axes.
 pub data Point { x: Int = 0, y: Int = 0 }
+pub Point is Json
 
 pub const origin = Point {}
 

@@ -16,6 +16,12 @@ pub type Round { pub readonly survey: Survey, pub readonly attempts: List<Attemp
 
 pub fn Round.new(take survey: Survey) -> Round { Round { survey, attempts: [] } }
 
+pub fn Round.replay(take survey: Survey, marks: [Mark]) -> Round {
+  var round = Round(survey)
+  for mark in marks { _ = round.submit(mark) }
+  round
+}
+
 pub fn Round.submit(edit self, mark: Mark) -> Attempt {
   claim @attempts == old @attempts + [result] and result.mark == mark
   claim identical(@survey, old @survey)
@@ -70,6 +76,18 @@ pub fn Round.has_found(self, mark: Mark) -> Bool {
 
 fn Round.has_begun(self, answer: Mark) -> Bool {
   @attempts.any(attempt => attempt.verdict != :wrong and @survey.includes(answer, attempt.mark))
+}
+
+// The marks that told her something new, less any that she has since improved on.
+pub fn Round.finds(self) -> List<Mark> {
+  var finds = List<Mark>()
+  for attempt in @attempts {
+    if attempt.verdict is :known | :wrong { continue }
+    finds.retain(earlier => not @survey.includes(attempt.mark, earlier))
+    finds.push(attempt.mark)
+  }
+
+  finds
 }
 
 pub fn Round.missed(self) -> List<Mark> { @survey.answers.filter(answer => not @has_found(answer)) }

@@ -1,0 +1,61 @@
+// What's drawn over the tiles: the pins, her marks, and the one that she's making.
+import ../making/vector { on_wall }
+import ../rules/mark { Mark }
+import ../state/hand
+import ../state/workshop
+import ./sketch { pins_on_board }
+import ./symbols
+
+pub type Look = found | echo | draft
+
+// A dark edge keeps the line clear on any glaze.
+pub view Symbol(mark: Mark, look: Look) {
+  live path = symbols.path(mark, workshop.grid)
+
+  <g
+    class="symbol {look.name}"
+    class.badge-sign={mark is :turn(..)}
+    class.patch={mark is :repeat(_)}
+  >
+    <path class="edge" d={@path}/>
+    <path class="line" d={@path}/>
+  </g>
+}
+
+// Her marks spread to every repeat once she has found the smallest, and not before, as that would
+// give it away.
+pub view Finds() {
+  live finds = workshop.round.finds().sorted_by(mark => mark is :turn(..))
+  live has_repeat = not workshop.round.missed().any(answer => answer is :repeat(_))
+  live echoes = if @has_repeat {
+    @finds.flat_map(mark => symbols.echoes(mark, workshop.survey))
+  } else {
+    []
+  }
+
+  for i, mark in @echoes key i { <Symbol mark={mark} look={:echo}/> }
+  for i, mark in @finds key i { <Symbol mark={mark} look={:found}/> }
+}
+
+pub view Pins() {
+  live path = symbols.dots(pins_on_board(workshop.grid), workshop.grid)
+
+  <g class="pins"><path class="edge" d={@path}/><path class="line" d={@path}/></g>
+}
+
+pub view Draft() {
+  live held = hand.sketch.pins + if hand.aimed_pin is some(pin) { [pin] } else { [] }
+
+  if hand.preview is some(mark) {
+    <Symbol mark={mark} look={:draft}/>
+  } else if @held.size > 1 {
+    side = symbols.line(@held.map(pin => on_wall(pin, workshop.grid)))
+    <g class="symbol draft"><path class="edge" d={side}/><path class="line" d={side}/></g>
+  }
+
+  if hand.sketch.tool is not :turn(_) {
+    shown = if hand.preview is some(:mirror(..)) { hand.sketch.pins } else { @held }
+    path = symbols.dots(shown, workshop.grid)
+    <g class="pins held"><path class="edge" d={path}/><path class="line" d={path}/></g>
+  }
+}

@@ -1,0 +1,37 @@
+// Helpers that work the board as a person does. Places are in cells from its middle.
+import test_tabs { BrowserTab, css }
+
+const board = css("#board")
+
+fn pixels(tab: BrowserTab, cells: F64) -> F64 {
+  (cells / 4.6 + 0.5) * tab.bounding_box(board).width
+}
+
+pub fn point_at(tab: BrowserTab, x: F64, y: F64) {
+  tab.point_at(board, pixels(tab, x), pixels(tab, y))
+}
+
+pub fn click_at(tab: BrowserTab, x: F64, y: F64) {
+  point_at(tab, x, y)
+  tab.pointer_down()
+  tab.pointer_up()
+}
+
+pub fn drag(tab: BrowserTab, from: (F64, F64), to: (F64, F64)) {
+  point_at(tab, from.0, from.1)
+  tab.pointer_down()
+  point_at(tab, to.0, to.1)
+  tab.pointer_up()
+}
+
+pub fn touch(tab: BrowserTab, x: F64, y: F64, finger: Int = 1) {
+  tab.finger_down(board, pixels(tab, x), pixels(tab, y), finger: finger)
+}
+
+pub fn slide_finger(tab: BrowserTab, x: F64, y: F64, finger: Int = 1) {
+  tab.finger_move(board, pixels(tab, x), pixels(tab, y), finger: finger)
+}
+
+pub fn points(tab: BrowserTab) -> Text { tab.texts(css(".points")).join("") }
+
+pub fn paths(tab: BrowserTab, look: Str) -> Int { tab.count(css(".symbol.{look}")) }

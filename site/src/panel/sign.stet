@@ -1,0 +1,20 @@
+import ../board/sketch { Tool }
+import ../board/symbols
+import ../making/vector { Vector }
+
+// A small picture of a kind of mark.
+pub view Sign(tool: Tool) {
+  <svg viewBox="-12 -12 24 24" width="22" height="22" aria-hidden="true">
+    match tool {
+      :mirror => {
+        <path d="M0 -11V11M4 -6L11 6H4Z" fill="none" stroke="currentColor" stroke-width="1.6"/>
+        <path d="M-3.4 -8L-12 6.8H-3.4Z" fill="currentColor"/>
+      }
+      :turn(turn) => <path d={symbols.badge(turn, Vector {}, 0.047)} fill="currentColor"/>
+      :repeat => {
+        <path d="M-6 -9H11L6 9H-11Z" fill="none" stroke="currentColor" stroke-width="1.6"/>
+        <path d="M-6 -9H2.5L0 0H-8.5Z" fill="currentColor"/>
+      }
+    }
+  </svg>
+}

@@ -1,0 +1,80 @@
+// The tool in her hand, and the mark that she's in the middle of making with it.
+import ../board/drawing { half_width }
+import ../board/sketch as sketches { Sketch, Tool, is_on_board, nearest_pin, next_pin }
+import ../making/vector { Vector, on_wall }
+import ../rules/point { origin }
+import ./workshop
+
+// A press that moves less than this, in cells, is only a tap with a shaky finger.
+const least_drag = 0.15
+
+// A press that puts down a mark's first pin can be dragged to its second, or else just let go.
+data Press { pointer: Int, from: Vector, did_start_mark: Bool }
+
+pub var sketch = Sketch(:mirror)
+
+// Where the pointer or the keyboard's cursor is, while it's on the board.
+pub var aim: Vector? = none
+
+var press: Press? = none
+
+pub live aimed_pin = @aim.map(place => nearest_pin(place, workshop.grid))
+pub live preview = if @aim is some(place) { @sketch.preview(place, workshop.grid) } else { none }
+
+pub fn pick_up(tool: Tool) {
+  @sketch = Sketch(tool)
+  @press = none
+}
+
+pub fn cancel() { pick_up(@sketch.tool) }
+
+pub fn pointer_down(event: PointerEvent) {
+  if event.button != 0 or @press is not none { return }
+  @aim = place_of(event)
+  starts_mark = @sketch.pins.is_empty() and @sketch.tool is not :turn(_)
+  @press = Press { pointer: event.id, from: place_of(event), did_start_mark: starts_mark }
+  if starts_mark { place_pin() }
+}
+
+pub fn pointer_move(event: PointerEvent) {
+  if @press is none or @press?.pointer == event.id { @aim = place_of(event) }
+}
+
+pub fn pointer_up(event: PointerEvent) {
+  held = @press else return
+  if held.pointer != event.id { return }
+  @press = none
+  @aim = place_of(event)
+
+  // Letting go off the board calls a mark off, unless it's a mirror, which only needs a direction.
+  if not is_on_board(place_of(event)) and @sketch.tool != :mirror {
+    cancel()
+  } else if not held.did_start_mark or (place_of(event) - held.from).length() > least_drag {
+    place_pin()
+  }
+
+  if event.touch { @aim = none }
+}
+
+pub fn pointer_leave() {
+  if @press is none { @aim = none }
+}
+
+pub fn interrupt() {
+  cancel()
+  @aim = none
+}
+
+pub fn step(direction: Vector) {
+  pin = @aimed_pin.map(from => next_pin(from, direction, workshop.grid)) else origin
+  @aim = on_wall(pin, workshop.grid)
+}
+
+pub fn place_pin() {
+  place = @aim else return
+  if @sketch.place(place, workshop.grid) is some(mark) { workshop.submit(mark) }
+}
+
+fn place_of(event: PointerEvent) -> Vector {
+  Vector { x: event.x / event.width - 0.5, y: event.y / event.height - 0.5 } * (2.0 * half_width)
+}

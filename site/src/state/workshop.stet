@@ -1,0 +1,21 @@
+// The pattern on the board, and her work on it.
+import storage
+import ../making/puzzle as puzzles
+import ../rules/mark { Mark }
+import ../rules/round { Round }
+import ../rules/survey { Survey }
+import ./progress { Progress }
+
+live saved = storage.slot("zellige", Progress())
+
+// These are separate so that a new mark doesn't make the pattern all over again.
+pub live plan = @saved.value.plan
+pub live puzzle = puzzles.make(@plan)
+pub live survey = Survey(@puzzle.pattern)
+pub live grid = @puzzle.pattern.grid
+pub live round = Round.replay(@survey, @saved.value.marks)
+
+pub fn submit(mark: Mark) {
+  current = @plan
+  @saved.change(it => it.add_mark(current, mark))
+}
