@@ -1,5 +1,5 @@
 // Helpers that work the board as a person does. Places are in cells from its middle.
-import test_tabs { BrowserTab, css }
+import test_tabs { BrowserTab, css, wait }
 
 const board = css("#board")
 
@@ -32,6 +32,17 @@ pub fn slide_finger(tab: BrowserTab, x: F64, y: F64, finger: Int = 1) {
   tab.finger_move(board, pixels(tab, x), pixels(tab, y), finger: finger)
 }
 
-pub fn points(tab: BrowserTab) -> Text { tab.texts(css(".points")).join("") }
+// Waits for the copy to land, and to be lifted off again if it fits.
+pub fn settle() { wait(3s) }
+
+pub fn points(tab: BrowserTab) -> Text {
+  settle()
+  tab.texts(css(".points")).join("")
+}
+
+pub fn verdict(tab: BrowserTab) -> List<Text> {
+  settle()
+  tab.texts(css(".verdict h3, .verdict p"))
+}
 
 pub fn paths(tab: BrowserTab, look: Str) -> Int { tab.count(css(".symbol.{look}")) }

@@ -1,9 +1,10 @@
 // The wall of tiles that she works on.
 import ../making/vector { Vector }
 import ../state/hand
-import ../state/workshop
+import ../state/trial
 import ./drawing { edge, whole_board }
-import ./overlay { Draft, Finds, Pins }
+import ./overlay { Draft, Finds, Pins, Tested }
+import ./sheet { Misfits, Sheet }
 import ./tiles { Tiles }
 
 pub view Board() {
@@ -21,10 +22,17 @@ pub view Board() {
     on.pointercancel={hand.interrupt()}
     on.keydown={press_key(event)}
   >
-    <Layer class="wall"><Tiles pattern={workshop.puzzle.pattern} area={whole_board}/></Layer>
+    <Layer class="wall"><Tiles pattern={trial.wall} area={whole_board}/></Layer>
+    <Layer class="copy">
+      if trial.tested_mark is some(mark) { <Sheet mark={mark}/> }
+    </Layer>
     <Layer class="marks">
-      <Pins/>
-      <Finds/>
+      <Misfits/>
+      if not trial.is_copy_shown {
+        <Pins/>
+        <Finds/>
+      }
+      <Tested/>
       <Draft/>
     </Layer>
   </div>

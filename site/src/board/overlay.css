@@ -9,7 +9,7 @@ path { fill: none; stroke-linecap: round; stroke-linejoin: round }
 
 .echo { --width: 1.5px; opacity: 0.8 }
 .echo .edge { stroke-width: 4px }
-.draft, .held { --tone: #ffe45e }
+.draft, .held, .tested { --tone: #ffe45e }
 .draft:not(.badge-sign) .line { stroke-dasharray: 12 10 }
 
 .pins { --width: 6px }

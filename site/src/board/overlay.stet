@@ -2,11 +2,12 @@
 import ../making/vector { on_wall }
 import ../rules/mark { Mark }
 import ../state/hand
+import ../state/trial
 import ../state/workshop
 import ./sketch { pins_on_board }
 import ./symbols
 
-pub type Look = found | echo | draft
+pub type Look = found | echo | draft | tested
 
 // A dark edge keeps the line clear on any glaze.
 pub view Symbol(mark: Mark, look: Look) {
@@ -35,6 +36,12 @@ pub view Finds() {
 
   for i, mark in @echoes key i { <Symbol mark={mark} look={:echo}/> }
   for i, mark in @finds key i { <Symbol mark={mark} look={:found}/> }
+}
+
+pub view Tested() {
+  if trial.is_copy_shown and trial.tested_mark is some(mark) {
+    <Symbol mark={mark} look={:tested}/>
+  }
 }
 
 pub view Pins() {

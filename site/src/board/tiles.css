@@ -1,1 +1,1 @@
-.tiles { stroke: #b9ab90; stroke-width: 1.8; stroke-linejoin: round }
+.tiles { stroke: var(--grout, #b9ab90); stroke-width: 1.8; stroke-linejoin: round }

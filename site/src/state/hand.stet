@@ -3,6 +3,7 @@ import ../board/drawing { half_width }
 import ../board/sketch as sketches { Sketch, Tool, is_on_board, nearest_pin, next_pin }
 import ../making/vector { Vector, on_wall }
 import ../rules/point { origin }
+import ./trial
 import ./workshop
 
 // A press that moves less than this, in cells, is only a tap with a shaky finger.
@@ -22,6 +23,7 @@ pub live aimed_pin = @aim.map(place => nearest_pin(place, workshop.grid))
 pub live preview = if @aim is some(place) { @sketch.preview(place, workshop.grid) } else { none }
 
 pub fn pick_up(tool: Tool) {
+  trial.lift_copy()
   @sketch = Sketch(tool)
   @press = none
 }
@@ -72,7 +74,8 @@ pub fn step(direction: Vector) {
 
 pub fn place_pin() {
   place = @aim else return
-  if @sketch.place(place, workshop.grid) is some(mark) { workshop.submit(mark) }
+  trial.lift_copy()
+  if @sketch.place(place, workshop.grid) is some(mark) { trial.submit(mark) }
 }
 
 fn place_of(event: PointerEvent) -> Vector {

@@ -13,7 +13,8 @@ pub live plan = @saved.value.plan
 pub live puzzle = puzzles.make(@plan)
 pub live survey = Survey(@puzzle.pattern)
 pub live grid = @puzzle.pattern.grid
-pub live round = Round.replay(@survey, @saved.value.marks)
+pub live marks: List<Mark> = @saved.value.marks.map(mark => mark)
+pub live round = Round.replay(@survey, @marks)
 
 pub fn submit(mark: Mark) {
   current = @plan

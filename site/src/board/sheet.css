@@ -1,0 +1,14 @@
+.sheet { animation: appear 0.2s; transition: opacity 0.45s, visibility 0.45s }
+.lifted { opacity: 0; visibility: hidden }
+
+.paper { fill: rgb(255 255 255 / 0.22) }
+.tracing { --grout: var(--ink); opacity: 0.58 }
+.rim circle { fill: none; stroke: white; stroke-width: 5 }
+.rim .shadow { stroke: rgb(20 15 10 / 0.6); stroke-width: 11 }
+.rim path { fill: white; stroke: rgb(20 15 10 / 0.6); stroke-width: 3; stroke-linejoin: round }
+
+.misfits { animation: appear 0.35s }
+.veil { fill: rgb(23 21 28 / 0.5); fill-rule: evenodd }
+.ring { fill: none; stroke: var(--alarm); stroke-width: 4.5; stroke-linejoin: round }
+
+@keyframes appear { from { opacity: 0 } }

@@ -1,0 +1,93 @@
+// How the transparent copy moves to test a mark, and what's wrong if it doesn't fit.
+import math { pi }
+import ../making/vector { Vector, on_wall }
+import ../rules/grid { axis }
+import ../rules/mark { Mark }
+import ../rules/motion { Motion, slide }
+import ../rules/pattern { Pattern }
+import ../rules/piece { Glaze, covers }
+import ../rules/point { Point, cell }
+import ./drawing { coordinates }
+
+// The copy is a disk that's centered on the mark's first pin.
+pub const radius = 1.7
+
+pub fn center(mark: Mark, pattern: Pattern) -> Vector {
+  pin = match mark {
+    :mirror(place, _) | :turn(place, _) => place
+    :repeat(patch) => patch.corner
+  }
+
+  on_wall(pin, pattern.grid)
+}
+
+// The slides that test a patch. If the first one fails, the copy stops there to show why.
+pub fn legs(mark: Mark, pattern: Pattern) -> List<Vector> {
+  :repeat(patch) = mark else return []
+  first = on_wall(patch.across, pattern.grid)
+  if pattern.fits(slide(patch.across)) {
+    [first, on_wall(patch.down, pattern.grid)]
+  } else {
+    [first]
+  }
+}
+
+// The SVG transform of the copy, as `progress` goes from 0 to 1.
+pub fn transform(mark: Mark, middle: Vector, legs: [Vector], progress: F64) -> Text {
+  match mark {
+    :mirror(_, slope) => {
+      // Seen from above, a sheet that's being turned over narrows and then widens again.
+      width = (pi * ease(progress)).cos().round_to(4)
+      "translate({coordinates(middle)}) rotate({slope.degrees}) scale(1 {width}) "
+        + "rotate({-slope.degrees}) translate({coordinates(Vector {} - middle)})"
+    }
+    :turn(_, turn) =>
+      "rotate({(ease(progress) * F64(360 / turn.order)).round_to(2)} {coordinates(middle)})"
+    :repeat(_) => {
+      var shift = Vector {}
+      for i, leg in legs { shift += leg * ease(progress * F64(legs.size) - F64(i)) }
+      "translate({coordinates(shift)})"
+    }
+  }
+}
+
+fn ease(progress: F64) -> F64 { (1.0 - (pi * progress.clamp(0.0, 1.0)).cos()) / 2.0 }
+
+pub type Fault = off_grid | shape | color(above: Glaze, below: Glaze) | detail
+
+// The spots are the pieces of the wall that the wrong thing lands on. They're only listed if the
+// shapes line up, since otherwise nearly every piece would be.
+pub data Mismatch { fault: Fault, spots: List<Point> = [] }
+
+// It's none if the copy fits.
+pub fn mismatch(mark: Mark, pattern: Pattern) -> Mismatch? {
+  motions = mark.motions(pattern.grid) else return Mismatch { fault: :off_grid }
+  motion = try motions.first_where(motion => not pattern.fits(motion))
+  misfits = pattern.misfits(motion)
+  faults = misfits.map(spot => fault_at(spot, motion, pattern))
+  if faults.has(:shape) { return Mismatch { fault: :shape } }
+
+  Mismatch {
+    fault: faults.first_where(fault => fault is :color(..)) else :detail,
+    spots: misfits.map(spot => motion.apply(spot)),
+  }
+}
+
+fn fault_at(spot: Point, motion: Motion, pattern: Pattern) -> Fault {
+  above = pattern.piece_at(spot) else panic("a misfit is a piece")
+  below = pattern.piece_at(motion.apply(spot)) else return :shape
+  if not covers(above.outline, below.outline, motion.facing) { return :shape }
+  if above.glaze != below.glaze { :color(above.glaze, below.glaze) } else { :detail }
+}
+
+// Whether a false mirror would fit if the copy also slid along its line, as footprints do.
+pub fn is_glide(mark: Mark, pattern: Pattern) -> Bool {
+  :mirror(_, slope) = mark else return false
+  along = axis(pattern.grid, slope)?.along else return false
+  some([flip]) = mark.motions(pattern.grid) else return false
+  for distance in cell / 2..pattern.grid.period() by cell / 2 {
+    if pattern.fits(flip.then(slide(along.times(distance)))) { return true }
+  }
+
+  false
+}

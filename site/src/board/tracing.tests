@@ -1,0 +1,30 @@
+import ../rules/mark { Patch }
+import ../rules/piece { Piece }
+import ../rules/point { origin }
+import ../rules/samples { arrow, checkerboard, pin, plain, square_outline, squares, stripes }
+
+test "a mismatch names the fault, and the pieces that are landed on" {
+  one_dark = squares([:cobalt, :ivory, :ivory, :ivory])
+  expect mismatch(:turn(pin(1, 1), :quarter), one_dark)
+    == Mismatch { fault: :color(:cobalt, :ivory), spots: [pin(2, 0), pin(0, 0)] }
+  expect mismatch(:turn(pin(1, 0), :quarter), plain()) == Mismatch { fault: :shape }
+  expect mismatch(:turn(origin, :sixth), plain()) == Mismatch { fault: :off_grid }
+  expect mismatch(:turn(origin, :quarter), one_dark) is none
+
+  var inlaid = plain()
+  inlaid.lay(origin, Piece { outline: square_outline, glaze: :ivory, inlay: arrow })
+  expect mismatch(:turn(origin, :half), inlaid) == Mismatch { fault: :detail, spots: [origin] }
+}
+
+test "a line between a checkerboard's columns is a glide, and one between stripes isn't" {
+  expect is_glide(:mirror(pin(1, 0), :upright), checkerboard())
+  expect not is_glide(:mirror(pin(1, 0), :upright), stripes())
+}
+
+test "the copy slides along each side of a patch in turn, and stops at one that fails" {
+  mark = Mark.repeat(Patch { corner: origin, across: pin(0, 2), down: pin(4, 0) })
+  both = legs(mark, stripes())
+  expect transform(mark, Vector {}, both, 0.5) == "translate(0 200)"
+  expect transform(mark, Vector {}, both, 1.0) == "translate(400 200)"
+  expect transform(mark, Vector {}, legs(mark, checkerboard()), 1.0) == "translate(0 200)"
+}

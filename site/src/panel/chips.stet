@@ -1,0 +1,39 @@
+// Lists of marks, any of which can be picked to see it tested.
+import ../rules/mark { Mark }
+import ../rules/round { Attempt }
+import ../rules/skill { skill_for }
+import ../state/hand
+import ../state/trial
+import ./sign { Sign }
+import ./wording
+
+pub view AttemptList(attempts: List<Attempt>) {
+  <section class="attempts">
+    <h3>"Your marks"</h3>
+    <ul>
+      for i, attempt in attempts key i {
+        <li class="is-{attempt.verdict.name}">
+          <Chip mark={attempt.mark}>
+            <b>
+              if attempt.verdict == :wrong { " false" } else { " +{attempt.points}" }
+            </b>
+          </Chip>
+        </li>
+      }
+    </ul>
+  </section>
+}
+
+view Chip(mark: Mark, children: view()) {
+  <button
+    aria-pressed={trial.tested_mark == mark}
+    on.click={
+      hand.cancel()
+      trial.review(mark)
+    }
+  >
+    <Sign tool={wording.tool_for(mark)}/>
+    {skill_for(mark).label}
+    children()
+  </button>
+}

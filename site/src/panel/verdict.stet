@@ -1,0 +1,51 @@
+// The card that says how the copy landed.
+import ../board/tracing
+import ../rules/round { Attempt, Verdict }
+import ../state/trial { Trial }
+import ../state/workshop
+import ./wording
+
+pub view VerdictCard(tested: Trial) {
+  live outcome = outcome_of(tested)
+  live is_glide = trial.mismatch is not none and tracing.is_glide(tested.mark, trial.wall)
+  live tone = if trial.has_landed { @outcome.verdict.name } else { "waiting" }
+
+  <div class="verdict is-{@tone}">
+    <div role="status">
+      if not trial.has_landed {
+        <h3>{wording.moving(tested.mark)}</h3>
+      } else {
+        <h3>
+          {wording.headline(@outcome.verdict, tested.mark)}
+          if @outcome.points > 0 { <span>" +{@outcome.points}"</span> }
+        </h3>
+        <p>
+          if trial.mismatch is some(mismatch) {
+            {wording.complaint(mismatch.fault)}
+          } else {
+            {wording.praise(@outcome.verdict, tested.mark)}
+          }
+          if @is_glide { " {wording.glide_note}" }
+        </p>
+      }
+    </div>
+    <label>
+      "Move the copy"
+      <input
+        type="range"
+        min="0"
+        max="100"
+        value={trial.progress.round()}
+        on.input={trial.move_by_hand(value)}
+      />
+    </label>
+  </div>
+}
+
+fn outcome_of(tested: Trial) -> Attempt {
+  mark = tested.mark
+  if trial.mismatch is not none { return Attempt { mark, verdict: :wrong } }
+  if tested.occasion == :repeated { return Attempt { mark, verdict: :known } }
+  workshop.round.attempts.first_where(attempt => attempt.mark == mark)
+    else Attempt { mark, verdict: :found }
+}

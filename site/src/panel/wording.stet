@@ -1,0 +1,48 @@
+// What the page says about a mark.
+import ../board/sketch { Tool }
+import ../board/tracing { Fault }
+import ../rules/mark { Mark }
+import ../rules/round { Verdict }
+import ../rules/skill { skill_for }
+
+pub fn tool_for(mark: Mark) -> Tool {
+  match mark {
+    :mirror(..) => :mirror
+    :turn(_, turn) => :turn(turn)
+    :repeat(_) => :repeat
+  }
+}
+
+pub table moving(mark: Mark) -> Str {
+  :mirror(..) => "Flipping the copy…"
+  :turn(..)   => "Turning the copy…"
+  :repeat(_)  => "Sliding the copy…"
+}
+
+pub table headline(verdict: Verdict, mark: Mark) -> Text {
+  :wrong   | _          => "Not {skill_for(mark).one}"
+  :known   | _          => "Right, but nothing new"
+  :partial | :repeat(_) => "It repeats, but isn't the smallest"
+  :partial | _          => "Right, and there's more here"
+  :found   | :repeat(_) => "The smallest repeat"
+  :found   | _          => skill_for(mark).label
+}
+
+pub table praise(verdict: Verdict, mark: Mark) -> Str {
+  :known   | :repeat(_)  => "You've already found a patch that's as small as this."
+  :known   | :mirror(..) => "You've already marked this mirror, here or in another repeat."
+  :known   | _           => "You've already marked this turn or a finer one, here or in another repeat."
+  :partial | :repeat(_)  => "Both slides fit. A smaller patch would make the same pattern."
+  :partial | _           => "That turn fits, and so does a finer one around the same pin."
+  _        | :repeat(_)  => "Both slides fit, and no smaller patch would do."
+  _        | _           => "Every piece lands on one of the same shape and color."
+}
+
+pub table complaint(fault: Fault) -> Text {
+  :off_grid            => "A single star may look right, but the stars around it don't line up."
+  :shape               => "The copy's pieces don't line up with the ones beneath."
+  :color(above, below) => "In the ringed pieces the colors differ: {above.name} lands on {below.name}."
+  :detail              => "The colors all match, but the details in the ringed pieces don't."
+}
+
+pub const glide_note = "It would fit if it also slid along the line. That's called a glide."

@@ -1,0 +1,73 @@
+import test_tabs { css, open_blank_tab, open_tab, wait }
+import ./hands { click_at, drag, paths, points, settle, verdict }
+
+with test_tabs
+
+test "the copy flips over a mirror, and the verdict waits for it to land" {
+  tab = open_tab("/")
+  drag(tab, (1.0, 0.0), (1.0, 1.0))
+  wait(300ms)
+  expect tab.is_visible("Flipping the copy…") and tab.is_visible("0 points")
+  expect tab.count(css(".attempts li")) == 0
+  expect verdict(tab)
+    == ["Upright mirror +10", "Every piece lands on one of the same shape and color."]
+  expect tab.attribute(css(".sheet"), "transform")
+    == "translate(200 0) rotate(90) scale(1 -1) rotate(-90) translate(-200 0)"
+  expect tab.count(css(".sheet.lifted")) == 1 and tab.count(css(".misfits")) == 0
+}
+
+test "a copy that doesn't fit stays, with the pieces at fault ringed" {
+  tab = open_tab("/")
+  tab.click("Quarter turn")
+  click_at(tab, 0.5, -0.5)
+  expect verdict(tab)
+    == ["Not a quarter turn", "In the ringed pieces the colors differ: cobalt lands on turquoise."]
+  expect tab.attribute(css(".sheet"), "transform") == "rotate(90 100 -100)"
+  expect tab.count(css(".misfits")) == 1 and tab.count(css(".sheet.lifted")) == 0
+  tab.click("Half turn")
+  expect tab.count(css(".misfits")) == 0 and tab.count(css(".sheet.lifted")) == 1
+}
+
+test "a false mirror that's really a glide is called one" {
+  tab = open_tab("/")
+  drag(tab, (0.5, 0.0), (0.5, 1.0))
+  expect verdict(tab)[1].ends_with("That's called a glide.")
+}
+
+test "she can move the copy by hand, even while it's moving" {
+  tab = open_tab("/")
+  tab.click("Half turn")
+  click_at(tab, 0.5, 0.5)
+  wait(200ms)
+  tab.type("Move the copy", "50")
+  settle()
+  expect tab.attribute(css(".sheet"), "transform") == "rotate(90 100 100)"
+  expect tab.count(css(".sheet.lifted")) == 0 and points(tab) == "10 points"
+}
+
+test "the list has each mark once, with what it earned" {
+  tab = open_tab("/")
+  tab.click("Half turn")
+  click_at(tab, 0.0, 0.0)
+  expect verdict(tab)[0] == "Right, and there's more here +5"
+  tab.click("Quarter turn")
+  for (x, y) in [(0.0, 0.0), (-1.0, 1.0), (0.5, 0.5), (0.5, 0.5), (0.0, 0.0)] {
+    click_at(tab, x, y)
+  }
+
+  expect verdict(tab)[0] == "Right, but nothing new" and points(tab) == "10 points"
+  expect tab.texts(css(".attempts li"))
+    == ["Half turn +5", "Quarter turn +5", "Quarter turn +0", "Quarter turn false"]
+  expect paths(tab, "found") == 1
+
+  tab.click("Quarter turn false")
+  expect verdict(tab)[0] == "Not a quarter turn" and points(tab) == "10 points"
+}
+
+test "with reduced motion, the copy lands at once" {
+  tab = open_blank_tab()
+  tab.set_reduced_motion(true)
+  tab.visit("/")
+  drag(tab, (0.0, 0.0), (1.0, 1.0))
+  expect tab.is_visible("Diagonal mirror +10")
+}
