@@ -1,12 +1,12 @@
 // The first pattern is a checkerboard of two rosettes, one cell apart, with one in the middle. Its
 // mirrors all pass through rosettes, and the octagons between them have only half turns.
-import test_tabs { css, open_blank_tab, open_tab, wait }
-import ./hands { click_at, drag, paths, point_at, points, slide_finger, touch }
+import test_tabs { css, open_blank_tab, wait }
+import ./hands { click_at, drag, open_page, paths, point_at, points, slide_finger, touch }
 
 with test_tabs
 
 test "a mirror can be dragged, or clicked at two places" {
-  tab = open_tab("/")
+  tab = open_page()
   expect tab.is_visible("Eight-fold rosettes") and points(tab) == "0 points"
   drag(tab, (0.0, 0.0), (0.1, 1.5))
   expect points(tab) == "10 points"
@@ -17,13 +17,13 @@ test "a mirror can be dragged, or clicked at two places" {
 }
 
 test "a false mirror earns nothing and isn't drawn" {
-  tab = open_tab("/")
+  tab = open_page()
   drag(tab, (0.5, 0.0), (0.5, 1.0))
   expect points(tab) == "0 points" and paths(tab, "found") == 0
 }
 
 test "the same turn in another repeat earns nothing extra" {
-  tab = open_tab("/")
+  tab = open_page()
   tab.click("Quarter turn")
   click_at(tab, 0.0, 0.0)
   click_at(tab, 1.0, 1.0)
@@ -34,7 +34,7 @@ test "the same turn in another repeat earns nothing extra" {
 }
 
 test "her marks spread to every repeat once she has found the smallest" {
-  tab = open_tab("/")
+  tab = open_page()
   drag(tab, (0.0, 0.0), (0.0, 1.0))
   tab.click("Quarter turn")
   click_at(tab, 0.0, 0.0)
@@ -52,7 +52,7 @@ test "her marks spread to every repeat once she has found the smallest" {
 }
 
 test "a mark that's half made is dropped by a change of tool, or by letting go off the board" {
-  tab = open_tab("/")
+  tab = open_page()
   click_at(tab, 0.0, 0.0)
   tab.click("Repeat")
   tab.click("Mirror")
@@ -67,6 +67,7 @@ test "a finger can mark too, and a second finger or a canceled touch does no har
   tab = open_blank_tab()
   tab.add_touch_screen()
   tab.visit("/")
+  tab.set_frame_rate(5)
   touch(tab, 0.0, 0.0)
   slide_finger(tab, 0.0, 1.0)
   expect paths(tab, "draft") == 1
@@ -83,25 +84,25 @@ test "a finger can mark too, and a second finger or a canceled touch does no har
 }
 
 test "the keyboard can make a mark" {
-  tab = open_tab("/")
+  tab = open_page()
   tab.focus(css("#board"))
   for key in ["right", "enter", "right", "up", "enter"] { tab.press(key) }
   expect points(tab) == "10 points"
 }
 
 test "marks are kept over a reload, and shared with another tab" {
-  tab = open_tab("/")
+  tab = open_page()
   drag(tab, (0.0, 0.0), (0.0, 1.0))
   tab.reload()
   expect points(tab) == "10 points"
-  other = open_tab("/")
+  other = open_page()
   drag(other, (0.0, 0.0), (1.0, 0.0))
   drag(tab, (0.0, 0.0), (1.0, 1.0))
   expect points(tab) == "30 points" and points(other) == "30 points"
 }
 
 test "saved marks that make no sense are set aside" {
-  tab = open_tab("/")
+  tab = open_page()
   tab.store(:local, "zellige", `{"marks":[{"turn":[{"x":9223372036854775807,"y":0},"half"]}]}`)
   tab.reload()
   expect points(tab) == "0 points"

@@ -1,15 +1,16 @@
 // Helpers that work the board as a person does. Places are in cells from its middle.
-import test_tabs { BrowserTab, css, wait }
+import test_tabs { BrowserTab, css, open_tab, wait }
 
-const board = css("#board")
+const wall = css(".wall")
 
-fn pixels(tab: BrowserTab, cells: F64) -> F64 {
-  (cells / 4.6 + 0.5) * tab.bounding_box(board).width
+// The copy's every frame has to be drawn, so the tests make do with a few.
+pub fn open_page() -> BrowserTab {
+  tab = open_tab("/")
+  tab.set_frame_rate(5)
+  tab
 }
 
-pub fn point_at(tab: BrowserTab, x: F64, y: F64) {
-  tab.point_at(board, pixels(tab, x), pixels(tab, y))
-}
+pub fn point_at(tab: BrowserTab, x: F64, y: F64) { tab.point_at(wall, 200.0 * x, 200.0 * y) }
 
 pub fn click_at(tab: BrowserTab, x: F64, y: F64) {
   point_at(tab, x, y)
@@ -25,11 +26,11 @@ pub fn drag(tab: BrowserTab, from: (F64, F64), to: (F64, F64)) {
 }
 
 pub fn touch(tab: BrowserTab, x: F64, y: F64, finger: Int = 1) {
-  tab.finger_down(board, pixels(tab, x), pixels(tab, y), finger: finger)
+  tab.finger_down(wall, 200.0 * x, 200.0 * y, finger: finger)
 }
 
 pub fn slide_finger(tab: BrowserTab, x: F64, y: F64, finger: Int = 1) {
-  tab.finger_move(board, pixels(tab, x), pixels(tab, y), finger: finger)
+  tab.finger_move(wall, 200.0 * x, 200.0 * y, finger: finger)
 }
 
 // Waits for the copy to land, and to be lifted off again if it fits.

@@ -1,10 +1,10 @@
-import test_tabs { css, open_blank_tab, open_tab, wait }
-import ./hands { click_at, drag, paths, points, settle, verdict }
+import test_tabs { css, open_blank_tab, wait }
+import ./hands { click_at, drag, open_page, paths, points, settle, verdict }
 
 with test_tabs
 
 test "the copy flips over a mirror, and the verdict waits for it to land" {
-  tab = open_tab("/")
+  tab = open_page()
   drag(tab, (1.0, 0.0), (1.0, 1.0))
   wait(300ms)
   expect tab.is_visible("Flipping the copy…") and tab.is_visible("0 points")
@@ -13,29 +13,33 @@ test "the copy flips over a mirror, and the verdict waits for it to land" {
     == ["Upright mirror +10", "Every piece lands on one of the same shape and color."]
   expect tab.attribute(css(".sheet"), "transform")
     == "translate(200 0) rotate(90) scale(1 -1) rotate(-90) translate(-200 0)"
-  expect tab.count(css(".sheet.lifted")) == 1 and tab.count(css(".misfits")) == 0
+  expect tab.count(css(".sheet.lifted")) == 1 and tab.count(css(".clashes")) == 0
 }
 
 test "a copy that doesn't fit stays, with the pieces at fault ringed" {
-  tab = open_tab("/")
+  tab = open_page()
   tab.click("Quarter turn")
   click_at(tab, 0.5, -0.5)
   expect verdict(tab)
-    == ["Not a quarter turn", "In the ringed pieces the colors differ: cobalt lands on turquoise."]
+    == ["Not a quarter turn", "The ringed pieces don't match. For one, turquoise lands on cobalt."]
   expect tab.attribute(css(".sheet"), "transform") == "rotate(90 100 -100)"
-  expect tab.count(css(".misfits")) == 1 and tab.count(css(".sheet.lifted")) == 0
+  expect tab.count(css(".clashes")) == 1 and tab.count(css(".sheet.lifted")) == 0
+
+  // The first clash is drawn as the words say, with turquoise on cobalt.
+  expect tab.attribute(css(".below:nth-of-type(2)"), "fill") == "#1b3d8a"
+  expect tab.attribute(css(".above:nth-of-type(3)"), "fill") == "#3fa9ad"
   tab.click("Half turn")
-  expect tab.count(css(".misfits")) == 0 and tab.count(css(".sheet.lifted")) == 1
+  expect tab.count(css(".clashes")) == 0 and tab.count(css(".sheet.lifted")) == 1
 }
 
 test "a false mirror that's really a glide is called one" {
-  tab = open_tab("/")
+  tab = open_page()
   drag(tab, (0.5, 0.0), (0.5, 1.0))
   expect verdict(tab)[1].ends_with("That's called a glide.")
 }
 
 test "she can move the copy by hand, even while it's moving" {
-  tab = open_tab("/")
+  tab = open_page()
   tab.click("Half turn")
   click_at(tab, 0.5, 0.5)
   wait(200ms)
@@ -46,7 +50,7 @@ test "she can move the copy by hand, even while it's moving" {
 }
 
 test "the list has each mark once, with what it earned" {
-  tab = open_tab("/")
+  tab = open_page()
   tab.click("Half turn")
   click_at(tab, 0.0, 0.0)
   expect verdict(tab)[0] == "Right, and there's more here +5"
@@ -68,6 +72,7 @@ test "with reduced motion, the copy lands at once" {
   tab = open_blank_tab()
   tab.set_reduced_motion(true)
   tab.visit("/")
+  tab.set_frame_rate(5)
   drag(tab, (0.0, 0.0), (1.0, 1.0))
   expect tab.is_visible("Diagonal mirror +10")
 }

@@ -12,6 +12,7 @@
 .board:focus-visible { outline: 3px solid var(--ring); outline-offset: 5px }
 
 .board > svg { position: absolute; inset: 0; width: 100%; height: 100%; will-change: transform }
+.board > svg:not(.wall) { pointer-events: none }
 
 /* Light falls across the glaze. */
 .board::after {

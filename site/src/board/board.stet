@@ -4,7 +4,7 @@ import ../state/hand
 import ../state/trial
 import ./drawing { edge, whole_board }
 import ./overlay { Draft, Finds, Pins, Tested }
-import ./sheet { Misfits, Sheet }
+import ./sheet { Clashes, Sheet }
 import ./tiles { Tiles }
 
 pub view Board() {
@@ -27,7 +27,7 @@ pub view Board() {
       if trial.tested_mark is some(mark) { <Sheet mark={mark}/> }
     </Layer>
     <Layer class="marks">
-      <Misfits/>
+      if not trial.clashes.is_empty() { <Clashes clashes={trial.clashes}/> }
       if not trial.is_copy_shown {
         <Pins/>
         <Finds/>

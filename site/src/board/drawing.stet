@@ -74,11 +74,9 @@ table inlay_glaze(piece: Glaze) -> Glaze {
   else               => :ivory
 }
 
-// The outlines of the pieces at these spots, in every repeat.
-pub fn outlines(pattern: Pattern, spots: [Point], area: Area) -> Text {
-  spots
-    .filter_map(
-      spot => pattern.piece_at(spot).map(piece => shapes(piece.outline, spot, pattern.grid, area))
-    )
-    .join("")
+// The outline of the one piece at this spot, shrunk about its center if `size` is less than 1.
+pub fn outline_at(pattern: Pattern, spot: Point, size: F64 = 1.0) -> Text {
+  piece = pattern.piece_at(spot) else return ""
+  middle = on_wall(spot, pattern.grid)
+  polygon(piece.outline.map(corner => middle + on_wall(corner, pattern.grid) * size))
 }

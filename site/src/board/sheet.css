@@ -7,8 +7,9 @@
 .rim .shadow { stroke: rgb(20 15 10 / 0.6); stroke-width: 11 }
 .rim path { fill: white; stroke: rgb(20 15 10 / 0.6); stroke-width: 3; stroke-linejoin: round }
 
-.misfits { animation: appear 0.35s }
-.veil { fill: rgb(23 21 28 / 0.5); fill-rule: evenodd }
-.ring { fill: none; stroke: var(--alarm); stroke-width: 4.5; stroke-linejoin: round }
+.clashes { animation: appear 0.35s }
+.veil { fill: rgb(250 245 235 / 0.6); fill-rule: evenodd }
+.above { stroke: white; stroke-width: 1.5 }
+.rings { fill: none; stroke: var(--alarm); stroke-width: 4.5; stroke-linejoin: round }
 
 @keyframes appear { from { opacity: 0 } }

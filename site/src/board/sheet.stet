@@ -1,9 +1,9 @@
 // The transparent copy, and the pieces where it fails to fit.
 import ../rules/mark { Mark }
 import ../state/trial
-import ./drawing { Area, coordinates, edge, scale, whole_board }
+import ./drawing { Area, coordinates, edge, outline_at, scale }
 import ./tiles { Tiles }
-import ./tracing
+import ./tracing { Clash }
 
 pub view Sheet(mark: Mark) {
   live middle = tracing.center(mark, trial.wall)
@@ -30,14 +30,19 @@ pub view Sheet(mark: Mark) {
   </g>
 }
 
-// Dims the wall, apart from the pieces that something else has landed on.
-pub view Misfits() {
-  live path = drawing.outlines(trial.wall, trial.mismatch?.spots else [], whole_board)
+// Two glazes that are laid one on the other only look muddy. So each piece where they clash is
+// drawn in its own, with a spot of the copy's in the middle.
+pub view Clashes(clashes: List<Clash>) {
+  live rings = clashes.map(clash => outline_at(trial.wall, clash.spot)).join("")
 
-  if not @path.is_empty() and trial.is_copy_shown and trial.progress == 100.0 {
-    <g class="misfits">
-      <path class="veil" d="M{-edge} {-edge}H{edge}V{edge}H{-edge}Z{@path}"/>
-      <path class="ring" d={@path}/>
-    </g>
-  }
+  <g class="clashes">
+    <path class="veil" d="M{-edge} {-edge}H{edge}V{edge}H{-edge}Z{@rings}"/>
+    for i, clash in clashes key i {
+      if clash.fault is :color(above, below) {
+        <path class="below" d={outline_at(trial.wall, clash.spot)} fill={below.color}/>
+        <path class="above" d={outline_at(trial.wall, clash.spot, size: 0.5)} fill={above.color}/>
+      }
+    }
+    <path class="rings" d={@rings}/>
+  </g>
 }

@@ -1,13 +1,14 @@
 // How the transparent copy moves to test a mark, and what's wrong if it doesn't fit.
 import math { pi }
 import ../making/vector { Vector, on_wall }
-import ../rules/grid { axis }
+import ../rules/grid { Grid, axis }
 import ../rules/mark { Mark }
 import ../rules/motion { Motion, slide }
 import ../rules/pattern { Pattern }
 import ../rules/piece { Glaze, covers }
 import ../rules/point { Point, cell }
-import ./drawing { coordinates }
+import ./drawing { coordinates, repeats, whole_board }
+import ./sketch { is_on_board }
 
 // The copy is a disk that's centered on the mark's first pin.
 pub const radius = 1.7
@@ -55,22 +56,41 @@ fn ease(progress: F64) -> F64 { (1.0 - (pi * progress.clamp(0.0, 1.0)).cos()) / 
 
 pub type Fault = off_grid | shape | color(above: Glaze, below: Glaze) | detail
 
-// The spots are the pieces of the wall that the wrong thing lands on. They're only listed if the
-// shapes line up, since otherwise nearly every piece would be.
-pub data Mismatch { fault: Fault, spots: List<Point> = [] }
+// A piece of the wall that the wrong thing lands on.
+pub data Clash { spot: Point, fault: Fault }
+
+// The clashes are only listed if the shapes line up, since otherwise nearly every piece would be
+// one.
+pub data Mismatch { fault: Fault, clashes: List<Clash> = [] }
 
 // It's none if the copy fits.
 pub fn mismatch(mark: Mark, pattern: Pattern) -> Mismatch? {
   motions = mark.motions(pattern.grid) else return Mismatch { fault: :off_grid }
   motion = try motions.first_where(motion => not pattern.fits(motion))
-  misfits = pattern.misfits(motion)
-  faults = misfits.map(spot => fault_at(spot, motion, pattern))
-  if faults.has(:shape) { return Mismatch { fault: :shape } }
+  clashes = pattern.misfits(motion)
+    .map(spot => Clash { spot: motion.apply(spot), fault: fault_at(spot, motion, pattern) })
+  if clashes.any(clash => clash.fault == :shape) { return Mismatch { fault: :shape } }
 
-  Mismatch {
-    fault: faults.first_where(fault => fault is :color(..)) else :detail,
-    spots: misfits.map(spot => motion.apply(spot)),
-  }
+  shown = in_view(clashes, pattern.grid, resting_place(mark, pattern))
+  Mismatch { fault: shown[0].fault, clashes: shown }
+}
+
+fn resting_place(mark: Mark, pattern: Pattern) -> Vector {
+  var place = center(mark, pattern)
+  for leg in legs(mark, pattern) { place += leg }
+  place
+}
+
+// The repeats of these clashes that are on the board and under the copy, nearest first. If the copy
+// hangs too far over the edge to have any, it's the nearest one.
+fn in_view(clashes: [Clash], grid: Grid, middle: Vector) -> List<Clash> {
+  var all = clashes.flat_map(clash => repeats(clash.spot, grid, whole_board)
+    .map(spot => Clash { ..clash, spot }))
+  all.retain(clash => is_on_board(on_wall(clash.spot, grid) * 1.05))
+  all.sort_by(clash => (on_wall(clash.spot, grid) - middle).length())
+  covered = all.count(clash => (on_wall(clash.spot, grid) - middle).length() < radius - 0.1)
+  all.truncate(max(covered, 1))
+  all
 }
 
 fn fault_at(spot: Point, motion: Motion, pattern: Pattern) -> Fault {

@@ -5,15 +5,22 @@ import ../rules/samples { arrow, checkerboard, pin, plain, square_outline, squar
 
 test "a mismatch names the fault, and the pieces that are landed on" {
   one_dark = squares([:cobalt, :ivory, :ivory, :ivory])
-  expect mismatch(:turn(pin(1, 1), :quarter), one_dark)
-    == Mismatch { fault: :color(:cobalt, :ivory), spots: [pin(2, 0), pin(0, 0)] }
+  found = mismatch(:turn(pin(1, 1), :quarter), one_dark) else panic("that turn doesn't fit")
+  expect found.clashes[..2] == [
+    Clash { spot: pin(2, 0), fault: :color(:cobalt, :ivory) },
+    Clash { spot: pin(0, 0), fault: :color(:ivory, :cobalt) },
+  ]
+
+  // Under the copy, there are four more in the next repeats.
+  expect found.clashes.size == 6 and found.fault == :color(:cobalt, :ivory)
   expect mismatch(:turn(pin(1, 0), :quarter), plain()) == Mismatch { fault: :shape }
   expect mismatch(:turn(origin, :sixth), plain()) == Mismatch { fault: :off_grid }
   expect mismatch(:turn(origin, :quarter), one_dark) is none
 
   var inlaid = plain()
   inlaid.lay(origin, Piece { outline: square_outline, glaze: :ivory, inlay: arrow })
-  expect mismatch(:turn(origin, :half), inlaid) == Mismatch { fault: :detail, spots: [origin] }
+  expect mismatch(:turn(origin, :half), inlaid)
+    == Mismatch { fault: :detail, clashes: [Clash { spot: origin, fault: :detail }] }
 }
 
 test "a line between a checkerboard's columns is a glide, and one between stripes isn't" {

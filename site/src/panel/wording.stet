@@ -41,8 +41,8 @@ pub table praise(verdict: Verdict, mark: Mark) -> Str {
 pub table complaint(fault: Fault) -> Text {
   :off_grid            => "A single star may look right, but the stars around it don't line up."
   :shape               => "The copy's pieces don't line up with the ones beneath."
-  :color(above, below) => "In the ringed pieces the colors differ: {above.name} lands on {below.name}."
-  :detail              => "The colors all match, but the details in the ringed pieces don't."
+  :color(above, below) => "The ringed pieces don't match. For one, {above.name} lands on {below.name}."
+  :detail              => "The ringed pieces don't match. Look closely at the details in them."
 }
 
 pub const glide_note = "It would fit if it also slid along the line. That's called a glide."

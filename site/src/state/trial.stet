@@ -26,6 +26,12 @@ pub live wall = workshop.puzzle.pattern
 pub live tested_mark = @current?.mark
 pub live mismatch = if @tested_mark is some(mark) { tracing.mismatch(mark, @wall) } else { none }
 
+pub live clashes = if @is_copy_shown and @progress == 100.0 {
+  @mismatch?.clashes else []
+} else {
+  []
+}
+
 // A new mark is saved at once, but the score and the lists don't give its verdict away.
 pub live settled = if not @has_landed and @current?.occasion == :new {
   Round.replay(workshop.survey, workshop.marks.filter(mark => mark != @tested_mark))
