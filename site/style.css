@@ -43,6 +43,20 @@ html { background: var(--plaster) }
   font-weight: 400;
 }
 
+/* A slip of paper in the panel. */
+.note {
+  --tone: var(--foreground);
+  flex: none;
+  padding: 0.75rem 1rem;
+  border: 1px solid var(--rule);
+  border-radius: var(--radius);
+  background: var(--paper);
+  outline: none;
+}
+
+.note h3 { margin: 0; color: var(--tone); font: 700 1.15rem/1.3 var(--font-heading) }
+.note p { margin: 0.3rem 0 0; line-height: 1.45 }
+
 @media (max-width: 54rem) {
   .workshop { width: auto; max-width: 38rem; padding: 0 0.75rem 2rem }
   .workshop > main { grid-template-columns: minmax(0, 1fr); gap: 0.9rem }

@@ -1,3 +1,4 @@
+import widgets/dialog
 import ./board/board { Board }
 import ./panel/panel { Panel }
 
@@ -11,5 +12,6 @@ view Page() {
       <Board/>
       <Panel/>
     </main>
+    <dialog.ConfirmDialog/>
   </div>
 }

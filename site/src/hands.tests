@@ -1,5 +1,12 @@
 // Helpers that work the board as a person does. Places are in cells from its middle.
-import test_tabs { BrowserTab, css, open_tab, wait }
+import json
+import test_tabs { BrowserTab, css, open_blank_tab, open_tab, wait }
+import ./making/puzzle { Plan }
+import ./making/vector { Vector, on_wall, polar }
+import ./panel/tools
+import ./panel/wording
+import ./rules/grid { Grid }
+import ./rules/mark { Mark }
 
 const wall = css(".wall")
 
@@ -47,3 +54,27 @@ pub fn verdict(tab: BrowserTab) -> List<Text> {
 }
 
 pub fn paths(tab: BrowserTab, look: Str) -> Int { tab.count(css(".symbol.{look}")) }
+
+// Makes a mark by pointing at its pins, with the tool that it needs.
+pub fn make(tab: BrowserTab, mark: Mark, grid: Grid) {
+  tab.click(css(".tools button", text: tools.label(wording.tool_for(mark))))
+  places: List<Vector> = match mark {
+    :mirror(through, slope) => {
+      pin = on_wall(through, grid)
+      [pin, pin + polar(0.6, F64(slope.degrees))]
+    }
+    :turn(center, _) => [on_wall(center, grid)]
+    :repeat(patch) => patch.corners()[..3].map(corner => on_wall(corner, grid))
+  }
+
+  for place in places { click_at(tab, place.x, place.y) }
+}
+
+// Opens the page as if she had come to this pattern, with these marks made.
+pub fn open_at(plan: Plan, marks: [Mark] = []) -> BrowserTab {
+  tab = open_blank_tab()
+  tab.store(:local, "zellige", json.fill(`{"plan": ?, "marks": ?}`, plan, marks))
+  tab.visit("/")
+  tab.set_frame_rate(5)
+  tab
+}

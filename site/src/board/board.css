@@ -9,6 +9,7 @@
   user-select: none;
 }
 
+.board.finished { cursor: default; touch-action: auto }
 .board:focus-visible { outline: 3px solid var(--ring); outline-offset: 5px }
 
 .board > svg { position: absolute; inset: 0; width: 100%; height: 100%; will-change: transform }

@@ -2,8 +2,9 @@
 import ../making/vector { Vector }
 import ../state/hand
 import ../state/trial
+import ../state/workshop
 import ./drawing { edge, whole_board }
-import ./overlay { Draft, Finds, Pins, Tested }
+import ./overlay { Draft, Finds, Missed, Pins, Tested }
 import ./sheet { Clashes, Sheet }
 import ./tiles { Tiles }
 
@@ -11,6 +12,7 @@ pub view Board() {
   <div
     id="board"
     class="board"
+    class.finished={workshop.is_finished}
     role="application"
     tabindex="0"
     aria-label="The pattern"
@@ -29,11 +31,11 @@ pub view Board() {
     <Layer class="marks">
       if not trial.clashes.is_empty() { <Clashes clashes={trial.clashes}/> }
       if not trial.is_copy_shown {
-        <Pins/>
+        if workshop.is_finished { <Missed/> } else { <Pins/> }
         <Finds/>
       }
       <Tested/>
-      <Draft/>
+      if not workshop.is_finished { <Draft/> }
     </Layer>
   </div>
 }

@@ -10,6 +10,7 @@ path { fill: none; stroke-linecap: round; stroke-linejoin: round }
 .echo { --width: 1.5px; opacity: 0.8 }
 .echo .edge { stroke-width: 4px }
 .draft, .held, .tested { --tone: #ffe45e }
+.missed { --tone: var(--alarm) }
 .draft:not(.badge-sign) .line { stroke-dasharray: 12 10 }
 
 .pins { --width: 6px }

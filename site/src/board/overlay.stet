@@ -7,7 +7,7 @@ import ../state/workshop
 import ./sketch { pins_on_board }
 import ./symbols
 
-pub type Look = found | echo | draft | tested
+pub type Look = found | echo | draft | tested | missed
 
 // A dark edge keeps the line clear on any glaze.
 pub view Symbol(mark: Mark, look: Look) {
@@ -36,6 +36,10 @@ pub view Finds() {
 
   for i, mark in @echoes key i { <Symbol mark={mark} look={:echo}/> }
   for i, mark in @finds key i { <Symbol mark={mark} look={:found}/> }
+}
+
+pub view Missed() {
+  for i, mark in workshop.round.missed() key i { <Symbol mark={mark} look={:missed}/> }
 }
 
 pub view Tested() {

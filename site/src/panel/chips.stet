@@ -24,6 +24,15 @@ pub view AttemptList(attempts: List<Attempt>) {
   </section>
 }
 
+pub view MissedList(marks: List<Mark>) {
+  <section class="missed">
+    <h3>"Missed: pick one to see it tested"</h3>
+    <ul>
+      for i, mark in marks key i { <li class="is-wrong"><Chip mark={mark}></Chip></li> }
+    </ul>
+  </section>
+}
+
 view Chip(mark: Mark, children: view()) {
   <button
     aria-pressed={trial.tested_mark == mark}

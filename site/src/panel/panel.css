@@ -1,5 +1,22 @@
-.panel { display: flex; flex-direction: column; gap: 0.8rem; min-height: 0 }
+.panel { display: flex; flex-direction: column; gap: 0.75rem }
 
 header { display: flex; align-items: end; justify-content: space-between; gap: 1rem }
 h2 { margin: 0; font: 700 1.45rem/1.15 var(--font-heading) }
-.points { margin: 0; font-weight: 600; white-space: nowrap; font-variant-numeric: tabular-nums }
+
+.eyebrow { margin: 0 0 0.1rem; color: var(--muted-foreground); font-size: 0.75rem; font-weight: 600; letter-spacing: 0.07em; text-transform: uppercase }
+.eyebrow strong { color: var(--wrong) }
+
+.points { margin: 0; color: var(--muted-foreground); line-height: 1.15; white-space: nowrap }
+.points b { color: var(--foreground); font: 700 1.45rem/1 var(--font-heading) }
+
+.notes { display: flex; flex: 1; flex-direction: column; gap: 0.75rem }
+
+footer { display: flex; flex-wrap: wrap; gap: 0.4rem }
+footer button { height: 2.75rem; font-size: 1rem }
+footer .primary { flex: 1 }
+.hint { width: 100%; margin: 0; color: var(--muted-foreground) }
+
+@media (min-width: 54.01rem) {
+  .panel { height: max(var(--board-size), 34rem) }
+  .notes { min-height: 0; margin: -3px; padding: 3px; overflow-y: auto }
+}

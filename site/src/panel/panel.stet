@@ -1,18 +1,121 @@
 // The column beside the board.
+import icons { Icon }
+import widgets/dialog
+import ../rules/wallpaper
 import ../state/trial
 import ../state/workshop
-import ./chips { AttemptList }
+import ./chips { AttemptList, MissedList }
 import ./tools { Tools }
 import ./verdict { VerdictCard }
+import ./wording
 
 pub view Panel() {
   <div class="panel">
-    <header>
-      <h2>{workshop.puzzle.design_name}</h2>
-      <p class="points">{trial.settled.points().with_noun("point", "points")}</p>
-    </header>
-    <Tools/>
-    if trial.current is some(tested) { <VerdictCard tested={tested}/> }
-    if not trial.settled.attempts.is_empty() { <AttemptList attempts={trial.settled.attempts}/> }
+    <Heading/>
+    if not workshop.is_finished { <Tools/> }
+    <div class="notes">
+      if workshop.is_finished { <Result/> }
+      if trial.current is some(tested) {
+        <VerdictCard tested={tested}/>
+      } else if not workshop.is_finished and workshop.marks.is_empty() {
+        <Brief/>
+      }
+      if workshop.is_finished and not workshop.round.missed().is_empty() {
+        <MissedList marks={workshop.round.missed()}/>
+      }
+      if not trial.settled.attempts.is_empty() { <AttemptList attempts={trial.settled.attempts}/> }
+    </div>
+    if workshop.is_finished { <NextFooter/> } else { <FinishFooter key={workshop.number}/> }
   </div>
+}
+
+view Heading() {
+  live points = trial.settled.points()
+
+  <header>
+    <div>
+      <p class="eyebrow">
+        "Pattern {workshop.number}"
+        if workshop.puzzle.trick is not none { <strong>" · a near miss"</strong> }
+      </p>
+      <h2>{workshop.puzzle.design_name}</h2>
+    </div>
+    <p class="points">
+      <b>{@points}</b>
+      if workshop.is_finished { " of {workshop.round.most_points()}" }
+      " points"
+    </p>
+  </header>
+}
+
+view Brief() {
+  <div class="note brief">
+    if workshop.puzzle.trick is none {
+      <h3>"See it before you cut it"</h3>
+      <p>
+        "Mark every mirror line, every center of a turn, and the smallest patch that repeats. "
+        "A transparent copy tests each one."
+      </p>
+      <p>"Color counts as much as shape, and each symmetry needs marking in only one repeat."</p>
+    } else {
+      <h3>"Look twice"</h3>
+      <p>
+        "This one was made from your own slips. A single piece in each repeat decides whether "
+        "one kind of symmetry is there or not."
+      </p>
+    }
+  </div>
+}
+
+view Result() {
+  live family = wallpaper.classify(workshop.survey)
+
+  <div class="note result" id="result" tabindex="-1">
+    <h3>{wording.result(workshop.round)}</h3>
+    <p>"This pattern's family is " <b>{@family.name}</b> ". {@family.summary}"</p>
+  </div>
+}
+
+view FinishFooter() {
+  var shows_hint = false
+
+  <footer>
+    <p class="hint" role="status">if @shows_hint { {wording.remaining(trial.settled.missed())} }</p>
+    <button class="ghost" aria-pressed={@shows_hint} on.click={@shows_hint = not @shows_hint}>
+      "What's left?"
+    </button>
+    <button class="primary" on.click={await finish()}>
+      "I've found them all"
+    </button>
+  </footer>
+}
+
+fn finish() {
+  number = workshop.number
+  if workshop.marks.is_empty() {
+    detail = "Everything in it will count as missed."
+    if not await dialog.confirm("Finish without a mark?", detail: detail, accept: "Finish") { return }
+  }
+
+  if workshop.number != number { return }
+  workshop.finish()
+  Window.focus("result")
+}
+
+view NextFooter() {
+  live is_near_miss = workshop.notebook.next_lesson() is :near_miss(_)
+
+  <footer>
+    <p class="hint">if @is_near_miss { "The next is a near miss, made from your slips." }</p>
+    <button
+      class="primary"
+      on.click={
+        workshop.move_on()
+        Window.focus("board")
+      }
+    >
+      "Next pattern"
+      <Icon name={icons.arrow_right}/>
+    </button>
+  </footer>
 }

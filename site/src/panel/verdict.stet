@@ -10,7 +10,7 @@ pub view VerdictCard(tested: Trial) {
   live is_glide = trial.mismatch is not none and tracing.is_glide(tested.mark, trial.wall)
   live tone = if trial.has_landed { @outcome.verdict.name } else { "waiting" }
 
-  <div class="verdict is-{@tone}">
+  <div class="note verdict is-{@tone}">
     <div role="status">
       if not trial.has_landed {
         <h3>{wording.moving(tested.mark)}</h3>

@@ -2,7 +2,7 @@
 import ../board/sketch { Tool }
 import ../board/tracing { Fault }
 import ../rules/mark { Mark }
-import ../rules/round { Verdict }
+import ../rules/round { Round, Verdict }
 import ../rules/skill { skill_for }
 
 pub fn tool_for(mark: Mark) -> Tool {
@@ -46,3 +46,23 @@ pub table complaint(fault: Fault) -> Text {
 }
 
 pub const glide_note = "It would fit if it also slid along the line. That's called a glide."
+
+pub fn remaining(missed: [Mark]) -> Text {
+  mirrors = missed.count(mark => mark is :mirror(..))
+  turns = missed.count(mark => mark is :turn(..))
+  var parts = List<Text>()
+  if mirrors > 0 { parts.push(mirrors.with_noun("mirror", "mirrors")) }
+  if turns > 0 { parts.push(turns.with_noun("turn", "turns")) }
+  if missed.size > mirrors + turns { parts.push("the smallest repeat") }
+
+  last = parts.pop() else return "There's nothing left to find."
+  if parts.is_empty() { "Still to find: {last}." } else { "Still to find: {parts.join(", ")} and {last}." }
+}
+
+pub fn result(round: Round) -> Text {
+  if round.is_flawless() { return "A flawless eye" }
+  total = round.survey.answers.size
+  found = "You found {total - round.missed().size} of {total}"
+  imagined = round.false_sightings().size
+  if imagined == 0 { found } else { "{found}, and imagined {imagined}" }
+}

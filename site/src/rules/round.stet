@@ -96,5 +96,7 @@ pub fn Round.false_sightings(self) -> List<Mark> {
   @attempts.filter(attempt => attempt.verdict == :wrong).map(attempt => attempt.mark)
 }
 
+pub fn Round.is_flawless(self) -> Bool { @missed().is_empty() and @false_sightings().is_empty() }
+
 pub fn Round.points(self) -> Int { @attempts.sum(attempt => attempt.points) }
 pub fn Round.most_points(self) -> Int { @survey.answers.size * points_per_answer }

@@ -22,6 +22,14 @@ var press: Press? = none
 pub live aimed_pin = @aim.map(place => nearest_pin(place, workshop.grid))
 pub live preview = if @aim is some(place) { @sketch.preview(place, workshop.grid) } else { none }
 
+// This also hears when another tab finishes the pattern or moves on.
+task start_afresh {
+  restart on workshop.plan, workshop.is_finished
+
+  interrupt()
+  trial.clear()
+}
+
 pub fn pick_up(tool: Tool) {
   trial.lift_copy()
   @sketch = Sketch(tool)
@@ -75,6 +83,7 @@ pub fn step(direction: Vector) {
 pub fn place_pin() {
   place = @aim else return
   trial.lift_copy()
+  if workshop.is_finished { return }
   if @sketch.place(place, workshop.grid) is some(mark) { trial.submit(mark) }
 }
 

@@ -2,7 +2,10 @@
 import json { Json }
 import ../making/puzzle { Plan }
 import ../rules/mark { Mark }
+import ../rules/notebook { Notebook }
 import ../rules/point { Point, cell }
+import ../rules/round { Round }
+import ../rules/survey { Survey }
 
 // Everyone begins with the same cobalt rosettes.
 const first_plan = Plan { lesson: :fresh(:p4m), seed: 36 }
@@ -10,15 +13,42 @@ const first_plan = Plan { lesson: :fresh(:p4m), seed: 36 }
 // The saved text could have been edited by hand, and the judge's sums mustn't overflow.
 type SavedMark = Mark where is_near_board(it)
 
-pub type Progress { pub readonly plan: Plan = first_plan, pub readonly marks: List<SavedMark> = [] }
+pub type Progress {
+  pub readonly plan: Plan = first_plan,
+  pub readonly number: u32 = 1,
+  pub readonly marks: List<SavedMark> = [],
+  pub readonly is_finished: Bool = false,
+  pub readonly notebook: Notebook = Notebook(),
+}
 pub Progress is Json
 
 pub fn Progress.new() -> Progress { Progress {} }
 
 // Each change names the pattern that it's for, since another tab may have moved on to the next.
 pub fn Progress.add_mark(edit self, plan: Plan, mark: Mark) {
+  // Nothing can be marked once the answers have been shown.
+  claim if old @is_finished { identical(self, old self) }
+
+  if plan != @plan or @is_finished { return }
   saved = SavedMark(mark)
-  if plan == @plan and not @marks.has(saved) { @marks.push(saved) }
+  if not @marks.has(saved) { @marks.push(saved) }
+}
+
+pub fn Progress.finish(edit self, plan: Plan, survey: Survey) {
+  // A pattern is counted only once.
+  claim if old @is_finished { identical(self, old self) }
+
+  if plan != @plan or @is_finished { return }
+  @notebook.learn(plan.lesson, Round.replay(survey, @marks.map(mark => mark)))
+  @is_finished = true
+}
+
+pub fn Progress.move_on(edit self, seed: u32) {
+  if not @is_finished { return }
+  @plan = Plan { lesson: @notebook.next_lesson(), seed }
+  @number += 1
+  @marks.clear()
+  @is_finished = false
 }
 
 fn is_near_board(mark: Mark) -> Bool {

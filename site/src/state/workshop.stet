@@ -15,8 +15,21 @@ pub live survey = Survey(@puzzle.pattern)
 pub live grid = @puzzle.pattern.grid
 pub live marks: List<Mark> = @saved.value.marks.map(mark => mark)
 pub live round = Round.replay(@survey, @marks)
+pub live number = @saved.value.number
+pub live is_finished = @saved.value.is_finished
+pub live notebook = @saved.value.notebook
 
 pub fn submit(mark: Mark) {
   current = @plan
   @saved.change(it => it.add_mark(current, mark))
+}
+
+pub fn finish() {
+  (current, answers) = (@plan, @survey)
+  @saved.change(it => it.finish(current, answers))
+}
+
+pub fn move_on() {
+  seed = u32(Random.below(1_000_000_000))
+  @saved.change(it => it.move_on(seed))
 }

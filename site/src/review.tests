@@ -1,0 +1,105 @@
+import test_tabs { css, open_tab }
+import ./hands { click_at, drag, make, open_at, open_page, paths, points, verdict }
+import ./making/puzzle { Plan }
+import ./rules/mark { Mark }
+import ./rules/samples { pin }
+import ./rules/survey { Survey }
+
+with test_tabs
+
+const first = Plan { lesson: :fresh(:p4m), seed: 36 }
+const upright = Mark.mirror(pin(0, 0), :upright)
+const false_quarter = Mark.turn(pin(1, 1), :quarter)
+
+test "finding all eleven by hand is flawless, and leads to a new pattern" {
+  set_time_limit(120s)
+  tab = open_page()
+  for to in [(0.0, 1.0), (1.0, 0.0), (1.0, 1.0), (1.0, -1.0)] { drag(tab, (0.0, 0.0), to) }
+  for to in [(2.0, 1.0), (2.0, -1.0)] { drag(tab, (1.0, 0.0), to) }
+  tab.click("Quarter turn")
+  for x in [0.0, 1.0] { click_at(tab, x, 0.0) }
+  tab.click("Half turn")
+  for x in [-0.5, 0.5] { click_at(tab, x, 0.5) }
+  tab.click("Repeat")
+  for (x, y) in [(0.0, 0.0), (2.0, 0.0), (1.0, 1.0)] { click_at(tab, x, y) }
+  tab.click("I've found them all")
+  expect tab.is_visible("A flawless eye") and points(tab) == "110 of 110 points"
+  expect tab.has_text(css(".result"), "family is p4m.") and tab.is_focused(css("#result"))
+
+  tab.click("Next pattern")
+  expect tab.texts(css(".eyebrow")) == ["Pattern 2"] and points(tab) == "0 points"
+  expect paths(tab, "found") == 0 and tab.count(css(".verdict")) == 0
+}
+
+test "a honeycomb's answers can all be marked by hand" {
+  set_time_limit(120s)
+  plan = Plan { lesson: :fresh(:p6m), seed: 2 }
+  tab = open_at(plan)
+  for answer in Survey(puzzle.make(plan).pattern).answers { make(tab, answer, :honeycomb) }
+  tab.click("I've found them all")
+  expect tab.is_visible("A flawless eye") and points(tab) == "130 of 130 points"
+}
+
+test "the hint counts what's left, and is put away for the next pattern" {
+  tab = open_at(first, marks: [upright, Mark.turn(pin(0, 0), :half), Mark.turn(pin(1, 1), :half)])
+  expect tab.texts(css(".hint")).join("") == ""
+  tab.click("What's left?")
+  expect tab.is_visible("Still to find: 5 mirrors, 3 turns and the smallest repeat.")
+  tab.click("I've found them all")
+  tab.click("Next pattern")
+  expect tab.texts(css(".hint")).join("") == ""
+}
+
+test "the review shows what she missed, and takes no more marks" {
+  tab = open_at(first, marks: [upright, false_quarter, Mark.turn(pin(0, 0), :quarter)])
+  tab.click("I've found them all")
+  expect tab.is_visible("You found 2 of 11, and imagined 1") and points(tab) == "20 of 110 points"
+  diagonal = "Diagonal mirror"
+  expect tab.texts(css("section.missed li")) == [
+    "Level mirror",
+    diagonal,
+    diagonal,
+    diagonal,
+    diagonal,
+    "Quarter turn",
+    "Half turn",
+    "Half turn",
+    "Repeat",
+  ]
+  expect paths(tab, "missed") == 9 and paths(tab, "found") == 2
+
+  tab.click("Level mirror")
+  expect verdict(tab) == ["Level mirror", "Every piece lands on one of the same shape and color."]
+  drag(tab, (0.0, 0.0), (1.0, 0.0))
+  expect points(tab) == "20 of 110 points"
+}
+
+test "a double click doesn't skip the review, or the next pattern" {
+  tab = open_at(first, marks: [upright])
+  tab.double_click("I've found them all")
+  expect tab.is_visible("You found 1 of 11")
+  tab.double_click("Next pattern")
+  expect tab.is_visible("I've found them all") and not tab.is_visible("Finish without a mark?")
+}
+
+test "finishing with no marks has to be confirmed" {
+  tab = open_page()
+  tab.click("I've found them all")
+  expect tab.is_visible("Finish without a mark?")
+  tab.click("Cancel")
+  expect tab.is_visible("Mirror")
+  tab.click("I've found them all")
+  tab.click("Finish")
+  expect tab.is_visible("You found 0 of 11")
+}
+
+test "a tab that's halfway through a mark follows another to the next pattern" {
+  tab = open_at(first, marks: [upright])
+  click_at(tab, 1.0, 1.0)
+  other = open_tab("/")
+  other.click("I've found them all")
+  other.click("Next pattern")
+  click_at(tab, 0.0, 0.0)
+  expect points(tab) == "0 points" and tab.count(css(".attempts li")) == 0
+  expect tab.texts(css(".eyebrow")) == ["Pattern 2 · a near miss"]
+}
