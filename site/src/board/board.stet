@@ -4,7 +4,7 @@ import ../state/hand
 import ../state/trial
 import ../state/workshop
 import ./drawing { edge, whole_board }
-import ./overlay { Draft, Finds, Missed, Pins, Tested }
+import ./overlay { Changed, Draft, Finds, Missed, Pins, Tested }
 import ./sheet { Clashes, Sheet }
 import ./tiles { Tiles }
 
@@ -30,10 +30,11 @@ pub view Board() {
     </Layer>
     <Layer class="marks">
       if not trial.clashes.is_empty() { <Clashes clashes={trial.clashes}/> }
-      if not trial.is_copy_shown {
+      if not trial.is_copy_shown and not trial.shows_twin {
         if workshop.is_finished { <Missed/> } else { <Pins/> }
         <Finds/>
       }
+      if workshop.revealed_trick is some(trick) { <Changed pair={trick.pair}/> }
       <Tested/>
       if not workshop.is_finished { <Draft/> }
     </Layer>

@@ -11,6 +11,7 @@ path { fill: none; stroke-linecap: round; stroke-linejoin: round }
 .echo .edge { stroke-width: 4px }
 .draft, .held, .tested { --tone: #ffe45e }
 .missed { --tone: var(--alarm) }
+.changed { --tone: #ffe45e; --width: 3px }
 .draft:not(.badge-sign) .line { stroke-dasharray: 12 10 }
 
 .pins { --width: 6px }

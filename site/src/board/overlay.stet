@@ -1,6 +1,7 @@
 // What's drawn over the tiles: the pins, her marks, and the one that she's making.
 import ../making/vector { on_wall }
 import ../rules/mark { Mark }
+import ../rules/near_miss { NearMiss }
 import ../state/hand
 import ../state/trial
 import ../state/workshop
@@ -42,8 +43,15 @@ pub view Missed() {
   for i, mark in workshop.round.missed() key i { <Symbol mark={mark} look={:missed}/> }
 }
 
+// Circles the piece that makes a near miss, in every repeat.
+pub view Changed(pair: NearMiss) {
+  live path = symbols.circles(pair.whole, pair.changed_spots())
+
+  <g class="changed"><path class="edge" d={@path}/><path class="line" d={@path}/></g>
+}
+
 pub view Tested() {
-  if trial.is_copy_shown and trial.tested_mark is some(mark) {
+  if (trial.is_copy_shown or trial.shows_twin) and trial.tested_mark is some(mark) {
     <Symbol mark={mark} look={:tested}/>
   }
 }

@@ -2,9 +2,10 @@
 import ../making/vector { Vector, on_wall, polar }
 import ../rules/grid { Grid, Turn, axis }
 import ../rules/mark { Mark }
+import ../rules/pattern { Pattern }
 import ../rules/point { Point }
 import ../rules/survey { Survey }
-import ./drawing { coordinates, half_width, polygon }
+import ./drawing { coordinates, half_width, polygon, repeats, whole_board }
 import ./sketch { pins_on_board }
 
 const badge_radius = 0.095
@@ -12,8 +13,8 @@ const badge_radius = 0.095
 pub fn path(mark: Mark, grid: Grid) -> Text {
   match mark {
     :mirror(through, slope) => {
-      (pin, reach) = (on_wall(through, grid), polar(3.0 * half_width, F64(slope.degrees)))
-      line([pin - reach, pin + reach])
+      (pin, length) = (on_wall(through, grid), polar(3.0 * half_width, F64(slope.degrees)))
+      line([pin - length, pin + length])
     }
     :turn(center, turn) => badge(turn, on_wall(center, grid), badge_radius)
     :repeat(patch) => polygon(patch.corners().map(corner => on_wall(corner, grid)))
@@ -36,6 +37,24 @@ pub fn badge(turn: Turn, center: Vector, radius: F64) -> Text {
 // A dot of no length at each pin, which the stroke gives a size.
 pub fn dots(pins: [Point], grid: Grid) -> Text {
   pins.map(pin => "M{coordinates(on_wall(pin, grid))}h0").join("")
+}
+
+// A circle round the piece at each of these spots, in every repeat on the board.
+pub fn circles(pattern: Pattern, spots: [Point]) -> Text {
+  grid = pattern.grid
+  places = spots.flat_map(spot => repeats(spot, grid, whole_board))
+  places.map(place => circle(on_wall(place, grid), reach(pattern, place) + 0.03)).join("")
+}
+
+fn reach(pattern: Pattern, spot: Point) -> F64 {
+  corners = pattern.piece_at(spot)?.outline else []
+  corners.map(corner => on_wall(corner, pattern.grid).length()).max() else 0.0
+}
+
+fn circle(center: Vector, radius: F64) -> Text {
+  (left, right) = (coordinates(center - Vector { x: radius }), coordinates(center + Vector { x: radius }))
+  radii = coordinates(Vector { x: radius, y: radius })
+  "M{left}A{radii} 0 0 0 {right}A{radii} 0 0 0 {left}Z"
 }
 
 // The same mirror or turn in all the other repeats on the board.

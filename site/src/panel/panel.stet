@@ -6,6 +6,7 @@ import ../state/trial
 import ../state/workshop
 import ./chips { AttemptList, MissedList }
 import ./tools { Tools }
+import ./trick { TrickCard }
 import ./verdict { VerdictCard }
 import ./wording
 
@@ -15,6 +16,7 @@ pub view Panel() {
     if not workshop.is_finished { <Tools/> }
     <div class="notes">
       if workshop.is_finished { <Result/> }
+      if workshop.revealed_trick is some(trick) { <TrickCard trick={trick}/> }
       if trial.current is some(tested) {
         <VerdictCard tested={tested}/>
       } else if not workshop.is_finished and workshop.marks.is_empty() {

@@ -46,6 +46,7 @@ fn outcome_of(tested: Trial) -> Attempt {
   mark = tested.mark
   if trial.mismatch is not none { return Attempt { mark, verdict: :wrong } }
   if tested.occasion == :repeated { return Attempt { mark, verdict: :known } }
+  if trial.shows_twin { return Attempt { mark, verdict: :found } }
   workshop.round.attempts.first_where(attempt => attempt.mark == mark)
     else Attempt { mark, verdict: :found }
 }

@@ -22,7 +22,10 @@ pub var is_copy_shown = false
 // The verdict is held back until the copy first lands.
 pub var has_landed = false
 
-pub live wall = workshop.puzzle.pattern
+// Once she has finished a near miss, she can put its twin on the board in its place.
+pub var shows_twin = false
+
+pub live wall = if @shows_twin and workshop.revealed_trick is some(trick) { trick.twin() } else { workshop.puzzle.pattern }
 pub live tested_mark = @current?.mark
 pub live mismatch = if @tested_mark is some(mark) { tracing.mismatch(mark, @wall) } else { none }
 
@@ -45,7 +48,10 @@ pub fn submit(mark: Mark) {
   play(Trial { mark, occasion })
 }
 
-pub fn review(mark: Mark) { play(Trial { mark, occasion: :review }) }
+pub fn review(mark: Mark, on_twin: Bool = false) {
+  @shows_twin = on_twin
+  play(Trial { mark, occasion: :review })
+}
 
 action play(trial: Trial) {
   restart if running
@@ -81,4 +87,5 @@ pub fn lift_copy() {
 pub fn clear() {
   lift_copy()
   @current = none
+  @shows_twin = false
 }

@@ -18,6 +18,7 @@ pub live round = Round.replay(@survey, @marks)
 pub live number = @saved.value.number
 pub live is_finished = @saved.value.is_finished
 pub live notebook = @saved.value.notebook
+pub live revealed_trick = if @is_finished { @puzzle.trick } else { none }
 
 pub fn submit(mark: Mark) {
   current = @plan

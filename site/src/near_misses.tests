@@ -1,0 +1,79 @@
+import test_tabs { BrowserTab, css }
+import ./hands { make, open_at, paths, points, verdict }
+import ./making/puzzle { Plan }
+import ./rules/mark { Mark }
+import ./rules/piece { Glaze }
+import ./rules/samples { pin }
+import ./rules/skill { Skill, Slip, Weakness }
+import ./rules/survey { Survey }
+
+with test_tabs
+
+const first = Plan { lesson: :fresh(:p4m), seed: 36 }
+
+fn story(tab: BrowserTab) -> List<Text> { tab.texts(css(".trick h3, .trick p")) }
+
+fn near_miss(skill: Skill, slip: Slip, seed: u32) -> Plan {
+  Plan { lesson: :near_miss(Weakness { skill, slip }), seed }
+}
+
+// The pieces that are drawn in one glaze.
+fn drawn_in(tab: BrowserTab, color: Str) -> Int {
+  path = tab.attribute(css(`.wall path[fill="` + color + `"]`), "d") else ""
+  path.bytes.count(byte => byte == 'M')
+}
+
+test "a false quarter turn leads to a pattern in which one piece destroys a quarter turn" {
+  answers = Survey(puzzle.make(first).pattern).answers
+  tab = open_at(first, marks: answers + [Mark.turn(pin(1, 1), :quarter)])
+  tab.click("I've found them all")
+  expect tab.is_visible("The next is a near miss, made from your slips.")
+  tab.click("Next pattern")
+  expect tab.is_visible("Look twice") and tab.count(css(".trick, .changed")) == 0
+
+  tab.click("I've found them all")
+  tab.click("Finish")
+  expect story(tab)[1].starts_with("You had imagined a quarter turn, so the circled piece destroys")
+  expect tab.count(css(".changed")) == 1
+  tab.click("Test it here")
+  expect verdict(tab)[0] == "Not a quarter turn"
+  tab.click("Test it on the twin")
+  expect verdict(tab)[0] == "Quarter turn" and paths(tab, "missed") == 0
+
+  tab.click("Next pattern")
+  expect tab.count(css(".trick, .changed, .verdict")) == 0
+}
+
+test "a missed mirror leads to a pattern in which one piece creates that mirror" {
+  answers = Survey(puzzle.make(first).pattern).answers
+  tab = open_at(first, marks: answers.filter(answer => answer is not :mirror(_, :level)))
+  tab.click("I've found them all")
+  tab.click("Next pattern")
+  tab.click("I've found them all")
+  tab.click("Finish")
+  expect story(tab)[0] == "It slipped past you again"
+  expect story(tab)[1].starts_with("You had missed a level mirror, so the circled piece creates")
+  tab.click("Test it here")
+  expect verdict(tab)[0] == "Level mirror"
+  tab.click("Test it on the twin")
+  expect verdict(tab)[0] == "Not a level mirror"
+}
+
+test "falling for a near miss is a false sighting, and the twin differs as the card says" {
+  plan = near_miss(:half_turn, :imagined, 2)
+  made = puzzle.make(plan)
+  tab = open_at(plan)
+  make(tab, made.trick?.pair.mark else panic("it's a near miss"), made.pattern.grid)
+  expect verdict(tab)[0] == "Not a half turn" and points(tab) == "0 points"
+  tab.click("I've found them all")
+  expect story(tab)[0] == "You imagined it again"
+  expect story(tab)[1].ends_with("It's ivory here, and saffron in the twin.")
+
+  (first_before, second_before) =
+    (drawn_in(tab, Glaze.ivory.color), drawn_in(tab, Glaze.saffron.color))
+  circles = (tab.attribute(css(".changed .line"), "d") else "").bytes.count(byte => byte == 'M')
+  tab.click("Test it on the twin")
+  expect circles > 0
+  expect drawn_in(tab, Glaze.ivory.color) == first_before - circles
+  expect drawn_in(tab, Glaze.saffron.color) == second_before + circles
+}

@@ -1,0 +1,51 @@
+// The card that gives away a near miss, once she has finished it.
+import ../making/puzzle { Trick }
+import ../rules/round { Round }
+import ../rules/skill { Skill, Slip, skill_for }
+import ../state/trial
+import ../state/workshop
+
+pub view TrickCard(trick: Trick) {
+  live skill = skill_for(trick.pair.mark)
+  live is_testing = trial.tested_mark == trick.pair.mark
+
+  <div class="note trick">
+    <h3>{headline(trick.slip, has_slipped(trick.slip, @skill, workshop.round))}</h3>
+    <p>"{effect(trick.slip, @skill)} {difference(trick)}"</p>
+    <div class="segmented" role="group" aria-label="Compare">
+      <button aria-pressed={@is_testing and not trial.shows_twin} on.click={trial.review(trick.pair.mark)}>
+        "Test it here"
+      </button>
+      <button aria-pressed={trial.shows_twin} on.click={trial.review(trick.pair.mark, on_twin: true)}>
+        "Test it on the twin"
+      </button>
+    </div>
+  </div>
+}
+
+fn has_slipped(slip: Slip, skill: Skill, round: Round) -> Bool {
+  slips = if slip == :missed { round.missed() } else { round.false_sightings() }
+  slips.any(mark => skill_for(mark) == skill)
+}
+
+table headline(slip: Slip, has_slipped: Bool) -> Str {
+  :missed   | true  => "It slipped past you again"
+  :missed   | false => "This time you saw it"
+  :imagined | true  => "You imagined it again"
+  :imagined | false => "You weren't fooled"
+}
+
+table effect(slip: Slip, skill: Skill) -> Text {
+  :missed   | :repeat => "You had missed the smallest repeat, so the circled piece creates a smaller one."
+  :missed   | _ => "You had missed {skill.one}, so the circled piece creates one."
+  :imagined | _ => "You had imagined {skill.one}, so the circled piece destroys one."
+}
+
+fn difference(trick: Trick) -> Text {
+  here = trick.shown().piece_at(trick.pair.spot) else panic("the changed piece is in both")
+  there = trick.twin().piece_at(trick.pair.spot) else panic("the changed piece is in both")
+  if here.glaze != there.glaze { return "It's {here.glaze.name} here, and {there.glaze.name} in the twin." }
+  if here.inlay.is_empty() { return "It's plain here, and has an inlay in the twin." }
+  if there.inlay.is_empty() { return "It has an inlay here, and is plain in the twin." }
+  "It has a different inlay in the twin."
+}
