@@ -13,6 +13,8 @@
   --wrong: light-dark(#b3125f, #ff8fc2);
   --gold: light-dark(#85590a, #f0c568);
   --alarm: #ff2f92;
+  --chalk: #ffe45e;
+  --mint: #6dffb8;
 }
 
 html { background: var(--plaster) }
@@ -47,11 +49,11 @@ html { background: var(--plaster) }
 .note {
   --tone: var(--foreground);
   flex: none;
+  min-height: 8.6rem;
   padding: 0.75rem 1rem;
   border: 1px solid var(--rule);
   border-radius: var(--radius);
   background: var(--paper);
-  outline: none;
 }
 
 .note h3 { margin: 0; color: var(--tone); font: 700 1.15rem/1.3 var(--font-heading) }
@@ -63,4 +65,6 @@ html { background: var(--plaster) }
   .masthead { height: 3.5rem }
   .masthead h1 { font-size: 1.35rem }
   .masthead small { display: none }
+  .masthead { gap: 0.3rem }
+  .masthead button span { position: absolute; width: 1px; overflow: hidden; clip-path: inset(50%) }
 }

@@ -107,3 +107,12 @@ test "saved marks that make no sense are set aside" {
   tab.reload()
   expect points(tab) == "0 points"
 }
+
+test "her marks can be hidden for a clear look" {
+  tab = open_page()
+  drag(tab, (0.0, 0.0), (0.0, 1.0))
+  tab.click("Hide marks")
+  expect points(tab) == "10 points" and paths(tab, "found") == 0
+  tab.click("Show marks")
+  expect paths(tab, "found") == 1
+}

@@ -24,7 +24,7 @@ test "finding all eleven by hand is flawless, and leads to a new pattern" {
   for (x, y) in [(0.0, 0.0), (2.0, 0.0), (1.0, 1.0)] { click_at(tab, x, y) }
   tab.click("I've found them all")
   expect tab.is_visible("A flawless eye") and points(tab) == "110 of 110 points"
-  expect tab.has_text(css(".result"), "family is p4m.") and tab.is_focused(css("#result"))
+  expect tab.is_visible("Its family is p4m") and tab.is_focused(css("#result"))
 
   tab.click("Next pattern")
   expect tab.texts(css(".eyebrow")) == ["Pattern 2"] and points(tab) == "0 points"

@@ -30,11 +30,14 @@ pub view Board() {
     </Layer>
     <Layer class="marks">
       if not trial.clashes.is_empty() { <Clashes clashes={trial.clashes}/> }
-      if not trial.is_copy_shown and not trial.shows_twin {
-        if workshop.is_finished { <Missed/> } else { <Pins/> }
-        <Finds/>
+      if not trial.is_copy_shown and not workshop.is_finished { <Pins/> }
+      if hand.shows_marks {
+        if workshop.revealed_trick is some(trick) { <Changed pair={trick.pair}/> }
+        if not trial.is_copy_shown and not trial.shows_twin {
+          <Finds/>
+          if workshop.is_finished { <Missed/> }
+        }
       }
-      if workshop.revealed_trick is some(trick) { <Changed pair={trick.pair}/> }
       <Tested/>
       if not workshop.is_finished { <Draft/> }
     </Layer>

@@ -3,18 +3,18 @@ path { fill: none; stroke-linecap: round; stroke-linejoin: round }
 .edge { stroke: var(--ink); stroke-width: calc(var(--width) + 4.5px) }
 .line { stroke: var(--tone); stroke-width: var(--width) }
 
-.symbol, .pins { --tone: white; --width: 4px }
-.patch .edge { fill: color-mix(in srgb, var(--tone) 28%, transparent) }
+.symbol { --tone: var(--mint); --width: 3.5px }
+.patch .edge { fill: color-mix(in srgb, var(--tone) 18%, transparent) }
 .badge-sign .line { fill: var(--tone) }
 
-.echo { --width: 1.5px; opacity: 0.8 }
-.echo .edge { stroke-width: 4px }
-.draft, .held, .tested { --tone: #ffe45e }
+.echo { --width: 1.5px; opacity: 0.85 }
+.echo .edge { stroke-width: 3.5px }
+.draft, .held, .tested { --tone: var(--chalk) }
 .missed { --tone: var(--alarm) }
-.changed { --tone: #ffe45e; --width: 3px }
+.changed { --tone: var(--chalk); --width: 3px }
 .draft:not(.badge-sign) .line { stroke-dasharray: 12 10 }
 
-.pins { --width: 6px }
+.pins:not(.held) { --tone: white; --width: 6px }
 .held { --width: 18px }
 
 @media (max-width: 54rem) {

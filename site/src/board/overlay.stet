@@ -8,11 +8,18 @@ import ../state/workshop
 import ./sketch { pins_on_board }
 import ./symbols
 
-pub type Look = found | echo | draft | tested | missed
+// A turn's badge is kept small where there are many, so that it doesn't hide an inlay.
+table Look | badge_radius: F64 {
+  found    | 0.08
+  echo     | 0.045
+  draft    | 0.09
+  tested   | 0.06
+  missed   | 0.08
+}
 
 // A dark edge keeps the line clear on any glaze.
-pub view Symbol(mark: Mark, look: Look) {
-  live path = symbols.path(mark, workshop.grid)
+view Symbol(mark: Mark, look: Look) {
+  live path = symbols.path(mark, workshop.grid, look.badge_radius)
 
   <g
     class="symbol {look.name}"

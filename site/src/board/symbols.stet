@@ -8,9 +8,7 @@ import ../rules/survey { Survey }
 import ./drawing { coordinates, half_width, polygon, repeats, whole_board }
 import ./sketch { pins_on_board }
 
-const badge_radius = 0.095
-
-pub fn path(mark: Mark, grid: Grid) -> Text {
+pub fn path(mark: Mark, grid: Grid, badge_radius: F64) -> Text {
   match mark {
     :mirror(through, slope) => {
       (pin, length) = (on_wall(through, grid), polar(3.0 * half_width, F64(slope.degrees)))
@@ -52,7 +50,8 @@ fn reach(pattern: Pattern, spot: Point) -> F64 {
 }
 
 fn circle(center: Vector, radius: F64) -> Text {
-  (left, right) = (coordinates(center - Vector { x: radius }), coordinates(center + Vector { x: radius }))
+  (left, right) =
+    (coordinates(center - Vector { x: radius }), coordinates(center + Vector { x: radius }))
   radii = coordinates(Vector { x: radius, y: radius })
   "M{left}A{radii} 0 0 0 {right}A{radii} 0 0 0 {left}Z"
 }

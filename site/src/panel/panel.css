@@ -9,6 +9,8 @@ h2 { margin: 0; font: 700 1.45rem/1.15 var(--font-heading) }
 .points { margin: 0; color: var(--muted-foreground); line-height: 1.15; white-space: nowrap }
 .points b { color: var(--foreground); font: 700 1.45rem/1 var(--font-heading) }
 
+#result { margin: 0; color: var(--primary-text); font: italic 700 1.3rem/1.2 var(--font-heading); outline: none }
+
 .notes { display: flex; flex: 1; flex-direction: column; gap: 0.75rem }
 
 footer { display: flex; flex-wrap: wrap; gap: 0.4rem }

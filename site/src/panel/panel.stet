@@ -13,15 +13,20 @@ import ./wording
 pub view Panel() {
   <div class="panel">
     <Heading/>
-    if not workshop.is_finished { <Tools/> }
+    if workshop.is_finished {
+      <h3 id="result" tabindex="-1">{wording.result(workshop.round)}</h3>
+    } else {
+      <Tools/>
+    }
     <div class="notes">
-      if workshop.is_finished { <Result/> }
-      if workshop.revealed_trick is some(trick) { <TrickCard trick={trick}/> }
       if trial.current is some(tested) {
         <VerdictCard tested={tested}/>
-      } else if not workshop.is_finished and workshop.marks.is_empty() {
+      } else if workshop.is_finished {
+        <Family/>
+      } else {
         <Brief/>
       }
+      if workshop.revealed_trick is some(trick) { <TrickCard trick={trick}/> }
       if workshop.is_finished and not workshop.round.missed().is_empty() {
         <MissedList marks={workshop.round.missed()}/>
       }
@@ -56,9 +61,9 @@ view Brief() {
       <h3>"See it before you cut it"</h3>
       <p>
         "Mark every mirror line, every center of a turn, and the smallest patch that repeats. "
-        "A transparent copy tests each one."
+        "A transparent copy tests each one. Color counts as much as shape, and marking one "
+        "repeat is enough."
       </p>
-      <p>"Color counts as much as shape, and each symmetry needs marking in only one repeat."</p>
     } else {
       <h3>"Look twice"</h3>
       <p>
@@ -69,12 +74,13 @@ view Brief() {
   </div>
 }
 
-view Result() {
+view Family() {
   live family = wallpaper.classify(workshop.survey)
 
-  <div class="note result" id="result" tabindex="-1">
-    <h3>{wording.result(workshop.round)}</h3>
-    <p>"This pattern's family is " <b>{@family.name}</b> ". {@family.summary}"</p>
+  <div class="note family">
+    <h3>"Its family is {@family.name}"</h3>
+    <p>{@family.summary}</p>
+    <p class="muted">"Every pattern that repeats belongs to one of just 17 families."</p>
   </div>
 }
 
@@ -82,13 +88,13 @@ view FinishFooter() {
   var shows_hint = false
 
   <footer>
-    <p class="hint" role="status">if @shows_hint { {wording.remaining(trial.settled.missed())} }</p>
+    <p class="hint" role="status">
+      if @shows_hint { {wording.remaining(trial.settled.missed())} }
+    </p>
     <button class="ghost" aria-pressed={@shows_hint} on.click={@shows_hint = not @shows_hint}>
       "What's left?"
     </button>
-    <button class="primary" on.click={await finish()}>
-      "I've found them all"
-    </button>
+    <button class="primary" on.click={await finish()}>"I've found them all"</button>
   </footer>
 }
 
@@ -96,7 +102,9 @@ fn finish() {
   number = workshop.number
   if workshop.marks.is_empty() {
     detail = "Everything in it will count as missed."
-    if not await dialog.confirm("Finish without a mark?", detail: detail, accept: "Finish") { return }
+    if not await dialog.confirm("Finish without a mark?", detail: detail, accept: "Finish") {
+      return
+    }
   }
 
   if workshop.number != number { return }
@@ -108,7 +116,9 @@ view NextFooter() {
   live is_near_miss = workshop.notebook.next_lesson() is :near_miss(_)
 
   <footer>
-    <p class="hint">if @is_near_miss { "The next is a near miss, made from your slips." }</p>
+    <p class="hint">
+      if @is_near_miss { "The next is a near miss, made from your slips." }
+    </p>
     <button
       class="primary"
       on.click={

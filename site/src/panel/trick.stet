@@ -13,10 +13,16 @@ pub view TrickCard(trick: Trick) {
     <h3>{headline(trick.slip, has_slipped(trick.slip, @skill, workshop.round))}</h3>
     <p>"{effect(trick.slip, @skill)} {difference(trick)}"</p>
     <div class="segmented" role="group" aria-label="Compare">
-      <button aria-pressed={@is_testing and not trial.shows_twin} on.click={trial.review(trick.pair.mark)}>
+      <button
+        aria-pressed={@is_testing and not trial.shows_twin}
+        on.click={trial.review(trick.pair.mark)}
+      >
         "Test it here"
       </button>
-      <button aria-pressed={trial.shows_twin} on.click={trial.review(trick.pair.mark, on_twin: true)}>
+      <button
+        aria-pressed={trial.shows_twin}
+        on.click={trial.review(trick.pair.mark, on_twin: true)}
+      >
         "Test it on the twin"
       </button>
     </div>
@@ -37,14 +43,17 @@ table headline(slip: Slip, has_slipped: Bool) -> Str {
 
 table effect(slip: Slip, skill: Skill) -> Text {
   :missed   | :repeat => "You had missed the smallest repeat, so the circled piece creates a smaller one."
-  :missed   | _ => "You had missed {skill.one}, so the circled piece creates one."
-  :imagined | _ => "You had imagined {skill.one}, so the circled piece destroys one."
+  :missed   | _       => "You had missed {skill.one}, so the circled piece creates one."
+  :imagined | _       => "You had imagined {skill.one}, so the circled piece destroys one."
 }
 
 fn difference(trick: Trick) -> Text {
   here = trick.shown().piece_at(trick.pair.spot) else panic("the changed piece is in both")
   there = trick.twin().piece_at(trick.pair.spot) else panic("the changed piece is in both")
-  if here.glaze != there.glaze { return "It's {here.glaze.name} here, and {there.glaze.name} in the twin." }
+  if here.glaze != there.glaze {
+    return "It's {here.glaze.name} here, and {there.glaze.name} in the twin."
+  }
+
   if here.inlay.is_empty() { return "It's plain here, and has an inlay in the twin." }
   if there.inlay.is_empty() { return "It has an inlay here, and is plain in the twin." }
   "It has a different inlay in the twin."

@@ -1,4 +1,4 @@
-.note.verdict { display: flex; flex-direction: column; justify-content: space-between; gap: 0.4rem; min-height: 8.4rem }
+.note.verdict { display: flex; flex-direction: column; justify-content: space-between; gap: 0.4rem }
 
 .note.is-waiting { --tone: var(--muted-foreground) }
 .note.is-found { --tone: var(--right) }

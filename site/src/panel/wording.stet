@@ -56,7 +56,11 @@ pub fn remaining(missed: [Mark]) -> Text {
   if missed.size > mirrors + turns { parts.push("the smallest repeat") }
 
   last = parts.pop() else return "There's nothing left to find."
-  if parts.is_empty() { "Still to find: {last}." } else { "Still to find: {parts.join(", ")} and {last}." }
+  if parts.is_empty() {
+    "Still to find: {last}."
+  } else {
+    "Still to find: {parts.join(", ")} and {last}."
+  }
 }
 
 pub fn result(round: Round) -> Text {

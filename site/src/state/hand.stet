@@ -17,6 +17,9 @@ pub var sketch = Sketch(:mirror)
 // Where the pointer or the keyboard's cursor is, while it's on the board.
 pub var aim: Vector? = none
 
+// She can hide her marks to get a clear look at the tiles.
+pub var shows_marks = true
+
 var press: Press? = none
 
 pub live aimed_pin = @aim.map(place => nearest_pin(place, workshop.grid))
@@ -28,7 +31,10 @@ task start_afresh {
 
   interrupt()
   trial.clear()
+  @shows_marks = true
 }
+
+pub fn toggle_marks() { @shows_marks = not @shows_marks }
 
 pub fn pick_up(tool: Tool) {
   trial.lift_copy()

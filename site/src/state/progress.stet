@@ -20,6 +20,7 @@ pub type Progress {
   pub readonly is_finished: Bool = false,
   pub readonly notebook: Notebook = Notebook(),
 }
+
 pub Progress is Json
 
 pub fn Progress.new() -> Progress { Progress {} }

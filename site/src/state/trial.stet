@@ -25,7 +25,12 @@ pub var has_landed = false
 // Once she has finished a near miss, she can put its twin on the board in its place.
 pub var shows_twin = false
 
-pub live wall = if @shows_twin and workshop.revealed_trick is some(trick) { trick.twin() } else { workshop.puzzle.pattern }
+pub live wall = if @shows_twin and workshop.revealed_trick is some(trick) {
+  trick.twin()
+} else {
+  workshop.puzzle.pattern
+}
+
 pub live tested_mark = @current?.mark
 pub live mismatch = if @tested_mark is some(mark) { tracing.mismatch(mark, @wall) } else { none }
 
@@ -50,6 +55,9 @@ pub fn submit(mark: Mark) {
 
 pub fn review(mark: Mark, on_twin: Bool = false) {
   @shows_twin = on_twin
+
+  // On a phone, the lists are a long way below the board.
+  Window.scroll_into_view("board")
   play(Trial { mark, occasion: :review })
 }
 
