@@ -76,3 +76,15 @@ test "with reduced motion, the copy lands at once" {
   drag(tab, (0.0, 0.0), (1.0, 1.0))
   expect tab.is_visible("Diagonal mirror +10")
 }
+
+test "a press that lifts the copy doesn't make a mark too" {
+  tab = open_page()
+  tab.click("Third turn")
+  click_at(tab, 0.0, 0.0)
+  expect verdict(tab)[0] == "Not a third turn"
+    and tab.is_visible("Press the board to lift the copy")
+  click_at(tab, 1.0, 1.0)
+  settle()
+  expect tab.count(css(".sheet.lifted")) == 1 and tab.count(css(".caption")) == 0
+  expect tab.texts(css(".attempts li")) == ["Third turn false"]
+}

@@ -23,3 +23,17 @@
   background: linear-gradient(135deg, rgb(255 255 255 / 0.1), transparent 45%, rgb(0 0 0 / 0.06));
   pointer-events: none;
 }
+
+.caption {
+  position: absolute;
+  bottom: 0.75rem;
+  left: 50%;
+  margin: 0;
+  padding: 0.3rem 0.9rem;
+  border-radius: 1rem;
+  background: var(--ink);
+  color: white;
+  white-space: nowrap;
+  translate: -50%;
+  pointer-events: none;
+}

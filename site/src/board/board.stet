@@ -39,8 +39,9 @@ pub view Board() {
         }
       }
       <Tested/>
-      if not workshop.is_finished { <Draft/> }
+      if not workshop.is_finished and not trial.is_copy_left { <Draft/> }
     </Layer>
+    if trial.is_copy_left { <p class="caption">"Press the board to lift the copy"</p> }
   </div>
 }
 

@@ -47,6 +47,8 @@ pub fn cancel() { pick_up(@sketch.tool) }
 pub fn pointer_down(event: PointerEvent) {
   if event.button != 0 or @press is not none { return }
   @aim = place_of(event)
+  if trial.is_copy_left { return trial.lift_copy() }
+
   starts_mark = @sketch.pins.is_empty() and @sketch.tool is not :turn(_)
   @press = Press { pointer: event.id, from: place_of(event), did_start_mark: starts_mark }
   if starts_mark { place_pin() }
@@ -88,8 +90,9 @@ pub fn step(direction: Vector) {
 
 pub fn place_pin() {
   place = @aim else return
+  was_covered = trial.is_copy_left
   trial.lift_copy()
-  if workshop.is_finished { return }
+  if was_covered or workshop.is_finished { return }
   if @sketch.place(place, workshop.grid) is some(mark) { trial.submit(mark) }
 }
 

@@ -31,6 +31,9 @@ pub live wall = if @shows_twin and workshop.revealed_trick is some(trick) {
   workshop.puzzle.pattern
 }
 
+// It stays on the board if it doesn't fit, or if she has moved it by hand.
+pub live is_copy_left = @is_copy_shown and not play.running
+
 pub live tested_mark = @current?.mark
 pub live mismatch = if @tested_mark is some(mark) { tracing.mismatch(mark, @wall) } else { none }
 
