@@ -59,6 +59,13 @@ html { background: var(--plaster) }
 .note h3 { margin: 0; color: var(--tone); font: 700 1.15rem/1.3 var(--font-heading) }
 .note p { margin: 0.3rem 0 0; line-height: 1.45 }
 
+/* A leaf of the notebook, or of the help. */
+dialog.leaf { width: min(44rem, 100vw - 1.5rem); max-width: none; background: var(--paper) }
+dialog.leaf[open] { display: flex; flex-direction: column; gap: 0.8rem }
+dialog.leaf > * { flex: none; margin-block: 0 }
+dialog.leaf h2 { margin: 0; font: 700 1.5rem/1.2 var(--font-heading) }
+dialog.leaf > :is(header, footer) { display: flex; align-items: center; justify-content: space-between }
+
 @media (max-width: 54rem) {
   .workshop { width: auto; max-width: 38rem; padding: 0 0.75rem 2rem }
   .workshop > main { grid-template-columns: minmax(0, 1fr); gap: 0.9rem }

@@ -1,8 +1,11 @@
 import icons { Icon }
 import widgets/dialog
 import ./board/board { Board }
+import ./dialogs/notebook_dialog { NotebookDialog }
 import ./panel/panel { Panel }
 import ./state/hand
+
+var shows_notebook = false
 
 view Page() {
   <div class="workshop">
@@ -15,11 +18,15 @@ view Page() {
           if hand.shows_marks { "Hide marks" } else { "Show marks" }
         </span>
       </button>
+      <button class="ghost" on.click={@shows_notebook = true}>
+        <Icon name={icons.notebook_pen}/><span>"Notebook"</span>
+      </button>
     </header>
     <main>
       <Board/>
       <Panel/>
     </main>
+    if @shows_notebook { <NotebookDialog on.close={@shows_notebook = false}/> }
     <dialog.ConfirmDialog/>
   </div>
 }

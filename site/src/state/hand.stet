@@ -29,6 +29,10 @@ pub live preview = if @aim is some(place) { @sketch.preview(place, workshop.grid
 task start_afresh {
   restart on workshop.plan, workshop.is_finished
 
+  tidy_up()
+}
+
+pub fn tidy_up() {
   interrupt()
   trial.clear()
   @shows_marks = true

@@ -6,6 +6,7 @@ import ../rules/notebook { Notebook }
 import ../rules/point { Point, cell }
 import ../rules/round { Round }
 import ../rules/survey { Survey }
+import ../rules/wallpaper { Wallpaper }
 
 // Everyone begins with the same cobalt rosettes.
 const first_plan = Plan { lesson: :fresh(:p4m), seed: 36 }
@@ -13,12 +14,17 @@ const first_plan = Plan { lesson: :fresh(:p4m), seed: 36 }
 // The saved text could have been edited by hand, and the judge's sums mustn't overflow.
 type SavedMark = Mark where is_near_board(it)
 
+// Her best work in one family of patterns.
+pub data Sample { plan: Plan, percent: u8, is_flawless: Bool }
+pub Sample is Json
+
 pub type Progress {
   pub readonly plan: Plan = first_plan,
   pub readonly number: u32 = 1,
   pub readonly marks: List<SavedMark> = [],
   pub readonly is_finished: Bool = false,
   pub readonly notebook: Notebook = Notebook(),
+  pub readonly samples: Map<Wallpaper, Sample> = Map(),
 }
 
 pub Progress is Json
@@ -40,8 +46,22 @@ pub fn Progress.finish(edit self, plan: Plan, survey: Survey) {
   claim if old @is_finished { identical(self, old self) }
 
   if plan != @plan or @is_finished { return }
-  @notebook.learn(plan.lesson, Round.replay(survey, @marks.map(mark => mark)))
+  round = Round.replay(survey, @marks.map(mark => mark))
+  @notebook.learn(plan.lesson, round)
+  @keep_if_best(round)
   @is_finished = true
+}
+
+fn Progress.keep_if_best(edit self, round: Round) {
+  family = wallpaper.classify(round.survey)
+  percent = u8(100 * round.points() / round.most_points())
+  is_flawless = round.is_flawless()
+  if @samples.get(family) is some(best)
+      and (best.percent, best.is_flawless) > (percent, is_flawless) {
+    return
+  }
+
+  @samples[family] = Sample { plan: @plan, percent, is_flawless }
 }
 
 pub fn Progress.move_on(edit self, seed: u32) {

@@ -18,6 +18,7 @@ pub live round = Round.replay(@survey, @marks)
 pub live number = @saved.value.number
 pub live is_finished = @saved.value.is_finished
 pub live notebook = @saved.value.notebook
+pub live samples = @saved.value.samples
 pub live revealed_trick = if @is_finished { @puzzle.trick } else { none }
 
 pub fn submit(mark: Mark) {
@@ -34,3 +35,5 @@ pub fn move_on() {
   seed = u32(Random.below(1_000_000_000))
   @saved.change(it => it.move_on(seed))
 }
+
+pub fn start_over() { @saved.set(Progress()) }
