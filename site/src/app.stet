@@ -1,32 +1,62 @@
+// A drill in finding the symmetries of Moroccan tile patterns.
 import icons { Icon }
 import widgets/dialog
+import widgets/shortcuts
 import ./board/board { Board }
+import ./dialogs/help_dialog { HelpDialog }
 import ./dialogs/notebook_dialog { NotebookDialog }
 import ./panel/panel { Panel }
+import ./state/commands { Action, commands }
 import ./state/hand
 
-var shows_notebook = false
+type Leaf = notebook | help
+
+var open_leaf: Leaf? = none
+var listener = shortcuts.Listener()
+
+fn run(action: Action) {
+  match action {
+    :pick_up(tool) => hand.pick_up(tool)
+    :put_down => hand.cancel()
+    :toggle_marks => hand.toggle_marks()
+    :open_notebook => @open_leaf = :notebook
+    :open_help => @open_leaf = :help
+  }
+}
 
 view Page() {
-  <div class="workshop">
-    <header class="masthead">
-      <img src="/star.svg" alt=""/>
-      <h1>"Zellige " <small>"Finding a pattern's symmetries"</small></h1>
-      <button class="ghost" on.click={hand.toggle_marks()}>
-        <Icon name={if hand.shows_marks { icons.eye_off } else { icons.eye }}/>
-        <span>
-          if hand.shows_marks { "Hide marks" } else { "Show marks" }
-        </span>
-      </button>
-      <button class="ghost" on.click={@shows_notebook = true}>
-        <Icon name={icons.notebook_pen}/><span>"Notebook"</span>
-      </button>
-    </header>
+  <div
+    class="workshop"
+    on.keydown={if @listener.press(event, commands) is some(action) { run(action) }}
+  >
+    <Masthead/>
     <main>
       <Board/>
       <Panel/>
     </main>
-    if @shows_notebook { <NotebookDialog on.close={@shows_notebook = false}/> }
+    if @open_leaf == :notebook { <NotebookDialog on.close={@open_leaf = none}/> }
+    if @open_leaf == :help { <HelpDialog on.close={@open_leaf = none}/> }
     <dialog.ConfirmDialog/>
   </div>
+}
+
+view Masthead() {
+  <header class="masthead">
+    <img src="/star.svg" alt=""/>
+    <h1>"Zellige " <small>"Finding a pattern's symmetries"</small></h1>
+    <button class="ghost" on.click={run(:toggle_marks)}>
+      <Icon name={if hand.shows_marks { icons.eye_off } else { icons.eye }}/>
+      <span>
+        if hand.shows_marks { "Hide marks" } else { "Show marks" }
+      </span>
+    </button>
+    <button class="ghost" on.click={run(:open_notebook)}>
+      <Icon name={icons.notebook_pen}/>
+      <span>"Notebook"</span>
+    </button>
+    <button class="ghost" on.click={run(:open_help)}>
+      <Icon name={icons.circle_question_mark}/>
+      <span>"How it works"</span>
+    </button>
+  </header>
 }

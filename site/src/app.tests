@@ -116,3 +116,38 @@ test "her marks can be hidden for a clear look" {
   tab.click("Show marks")
   expect paths(tab, "found") == 1
 }
+
+test "keys choose a tool, let go of a mark, and open the help" {
+  tab = open_page()
+  tab.press("4")
+  expect tab.texts(css(".tools [aria-pressed=true]")) == ["Quarter turn"]
+  tab.press("r")
+  tab.focus(css("#board"))
+  for key in ["up", "enter"] { tab.press(key) }
+  expect tab.is_visible("Choose the next corner, where the pattern begins again.")
+  tab.press("escape")
+  expect tab.has_text(css("#instruction"), "first corner")
+
+  tab.press("?")
+  expect tab.is_visible("Keys")
+  tab.press("m")
+  tab.press("escape")
+  expect not tab.is_visible("Keys") and tab.texts(css(".tools [aria-pressed=true]")) == ["Repeat"]
+}
+
+test "the page fits a phone" {
+  tab = open_page()
+  tab.resize(360, 740)
+  expect not tab.overflows_horizontally(css("html"))
+  tools = tab.bounding_box(css(".tools"))
+  expect tools.y + tools.height < 740.0
+  tab.click("Notebook")
+  expect not tab.overflows_horizontally(css("dialog"))
+}
+
+test "no run of presses breaks the page" {
+  set_time_limit(120s)
+  tab = open_page()
+  tab.run_random_steps(80)
+  expect tab.count(css(".wall path")) > 0
+}
