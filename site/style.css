@@ -60,7 +60,15 @@ html { background: var(--plaster) }
 .note p { margin: 0.3rem 0 0; line-height: 1.45 }
 
 /* A leaf of the notebook, or of the help. */
-dialog.leaf { width: min(44rem, 100vw - 1.5rem); max-width: none; background: var(--paper) }
+dialog.leaf {
+  --background: var(--paper);
+  --card: var(--paper);
+  --row-background: var(--paper);
+  width: min(44rem, 100vw - 1rem);
+  max-width: none;
+  background: var(--paper);
+}
+
 dialog.leaf[open] { display: flex; flex-direction: column; gap: 0.8rem }
 dialog.leaf > * { flex: none; margin-block: 0 }
 dialog.leaf h2 { margin: 0; font: 700 1.5rem/1.2 var(--font-heading) }
@@ -69,9 +77,15 @@ dialog.leaf > :is(header, footer) { display: flex; align-items: center; justify-
 @media (max-width: 54rem) {
   .workshop { width: auto; max-width: 38rem; padding: 0 0.75rem 2rem }
   .workshop > main { grid-template-columns: minmax(0, 1fr); gap: 0.9rem }
-  .masthead { height: 3.5rem }
+  .masthead { gap: 0.3rem; height: 3.5rem }
   .masthead h1 { font-size: 1.35rem }
   .masthead small { display: none }
-  .masthead { gap: 0.3rem }
   .masthead button span { position: absolute; width: 1px; overflow: hidden; clip-path: inset(50%) }
+}
+
+@media (max-width: 30rem) {
+  dialog.leaf { padding: 0.9rem }
+  dialog.leaf :is(th, td) { padding-inline: 0.2rem; font-size: 0.75rem; white-space: normal }
+  dialog.leaf td .badge { margin: 0; font-size: inherit }
+  dialog.leaf :is(th, td):last-child { padding-left: 0.6rem }
 }

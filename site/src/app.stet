@@ -16,7 +16,10 @@ var listener = shortcuts.Listener()
 
 fn run(action: Action) {
   match action {
-    :pick_up(tool) => hand.pick_up(tool)
+    :pick_up(tool) => {
+      hand.pick_up(tool)
+      Window.focus("board")
+    }
     :put_down => hand.cancel()
     :toggle_marks => hand.toggle_marks()
     :open_notebook => @open_leaf = :notebook

@@ -122,7 +122,6 @@ test "keys choose a tool, let go of a mark, and open the help" {
   tab.press("4")
   expect tab.texts(css(".tools [aria-pressed=true]")) == ["Quarter turn"]
   tab.press("r")
-  tab.focus(css("#board"))
   for key in ["up", "enter"] { tab.press(key) }
   expect tab.is_visible("Choose the next corner, where the pattern begins again.")
   tab.press("escape")
@@ -142,7 +141,8 @@ test "the page fits a phone" {
   tools = tab.bounding_box(css(".tools"))
   expect tools.y + tools.height < 740.0
   tab.click("Notebook")
-  expect not tab.overflows_horizontally(css("dialog"))
+  last_column = tab.bounding_box(css("th", text: "Lately"))
+  expect last_column.x + last_column.width < 360.0
 }
 
 test "no run of presses breaks the page" {

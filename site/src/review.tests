@@ -61,9 +61,9 @@ test "the review shows what she missed, and takes no more marks" {
     diagonal,
     diagonal,
     diagonal,
+    "Half turn",
+    "Half turn",
     "Quarter turn",
-    "Half turn",
-    "Half turn",
     "Repeat",
   ]
   expect paths(tab, "missed") == 9 and paths(tab, "found") == 2

@@ -88,3 +88,11 @@ test "a press that lifts the copy doesn't make a mark too" {
   expect tab.count(css(".sheet.lifted")) == 1 and tab.count(css(".caption")) == 0
   expect tab.texts(css(".attempts li")) == ["Third turn false"]
 }
+
+test "a newcomer can be shown a mirror, and still has to mark it herself" {
+  tab = open_page()
+  tab.click("Show me a mirror")
+  expect verdict(tab)[0] == "Level mirror" and points(tab) == "0 points"
+  drag(tab, (0.0, 0.0), (1.0, 0.0))
+  expect verdict(tab)[0] == "Level mirror +10"
+}

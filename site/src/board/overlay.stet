@@ -34,7 +34,7 @@ view Symbol(mark: Mark, look: Look) {
 // Her marks spread to every repeat once she has found the smallest, and not before, as that would
 // give it away.
 pub view Finds() {
-  live finds = workshop.round.finds().sorted_by(mark => mark is :turn(..))
+  live finds = turns_on_top(workshop.round.finds())
   live has_repeat = not workshop.round.missed().any(answer => answer is :repeat(_))
   live echoes = if @has_repeat {
     @finds.flat_map(mark => symbols.echoes(mark, workshop.survey))
@@ -47,7 +47,9 @@ pub view Finds() {
 }
 
 pub view Missed() {
-  for i, mark in workshop.round.missed() key i { <Symbol mark={mark} look={:missed}/> }
+  for i, mark in turns_on_top(workshop.round.missed()) key i {
+    <Symbol mark={mark} look={:missed}/>
+  }
 }
 
 // Circles the piece that makes a near miss, in every repeat.
@@ -85,3 +87,5 @@ pub view Draft() {
     <g class="pins held"><path class="edge" d={path}/><path class="line" d={path}/></g>
   }
 }
+
+fn turns_on_top(marks: [Mark]) -> List<Mark> { marks.sorted_by(mark => mark is :turn(..)) }

@@ -1,6 +1,6 @@
 // How she has done with each kind of symmetry, over all the patterns that she has finished.
-import extra/data_table
 import fields
+import extra/data_table
 import ../rules/notebook { Notebook }
 import ../rules/skill { Skill, Weakness }
 import ../state/workshop
@@ -11,22 +11,26 @@ pub Line is fields.Fields
 pub view EyeTable() {
   live lines = Skill.all.map(skill => line_for(skill, workshop.notebook))
   live columns = [
-    data_table.column("symmetry", "Symmetry"),
-    data_table.column("found", "Found", numeric: true),
-    data_table.column("missed", "Missed", numeric: true),
-    data_table.column("imagined", "Imagined", numeric: true),
-    data_table.column("standing", "Lately"),
+    data_table.column("symmetry", "Symmetry", sortable: false),
+    data_table.column("found", "Found", sortable: false, numeric: true),
+    data_table.column("missed", "Missed", sortable: false, numeric: true),
+    data_table.column("imagined", "Imagined", sortable: false, numeric: true),
+    data_table.column("standing", "Lately", sortable: false),
   ]
   live table = data_table.table(@lines, line => line.symmetry, @columns)
 
   <p class="muted">
-    "These count the patterns that you've finished. Whatever you miss or imagine comes back as a "
+    "This covers the patterns that you've finished. Whatever you miss or imagine comes back as a "
     "near miss, until you get it right."
   </p>
   <data_table.Table table={@table} label="Your eye" cards={false}>
     view cell(line, field) {
       if field == "standing" and line.standing != "" {
-        <span class="badge" class.success={line.standing == sure} class.warning={line.standing != sure}>
+        <span
+          class="badge"
+          class.success={line.standing == sure}
+          class.warning={line.standing != sure}
+        >
           {line.standing}
         </span>
       } else {

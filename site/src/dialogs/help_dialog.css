@@ -3,3 +3,5 @@
 .kinds p { grid-column: span 2; color: var(--foreground) }
 
 h3 { margin: 0; font: 700 1.1rem/1.25 var(--font-heading) }
+
+.keys { display: block; column-width: 14rem; column-gap: 2rem }

@@ -11,7 +11,9 @@ pub view HelpDialog(on.close) {
   <dialog.Dialog class="leaf" aria-label="How it works" on.close={on.close()}>
     <header>
       <h2>"How it works"</h2>
-      <button class="ghost icon" aria-label="Close" on.click={on.close()}><Icon name={icons.x}/></button>
+      <button class="ghost icon" aria-label="Close" on.click={on.close()}>
+        <Icon name={icons.x}/>
+      </button>
     </header>
     <p>
       "A tile cutter has to see how a pattern repeats before cutting a single piece. A mark is "
@@ -38,7 +40,7 @@ pub view HelpDialog(on.close) {
     </p>
     <h3>"Keys"</h3>
     <p class="muted">"On the board, the arrow keys move from pin to pin, and Enter chooses one."</p>
-    <shortcuts.Sheet commands={commands}/>
+    <div class="keys"><shortcuts.Sheet commands={commands}/></div>
   </dialog.Dialog>
 }
 

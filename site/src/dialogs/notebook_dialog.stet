@@ -18,9 +18,17 @@ pub view NotebookDialog(on.close) {
   <dialog.Dialog class="leaf" aria-label="Notebook" on.close={on.close()}>
     <header>
       <h2>"Notebook"</h2>
-      <button class="ghost icon" aria-label="Close" on.click={on.close()}><Icon name={icons.x}/></button>
+      <button class="ghost icon" aria-label="Close" on.click={on.close()}>
+        <Icon name={icons.x}/>
+      </button>
     </header>
-    <tabs.Tabs id="notebook" aria-label="Sections" items={Section.all} selected={@section} on.select={@section = value}>
+    <tabs.Tabs
+      id="notebook"
+      aria-label="Sections"
+      items={Section.all}
+      selected={@section}
+      on.select={@section = value}
+    >
       view label(item) { {item.title} }
     </tabs.Tabs>
     <tabs.Panel id="notebook">

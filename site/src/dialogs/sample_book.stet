@@ -17,7 +17,9 @@ pub view SampleBook() {
       <li>
         if workshop.samples.get(family) is some(sample) {
           <Swatch plan={sample.plan} delay={25ms * i} is_flawless={sample.is_flawless}/>
-          <p><b>{family.name}</b> if sample.is_flawless { " flawless" } else { " {sample.percent}%" }</p>
+          <p>
+            <b>{family.name}</b> if sample.is_flawless { " flawless" } else { " {sample.percent}%" }
+          </p>
         } else {
           <div class="swatch blank"></div>
           <p>{family.name}</p>
@@ -39,6 +41,8 @@ view Swatch(plan: Plan, delay: Duration, is_flawless: Bool) {
   }
 
   <svg class="swatch" class.flawless={is_flawless} viewBox="-220 -220 440 440" aria-hidden="true">
-    if @pattern is some(pattern) { <Tiles pattern={pattern} area={Area { half_width: 1.1 }}/> }
+    if @pattern is some(pattern) {
+      <Tiles pattern={pattern} area={Area { half_width: 1.1 }}/>
+    }
   </svg>
 }

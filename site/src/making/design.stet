@@ -37,10 +37,10 @@ pub const designs: List<Design> = [
     frames: [rosette(8), rosette(8), star(4, 22.5)],
   },
   Design {
-    name: "Seals and crosses",
+    name: "Rosettes and sparks",
     grid: :square,
     edge: root_2 - 1.0,
-    frames: [star(8, 45.0), star(8, 45.0), star(4, 45.0)],
+    frames: [rosette(8), rosette(8), star(4, 60.0)],
   },
   Design {
     name: "Twelve-fold rosettes",

@@ -28,7 +28,9 @@ pub view MissedList(marks: List<Mark>) {
   <section class="missed">
     <h3>"Missed: pick one to see it tested"</h3>
     <ul>
-      for i, mark in marks key i { <li class="is-wrong"><Chip mark={mark}></Chip></li> }
+      for i, mark in marks.sorted_by(mark => Int(skill_for(mark))) key i {
+        <li class="is-wrong"><Chip mark={mark}></Chip></li>
+      }
     </ul>
   </section>
 }

@@ -64,6 +64,11 @@ view Brief() {
         "A transparent copy tests each one. Color counts as much as shape, and marking one "
         "repeat is enough."
       </p>
+      if workshop.number == 1 {
+        <p>
+          <button on.click={trial.review(workshop.survey.answers[0])}>"Show me a mirror"</button>
+        </p>
+      }
     } else {
       <h3>"Look twice"</h3>
       <p>

@@ -39,7 +39,7 @@ pub table praise(verdict: Verdict, mark: Mark) -> Str {
 }
 
 pub table complaint(fault: Fault) -> Text {
-  :off_grid            => "A single star may look right, but the stars around it don't line up."
+  :off_grid            => "One star by itself may turn that far, but the rows of stars don't line up."
   :shape               => "The copy's pieces don't line up with the ones beneath."
   :color(above, below) => "The ringed pieces don't match. For one, {above.name} lands on {below.name}."
   :detail              => "The ringed pieces don't match. Look closely at the details in them."

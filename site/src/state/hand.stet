@@ -49,7 +49,7 @@ pub fn pick_up(tool: Tool) {
 pub fn cancel() { pick_up(@sketch.tool) }
 
 pub fn pointer_down(event: PointerEvent) {
-  if event.button != 0 or @press is not none { return }
+  if event.button != 0 or is_second_finger(event) { return }
   @aim = place_of(event)
   if trial.is_copy_left { return trial.lift_copy() }
 
@@ -59,12 +59,12 @@ pub fn pointer_down(event: PointerEvent) {
 }
 
 pub fn pointer_move(event: PointerEvent) {
-  if @press is none or @press?.pointer == event.id { @aim = place_of(event) }
+  if not is_second_finger(event) { @aim = place_of(event) }
 }
 
 pub fn pointer_up(event: PointerEvent) {
   held = @press else return
-  if held.pointer != event.id { return }
+  if is_second_finger(event) { return }
   @press = none
   @aim = place_of(event)
 
@@ -98,6 +98,10 @@ pub fn place_pin() {
   trial.lift_copy()
   if was_covered or workshop.is_finished { return }
   if @sketch.place(place, workshop.grid) is some(mark) { trial.submit(mark) }
+}
+
+fn is_second_finger(event: PointerEvent) -> Bool {
+  @press is some(held) and held.pointer != event.id
 }
 
 fn place_of(event: PointerEvent) -> Vector {
