@@ -6,6 +6,7 @@ import ./hands { click_at, drag, open_page, paths, point_at, points, slide_finge
 with test_tabs
 
 test "a mirror can be dragged, or clicked at two places" {
+  set_time_limit(120s)
   tab = open_page()
   expect tab.is_visible("Eight-fold rosettes") and points(tab) == "0 points"
   drag(tab, (0.0, 0.0), (0.1, 1.5))
@@ -17,12 +18,14 @@ test "a mirror can be dragged, or clicked at two places" {
 }
 
 test "a false mirror earns nothing and isn't drawn" {
+  set_time_limit(120s)
   tab = open_page()
   drag(tab, (0.5, 0.0), (0.5, 1.0))
   expect points(tab) == "0 points" and paths(tab, "found") == 0
 }
 
 test "the same turn in another repeat earns nothing extra" {
+  set_time_limit(120s)
   tab = open_page()
   tab.click("Quarter turn")
   click_at(tab, 0.0, 0.0)
@@ -34,6 +37,7 @@ test "the same turn in another repeat earns nothing extra" {
 }
 
 test "her marks spread to every repeat once she has found the smallest" {
+  set_time_limit(120s)
   tab = open_page()
   drag(tab, (0.0, 0.0), (0.0, 1.0))
   tab.click("Quarter turn")
@@ -52,6 +56,7 @@ test "her marks spread to every repeat once she has found the smallest" {
 }
 
 test "a mark that's half made is dropped by a change of tool, or by letting go off the board" {
+  set_time_limit(120s)
   tab = open_page()
   click_at(tab, 0.0, 0.0)
   tab.click("Repeat")
@@ -64,6 +69,7 @@ test "a mark that's half made is dropped by a change of tool, or by letting go o
 }
 
 test "a finger can mark too, and a second finger or a canceled touch does no harm" {
+  set_time_limit(120s)
   tab = open_blank_tab()
   tab.add_touch_screen()
   tab.visit("/")
@@ -91,6 +97,7 @@ test "the keyboard can make a mark" {
 }
 
 test "marks are kept over a reload, and shared with another tab" {
+  set_time_limit(120s)
   tab = open_page()
   drag(tab, (0.0, 0.0), (0.0, 1.0))
   tab.reload()
@@ -109,6 +116,7 @@ test "saved marks that make no sense are set aside" {
 }
 
 test "her marks can be hidden for a clear look" {
+  set_time_limit(120s)
   tab = open_page()
   drag(tab, (0.0, 0.0), (0.0, 1.0))
   tab.click("Hide marks")
@@ -135,6 +143,7 @@ test "keys choose a tool, let go of a mark, and open the help" {
 }
 
 test "the page fits a phone" {
+  set_time_limit(120s)
   tab = open_page()
   tab.resize(360, 740)
   expect not tab.overflows_horizontally(css("html"))

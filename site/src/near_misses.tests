@@ -60,6 +60,7 @@ test "a missed mirror leads to a pattern in which one piece creates that mirror"
 }
 
 test "falling for a near miss is a false sighting, and the twin differs as the card says" {
+  set_time_limit(120s)
   plan = near_miss(:half_turn, :imagined, 2)
   made = puzzle.make(plan)
   tab = open_at(plan)

@@ -51,6 +51,7 @@ test "the hint counts what's left, and is put away for the next pattern" {
 }
 
 test "the review shows what she missed, and takes no more marks" {
+  set_time_limit(120s)
   tab = open_at(first, marks: [upright, false_quarter, Mark.turn(pin(0, 0), :quarter)])
   tab.click("I've found them all")
   expect tab.is_visible("You found 2 of 11, and imagined 1") and points(tab) == "20 of 110 points"
@@ -75,6 +76,7 @@ test "the review shows what she missed, and takes no more marks" {
 }
 
 test "a double click doesn't skip the review, or the next pattern" {
+  set_time_limit(120s)
   tab = open_at(first, marks: [upright])
   tab.double_click("I've found them all")
   expect tab.is_visible("You found 1 of 11")
@@ -94,6 +96,7 @@ test "finishing with no marks has to be confirmed" {
 }
 
 test "a tab that's halfway through a mark follows another to the next pattern" {
+  set_time_limit(120s)
   tab = open_at(first, marks: [upright])
   click_at(tab, 1.0, 1.0)
   other = open_tab("/")

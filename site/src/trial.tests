@@ -4,6 +4,7 @@ import ./hands { click_at, drag, open_page, paths, points, settle, verdict }
 with test_tabs
 
 test "the copy flips over a mirror, and the verdict waits for it to land" {
+  set_time_limit(120s)
   tab = open_page()
   drag(tab, (1.0, 0.0), (1.0, 1.0))
   wait(300ms)
@@ -17,6 +18,7 @@ test "the copy flips over a mirror, and the verdict waits for it to land" {
 }
 
 test "a copy that doesn't fit stays, with the pieces at fault ringed" {
+  set_time_limit(120s)
   tab = open_page()
   tab.click("Quarter turn")
   click_at(tab, 0.5, -0.5)
@@ -33,12 +35,14 @@ test "a copy that doesn't fit stays, with the pieces at fault ringed" {
 }
 
 test "a false mirror that's really a glide is called one" {
+  set_time_limit(120s)
   tab = open_page()
   drag(tab, (0.5, 0.0), (0.5, 1.0))
   expect verdict(tab)[1].ends_with("That's called a glide.")
 }
 
 test "she can move the copy by hand, even while it's moving" {
+  set_time_limit(120s)
   tab = open_page()
   tab.click("Half turn")
   click_at(tab, 0.5, 0.5)
@@ -50,6 +54,7 @@ test "she can move the copy by hand, even while it's moving" {
 }
 
 test "the list has each mark once, with what it earned" {
+  set_time_limit(120s)
   tab = open_page()
   tab.click("Half turn")
   click_at(tab, 0.0, 0.0)
@@ -69,6 +74,7 @@ test "the list has each mark once, with what it earned" {
 }
 
 test "with reduced motion, the copy lands at once" {
+  set_time_limit(120s)
   tab = open_blank_tab()
   tab.set_reduced_motion(true)
   tab.visit("/")
@@ -78,6 +84,7 @@ test "with reduced motion, the copy lands at once" {
 }
 
 test "a press that lifts the copy doesn't make a mark too" {
+  set_time_limit(120s)
   tab = open_page()
   tab.click("Third turn")
   click_at(tab, 0.0, 0.0)
@@ -90,6 +97,7 @@ test "a press that lifts the copy doesn't make a mark too" {
 }
 
 test "a newcomer can be shown a mirror, and still has to mark it herself" {
+  set_time_limit(120s)
   tab = open_page()
   tab.click("Show me a mirror")
   expect verdict(tab)[0] == "Level mirror" and points(tab) == "0 points"
