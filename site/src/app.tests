@@ -32,6 +32,7 @@ test "the same turn in another repeat earns nothing extra" {
   click_at(tab, 1.0, 1.0)
   click_at(tab, 0.0, 0.0)
   expect points(tab) == "10 points"
+  expect tab.attribute(css(".found .line"), "d") == "M0 -16L16 0L0 16L-16 0Z"
   click_at(tab, 1.0, 0.0)
   expect points(tab) == "20 points"
 }

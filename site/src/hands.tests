@@ -7,6 +7,7 @@ import ./panel/tools
 import ./panel/wording
 import ./rules/grid { Grid }
 import ./rules/mark { Mark }
+import ./rules/piece { Glaze }
 
 const wall = css(".wall")
 
@@ -77,4 +78,10 @@ pub fn open_at(plan: Plan, marks: [Mark] = []) -> BrowserTab {
   tab.visit("/")
   tab.set_frame_rate(5)
   tab
+}
+
+// The outlines that one of the board's layers has in this glaze.
+pub fn shapes(tab: BrowserTab, layer: Str, glaze: Glaze) -> List<Text> {
+  path = tab.attribute(css("{layer} path[fill='{glaze.color}']"), "d") else ""
+  path.split('M').list().filter(shape => not shape.is_empty()).map(shape => Text(shape))
 }

@@ -1,5 +1,5 @@
 import test_tabs { BrowserTab, css }
-import ./hands { make, open_at, paths, points, verdict }
+import ./hands { make, open_at, paths, points, shapes, verdict }
 import ./making/puzzle { Plan }
 import ./rules/mark { Mark }
 import ./rules/piece { Glaze }
@@ -17,11 +17,7 @@ fn near_miss(skill: Skill, slip: Slip, seed: u32) -> Plan {
   Plan { lesson: :near_miss(Weakness { skill, slip }), seed }
 }
 
-// The pieces that are drawn in one glaze.
-fn drawn_in(tab: BrowserTab, color: Str) -> Int {
-  path = tab.attribute(css(`.wall path[fill="` + color + `"]`), "d") else ""
-  path.bytes.count(byte => byte == 'M')
-}
+fn drawn_in(tab: BrowserTab, glaze: Glaze) -> Int { shapes(tab, ".wall", glaze).size }
 
 test "a false quarter turn leads to a pattern in which one piece destroys a quarter turn" {
   answers = Survey(puzzle.make(first).pattern).answers
@@ -70,11 +66,22 @@ test "falling for a near miss is a false sighting, and the twin differs as the c
   expect story(tab)[0] == "You imagined it again"
   expect story(tab)[1].ends_with("It's ivory here, and saffron in the twin.")
 
-  (first_before, second_before) =
-    (drawn_in(tab, Glaze.ivory.color), drawn_in(tab, Glaze.saffron.color))
+  (first_before, second_before) = (drawn_in(tab, :ivory), drawn_in(tab, :saffron))
   circles = (tab.attribute(css(".changed .line"), "d") else "").bytes.count(byte => byte == 'M')
   tab.click("Test it on the twin")
   expect circles > 0
-  expect drawn_in(tab, Glaze.ivory.color) == first_before - circles
-  expect drawn_in(tab, Glaze.saffron.color) == second_before + circles
+  expect drawn_in(tab, :ivory) == first_before - circles
+  expect drawn_in(tab, :saffron) == second_before + circles
+}
+
+test "she's told when she has seen through a near miss, and what its inlay does" {
+  (slip, praise, difference) = each(
+    (Slip.imagined, "You weren't fooled", "It has an inlay here, and is plain in the twin."),
+    (Slip.missed, "This time you saw it", "It's plain here, and has an inlay in the twin."),
+  )
+
+  plan = near_miss(:quarter_turn, slip, 4)
+  tab = open_at(plan, marks: Survey(puzzle.make(plan).pattern).answers)
+  tab.click("I've found them all")
+  expect story(tab)[0] == praise and story(tab)[1].ends_with(difference)
 }

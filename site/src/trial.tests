@@ -1,5 +1,5 @@
 import test_tabs { css, open_blank_tab, wait }
-import ./hands { click_at, drag, open_page, paths, points, settle, verdict }
+import ./hands { click_at, drag, open_page, paths, points, settle, shapes, verdict }
 
 with test_tabs
 
@@ -103,4 +103,17 @@ test "a newcomer can be shown a mirror, and still has to mark it herself" {
   expect verdict(tab)[0] == "Level mirror" and points(tab) == "0 points"
   drag(tab, (0.0, 0.0), (1.0, 0.0))
   expect verdict(tab)[0] == "Level mirror +10"
+}
+
+test "the copy is traced from the tiles round its own pin" {
+  set_time_limit(120s)
+  tab = open_page()
+  tab.click("Half turn")
+  click_at(tab, 1.0, 1.0)
+  on_wall = shapes(tab, ".wall", :saffron)
+  traced = shapes(tab, ".tracing", :saffron)
+
+  // Each has five rows of five stars, and the copy's are one row down and one column across.
+  expect on_wall.size == 25 and traced.size == 25
+  expect traced.count(star => on_wall.has(star)) == 16
 }
