@@ -47,7 +47,7 @@ pub view Board() {
 
 // Each layer is a picture of its own, so that a change to one doesn't repaint the others.
 view Layer(children: view(), ...svg) {
-  <svg viewBox="{-edge} {-edge} {2 * edge} {2 * edge}" aria-hidden="true" ...>children()</svg>
+  <svg viewBox="{-edge} {-edge} {2.0 * edge} {2.0 * edge}" aria-hidden="true" ...>children()</svg>
 }
 
 fn press_key(event: KeyEvent) {

@@ -10,7 +10,7 @@ pub const scale = 200.0
 
 // How far the board reaches from its middle, in cells and then in the picture's units.
 pub const half_width = 2.3
-pub const edge = 460
+pub const edge = (half_width * scale).round()
 
 // No piece reaches further than this from its center, in cells.
 const piece_reach = 0.6

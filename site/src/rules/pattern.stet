@@ -1,6 +1,7 @@
 // A pattern that covers an endless wall, and the judge of whether a motion fits it.
+import ./blocks
 import ./grid { Grid }
-import ./motion { Motion, Unit }
+import ./motion { Motion }
 import ./piece { Piece }
 import ./point { Point }
 
@@ -34,37 +35,10 @@ pub fn Pattern.fits(self, motion: Motion) -> Bool {
       if @carries(motion, @grid.wrap(spot)) returns at_home { here == at_home }
     }
   } by {
-    blocks_move_alike(@grid, motion, spot)
+    blocks.move_alike(@grid, motion, spot)
   }
 
   @pieces.all((spot, _) => @carries(motion, spot))
-}
-
-// A motion carries the matching spots of all the blocks to spots that match.
-proof fn blocks_move_alike(grid: Grid, motion: Motion, spot: Point) {
-  claim if motion.apply(spot) returns moved {
-    if motion.apply(grid.wrap(spot)) returns moved_at_home {
-      grid.wrap(moved) == grid.wrap(moved_at_home)
-    }
-  }
-
-  claim grid.wrap(grid.wrap(spot)) == grid.wrap(spot)
-
-  row_wraps(grid, motion.facing.xx, motion.facing.xy, motion.shift.x, spot)
-  row_wraps(grid, motion.facing.yx, motion.facing.yy, motion.shift.y, spot)
-}
-
-proof fn row_wraps(grid: Grid, a: Unit, b: Unit, shift: Int, spot: Point) {
-  spec home = grid.wrap(spot)
-  spec is_alike = (a * spot.x + b * spot.y + shift).floor_mod(grid.period())
-    == (a * home.x + b * home.y + shift).floor_mod(grid.period())
-  claim is_alike
-
-  prove is_alike by {
-    cases grid
-    cases a
-    cases b
-  }
 }
 
 // The centers of the block's pieces that the motion doesn't carry onto their like.

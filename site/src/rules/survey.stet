@@ -67,14 +67,7 @@ pub proof fn repeats_are_included(survey: Survey, mark: Mark, shift: Point, othe
 
   if not survey.is_repeated(mark, shift, other) { return }
   prove survey.slides.has(survey.pattern.grid.wrap(shift))
-  match (mark, other) {
-    (:mirror(here, _), :mirror(there, _)) => prove there.minus(here) == shift
-    (:turn(here, turn), :turn(there, _)) => {
-      prove there.minus(here) == shift
-      prove turn.order % turn.order == 0
-    }
-    else => {}
-  }
+  if (mark, other) is (:mirror(here, _), :mirror(there, _)) { prove there.minus(here) == shift }
 }
 
 // The cells round the origin, which between them cover a block.

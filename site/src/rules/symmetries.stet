@@ -1,5 +1,5 @@
 // Finds a pattern's symmetries from its pieces alone, knowing nothing of how it was made.
-import ./grid { Grid }
+import ./blocks
 import ./motion { Facing, Motion, carrying, unturned }
 import ./pattern { Pattern }
 import ./point { Point }
@@ -28,6 +28,8 @@ fn shifts(pattern: Pattern, facing: Facing) -> List<Point> {
   grid = pattern.grid
   candidates = spots.map(spot => grid.wrap(carrying(facing, first, spot).shift))
   found = candidates.filter(shift => pattern.fits(Motion { facing, shift }))
+
+  // A shift that fits lands the first piece on one of the spots, and so it's among the candidates.
   prove pattern.pieces.has(first)
   prove every shift: Point {
     if pattern.fits(Motion { facing, shift }) returns true { found.has(grid.wrap(shift)) }
@@ -35,24 +37,14 @@ fn shifts(pattern: Pattern, facing: Facing) -> List<Point> {
     spec motion = Motion { facing, shift }
     prove pattern.carries(motion, first)
     spec landing = grid.wrap(motion.apply(first))
-    prove pattern.pieces.has(landing)
     prove spots.has(landing)
-    landing_gives_shift(grid, motion, first)
-    prove grid.wrap(carrying(facing, first, landing).shift) == grid.wrap(shift)
+    blocks.landing_gives_shift(grid, motion, first)
     prove candidates.has(grid.wrap(shift))
     whole_blocks_make_no_difference(pattern, motion)
     prove pattern.fits(grid.reduce(motion))
   }
 
   found
-}
-
-proof fn landing_gives_shift(grid: Grid, motion: Motion, spot: Point) {
-  claim if motion.apply(spot) returns landing {
-    if carrying(motion.facing, spot, grid.wrap(landing)) returns found {
-      grid.wrap(found.shift) == grid.wrap(motion.shift)
-    }
-  }
 }
 
 proof fn whole_blocks_make_no_difference(pattern: Pattern, motion: Motion) {
@@ -66,12 +58,6 @@ proof fn whole_blocks_make_no_difference(pattern: Pattern, motion: Motion) {
       if pattern.carries(reduced, spot) returns is_carried { is_carried }
     }
   } by {
-    reduced_lands_alike(pattern.grid, motion, spot)
-  }
-}
-
-proof fn reduced_lands_alike(grid: Grid, motion: Motion, spot: Point) {
-  claim if motion.apply(spot) returns landing {
-    if grid.reduce(motion).apply(spot) returns other { grid.wrap(landing) == grid.wrap(other) }
+    blocks.reduced_lands_alike(pattern.grid, motion, spot)
   }
 }
