@@ -161,3 +161,14 @@ test "no run of presses breaks the page" {
   tab.run_random_steps(80)
   expect tab.count(css(".wall path")) > 0
 }
+
+test "the drill goes on if the browser can't save" {
+  set_time_limit(120s)
+  tab = open_page()
+  tab.set_storage_full(true)
+  drag(tab, (0.0, 0.0), (0.0, 1.0))
+  drag(tab, (0.0, 0.0), (1.0, 0.0))
+  expect points(tab) == "20 points"
+  tab.click("I've found them all")
+  expect tab.is_visible("You found 2 of 11")
+}
