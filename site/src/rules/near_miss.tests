@@ -37,3 +37,10 @@ test "a pair is refused if other kinds of symmetry go too" {
   lopsided_dark = with_piece(plain(), origin, :cobalt, lopsided)
   expect NearMiss.of(one_dark, lopsided_dark, origin, level) is none
 }
+
+test "a pair is refused if the repeat grows as well" {
+  var arrows = plain()
+  for spot in arrows.grid.cells() { arrows = with_piece(arrows, spot, :ivory, arrow) }
+  one_lopsided = with_piece(arrows, origin, :ivory, lopsided)
+  expect NearMiss.of(arrows, one_lopsided, origin, level) is none
+}
