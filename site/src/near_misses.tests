@@ -85,3 +85,10 @@ test "she's told when she has seen through a near miss, and what its inlay does"
   tab.click("I've found them all")
   expect story(tab)[0] == praise and story(tab)[1].ends_with(difference)
 }
+
+test "an inlay that spoils a turn is traced in dashes where it lands" {
+  tab = open_at(near_miss(:quarter_turn, :imagined, 4))
+  for label in ["I've found them all", "Finish", "Test it here"] { tab.click(label) }
+  expect verdict(tab)[1].starts_with("The inlays in the ringed pieces don't match.")
+  expect tab.count(css(".traced-inlay")) > 0 and tab.count(css(".above")) == 0
+}

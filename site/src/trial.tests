@@ -28,8 +28,8 @@ test "a copy that doesn't fit stays, with the pieces at fault ringed" {
   expect tab.count(css(".clashes")) == 1 and tab.count(css(".sheet.lifted")) == 0
 
   // The first clash is drawn as the words say, with turquoise on cobalt.
-  expect tab.attribute(css(".below:nth-of-type(2)"), "fill") == "#1b3d8a"
-  expect tab.attribute(css(".above:nth-of-type(3)"), "fill") == "#3fa9ad"
+  expect tab.attribute(css(".below:nth-of-type(1)"), "fill") == "#1b3d8a"
+  expect tab.attribute(css(".above:nth-of-type(2)"), "fill") == "#3fa9ad"
   tab.click("Half turn")
   expect tab.count(css(".clashes")) == 0 and tab.count(css(".sheet.lifted")) == 1
 }

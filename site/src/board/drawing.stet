@@ -69,14 +69,13 @@ pub fn layers(pattern: Pattern, area: Area) -> List<Layer> {
 }
 
 // An inlay's color follows from its piece's, so it never affects which pieces match.
-table inlay_glaze(piece: Glaze) -> Glaze {
+pub table inlay_glaze(piece: Glaze) -> Glaze {
   :ivory or :saffron => :cobalt
   else               => :ivory
 }
 
-// The outline of the one piece at this spot, shrunk about its center if `size` is less than 1.
-pub fn outline_at(pattern: Pattern, spot: Point, size: F64 = 1.0) -> Text {
-  piece = pattern.piece_at(spot) else return ""
-  middle = on_wall(spot, pattern.grid)
-  polygon(piece.outline.map(corner => middle + on_wall(corner, pattern.grid) * size))
+// One outline at one spot, shrunk about its center if `size` is less than 1.
+pub fn shape_at(outline: Outline, spot: Point, grid: Grid, size: F64 = 1.0) -> Text {
+  if outline.is_empty() { return "" }
+  polygon(outline.map(corner => on_wall(spot, grid) + on_wall(corner, grid) * size))
 }

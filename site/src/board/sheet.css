@@ -8,8 +8,9 @@
 .rim path { fill: white; stroke: rgb(20 15 10 / 0.6); stroke-width: 3; stroke-linejoin: round }
 
 .clashes { animation: appear 0.35s }
-.veil { fill: rgb(250 245 235 / 0.6); fill-rule: evenodd }
+.veil { fill: rgb(250 245 235 / 0.6) }
 .above { stroke: white; stroke-width: 1.5 }
-.rings { fill: none; stroke: var(--alarm); stroke-width: 4.5; stroke-linejoin: round }
+.traced-inlay { fill: none; stroke: var(--alarm); stroke-width: 3; stroke-dasharray: 5 3 }
+.below { stroke: var(--alarm); stroke-width: 4.5; stroke-linejoin: round }
 
 @keyframes appear { from { opacity: 0 } }

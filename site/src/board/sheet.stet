@@ -1,7 +1,7 @@
 // The transparent copy, and the pieces where it fails to fit.
 import ../rules/mark { Mark }
 import ../state/trial
-import ./drawing { Area, coordinates, edge, outline_at, scale }
+import ./drawing { Area, coordinates, edge, inlay_glaze, scale, shape_at }
 import ./tiles { Tiles }
 import ./tracing { Clash }
 
@@ -30,19 +30,27 @@ pub view Sheet(mark: Mark) {
   </g>
 }
 
-// Two glazes that are laid one on the other only look muddy. So each piece where they clash is
-// drawn in its own, with a spot of the copy's in the middle.
+// Fades the board, apart from the pieces that the wrong thing has landed on.
 pub view Clashes(clashes: List<Clash>) {
-  live rings = clashes.map(clash => outline_at(trial.wall, clash.spot)).join("")
-
   <g class="clashes">
-    <path class="veil" d="M{-edge} {-edge}H{edge}V{edge}H{-edge}Z{@rings}"/>
-    for i, clash in clashes key i {
-      if clash.fault is :color(above, below) {
-        <path class="below" d={outline_at(trial.wall, clash.spot)} fill={below.color}/>
-        <path class="above" d={outline_at(trial.wall, clash.spot, size: 0.5)} fill={above.color}/>
-      }
-    }
-    <path class="rings" d={@rings}/>
+    <rect class="veil" x={-edge} y={-edge} width={2.0 * edge} height={2.0 * edge}/>
+    for i, clash in clashes key i { <ClashingPiece clash={clash}/> }
   </g>
+}
+
+// Two pieces that are laid one on the other only look muddy. So the wall's is drawn plainly, with
+// a spot of the copy's glaze on it, or a dashed outline of the copy's inlay.
+view ClashingPiece(clash: Clash) {
+  below = trial.wall.piece_at(clash.spot) else return
+  (spot, grid) = (clash.spot, trial.wall.grid)
+  <path class="below" d={shape_at(below.outline, spot, grid)} fill={below.glaze.color}/>
+  match clash.fault {
+    :color(above, _) =>
+      <path class="above" d={shape_at(below.outline, spot, grid, size: 0.5)} fill={above.color}/>
+    :detail(above) => {
+      <path d={shape_at(below.inlay, spot, grid)} fill={inlay_glaze(below.glaze).color}/>
+      <path class="traced-inlay" d={shape_at(above, spot, grid)}/>
+    }
+    else => {}
+  }
 }

@@ -5,7 +5,7 @@ import ../rules/grid { Grid, axis }
 import ../rules/mark { Mark }
 import ../rules/motion { Motion, slide }
 import ../rules/pattern { Pattern }
-import ../rules/piece { Glaze, covers }
+import ../rules/piece { Glaze, Outline, covers }
 import ../rules/point { Point, cell }
 import ./drawing { coordinates, repeats, whole_board }
 import ./sketch { is_on_board }
@@ -54,7 +54,7 @@ pub fn transform(mark: Mark, middle: Vector, legs: [Vector], progress: F64) -> T
 
 fn ease(progress: F64) -> F64 { (1.0 - (pi * progress.clamp(0.0, 1.0)).cos()) / 2.0 }
 
-pub type Fault = off_grid | shape | color(above: Glaze, below: Glaze) | detail
+pub type Fault = off_grid | shape | color(above: Glaze, below: Glaze) | detail(above: Outline)
 
 // A piece of the wall that the wrong thing lands on.
 pub data Clash { spot: Point, fault: Fault }
@@ -97,7 +97,8 @@ fn fault_at(spot: Point, motion: Motion, pattern: Pattern) -> Fault {
   above = pattern.piece_at(spot) else panic("a misfit is a piece")
   below = pattern.piece_at(motion.apply(spot)) else return :shape
   if not covers(above.outline, below.outline, motion.facing) { return :shape }
-  if above.glaze != below.glaze { :color(above.glaze, below.glaze) } else { :detail }
+  if above.glaze != below.glaze { return :color(above.glaze, below.glaze) }
+  :detail(above.faced(motion.facing).inlay)
 }
 
 // Whether a false mirror would fit if the copy also slid along its line, as footprints do.

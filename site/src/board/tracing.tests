@@ -1,6 +1,6 @@
 import ../rules/mark { Patch }
 import ../rules/piece { Piece }
-import ../rules/point { origin }
+import ../rules/point { origin, point }
 import ../rules/samples { arrow, checkerboard, pin, plain, square_outline, squares, stripes }
 
 test "a mismatch names the fault, and the pieces that are landed on" {
@@ -19,8 +19,9 @@ test "a mismatch names the fault, and the pieces that are landed on" {
 
   var inlaid = plain()
   inlaid.lay(origin, Piece { outline: square_outline, glaze: :ivory, inlay: arrow })
+  fault = Fault.detail([point(-600, 0), point(300, -300), point(300, 300)])
   expect mismatch(:turn(origin, :half), inlaid)
-    == Mismatch { fault: :detail, clashes: [Clash { spot: origin, fault: :detail }] }
+    == Mismatch { fault, clashes: [Clash { spot: origin, fault }] }
 }
 
 test "a line between a checkerboard's columns is a glide, and one between stripes isn't" {
