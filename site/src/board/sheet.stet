@@ -43,10 +43,14 @@ pub view Clashes(clashes: List<Clash>) {
 view ClashingPiece(clash: Clash) {
   below = trial.wall.piece_at(clash.spot) else return
   (spot, grid) = (clash.spot, trial.wall.grid)
+
   <path class="below" d={shape_at(below.outline, spot, grid)} fill={below.glaze.color}/>
   match clash.fault {
-    :color(above, _) =>
-      <path class="above" d={shape_at(below.outline, spot, grid, size: 0.5)} fill={above.color}/>
+    :color(above, _) => <path
+      class="above"
+      d={shape_at(below.outline, spot, grid, size: 0.5)}
+      fill={above.color}
+    />
     :detail(above) => {
       <path d={shape_at(below.inlay, spot, grid)} fill={inlay_glaze(below.glaze).color}/>
       <path class="traced-inlay" d={shape_at(above, spot, grid)}/>

@@ -42,7 +42,7 @@ pub table complaint(fault: Fault) -> Text {
   :off_grid            => "One star by itself may turn that far, but the rows of stars don't line up."
   :shape               => "The copy's pieces don't line up with the ones beneath."
   :color(above, below) => "The ringed pieces don't match. For one, {above.name} lands on {below.name}."
-  :detail(_) => "The inlays in the ringed pieces don't match. The copy's are drawn in dashes."
+  :detail(_)           => "The inlays in the ringed pieces don't match. The copy's are drawn in dashes."
 }
 
 pub const glide_note = "It would fit if it also slid along the line. That's called a glide."
