@@ -1,0 +1,28 @@
+// What comes back from the browser's storage.
+import test_tabs { css }
+import ./board/drawing { whole_board }
+import ./hands { open_at }
+import ./making/puzzle { Plan }
+import ./rules/notebook { Lesson }
+import ./rules/skill { Skill, Weakness }
+import ./rules/wallpaper { Wallpaper }
+
+with test_tabs
+
+// The fingerprints in saved_plans.tests are of native code, whose sines may differ from a
+// browser's.
+test "the page draws the same pattern from a saved plan as the other tests get" {
+  set_time_limit(120s)
+  lessons = Wallpaper.all.map(family => Lesson.fresh(family))
+    + Skill.all.map(skill => Lesson.near_miss(Weakness { skill, slip: :imagined }))
+  index = each(0..lessons.size)
+  plan = Plan { lesson: lessons[index], seed: u32(index % 10) }
+  tab = open_at(plan)
+  layers = drawing.layers(puzzle.make(plan).pattern, whole_board)
+  expect tab.count(css(".wall path")) == layers.size
+  for i, layer in layers {
+    drawn = css(".wall path:nth-child({i + 1})")
+    expect tab.attribute(drawn, "d") == layer.path
+    expect tab.attribute(drawn, "fill") == layer.glaze.color
+  }
+}
