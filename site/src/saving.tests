@@ -1,7 +1,7 @@
 // What comes back from the browser's storage.
 import test_tabs { css }
 import ./board/drawing { whole_board }
-import ./hands { open_at }
+import ./hands { open_at, open_page }
 import ./making/puzzle { Plan }
 import ./rules/notebook { Lesson }
 import ./rules/skill { Skill, Weakness }
@@ -25,4 +25,23 @@ test "the page draws the same pattern from a saved plan as the other tests get" 
     expect tab.attribute(drawn, "d") == layer.path
     expect tab.attribute(drawn, "fill") == layer.glaze.color
   }
+}
+
+test "the largest pattern number that can be saved doesn't stop her moving on" {
+  tab = open_page()
+  tab.store(:local, "zellige", `{"number":4294967295,"is_finished":true}`)
+  tab.reload()
+  tab.click("Next pattern")
+  expect tab.is_visible("I've found them all") and tab.is_visible("Pattern 4294967295")
+}
+
+test "agreeing to finish a pattern doesn't finish the one that another tab has moved on to" {
+  tab = open_page()
+  tab.store(:local, "zellige", each(`{"number":1}`, `{"number":4294967295}`))
+  tab.reload()
+  tab.click("I've found them all")
+  other = open_page()
+  for label in ["I've found them all", "Finish", "Next pattern"] { other.click(label) }
+  tab.click("Finish")
+  expect tab.is_visible("I've found them all") and other.is_visible("I've found them all")
 }

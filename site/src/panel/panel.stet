@@ -104,7 +104,7 @@ view FinishFooter() {
 }
 
 fn finish() {
-  number = workshop.number
+  plan = workshop.plan
   if workshop.marks.is_empty() {
     detail = "Everything in it will count as missed."
     if not await dialog.confirm("Finish without a mark?", detail: detail, accept: "Finish") {
@@ -112,7 +112,7 @@ fn finish() {
     }
   }
 
-  if workshop.number != number { return }
+  if workshop.plan != plan { return }
   workshop.finish()
   Window.focus("result")
 }

@@ -33,6 +33,7 @@ pub data Tally {
 
 pub Tally is Json
 
+// `fresh_count` is how many new patterns she has had since the course last began.
 pub type Notebook {
   tallies: Map<Skill, Tally> = Map(),
   fresh_count: u32 = 0,
@@ -54,10 +55,10 @@ pub fn Notebook.urgency(self, weakness: Weakness) -> Int {
 pub fn Notebook.learn(edit self, lesson: Lesson, round: Round) {
   for skill in Skill.all { @tallies[skill] = @tally(skill).after(skill, lesson, round) }
   if lesson is :fresh(_) {
-    @fresh_count += 1
+    @fresh_count = u32((Int(@fresh_count) + 1) % course.size)
     @near_misses_in_a_row = 0
   } else {
-    @near_misses_in_a_row += 1
+    @near_misses_in_a_row = @near_misses_in_a_row.saturating_add(1)
   }
 }
 
@@ -69,9 +70,9 @@ fn Tally.after(self, skill: Skill, lesson: Lesson, round: Round) -> Tally {
   // Walking past a trap shows nothing unless she was looking.
   was_tempted = lesson == :near_miss(Weakness { skill, slip: :imagined }) and round.points() > 0
   Tally {
-    found: @found + u32(present - missed),
-    missed: @missed + u32(missed),
-    imagined: @imagined + u32(imagined),
+    found: @found.saturating_add(u32(present - missed)),
+    missed: @missed.saturating_add(u32(missed)),
+    imagined: @imagined.saturating_add(u32(imagined)),
     miss_urgency: adjust(@miss_urgency, miss_weight, missed > 0, present > 0),
     false_sighting_urgency: adjust(
       @false_sighting_urgency,

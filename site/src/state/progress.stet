@@ -65,9 +65,21 @@ fn Progress.keep_if_best(edit self, round: Round) {
 }
 
 pub fn Progress.move_on(edit self, seed: u32) {
+  // Whatever was saved, a finished pattern leads to a clean board with the notebook's next lesson.
+  claim never panics
+  claim if old @is_finished {
+    @plan == Plan { lesson: @notebook.next_lesson(), seed }
+      and @marks.is_empty()
+      and not @is_finished
+  } else {
+    identical(self, old self)
+  }
+
+  claim identical(@notebook, old @notebook) and identical(@samples, old @samples)
+
   if not @is_finished { return }
   @plan = Plan { lesson: @notebook.next_lesson(), seed }
-  @number += 1
+  @number = @number.saturating_add(1)
   @marks.clear()
   @is_finished = false
 }

@@ -1,5 +1,7 @@
 import ../making/puzzle
+import ../rules/notebook { Tally }
 import ../rules/samples { pin }
+import ../rules/skill { Skill, Weakness }
 
 const upright = Mark.mirror(pin(0, 0), :upright)
 
@@ -25,4 +27,29 @@ test "the sample book keeps her best work in a family" {
   progress.keep_if_best(Round.replay(survey, survey.answers + [Mark.turn(pin(0, 0), :third)]))
   progress.keep_if_best(Round.replay(survey, []))
   expect progress.samples.get(:p4m) == Sample { plan: first_plan, percent: 100, is_flawless: true }
+}
+
+test "saved counts that can't go any higher don't stop her finishing a pattern" {
+  plan = each(first_plan, Plan {
+    lesson: :near_miss(Weakness { skill: :repeat, slip: :missed }),
+    seed: 1,
+  })
+
+  most = u32.max_value()
+  tallies = Map.of(Skill.all, skill => (skill, Tally { found: most, missed: most, imagined: most }))
+  var progress = json.decode<Progress>(
+    json.fill(
+      `{"plan": ?, "notebook": {"tallies": ?, "fresh_count": ?, "near_misses_in_a_row": ?}}`,
+      plan,
+      tallies,
+      most,
+      most,
+    )
+  )
+
+  for mark in [upright, Mark.turn(pin(1, 0), :third)] { progress.add_mark(plan, mark) }
+  progress.finish(plan, survey_for(plan))
+  expect progress.is_finished
+  expect progress.notebook.tally(:third_turn)
+    == Tally { found: most, missed: most, imagined: most, false_sighting_urgency: 3 }
 }
