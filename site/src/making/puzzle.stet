@@ -4,7 +4,7 @@ import random { Rng }
 import ../rules/near_miss { NearMiss }
 import ../rules/notebook { Lesson }
 import ../rules/pattern { Pattern }
-import ../rules/skill { Slip }
+import ../rules/skill { Slip, Weakness, skill_for }
 import ../rules/wallpaper { Wallpaper }
 import ./maker
 import ./recipe { recipes }
@@ -33,6 +33,13 @@ pub proof fn tricks_go_the_right_way(trick: Trick) {
 pub data Puzzle { design_name: Text, pattern: Pattern, trick: Trick? = none }
 
 pub fn make(plan: Plan) -> Puzzle {
+  // A near miss is for the lesson's own skill and slip, and the board gets the right one of its
+  // pair.
+  claim if result.trick is some(trick) {
+    plan.lesson == :near_miss(Weakness { skill: skill_for(trick.pair.mark), slip: trick.slip })
+      and identical(result.pattern, trick.shown())
+  }
+
   var rng = random.new(plan.seed)
   match plan.lesson {
     :fresh(family) => fresh(family, edit rng)

@@ -21,6 +21,8 @@ pub data Found { design_name: Text, pair: NearMiss }
 data Change { spot: Point, piece: Piece }
 
 pub fn find(skill: Skill, edit rng: Rng) -> Found? {
+  claim if result is some(found) { skill_for(found.pair.mark) == skill }
+
   suitable = recipes.filter(recipe => suits(recipe, skill))
   for _ in 0..most_patterns {
     panel = maker.make(try rng.choice(suitable), edit rng)
@@ -54,6 +56,8 @@ fn suits(recipe: Recipe, skill: Skill) -> Bool {
 }
 
 fn spoil(panel: Panel, skill: Skill, edit rng: Rng) -> NearMiss? {
+  claim if result is some(pair) { skill_for(pair.mark) == skill }
+
   survey = Survey(panel.pattern)
   if not survey.answers.any(answer => skill_for(answer) == skill) { return none }
   slides = if skill == :repeat { wider_slides(panel.pattern, edit rng) } else { survey.slides }

@@ -52,7 +52,43 @@ pub fn Notebook.urgency(self, weakness: Weakness) -> Int {
   if weakness.slip == :missed { tally.miss_urgency } else { tally.false_sighting_urgency }
 }
 
+// Whether she made this slip in the round.
+spec fn is_made(weakness: Weakness, round: Round) -> Bool {
+  slips = if weakness.slip == :missed { round.missed() } else { round.false_sightings() }
+  any mark in slips { skill_for(mark) == weakness.skill }
+}
+
+// Whether the round gave her the chance to show that she's over this slip.
+spec fn is_tested(weakness: Weakness, lesson: Lesson, round: Round) -> Bool {
+  match weakness.slip {
+    :missed => any answer in round.survey.answers { skill_for(answer) == weakness.skill }
+    :imagined => lesson == :near_miss(weakness) and round.points() > 0
+  }
+}
+
 pub fn Notebook.learn(edit self, lesson: Lesson, round: Round) {
+  // Each kind of symmetry learns from the round once, in the way that `Tally.after` claims.
+  claim every skill: Skill {
+    @tally(skill) == (old self).tally(skill).after(skill, lesson, round)
+  }
+
+  // A slip never goes unnoticed, and she's never blamed for one that she didn't make.
+  claim every weakness: Weakness {
+    if is_made(weakness, round) {
+      @urgency(weakness) > 0
+    } else {
+      @urgency(weakness) <= (old self).urgency(weakness)
+    }
+  }
+
+  // A new pattern takes the course a step on, and ends a run of near misses.
+  claim if lesson is :fresh(_) {
+    @fresh_count == (old @fresh_count + 1) % course.size and @near_misses_in_a_row == 0
+  } else {
+    @fresh_count == old @fresh_count
+      and @near_misses_in_a_row == capped(old @near_misses_in_a_row + 1)
+  }
+
   for skill in Skill.all { @tallies[skill] = @tally(skill).after(skill, lesson, round) }
   if lesson is :fresh(_) {
     @fresh_count = u32((Int(@fresh_count) + 1) % course.size)
@@ -62,7 +98,39 @@ pub fn Notebook.learn(edit self, lesson: Lesson, round: Round) {
   }
 }
 
+spec fn capped(count: Int) -> Int { min(count, u32.max_value()) }
+
 fn Tally.after(self, skill: Skill, lesson: Lesson, round: Round) -> Tally {
+  spec miss = Weakness { skill, slip: :missed }
+  spec sighting = Weakness { skill, slip: :imagined }
+  spec answer_count = round.survey.answers.count(answer => skill_for(answer) == skill)
+  spec miss_count = round.missed().count(answer => skill_for(answer) == skill)
+  spec sighting_count = round.false_sightings().count(mark => skill_for(mark) == skill)
+
+  // Each answer of this kind is counted as found or as missed, and each false mark as imagined.
+  claim result.found == capped(@found + answer_count - miss_count)
+  claim result.missed == capped(@missed + miss_count)
+  claim result.imagined == capped(@imagined + sighting_count)
+
+  // A slip grows more urgent when she makes it, and less only when she passes a test of it.
+  claim result.miss_urgency
+    == if is_made(miss, round) {
+      min(@miss_urgency + miss_weight, most_urgent)
+    } else if is_tested(miss, lesson, round) {
+      max(@miss_urgency - miss_weight, 0)
+    } else {
+      @miss_urgency
+    }
+
+  claim result.false_sighting_urgency
+    == if is_made(sighting, round) {
+      min(@false_sighting_urgency + false_sighting_weight, most_urgent)
+    } else if is_tested(sighting, lesson, round) {
+      max(@false_sighting_urgency - false_sighting_weight, 0)
+    } else {
+      @false_sighting_urgency
+    }
+
   present = round.survey.answers.count(answer => skill_for(answer) == skill)
   missed = round.missed().count(answer => skill_for(answer) == skill)
   imagined = round.false_sightings().count(mark => skill_for(mark) == skill)

@@ -72,3 +72,28 @@ test "someone who keeps slipping still gets a new pattern every third time" {
   trap = quarter_trap
   expect lessons == [first_lesson, trap, trap, :fresh(:p4), trap, trap, :fresh(:p6m)]
 }
+
+test "a slip that she keeps making takes more than one good pattern to clear, but only a few" {
+  (slip, times_made, times_needed) = each(
+    (Slip.missed, 1, 1),
+    (Slip.missed, 2, 2),
+    (Slip.missed, 9, 3),
+    (Slip.imagined, 1, 1),
+    (Slip.imagined, 2, 2),
+    (Slip.imagined, 9, 2),
+  )
+
+  weakness = Weakness { skill: :quarter_turn, slip }
+  board = Survey(checkerboard())
+  var notebook = Notebook()
+  for _ in 0..times_made {
+    notebook.learn(first_lesson, played(board, skipping: [:quarter_turn], also: [false_quarter]))
+  }
+
+  for _ in 0..times_needed {
+    expect notebook.urgency(weakness) > 0
+    notebook.learn(:near_miss(weakness), played(board))
+  }
+
+  expect notebook.urgency(weakness) == 0
+}
