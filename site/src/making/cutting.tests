@@ -3,6 +3,7 @@ import ../rules/survey { Survey }
 import ../rules/symmetries
 import ../rules/wallpaper
 import ./design { designs }
+import ./inlay
 
 fn twice_the_area(outline: Outline) -> Int {
   edges = List.filled_by(outline.size, i => outline[i].cross(outline[(i + 1) % outline.size]))
@@ -37,4 +38,14 @@ test "each piece is in just one family" {
   blank = cut(designs[each(0..designs.size)])
   spots = blank.families.flat_map(family => family.spots)
   expect spots.size == blank.pattern.pieces.size and Set.of(spots).size == spots.size
+}
+
+// The judge matches edges, which could be fooled by an outline that ran along one of its own twice.
+test "no piece or inlay passes a corner twice" {
+  pattern = cut(designs[each(0..designs.size)]).pattern
+  for _, piece in pattern.pieces {
+    for outline in [piece.outline] + inlay.choices(piece.outline, pattern.grid) {
+      expect Set.of(outline).size == outline.size
+    }
+  }
 }

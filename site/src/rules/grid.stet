@@ -1,5 +1,6 @@
 // The two grids that patterns are laid on, and the flips and turns that each allows.
 import json { Json }
+import ./exact { Place }
 import ./motion { Facing, Motion, matrix, unturned }
 import ./point { Point, cell, point }
 
@@ -120,5 +121,33 @@ pub proof fn flips_are_rigid(grid: Grid, slope: Slope, step: Point) {
 pub proof fn turns_are_rigid(grid: Grid, turn: Turn, step: Point) {
   claim if turning(grid, turn) is some(turned) {
     not turned.is_flipped() and grid.length_squared(turned.apply(step)) == grid.length_squared(step)
+  }
+}
+
+// A turn takes every step clockwise by the part of a circle that its name gives. A grid has just
+// the turns that are made of its own angle.
+pub proof fn turns_match_their_names(grid: Grid, turn: Turn, step: Place) {
+  spec degrees = match turn {
+    :half => 180
+    :third => 120
+    :quarter => 90
+    :sixth => 60
+  }
+
+  claim turn.order * degrees == 360
+  claim (turning(grid, turn) is not none)
+    == (degrees % (if grid == :square { 90 } else { 60 }) == 0)
+  claim if turning(grid, turn) is some(turned) { step.turns_to(step.faced(turned), degrees, grid) }
+}
+
+// A mirror sends a level step round by twice its own slope. A grid has just the slopes that are
+// made of half its own angle.
+pub proof fn flips_match_their_slopes(grid: Grid, slope: Slope) {
+  spec level = Place { x: 1 }
+  claim 0 <= slope.degrees < 180
+  claim (axis(grid, slope) is not none)
+    == (slope.degrees % (if grid == :square { 45 } else { 30 }) == 0)
+  claim if axis(grid, slope) is some(line) {
+    level.turns_to(level.faced(line.flip), 2 * slope.degrees, grid)
   }
 }

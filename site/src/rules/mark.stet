@@ -1,7 +1,8 @@
 // What the apprentice can claim about a pattern, and when she's right.
 import json { Json }
+import ./exact { Place, at }
 import ./grid { Grid, Slope, Turn, axis, turning }
-import ./motion { Motion, carrying, slide }
+import ./motion { Facing, Motion, carrying, slide }
 import ./pattern { Pattern }
 import ./point { Point }
 
@@ -33,8 +34,22 @@ pub fn Mark.motions(self, grid: Grid) -> List<Motion>? {
   }
 }
 
+// What a mark means. A mirror or a turn keeps its pin in place, and a patch slides along each side.
+pub spec fn Mark.is_true_of(self, pattern: Pattern) -> Bool {
+  match self {
+    :mirror(through, slope) =>
+      axis(pattern.grid, slope) is some(line) and pattern.pivots(line.flip, at(through))
+    :turn(center, turn) =>
+      turning(pattern.grid, turn) is some(turned) and pattern.pivots(turned, at(center))
+    :repeat(patch) => at(patch.across).cross(at(patch.down)) != 0
+      and pattern.repeats_by(at(patch.across))
+      and pattern.repeats_by(at(patch.down))
+  }
+}
+
 // The pattern's own pieces decide this, and so a symmetry that nobody planned is as good as any.
 pub fn Mark.is_right(self, pattern: Pattern) -> Bool {
+  claim result == @is_true_of(pattern)
   claim result
     == (@motions(pattern.grid) is some(motions) and every motion in motions {
       every spot: Point {

@@ -1,4 +1,5 @@
 // The ways to move a copy of the pattern: turns, flips, slides, and any of those in a row.
+import ./exact { at }
 import ./point { Point, origin, point }
 
 pub type Unit = Int where -1 <= it <= 1
@@ -11,6 +12,8 @@ pub fn matrix(xx: Unit, xy: Unit, yx: Unit, yy: Unit) -> Facing { Facing { xx, x
 pub const unturned = matrix(1, 0, 0, 1)
 
 pub fn Facing.apply(self, step: Point) -> Point {
+  claim at(result) == at(step).faced(self)
+
   point(@xx * step.x + @xy * step.y, @yx * step.x + @yy * step.y)
 }
 

@@ -1,7 +1,8 @@
 // A pattern that covers an endless wall, and the judge of whether a motion fits it.
 import ./blocks
+import ./exact { Place, at }
 import ./grid { Grid }
-import ./motion { Motion }
+import ./motion { Facing, Motion, unturned }
 import ./piece { Piece }
 import ./point { Point }
 
@@ -17,8 +18,31 @@ pub fn Pattern.piece_at(self, spot: Point) -> read Piece? { @pieces.get(@grid.wr
 // Lays a piece here and in every other block, in place of any that was there.
 pub fn Pattern.lay(edit self, spot: Point, take piece: Piece) { @pieces[@grid.wrap(spot)] = piece }
 
+// Whether a copy with this facing, and then shifted, has every piece of the wall on its like.
+pub spec fn Pattern.has_symmetry(self, facing: Facing, shift: Place) -> Bool {
+  opaque
+  every place: Place { @is_like_at(place, place.faced(facing).plus(shift), facing) }
+}
+
+pub spec fn Pattern.repeats_by(self, step: Place) -> Bool { @has_symmetry(unturned, step) }
+
+// Whether a copy that's pinned at this place fits when it's given this facing.
+pub spec fn Pattern.pivots(self, facing: Facing, pin: Place) -> Bool {
+  @has_symmetry(facing, pin.minus(pin.faced(facing)))
+}
+
+// Whether the piece at `from`, if there is one, is like the one at `to` when given this facing.
+pub spec fn Pattern.is_like_at(self, from: Place, to: Place, facing: Facing) -> Bool {
+  if @pieces.get(from.home(@grid)) is some(piece) {
+    @pieces.get(to.home(@grid)) is some(other) and piece.is_like(other, facing)
+  }
+}
+
 // Whether the piece at this spot, if there is one, is carried onto one that's just like it.
 pub fn Pattern.carries(self, motion: Motion, spot: Point) -> Bool {
+  claim result
+    == @is_like_at(at(spot), at(spot).faced(motion.facing).plus(at(motion.shift)), motion.facing)
+
   piece = @piece_at(spot) else return true
   other = @piece_at(motion.apply(spot)) else return false
   piece.lands_on(other, motion.facing)
@@ -26,6 +50,7 @@ pub fn Pattern.carries(self, motion: Motion, spot: Point) -> Bool {
 
 // Whether the motion is a symmetry. Looking at one block settles it for the whole wall.
 pub fn Pattern.fits(self, motion: Motion) -> Bool {
+  claim result == @has_symmetry(motion.facing, at(motion.shift))
   claim result == every spot: Point {
     if @carries(motion, spot) returns is_carried { is_carried }
   }
@@ -38,6 +63,7 @@ pub fn Pattern.fits(self, motion: Motion) -> Bool {
     blocks.move_alike(@grid, motion, spot)
   }
 
+  proof blocks.one_block_settles_it(self, motion.facing, at(motion.shift))
   @pieces.all((spot, _) => @carries(motion, spot))
 }
 

@@ -39,3 +39,18 @@ pub table skill_for(mark: Mark) -> Skill {
 pub fn Skill.may_change(self, mark: Mark) -> Bool {
   skill_for(mark) == self or (self == :sixth_turn and skill_for(mark) == :half_turn)
 }
+
+// A mark is filed under the kind that its slope or its size gives.
+pub proof fn skills_match_their_names(mark: Mark) {
+  claim match skill_for(mark) {
+    :level_mirror => mark is :mirror(_, slope) and slope.degrees == 0
+    :upright_mirror => mark is :mirror(_, slope) and slope.degrees == 90
+    :diagonal_mirror => mark is :mirror(_, slope) and slope.degrees % 90 == 45
+    :slanted_mirror => mark is :mirror(_, slope) and slope.degrees % 45 != 0
+    :half_turn => mark is :turn(_, turn) and turn.order == 2
+    :third_turn => mark is :turn(_, turn) and turn.order == 3
+    :quarter_turn => mark is :turn(_, turn) and turn.order == 4
+    :sixth_turn => mark is :turn(_, turn) and turn.order == 6
+    :repeat => mark is :repeat(_)
+  }
+}
