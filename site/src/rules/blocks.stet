@@ -1,23 +1,9 @@
 // Lemmas that let a proof about the endless wall look at just one block.
 import ./exact { Place, at }
 import ./grid { Grid }
-import ./motion { Facing, Motion, Unit, carrying }
+import ./motion { Facing, Unit }
 import ./pattern { Pattern }
 import ./point { Point }
-
-// A motion carries the matching spots of all the blocks to spots that match.
-pub proof fn move_alike(grid: Grid, motion: Motion, spot: Point) {
-  claim if motion.apply(spot) returns moved {
-    if motion.apply(grid.wrap(spot)) returns moved_at_home {
-      grid.wrap(moved) == grid.wrap(moved_at_home)
-    }
-  }
-
-  claim grid.wrap(grid.wrap(spot)) == grid.wrap(spot)
-
-  row_wraps(grid, motion.facing.xx, motion.facing.xy, motion.shift.x, at(spot))
-  row_wraps(grid, motion.facing.yx, motion.facing.yy, motion.shift.y, at(spot))
-}
 
 proof fn row_wraps(grid: Grid, a: Unit, b: Unit, shift: Int, spot: Place) {
   spec home = spot.home(grid)
@@ -25,20 +11,16 @@ proof fn row_wraps(grid: Grid, a: Unit, b: Unit, shift: Int, spot: Place) {
     == (a * home.x + b * home.y + shift).floor_mod(grid.period())
 }
 
-// Where one spot lands tells a motion's shift, apart from whole blocks.
-pub proof fn landing_gives_shift(grid: Grid, motion: Motion, spot: Point) {
-  claim if motion.apply(spot) returns landing {
-    if carrying(motion.facing, spot, grid.wrap(landing)) returns found {
-      grid.wrap(found.shift) == grid.wrap(motion.shift)
-    }
-  }
-}
+// A symmetry lands a piece on one of the block's, and which one tells its shift.
+pub proof fn landing_gives_shift(pattern: Pattern, facing: Facing, shift: Point, spot: Point) {
+  require pattern.has_symmetry(facing, at(shift)), pattern.pieces.has(spot)
 
-// Motions that differ by whole blocks carry a spot to places that match.
-pub proof fn reduced_lands_alike(grid: Grid, motion: Motion, spot: Point) {
-  claim if motion.apply(spot) returns landing {
-    if grid.reduce(motion).apply(spot) returns other { grid.wrap(landing) == grid.wrap(other) }
-  }
+  spec landing = at(spot).faced(facing).plus(at(shift)).home(pattern.grid)
+  claim pattern.pieces.has(landing)
+  claim at(landing).minus(at(spot).faced(facing)).home(pattern.grid) == pattern.grid.wrap(shift)
+
+  one_block_settles_it(pattern, facing, at(shift))
+  prove at(spot).home(pattern.grid) == spot
 }
 
 pub proof fn one_block_settles_it(pattern: Pattern, facing: Facing, shift: Place) {

@@ -55,14 +55,7 @@ pub fn Pattern.fits(self, motion: Motion) -> Bool {
     if @carries(motion, spot) returns is_carried { is_carried }
   }
 
-  prove every spot: Point {
-    if @carries(motion, spot) returns here {
-      if @carries(motion, @grid.wrap(spot)) returns at_home { here == at_home }
-    }
-  } by {
-    blocks.move_alike(@grid, motion, spot)
-  }
-
+  proof unfold @has_symmetry(motion.facing, at(motion.shift))
   proof blocks.one_block_settles_it(self, motion.facing, at(motion.shift))
   @pieces.all((spot, _) => @carries(motion, spot))
 }

@@ -13,6 +13,7 @@ pub type Survey {
   pub readonly answers: List<Mark>,
 }
   // No slide that fits the pattern is left out, whether it was planned or not.
+  claim symmetries.are_slides_of(@pattern, @slides)
   claim every shift: Point {
     if @pattern.fits(Motion { shift }) returns true {
       @pattern.pieces.is_empty() or @slides.has(@pattern.grid.wrap(shift))
@@ -20,6 +21,8 @@ pub type Survey {
   }
 
 pub fn Survey.new(take pattern: Pattern) -> Survey {
+  require not pattern.pieces.is_empty()
+
   slides = symmetries.slides(pattern)
   var answers = List<Mark>()
   for mark in candidates(pattern.grid) {

@@ -1,5 +1,7 @@
 // Finds a pattern's symmetries from its pieces alone, knowing nothing of how it was made.
 import ./blocks
+import ./combining
+import ./exact { Place, at }
 import ./motion { Facing, Motion, carrying, unturned }
 import ./pattern { Pattern }
 import ./point { Point }
@@ -12,14 +14,32 @@ pub fn all(pattern: Pattern) -> List<Motion> {
 }
 
 // The slides within one block that carry the pattern onto itself, the slide of nothing included.
-pub fn slides(pattern: Pattern) -> List<Point> { shifts(pattern, unturned) }
+pub fn slides(pattern: Pattern) -> List<Point> {
+  claim pattern.pieces.is_empty() or are_slides_of(pattern, result)
+
+  found = shifts(pattern, unturned)
+  prove every step: Place {
+    pattern.repeats_by(step) == pattern.repeats_by(at(step.home(pattern.grid)))
+  } by {
+    combining.slides_wrap(pattern, step)
+  }
+
+  found
+}
+
+// Whether these slides all fit, and every slide that fits is one of them, apart from whole blocks.
+pub spec fn are_slides_of(pattern: Pattern, slides: [Point]) -> Bool {
+  (every shift in slides { pattern.repeats_by(at(shift)) }) and every step: Place {
+    pattern.repeats_by(step) == slides.has(step.home(pattern.grid))
+  }
+}
 
 // A symmetry has to carry the first piece onto some piece, so only those shifts need trying.
 fn shifts(pattern: Pattern, facing: Facing) -> List<Point> {
-  claim every shift in result { pattern.fits(Motion { facing, shift }) }
+  claim every shift in result { pattern.has_symmetry(facing, at(shift)) }
   claim every shift: Point {
-    if pattern.fits(Motion { facing, shift }) returns true {
-      pattern.pieces.is_empty() or result.has(pattern.grid.wrap(shift))
+    if pattern.has_symmetry(facing, at(shift)) and pattern.grid.wrap(shift) == shift {
+      pattern.pieces.is_empty() or result.has(shift)
     }
   }
 
@@ -32,32 +52,12 @@ fn shifts(pattern: Pattern, facing: Facing) -> List<Point> {
   // A shift that fits lands the first piece on one of the spots, and so it's among the candidates.
   prove pattern.pieces.has(first)
   prove every shift: Point {
-    if pattern.fits(Motion { facing, shift }) returns true { found.has(grid.wrap(shift)) }
+    if pattern.has_symmetry(facing, at(shift)) and grid.wrap(shift) == shift { found.has(shift) }
   } by {
-    spec motion = Motion { facing, shift }
-    prove pattern.carries(motion, first)
-    spec landing = grid.wrap(motion.apply(first))
-    prove spots.has(landing)
-    blocks.landing_gives_shift(grid, motion, first)
-    prove candidates.has(grid.wrap(shift))
-    whole_blocks_make_no_difference(pattern, motion)
-    prove pattern.fits(grid.reduce(motion))
+    blocks.landing_gives_shift(pattern, facing, shift, first)
+    prove spots.has(at(first).faced(facing).plus(at(shift)).home(grid))
+    prove candidates.has(shift)
   }
 
   found
-}
-
-proof fn whole_blocks_make_no_difference(pattern: Pattern, motion: Motion) {
-  claim if pattern.fits(motion) returns true {
-    if pattern.fits(pattern.grid.reduce(motion)) returns does_fit { does_fit }
-  }
-
-  spec reduced = pattern.grid.reduce(motion)
-  prove every spot, _ in pattern.pieces {
-    if pattern.carries(motion, spot) returns true {
-      if pattern.carries(reduced, spot) returns is_carried { is_carried }
-    }
-  } by {
-    blocks.reduced_lands_alike(pattern.grid, motion, spot)
-  }
 }
