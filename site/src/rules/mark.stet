@@ -21,7 +21,16 @@ pub fn Patch.corners(self) -> List<Point> {
   [@corner, @corner.plus(@across), @corner.plus(@across).plus(@down), @corner.plus(@down)]
 }
 
-pub fn Patch.area(self) -> Int { @across.cross(@down).abs() }
+pub spec fn Patch.exact_area(self) -> Int {
+  signed = at(@across).cross(at(@down))
+  max(signed, -signed)
+}
+
+pub fn Patch.area(self) -> Int {
+  claim result == @exact_area()
+
+  @across.cross(@down).abs()
+}
 
 // The motions that the mark says are symmetries. It's none if there's no way that they could be: a
 // flip or a turn that leaves the grid, or a patch that has no area.
@@ -41,7 +50,7 @@ pub spec fn Mark.is_true_of(self, pattern: Pattern) -> Bool {
       axis(pattern.grid, slope) is some(line) and pattern.pivots(line.flip, at(through))
     :turn(center, turn) =>
       turning(pattern.grid, turn) is some(turned) and pattern.pivots(turned, at(center))
-    :repeat(patch) => at(patch.across).cross(at(patch.down)) != 0
+    :repeat(patch) => patch.exact_area() > 0
       and pattern.repeats_by(at(patch.across))
       and pattern.repeats_by(at(patch.down))
   }
@@ -59,6 +68,21 @@ pub fn Mark.is_right(self, pattern: Pattern) -> Bool {
 
   motions = @motions(pattern.grid) else return false
   motions.all(motion => pattern.fits(motion))
+}
+
+// Whether this mark says all that the other does. A mirror does if a slide that fits takes its line
+// onto the other's, and a turn does if one takes its center there and it's as fine. A patch does if
+// it's no larger, whatever its sides.
+pub spec fn Mark.says_all_of(self, other: Mark, pattern: Pattern) -> Bool {
+  match (self, other) {
+    (:mirror(here, slope), :mirror(there, other_slope)) => slope == other_slope
+      and axis(pattern.grid, slope) is some(line)
+      and pattern.reaches_line(at(there).minus(at(here)), at(line.along))
+    (:turn(here, turn), :turn(there, other_turn)) =>
+      turn.order % other_turn.order == 0 and pattern.repeats_by(at(there).minus(at(here)))
+    (:repeat(patch), :repeat(other_patch)) => patch.exact_area() <= other_patch.exact_area()
+    else => false
+  }
 }
 
 // The same mark, somewhere else.

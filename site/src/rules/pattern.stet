@@ -26,6 +26,12 @@ pub spec fn Pattern.has_symmetry(self, facing: Facing, shift: Place) -> Bool {
 
 pub spec fn Pattern.repeats_by(self, step: Place) -> Bool { @has_symmetry(unturned, step) }
 
+// Whether some slide that fits takes the origin onto the line that runs this way through a place.
+pub spec fn Pattern.reaches_line(self, through: Place, along: Place) -> Bool {
+  opaque
+  any step: Place { @repeats_by(step) and along.cross(through.minus(step)) == 0 }
+}
+
 // Whether a copy that's pinned at this place fits when it's given this facing.
 pub spec fn Pattern.pivots(self, facing: Facing, pin: Place) -> Bool {
   @has_symmetry(facing, pin.minus(pin.faced(facing)))

@@ -28,6 +28,15 @@ pub fn Round.submit(edit self, mark: Mark) -> Attempt {
   claim (result.verdict != :wrong) == mark.is_right(@survey.pattern)
   claim if result.verdict == :wrong { result.points == 0 }
 
+  // A right mark is old news exactly when an earlier one has said all of it, and then earns
+  // nothing.
+  claim (result.verdict == :known)
+    == (mark.is_true_of(@survey.pattern) and any earlier in old @attempts {
+      earlier.verdict != :wrong and earlier.mark.says_all_of(mark, @survey.pattern)
+    })
+
+  claim if result.verdict == :known { result.points == 0 }
+
   // Marking the same symmetry in another repeat earns nothing extra.
   claim every earlier in old @attempts {
     every shift: Point {

@@ -1,9 +1,11 @@
 // Everything that there is to find in a pattern.
+import ./exact { at }
 import ./grid { Grid, Turn, axis }
 import ./mark { Mark, Patch }
 import ./motion { Motion }
 import ./pattern { Pattern }
 import ./point { Point, cell, origin, point }
+import ./sameness
 import ./symmetries
 
 // The answers are one mark for each mirror and each center of a repeat, and the smallest patch.
@@ -26,7 +28,7 @@ pub fn Survey.new(take pattern: Pattern) -> Survey {
   slides = symmetries.slides(pattern)
   var answers = List<Mark>()
   for mark in candidates(pattern.grid) {
-    is_listed = answers.any(answer => includes(answer, mark, pattern.grid, slides))
+    is_listed = answers.any(answer => includes(answer, mark, pattern, slides))
     if not is_listed and mark.is_right(pattern) { answers.push(mark) }
   }
 
@@ -37,14 +39,27 @@ pub fn Survey.new(take pattern: Pattern) -> Survey {
 // Whether `mark`, if it's right, already says all that `other` does. It may be the same symmetry in
 // another repeat, a finer turn about a matching center, or a patch that's no larger.
 pub fn Survey.includes(self, mark: Mark, other: Mark) -> Bool {
-  includes(mark, other, @pattern.grid, @slides)
+  claim result == mark.says_all_of(other, @pattern)
+
+  includes(mark, other, @pattern, @slides)
 }
 
-fn includes(mark: Mark, other: Mark, grid: Grid, slides: [Point]) -> Bool {
+fn includes(mark: Mark, other: Mark, pattern: Pattern, slides: [Point]) -> Bool {
+  proved require symmetries.are_slides_of(pattern, slides)
+  claim result == mark.says_all_of(other, pattern)
+
+  grid = pattern.grid
   match (mark, other) {
     (:mirror(through, slope), :mirror(other_through, other_slope)) if slope == other_slope => {
       line = axis(grid, slope) else return false
       gap = grid.wrap(other_through.minus(through))
+      proof sameness.one_block_of_slides_will_do(
+        pattern,
+        slides,
+        slope,
+        line,
+        at(other_through).minus(at(through)),
+      )
       slides.any(shift => line.along.cross(gap.minus(shift)) % grid.period() == 0)
     }
     (:turn(center, turn), :turn(other_center, other_turn)) =>
@@ -69,8 +84,9 @@ pub proof fn repeats_are_included(survey: Survey, mark: Mark, shift: Point, othe
   }
 
   if not survey.is_repeated(mark, shift, other) { return }
-  prove survey.slides.has(survey.pattern.grid.wrap(shift))
-  if (mark, other) is (:mirror(here, _), :mirror(there, _)) { prove there.minus(here) == shift }
+  if other.is_right(survey.pattern) {
+    sameness.says_all_of_its_repeat(survey.pattern, mark, other, at(shift))
+  }
 }
 
 // The cells round the origin, which between them cover a block.

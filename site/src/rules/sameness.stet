@@ -1,0 +1,199 @@
+// Lemmas about when two marks are the same find.
+import ./combining { slides_add, slides_reverse, slides_wrap, staying_put_fits }
+import ./exact { Place, at }
+import ./grid { Axis, Grid, Slope, axis }
+import ./mark { Mark }
+import ./pattern { Pattern }
+import ./point { Point }
+import ./symmetries { are_slides_of }
+
+proof fn reaches_by(pattern: Pattern, through: Place, along: Place, step: Place) {
+  require pattern.repeats_by(step), along.cross(through.minus(step)) == 0
+  claim pattern.reaches_line(through, along)
+
+  unfold pattern.reaches_line(through, along)
+}
+
+// To tell whether any slide reaches a line, it's enough to try those within one block.
+pub proof fn one_block_of_slides_will_do(
+  pattern: Pattern,
+  slides: [Point],
+  slope: Slope,
+  line: Axis,
+  through: Place,
+) {
+  require are_slides_of(pattern, slides), axis(pattern.grid, slope) == line
+
+  spec along = at(line.along)
+  spec gap = at(through.home(pattern.grid))
+  spec period = pattern.grid.period()
+  claim pattern.reaches_line(through, along)
+    == any shift in slides { along.cross(gap.minus(at(shift))) % period == 0 }
+
+  unfold pattern.reaches_line(through, along)
+  prove every step: Place {
+    if along.cross(through.minus(step)) == 0 {
+      along.cross(gap.minus(at(step.home(pattern.grid)))) % period == 0
+    }
+  } by {
+    offsets_wrap(pattern.grid, slope, line, through, step)
+  }
+
+  prove every shift in slides {
+    if along.cross(gap.minus(at(shift))) % period == 0 { pattern.reaches_line(through, along) }
+  } by {
+    offsets_wrap(pattern.grid, slope, line, through, at(shift))
+    whole_blocks_close_the_gap(pattern, slope, line, through, at(shift))
+  }
+}
+
+proof fn offsets_wrap(grid: Grid, slope: Slope, line: Axis, through: Place, step: Place) {
+  require axis(grid, slope) == line
+
+  spec gap = at(through.home(grid))
+  spec is_whole = at(line.along).cross(through.minus(step)) % grid.period() == 0
+  claim is_whole == (at(line.along).cross(gap.minus(step)) % grid.period() == 0)
+  claim is_whole == (at(line.along).cross(gap.minus(at(step.home(grid)))) % grid.period() == 0)
+
+  cases grid, slope
+}
+
+proof fn whole_blocks_close_the_gap(
+  pattern: Pattern,
+  slope: Slope,
+  line: Axis,
+  through: Place,
+  step: Place,
+) {
+  spec offset = at(line.along).cross(through.minus(step))
+
+  require axis(pattern.grid, slope) == line, pattern.repeats_by(step)
+  require offset % pattern.grid.period() == 0
+
+  claim pattern.reaches_line(through, at(line.along))
+
+  further = step.plus(
+    if line.along.x is 1 | -1 {
+      Place { y: offset * line.along.x }
+    } else {
+      Place { x: -offset * line.along.y }
+    }
+  )
+  prove further.home(pattern.grid) == step.home(pattern.grid) by { cases pattern.grid, slope }
+  prove at(line.along).cross(through.minus(further)) == 0 by { cases pattern.grid, slope }
+  slides_wrap(pattern, step)
+  slides_wrap(pattern, further)
+  reaches_by(pattern, through, at(line.along), further)
+}
+
+proof fn lines_chain(pattern: Pattern, first: Place, second: Place, along: Place) {
+  require pattern.reaches_line(first, along), pattern.reaches_line(second, along)
+  claim pattern.reaches_line(first.plus(second), along)
+
+  unfold pattern.reaches_line(first, along)
+  unfold pattern.reaches_line(second, along)
+  prove every step: Place {
+    every next: Place {
+      if pattern.repeats_by(step)
+          and along.cross(first.minus(step)) == 0
+          and pattern.repeats_by(next)
+          and along.cross(second.minus(next)) == 0 {
+        pattern.reaches_line(first.plus(second), along)
+      }
+    }
+  } by {
+    slides_add(pattern, step, next)
+    reaches_by(pattern, first.plus(second), along, step.plus(next))
+  }
+}
+
+proof fn lines_reverse(pattern: Pattern, through: Place, along: Place) {
+  require pattern.reaches_line(through, along)
+  claim pattern.reaches_line(through.times(-1), along)
+
+  unfold pattern.reaches_line(through, along)
+  prove every step: Place {
+    if pattern.repeats_by(step) and along.cross(through.minus(step)) == 0 {
+      pattern.reaches_line(through.times(-1), along)
+    }
+  } by {
+    slides_reverse(pattern, step)
+    reaches_by(pattern, through.times(-1), along, step.times(-1))
+  }
+}
+
+// A mark says all that its repeats do, and so all that it does itself.
+pub proof fn says_all_of_its_repeat(pattern: Pattern, mark: Mark, other: Mark, step: Place) {
+  require pattern.repeats_by(step), other.is_true_of(pattern)
+  require match (mark, other) {
+    (:mirror(here, slope), :mirror(there, same)) =>
+      slope == same and at(there) == at(here).plus(step)
+    (:turn(here, turn), :turn(there, same)) => turn == same and at(there) == at(here).plus(step)
+    (:repeat(patch), :repeat(moved)) => patch.across == moved.across and patch.down == moved.down
+    else => false
+  }
+
+  claim mark.says_all_of(other, pattern)
+
+  if mark is :mirror(_, slope) and axis(pattern.grid, slope) is some(line) {
+    reaches_by(pattern, step, at(line.along), step)
+  }
+}
+
+pub proof fn says_all_of_itself(pattern: Pattern, mark: Mark) {
+  require mark.is_true_of(pattern)
+  claim mark.says_all_of(mark, pattern)
+
+  staying_put_fits(pattern)
+  says_all_of_its_repeat(pattern, mark, mark, Place {})
+}
+
+pub proof fn saying_chains(pattern: Pattern, first: Mark, second: Mark, third: Mark) {
+  require first.says_all_of(second, pattern), second.says_all_of(third, pattern)
+  claim first.says_all_of(third, pattern)
+
+  if (first, second, third) is (:mirror(a, slope), :mirror(b, _), :mirror(c, _))
+      and axis(pattern.grid, slope) is some(line) {
+    lines_chain(pattern, at(b).minus(at(a)), at(c).minus(at(b)), at(line.along))
+  }
+
+  if (first, second, third) is (:turn(a, _), :turn(b, _), :turn(c, _)) {
+    slides_add(pattern, at(b).minus(at(a)), at(c).minus(at(b)))
+  }
+}
+
+// If two right marks both say all of a third, then one of them says all of the other.
+pub proof fn overlaps_nest(pattern: Pattern, first: Mark, second: Mark, shared: Mark) {
+  require first.is_true_of(pattern), second.is_true_of(pattern)
+  require first.says_all_of(shared, pattern), second.says_all_of(shared, pattern)
+  claim first.says_all_of(second, pattern) or second.says_all_of(first, pattern)
+
+  if (first, second, shared) is (:mirror(a, slope), :mirror(b, _), :mirror(c, _))
+      and axis(pattern.grid, slope) is some(line) {
+    lines_reverse(pattern, at(c).minus(at(b)), at(line.along))
+    lines_chain(pattern, at(c).minus(at(a)), at(b).minus(at(c)), at(line.along))
+  }
+
+  if (first, second, shared) is (:turn(a, _), :turn(b, _), :turn(c, _)) {
+    slides_reverse(pattern, at(c).minus(at(b)))
+    slides_add(pattern, at(c).minus(at(a)), at(b).minus(at(c)))
+    slides_reverse(pattern, at(b).minus(at(a)))
+  }
+}
+
+// Saying all of another goes both ways, unless the other is a coarser turn or a larger patch.
+pub proof fn saying_reverses(pattern: Pattern, mark: Mark, other: Mark) {
+  require mark.says_all_of(other, pattern)
+  claim other.says_all_of(mark, pattern) or match (mark, other) {
+    (:turn(_, turn), :turn(_, coarser)) => coarser.order < turn.order
+    (:repeat(patch), :repeat(larger)) => larger.exact_area() > patch.exact_area()
+    else => false
+  }
+
+  if (mark, other) is (:mirror(a, slope), :mirror(b, _))
+      and axis(pattern.grid, slope) is some(line) {
+    lines_reverse(pattern, at(b).minus(at(a)), at(line.along))
+  }
+
+  if (mark, other) is (:turn(a, _), :turn(b, _)) { slides_reverse(pattern, at(b).minus(at(a))) }
+}
