@@ -132,6 +132,18 @@ pub proof fn slides_reverse(pattern: Pattern, step: Place) {
   slides_wrap(pattern, step.times(-1))
 }
 
+pub proof fn slides_scale(pattern: Pattern, step: Place, count: Int) {
+  require pattern.repeats_by(step)
+  claim pattern.repeats_by(step.times(count))
+
+  if count >= 0 {
+    slides_go_on(pattern, step, count)
+  } else {
+    slides_go_on(pattern, step, -count)
+    slides_reverse(pattern, step.times(-count))
+  }
+}
+
 // A flip or a turn that fits at one pin fits at the matching pin of another repeat: slide back,
 // pivot, and slide forward again.
 pub proof fn pivots_repeat(pattern: Pattern, facing: Facing, pin: Place, step: Place) {

@@ -1,10 +1,11 @@
 // Everything that there is to find in a pattern.
 import ./exact { at }
 import ./grid { Grid, Turn, axis }
-import ./mark { Mark, Patch }
+import ./lattice
+import ./mark { Mark }
 import ./motion { Motion }
 import ./pattern { Pattern }
-import ./point { Point, cell, origin, point }
+import ./point { Point, cell, point }
 import ./sameness
 import ./symmetries
 
@@ -32,7 +33,7 @@ pub fn Survey.new(take pattern: Pattern) -> Survey {
     if not is_listed and mark.is_right(pattern) { answers.push(mark) }
   }
 
-  answers.push(:repeat(smallest_patch(pattern.grid, slides)))
+  answers.push(:repeat(lattice.smallest_patch(pattern, slides)))
   Survey { pattern, slides, answers }
 }
 
@@ -90,27 +91,16 @@ pub proof fn repeats_are_included(survey: Survey, mark: Mark, shift: Point, othe
 }
 
 // The cells round the origin, which between them cover a block.
-fn neighbors(size: Int) -> List<Point> {
-  [0, -1, 1].flat_map(y => [0, -1, 1].map(x => point(x * size, y * size)))
+fn neighbors() -> List<Point> {
+  [0, -1, 1].flat_map(y => [0, -1, 1].map(x => point(x * cell, y * cell)))
 }
 
 // Every mirror and turn in a block. The finest turns come first, and so do the pins that are
 // nearest to the origin, which is the middle of the board.
 pub fn candidates(grid: Grid) -> List<Mark> {
-  var pins = neighbors(cell).flat_map(corner => grid.pins().map(pin => corner.plus(pin)))
+  var pins = neighbors().flat_map(corner => grid.pins().map(pin => corner.plus(pin)))
   pins.sort_by(pin => grid.length_squared(pin))
   mirrors = grid.slopes().flat_map(slope => pins.map(pin => Mark.mirror(pin, slope)))
   turns = Turn.all.reversed().flat_map(turn => pins.map(pin => Mark.turn(pin, turn)))
   mirrors + turns
-}
-
-// The shortest slide, and the shortest in another direction, always make a smallest patch.
-fn smallest_patch(grid: Grid, slides: [Point]) -> Patch {
-  var steps = neighbors(grid.period()).flat_map(block => slides.map(shift => block.plus(shift)))
-  steps.sort_by(step => (grid.length_squared(step), -step.x, -step.y))
-  across = steps.first_where(step => step != origin) else panic("a pattern has pieces")
-  down = steps.first_where(step => across.cross(step) > 0) else panic("blocks repeat two ways")
-  diagonal = across.plus(down)
-  corner = point(diagonal.x / (2 * cell), diagonal.y / (2 * cell)).times(-cell)
-  Patch { corner, across, down }
 }

@@ -1,4 +1,5 @@
 import ./piece { Piece }
+import ./point { origin }
 import ./samples { arrow, checkerboard, pin, plain, square_outline, stripes }
 import ./wallpaper
 
