@@ -1,5 +1,7 @@
 import random
+import ../rules/grid { Slope, Turn }
 import ../rules/mark { Mark }
+import ../rules/point { cell, point }
 import ../rules/survey { Survey }
 import ../rules/wallpaper { Wallpaper }
 import ./recipe { recipes }
@@ -35,5 +37,22 @@ test "each recipe makes its own family, with the mirrors and centers that the ta
     expect wallpaper.classify(survey) == recipe.wallpaper
     mirrors = survey.answers.count(answer => answer is :mirror(..))
     expect (mirrors, survey.answers.filter_map(order_of)) == census(recipe.wallpaper)
+  }
+}
+
+// The survey's claims are about marks on pins, so this looks between them too.
+test "no mirror or center hides between the pins" {
+  index = each(0..recipes.size)
+  var rng = random.new(index)
+  survey = Survey(make(recipes[index], edit rng).pattern)
+  for y in 0..cell by cell / 12 {
+    for x in 0..2 * cell by cell / 12 {
+      marks = Slope.all.map(slope => Mark.mirror(point(x, y), slope))
+        + Turn.all.map(turn => Mark.turn(point(x, y), turn))
+      for mark in marks {
+        expect survey.answers.count(answer => survey.includes(answer, mark))
+          == Int(mark.is_right(survey.pattern))
+      }
+    }
   }
 }

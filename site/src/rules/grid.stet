@@ -55,9 +55,20 @@ pub fn Grid.cells(self) -> List<Point> {
   corners
 }
 
+// There's a pin at every half cell, and on a honeycomb, at the middle of each triangle too.
+pub spec fn Grid.is_pin(self, place: Point) -> Bool {
+  (x, y) = (place.x.floor_mod(cell), place.y.floor_mod(cell))
+  ((x == 0 or x == cell / 2) and (y == 0 or y == cell / 2))
+    or (self == :honeycomb and x == y and (x == cell / 3 or x == 2 * cell / 3))
+}
+
 // The places in one cell that a mark can be pinned to. They're the centers of the bare grid's
 // turns, and each of its mirrors passes through one.
 pub fn Grid.pins(self) -> List<Point> {
+  claim every place: Point {
+    result.has(place) == (@is_pin(place) and 0 <= place.x < cell and 0 <= place.y < cell)
+  }
+
   (half, third) = (cell / 2, cell / 3)
   halves: List<Point> = [point(0, 0), point(half, 0), point(0, half), point(half, half)]
   if self == :square { return halves }

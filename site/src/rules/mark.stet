@@ -85,6 +85,14 @@ pub spec fn Mark.says_all_of(self, other: Mark, pattern: Pattern) -> Bool {
   }
 }
 
+// A patch's corner makes no difference to what it says, so any patch counts.
+pub spec fn Mark.is_pinned(self, grid: Grid) -> Bool {
+  match self {
+    :mirror(place, _) | :turn(place, _) => grid.is_pin(place)
+    :repeat(_) => true
+  }
+}
+
 // The same mark, somewhere else.
 pub fn Mark.shifted(self, shift: Point) -> Mark {
   match self {

@@ -1,10 +1,10 @@
 // Two patterns that differ by one color or one detail, and by one kind of symmetry.
+import ./candidates
 import ./mark { Mark }
 import ./motion { slide }
 import ./pattern { Pattern }
 import ./point { Point }
 import ./skill { Skill, skill_for }
-import ./survey { candidates }
 import ./symmetries
 
 // `spot` is the piece that was changed, and `mark` is a symmetry that the change destroys.
@@ -54,7 +54,8 @@ fn is_one_change(whole: Pattern, spoiled: Pattern, spot: Point) -> Bool {
 // Every other kind of mark is just as right or wrong in one pattern as in the other.
 fn changes_only(skill: Skill, whole: Pattern, spoiled: Pattern) -> Bool {
   (skill == :repeat or have_same_slides(whole, spoiled))
-    and candidates(whole.grid)
+    and candidates
+      .all(whole.grid)
       .all(mark => skill.may_change(mark) or mark.is_right(whole) == mark.is_right(spoiled))
 }
 

@@ -1,7 +1,7 @@
 // Lemmas about when two marks are the same find.
-import ./combining { slides_add, slides_reverse, slides_wrap, staying_put_fits }
+import ./combining { pivots_repeat, slides_add, slides_reverse, slides_wrap, staying_put_fits }
 import ./exact { Place, at }
-import ./grid { Axis, Grid, Slope, axis }
+import ./grid { Axis, Grid, Slope, axis, turning }
 import ./mark { Mark }
 import ./pattern { Pattern }
 import ./point { Point }
@@ -122,17 +122,34 @@ proof fn lines_reverse(pattern: Pattern, through: Place, along: Place) {
   }
 }
 
-// A mark says all that its repeats do, and so all that it does itself.
-pub proof fn says_all_of_its_repeat(pattern: Pattern, mark: Mark, other: Mark, step: Place) {
-  require pattern.repeats_by(step), other.is_true_of(pattern)
-  require match (mark, other) {
+spec fn is_moved(mark: Mark, other: Mark, step: Place) -> Bool {
+  match (mark, other) {
     (:mirror(here, slope), :mirror(there, same)) =>
       slope == same and at(there) == at(here).plus(step)
     (:turn(here, turn), :turn(there, same)) => turn == same and at(there) == at(here).plus(step)
     (:repeat(patch), :repeat(moved)) => patch.across == moved.across and patch.down == moved.down
     else => false
   }
+}
 
+// A mark that's right in one repeat is right in all of them.
+pub proof fn repeats_are_right(pattern: Pattern, mark: Mark, other: Mark, step: Place) {
+  require pattern.repeats_by(step), mark.is_true_of(pattern), is_moved(mark, other, step)
+  claim other.is_true_of(pattern)
+
+  if mark is :mirror(pin, slope) and axis(pattern.grid, slope) is some(line) {
+    pivots_repeat(pattern, line.flip, at(pin), step)
+  }
+
+  if mark is :turn(pin, turn) and turning(pattern.grid, turn) is some(turned) {
+    pivots_repeat(pattern, turned, at(pin), step)
+  }
+}
+
+// A mark says all that its repeats do, and so all that it does itself.
+pub proof fn says_all_of_its_repeat(pattern: Pattern, mark: Mark, other: Mark, step: Place) {
+  require pattern.repeats_by(step), other.is_true_of(pattern)
+  require is_moved(mark, other, step)
   claim mark.says_all_of(other, pattern)
 
   if mark is :mirror(_, slope) and axis(pattern.grid, slope) is some(line) {

@@ -1,11 +1,13 @@
 // Everything that there is to find in a pattern.
+import ./candidates { is_finer }
+import ./combining
 import ./exact { at }
-import ./grid { Grid, Turn, axis }
+import ./grid { axis }
 import ./lattice
 import ./mark { Mark }
 import ./motion { Motion }
 import ./pattern { Pattern }
-import ./point { Point, cell, point }
+import ./point { Point }
 import ./sameness
 import ./symmetries
 
@@ -22,19 +24,98 @@ pub type Survey {
       @pattern.pieces.is_empty() or @slides.has(@pattern.grid.wrap(shift))
     }
   }
+  // Every answer is right, and is on a pin.
+  claim are_right(@answers, @pattern)
+  // No two are the same find.
+  claim are_distinct(@answers, @pattern)
+  // Each right mark on a pin belongs to one of them, and so no patch is smaller than theirs.
+  claim every mark: Mark {
+    if mark.is_pinned(@pattern.grid) and mark.is_true_of(@pattern) {
+      is_listed(mark, @answers, @pattern)
+    }
+  }
+
+spec fn are_right(answers: [Mark], pattern: Pattern) -> Bool {
+  every answer in answers {
+    answer.is_true_of(pattern) and answer.is_pinned(pattern.grid)
+  }
+}
+
+spec fn are_distinct(answers: [Mark], pattern: Pattern) -> Bool {
+  every i, answer in answers {
+    every j, other in answers { i == j or not answer.says_all_of(other, pattern) }
+  }
+}
+
+pub spec fn is_listed(mark: Mark, answers: [Mark], pattern: Pattern) -> Bool {
+  any answer in answers { answer.says_all_of(mark, pattern) }
+}
 
 pub fn Survey.new(take pattern: Pattern) -> Survey {
   require not pattern.pieces.is_empty()
+  claim identical(result.pattern, old pattern)
 
   slides = symmetries.slides(pattern)
-  var answers = List<Mark>()
-  for mark in candidates(pattern.grid) {
-    is_listed = answers.any(answer => includes(answer, mark, pattern, slides))
-    if not is_listed and mark.is_right(pattern) { answers.push(mark) }
-  }
-
+  var answers = mirrors_and_turns(pattern, slides)
   answers.push(:repeat(lattice.smallest_patch(pattern, slides)))
   Survey { pattern, slides, answers }
+}
+
+fn mirrors_and_turns(pattern: Pattern, slides: [Point]) -> List<Mark> {
+  proved require symmetries.are_slides_of(pattern, slides)
+  claim are_right(result, pattern) and are_distinct(result, pattern)
+  claim every answer in result { answer is not :repeat(_) }
+  claim every mark: Mark {
+    if mark is not :repeat(_) and mark.is_pinned(pattern.grid) and mark.is_true_of(pattern) {
+      is_listed(mark, result, pattern)
+    }
+  }
+
+  marks = candidates.all(pattern.grid)
+  var answers = List<Mark>()
+  for i, mark in marks {
+    invariant every answer in answers { answer.is_true_of(pattern) and marks[..i].has(answer) }
+    invariant are_distinct(answers, pattern)
+    invariant every tried in marks[..i] {
+      if tried.is_true_of(pattern) { is_listed(tried, answers, pattern) }
+    }
+
+    is_known = answers.any(answer => includes(answer, mark, pattern, slides))
+    if is_known or not mark.is_right(pattern) { continue }
+
+    // An earlier answer is at least as fine, so if this said all of it, it would say all of this.
+    prove every answer in answers { not mark.says_all_of(answer, pattern) } by {
+      prove not is_finer(mark, answer)
+      sameness.saying_reverses(pattern, mark, answer)
+    }
+
+    proof sameness.says_all_of_itself(pattern, mark)
+    answers.push(mark)
+  }
+
+  prove every mark: Mark {
+    if mark is not :repeat(_) and mark.is_pinned(pattern.grid) and mark.is_true_of(pattern) {
+      is_listed(mark, answers, pattern)
+    }
+  } by {
+    candidate = candidates.central(mark, pattern.grid)
+    candidates.stand_for_every_pin(pattern, mark)
+    prove marks.has(candidate)
+    listing_chains(pattern, answers, candidate, mark)
+  }
+
+  answers
+}
+
+proof fn listing_chains(pattern: Pattern, answers: [Mark], mark: Mark, other: Mark) {
+  require is_listed(mark, answers, pattern), mark.says_all_of(other, pattern)
+  claim is_listed(other, answers, pattern)
+
+  prove every answer in answers {
+    if answer.says_all_of(mark, pattern) { answer.says_all_of(other, pattern) }
+  } by {
+    sameness.saying_chains(pattern, answer, mark, other)
+  }
 }
 
 // Whether `mark`, if it's right, already says all that `other` does. It may be the same symmetry in
@@ -90,17 +171,71 @@ pub proof fn repeats_are_included(survey: Survey, mark: Mark, shift: Point, othe
   }
 }
 
-// The cells round the origin, which between them cover a block.
-fn neighbors() -> List<Point> {
-  [0, -1, 1].flat_map(y => [0, -1, 1].map(x => point(x * cell, y * cell)))
+// A right mark belongs to no more than one answer.
+pub proof fn answers_never_overlap(survey: Survey, mark: Mark, i: Int, j: Int) {
+  require 0 <= i < survey.answers.size, 0 <= j < survey.answers.size
+  require survey.answers[i].says_all_of(mark, survey.pattern)
+  require survey.answers[j].says_all_of(mark, survey.pattern)
+  claim i == j
+
+  sameness.overlaps_nest(survey.pattern, survey.answers[i], survey.answers[j], mark)
 }
 
-// Every mirror and turn in a block. The finest turns come first, and so do the pins that are
-// nearest to the origin, which is the middle of the board.
-pub fn candidates(grid: Grid) -> List<Mark> {
-  var pins = neighbors().flat_map(corner => grid.pins().map(pin => corner.plus(pin)))
-  pins.sort_by(pin => grid.length_squared(pin))
-  mirrors = grid.slopes().flat_map(slope => pins.map(pin => Mark.mirror(pin, slope)))
-  turns = Turn.all.reversed().flat_map(turn => pins.map(pin => Mark.turn(pin, turn)))
-  mirrors + turns
+// No right mark says more than an answer does: each turn is its center's finest, and no patch is
+// smaller.
+pub proof fn answers_are_best(survey: Survey, mark: Mark, i: Int) {
+  require 0 <= i < survey.answers.size, mark.is_true_of(survey.pattern)
+  require mark.says_all_of(survey.answers[i], survey.pattern)
+  claim survey.answers[i].says_all_of(mark, survey.pattern)
+
+  (pattern, answer) = (survey.pattern, survey.answers[i])
+  sameness.saying_reverses(pattern, mark, answer)
+  if mark is :repeat(_) { pinned_marks_are_no_better(survey, mark, i) }
+  if (mark, answer) is (:turn(here, turn), :turn(there, _)) {
+    moved = Mark.turn(there, turn)
+    step = at(there).minus(at(here))
+    sameness.repeats_are_right(pattern, mark, moved, step)
+    combining.staying_put_fits(pattern)
+    pinned_marks_are_no_better(survey, moved, i)
+    combining.slides_reverse(pattern, step)
+  }
+}
+
+proof fn pinned_marks_are_no_better(survey: Survey, mark: Mark, i: Int) {
+  require 0 <= i < survey.answers.size, mark.is_true_of(survey.pattern)
+  require mark.is_pinned(survey.pattern.grid), mark.says_all_of(survey.answers[i], survey.pattern)
+  claim survey.answers[i].says_all_of(mark, survey.pattern)
+
+  (pattern, answer) = (survey.pattern, survey.answers[i])
+  sameness.says_all_of_itself(pattern, answer)
+  prove is_listed(mark, survey.answers, pattern)
+  prove every j, other in survey.answers {
+    if other.says_all_of(mark, pattern) { j == i }
+  } by {
+    sameness.saying_chains(pattern, other, mark, answer)
+    answers_never_overlap(survey, answer, i, j)
+  }
+}
+
+// No center is listed twice, not even as a half turn and a third.
+pub proof fn centers_are_listed_once(survey: Survey, i: Int, j: Int) {
+  require 0 <= i < survey.answers.size, 0 <= j < survey.answers.size
+  claim if (survey.answers[i], survey.answers[j]) is (:turn(here, _), :turn(there, _)) {
+    i == j or not survey.pattern.repeats_by(at(there).minus(at(here)))
+  }
+
+  pattern = survey.pattern
+  if (survey.answers[i], survey.answers[j]) is (:turn(here, turn), :turn(there, _))
+      and pattern.repeats_by(at(there).minus(at(here))) {
+    sameness.repeats_are_right(
+      pattern,
+      survey.answers[i],
+      :turn(there, turn),
+      at(there).minus(at(here)),
+    )
+    combining.staying_put_fits(pattern)
+    combining.turns_share_a_finest(pattern, there)
+    sixth = Mark.turn(there, :sixth)
+    if sixth.is_true_of(pattern) { answers_are_best(survey, sixth, j) }
+  }
 }

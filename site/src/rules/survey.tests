@@ -1,5 +1,5 @@
 import ./piece { Piece }
-import ./point { origin }
+import ./point { cell, origin }
 import ./samples { arrow, checkerboard, pin, plain, square_outline, stripes }
 import ./wallpaper
 
