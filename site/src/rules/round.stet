@@ -2,6 +2,7 @@
 import ./mark { Mark }
 import ./point { Point }
 import ./survey { Survey }
+import ./wages { is_said, owed, paid, total_owed }
 
 pub const points_per_answer = 10
 
@@ -13,10 +14,22 @@ pub data Attempt { mark: Mark, verdict: Verdict, points: Int = 0 }
 
 pub type Round { pub readonly survey: Survey, pub readonly attempts: List<Attempt> }
   claim every attempt in @attempts { attempt.points >= 0 }
+  claim every attempt in @attempts {
+    (attempt.verdict != :wrong) == attempt.mark.is_true_of(@survey.pattern)
+  }
+  // Each answer has paid 10 in all if it's found, 5 if it's only begun, and otherwise nothing.
+  claim every answer in @survey.answers {
+    paid(answer, @attempts, @survey.pattern) == owed(answer, @attempts, @survey.pattern)
+  }
+  // Nothing else has paid anything.
+  claim @attempts.sum(attempt => attempt.points) == total_owed(@attempts, @survey)
 
 pub fn Round.new(take survey: Survey) -> Round { Round { survey, attempts: [] } }
 
 pub fn Round.replay(take survey: Survey, marks: [Mark]) -> Round {
+  claim identical(result.survey, old survey)
+  claim result.attempts.map(attempt => attempt.mark) == marks
+
   var round = Round(survey)
   for mark in marks { _ = round.submit(mark) }
   round
@@ -31,10 +44,7 @@ pub fn Round.submit(edit self, mark: Mark) -> Attempt {
   // A right mark is old news exactly when an earlier one has said all of it, and then earns
   // nothing.
   claim (result.verdict == :known)
-    == (mark.is_true_of(@survey.pattern) and any earlier in old @attempts {
-      earlier.verdict != :wrong and earlier.mark.says_all_of(mark, @survey.pattern)
-    })
-
+    == (mark.is_true_of(@survey.pattern) and is_said(mark, old @attempts, @survey.pattern))
   claim if result.verdict == :known { result.points == 0 }
 
   // Marking the same symmetry in another repeat earns nothing extra.
@@ -57,16 +67,36 @@ pub fn Round.submit(edit self, mark: Mark) -> Attempt {
   }
 
   attempt = @judge(mark)
+  proof wages.fair_pay_keeps_up(@survey, @attempts, attempt)
   @attempts.push(attempt)
   attempt
 }
 
 fn Round.judge(self, mark: Mark) -> Attempt {
+  claim wages.is_fair(result, @attempts, @survey)
+
   if not mark.is_right(@survey.pattern) { return Attempt { mark, verdict: :wrong } }
+
+  prove every i, answer in @survey.answers {
+    if mark.says_all_of(answer, @survey.pattern) { answer.says_all_of(mark, @survey.pattern) }
+  } by {
+    survey.answers_are_best(@survey, mark, i)
+  }
+
+  proof if @survey.answers.find_where(answer => answer.says_all_of(mark, @survey.pattern))
+      is some(i) {
+    wages.only_its_answer_matters(@survey, @attempts, mark, i)
+  }
+
   if @has_found(mark) { return Attempt { mark, verdict: :known } }
 
   if @survey.answers.any(answer => @survey.includes(mark, answer)) {
     return Attempt { mark, verdict: :found, points: points_per_answer - @advance_for(mark) }
+  }
+
+  // A symmetry between the pins would be right, but it isn't one of the things to find.
+  if not @survey.answers.any(answer => @survey.includes(answer, mark)) {
+    return Attempt { mark, verdict: :partial }
   }
 
   Attempt { mark, verdict: :partial, points: points_per_answer / 2 - @advance_for(mark) }
@@ -80,6 +110,8 @@ fn Round.advance_for(self, mark: Mark) -> Int {
 
 // Whether she has made a right mark that says all that this one does.
 pub fn Round.has_found(self, mark: Mark) -> Bool {
+  claim result == is_said(mark, @attempts, @survey.pattern)
+
   @attempts.any(attempt => attempt.verdict != :wrong and @survey.includes(attempt.mark, mark))
 }
 
@@ -99,13 +131,34 @@ pub fn Round.finds(self) -> List<Mark> {
   finds
 }
 
-pub fn Round.missed(self) -> List<Mark> { @survey.answers.filter(answer => not @has_found(answer)) }
+pub fn Round.missed(self) -> List<Mark> {
+  claim result == @survey.answers.filter(answer => not is_said(answer, @attempts, @survey.pattern))
+
+  @survey.answers.filter(answer => not @has_found(answer))
+}
 
 pub fn Round.false_sightings(self) -> List<Mark> {
+  claim result == @attempts
+    .filter(attempt => not attempt.mark.is_true_of(@survey.pattern))
+    .map(attempt => attempt.mark)
+
   @attempts.filter(attempt => attempt.verdict == :wrong).map(attempt => attempt.mark)
 }
 
 pub fn Round.is_flawless(self) -> Bool { @missed().is_empty() and @false_sightings().is_empty() }
 
-pub fn Round.points(self) -> Int { @attempts.sum(attempt => attempt.points) }
+pub fn Round.points(self) -> Int {
+  claim result == total_owed(@attempts, @survey)
+
+  @attempts.sum(attempt => attempt.points)
+}
+
 pub fn Round.most_points(self) -> Int { @survey.answers.size * points_per_answer }
+
+// Her score never passes the most that there is, and reaches it exactly when nothing is missed.
+pub proof fn full_points_take_every_answer(round: Round) {
+  claim 0 <= round.points() <= round.most_points()
+  claim (round.points() == round.most_points()) == round.missed().is_empty()
+
+  wages.ten_each_at_most(round.survey.answers, round.attempts, round.survey.pattern)
+}

@@ -1,6 +1,7 @@
 import ./grid { Slope, Turn }
 import ./mark { Patch }
-import ./point { origin }
+import ./pattern { Pattern }
+import ./point { origin, point }
 import ./samples { checkerboard, pin, plain, squares }
 import ./piece { Glaze }
 
@@ -64,4 +65,14 @@ test "whatever she tries first, finding everything earns exactly full points" (
 
   for answer in round.missed() { expect round.submit(answer).verdict == :found }
   expect round.missed().is_empty() and round.points() == round.most_points()
+}
+
+// The page makes no such pattern, but the proof that points have a limit found it.
+test "right marks between the pins can't take her past full points" {
+  var askew = Pattern(:square)
+  for spot, piece in plain().pieces { askew.lay(spot.plus(point(100, 300)), piece) }
+  var round = Round(Survey(askew))
+  for answer in round.missed() { _ = round.submit(answer) }
+  expect outcome(edit round, :turn(point(100, 300), :quarter)) == (:partial, 0)
+  expect round.points() == round.most_points()
 }
