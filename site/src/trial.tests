@@ -117,3 +117,13 @@ test "the copy is traced from the tiles round its own pin" {
   expect on_wall.size == 25 and traced.size == 25
   expect traced.count(star => on_wall.has(star)) == 16
 }
+
+test "a false mark is still false when it's made again" {
+  tab = open_page()
+  for key in ["3", "up", "enter"] { tab.press(key) }
+  first = verdict(tab)
+  for key in ["escape", "enter"] { tab.press(key) }
+  expect tab.is_visible("Turning the copy…")
+  expect verdict(tab) == first and first[0] == "Not a third turn"
+  expect tab.count(css(".verdict.is-wrong")) == 1
+}

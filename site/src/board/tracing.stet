@@ -65,6 +65,8 @@ pub data Mismatch { fault: Fault, clashes: List<Clash> = [] }
 
 // It's none if the copy fits.
 pub fn mismatch(mark: Mark, pattern: Pattern) -> Mismatch? {
+  claim (result is none) == mark.is_true_of(pattern)
+
   motions = mark.motions(pattern.grid) else return Mismatch { fault: :off_grid }
   motion = try motions.first_where(motion => not pattern.fits(motion))
   clashes = pattern.misfits(motion)

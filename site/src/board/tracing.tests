@@ -1,7 +1,11 @@
+import ../making/puzzle { Plan }
+import ../rules/grid { Turn }
 import ../rules/mark { Patch }
 import ../rules/piece { Piece }
 import ../rules/point { origin, point }
 import ../rules/samples { arrow, checkerboard, pin, plain, square_outline, squares, stripes }
+import ../rules/skill { Skill, Weakness }
+import ./sketch { pins_on_board }
 
 test "a mismatch names the fault, and the pieces that are landed on" {
   one_dark = squares([:cobalt, :ivory, :ivory, :ivory])
@@ -35,4 +39,18 @@ test "the copy slides along each side of a patch in turn, and stops at one that 
   expect transform(mark, Vector {}, both, 0.5) == "translate(0 200)"
   expect transform(mark, Vector {}, both, 1.0) == "translate(400 200)"
   expect transform(mark, Vector {}, legs(mark, checkerboard()), 1.0) == "translate(0 200)"
+}
+
+test "a false mark on any pin has a fault to show, even at the board's edge" {
+  (skill, seed) = each((Skill.quarter_turn, u32(4)), (Skill.third_turn, u32(1)))
+  pattern =
+    puzzle.make(Plan { lesson: :near_miss(Weakness { skill, slip: :imagined }), seed }).pattern
+  for place in pins_on_board(pattern.grid) {
+    marks = pattern.grid.slopes().map(slope => Mark.mirror(place, slope))
+      + Turn.all.map(turn => Mark.turn(place, turn))
+      + [Mark.repeat(Patch { corner: place, across: place.times(-2), down: pin(0, 2) })]
+    for mark in marks {
+      expect (mismatch(mark, pattern) is none) == mark.is_right(pattern)
+    }
+  }
 }

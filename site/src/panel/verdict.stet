@@ -3,6 +3,7 @@ import ../board/tracing
 import ../rules/round { Attempt, Verdict }
 import ../state/trial { Trial }
 import ../state/workshop
+import ./outcome { in_round, unscored }
 import ./wording
 
 pub view VerdictCard(tested: Trial) {
@@ -43,10 +44,6 @@ pub view VerdictCard(tested: Trial) {
 }
 
 fn outcome_of(tested: Trial) -> Attempt {
-  mark = tested.mark
-  if trial.mismatch is not none { return Attempt { mark, verdict: :wrong } }
-  if tested.occasion == :repeated { return Attempt { mark, verdict: :known } }
-  if trial.shows_twin { return Attempt { mark, verdict: :found } }
-  workshop.round.attempts.first_where(attempt => attempt.mark == mark)
-    else Attempt { mark, verdict: :found }
+  if trial.shows_twin { return unscored(tested.mark, trial.wall) }
+  in_round(tested.mark, workshop.round, tested.occasion == :repeated)
 }

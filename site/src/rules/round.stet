@@ -14,6 +14,7 @@ pub data Attempt { mark: Mark, verdict: Verdict, points: Int = 0 }
 
 pub type Round { pub readonly survey: Survey, pub readonly attempts: List<Attempt> }
   claim every attempt in @attempts { attempt.points >= 0 }
+  claim every attempt in @attempts { attempt.verdict != :wrong or attempt.points == 0 }
   claim every attempt in @attempts {
     (attempt.verdict != :wrong) == attempt.mark.is_true_of(@survey.pattern)
   }
@@ -46,6 +47,12 @@ pub fn Round.submit(edit self, mark: Mark) -> Attempt {
   claim (result.verdict == :known)
     == (mark.is_true_of(@survey.pattern) and is_said(mark, old @attempts, @survey.pattern))
   claim if result.verdict == :known { result.points == 0 }
+
+  // Any other right mark is a find exactly when it says all of an answer.
+  claim if result.verdict is :found | :partial {
+    (result.verdict == :found)
+      == any answer in @survey.answers { mark.says_all_of(answer, @survey.pattern) }
+  }
 
   // Marking the same symmetry in another repeat earns nothing extra.
   claim every earlier in old @attempts {
