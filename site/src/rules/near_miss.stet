@@ -1,5 +1,6 @@
 // Two patterns that differ by one color or one detail, and by one kind of symmetry.
 import ./candidates
+import ./exact { Place, at }
 import ./mark { Mark }
 import ./motion { slide }
 import ./pattern { Pattern }
@@ -17,6 +18,40 @@ pub type NearMiss {
   claim @mark.is_right(@whole) and not @mark.is_right(@spoiled)
   claim is_one_change(@whole, @spoiled, @spot)
   claim changes_only(skill_for(@mark), @whole, @spoiled)
+  // This is what those two checks come to.
+  claim differ_by_one_piece(@whole, @spoiled, @spot)
+  claim differ_by_one_kind(@whole, @spoiled, skill_for(@mark))
+
+// The piece keeps its shape, and changes its color or its inlay. Only its repeats change with it.
+spec fn differ_by_one_piece(whole: Pattern, spoiled: Pattern, spot: Point) -> Bool {
+  whole.grid == spoiled.grid
+    and whole.pieces.size == spoiled.pieces.size
+    and whole.piece_at(spot) is some(before)
+    and spoiled.piece_at(spot) is some(after)
+    and before != after
+    and before.outline == after.outline
+    and (before.glaze == after.glaze or before.inlay == after.inlay)
+    and every other, piece in whole.pieces {
+      spoiled.pieces.get(other) == piece or spoiled.repeats_by(at(other).minus(at(spot)))
+    }
+}
+
+// A mark of any other kind, on any pin of the wall, is right in both patterns or in neither.
+spec fn differ_by_one_kind(whole: Pattern, spoiled: Pattern, lost: Skill) -> Bool {
+  every mark: Mark {
+    if mark.is_pinned(whole.grid) and is_spared(mark, lost) {
+      mark.is_true_of(whole) == mark.is_true_of(spoiled)
+    }
+  }
+}
+
+spec fn is_spared(mark: Mark, lost: Skill) -> Bool {
+  skill_for(mark) != lost and (lost, mark) is not (:sixth_turn, :turn(_, :half))
+}
+
+spec fn are_comparable(whole: Pattern, spoiled: Pattern) -> Bool {
+  whole.grid == spoiled.grid and not whole.pieces.is_empty() and not spoiled.pieces.is_empty()
+}
 
 // It's none unless the two patterns really are a near miss.
 pub fn NearMiss.of(
@@ -37,11 +72,19 @@ pub fn NearMiss.of(
 pub fn NearMiss.changed_spots(self) -> List<Point> { differences(@whole, @spoiled) }
 
 fn differences(whole: Pattern, spoiled: Pattern) -> List<Point> {
+  claim if whole.grid == spoiled.grid {
+    every spot, piece in whole.pieces { result.has(spot) == (spoiled.pieces.get(spot) != piece) }
+  }
+
   whole.pieces.keys().filter(spot => whole.piece_at(spot) != spoiled.piece_at(spot))
 }
 
 // One piece has another color or another detail, but not both, and so do only its repeats.
 fn is_one_change(whole: Pattern, spoiled: Pattern, spot: Point) -> Bool {
+  claim if result {
+    differ_by_one_piece(whole, spoiled, spot) and are_comparable(whole, spoiled)
+  }
+
   before = whole.piece_at(spot) else return false
   after = spoiled.piece_at(spot) else return false
   whole.grid == spoiled.grid
@@ -53,13 +96,39 @@ fn is_one_change(whole: Pattern, spoiled: Pattern, spot: Point) -> Bool {
 
 // Every other kind of mark is just as right or wrong in one pattern as in the other.
 fn changes_only(skill: Skill, whole: Pattern, spoiled: Pattern) -> Bool {
-  (skill == :repeat or have_same_slides(whole, spoiled))
-    and candidates
-      .all(whole.grid)
-      .all(mark => skill.may_change(mark) or mark.is_right(whole) == mark.is_right(spoiled))
+  claim if result and are_comparable(whole, spoiled) { differ_by_one_kind(whole, spoiled, skill) }
+
+  if skill != :repeat and not have_same_slides(whole, spoiled) { return false }
+  marks = candidates.all(whole.grid)
+  if not marks.all(
+    mark => skill.may_change(mark) or mark.is_right(whole) == mark.is_right(spoiled)
+  ) {
+    return false
+  }
+
+  prove every mark: Mark {
+    if whole.grid == spoiled.grid
+        and mark is not :repeat(_)
+        and mark.is_pinned(whole.grid)
+        and is_spared(mark, skill) {
+      mark.is_true_of(whole) == mark.is_true_of(spoiled)
+    }
+  } by {
+    candidate = candidates.central(mark, whole.grid)
+    candidates.stand_for_every_pin(whole, mark)
+    candidates.stand_for_every_pin(spoiled, mark)
+    prove not skill.may_change(candidate)
+    prove marks.has(candidate)
+  }
+
+  true
 }
 
 fn have_same_slides(whole: Pattern, spoiled: Pattern) -> Bool {
+  claim if result and are_comparable(whole, spoiled) {
+    every step: Place { whole.repeats_by(step) == spoiled.repeats_by(step) }
+  }
+
   (before, after) = (symmetries.slides(whole), symmetries.slides(spoiled))
   before.all(shift => after.has(shift)) and after.all(shift => before.has(shift))
 }
