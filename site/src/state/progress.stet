@@ -36,6 +36,15 @@ pub fn Progress.add_mark(edit self, plan: Plan, mark: Mark) {
   // Nothing can be marked once the answers have been shown.
   claim if old @is_finished { identical(self, old self) }
 
+  // A mark goes only on the pattern that it was made on, and only once.
+  claim if plan != old @plan or (old @marks).any(saved => saved == mark) {
+    identical(self, old self)
+  }
+
+  claim if plan == old @plan and not old @is_finished { @marks.any(saved => saved == mark) }
+  claim (old @marks).is_prefix_of(@marks)
+    and identical(self, Progress { ..old self, marks: @marks })
+
   if plan != @plan or @is_finished { return }
   saved = SavedMark(mark)
   if not @marks.has(saved) { @marks.push(saved) }
@@ -44,6 +53,15 @@ pub fn Progress.add_mark(edit self, plan: Plan, mark: Mark) {
 pub fn Progress.finish(edit self, plan: Plan, survey: Survey) {
   // A pattern is counted only once.
   claim if old @is_finished { identical(self, old self) }
+
+  // A tab that's behind finishes nothing. Otherwise the notebook learns from just her saved marks.
+  claim if plan != old @plan { identical(self, old self) } else { @is_finished }
+  claim if plan == old @plan and not old @is_finished { Notebook.learn.calls.size == 1 }
+  claim before Notebook.learn(_, lesson, played) {
+    lesson == plan.lesson
+      and identical(played.survey, survey)
+      and played.attempts.map(attempt => attempt.mark) == (old @marks).map(mark => mark)
+  }
 
   if plan != @plan or @is_finished { return }
   round = Round.replay(survey, @marks.map(mark => mark))
