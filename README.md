@@ -33,38 +33,57 @@ The brief leaves some things open, and these are the choices made here.
 
 ## What's proved, and what's only tested
 
-The proofs are about calls that return, so they leave out coordinates that are large enough to overflow.
+The proofs are about calls that return, so they leave out coordinates that are large enough to overflow. Saved marks are bounded as they're read. The claims use their own geometry, in rules/exact.stet, and not the judge's sums.
 
 **Proved**
 
-- The judge looks at one block of tiles, and accepts a motion exactly when every piece of the endless wall lands on its like. Comparing two pieces, and turning a mark into its motion, are only tested.
-- Each of the grid's flips and turns keeps distances, and a flip leaves its own line in place.
-- A mark is called wrong exactly when the judge refuses it, and then it earns nothing. No mark takes points away.
-- A right mark that's made again, moved by any slide that fits the pattern, earns nothing. That a mirror is the same one when it's pinned elsewhere along its line is only tested, and so is what a new find earns.
-- A near miss's symmetry is on the board if it's one that you miss, and on the twin instead if it's one that you imagine.
-- The choice of the next lesson follows rule 4, given the notebook. How the notebook learns from a pattern is only tested.
-- A finished pattern takes no more marks, and isn't counted twice.
+Rule 1, in piece, pattern, grid and mark:
+
+- The judge looks at one block of tiles, and accepts a mark on the grid exactly when every piece of the endless wall lands on its like. It refuses a turn or a slope that the grid doesn't have, and a patch with no area.
+- A piece's like has the same glaze. Its outline and its inlay have as many edges, and each edge lands on one of them.
+- Each turn is clockwise by the part of a circle that its name gives, and each mirror lies at its slope's number of degrees. Both keep distances, and leave their pin in place.
+- The round, the verdict for the card and the search for a fault all call a mark wrong exactly when the judge does.
+
+Rule 2, in survey, lattice, round and wages:
+
+- The things to find are all right, and no two are the same mirror or the same center. Each right mark on a pin belongs to exactly one. No finer turn fits at a listed center, and no patch that repeats is smaller than the listed one.
+- In whatever order the marks come, each thing has paid 10 in all if it's found, 5 if it's only begun, and otherwise nothing. Nothing else pays, and no mark takes points away. So the score never passes the most, and reaches it exactly when nothing is missed.
+- A right mark is "nothing new", and earns nothing, exactly when an earlier one has said all of it. That covers another repeat, a mirror pinned elsewhere on its line, a coarser turn at a matching center, and any patch that's no smaller.
+
+Rule 3, in near_miss and puzzle:
+
+- A near miss is for the lesson's own kind of symmetry and slip. The symmetry is on the board if it's one that you miss, and on the twin instead if it's one that you imagine.
+
+Rule 4, in notebook and progress:
+
+- Finishing a pattern teaches the notebook once, from the saved marks. It counts what you found, missed and imagined of each kind. A slip grows more urgent only when you make it, and less only when you pass a test of it.
+- The next lesson follows rule 4, and moving on from a finished pattern works whatever was saved. Saved counts stop at 4,294,967,295.
+- A finished pattern takes no more marks, and a tab that's behind can't mark or finish a pattern with another plan.
 
 **Checked on every call**
 
-- A pair of patterns is used as a near miss only after a check that it differs by one piece and one kind of symmetry. The check itself is only tested, and so is that the search finds a pair of the kind that was asked for. If the search ever gave up, you'd get an ordinary pattern.
+- A pair of patterns is used as a near miss only after a check. It's proved that in a pair which passes, one piece and its repeats change their color or their inlay, and no other kind of mark on any pin changes its verdict, apart from the half turns that go with sixths. That the search finds a pair at all is only tested. If it ever gave up, you'd get an ordinary pattern.
 
 **Only tested**
 
-- The verdicts agree with ruler-and-compass geometry on the shapes that are drawn, for every recipe and every kind of near miss. That includes turns that the grid can't have, which the judge refuses outright.
-- The list of things to find agrees with the standard tables for all 17 families, and each can be marked with the pins.
+- The verdicts agree with ruler-and-compass geometry on the shapes that are drawn, for every recipe and every kind of near miss. That includes the turns and slopes that the judge refuses outright.
+- Matching edge for edge means being the same polygon, since no piece or inlay passes a corner twice.
+- No pattern has a symmetry between the pins. One that did would be judged right, and earn nothing.
+- The list of things to find agrees with the standard tables for all 17 families, and each can be marked with the pins that are on the board. Naming the family is only tested too.
 - The pieces meet edge to edge, and leave no gaps.
-- All that the page shows and does: the gestures, the copy, the scores, the notebook, saving and a second tab.
+- A saved plan still gives the pattern that it did, for twelve seeds of every lesson.
+- How many good patterns it takes to clear a slip.
+- All that the page shows and does: the gestures, the copy, the scores, the notebook, saving and a second tab. That includes handing the proved functions the pattern that's on the board.
 
 ## The code
 
 | In site/src | |
 |-|-|
-| rules/ | Whole-number geometry, the judge, scoring, near misses and the notebook |
+| rules/ | Whole-number geometry, the judge, scoring, near misses and the notebook. blocks, combining and sameness hold only lemmas |
 | making/ | Cutting star designs into pieces, glazing them, and searching for near misses |
 | state/ | What's saved, the tool in hand, and the mark under test |
 | board/, panel/, dialogs/ | The views, and the plain functions that they draw from |
 
-Only a pattern's seed is saved. So a change in making/ changes the pattern that someone is halfway through, and the swatches in their sample book. The page tests rely on a few seeds too.
+Only a pattern's seed is saved. So a change in making/ could change the pattern that someone is halfway through, and the swatches in their sample book. making/saved_plans.tests has fingerprints to catch that, and says what to do instead.
 
 The page uses Stet's look, icons, dialogs, tabs, shortcuts and data table. It leaves out extra/zoomable, because that pans on a drag, which here draws a mark. It leaves out toasts, because a verdict has to stay beside its slider.
