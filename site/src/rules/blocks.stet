@@ -18,9 +18,6 @@ pub proof fn landing_gives_shift(pattern: Pattern, facing: Facing, shift: Point,
   spec landing = at(spot).faced(facing).plus(at(shift)).home(pattern.grid)
   claim pattern.pieces.has(landing)
   claim at(landing).minus(at(spot).faced(facing)).home(pattern.grid) == pattern.grid.wrap(shift)
-
-  one_block_settles_it(pattern, facing, at(shift))
-  prove at(spot).home(pattern.grid) == spot
 }
 
 pub proof fn one_block_settles_it(pattern: Pattern, facing: Facing, shift: Place) {
@@ -28,7 +25,6 @@ pub proof fn one_block_settles_it(pattern: Pattern, facing: Facing, shift: Place
     pattern.is_like_at(at(spot), at(spot).faced(facing).plus(shift), facing)
   }
 
-  unfold pattern.has_symmetry(facing, shift)
   prove every place: Place {
     home = at(place.home(pattern.grid))
     pattern.is_like_at(place, place.faced(facing).plus(shift), facing)

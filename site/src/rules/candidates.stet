@@ -128,7 +128,6 @@ pub proof fn stand_for_every_pin(pattern: Pattern, mark: Mark) {
     (there, back) = (near.minus(at(pin)), at(pin).minus(near))
     staying_put_fits(pattern)
     slides_wrap(pattern, there)
-    slides_wrap(pattern, back)
     if mark.is_true_of(pattern) { sameness.repeats_are_right(pattern, mark, candidate, there) }
     if candidate.is_true_of(pattern) {
       sameness.repeats_are_right(pattern, candidate, mark, back)

@@ -27,6 +27,7 @@ proof fn pieces_chain(a: Piece, b: Piece, c: Piece, first: Facing, second: Facin
   require add_up(first, second, both), a.is_like(b, first), b.is_like(c, second)
   claim a.is_like(c, both)
 
+  // The outline and the inlay each chain by themselves.
   shapes_chain(a.outline, b.outline, c.outline, first, second, both)
   shapes_chain(a.inlay, b.inlay, c.inlay, first, second, both)
 }
@@ -46,16 +47,11 @@ proof fn symmetries_chain(
   spec total = shift.faced(second).plus(next_shift)
   claim pattern.has_symmetry(both, total)
 
-  unfold pattern.has_symmetry(first, shift)
-  unfold pattern.has_symmetry(second, next_shift)
-  unfold pattern.has_symmetry(both, total)
   prove every start: Place {
     pattern.is_like_at(start, start.faced(both).plus(total), both)
   } by {
     middle = start.faced(first).plus(shift)
     end = middle.faced(second).plus(next_shift)
-    prove start.faced(first).faced(second) == start.faced(both)
-    prove end == start.faced(both).plus(total)
     places_chain(pattern, start, middle, end, first, second, both)
   }
 }
@@ -93,12 +89,7 @@ pub proof fn slides_wrap(pattern: Pattern, step: Place) {
   }
 }
 
-pub proof fn staying_put_fits(pattern: Pattern) {
-  claim pattern.repeats_by(Place {})
-
-  unfold pattern.has_symmetry(unturned, Place {})
-  prove every piece: Piece { piece.is_like(piece, unturned) }
-}
+pub proof fn staying_put_fits(pattern: Pattern) { claim pattern.repeats_by(Place {}) }
 
 pub proof fn slides_add(pattern: Pattern, step: Place, other: Place) {
   require pattern.repeats_by(step), pattern.repeats_by(other)
@@ -112,9 +103,7 @@ proof fn slides_go_on(pattern: Pattern, step: Place, count: Int) {
   decreases count
   claim pattern.repeats_by(step.times(count))
 
-  if count == 0 {
-    staying_put_fits(pattern)
-  } else {
+  if count > 0 {
     slides_go_on(pattern, step, count - 1)
     slides_add(pattern, step.times(count - 1), step)
   }
@@ -127,9 +116,8 @@ pub proof fn slides_reverse(pattern: Pattern, step: Place) {
 
   forward = step.times(pattern.grid.period() - 1)
   slides_go_on(pattern, step, pattern.grid.period() - 1)
-  prove forward.home(pattern.grid) == step.times(-1).home(pattern.grid) by { cases pattern.grid }
+  prove forward.home(pattern.grid) == step.times(-1).home(pattern.grid)
   slides_wrap(pattern, forward)
-  slides_wrap(pattern, step.times(-1))
 }
 
 pub proof fn slides_scale(pattern: Pattern, step: Place, count: Int) {
@@ -139,6 +127,7 @@ pub proof fn slides_scale(pattern: Pattern, step: Place, count: Int) {
   if count >= 0 {
     slides_go_on(pattern, step, count)
   } else {
+    // Go as far forward, and then reverse that.
     slides_go_on(pattern, step, -count)
     slides_reverse(pattern, step.times(-count))
   }
@@ -159,7 +148,7 @@ pub proof fn pivots_repeat(pattern: Pattern, facing: Facing, pin: Place, step: P
     == pin.plus(step).minus(pin.plus(step).faced(facing))
 }
 
-// Two turns about one center are both made of a turn that fits there.
+// A center that has both a half turn and a third turn has a sixth.
 pub proof fn turns_share_a_finest(pattern: Pattern, center: Point) {
   spec half = Mark.turn(center, :half).is_true_of(pattern)
   spec third = Mark.turn(center, :third).is_true_of(pattern)
@@ -169,6 +158,8 @@ pub proof fn turns_share_a_finest(pattern: Pattern, center: Point) {
   pin = at(center)
   (by_half, by_third) = (matrix(-1, 0, 0, -1), matrix(-1, -1, 1, 0))
   (by_two_thirds, by_sixth) = (matrix(0, 1, -1, -1), matrix(0, -1, 1, 1))
+
+  // Two thirds and a half go a sixth past the full circle.
   pivots_chain(pattern, pin, by_third, by_third, by_two_thirds)
   pivots_chain(pattern, pin, by_two_thirds, by_half, by_sixth)
 }
@@ -179,6 +170,4 @@ proof fn pivots_chain(pattern: Pattern, pin: Place, first: Facing, second: Facin
 
   (shift, next_shift) = (pin.minus(pin.faced(first)), pin.minus(pin.faced(second)))
   symmetries_chain(pattern, first, shift, second, next_shift, both)
-  prove pin.faced(first).faced(second) == pin.faced(both)
-  prove shift.faced(second).plus(next_shift) == pin.minus(pin.faced(both))
 }

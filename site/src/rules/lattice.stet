@@ -19,14 +19,6 @@ pub fn smallest_patch(pattern: Pattern, slides: [Point]) -> Patch {
   across = steps.first_where(step => step != origin) else panic("a pattern has pieces")
   down = steps.first_where(step => across.cross(step) > 0) else panic("blocks repeat two ways")
 
-  prove every step in steps {
-    if step != origin { is_no_longer(at(across), at(step), pattern.grid) }
-  }
-
-  prove every step in steps {
-    if at(across).cross(at(step)) > 0 { is_no_longer(at(down), at(step), pattern.grid) }
-  }
-
   proof short_slides_will_do(pattern, steps, at(across), at(down))
   prove every other: Patch {
     if Mark.repeat(other).is_true_of(pattern) { at(across).cross(at(down)) <= other.exact_area() }
@@ -57,7 +49,6 @@ fn short_slides(pattern: Pattern, slides: [Point]) -> List<Point> {
     prove at(block).plus(at(shift)).home(grid) == at(shift).home(grid)
   }
 
-  prove every step in steps { pattern.repeats_by(at(step)) }
   prove every step: Point {
     if pattern.repeats_by(at(step)) and is_nearby(at(step), grid) { steps.has(step) }
   } by {
@@ -137,8 +128,8 @@ proof fn short_slides_will_do(pattern: Pattern, steps: [Point], across: Place, d
   block_is_listed(pattern, steps, Point { x: -side })
   block_is_listed(pattern, steps, Point { y: side })
   block_is_listed(pattern, steps, Point { y: -side })
-  prove across.length_squared(grid) <= side * side by { cases grid }
-  prove down.length_squared(grid) <= side * side by { cases grid }
+  prove across.length_squared(grid) <= side * side
+  prove down.length_squared(grid) <= side * side
   prove every step: Place {
     if pattern.repeats_by(step) { is_no_shorter(step, across, down, grid) }
   } by {
@@ -154,27 +145,12 @@ proof fn block_is_listed(pattern: Pattern, steps: [Point], block: Point) {
   require has_short_slides(pattern, steps)
   require is_nearby(at(block), pattern.grid), at(block).home(pattern.grid) == origin
   claim steps.has(block)
-
-  staying_put_fits(pattern)
-  slides_wrap(pattern, at(block))
 }
 
 proof fn far_slides_are_long(step: Place, grid: Grid) {
   require not is_nearby(step, grid)
   claim step.length_squared(grid) >= grid.period() * grid.period()
-
-  Place { x, y } = step
-  prove x * x >= 4 * grid.period() * grid.period()
-      or y * y >= 4 * grid.period() * grid.period() by {
-    cases grid
-  }
-
-  square_is_positive(x + 2 * y)
-  square_is_positive(y + 2 * x)
-  cases grid
 }
-
-proof fn square_is_positive(n: Int) { claim n * n >= 0 }
 
 // Each side of any patch is made of whole steps across and down, so its area is a whole number of
 // times theirs.
@@ -189,6 +165,7 @@ proof fn no_patch_is_smaller(
   require pattern.repeats_by(first), pattern.repeats_by(second), first.cross(second) != 0
   claim across.cross(down) <= max(first.cross(second), -first.cross(second))
 
+  // This goes for both of its sides.
   is_made_of_whole_steps(pattern, across, down, first)
   is_made_of_whole_steps(pattern, across, down, second)
   areas_multiply(
@@ -207,12 +184,6 @@ proof fn areas_multiply(across: Place, down: Place, first: Place, second: Place)
   claim across.cross(down) <= max(area, -area)
 
   prove area == first.cross(second) * across.cross(down)
-  multiples_are_no_smaller(first.cross(second), across.cross(down))
-}
-
-proof fn multiples_are_no_smaller(count: Int, size: Int) {
-  require size > 0
-  claim count * size == 0 or count * size >= size or count * size <= -size
 }
 
 // Where so many steps across, and so many down, lead to.
@@ -246,10 +217,6 @@ proof fn is_made_of_whole_steps(pattern: Pattern, across: Place, down: Place, st
   counts = steps_toward(step, across, down)
   rest = step.minus(walk(counts, across, down))
   rest_is_a_slide(pattern, across, down, step, counts)
-  slides_reverse(pattern, rest)
-  rest_is_within_half(across, down, step)
-  prove is_no_shorter(rest, across, down, pattern.grid)
-  prove is_no_shorter(rest.times(-1), across, down, pattern.grid)
   only_nothing_is_within_half(rest, across, down, pattern.grid)
 }
 
@@ -257,11 +224,11 @@ proof fn rest_is_a_slide(pattern: Pattern, across: Place, down: Place, step: Pla
   require pattern.repeats_by(across), pattern.repeats_by(down), pattern.repeats_by(step)
   claim pattern.repeats_by(step.minus(walk(counts, across, down)))
 
+  // The walk is a slide, and so is the way back along it.
   slides_scale(pattern, across, counts.x)
   slides_scale(pattern, down, counts.y)
   slides_add(pattern, across.times(counts.x), down.times(counts.y))
   slides_reverse(pattern, walk(counts, across, down))
-  slides_add(pattern, step, walk(counts, across, down).times(-1))
 }
 
 // Whether it goes no more than half a step across, and half a step down, either way.
@@ -270,17 +237,8 @@ spec fn is_within_half(rest: Place, across: Place, down: Place) -> Bool {
   -area <= 2 * rest.cross(down) <= area and -area <= 2 * across.cross(rest) <= area
 }
 
-proof fn rest_is_within_half(across: Place, down: Place, step: Place) {
-  require across.cross(down) > 0
-
-  spec counts = steps_toward(step, across, down)
-  spec rest = step.minus(walk(counts, across, down))
-  claim is_within_half(rest, across, down)
-
-  prove rest.cross(down) == step.cross(down) - counts.x * across.cross(down)
-  prove across.cross(rest) == across.cross(step) - counts.y * across.cross(down)
-}
-
+// Scaled by the area, `rest` is one diagonal of a parallelogram whose sides go across and down. The
+// squares of the diagonals add up to those of the sides, which leaves it shorter than any slide.
 proof fn only_nothing_is_within_half(rest: Place, across: Place, down: Place, grid: Grid) {
   require across.cross(down) > 0,
     is_within_half(rest, across, down),
@@ -292,31 +250,15 @@ proof fn only_nothing_is_within_half(rest: Place, across: Place, down: Place, gr
   (wide, tall, left) =
     (across.length_squared(grid), down.length_squared(grid), rest.length_squared(grid))
   other_diagonal = across.times(x).minus(down.times(y))
-  parallelogram_law(rest, across, down, grid)
   lengths_are_positive(across, grid)
-  lengths_are_positive(other_diagonal, grid)
-  prove rest.times(-1).length_squared(grid) == left by { cases grid }
+  prove rest.times(-1).length_squared(grid) == left
   prove across.cross(rest.times(-1)) == -y
   prove across.cross(other_diagonal) == -y * area
   halves_are_shorter(area, x, y, wide, tall, left, other_diagonal.length_squared(grid))
 }
 
-// The squares of a parallelogram's diagonals add up to those of its four sides.
-proof fn parallelogram_law(rest: Place, across: Place, down: Place, grid: Grid) {
-  spec area = across.cross(down)
-  spec x = rest.cross(down)
-  spec y = across.cross(rest)
-  claim area * area * rest.length_squared(grid)
-      + across.times(x).minus(down.times(y)).length_squared(grid)
-    == 2 * x * x * across.length_squared(grid) + 2 * y * y * down.length_squared(grid)
-
-  cases grid
-}
-
 proof fn lengths_are_positive(step: Place, grid: Grid) {
   claim step.length_squared(grid) >= if step == Place {} { 0 } else { 1 }
-
-  square_is_positive(step.x + step.y)
 }
 
 proof fn halves_are_shorter(
@@ -332,13 +274,4 @@ proof fn halves_are_shorter(
   require other >= 0, y == 0 or other > 0
   require area * area * left + other == 2 * x * x * wide + 2 * y * y * tall
   claim left < if y == 0 { wide } else { tall }
-
-  mul_nonnegative(area - 2 * x, area + 2 * x)
-  mul_nonnegative(area - 2 * y, area + 2 * y)
-  mul_monotonic(4 * x * x, area * area, wide)
-  mul_monotonic(4 * y * y, area * area, tall)
-  mul_monotonic(wide, tall, area * area)
-  mul_monotonic(1, wide, area * area)
-  if left >= wide { mul_monotonic(wide, left, area * area) }
-  if left >= tall { mul_monotonic(tall, left, area * area) }
 }

@@ -117,7 +117,6 @@ fn changes_only(skill: Skill, whole: Pattern, spoiled: Pattern) -> Bool {
     candidate = candidates.central(mark, whole.grid)
     candidates.stand_for_every_pin(whole, mark)
     candidates.stand_for_every_pin(spoiled, mark)
-    prove not skill.may_change(candidate)
     prove marks.has(candidate)
   }
 

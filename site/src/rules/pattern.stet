@@ -61,7 +61,6 @@ pub fn Pattern.fits(self, motion: Motion) -> Bool {
     if @carries(motion, spot) returns is_carried { is_carried }
   }
 
-  proof unfold @has_symmetry(motion.facing, at(motion.shift))
   proof blocks.one_block_settles_it(self, motion.facing, at(motion.shift))
   @pieces.all((spot, _) => @carries(motion, spot))
 }

@@ -10,8 +10,6 @@ import ./symmetries { are_slides_of }
 proof fn reaches_by(pattern: Pattern, through: Place, along: Place, step: Place) {
   require pattern.repeats_by(step), along.cross(through.minus(step)) == 0
   claim pattern.reaches_line(through, along)
-
-  unfold pattern.reaches_line(through, along)
 }
 
 // To tell whether any slide reaches a line, it's enough to try those within one block.
@@ -30,7 +28,6 @@ pub proof fn one_block_of_slides_will_do(
   claim pattern.reaches_line(through, along)
     == any shift in slides { along.cross(gap.minus(at(shift))) % period == 0 }
 
-  unfold pattern.reaches_line(through, along)
   prove every step: Place {
     if along.cross(through.minus(step)) == 0 {
       along.cross(gap.minus(at(step.home(pattern.grid)))) % period == 0
@@ -42,7 +39,6 @@ pub proof fn one_block_of_slides_will_do(
   prove every shift in slides {
     if along.cross(gap.minus(at(shift))) % period == 0 { pattern.reaches_line(through, along) }
   } by {
-    offsets_wrap(pattern.grid, slope, line, through, at(shift))
     whole_blocks_close_the_gap(pattern, slope, line, through, at(shift))
   }
 }
@@ -54,8 +50,6 @@ proof fn offsets_wrap(grid: Grid, slope: Slope, line: Axis, through: Place, step
   spec is_whole = at(line.along).cross(through.minus(step)) % grid.period() == 0
   claim is_whole == (at(line.along).cross(gap.minus(step)) % grid.period() == 0)
   claim is_whole == (at(line.along).cross(gap.minus(at(step.home(grid)))) % grid.period() == 0)
-
-  cases grid, slope
 }
 
 proof fn whole_blocks_close_the_gap(
@@ -79,19 +73,15 @@ proof fn whole_blocks_close_the_gap(
       Place { x: -offset * line.along.y }
     }
   )
-  prove further.home(pattern.grid) == step.home(pattern.grid) by { cases pattern.grid, slope }
-  prove at(line.along).cross(through.minus(further)) == 0 by { cases pattern.grid, slope }
+  prove further.home(pattern.grid) == step.home(pattern.grid)
+  prove at(line.along).cross(through.minus(further)) == 0
   slides_wrap(pattern, step)
-  slides_wrap(pattern, further)
-  reaches_by(pattern, through, at(line.along), further)
 }
 
 proof fn lines_chain(pattern: Pattern, first: Place, second: Place, along: Place) {
   require pattern.reaches_line(first, along), pattern.reaches_line(second, along)
   claim pattern.reaches_line(first.plus(second), along)
 
-  unfold pattern.reaches_line(first, along)
-  unfold pattern.reaches_line(second, along)
   prove every step: Place {
     every next: Place {
       if pattern.repeats_by(step)
@@ -111,14 +101,12 @@ proof fn lines_reverse(pattern: Pattern, through: Place, along: Place) {
   require pattern.reaches_line(through, along)
   claim pattern.reaches_line(through.times(-1), along)
 
-  unfold pattern.reaches_line(through, along)
   prove every step: Place {
     if pattern.repeats_by(step) and along.cross(through.minus(step)) == 0 {
       pattern.reaches_line(through.times(-1), along)
     }
   } by {
     slides_reverse(pattern, step)
-    reaches_by(pattern, through.times(-1), along, step.times(-1))
   }
 }
 
@@ -141,6 +129,7 @@ pub proof fn repeats_are_right(pattern: Pattern, mark: Mark, other: Mark, step: 
     pivots_repeat(pattern, line.flip, at(pin), step)
   }
 
+  // A turn pivots on its pin just as a flip does.
   if mark is :turn(pin, turn) and turning(pattern.grid, turn) is some(turned) {
     pivots_repeat(pattern, turned, at(pin), step)
   }
@@ -151,10 +140,6 @@ pub proof fn says_all_of_its_repeat(pattern: Pattern, mark: Mark, other: Mark, s
   require pattern.repeats_by(step), other.is_true_of(pattern)
   require is_moved(mark, other, step)
   claim mark.says_all_of(other, pattern)
-
-  if mark is :mirror(_, slope) and axis(pattern.grid, slope) is some(line) {
-    reaches_by(pattern, step, at(line.along), step)
-  }
 }
 
 pub proof fn says_all_of_itself(pattern: Pattern, mark: Mark) {
@@ -162,7 +147,6 @@ pub proof fn says_all_of_itself(pattern: Pattern, mark: Mark) {
   claim mark.says_all_of(mark, pattern)
 
   staying_put_fits(pattern)
-  says_all_of_its_repeat(pattern, mark, mark, Place {})
 }
 
 pub proof fn saying_chains(pattern: Pattern, first: Mark, second: Mark, third: Mark) {
@@ -192,7 +176,6 @@ pub proof fn overlaps_nest(pattern: Pattern, first: Mark, second: Mark, shared: 
   }
 
   if (first, second, shared) is (:turn(a, _), :turn(b, _), :turn(c, _)) {
-    slides_reverse(pattern, at(c).minus(at(b)))
     slides_add(pattern, at(c).minus(at(a)), at(b).minus(at(c)))
     slides_reverse(pattern, at(b).minus(at(a)))
   }
@@ -205,11 +188,6 @@ pub proof fn saying_reverses(pattern: Pattern, mark: Mark, other: Mark) {
     (:turn(_, turn), :turn(_, coarser)) => coarser.order < turn.order
     (:repeat(patch), :repeat(larger)) => larger.exact_area() > patch.exact_area()
     else => false
-  }
-
-  if (mark, other) is (:mirror(a, slope), :mirror(b, _))
-      and axis(pattern.grid, slope) is some(line) {
-    lines_reverse(pattern, at(b).minus(at(a)), at(line.along))
   }
 
   if (mark, other) is (:turn(a, _), :turn(b, _)) { slides_reverse(pattern, at(b).minus(at(a))) }

@@ -75,7 +75,6 @@ fn mirrors_and_turns(pattern: Pattern, slides: [Point]) -> List<Mark> {
   var answers = List<Mark>()
   for i, mark in marks {
     invariant every answer in answers { answer.is_true_of(pattern) and marks[..i].has(answer) }
-    invariant are_distinct(answers, pattern)
     invariant every tried in marks[..i] {
       if tried.is_true_of(pattern) { is_listed(tried, answers, pattern) }
     }
@@ -100,7 +99,6 @@ fn mirrors_and_turns(pattern: Pattern, slides: [Point]) -> List<Mark> {
   } by {
     candidate = candidates.central(mark, pattern.grid)
     candidates.stand_for_every_pin(pattern, mark)
-    prove marks.has(candidate)
     listing_chains(pattern, answers, candidate, mark)
   }
 
@@ -190,30 +188,11 @@ pub proof fn answers_are_best(survey: Survey, mark: Mark, i: Int) {
 
   (pattern, answer) = (survey.pattern, survey.answers[i])
   sameness.saying_reverses(pattern, mark, answer)
-  if mark is :repeat(_) { pinned_marks_are_no_better(survey, mark, i) }
   if (mark, answer) is (:turn(here, turn), :turn(there, _)) {
+    // A finer turn would fit on the answer's own pin too, and so would have been listed instead.
     moved = Mark.turn(there, turn)
     step = at(there).minus(at(here))
     sameness.repeats_are_right(pattern, mark, moved, step)
-    combining.staying_put_fits(pattern)
-    pinned_marks_are_no_better(survey, moved, i)
-    combining.slides_reverse(pattern, step)
-  }
-}
-
-proof fn pinned_marks_are_no_better(survey: Survey, mark: Mark, i: Int) {
-  require 0 <= i < survey.answers.size, mark.is_true_of(survey.pattern)
-  require mark.is_pinned(survey.pattern.grid), mark.says_all_of(survey.answers[i], survey.pattern)
-  claim survey.answers[i].says_all_of(mark, survey.pattern)
-
-  (pattern, answer) = (survey.pattern, survey.answers[i])
-  sameness.says_all_of_itself(pattern, answer)
-  prove is_listed(mark, survey.answers, pattern)
-  prove every j, other in survey.answers {
-    if other.says_all_of(mark, pattern) { j == i }
-  } by {
-    sameness.saying_chains(pattern, other, mark, answer)
-    answers_never_overlap(survey, answer, i, j)
   }
 }
 

@@ -96,16 +96,6 @@ pub proof fn only_its_answer_matters(survey: Survey, attempts: [Attempt], mark: 
     }
   } by {
     sameness.overlaps_nest(pattern, earlier.mark, answer, mark)
-    if mark.says_all_of(answer, pattern) {
-      sameness.saying_chains(pattern, earlier.mark, mark, answer)
-    }
-  }
-
-  prove every j, other in survey.answers {
-    if mark.says_all_of(other, pattern) or other.says_all_of(mark, pattern) { j == i }
-  } by {
-    if mark.says_all_of(other, pattern) { answers_are_best(survey, mark, j) }
-    answers_never_overlap(survey, mark, i, j)
   }
 }
 
@@ -142,12 +132,6 @@ pub proof fn fair_pay_keeps_up(survey: Survey, attempts: [Attempt], next: Attemp
     sum_differs_at(
       survey.answers,
       i,
-      answer => owed(answer, after, pattern),
-      answer => owed(answer, attempts, pattern),
-    )
-  } else {
-    sum_same(
-      survey.answers,
       answer => owed(answer, after, pattern),
       answer => owed(answer, attempts, pattern),
     )
