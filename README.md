@@ -33,7 +33,7 @@ The brief leaves some things open, and these are the choices made here.
 
 ## What's proved, and what's only tested
 
-The proofs are about calls that return, so they leave out coordinates that are large enough to overflow. Saved marks are bounded as they're read. The claims use their own geometry, in rules/exact.stet, and not the judge's sums.
+The proofs are about calls that return, so they leave out coordinates that are large enough to overflow. Saved marks are bounded as they're read. What it means for a mark to be right is stated in the claims' own geometry, in rules/exact.stet, and not by the judge's sums.
 
 **Proved**
 
@@ -57,12 +57,12 @@ Rule 3, in near_miss and puzzle:
 Rule 4, in notebook and progress:
 
 - Finishing a pattern teaches the notebook once, from the saved marks. It counts what you found, missed and imagined of each kind. A slip grows more urgent only when you make it, and less only when you pass a test of it.
-- The next lesson follows rule 4, and moving on from a finished pattern works whatever was saved. Saved counts stop at 4,294,967,295.
+- The next lesson follows rule 4, and choosing it and clearing the board can't panic, whatever was saved. Saved counts stop at 4,294,967,295.
 - A finished pattern takes no more marks, and a tab that's behind can't mark or finish a pattern with another plan.
 
 **Checked on every call**
 
-- A pair of patterns is used as a near miss only after a check. It's proved that in a pair which passes, one piece and its repeats change their color or their inlay, and no other kind of mark on any pin changes its verdict, apart from the half turns that go with sixths. That the search finds a pair at all is only tested. If it ever gave up, you'd get an ordinary pattern.
+- A pair of patterns is used as a near miss only after a check. It's proved that in a pair which passes, one piece changes its color or its inlay, only its repeats change with it, and no other kind of mark on any pin changes its verdict, apart from the half turns that go with sixths. That the search finds a pair at all is only tested. If it ever gave up, you'd get an ordinary pattern.
 
 **Only tested**
 

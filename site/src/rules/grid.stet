@@ -159,6 +159,6 @@ pub proof fn flips_match_their_slopes(grid: Grid, slope: Slope) {
   claim (axis(grid, slope) is not none)
     == (slope.degrees % (if grid == :square { 45 } else { 30 }) == 0)
   claim if axis(grid, slope) is some(line) {
-    level.turns_to(level.faced(line.flip), 2 * slope.degrees, grid)
+    level.turns_to(level.faced(line.flip), 2 * slope.degrees, grid) and line.along != Point {}
   }
 }
