@@ -53,3 +53,16 @@ test "saved counts that can't go any higher don't stop her finishing a pattern" 
   expect progress.notebook.tally(:third_turn)
     == Tally { found: most, missed: most, imagined: most, false_sighting_urgency: 3 }
 }
+
+test "a near miss for an imagined slanted mirror doesn't have another in its place" {
+  survey = survey_for(first_plan)
+  var progress = Progress()
+  for mark in survey.answers + [Mark.mirror(pin(0, 0), :steep_fall)] {
+    progress.add_mark(first_plan, mark)
+  }
+
+  progress.finish(first_plan, survey)
+  progress.move_on(each(6, 13, 57))
+  expect progress.plan.lesson == :near_miss(Weakness { skill: :slanted_mirror, slip: :imagined })
+  expect survey_for(progress.plan).answers.filter(answer => answer is :mirror(..)) == []
+}
