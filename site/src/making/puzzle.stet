@@ -40,6 +40,9 @@ pub fn make(plan: Plan) -> Puzzle {
       and identical(result.pattern, trick.shown())
   }
 
+  // The change only takes symmetry away, and never trades one for another.
+  claim if result.trick is some(trick) { trick.pair.gains_nothing() }
+
   var rng = random.new(plan.seed)
   match plan.lesson {
     :fresh(family) => fresh(family, edit rng)

@@ -68,6 +68,13 @@ pub fn NearMiss.of(
   NearMiss { whole, spoiled, spot, mark }
 }
 
+// No mark on any pin is right after the change that wasn't right before it.
+pub spec fn NearMiss.gains_nothing(self) -> Bool {
+  every mark: Mark {
+    if mark.is_pinned(@whole.grid) and mark.is_true_of(@spoiled) { mark.is_true_of(@whole) }
+  }
+}
+
 // The changed piece, in each of the block's repeats.
 pub fn NearMiss.changed_spots(self) -> List<Point> { differences(@whole, @spoiled) }
 
