@@ -62,12 +62,13 @@ Rule 4, in notebook and progress:
 
 **Checked on every call**
 
-- A pair of patterns is used as a near miss only after a check. It's proved that in a pair which passes, one piece changes its color or its inlay, only its repeats change with it, and no other kind of mark on any pin changes its verdict, apart from the half turns that go with sixths. That the search finds a pair at all is only tested. If it ever gave up, you'd get an ordinary pattern.
+- A pair of patterns is used as a near miss only after a check. It's proved that in a pair which passes, one piece changes its color or its inlay, only its repeats change with it, and no other kind of mark on any pin changes its verdict, apart from the half turns that go with sixths. The pattern that loses the symmetry gains no other, unless its plan is of the first edition. That the search finds a pair at all is only tested. If it ever gave up, you'd get an ordinary pattern.
 
 **Only tested**
 
 - The verdicts agree with ruler-and-compass geometry on the shapes that are drawn, for every recipe and every kind of near miss. That includes the turns and slopes that the judge refuses outright.
 - Matching edge for edge means being the same polygon, since no piece or inlay passes a corner twice.
+- A near miss loses all of its kind of mirror or turn, and not just one of them.
 - No pattern has a symmetry between the pins. One that did would be judged right, and earn nothing.
 - The list of things to find agrees with the standard tables for all 17 families, and each can be marked with the pins that are on the board. Naming the family is only tested too.
 - The pieces meet edge to edge, and leave no gaps.
@@ -84,6 +85,6 @@ Rule 4, in notebook and progress:
 | state/ | What's saved, the tool in hand, and the mark under test |
 | board/, panel/, dialogs/ | The views, and the plain functions that they draw from |
 
-Only a pattern's seed is saved. So a change in making/ could change the pattern that someone is halfway through, and the swatches in their sample book. making/saved_plans.tests has fingerprints to catch that, and says what to do instead.
+Only a pattern's plan is saved: its lesson, its seed and an edition. A change in making/ could change the pattern that someone is halfway through, and the swatches in their sample book. making/saved_plans.tests has fingerprints to catch that, and such a change needs a new edition. New plans are always of the newest.
 
 The page uses Stet's look, icons, dialogs, tabs, shortcuts and data table. It leaves out extra/zoomable, because that pans on a drag, which here draws a mark. It leaves out toasts, because a verdict has to stay beside its slider.

@@ -10,8 +10,16 @@ import ./maker
 import ./recipe { recipes }
 import ./spoiler
 
-pub data Plan { lesson: Lesson, seed: u32 }
+// A change in how patterns are made begins a new edition, and saved plans keep to their own. In the
+// first, a near miss could gain one mirror as it lost another.
+pub const newest_edition = 2
+
+pub data Plan { lesson: Lesson, seed: u32, edition: u8 = 1 }
 pub Plan is Json
+
+pub fn Plan.new(lesson: Lesson, seed: u32) -> Plan {
+  Plan { lesson, seed, edition: newest_edition }
+}
 
 // What she's shown is one of the pair, and its twin is the other.
 pub data Trick { pair: NearMiss, slip: Slip }
@@ -41,14 +49,15 @@ pub fn make(plan: Plan) -> Puzzle {
   }
 
   // The change only takes symmetry away, and never trades one for another.
-  claim if result.trick is some(trick) { trick.pair.gains_nothing() }
+  claim if plan.edition >= 2 and result.trick is some(trick) { trick.pair.gains_nothing() }
 
   var rng = random.new(plan.seed)
   match plan.lesson {
     :fresh(family) => fresh(family, edit rng)
     :near_miss(weakness) => {
       // The search has never been seen to give up, but she'd still get a pattern if it did.
-      found = spoiler.find(weakness.skill, edit rng) else return fresh(:p4m, edit rng)
+      found = spoiler.find(weakness.skill, edit rng, may_gain: plan.edition == 1)
+        else return fresh(:p4m, edit rng)
       trick = Trick { pair: found.pair, slip: weakness.slip }
       Puzzle { design_name: found.design_name, pattern: trick.shown(), trick }
     }

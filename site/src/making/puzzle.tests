@@ -24,3 +24,14 @@ test "what she misses is there to find, and what she imagines has gone" {
     }
   }
 }
+
+test "a near miss loses all of its kind of mirror or turn, from any seed" (
+  skill: Skill,
+  seed: u32,
+) {
+  set_time_limit(120s)
+  plan = Plan(:near_miss(Weakness { skill, slip: :imagined }), seed)
+  trick = make(plan).trick else panic("the search gave up")
+  expect count(trick.pair.whole, skill) > 0
+  expect count(trick.pair.spoiled, skill) == if skill == :repeat { 1 } else { 0 }
+}

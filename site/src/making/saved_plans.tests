@@ -1,14 +1,13 @@
 // Only plans are saved, so a plan has to give the same pattern in every later build. If one of
 // these fails, the change would put people's saved marks and swatches on other patterns. Don't
-// update the fingerprint. Give Plan a field that chooses the new way, and keep the old as its
-// default.
+// update the fingerprint. Begin a new edition, and keep the old way for the plans before it.
 import crc
 import ../rules/notebook { Lesson }
 import ../rules/pattern { Pattern }
 import ../rules/point { Point }
 import ../rules/skill { Skill, Slip, Weakness }
 import ../rules/wallpaper { Wallpaper }
-import ./puzzle { Plan }
+import ./puzzle { Plan, newest_edition }
 
 // These have the first pattern's seed, and the largest that the page draws.
 const seeds: List<u32> = [0, 1, 2, 3, 4, 5, 6, 7, 8, 9, 36, 999_999_999]
@@ -23,10 +22,10 @@ fn description(pattern: Pattern) -> Text {
   "{pattern.grid.name}\n{lines.sorted().join("\n")}\n"
 }
 
-fn fingerprint(lesson: Lesson) -> u32 {
+fn fingerprint(lesson: Lesson, edition: u8) -> u32 {
   var text = ""
   for seed in seeds {
-    made = puzzle.make(Plan { lesson, seed })
+    made = puzzle.make(Plan { lesson, seed, edition })
     text += description(made.pattern)
     if made.trick is some(trick) { text += description(trick.twin()) }
   }
@@ -54,35 +53,40 @@ table recorded_for_family(family: Wallpaper) -> u32 {
   :p6m  => 0xe5d4ba6b
 }
 
-table recorded_for_near_miss(skill: Skill, slip: Slip) -> u32 {
-  :upright_mirror  | :missed   => 0xbed906bd
-  :upright_mirror  | :imagined => 0x9db046cf
-  :level_mirror    | :missed   => 0x80cbde81
-  :level_mirror    | :imagined => 0x03b7b39a
-  :diagonal_mirror | :missed   => 0x29d20982
-  :diagonal_mirror | :imagined => 0x06f13310
-  :slanted_mirror  | :missed   => 0xf94bf53e
-  :slanted_mirror  | :imagined => 0x92485412
-  :half_turn       | :missed   => 0x6a6c2ecd
-  :half_turn       | :imagined => 0xfd888bbe
-  :third_turn      | :missed   => 0x76fc9ada
-  :third_turn      | :imagined => 0x4f924a3c
-  :quarter_turn    | :missed   => 0x67b0aa77
-  :quarter_turn    | :imagined => 0xe75c3825
-  :sixth_turn      | :missed   => 0xbb4f48fa
-  :sixth_turn      | :imagined => 0x54d91228
-  :repeat          | :missed   => 0xe99618b6
-  :repeat          | :imagined => 0xd1d7ff25
+table recorded_for_near_miss(skill: Skill, slip: Slip, edition: u8) -> u32 {
+  :upright_mirror  | :missed   | _ => 0xbed906bd
+  :upright_mirror  | :imagined | _ => 0x9db046cf
+  :level_mirror    | :missed   | _ => 0x80cbde81
+  :level_mirror    | :imagined | _ => 0x03b7b39a
+  :diagonal_mirror | :missed   | _ => 0x29d20982
+  :diagonal_mirror | :imagined | _ => 0x06f13310
+  :slanted_mirror  | :missed   | 1 => 0xf94bf53e
+  :slanted_mirror  | :imagined | 1 => 0x92485412
+  :slanted_mirror  | :missed   | _ => 0xf85d0c4e
+  :slanted_mirror  | :imagined | _ => 0xe289595a
+  :half_turn       | :missed   | _ => 0x6a6c2ecd
+  :half_turn       | :imagined | _ => 0xfd888bbe
+  :third_turn      | :missed   | _ => 0x76fc9ada
+  :third_turn      | :imagined | _ => 0x4f924a3c
+  :quarter_turn    | :missed   | _ => 0x67b0aa77
+  :quarter_turn    | :imagined | _ => 0xe75c3825
+  :sixth_turn      | :missed   | _ => 0xbb4f48fa
+  :sixth_turn      | :imagined | _ => 0x54d91228
+  :repeat          | :missed   | _ => 0xe99618b6
+  :repeat          | :imagined | _ => 0xd1d7ff25
 }
 
 test "a saved plan for a new pattern still gives the pattern that it was saved with" {
   set_time_limit(120s)
   family = Wallpaper.all[each(0..Wallpaper.all.size)]
-  expect fingerprint(:fresh(family)) == recorded_for_family(family)
+  edition = u8(each(1..=newest_edition))
+  expect fingerprint(:fresh(family), edition) == recorded_for_family(family)
 }
 
 test "a saved plan for a near miss still gives the pair that it was saved with" {
   set_time_limit(120s)
   (skill, slip) = (Skill.all[each(0..Skill.all.size)], each(Slip.missed, Slip.imagined))
-  expect fingerprint(:near_miss(Weakness { skill, slip })) == recorded_for_near_miss(skill, slip)
+  edition = u8(each(1..=newest_edition))
+  expect fingerprint(:near_miss(Weakness { skill, slip }), edition)
+    == recorded_for_near_miss(skill, slip, edition)
 }

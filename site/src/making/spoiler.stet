@@ -1,4 +1,4 @@
-// Searches for a near miss. It only proposes changes, and `NearMiss.of` decides.
+// Searches for a near miss. It only proposes changes, and the checks in near_miss decide.
 import random { Rng }
 import ../rules/motion { slide }
 import ../rules/near_miss { NearMiss }
@@ -20,13 +20,15 @@ pub data Found { design_name: Text, pair: NearMiss }
 // A new piece for one spot.
 data Change { spot: Point, piece: Piece }
 
-pub fn find(skill: Skill, edit rng: Rng) -> Found? {
-  claim if result is some(found) { skill_for(found.pair.mark) == skill }
+pub fn find(skill: Skill, edit rng: Rng, may_gain: Bool = false) -> Found? {
+  claim if result is some(found) {
+    skill_for(found.pair.mark) == skill and (may_gain or found.pair.gains_nothing())
+  }
 
   suitable = recipes.filter(recipe => suits(recipe, skill))
   for _ in 0..most_patterns {
     panel = maker.make(try rng.choice(suitable), edit rng)
-    if spoil(panel, skill, edit rng) is some(pair) {
+    if spoil(panel, skill, edit rng) is some(pair) and (may_gain or pair.only_destroys()) {
       return Found { design_name: panel.design_name, pair }
     }
   }

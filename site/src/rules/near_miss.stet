@@ -75,6 +75,27 @@ pub spec fn NearMiss.gains_nothing(self) -> Bool {
   }
 }
 
+// One piece can destroy a mirror and make another of the same kind, which `of` lets through.
+pub fn NearMiss.only_destroys(self) -> Bool {
+  claim if result { @gains_nothing() }
+
+  if not keeps_slides(@spoiled, @whole) { return false }
+  marks = candidates.all(@whole.grid)
+  if marks.any(mark => mark.is_right(@spoiled) and not mark.is_right(@whole)) { return false }
+
+  prove every mark: Mark {
+    if mark is not :repeat(_) and mark.is_pinned(@whole.grid) and mark.is_true_of(@spoiled) {
+      mark.is_true_of(@whole)
+    }
+  } by {
+    candidates.stand_for_every_pin(@whole, mark)
+    candidates.stand_for_every_pin(@spoiled, mark)
+    prove marks.has(candidates.central(mark, @whole.grid))
+  }
+
+  true
+}
+
 // The changed piece, in each of the block's repeats.
 pub fn NearMiss.changed_spots(self) -> List<Point> { differences(@whole, @spoiled) }
 
@@ -105,7 +126,10 @@ fn is_one_change(whole: Pattern, spoiled: Pattern, spot: Point) -> Bool {
 fn changes_only(skill: Skill, whole: Pattern, spoiled: Pattern) -> Bool {
   claim if result and are_comparable(whole, spoiled) { differ_by_one_kind(whole, spoiled, skill) }
 
-  if skill != :repeat and not have_same_slides(whole, spoiled) { return false }
+  if skill != :repeat and not (keeps_slides(whole, spoiled) and keeps_slides(spoiled, whole)) {
+    return false
+  }
+
   marks = candidates.all(whole.grid)
   if not marks.all(
     mark => skill.may_change(mark) or mark.is_right(whole) == mark.is_right(spoiled)
@@ -130,11 +154,14 @@ fn changes_only(skill: Skill, whole: Pattern, spoiled: Pattern) -> Bool {
   true
 }
 
-fn have_same_slides(whole: Pattern, spoiled: Pattern) -> Bool {
-  claim if result and are_comparable(whole, spoiled) {
-    every step: Place { whole.repeats_by(step) == spoiled.repeats_by(step) }
+// Whether every slide that fits the first pattern fits the second too.
+fn keeps_slides(first: Pattern, second: Pattern) -> Bool {
+  claim if result and are_comparable(first, second) {
+    every step: Place {
+      if first.repeats_by(step) { second.repeats_by(step) }
+    }
   }
 
-  (before, after) = (symmetries.slides(whole), symmetries.slides(spoiled))
-  before.all(shift => after.has(shift)) and after.all(shift => before.has(shift))
+  kept = symmetries.slides(second)
+  symmetries.slides(first).all(shift => kept.has(shift))
 }

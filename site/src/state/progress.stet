@@ -1,6 +1,6 @@
 // What's kept in the browser. The pattern and the verdicts are worked out again from this.
 import json { Json }
-import ../making/puzzle { Plan }
+import ../making/puzzle { Plan, newest_edition }
 import ../rules/mark { Mark }
 import ../rules/notebook { Notebook }
 import ../rules/point { Point, cell }
@@ -86,7 +86,7 @@ pub fn Progress.move_on(edit self, seed: u32) {
   // Whatever was saved, a finished pattern leads to a clean board with the notebook's next lesson.
   claim never panics
   claim if old @is_finished {
-    @plan == Plan { lesson: @notebook.next_lesson(), seed }
+    @plan == Plan { lesson: @notebook.next_lesson(), seed, edition: newest_edition }
       and @marks.is_empty()
       and not @is_finished
   } else {
@@ -96,7 +96,7 @@ pub fn Progress.move_on(edit self, seed: u32) {
   claim identical(@notebook, old @notebook) and identical(@samples, old @samples)
 
   if not @is_finished { return }
-  @plan = Plan { lesson: @notebook.next_lesson(), seed }
+  @plan = Plan(@notebook.next_lesson(), seed)
   @number = @number.saturating_add(1)
   @marks.clear()
   @is_finished = false
