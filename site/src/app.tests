@@ -172,3 +172,12 @@ test "the drill goes on if the browser can't save" {
   tab.click("I've found them all")
   expect tab.is_visible("You found 2 of 11")
 }
+
+test "a double click on a dialog's button doesn't mark the board behind it" {
+  set_time_limit(120s)
+  tab = open_page()
+  tab.click("Third turn")
+  tab.click("I've found them all")
+  tab.double_click("Cancel")
+  expect points(tab) == "0 points" and tab.texts(css(".attempts li")) == []
+}
