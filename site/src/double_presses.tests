@@ -1,0 +1,56 @@
+// Some people double-click everything. Whatever is in her hand, that has to do what one click does.
+import test_tabs { BrowserTab, css, open_tab, wait }
+import ./hands { click_at, point_at, settle }
+
+with test_tabs
+
+type Occasion = on_pin | on_second_pin | on_left_copy | on_cancel | on_close
+
+fn hover_over_board(tab: BrowserTab, button: Str) {
+  expect tab.bounding_box(button).overlaps(tab.bounding_box(css("#board")))
+  tab.hover(button)
+}
+
+// What's saved after the clicks, and all that the page says.
+fn outcome(tool: Str, occasion: Occasion, clicks: Int) -> (Text?, Text) {
+  tab = open_tab("/", browser: "{clicks} clicks")
+  tab.set_frame_rate(5)
+  tab.click(tool)
+  match occasion {
+    :on_pin => {}
+    :on_second_pin => click_at(tab, 0.0, 0.0)
+    :on_left_copy => {
+      tab.click("Show me a mirror")
+      tab.type("Move the copy", "50")
+      tab.focus(css("#board"))
+    }
+    :on_cancel => tab.click("I've found them all")
+    :on_close => {
+      tab.resize(390, 844)
+      tab.click("Notebook")
+    }
+  }
+
+  settle()
+  match occasion {
+    :on_cancel => hover_over_board(tab, "Cancel")
+    :on_close => hover_over_board(tab, "Close")
+    :on_pin | :on_second_pin | :on_left_copy => point_at(tab, 1.0, 0.0)
+  }
+
+  for _ in 0..clicks {
+    tab.pointer_down()
+    tab.pointer_up()
+    wait(150ms)
+  }
+
+  settle()
+  (tab.stored(:local, "zellige"), tab.screen())
+}
+
+test "a double click does just what one click does, with any tool" {
+  set_time_limit(120s)
+  tool = each("Mirror", "Repeat", "Quarter turn")
+  occasion = Occasion.all[each(0..Occasion.all.size)]
+  expect outcome(tool, occasion, 2) == outcome(tool, occasion, 1)
+}
