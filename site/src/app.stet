@@ -31,6 +31,7 @@ view Page() {
   <div
     class="workshop"
     on.keydown={if @listener.press(event, commands) is some(action) { run(action) }}
+    on.pointerup={hand.note_release(event)}
   >
     <Masthead/>
     <main>

@@ -1,6 +1,6 @@
 // Some people double-click everything. Whatever is in her hand, that has to do what one click does.
 import test_tabs { BrowserTab, css, open_tab, wait }
-import ./hands { click_at, point_at, settle }
+import ./hands { click_at, drag, open_page, point_at, points, settle, touch, verdict }
 
 with test_tabs
 
@@ -53,4 +53,38 @@ test "a double click does just what one click does, with any tool" {
   tool = each("Mirror", "Repeat", "Quarter turn")
   occasion = Occasion.all[each(0..Occasion.all.size)]
   expect outcome(tool, occasion, 2) == outcome(tool, occasion, 1)
+}
+
+test "a double tap counts once, though the finger comes down a little way off" {
+  set_time_limit(120s)
+  tab = open_page()
+  tab.click("Quarter turn")
+  for x in [0.0, 0.08] {
+    touch(tab, x, 0.0)
+    tab.finger_up()
+    wait(200ms)
+  }
+
+  expect verdict(tab)[0] == "Quarter turn +10"
+}
+
+test "a drag counts, however soon it follows a press in the same place" {
+  set_time_limit(120s)
+  tab = open_page()
+  drag(tab, (0.0, 0.0), (1.0, 0.0))
+  drag(tab, (1.0, 0.0), (2.0, 1.0))
+  tab.click("Repeat")
+  drag(tab, (0.0, 0.0), (1.0, 1.0))
+  drag(tab, (1.0, 1.0), (2.0, 0.0))
+  expect points(tab) == "30 points"
+}
+
+test "a pin that's chosen again after a pause is let go" {
+  set_time_limit(120s)
+  tab = open_page()
+  click_at(tab, 0.0, 0.0)
+  wait(600ms)
+  expect tab.has_text(css("#instruction"), "choose the same pin to let go")
+  click_at(tab, 0.0, 0.0)
+  expect tab.has_text(css("#instruction"), "Drag from a pin")
 }

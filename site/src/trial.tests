@@ -61,6 +61,7 @@ test "the list has each mark once, with what it earned" {
   expect verdict(tab)[0] == "Right, and there's more here +5"
   tab.click("Quarter turn")
   for (x, y) in [(0.0, 0.0), (-1.0, 1.0), (0.5, 0.5), (0.5, 0.5), (0.0, 0.0)] {
+    wait(600ms)
     click_at(tab, x, y)
   }
 

@@ -9,8 +9,19 @@ import ./workshop
 // A press that moves less than this, in cells, is only a tap with a shaky finger.
 const least_drag = 0.15
 
-// A press that puts down a mark's first pin can be dragged to its second, or else just let go.
-data Press { pointer: Int, from: Vector, did_start_mark: Bool }
+// A press this soon after the last, and this near it, is the second half of a double click. These
+// are in milliseconds and pixels, and even a small phone's pins are further apart.
+const double_press_time = 500.0
+const double_press_reach = 16.0
+
+// A press that puts down a mark's first pin can be dragged to its second, or else just let go. The
+// second half of a double click counts for nothing, unless it turns out to be a drag.
+type Purpose = starts_mark | continues_mark | doubles_last
+
+data Press { pointer: Int, from: Vector, purpose: Purpose }
+
+// Where in the window a press was let go, and when.
+data Release { place: Vector, time: F64 }
 
 pub var sketch = Sketch(:mirror)
 
@@ -21,6 +32,7 @@ pub var aim: Vector? = none
 pub var shows_marks = true
 
 var press: Press? = none
+var last_release: Release? = none
 
 pub live aimed_pin = @aim.map(place => nearest_pin(place, workshop.grid))
 pub live preview = if @aim is some(place) { @sketch.preview(place, workshop.grid) } else { none }
@@ -50,16 +62,34 @@ pub fn cancel() { pick_up(@sketch.tool) }
 
 pub fn pointer_down(event: PointerEvent) {
   if event.button != 0 or is_second_finger(event) { return }
-  @aim = place_of(event)
+  if is_double_press(event) {
+    @press = Press { pointer: event.id, from: place_of(event), purpose: :doubles_last }
+  } else {
+    begin_press(event.id, place_of(event))
+  }
+}
+
+fn begin_press(pointer: Int, from: Vector) {
+  (@aim, @press) = (from, none)
   if trial.is_copy_left { return trial.lift_copy() }
 
   starts_mark = @sketch.pins.is_empty() and @sketch.tool is not :turn(_)
-  @press = Press { pointer: event.id, from: place_of(event), did_start_mark: starts_mark }
+  @press = Press {
+    pointer,
+    from,
+    purpose: if starts_mark { :starts_mark } else { :continues_mark },
+  }
+
   if starts_mark { place_pin() }
 }
 
 pub fn pointer_move(event: PointerEvent) {
-  if not is_second_finger(event) { @aim = place_of(event) }
+  if is_second_finger(event) { return }
+  if @press is some(held) and held.purpose == :doubles_last and is_dragged(held, event) {
+    begin_press(held.pointer, held.from)
+  }
+
+  @aim = place_of(event)
 }
 
 pub fn pointer_up(event: PointerEvent) {
@@ -71,11 +101,16 @@ pub fn pointer_up(event: PointerEvent) {
   // Letting go off the board calls a mark off, unless it's a mirror, which only needs a direction.
   if not is_on_board(place_of(event)) and @sketch.tool != :mirror {
     cancel()
-  } else if not held.did_start_mark or (place_of(event) - held.from).length() > least_drag {
+  } else if held.purpose == :continues_mark or is_dragged(held, event) {
     place_pin()
   }
 
   if event.touch { @aim = none }
+}
+
+// This hears the whole page, since half of a double click can close a dialog and bare the board.
+pub fn note_release(event: PointerEvent) {
+  @last_release = Release { place: in_window(event), time: event.time_stamp }
 }
 
 pub fn pointer_leave() {
@@ -103,6 +138,18 @@ pub fn place_pin() {
 fn is_second_finger(event: PointerEvent) -> Bool {
   @press is some(held) and held.pointer != event.id
 }
+
+fn is_dragged(held: Press, event: PointerEvent) -> Bool {
+  (place_of(event) - held.from).length() > least_drag
+}
+
+fn is_double_press(event: PointerEvent) -> Bool {
+  @last_release is some(last)
+    and event.time_stamp - last.time < double_press_time
+    and (in_window(event) - last.place).length() < double_press_reach
+}
+
+fn in_window(event: PointerEvent) -> Vector { Vector { x: event.client_x, y: event.client_y } }
 
 fn place_of(event: PointerEvent) -> Vector {
   Vector { x: event.x / event.width - 0.5, y: event.y / event.height - 0.5 } * (2.0 * half_width)
