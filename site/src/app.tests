@@ -17,6 +17,13 @@ test "a mirror can be dragged, or clicked at two places" {
   expect points(tab) == "20 points" and paths(tab, "found") == 2
 }
 
+test "a mirror can be dragged off the board from a pin at its edge" {
+  set_time_limit(120s)
+  tab = open_page()
+  drag(tab, (2.0, 0.0), (2.9, 0.0))
+  expect points(tab) == "10 points"
+}
+
 test "a false mirror earns nothing and isn't drawn" {
   set_time_limit(120s)
   tab = open_page()
