@@ -27,6 +27,20 @@ test "a mirror snaps to the nearest of its grid's directions" {
   expect sketch.place(aim, grid) == Mark.mirror(origin, slope) and sketch.pins.is_empty()
 }
 
+test "a drag from any pin, either way along any of its grid's lines, marks that mirror" {
+  grid = each(Grid.square, Grid.honeycomb)
+  length = each(0.5, -0.5, 3.0, -3.0)
+  for through in pins_on_board(grid) {
+    for slope in grid.slopes() {
+      var sketch = Sketch(:mirror)
+      from = on_wall(through, grid)
+      expect sketch.place(from, grid) is none
+      expect sketch.place(from + polar(length, F64(slope.degrees)), grid)
+        == Mark.mirror(through, slope)
+    }
+  }
+}
+
 test "a patch takes three corners that aren't in a line, and a pin can be taken back" {
   var sketch = Sketch(:repeat)
   for aim in [at(0.0, 0.0), at(0.5, 0.0), at(0.5, 0.0), at(1.0, 0.0), at(2.0, 0.0)] {
