@@ -9,6 +9,9 @@ import ./drawing { half_width }
 // Pins keep this far from the board's edge, in cells.
 const margin = 0.1
 
+// An outermost pin is the nearest however far out she points. Past this, she's giving a direction.
+const pin_reach = 0.45
+
 pub type Tool = mirror | turn(Turn) | repeat
 
 // A mark that's under way, and the pins that it has so far.
@@ -21,8 +24,11 @@ pub fn Sketch.preview(self, aim: Vector, grid: Grid) -> Mark? {
   pin = nearest_pin(aim, grid)
   match (@tool, @pins[..]) {
     (:turn(turn), _) => :turn(pin, turn)
-    (:mirror, [through]) if pin != through =>
-      :mirror(through, slope_toward(aim - on_wall(through, grid), grid))
+    (:mirror, [through]) => {
+      pull = aim - on_wall(through, grid)
+      is_on_own_pin = pin == through and pull.length() < pin_reach
+      if is_on_own_pin { none } else { :mirror(through, slope_toward(pull, grid)) }
+    }
     (:repeat, [first, second]) => {
       patch = Patch { corner: first, across: second.minus(first), down: pin.minus(second) }
       if patch.area() == 0 { none } else { :repeat(patch) }
