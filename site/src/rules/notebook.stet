@@ -66,11 +66,22 @@ spec fn is_tested(weakness: Weakness, lesson: Lesson, round: Round) -> Bool {
   }
 }
 
+// Each kind of symmetry has learned from the round once, in the way that `Tally.after` claims. A
+// new pattern has taken the course a step on, and ended a run of near misses.
+pub spec fn Notebook.has_learned(self, earlier: Notebook, lesson: Lesson, round: Round) -> Bool {
+  (every skill: Skill {
+    @tally(skill) == earlier.tally(skill).after(skill, lesson, round)
+  })
+    and if lesson is :fresh(_) {
+      @fresh_count == (earlier.fresh_count + 1) % course.size and @near_misses_in_a_row == 0
+    } else {
+      @fresh_count == earlier.fresh_count
+        and @near_misses_in_a_row == capped(earlier.near_misses_in_a_row + 1)
+    }
+}
+
 pub fn Notebook.learn(edit self, lesson: Lesson, round: Round) {
-  // Each kind of symmetry learns from the round once, in the way that `Tally.after` claims.
-  claim every skill: Skill {
-    @tally(skill) == (old self).tally(skill).after(skill, lesson, round)
-  }
+  claim @has_learned(old self, lesson, round)
 
   // A slip never goes unnoticed, and she's never blamed for one that she didn't make.
   claim every weakness: Weakness {
@@ -79,14 +90,6 @@ pub fn Notebook.learn(edit self, lesson: Lesson, round: Round) {
     } else {
       @urgency(weakness) <= (old self).urgency(weakness)
     }
-  }
-
-  // A new pattern takes the course a step on, and ends a run of near misses.
-  claim if lesson is :fresh(_) {
-    @fresh_count == (old @fresh_count + 1) % course.size and @near_misses_in_a_row == 0
-  } else {
-    @fresh_count == old @fresh_count
-      and @near_misses_in_a_row == capped(old @near_misses_in_a_row + 1)
   }
 
   for skill in Skill.all { @tallies[skill] = @tally(skill).after(skill, lesson, round) }
@@ -164,8 +167,7 @@ pub fn Notebook.next_lesson(self) -> Lesson {
 
   // She gets a new pattern exactly when there's nothing to work on, or she's due a change.
   claim (result is :fresh(_))
-    == (@near_misses_in_a_row >= most_near_misses_in_a_row
-      or every weakness: Weakness { @urgency(weakness) == 0 })
+    == (@near_misses_in_a_row >= 2 or every weakness: Weakness { @urgency(weakness) == 0 })
 
   weakest = @weakest()
   if @urgency(weakest) > 0 and @near_misses_in_a_row < most_near_misses_in_a_row {

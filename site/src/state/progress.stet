@@ -42,6 +42,7 @@ pub fn Progress.add_mark(edit self, plan: Plan, mark: Mark) {
   }
 
   claim if plan == old @plan and not old @is_finished { @marks.any(saved => saved == mark) }
+  claim @marks.size <= (old @marks).size + 1
   claim (old @marks).is_prefix_of(@marks)
     and identical(self, Progress { ..old self, marks: @marks })
 
@@ -62,6 +63,17 @@ pub fn Progress.finish(edit self, plan: Plan, survey: Survey) {
       and identical(played.survey, survey)
       and played.attempts.map(attempt => attempt.mark) == (old @marks).map(mark => mark)
   }
+
+  // What it learned is kept, and her pattern and marks stay as they were.
+  claim if plan == old @plan and not old @is_finished {
+    @notebook.has_learned(
+      old @notebook,
+      plan.lesson,
+      Round.replay(survey, (old @marks).map(mark => mark)),
+    )
+  }
+
+  claim @plan == old @plan and identical(@marks, old @marks)
 
   if plan != @plan or @is_finished { return }
   round = Round.replay(survey, @marks.map(mark => mark))
