@@ -25,11 +25,22 @@ It's written in Stet, whose pages are experimental. It has no server, and has be
 
 The brief leaves some things open, and these are the choices made here.
 
-- A half or third turn where a finer one fits is right, and so is a patch that repeats but isn't the smallest. Each earns 5 of the 10 points, and the best mark still counts as missed until it's made.
+- A half or third turn where a finer one fits is right, and so is a patch that repeats but isn't the smallest. The first such mark earns 5 of the 10 points, and the best mark still counts as missed until it's made.
 - Only a slide leads to "another repeat". Two mirrors that a turn swaps are two finds.
 - "Exactly that symmetry" means one of nine kinds: upright, level, diagonal and slanted mirrors, four sizes of turn, and the repeat. There's one exception, which geometry forces. A near miss for sixth turns takes the half turns with it, since a half and a third turn would make a sixth again.
 - Marks snap to pins and to the grid's directions, which include every symmetry that a pattern here can have. Glides aren't marked, though the page says when a false mirror is one.
 - A slip is cleared by getting it right: a miss by finding all of that kind, and a false sighting by scoring on its near miss without falling for it. One that was made in several patterns takes more than one.
+
+## Open questions for the owner
+
+Each says what happens today, and then the alternative.
+
+- **Should a line that the grid doesn't have be called false?** A drag along an eight-fold rosette's own 22.5° axis snaps to the nearest of the grid's directions, and can earn 10 points. There's no eighth or twelfth turn to mark either. Offering these would let the notebook learn of such false sightings.
+- **Should a drag always begin a new mirror?** If a click has left a pin held, a drag elsewhere only aims from that pin, as the dashed line shows. So tracing a true mirror can save a false one, and no mark can be taken back. Starting afresh would stop a finger from adjusting its aim.
+- **Is one false mirror, tried from three pins, one false sighting?** It's counted as three, though the slip is no more urgent for it.
+- **Should a near miss that's finished with no points be praised?** Its card says "You weren't fooled", but the slip isn't cleared. The card could say so.
+- **Should a near miss leave glides alone?** The check covers only what can be marked, so a glide can come or go with the changed piece.
+- **Should you be told if saved work can't be read?** The page begins again at pattern 1 without a word, and sets the old text aside. That takes an edit by hand, or another version of the page.
 
 ## What's proved, and what's only tested
 
@@ -56,13 +67,13 @@ Rule 3, in near_miss and puzzle:
 
 Rule 4, in notebook and progress:
 
-- Finishing a pattern teaches the notebook once, from the saved marks. It counts what you found, missed and imagined of each kind. A slip grows more urgent only when you make it, and less only when you pass a test of it.
+- Finishing a pattern teaches the notebook once, from the saved marks, and leaves those as they were. It counts what you found, missed and imagined of each kind. A slip grows more urgent only when you make it, and less only when you pass a test of it.
 - The next lesson follows rule 4, and choosing it and clearing the board can't panic, whatever was saved. Saved counts stop at 4,294,967,295.
 - A finished pattern takes no more marks, and a tab that's behind can't mark or finish a pattern with another plan.
 
 **Checked on every call**
 
-- A pair of patterns is used as a near miss only after a check. It's proved that in a pair which passes, one piece changes its color or its inlay, only its repeats change with it, and no other kind of mark on any pin changes its verdict, apart from the half turns that go with sixths. The pattern that loses the symmetry gains no other, unless its plan is of the first edition. That the search finds a pair at all is only tested. If it ever gave up, you'd get an ordinary pattern.
+- A pair of patterns is used as a near miss only after a check. It's proved that in a pair which passes, one piece changes its color or its inlay, only its repeats change with it, and no other kind of mark on any pin changes its verdict, apart from the half turns that go with sixths. The pattern that loses the symmetry gains no mirror, turn or repeat, though one that was saved by the first edition of the page may have. That the search finds a pair at all is only tested. If it ever gave up, you'd get an ordinary pattern, which the notebook would still count as the near miss.
 
 **Only tested**
 
@@ -73,7 +84,7 @@ Rule 4, in notebook and progress:
 - The list of things to find agrees with the standard tables for all 17 families, and each can be marked with the pins that are on the board. Naming the family is only tested too.
 - The pieces meet edge to edge, and leave no gaps.
 - A saved plan still gives the pattern that it did, for twelve seeds of every lesson.
-- How many good patterns it takes to clear a slip.
+- How many good patterns it takes to clear a slip, and which pattern the sample book keeps.
 - All that the page shows and does: the gestures, the copy, the scores, the notebook, saving and a second tab. That includes handing the proved functions the pattern that's on the board.
 
 ## The code
