@@ -1,0 +1,77 @@
+// Which line a gesture with the Mirror tool stands for.
+import test_tabs { BrowserTab, css }
+import ./hands { click_at, drag, open_at, open_page, paths, point_at, points, settle, verdict }
+import ./making/puzzle { Plan }
+import ./making/vector { polar }
+
+with test_tabs
+
+const refusal: List<Text> = [
+  "No mirror runs that way",
+  "One star may fold along such a line, but the whole wall can't. Nothing was marked.",
+]
+
+fn drag_above_level(tab: BrowserTab, degrees: F64) {
+  to = polar(1.5, -degrees)
+  drag(tab, (0.0, 0.0), (to.x, to.y))
+}
+
+fn expect_refusal(tab: BrowserTab) {
+  expect points(tab) == "0 points" and tab.stored(:local, "zellige") is none
+  expect verdict(tab) == refusal and tab.has_text(css("#instruction"), "Drag from a pin")
+}
+
+test "a rosette's own axis makes no mark, and a closer aim snaps" {
+  set_time_limit(120s)
+  tab = open_page()
+  drag_above_level(tab, 22.5)
+  expect_refusal(tab)
+  click_at(tab, 0.0, 0.0)
+  click_at(tab, 1.0, 0.5)
+  expect_refusal(tab)
+  drag_above_level(tab, 12.0)
+  expect verdict(tab)[0] == "Level mirror +10"
+  drag_above_level(tab, 33.0)
+  expect verdict(tab)[0] == "Diagonal mirror +10"
+
+  // The reason takes the place of the last verdict, and goes when she finishes.
+  drag_above_level(tab, 22.5)
+  expect verdict(tab) == refusal and points(tab) == "20 points"
+  tab.click("I've found them all")
+  expect tab.is_visible("You found 2 of 11") and verdict(tab) == []
+}
+
+test "the honeycomb's limit is tighter" {
+  set_time_limit(120s)
+  tab = open_at(Plan { lesson: :fresh(:p6m), seed: 1, edition: 2 })
+  expect tab.is_visible("Twelve-point suns")
+  drag_above_level(tab, 15.0)
+  expect verdict(tab) == refusal and tab.count(css(".attempts li")) == 0
+  drag_above_level(tab, 8.0)
+  expect verdict(tab)[0] == "Level mirror +10"
+  drag_above_level(tab, 22.0)
+  expect verdict(tab)[0] == "Slanted mirror +10"
+}
+
+test "the keyboard can't mark a line between the grid's either" {
+  tab = open_page()
+  tab.focus(css("#board"))
+  for key in ["right", "enter", "right", "right"] { tab.press(key) }
+  expect paths(tab, "draft") == 1
+  tab.press("up")
+  expect paths(tab, "draft") == 0
+  tab.press("enter")
+  expect_refusal(tab)
+}
+
+test "there's no dashed line while she aims between the grid's lines" {
+  set_time_limit(120s)
+  tab = open_page()
+  click_at(tab, 0.0, 0.0)
+
+  // The pin that's nearest to this aim lies on a true mirror.
+  point_at(tab, 0.55, -0.23)
+  expect paths(tab, "draft") == 0
+  point_at(tab, 0.55, -0.1)
+  expect tab.attribute(css(".draft .line"), "d") == "M-1380 0L1380 0"
+}
