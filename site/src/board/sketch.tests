@@ -41,6 +41,33 @@ test "a drag from any pin, either way along any of its grid's lines, marks that 
   }
 }
 
+type Reach = Int where 50 <= it <= 400
+
+// It tries every whole degree, and a hair to each side. `reach` is in hundredths of a cell.
+test "an aim marks the mirror that it's within the limit of, or else nothing" (
+  grid: Grid,
+  which: u8,
+  reach: Reach,
+) {
+  (spacing, limit) = if grid == :square { (45, 15.0) } else { (30, 10.0) }
+  through = pins_on_board(grid)[Int(which) % pins_on_board(grid).size]
+  from = on_wall(through, grid)
+  for whole in 0..360 {
+    for hair in [-0.01, 0.0, 0.01] {
+      nearest = (whole + spacing / 2) / spacing * spacing
+      slope = Slope.all.first_where(slope => slope.degrees == nearest % 180)
+      is_close = (F64(whole - nearest) + hair).abs() <= limit
+      expected = if is_close { slope.map(close => Mark.mirror(through, close)) } else { none }
+
+      var sketch = Sketch(:mirror)
+      _ = sketch.place(from, grid)
+      aim = from + polar(F64(reach) / 100.0, F64(whole) + hair)
+      expect sketch.preview(aim, grid) == expected
+      expect sketch.place(aim, grid) == expected and sketch.pins.is_empty()
+    }
+  }
+}
+
 test "a patch takes three corners that aren't in a line, and a pin can be taken back" {
   var sketch = Sketch(:repeat)
   for aim in [at(0.0, 0.0), at(0.5, 0.0), at(0.5, 0.0), at(1.0, 0.0), at(2.0, 0.0)] {
