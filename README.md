@@ -29,13 +29,13 @@ The brief leaves some things open, and these are the choices made here.
 - Only a slide leads to "another repeat". Two mirrors that a turn swaps are two finds.
 - "Exactly that symmetry" means one of nine kinds: upright, level, diagonal and slanted mirrors, four sizes of turn, and the repeat. There's one exception, which geometry forces. A near miss for sixth turns takes the half turns with it, since a half and a third turn would make a sixth again.
 - Marks snap to pins and to the grid's directions, which include every symmetry that a pattern here can have. Glides aren't marked, though the page says when a false mirror is one.
+- A mirror's aim runs from its pin to where you point. It snaps from up to a third of the way to the grid's next direction, which is 15° on the square grid and 10° on the honeycomb. Further off there's no dashed line, and finishing there lets go of the pin and says why. Nothing is saved, scored or learned.
 - A slip is cleared by getting it right: a miss by finding all of that kind, and a false sighting by scoring on its near miss without falling for it. One that was made in several patterns takes more than one.
 
 ## Open questions for the owner
 
 Each says what happens today, and then the alternative.
 
-- **Should a line that the grid doesn't have be called false?** A drag along an eight-fold rosette's own 22.5° axis snaps to the nearest of the grid's directions, and can earn 10 points. There's no eighth or twelfth turn to mark either. Offering these would let the notebook learn of such false sightings.
 - **Should a drag always begin a new mirror?** If a click has left a pin held, a drag elsewhere only aims from that pin, as the dashed line shows. So tracing a true mirror can save a false one, and no mark can be taken back. Starting afresh would stop a finger from adjusting its aim.
 - **Is one false mirror, tried from three pins, one false sighting?** It's counted as three, though the slip is no more urgent for it.
 - **Should a near miss that's finished with no points be praised?** Its card says "You weren't fooled", but the slip isn't cleared. The card could say so.
@@ -82,6 +82,7 @@ Rule 4, in notebook and progress:
 - A near miss loses all of its kind of mirror or turn, and not just one of them.
 - No pattern has a symmetry between the pins. One that did would be judged right, and earn nothing.
 - The list of things to find agrees with the standard tables for all 17 families, and each can be marked with the pins that are on the board. Naming the family is only tested too.
+- An aim makes a mirror exactly when it's within the limit, all round the circle on both grids.
 - The pieces meet edge to edge, and leave no gaps.
 - A saved plan still gives the pattern that it did, for twelve seeds of every lesson.
 - How many good patterns it takes to clear a slip, and which pattern the sample book keeps.

@@ -76,7 +76,7 @@ pub view Draft() {
 
   if hand.preview is some(mark) {
     <Symbol mark={mark} look={:draft}/>
-  } else if @held.size > 1 {
+  } else if hand.sketch.tool == :repeat and @held.size > 1 {
     side = symbols.line(@held.map(pin => on_wall(pin, workshop.grid)))
     <g class="symbol draft"><path class="edge" d={side}/><path class="line" d={side}/></g>
   }

@@ -1,6 +1,6 @@
 // Turns the places that she points at into a mark. Everything snaps to pins, which lie where the
 // bare grid could have a symmetry, so they give nothing away about the glazes.
-import ../making/vector { Vector, on_wall, polar }
+import ../making/vector { Vector, on_wall }
 import ../rules/grid { Grid, Slope, Turn }
 import ../rules/mark { Mark, Patch }
 import ../rules/point { Point, cell, point }
@@ -24,11 +24,7 @@ pub fn Sketch.preview(self, aim: Vector, grid: Grid) -> Mark? {
   pin = nearest_pin(aim, grid)
   match (@tool, @pins[..]) {
     (:turn(turn), _) => :turn(pin, turn)
-    (:mirror, [through]) => {
-      pull = aim - on_wall(through, grid)
-      is_on_own_pin = pin == through and pull.length() < pin_reach
-      if is_on_own_pin { none } else { :mirror(through, slope_toward(pull, grid)) }
-    }
+    (:mirror, [through]) => :mirror(through, try slope_near(try @pull(aim, grid), grid))
     (:repeat, [first, second]) => {
       patch = Patch { corner: first, across: second.minus(first), down: pin.minus(second) }
       if patch.area() == 0 { none } else { :repeat(patch) }
@@ -37,7 +33,21 @@ pub fn Sketch.preview(self, aim: Vector, grid: Grid) -> Mark? {
   }
 }
 
+// Whether she's aiming a mirror along a line that's too far from any of the grid's.
+pub fn Sketch.is_astray(self, aim: Vector, grid: Grid) -> Bool {
+  @pull(aim, grid) is some(pull) and slope_near(pull, grid) is none
+}
+
+// The step from a mirror's pin to her aim, unless she's pointing at that pin.
+fn Sketch.pull(self, aim: Vector, grid: Grid) -> Vector? {
+  (:mirror, [through]) = (@tool, @pins[..]) else return none
+  pull = aim - on_wall(through, grid)
+  is_on_own_pin = nearest_pin(aim, grid) == through and pull.length() < pin_reach
+  if is_on_own_pin { none } else { pull }
+}
+
 // Adds a pin, or takes back the last if it's chosen again. It returns the mark once that's whole.
+// An aim that's astray lets go of the mirror's pin.
 pub fn Sketch.place(edit self, aim: Vector, grid: Grid) -> Mark? {
   if @preview(aim, grid) is some(mark) {
     @pins.clear()
@@ -45,7 +55,7 @@ pub fn Sketch.place(edit self, aim: Vector, grid: Grid) -> Mark? {
   }
 
   pin = nearest_pin(aim, grid)
-  if @pins.last() == pin {
+  if @pins.last() == pin or @is_astray(aim, grid) {
     _ = @pins.pop()
   } else if @pins.is_empty() or (@tool == :repeat and @pins.size == 1) {
     @pins.push(pin)
@@ -54,9 +64,17 @@ pub fn Sketch.place(edit self, aim: Vector, grid: Grid) -> Mark? {
   none
 }
 
-fn slope_toward(pull: Vector, grid: Grid) -> Slope {
-  nearest = grid.slopes().max_by(slope => polar(1.0, F64(slope.degrees)).dot(pull).abs())
-  nearest else panic("a grid has mirrors")
+// An aim snaps to one of the grid's directions from up to a third of the way to the next.
+fn slope_near(pull: Vector, grid: Grid) -> Slope? {
+  slopes = grid.slopes()
+  limit = 180.0 / F64(slopes.size) / 3.0
+  slopes.first_where(slope => degrees_off(pull, slope) <= limit)
+}
+
+// It's rounded, so that an aim that's right on the limit doesn't hang on a float's last digit.
+fn degrees_off(pull: Vector, slope: Slope) -> F64 {
+  off = (pull.degrees() - F64(slope.degrees)).floor_mod(180.0)
+  min(off, 180.0 - off).round_to(6)
 }
 
 pub fn is_on_board(place: Vector) -> Bool { max(place.x.abs(), place.y.abs()) <= half_width }

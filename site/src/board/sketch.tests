@@ -1,6 +1,7 @@
 import random
 import ../making/maker
 import ../making/recipe { recipes }
+import ../making/vector { polar }
 import ../rules/point { origin }
 import ../rules/samples { pin }
 import ../rules/survey { Survey }
@@ -63,6 +64,7 @@ test "an aim marks the mirror that it's within the limit of, or else nothing" (
       _ = sketch.place(from, grid)
       aim = from + polar(F64(reach) / 100.0, F64(whole) + hair)
       expect sketch.preview(aim, grid) == expected
+      expect sketch.is_astray(aim, grid) == not is_close
       expect sketch.place(aim, grid) == expected and sketch.pins.is_empty()
     }
   }

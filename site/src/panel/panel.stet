@@ -7,7 +7,7 @@ import ../state/workshop
 import ./chips { AttemptList, MissedList }
 import ./tools { Tools }
 import ./trick { TrickCard }
-import ./verdict { VerdictCard }
+import ./verdict { RefusalCard, VerdictCard }
 import ./wording
 
 pub view Panel() {
@@ -21,6 +21,8 @@ pub view Panel() {
     <div class="notes">
       if trial.current is some(tested) {
         <VerdictCard tested={tested}/>
+      } else if trial.is_refused {
+        <RefusalCard/>
       } else if workshop.is_finished {
         <Family/>
       } else {

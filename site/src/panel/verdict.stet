@@ -43,6 +43,15 @@ pub view VerdictCard(tested: Trial) {
   </div>
 }
 
+pub view RefusalCard() {
+  <div class="note verdict is-refused">
+    <div role="alert">
+      <h3>"No mirror runs that way"</h3>
+      <p>"One star may fold along such a line, but the whole wall can't. Nothing was marked."</p>
+    </div>
+  </div>
+}
+
 fn outcome_of(tested: Trial) -> Attempt {
   if trial.shows_twin { return unscored(tested.mark, trial.wall) }
   in_round(tested.mark, workshop.round, tested.occasion == :repeated)

@@ -132,6 +132,7 @@ pub fn place_pin() {
   was_covered = trial.is_copy_left
   trial.lift_copy()
   if was_covered or workshop.is_finished { return }
+  if @sketch.is_astray(place, workshop.grid) { trial.refuse() }
   if @sketch.place(place, workshop.grid) is some(mark) { trial.submit(mark) }
 }
 

@@ -14,6 +14,9 @@ pub data Trial { mark: Mark, occasion: Occasion }
 
 pub var current: Trial? = none
 
+// Her last mirror was aimed between the grid's directions, so there's no mark to test.
+pub var is_refused = false
+
 // How far the copy has moved, in percent.
 pub var progress = 0.0
 
@@ -56,6 +59,11 @@ pub fn submit(mark: Mark) {
   play(Trial { mark, occasion })
 }
 
+pub fn refuse() {
+  clear()
+  @is_refused = true
+}
+
 pub fn review(mark: Mark, on_twin: Bool = false) {
   @shows_twin = on_twin
 
@@ -68,6 +76,7 @@ action play(trial: Trial) {
   restart if running
 
   (@current, @progress, @is_copy_shown, @has_landed) = (trial, 0.0, true, false)
+  @is_refused = false
   if not Window.matches_media("(prefers-reduced-motion: reduce)") {
     start = await Window.next_frame()
     while @progress < 100.0 {
@@ -98,5 +107,6 @@ pub fn lift_copy() {
 pub fn clear() {
   lift_copy()
   @current = none
+  @is_refused = false
   @shows_twin = false
 }
