@@ -1,6 +1,6 @@
 // Which line a gesture with the Mirror tool stands for.
-import test_tabs { BrowserTab, css }
-import ./hands { click_at, drag, open_at, open_page, paths, point_at, points, settle, verdict }
+import test_tabs { BrowserTab, css, wait }
+import ./hands { click_at, drag, open_at, open_page, paths, point_at, points, verdict }
 import ./making/puzzle { Plan }
 import ./making/vector { polar }
 
@@ -74,4 +74,17 @@ test "there's no dashed line while she aims between the grid's lines" {
   expect paths(tab, "draft") == 0
   point_at(tab, 0.55, -0.1)
   expect tab.attribute(css(".draft .line"), "d") == "M-1380 0L1380 0"
+}
+
+test "a drag begins a new mirror though a pin is held, and a click finishes the held one" {
+  set_time_limit(120s)
+  tab = open_page()
+  click_at(tab, 0.5, 0.0)
+  wait(1s)
+  drag(tab, (0.0, -1.0), (0.0, 2.0))
+  expect verdict(tab)[0] == "Upright mirror +10"
+  expect tab.texts(css(".attempts li")) == ["Upright mirror +10"]
+  click_at(tab, 0.5, 0.0)
+  click_at(tab, 0.5, 1.0)
+  expect verdict(tab)[0] == "Not an upright mirror"
 }
