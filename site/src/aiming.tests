@@ -1,8 +1,14 @@
 // Which line a gesture with the Mirror tool stands for.
+import json
 import test_tabs { BrowserTab, css, wait }
-import ./hands { click_at, drag, open_at, open_page, paths, point_at, points, verdict }
+import ./hands {
+  click_at, drag, open_at, open_page, paths, point_at, points, slide_finger, touch, verdict,
+}
 import ./making/puzzle { Plan }
 import ./making/vector { polar }
+import ./rules/mark { Mark }
+import ./rules/samples { pin }
+import ./state/progress { Progress }
 
 with test_tabs
 
@@ -87,4 +93,51 @@ test "a drag begins a new mirror though a pin is held, and a click finishes the 
   click_at(tab, 0.5, 0.0)
   click_at(tab, 0.5, 1.0)
   expect verdict(tab)[0] == "Not an upright mirror"
+}
+
+type Earlier = nothing | click_elsewhere | click_on_start | click_on_end | key_press
+
+test "a drag saves the same mirror, whatever was left held before it" {
+  set_time_limit(120s)
+  earlier = Earlier.all[each(0..Earlier.all.size)]
+  is_finger = each(false, true)
+  tab = open_page()
+  match earlier {
+    :nothing => {}
+    :click_elsewhere => click_at(tab, -0.5, 1.0)
+    :click_on_start => click_at(tab, 1.0, -1.0)
+    :click_on_end => click_at(tab, 1.0, 1.0)
+    :key_press => for key in ["m", "left", "enter"] { tab.press(key) }
+  }
+
+  if is_finger {
+    touch(tab, 1.04, -1.0)
+    slide_finger(tab, 1.0, 1.0)
+  } else {
+    point_at(tab, 1.04, -1.0)
+    tab.pointer_down()
+    point_at(tab, 1.0, 1.0)
+  }
+
+  expect tab.attribute(css(".draft .line"), "d") == "M200 -1580L200 1180"
+  if is_finger { tab.finger_up() } else { tab.pointer_up() }
+  saved = json.decode<Progress>(tab.stored(:local, "zellige") else "")
+  expect saved.marks.map(mark => mark) == [Mark.mirror(pin(2, -2), :upright)]
+  expect tab.has_text(css("#instruction"), "Drag from a pin")
+}
+
+test "a shaky tap still finishes a held mirror, and a drag still goes on with a patch" {
+  set_time_limit(120s)
+  tab = open_page()
+  click_at(tab, 0.0, 0.0)
+  touch(tab, 0.0, 1.0)
+  slide_finger(tab, 0.1, 1.0)
+  tab.finger_up()
+  expect verdict(tab)[0] == "Upright mirror +10"
+
+  tab.click("Repeat")
+  click_at(tab, 0.0, 0.0)
+  drag(tab, (-1.0, 0.0), (1.0, 1.0))
+  drag(tab, (0.0, -1.0), (2.0, 0.0))
+  expect verdict(tab)[0] == "The smallest repeat +10"
 }
