@@ -30,13 +30,13 @@ The brief leaves some things open, and these are the choices made here.
 - "Exactly that symmetry" means one of nine kinds: upright, level, diagonal and slanted mirrors, four sizes of turn, and the repeat. There's one exception, which geometry forces. A near miss for sixth turns takes the half turns with it, since a half and a third turn would make a sixth again.
 - Marks snap to pins and to the grid's directions, which include every symmetry that a pattern here can have. Glides aren't marked, though the page says when a false mirror is one.
 - A mirror's aim runs from its pin to where you point. It snaps from up to a third of the way to the grid's next direction, which is 15° on the square grid and 10° on the honeycomb. Further off there's no dashed line, and finishing there lets go of the pin and says why. Nothing is saved, scored or learned.
+- With Mirror in hand, a drag begins a new mirror at the pin that's nearest to its start, even if another pin is held. A click or a tap finishes the mirror from the held pin.
 - A slip is cleared by getting it right: a miss by finding all of that kind, and a false sighting by scoring on its near miss without falling for it. One that was made in several patterns takes more than one.
 
 ## Open questions for the owner
 
 Each says what happens today, and then the alternative.
 
-- **Should a drag always begin a new mirror?** If a click has left a pin held, a drag elsewhere only aims from that pin, as the dashed line shows. So tracing a true mirror can save a false one, and no mark can be taken back. Starting afresh would stop a finger from adjusting its aim.
 - **Is one false mirror, tried from three pins, one false sighting?** It's counted as three, though the slip is no more urgent for it.
 - **Should a near miss that's finished with no points be praised?** Its card says "You weren't fooled", but the slip isn't cleared. The card could say so.
 - **Should a near miss leave glides alone?** The check covers only what can be marked, so a glide can come or go with the changed piece.

@@ -85,11 +85,16 @@ fn begin_press(pointer: Int, from: Vector) {
 
 pub fn pointer_move(event: PointerEvent) {
   if is_second_finger(event) { return }
-  if @press is some(held) and held.purpose == :doubles_last and is_dragged(held, event) {
-    begin_press(held.pointer, held.from)
-  }
-
+  if @press is some(held) and is_dragged(held, event) { begin_drag(held) }
   @aim = place_of(event)
+}
+
+// Once a press turns out to be a drag, it's no longer half of a double click, and no longer the
+// click that finishes a mirror.
+fn begin_drag(held: Press) {
+  is_new_mirror = @sketch.tool == :mirror and held.purpose != :starts_mark
+  if is_new_mirror { @sketch = Sketch(:mirror) }
+  if is_new_mirror or held.purpose == :doubles_last { begin_press(held.pointer, held.from) }
 }
 
 pub fn pointer_up(event: PointerEvent) {
