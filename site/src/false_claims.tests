@@ -1,0 +1,63 @@
+// How often a false claim counts, when she tries it in more than one place.
+import test_tabs { BrowserTab, css }
+import ./hands { click_at, drag, open_page, verdict }
+
+with test_tabs
+
+fn expect_false(tab: BrowserTab, headline: Str) {
+  expect verdict(tab)[0] == headline and tab.is_visible("Press the board to lift the copy")
+  tab.press("escape")
+}
+
+// The notebook's column, from upright mirrors down to repeats.
+fn imagined(tab: BrowserTab) -> Text {
+  tab.click("Notebook")
+  List
+    .filled_by(9, i => {
+      tab.texts(css("tbody tr:nth-child({i + 1}) td")).filter(text => text != "")[3]
+    })
+    .join(" ")
+}
+
+test "a false line counts once, from any of its pins and in any repeat" {
+  set_time_limit(120s)
+  has_level = each(false, true)
+  tab = open_page()
+  for (x, y) in [(0.5, -1.0), (0.5, 0.0), (0.5, 1.0), (-0.5, 0.0)] {
+    drag(tab, (x, y), (x, y + 1.0))
+    expect_false(tab, "Not an upright mirror")
+  }
+
+  if has_level {
+    drag(tab, (0.0, 0.5), (1.0, 0.5))
+    expect_false(tab, "Not a level mirror")
+  }
+
+  tab.click("I've found them all")
+  expect tab.texts(css("#result")) == ["You found 0 of 11, and imagined {1 + Int(has_level)}"]
+  expect imagined(tab) == "1 {Int(has_level)} 0 0 0 0 0 0 0"
+}
+
+test "false turns count by size and center, and false patches by their sides" {
+  set_time_limit(120s)
+  tab = open_page()
+  tab.click("Quarter turn")
+  for x in [0.5, -1.5, -0.5] {
+    click_at(tab, x, 0.0)
+    expect_false(tab, "Not a quarter turn")
+  }
+
+  tab.click("Half turn")
+  click_at(tab, 0.5, 0.0)
+  expect_false(tab, "Not a half turn")
+  tab.click("Repeat")
+  for corners in [[(0.0, 0.0), (1.0, 0.0), (1.0, 1.0)], [(-1.0, 0.0), (-1.0, 1.0), (0.0, 1.0)]] {
+    for (x, y) in corners { click_at(tab, x, y) }
+    expect_false(tab, "Not a repeat")
+  }
+
+  tab.click("I've found them all")
+  expect tab.texts(css("#result")) == ["You found 0 of 11, and imagined 4"]
+  expect tab.count(css(".attempts .is-wrong")) == 6
+  expect imagined(tab) == "0 0 0 0 1 0 2 0 1"
+}
