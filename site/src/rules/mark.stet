@@ -85,6 +85,33 @@ pub spec fn Mark.says_all_of(self, other: Mark, pattern: Pattern) -> Bool {
   }
 }
 
+// Whether two marks claim the very same thing, be it right or false. Mirrors do if a slide that
+// fits takes one line onto the other, and turns of one size do if one takes center to center.
+// Patches do if they have the same two sides, in either order and either direction.
+pub spec fn Mark.is_same_claim(self, other: Mark, pattern: Pattern) -> Bool {
+  match (self, other) {
+    (:mirror(here, slope), :mirror(there, other_slope)) => slope == other_slope
+      and match axis(pattern.grid, slope) {
+        some(line) => pattern.reaches_line(at(there).minus(at(here)), at(line.along))
+        // A line at a slope that the grid doesn't have passes through just one of its points.
+        none => pattern.repeats_by(at(there).minus(at(here)))
+      }
+    (:turn(here, turn), :turn(there, other_turn)) =>
+      turn == other_turn and pattern.repeats_by(at(there).minus(at(here)))
+    (:repeat(patch), :repeat(other_patch)) => every step: Place {
+      patch.has_side(step) == other_patch.has_side(step)
+    }
+    else => false
+  }
+}
+
+pub spec fn Patch.has_side(self, step: Place) -> Bool {
+  step == at(@across)
+    or step == at(@down)
+    or step == at(@across).times(-1)
+    or step == at(@down).times(-1)
+}
+
 // A patch's corner makes no difference to what it says, so any patch counts.
 pub spec fn Mark.is_pinned(self, grid: Grid) -> Bool {
   match self {

@@ -144,10 +144,25 @@ pub fn Round.missed(self) -> List<Mark> {
   @survey.answers.filter(answer => not @has_found(answer))
 }
 
+// One mark for each false claim that she has made, however many times she has tried it.
 pub fn Round.false_sightings(self) -> List<Mark> {
-  claim result == @attempts
-    .filter(attempt => not attempt.mark.is_true_of(@survey.pattern))
-    .map(attempt => attempt.mark)
+  spec pattern = @survey.pattern
+
+  // She's blamed only for false marks that she made.
+  claim every mark in result {
+    not mark.is_true_of(pattern) and any attempt in @attempts { attempt.mark == mark }
+  }
+
+  // No false claim goes uncounted.
+  claim every attempt in @attempts {
+    attempt.mark.is_true_of(pattern)
+      or any mark in result { mark.is_same_claim(attempt.mark, pattern) }
+  }
+
+  // None is counted twice.
+  claim every j in 0..result.size {
+    every i in 0..j { not result[i].is_same_claim(result[j], pattern) }
+  }
 
   @attempts.filter(attempt => attempt.verdict == :wrong).map(attempt => attempt.mark)
 }
