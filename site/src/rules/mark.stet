@@ -32,6 +32,17 @@ pub fn Patch.area(self) -> Int {
   @across.cross(@down).abs()
 }
 
+pub fn Patch.has_sides_of(self, other: Patch) -> Bool {
+  claim result == every step: Place { @has_side(step) == other.has_side(step) }
+
+  prove @has_side(at(@across)) and @has_side(at(@down))
+  prove other.has_side(at(other.across)) and other.has_side(at(other.down))
+  (is_same_side(@across, other.across) and is_same_side(@down, other.down))
+    or (is_same_side(@across, other.down) and is_same_side(@down, other.across))
+}
+
+fn is_same_side(side: Point, other: Point) -> Bool { side == other or side == other.times(-1) }
+
 // The motions that the mark says are symmetries. It's none if there's no way that they could be: a
 // flip or a turn that leaves the grid, or a patch that has no area.
 pub fn Mark.motions(self, grid: Grid) -> List<Motion>? {

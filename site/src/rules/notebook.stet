@@ -54,8 +54,12 @@ pub fn Notebook.urgency(self, weakness: Weakness) -> Int {
 
 // Whether she made this slip in the round.
 spec fn is_made(weakness: Weakness, round: Round) -> Bool {
-  slips = if weakness.slip == :missed { round.missed() } else { round.false_sightings() }
-  any mark in slips { skill_for(mark) == weakness.skill }
+  match weakness.slip {
+    :missed => any answer in round.missed() { skill_for(answer) == weakness.skill }
+    :imagined => any attempt in round.attempts {
+      attempt.verdict == :wrong and skill_for(attempt.mark) == weakness.skill
+    }
+  }
 }
 
 // Whether the round gave her the chance to show that she's over this slip.
@@ -110,7 +114,7 @@ fn Tally.after(self, skill: Skill, lesson: Lesson, round: Round) -> Tally {
   spec miss_count = round.missed().count(answer => skill_for(answer) == skill)
   spec sighting_count = round.false_sightings().count(mark => skill_for(mark) == skill)
 
-  // Each answer of this kind is counted as found or as missed, and each false mark as imagined.
+  // Each answer of this kind is counted as found or as missed, and each false claim as imagined.
   claim result.found == capped(@found + answer_count - miss_count)
   claim result.missed == capped(@missed + miss_count)
   claim result.imagined == capped(@imagined + sighting_count)

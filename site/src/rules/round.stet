@@ -1,6 +1,7 @@
 // The apprentice's work on one pattern: what she has marked, and what it has earned.
 import ./mark { Mark }
 import ./point { Point }
+import ./sameness
 import ./survey { Survey }
 import ./wages { is_said, owed, paid, total_owed }
 
@@ -164,7 +165,19 @@ pub fn Round.false_sightings(self) -> List<Mark> {
     every i in 0..j { not result[i].is_same_claim(result[j], pattern) }
   }
 
-  @attempts.filter(attempt => attempt.verdict == :wrong).map(attempt => attempt.mark)
+  var sightings = List<Mark>()
+  for i, attempt in @attempts {
+    invariant every tried in @attempts[..i] {
+      tried.verdict != :wrong or any mark in sightings { mark.is_same_claim(tried.mark, pattern) }
+    }
+
+    if attempt.verdict != :wrong { continue }
+    if sightings.any(earlier => @survey.is_same_claim(earlier, attempt.mark)) { continue }
+    proof sameness.same_claim_as_itself(pattern, attempt.mark)
+    sightings.push(attempt.mark)
+  }
+
+  sightings
 }
 
 pub fn Round.is_flawless(self) -> Bool { @missed().is_empty() and @false_sightings().is_empty() }

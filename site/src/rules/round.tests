@@ -2,7 +2,7 @@ import ./grid { Slope, Turn }
 import ./mark { Patch }
 import ./pattern { Pattern }
 import ./point { origin, point }
-import ./samples { checkerboard, pin, plain, squares }
+import ./samples { checkerboard, pin, plain, squares, stripes }
 import ./piece { Glaze }
 
 fn outcome(edit round: Round, mark: Mark) -> (Verdict, Int) {
@@ -45,6 +45,32 @@ test "a false sighting doesn't stand in the way of a right mark" {
   var round = Round(Survey(checkerboard()))
   expect outcome(edit round, :turn(pin(1, 1), :quarter)) == (:wrong, 0)
   expect outcome(edit round, :turn(pin(1, 1), :half)) == (:found, 10)
+}
+
+test "two false marks are one sighting just when they claim the same" {
+  (first, second, count) = each(
+    (Mark.mirror(pin(1, 0), :upright), Mark.mirror(pin(1, 3), :upright), 1),
+    (Mark.mirror(pin(1, 0), :upright), Mark.mirror(pin(-3, 1), :upright), 1),
+    // These are mirror images of each other, but no slide of the stripes takes one to the other.
+    (Mark.mirror(pin(1, 0), :upright), Mark.mirror(pin(-1, 0), :upright), 2),
+    (Mark.mirror(pin(0, 0), :rising), Mark.mirror(pin(0, 2), :rising), 1),
+    (Mark.mirror(pin(0, 0), :rising), Mark.mirror(pin(0, 1), :rising), 2),
+    (Mark.mirror(pin(0, 0), :rising), Mark.mirror(pin(0, 0), :falling), 2),
+    (Mark.mirror(pin(0, 0), :steep_fall), Mark.mirror(pin(4, 2), :steep_fall), 1),
+    (Mark.mirror(pin(0, 0), :steep_fall), Mark.mirror(pin(2, 2), :steep_fall), 2),
+    (Mark.turn(pin(0, 0), :third), Mark.turn(pin(4, 2), :third), 1),
+    (Mark.turn(pin(0, 0), :third), Mark.turn(pin(2, 0), :third), 2),
+    (Mark.turn(pin(0, 0), :sixth), Mark.turn(pin(0, 0), :third), 2),
+    (patch(pin(2, 0), pin(1, 2)), patch(pin(-1, -2), pin(2, 0)).shifted(pin(1, 0)), 1),
+    (patch(pin(2, 0), pin(1, 2)), patch(pin(-2, 0), pin(1, 2)), 1),
+    (patch(pin(2, 0), pin(1, 2)), patch(pin(2, 0), pin(-1, 2)), 2),
+  )
+
+  for marks in [[first, second, first], [second, first, second]] {
+    round = Round.replay(Survey(stripes()), marks)
+    expect round.attempts.all(attempt => attempt.verdict == :wrong)
+    expect round.false_sightings().size == count
+  }
 }
 
 type Near = Int where -4 <= it <= 4

@@ -1,4 +1,4 @@
-// Lemmas about when two marks are the same find.
+// Lemmas about when two marks are the same find, or the same claim.
 import ./combining { pivots_repeat, slides_add, slides_reverse, slides_wrap, staying_put_fits }
 import ./exact { Place, at }
 import ./grid { Axis, Grid, Slope, axis, turning }
@@ -191,4 +191,26 @@ pub proof fn saying_reverses(pattern: Pattern, mark: Mark, other: Mark) {
   }
 
   if (mark, other) is (:turn(a, _), :turn(b, _)) { slides_reverse(pattern, at(b).minus(at(a))) }
+}
+
+pub proof fn same_claim_as_itself(pattern: Pattern, mark: Mark) {
+  claim mark.is_same_claim(mark, pattern)
+
+  staying_put_fits(pattern)
+}
+
+// Marks fall into separate claims, so the order of her tries makes no difference to the count.
+pub proof fn claims_never_overlap(pattern: Pattern, first: Mark, second: Mark, shared: Mark) {
+  require first.is_same_claim(shared, pattern), second.is_same_claim(shared, pattern)
+  claim first.is_same_claim(second, pattern)
+
+  if (first, second, shared) is (:mirror(a, slope), :mirror(b, _), :mirror(c, _))
+      and axis(pattern.grid, slope) is some(line) {
+    lines_reverse(pattern, at(c).minus(at(b)), at(line.along))
+    lines_chain(pattern, at(c).minus(at(a)), at(b).minus(at(c)), at(line.along))
+  } else if (first, second, shared)
+      is (:mirror(a, _) | :turn(a, _), :mirror(b, _) | :turn(b, _), :mirror(c, _) | :turn(c, _)) {
+    slides_reverse(pattern, at(c).minus(at(b)))
+    slides_add(pattern, at(c).minus(at(a)), at(b).minus(at(c)))
+  }
 }

@@ -149,6 +149,19 @@ fn includes(mark: Mark, other: Mark, pattern: Pattern, slides: [Point]) -> Bool 
   }
 }
 
+pub fn Survey.is_same_claim(self, mark: Mark, other: Mark) -> Bool {
+  claim result == mark.is_same_claim(other, @pattern)
+
+  match (mark, other) {
+    (:mirror(here, slope), :mirror(there, other_slope)) if axis(@pattern.grid, slope) is none =>
+      slope == other_slope and @slides.has(@pattern.grid.wrap(there.minus(here)))
+    (:mirror(..), :mirror(..)) => @includes(mark, other)
+    (:turn(_, turn), :turn(_, other_turn)) => turn == other_turn and @includes(mark, other)
+    (:repeat(patch), :repeat(other_patch)) => patch.has_sides_of(other_patch)
+    else => false
+  }
+}
+
 // Whether `other` is the very same mark in another repeat, which the pattern reaches by this slide.
 pub spec fn Survey.is_repeated(self, mark: Mark, shift: Point, other: Mark) -> Bool {
   @pattern.fits(Motion { shift }) returns _
