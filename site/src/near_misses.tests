@@ -1,11 +1,14 @@
+import json
 import test_tabs { BrowserTab, css }
-import ./hands { make, open_at, paths, points, shapes, verdict }
+import ./hands { click_at, make, open_at, open_page, paths, points, shapes, verdict }
 import ./making/puzzle { Plan }
 import ./rules/mark { Mark }
+import ./rules/notebook { Tally }
 import ./rules/piece { Glaze }
 import ./rules/samples { pin }
 import ./rules/skill { Skill, Slip, Weakness }
 import ./rules/survey { Survey }
+import ./state/progress { Progress }
 
 with test_tabs
 
@@ -91,4 +94,35 @@ test "an inlay that spoils a turn is traced in dashes where it lands" {
   for label in ["I've found them all", "Finish", "Test it here"] { tab.click(label) }
   expect verdict(tab)[1].starts_with("The inlays in the ringed pieces don't match.")
   expect tab.count(css(".traced-inlay")) > 0 and tab.count(css(".above")) == 0
+}
+
+test "a trap that she finishes with no points showed nothing, and its slip stays" {
+  set_time_limit(120s)
+  does_score = each(false, true)
+  weakness = Weakness { skill: :upright_mirror, slip: :imagined }
+  tab = open_page()
+  tab.store(
+    :local,
+    "zellige",
+    json.fill(
+      `{"plan": ?, "notebook": {"tallies": ?}}`,
+      Plan { lesson: :near_miss(weakness), seed: 5, edition: 2 },
+      Map.of([weakness.skill], skill => (skill, Tally { imagined: 1, false_sighting_urgency: 3 })),
+    ),
+  )
+
+  tab.reload()
+  if does_score {
+    tab.click("Repeat")
+    for (x, y) in [(0.0, 0.0), (1.0, 0.0), (1.0, 1.0)] { click_at(tab, x, y) }
+    tab.click("I've found them all")
+    expect story(tab)[0] == "You weren't fooled" and not tab.has_text(css(".trick"), "slip stays")
+  } else {
+    for label in ["I've found them all", "Finish"] { tab.click(label) }
+    expect story(tab)[0] == "This showed nothing"
+    expect story(tab)[2] == "With no points here, the slip stays until you score on such a pattern."
+  }
+
+  saved = json.decode<Progress>(tab.stored(:local, "zellige") else "")
+  expect saved.notebook.urgency(weakness) == if does_score { 0 } else { 3 }
 }
