@@ -1,16 +1,17 @@
 // The card that gives away a near miss, once she has finished it.
 import ../making/puzzle { Trick }
-import ../rules/round { Round }
-import ../rules/skill { Skill, Slip, skill_for }
+import ../rules/notebook { Showing }
+import ../rules/skill { Skill, Slip, Weakness, skill_for }
 import ../state/trial
 import ../state/workshop
 
 pub view TrickCard(trick: Trick) {
   live skill = skill_for(trick.pair.mark)
+  live showing = notebook.showing(Weakness { skill: @skill, slip: trick.slip }, workshop.round)
   live is_testing = trial.tested_mark == trick.pair.mark
 
   <div class="note trick">
-    <h3>{headline(trick.slip, has_slipped(trick.slip, @skill, workshop.round))}</h3>
+    <h3>{headline(trick.slip, @showing)}</h3>
     <p>"{effect(trick.slip, @skill)} {difference(trick)}"</p>
     <div class="segmented" role="group" aria-label="Compare">
       <button
@@ -29,16 +30,11 @@ pub view TrickCard(trick: Trick) {
   </div>
 }
 
-fn has_slipped(slip: Slip, skill: Skill, round: Round) -> Bool {
-  slips = if slip == :missed { round.missed() } else { round.false_sightings() }
-  slips.any(mark => skill_for(mark) == skill)
-}
-
-table headline(slip: Slip, has_slipped: Bool) -> Str {
-  :missed   | true  => "It slipped past you again"
-  :missed   | false => "This time you saw it"
-  :imagined | true  => "You imagined it again"
-  :imagined | false => "You weren't fooled"
+table headline(slip: Slip, showing: Showing) -> Str {
+  :missed   | :slipped => "It slipped past you again"
+  :missed   | :passed  => "This time you saw it"
+  :imagined | :slipped => "You imagined it again"
+  :imagined | :passed  => "You weren't fooled"
 }
 
 table effect(slip: Slip, skill: Skill) -> Text {

@@ -70,6 +70,18 @@ spec fn is_tested(weakness: Weakness, lesson: Lesson, round: Round) -> Bool {
   }
 }
 
+// What her round on a near miss has shown about the slip that it was made for.
+pub type Showing = slipped | passed
+
+pub fn showing(weakness: Weakness, round: Round) -> Showing {
+  claim (result == :slipped) == is_made(weakness, round)
+  claim (result == :passed)
+    == (not is_made(weakness, round) and is_tested(weakness, :near_miss(weakness), round))
+
+  slips = if weakness.slip == :missed { round.missed() } else { round.false_sightings() }
+  if slips.any(mark => skill_for(mark) == weakness.skill) { :slipped } else { :passed }
+}
+
 // Each kind of symmetry has learned from the round once, in the way that `Tally.after` claims. A
 // new pattern has taken the course a step on, and ended a run of near misses.
 pub spec fn Notebook.has_learned(self, earlier: Notebook, lesson: Lesson, round: Round) -> Bool {
@@ -94,6 +106,11 @@ pub fn Notebook.learn(edit self, lesson: Lesson, round: Round) {
     } else {
       @urgency(weakness) <= (old self).urgency(weakness)
     }
+  }
+
+  // A near miss eases its slip exactly when she's told that she has passed it.
+  claim if lesson is :near_miss(weakness) and (old self).urgency(weakness) > 0 {
+    (@urgency(weakness) < (old self).urgency(weakness)) == (showing(weakness, round) == :passed)
   }
 
   for skill in Skill.all { @tallies[skill] = @tally(skill).after(skill, lesson, round) }
