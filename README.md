@@ -32,13 +32,12 @@ The brief leaves some things open, and these are the choices made here.
 - A mirror's aim runs from its pin to where you point. It snaps from up to a third of the way to the grid's next direction, which is 15° on the square grid and 10° on the honeycomb. Further off there's no dashed line, and finishing there lets go of the pin and says why. Nothing is saved, scored or learned.
 - With Mirror in hand, a drag begins a new mirror at the pin that's nearest to its start, even if another pin is held. A click or a tap finishes the mirror from the held pin.
 - The result and the notebook count each false claim once in a pattern, though every try is tested, called false and listed. Two mirrors are one claim if they lie on one line, or a slide that fits takes one line onto the other. Two turns are if they're of one size, and their centers are the same or such a slide apart. Two patches are if they have the same two sides, in either order and direction, wherever they're put.
-- A slip is cleared by getting it right: a miss by finding all of that kind, and a false sighting by scoring on its near miss without falling for it. One that was made in several patterns takes more than one.
+- A slip is cleared by getting it right: a miss by finding all of that kind, and a false sighting by scoring on its near miss without falling for it. One that was made in several patterns takes more than one. If you finish that near miss with no points and without falling for it, its card says that this showed nothing, and that the slip stays.
 
 ## Open questions for the owner
 
 Each says what happens today, and then the alternative.
 
-- **Should a near miss that's finished with no points be praised?** Its card says "You weren't fooled", but the slip isn't cleared. The card could say so.
 - **Should a near miss leave glides alone?** The check covers only what can be marked, so a glide can come or go with the changed piece.
 - **Should you be told if saved work can't be read?** The page begins again at pattern 1 without a word, and sets the old text aside. That takes an edit by hand, or another version of the page.
 
@@ -69,6 +68,7 @@ Rule 4, in round, notebook and progress:
 
 - Finishing a pattern teaches the notebook once, from the saved marks, and leaves those as they were. It counts what you found, missed and imagined of each kind. A slip grows more urgent only when you make it, and less only when you pass a test of it.
 - Each false claim is counted once, in whatever order and however often it's tried. No false claim is left out, and nothing else is counted as imagined.
+- The outcome that's handed to a near miss's card agrees with the notebook: it's praise exactly when the slip eases, and "showed nothing" only if the slip is left as it was.
 - The next lesson follows rule 4, and choosing it and clearing the board can't panic, whatever was saved. Saved counts stop at 4,294,967,295.
 - A finished pattern takes no more marks, and a tab that's behind can't mark or finish a pattern with another plan.
 

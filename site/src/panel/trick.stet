@@ -13,6 +13,9 @@ pub view TrickCard(trick: Trick) {
   <div class="note trick">
     <h3>{headline(trick.slip, @showing)}</h3>
     <p>"{effect(trick.slip, @skill)} {difference(trick)}"</p>
+    if trick.slip == :imagined and @showing == :untested {
+      <p>"With no points here, the slip stays until you score on such a pattern."</p>
+    }
     <div class="segmented" role="group" aria-label="Compare">
       <button
         aria-pressed={@is_testing and not trial.shows_twin}
@@ -35,6 +38,7 @@ table headline(slip: Slip, showing: Showing) -> Str {
   :missed   | :passed  => "This time you saw it"
   :imagined | :slipped => "You imagined it again"
   :imagined | :passed  => "You weren't fooled"
+  _ | :untested => "This showed nothing"
 }
 
 table effect(slip: Slip, skill: Skill) -> Text {

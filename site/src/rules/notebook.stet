@@ -71,7 +71,7 @@ spec fn is_tested(weakness: Weakness, lesson: Lesson, round: Round) -> Bool {
 }
 
 // What her round on a near miss has shown about the slip that it was made for.
-pub type Showing = slipped | passed
+pub type Showing = slipped | passed | untested
 
 pub fn showing(weakness: Weakness, round: Round) -> Showing {
   claim (result == :slipped) == is_made(weakness, round)
@@ -79,7 +79,13 @@ pub fn showing(weakness: Weakness, round: Round) -> Showing {
     == (not is_made(weakness, round) and is_tested(weakness, :near_miss(weakness), round))
 
   slips = if weakness.slip == :missed { round.missed() } else { round.false_sightings() }
-  if slips.any(mark => skill_for(mark) == weakness.skill) { :slipped } else { :passed }
+  if slips.any(mark => skill_for(mark) == weakness.skill) { return :slipped }
+  was_tested = match weakness.slip {
+    :missed => round.survey.answers.any(answer => skill_for(answer) == weakness.skill)
+    :imagined => round.points() > 0
+  }
+
+  if was_tested { :passed } else { :untested }
 }
 
 // Each kind of symmetry has learned from the round once, in the way that `Tally.after` claims. A
@@ -108,9 +114,13 @@ pub fn Notebook.learn(edit self, lesson: Lesson, round: Round) {
     }
   }
 
-  // A near miss eases its slip exactly when she's told that she has passed it.
+  // A near miss does to its slip what she's told that it has.
   claim if lesson is :near_miss(weakness) and (old self).urgency(weakness) > 0 {
-    (@urgency(weakness) < (old self).urgency(weakness)) == (showing(weakness, round) == :passed)
+    match showing(weakness, round) {
+      :passed => @urgency(weakness) < (old self).urgency(weakness)
+      :untested => @urgency(weakness) == (old self).urgency(weakness)
+      :slipped => @urgency(weakness) >= (old self).urgency(weakness)
+    }
   }
 
   for skill in Skill.all { @tallies[skill] = @tally(skill).after(skill, lesson, round) }
