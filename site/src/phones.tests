@@ -1,6 +1,6 @@
 // On a phone the panel is below the board, and a verdict has to show without moving the board.
 import test_tabs { BrowserTab, css }
-import ./hands { drag, open_page, verdict }
+import ./hands { click_at, drag, open_page, settle, slide_finger, touch, verdict }
 
 with test_tabs
 
@@ -23,4 +23,43 @@ test "a small phone shows the board, the verdict and the slider together" {
   expect verdict(tab)[0] == "Not an upright mirror"
   expect_in_window(tab, [board, css(".verdict h3"), css(".verdict input")], 390, 664)
   expect tab.bounding_box(board) == before and before.width == 366.0
+}
+
+// Scrolls whatever can be scrolled below the board to its end, and sees that the footer is there.
+fn scroll_to_footer(tab: BrowserTab, width: Int, height: Int) {
+  tab.scroll_by(css(".tools"), 0.0, 2000.0)
+  settle()
+  expect_in_window(tab, [css(".panel footer")], width, height)
+}
+
+test "on any upright phone, each answer shows beside a still board, even if she had scrolled" {
+  set_time_limit(120s)
+  (width, height) = each((390, 664), (320, 568), (375, 553), (412, 915), (768, 900))
+  tab = open_page()
+  tab.resize(width, height)
+  before = tab.bounding_box(board)
+  (headline, slider) = (css(".verdict h3"), css(".verdict input"))
+
+  scroll_to_footer(tab, width, height)
+  touch(tab, 0.5, 0.0)
+  expect tab.bounding_box(board) == before
+  slide_finger(tab, 0.5, 1.0)
+  tab.finger_up()
+  expect verdict(tab)[0] == "Not an upright mirror" and tab.bounding_box(board) == before
+  expect_in_window(tab, [board, css(".tools"), headline, slider], width, height)
+
+  // This has the longest headline.
+  tab.click("Repeat")
+  scroll_to_footer(tab, width, height)
+  for (x, y) in [(0.0, 0.0), (2.0, 0.0), (2.0, 2.0)] { click_at(tab, x, y) }
+  expect verdict(tab)[0] == "It repeats, but isn't the smallest +5"
+  expect_in_window(tab, [board, headline, slider], width, height)
+  expect tab.bounding_box(board) == before
+
+  tab.click("Mirror")
+  scroll_to_footer(tab, width, height)
+  drag(tab, (0.0, 0.0), (1.0, 0.5))
+  expect verdict(tab)[0] == "No mirror runs that way" and tab.bounding_box(board) == before
+  expect_in_window(tab, [board, headline], width, height)
+  expect not tab.overflows_horizontally(css("html, .panel, .tools button"))
 }
