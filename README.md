@@ -13,6 +13,7 @@ It's written in Stet, whose pages are experimental. It has no server, and has be
 
 - **Mirror:** drag from a pin along the line. **Turn:** choose its size, and then a pin. **Repeat:** choose three corners of a patch. A finger or the keyboard works too, and `?` lists the keys. A double click counts as one.
 - The slider moves the copy by hand. Once you've found the smallest repeat, your marks spread to all the others.
+- On an upright phone, the board stays put while you mark, and the panel below it scrolls. Each mark brings the panel back to its verdict and slider. The board shrinks to leave room for those if it must, though not in a window that's under 528 pixels high, where the whole page scrolls.
 - **I've found them all** shows what you missed, and which of the 17 wallpaper families the pattern is in. After a near miss, it circles the piece that was changed, and lets you test the twin.
 - The **Notebook** has your slips, and your best pattern from each family. It's kept in the browser.
 

@@ -76,11 +76,23 @@ dialog.leaf > :is(header, footer) { display: flex; align-items: center; justify-
 
 @media (max-width: 54rem) {
   .workshop { width: auto; max-width: 38rem; padding: 0 0.75rem 2rem }
-  .workshop > main { grid-template-columns: minmax(0, 1fr); gap: 0.9rem }
-  .masthead { gap: 0.3rem; height: 3.5rem }
+  .workshop > main { grid-template-columns: minmax(0, 1fr); gap: 0.6rem }
+  .masthead { gap: 0.3rem; height: 3rem }
   .masthead h1 { font-size: 1.35rem }
   .masthead small { display: none }
   .masthead button span { position: absolute; width: 1px; overflow: hidden; clip-path: inset(50%) }
+  .note { min-height: 0; padding: 0.4rem 0.75rem }
+  .note h3 { font-size: 1.05rem }
+  .note p { font-size: 0.82rem; line-height: 1.35 }
+}
+
+/* On an upright phone the board leaves room for a verdict. While she's marking, it also stays put,
+   and only the panel below it scrolls. */
+@media (max-width: 54rem) and (min-height: 33rem) {
+  .workshop .board { justify-self: center; width: min(100%, 100svh - 17.5rem) }
+  .workshop.marking { display: grid; grid-template: auto minmax(0, 1fr) / minmax(0, 1fr); height: 100svh; padding-bottom: 0 }
+  .workshop.marking > main { grid-template-rows: auto minmax(0, 1fr) }
+  .workshop.marking .panel { margin-inline: -0.75rem; padding: 0 0.75rem 1rem; overflow-y: auto }
 }
 
 @media (max-width: 30rem) {

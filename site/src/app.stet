@@ -8,6 +8,7 @@ import ./dialogs/notebook_dialog { NotebookDialog }
 import ./panel/panel { Panel }
 import ./state/commands { Action, commands }
 import ./state/hand
+import ./state/workshop
 
 type Leaf = notebook | help
 
@@ -30,6 +31,7 @@ fn run(action: Action) {
 view Page() {
   <div
     class="workshop"
+    class.marking={not workshop.is_finished}
     on.keydown={if @listener.press(event, commands) is some(action) { run(action) }}
     on.pointerup={hand.note_release(event)}
   >

@@ -63,3 +63,22 @@ test "on any upright phone, each answer shows beside a still board, even if she 
   expect_in_window(tab, [board, headline], width, height)
   expect not tab.overflows_horizontally(css("html, .panel, .tools button"))
 }
+
+test "a new pattern begins with its tools in view, and a listed mark shows its verdict" {
+  set_time_limit(120s)
+  tab = open_page()
+  tab.resize(390, 664)
+  (before, tools) = (tab.bounding_box(board), tab.bounding_box(css(".tools")))
+  drag(tab, (0.5, 0.0), (0.5, 1.0))
+  settle()
+  scroll_to_footer(tab, 390, 664)
+  tab.click("Upright mirror false")
+  expect verdict(tab)[0] == "Not an upright mirror" and tab.bounding_box(css(".tools")) == tools
+
+  scroll_to_footer(tab, 390, 664)
+  tab.click("I've found them all")
+  settle()
+  tab.click("Next pattern")
+  settle()
+  expect tab.bounding_box(board) == before and tab.bounding_box(css(".tools")) == tools
+}

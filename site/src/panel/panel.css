@@ -22,3 +22,10 @@ footer .primary { flex: 1 }
   .panel { height: max(var(--board-size), 34rem) }
   .notes { min-height: 0; margin: -3px; padding: 3px; overflow-y: auto }
 }
+
+@media (max-width: 54rem) {
+  .panel { gap: 0.3rem }
+  .eyebrow { margin: 0; line-height: 1.2 }
+  h2, .points b { font-size: 1.15rem }
+  footer { margin-top: 0.45rem }
+}

@@ -11,7 +11,7 @@ import ./verdict { RefusalCard, VerdictCard }
 import ./wording
 
 pub view Panel() {
-  <div class="panel">
+  <div id="panel" class="panel">
     <Heading/>
     if workshop.is_finished {
       <h3 id="result" tabindex="-1">{wording.result(workshop.round)}</h3>

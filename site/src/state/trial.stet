@@ -67,7 +67,7 @@ pub fn refuse() {
 pub fn review(mark: Mark, on_twin: Bool = false) {
   @shows_twin = on_twin
 
-  // On a phone, the lists are a long way below the board.
+  // On a phone, the review's lists are a long way below the board.
   Window.scroll_into_view("board")
   play(Trial { mark, occasion: :review })
 }
@@ -77,6 +77,7 @@ action play(trial: Trial) {
 
   (@current, @progress, @is_copy_shown, @has_landed) = (trial, 0.0, true, false)
   @is_refused = false
+  show_card()
   if not Window.matches_media("(prefers-reduced-motion: reduce)") {
     start = await Window.next_frame()
     while @progress < 100.0 {
@@ -109,4 +110,8 @@ pub fn clear() {
   @current = none
   @is_refused = false
   @shows_twin = false
+  show_card()
 }
+
+// On a phone the panel scrolls apart from the board, so this doesn't move the board.
+fn show_card() { Window.scroll("panel", 0, 0) }
