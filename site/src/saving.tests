@@ -1,7 +1,7 @@
 // What comes back from the browser's storage.
-import test_tabs { css }
+import test_tabs { BrowserTab, css, open_blank_tab }
 import ./board/drawing { whole_board }
-import ./hands { open_at, open_page }
+import ./hands { drag, open_at, open_page, points }
 import ./making/puzzle { Plan }
 import ./rules/notebook { Lesson }
 import ./rules/skill { Skill, Weakness }
@@ -44,4 +44,24 @@ test "agreeing to finish a pattern doesn't finish the one that another tab has m
   for label in ["I've found them all", "Finish", "Next pattern"] { other.click(label) }
   tab.click("Finish")
   expect tab.is_visible("I've found them all") and other.is_visible("I've found them all")
+}
+
+const loss = "Your saved work couldn't be read, so you're beginning afresh."
+
+fn open_with(saved: Str?) -> BrowserTab {
+  tab = open_blank_tab()
+  tab.store(:local, "zellige", saved)
+  tab.visit("/")
+  tab.set_frame_rate(5)
+  tab
+}
+
+test "she's told if her saved work can't be read, and new work takes its place" {
+  set_time_limit(120s)
+  tab = open_with("\{not json")
+  expect tab.is_visible("Pattern 1") and tab.is_visible(loss)
+  drag(tab, (0.0, 0.0), (0.0, 1.0))
+  tab.reload()
+  expect points(tab) == "10 points" and not tab.is_visible(loss)
+  expect tab.stored(:local, "zellige.unread") == "\{not json"
 }
