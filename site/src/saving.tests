@@ -65,3 +65,27 @@ test "she's told if her saved work can't be read, and new work takes its place" 
   expect points(tab) == "10 points" and not tab.is_visible(loss)
   expect tab.stored(:local, "zellige.unread") == "\{not json"
 }
+
+test "the line shows just when there's saved text that can't be read, until it's dismissed" {
+  cases: List<(Text?, Bool)> = [
+    (none, false),
+    (`{"number": 3}`, false),
+    ("", true),
+    ("[]", true),
+    (`{"number": 3, "marks": [{"tu`, true),
+    (`{"plan": {"lesson": {"fresh": "p5"}, "seed": 1}}`, true),
+    (`{"marks": [{"turn": [{"x": 99999999, "y": 0}, "half"]}]}`, true),
+  ]
+  (saved, is_lost) = cases[each(0..cases.size)]
+
+  // The text is there when the page opens, or else another tab writes it.
+  is_written_later = each(false, true)
+  tab = open_with(if is_written_later { none } else { saved })
+  if is_written_later { tab.store(:local, "zellige", saved) }
+  expect tab.is_visible(loss) == is_lost
+  for key in ["4", "up", "enter"] { tab.press(key) }
+  expect points(tab) == "10 points" and tab.is_visible(loss) == is_lost
+  expect tab.stored(:local, "zellige.unread") == if is_lost { saved } else { none }
+  if is_lost { tab.click("Dismiss") }
+  expect not tab.is_visible(loss)
+}
