@@ -15,7 +15,7 @@ It's written in Stet, whose pages are experimental. It has no server, and has be
 - The slider moves the copy by hand. Once you've found the smallest repeat, your marks spread to all the others.
 - On an upright phone, the board stays put while you mark, and the panel below it scrolls. Each mark brings the panel back to its verdict and slider. The board shrinks to leave room for those if it must, though not in a window that's under 528 pixels high, where the whole page scrolls.
 - **I've found them all** shows what you missed, and which of the 17 wallpaper families the pattern is in. After a near miss, it circles the piece that was changed, and lets you test the twin.
-- The **Notebook** has your slips, and your best pattern from each family. It's kept in the browser.
+- The **Notebook** has your slips, and your best pattern from each family. It's kept in the browser. If saved work can't be read, you begin afresh, and a line says so until you dismiss it. The old text is set aside under `zellige.unread` at the next save.
 
 ## The rules
 
@@ -40,7 +40,6 @@ The brief leaves some things open, and these are the choices made here.
 Each says what happens today, and then the alternative.
 
 - **Should a near miss leave glides alone?** The check covers only what can be marked, so a glide can come or go with the changed piece.
-- **Should you be told if saved work can't be read?** The page begins again at pattern 1 without a word, and sets the old text aside. That takes an edit by hand, or another version of the page.
 
 ## What's proved, and what's only tested
 
@@ -101,4 +100,4 @@ Rule 4, in round, notebook and progress:
 
 Only a pattern's plan is saved: its lesson, its seed and an edition. A change in making/ could change the pattern that someone is halfway through, and the swatches in their sample book. making/saved_plans.tests has fingerprints to catch that, and such a change needs a new edition. New plans are always of the newest.
 
-The page uses Stet's look, icons, dialogs, tabs, shortcuts and data table. It leaves out extra/zoomable, because that pans on a drag, which here draws a mark. It leaves out toasts, because a verdict has to stay beside its slider.
+The page uses Stet's look, icons, dialogs, tabs, shortcuts and data table. It leaves out extra/zoomable, because that pans on a drag, which here draws a mark. It leaves out toasts, because a verdict has to stay beside its slider, and on a small phone, a toast about lost work would cover the board or that slider.

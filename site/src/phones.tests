@@ -82,3 +82,18 @@ test "a new pattern begins with its tools in view, and a listed mark shows its v
   settle()
   expect tab.bounding_box(board) == before and tab.bounding_box(css(".tools")) == tools
 }
+
+test "the line on lost work is in view, and moves neither the board nor a verdict" {
+  set_time_limit(120s)
+  tab = open_page()
+  tab.resize(390, 664)
+  before = tab.bounding_box(board)
+  tab.store(:local, "zellige", "\{not json")
+  tab.reload()
+  expect_in_window(tab, [css(".loss")], 390, 664)
+  drag(tab, (0.5, 0.0), (0.5, 1.0))
+  expect verdict(tab)[0] == "Not an upright mirror" and tab.bounding_box(board) == before
+  expect_in_window(tab, [board, css(".verdict h3"), css(".verdict input")], 390, 664)
+  tab.click("Dismiss")
+  expect tab.count(css(".loss")) == 0 and tab.bounding_box(board) == before
+}

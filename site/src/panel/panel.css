@@ -13,6 +13,9 @@ h2 { margin: 0; font: 700 1.45rem/1.15 var(--font-heading) }
 
 .notes { display: flex; flex: 1; flex-direction: column; gap: 0.75rem }
 
+.loss { display: flex; flex: none; align-items: center; justify-content: space-between; gap: 0.5rem }
+.loss button { flex: none }
+
 footer { display: flex; flex-wrap: wrap; gap: 0.4rem }
 footer button { height: 2.75rem; font-size: 1rem }
 footer .primary { flex: 1 }

@@ -19,6 +19,7 @@ pub view Panel() {
       <Tools/>
     }
     <div class="notes">
+      if workshop.shows_loss { <LossNotice/> }
       if trial.current is some(tested) {
         <VerdictCard tested={tested}/>
       } else if trial.is_refused {
@@ -55,6 +56,22 @@ view Heading() {
       " points"
     </p>
   </header>
+}
+
+view LossNotice() {
+  <div class="alert warning loss" role="alert">
+    <span>"Your saved work couldn't be read, so you're beginning afresh."</span>
+    <button
+      class="ghost icon"
+      aria-label="Dismiss"
+      on.click={
+        workshop.dismiss_loss()
+        Window.focus("board")
+      }
+    >
+      <Icon name={icons.x}/>
+    </button>
+  </div>
 }
 
 view Brief() {

@@ -1,4 +1,5 @@
-.note.verdict { display: flex; flex-direction: column; justify-content: space-between; gap: 0.4rem }
+/* A verdict goes above any other note, so that nothing pushes it out of view. */
+.note.verdict { order: -1; display: flex; flex-direction: column; justify-content: space-between; gap: 0.4rem }
 
 .note.is-waiting { --tone: var(--muted-foreground) }
 .note.is-found { --tone: var(--right) }

@@ -21,6 +21,17 @@ pub live notebook = @saved.value.notebook
 pub live samples = @saved.value.samples
 pub live revealed_trick = if @is_finished { @puzzle.trick } else { none }
 
+// That her saved work was lost. It's shown until she dismisses it, even once there's new work.
+pub var shows_loss = false
+
+task notice_loss {
+  run while @saved.is_unreadable
+
+  @shows_loss = true
+}
+
+pub fn dismiss_loss() { @shows_loss = false }
+
 pub fn submit(mark: Mark) {
   current = @plan
   @saved.change(it => it.add_mark(current, mark))
