@@ -24,22 +24,16 @@ It's written in Stet, whose pages are experimental. It has no server, and has be
 3. A near miss differs from its twin by the color or the inlay of one piece in each repeat. That creates a kind of symmetry that you missed, or destroys one that you imagined, and changes no other kind of mark.
 4. The next pattern is a near miss for your most urgent slip. If you have none, or have just had two near misses, it's a new pattern.
 
-The brief leaves some things open, and these are the choices made here.
+The brief leaves some things open, and this is how they're settled.
 
 - A half or third turn where a finer one fits is right, and so is a patch that repeats but isn't the smallest. The first such mark earns 5 of the 10 points, and the best mark still counts as missed until it's made.
 - Only a slide leads to "another repeat". Two mirrors that a turn swaps are two finds.
 - "Exactly that symmetry" means one of nine kinds: upright, level, diagonal and slanted mirrors, four sizes of turn, and the repeat. There's one exception, which geometry forces. A near miss for sixth turns takes the half turns with it, since a half and a third turn would make a sixth again.
-- Marks snap to pins and to the grid's directions, which include every symmetry that a pattern here can have. Glides aren't marked, though the page says when a false mirror is one.
-- A mirror's aim runs from its pin to where you point. It snaps from up to a third of the way to the grid's next direction, which is 15° on the square grid and 10° on the honeycomb. Further off there's no dashed line, and finishing there lets go of the pin and says why. Nothing is saved, scored or learned.
-- With Mirror in hand, a drag begins a new mirror at the pin that's nearest to its start, even if another pin is held. A click or a tap finishes the mirror from the held pin.
+- Marks snap to pins and to the grid's directions, which include every symmetry that a pattern here can have. Glides aren't marked, so a near miss may add or remove one. The page does say when a false mirror is a glide.
+- A mirror's aim runs from its pin to where you point, even if a drag began a little off that pin. It snaps from up to a third of the way to the grid's next direction, which is 15° on the square grid and 10° on the honeycomb. Further off there's no dashed line, and finishing there lets go of the pin and says why. Nothing is saved, scored or learned.
+- With Mirror in hand, a drag begins a new mirror at the pin that's nearest to its start, even if another pin is held. A click or a tap finishes the mirror from the held pin. While a copy is left on the board, a press only lifts it, dragged or not.
 - The result and the notebook count each false claim once in a pattern, though every try is tested, called false and listed. Two mirrors are one claim if they lie on one line, or a slide that fits takes one line onto the other. Two turns are if they're of one size, and their centers are the same or such a slide apart. Two patches are if they have the same two sides, in either order and direction, wherever they're put.
 - A slip is cleared by getting it right: a miss by finding all of that kind, and a false sighting by scoring on its near miss without falling for it. One that was made in several patterns takes more than one. If you finish that near miss with no points and without falling for it, its card says that this showed nothing, and that the slip stays.
-
-## Open questions for the owner
-
-Each says what happens today, and then the alternative.
-
-- **Should a near miss leave glides alone?** The check covers only what can be marked, so a glide can come or go with the changed piece.
 
 ## What's proved, and what's only tested
 
@@ -68,7 +62,7 @@ Rule 4, in round, notebook and progress:
 
 - Finishing a pattern teaches the notebook once, from the saved marks, and leaves those as they were. It counts what you found, missed and imagined of each kind. A slip grows more urgent only when you make it, and less only when you pass a test of it.
 - Each false claim is counted once, in whatever order and however often it's tried. No false claim is left out, and nothing else is counted as imagined.
-- The outcome that's handed to a near miss's card agrees with the notebook: it's praise exactly when the slip eases, and "showed nothing" only if the slip is left as it was.
+- A near miss counts as passed exactly when it eases the slip that it was made for, and one that showed nothing leaves the slip as it was. That its card puts this in the right words is only tested.
 - The next lesson follows rule 4, and choosing it and clearing the board can't panic, whatever was saved. Saved counts stop at 4,294,967,295.
 - A finished pattern takes no more marks, and a tab that's behind can't mark or finish a pattern with another plan.
 
@@ -87,7 +81,7 @@ Rule 4, in round, notebook and progress:
 - The pieces meet edge to edge, and leave no gaps.
 - A saved plan still gives the pattern that it did, for twelve seeds of every lesson.
 - How many good patterns it takes to clear a slip, and which pattern the sample book keeps.
-- All that the page shows and does: the gestures, the copy, the scores, the notebook, saving and a second tab. That includes handing the proved functions the pattern that's on the board.
+- All that the page shows and does: the gestures, the copy, the scores, the notebook, saving, lost work, a second tab and the fit on five upright screens. That includes handing the proved functions the pattern that's on the board.
 
 ## The code
 
