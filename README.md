@@ -30,7 +30,7 @@ The brief leaves some things open, and this is how they're settled.
 - Only a slide leads to "another repeat". Two mirrors that a turn swaps are two finds.
 - "Exactly that symmetry" means one of nine kinds: upright, level, diagonal and slanted mirrors, four sizes of turn, and the repeat. There's one exception, which geometry forces. A near miss for sixth turns takes the half turns with it, since a half and a third turn would make a sixth again.
 - Marks snap to pins and to the grid's directions, which include every symmetry that a pattern here can have. Glides aren't marked, so a near miss may add or remove one. The page does say when a false mirror is a glide.
-- A mirror's aim runs from its pin to where you point, even if a drag began a little off that pin. It snaps from up to a third of the way to the grid's next direction, which is 15° on the square grid and 10° on the honeycomb. Further off there's no dashed line, and finishing there lets go of the pin and says why. Nothing is saved, scored or learned.
+- A mirror's aim runs from its pin to where you point, as the dashed line shows. So a drag that begins off a pin is judged by that line, and not by its own slant. An aim snaps from up to a third of the way to the grid's next direction, which is 15° on the square grid and 10° on the honeycomb. Further off there's no dashed line, and finishing there lets go of the pin and says why. Nothing is saved, scored or learned.
 - With Mirror in hand, a drag begins a new mirror at the pin that's nearest to its start, even if another pin is held. A click or a tap finishes the mirror from the held pin. While a copy is left on the board, a press only lifts it, dragged or not.
 - The result and the notebook count each false claim once in a pattern, though every try is tested, called false and listed. Two mirrors are one claim if they lie on one line, or a slide that fits takes one line onto the other. Two turns are if they're of one size, and their centers are the same or such a slide apart. Two patches are if they have the same two sides, in either order and direction, wherever they're put.
 - A slip is cleared by getting it right: a miss by finding all of that kind, and a false sighting by scoring on its near miss without falling for it. One that was made in several patterns takes more than one. If you finish that near miss with no points and without falling for it, its card says that this showed nothing, and that the slip stays.

@@ -34,11 +34,11 @@ pub view TrickCard(trick: Trick) {
 }
 
 table headline(slip: Slip, showing: Showing) -> Str {
-  :missed   | :slipped => "It slipped past you again"
-  :missed   | :passed  => "This time you saw it"
-  :imagined | :slipped => "You imagined it again"
-  :imagined | :passed  => "You weren't fooled"
-  _ | :untested => "This showed nothing"
+  :missed   | :slipped  => "It slipped past you again"
+  :missed   | :passed   => "This time you saw it"
+  :imagined | :slipped  => "You imagined it again"
+  :imagined | :passed   => "You weren't fooled"
+  _         | :untested => "This showed nothing"
 }
 
 table effect(slip: Slip, skill: Skill) -> Text {

@@ -35,8 +35,12 @@ pub fn Patch.area(self) -> Int {
 pub fn Patch.has_sides_of(self, other: Patch) -> Bool {
   claim result == every step: Place { @has_side(step) == other.has_side(step) }
 
-  prove @has_side(at(@across)) and @has_side(at(@down))
-  prove other.has_side(at(other.across)) and other.has_side(at(other.down))
+  // If the patches differ, one of these four sides shows it.
+  prove @has_side(at(@across))
+    and @has_side(at(@down))
+    and other.has_side(at(other.across))
+    and other.has_side(at(other.down))
+
   (is_same_side(@across, other.across) and is_same_side(@down, other.down))
     or (is_same_side(@across, other.down) and is_same_side(@down, other.across))
 }
