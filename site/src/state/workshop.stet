@@ -21,7 +21,7 @@ pub live notebook = @saved.value.notebook
 pub live samples = @saved.value.samples
 pub live revealed_trick = if @is_finished { @puzzle.trick } else { none }
 
-// That her saved work was lost. It's shown until she dismisses it, even once there's new work.
+// Whether to say that her saved work was lost. A new mark doesn't dismiss that.
 pub var shows_loss = false
 
 task notice_loss {
