@@ -1,6 +1,6 @@
 # Zellige: finding a pattern's symmetries
 
-A drill for apprentice tile designers. The page makes a Moroccan star pattern, and you mark its mirror lines, its centers of rotation and its smallest repeating patch. A transparent copy flips, turns or slides to test each mark, and rings the pieces that don't match. The page learns which symmetries you miss and which you imagine, and builds near misses round them.
+A drill for apprentice tile designers. The page makes a Moroccan star pattern, and you mark its mirror lines, its glides, its centers of rotation and its smallest repeating patch. A transparent copy flips, turns or slides to test each mark, and rings the pieces that don't match. The page learns which symmetries you miss and which you imagine, and builds near misses round them.
 
 It's written in Stet, whose pages are experimental. It has no server, and has been tried only in Chromium.
 
@@ -11,8 +11,10 @@ It's written in Stet, whose pages are experimental. It has no server, and has be
 
 ## Using it
 
-- **Mirror:** drag from a pin along the line. **Turn:** choose its size, and then a pin. **Repeat:** choose three corners of a patch. A finger or the keyboard works too, and `?` lists the keys. A double click counts as one.
-- The slider moves the copy by hand. Once you've found the smallest repeat, your marks spread to all the others.
+- **Mirror:** drag from a pin along the line. **Glide:** do the same, and stop where the slide ends. **Turn:** choose its size, and then a pin. **Repeat:** choose three corners of a patch. A finger or the keyboard works too, and `?` lists the keys. A double click counts as one.
+- The slider moves the copy by hand. For a glide, it flips and then slides.
+- A mirror is a solid line, and a glide is a dashed one with an arrow for its slide. Their chips show their slant.
+- Once you've found the smallest repeat, the kind of mark that's in your hand spreads to all the others: mirrors, glides or turns. With Repeat, all do. After finishing, you can choose one kind or all, even if you missed the repeat.
 - On an upright phone, the board stays put while you mark, and the panel below it scrolls. Each mark brings the panel back to its verdict and slider. The board shrinks to leave room for those if it must, though not in a window that's under 528 pixels high, where the whole page scrolls.
 - **I've found them all** shows what you missed, and which of the 17 wallpaper families the pattern is in. After a near miss, it circles the piece that was changed, and lets you test the twin.
 - The **Notebook** has your slips, and your best pattern from each family. It's kept in the browser. If saved work can't be read, you begin afresh, and a line says so until you dismiss it. The old text is set aside under `zellige.unread` at the next save.
@@ -20,19 +22,22 @@ It's written in Stet, whose pages are experimental. It has no server, and has be
 ## The rules
 
 1. A mark is right exactly when it carries every piece onto one of the same shape and color. The judge sees only the pieces, so a symmetry that arose by accident counts too.
-2. Each mirror, each center and the smallest patch earns 10 points. The same symmetry in another repeat earns nothing extra, and a false mark earns nothing.
-3. A near miss differs from its twin by the color or the inlay of one piece in each repeat. That creates a kind of symmetry that you missed, or destroys one that you imagined, and changes no other kind of mark.
+2. Each mirror, each line that glides and isn't a mirror, each center and the smallest patch earns 10 points. The same symmetry in another repeat earns nothing extra, and a false mark earns nothing. No line pays more than 10, as a mirror and a glide together, and full points can be reached on every pattern.
+3. A near miss differs from its twin by the color or the inlay of one piece in each repeat. That creates a kind of symmetry that you missed, or destroys one that you imagined, and changes no other kind of mark, though it may take glides with it. The pattern that loses a symmetry never gains a glide. A near miss for glides creates or destroys all of them, and changes no mirror, turn or repeat.
 4. The next pattern is a near miss for your most urgent slip. If you have none, or have just had two near misses, it's a new pattern.
+5. A pattern that was saved before glides could be marked keeps its pieces, marks, points and total. It has no glides to find and no Glide tool. Every later pattern has the tool, and so does a first visit.
 
 The brief leaves some things open, and this is how they're settled.
 
-- A half or third turn where a finer one fits is right, and so is a patch that repeats but isn't the smallest. The first such mark earns 5 of the 10 points, and the best mark still counts as missed until it's made.
+- A half or third turn where a finer one fits is right, and so is a patch that repeats but isn't the smallest, or a glide whose slide isn't its line's shortest in either direction. The first such mark earns 5 of the 10 points, and the best mark still counts as missed until it's made.
+- A glide that fits along a true mirror is right, but earns nothing and doesn't find the mirror. A mirror on a glide's line is false, and its card points to the Glide tool.
 - Only a slide leads to "another repeat". Two mirrors that a turn swaps are two finds.
-- "Exactly that symmetry" means one of nine kinds: upright, level, diagonal and slanted mirrors, four sizes of turn, and the repeat. There's one exception, which geometry forces. A near miss for sixth turns takes the half turns with it, since a half and a third turn would make a sixth again.
-- Marks snap to pins and to the grid's directions, which include every symmetry that a pattern here can have. Glides aren't marked, so a near miss may add or remove one. The page does say when a false mirror is a glide.
-- A mirror's aim runs from its pin to where you point, as the dashed line shows. So a drag that begins off a pin is judged by that line, and not by its own slant. An aim snaps from up to a third of the way to the grid's next direction, which is 15° on the square grid and 10° on the honeycomb. Further off there's no dashed line, and finishing there lets go of the pin and says why. Nothing is saved, scored or learned.
-- With Mirror in hand, a drag begins a new mirror at the pin that's nearest to its start, even if another pin is held. A click or a tap finishes the mirror from the held pin. While a copy is left on the board, a press only lifts it, dragged or not.
-- The result and the notebook count each false claim once in a pattern, though every try is tested, called false and listed. Two mirrors are one claim if they lie on one line, or a slide that fits takes one line onto the other. Two turns are if they're of one size, and their centers are the same or such a slide apart. Two patches are if they have the same two sides, in either order and direction, wherever they're put.
+- "Exactly that symmetry" means one of ten kinds: upright, level, diagonal and slanted mirrors, four sizes of turn, the repeat, and glides in any direction. There are two exceptions, which geometry forces. A near miss for sixth turns takes the half turns with it, since a half and a third turn would make a sixth again. And one for any kind may take glides with it. Its card says so if a glide that was there to find no longer fits, even where a longer slide on that line still does.
+- Marks snap to pins and to the grid's directions, which include every symmetry that a pattern here can have.
+- A mirror's or a glide's aim runs from its pin to where you point, as the dashed line shows. So a drag that begins off a pin is judged by that line, and not by its own slant. An aim snaps from up to a third of the way to the grid's next direction, which is 15° on the square grid and 10° on the honeycomb. Further off there's no dashed line, and finishing there lets go of the pin and says why. Nothing is saved, scored or learned.
+- A glide's slide ends at the board's pin on its line that's nearest to where you finish, or the shorter way in a tie. If that's the first pin, there's no mark, and the pin is let go.
+- With Mirror or Glide in hand, a drag begins a new line at the pin that's nearest to its start, even if another pin is held. A click or a tap finishes the line from the held pin. While a copy is left on the board, a press only lifts it, dragged or not.
+- The result and the notebook count each false claim once in a pattern, though every try is tested, called false and listed. Two mirrors are one claim if they lie on one line, or a slide that fits takes one line onto the other. Two glides are if their lines are, and their slides are as long. Two turns are if they're of one size, and their centers are the same or such a slide apart. Two patches are if they have the same two sides, in either order and direction, wherever they're put.
 - A slip is cleared by getting it right: a miss by finding all of that kind, and a false sighting by scoring on its near miss without falling for it. One that was made in several patterns takes more than one. If you finish that near miss with no points and without falling for it, its card says that this showed nothing, and that the slip stays.
 
 ## What's proved, and what's only tested
