@@ -6,6 +6,7 @@ import ../state/hand
 import ../state/trial
 import ../state/workshop
 import ./sketch { pins_on_board }
+import ./spread { spreads }
 import ./symbols
 
 // A turn's badge is kept small where there are many, so that it doesn't hide an inlay.
@@ -31,13 +32,11 @@ view Symbol(mark: Mark, look: Look) {
   </g>
 }
 
-// Her marks spread to every repeat once she has found the smallest, and not before, as that would
-// give it away.
 pub view Finds() {
   live finds = turns_on_top(workshop.round.finds())
-  live has_repeat = not workshop.round.missed().any(answer => answer is :repeat(_))
-  live echoes = if @has_repeat {
-    @finds.flat_map(mark => symbols.echoes(mark, workshop.survey))
+  live echoes = if hand.spread is some(kind) {
+    @finds.filter(mark => spreads(kind, mark))
+      .flat_map(mark => symbols.echoes(mark, workshop.survey))
   } else {
     []
   }

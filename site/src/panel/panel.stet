@@ -5,6 +5,7 @@ import ../rules/wallpaper
 import ../state/trial
 import ../state/workshop
 import ./chips { AttemptList, MissedList }
+import ./spread_choice { SpreadChoice }
 import ./tools { Tools }
 import ./trick { TrickCard }
 import ./verdict { RefusalCard, VerdictCard }
@@ -15,6 +16,7 @@ pub view Panel() {
     <Heading/>
     if workshop.is_finished {
       <h3 id="result" tabindex="-1">{wording.result(workshop.round)}</h3>
+      <SpreadChoice/>
     } else {
       <Tools/>
     }

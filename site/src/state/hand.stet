@@ -1,6 +1,7 @@
 // The tool in her hand, and the mark that she's in the middle of making with it.
 import ../board/drawing { half_width }
 import ../board/sketch as sketches { Sketch, Tool, is_on_board, nearest_pin, next_pin }
+import ../board/spread as spreading { Spread, spread_for }
 import ../making/vector { Vector, on_wall }
 import ../rules/point { origin }
 import ./trial
@@ -31,11 +32,23 @@ pub var aim: Vector? = none
 // She can hide her marks to get a clear look at the tiles.
 pub var shows_marks = true
 
+// Once she has finished, she can choose which of her marks spread.
+var chosen_spread: Spread? = none
+
 var press: Press? = none
 var last_release: Release? = none
 
 pub live aimed_pin = @aim.map(place => nearest_pin(place, workshop.grid))
 pub live preview = if @aim is some(place) { @sketch.preview(place, workshop.grid) } else { none }
+
+// Until she chooses, it's the kind in her hand. Nothing spreads before she has found the smallest
+// repeat, as that would give it away.
+live has_repeat = not workshop.round.missed().any(answer => answer is :repeat(_))
+pub live spread: Spread? = if @chosen_spread is none and @has_repeat {
+  spread_for(@sketch.tool)
+} else {
+  @chosen_spread
+}
 
 // This also hears when another tab finishes the pattern or moves on.
 task start_afresh {
@@ -48,6 +61,13 @@ pub fn tidy_up() {
   interrupt()
   trial.clear()
   @shows_marks = true
+  @chosen_spread = none
+}
+
+// Her marks are hidden under the copy and on the twin, so this puts those away.
+pub fn choose_spread(choice: Spread) {
+  trial.clear()
+  @chosen_spread = choice
 }
 
 pub fn toggle_marks() { @shows_marks = not @shows_marks }

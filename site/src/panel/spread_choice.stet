@@ -1,0 +1,16 @@
+// Once she has finished and the tools have gone, this chooses which of her marks spread.
+import ../board/spread { Spread }
+import ../state/hand
+
+pub view SpreadChoice() {
+  <div class="spread">
+    <span id="spread-label">"Spread"</span>
+    <div class="segmented" role="group" aria-labelledby="spread-label">
+      for choice in Spread.all {
+        <button aria-pressed={hand.spread == choice} on.click={hand.choose_spread(choice)}>
+          {choice.label}
+        </button>
+      }
+    </div>
+  </div>
+}
