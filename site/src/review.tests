@@ -106,3 +106,20 @@ test "a tab that's halfway through a mark follows another to the next pattern" {
   expect points(tab) == "0 points" and tab.count(css(".attempts li")) == 0
   expect tab.texts(css(".eyebrow")) == ["Pattern 2 · a near miss"]
 }
+
+test "each slanted mirror's chip shows its own slant" {
+  marks = [Mark.mirror(pin(0, 0), :gentle_rise)]
+  tab = open_at(Plan { lesson: :fresh(:p6m), seed: 2 }, marks: marks)
+  tab.click("I've found them all")
+  for (chip, degrees, words) in [
+    (".attempts li", 150, "Rises 30° to the right"),
+    ("section.missed li:nth-child(1)", 90, "Upright"),
+    ("section.missed li:nth-child(2)", 0, "Level"),
+    ("section.missed li:nth-child(3)", 30, "Falls 30° to the right"),
+    ("section.missed li:nth-child(4)", 60, "Falls 60° to the right"),
+    ("section.missed li:nth-child(5)", 120, "Rises 60° to the right"),
+  ] {
+    expect tab.attribute(css("{chip} path"), "transform") == "rotate({degrees})"
+    expect tab.attribute(css("{chip} button"), "title") == words
+  }
+}

@@ -1,10 +1,11 @@
 // Lists of marks, any of which can be picked to see it tested.
+import ../rules/grid { Slope }
 import ../rules/mark { Mark }
 import ../rules/round { Attempt }
 import ../rules/skill { skill_for }
 import ../state/hand
 import ../state/trial
-import ./sign { Sign }
+import ./sign { Sign, Slant }
 import ./wording
 
 pub view AttemptList(attempts: List<Attempt>) {
@@ -36,14 +37,17 @@ pub view MissedList(marks: List<Mark>) {
 }
 
 view Chip(mark: Mark, children: view()) {
+  slope: Slope? = if mark is :mirror(_, line) { line } else { none }
+
   <button
     aria-pressed={trial.tested_mark == mark}
+    title={slope.map(wording.slant)}
     on.click={
       hand.cancel()
       trial.review(mark)
     }
   >
-    <Sign tool={wording.tool_for(mark)}/>
+    if slope is some(slant) { <Slant slope={slant}/> } else { <Sign tool={wording.tool_for(mark)}/> }
     {skill_for(mark).label}
     children()
   </button>

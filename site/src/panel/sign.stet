@@ -1,6 +1,7 @@
 import ../board/sketch { Tool }
 import ../board/symbols
 import ../making/vector { Vector }
+import ../rules/grid { Slope }
 
 // A small picture of a kind of mark.
 pub view Sign(tool: Tool) {
@@ -16,5 +17,18 @@ pub view Sign(tool: Tool) {
         <path d="M-6 -9H2.5L0 0H-8.5Z" fill="currentColor"/>
       }
     }
+  </svg>
+}
+
+// A small picture of a line, at the slant that it has on the board.
+pub view Slant(slope: Slope) {
+  <svg viewBox="-12 -12 24 24" width="22" height="22" aria-hidden="true">
+    <path
+      d="M-11.5 0H11.5"
+      transform="rotate({slope.degrees})"
+      fill="none"
+      stroke="currentColor"
+      stroke-width="3"
+    />
   </svg>
 }

@@ -1,6 +1,7 @@
 // What the page says about a mark.
 import ../board/sketch { Tool }
 import ../board/tracing { Fault }
+import ../rules/grid { Slope }
 import ../rules/mark { Mark }
 import ../rules/round { Round, Verdict }
 import ../rules/skill { skill_for }
@@ -10,6 +11,15 @@ pub fn tool_for(mark: Mark) -> Tool {
     :mirror(..) => :mirror
     :turn(_, turn) => :turn(turn)
     :repeat(_) => :repeat
+  }
+}
+
+pub fn slant(slope: Slope) -> Text {
+  match slope.degrees {
+    0 => "Level"
+    90 => "Upright"
+    1..=89 => "Falls {slope.degrees}° to the right"
+    else => "Rises {180 - slope.degrees}° to the right"
   }
 }
 
