@@ -1,7 +1,7 @@
 // A pattern that covers an endless wall, and the judge of whether a motion fits it.
 import ./blocks
 import ./exact { Place, at }
-import ./grid { Grid }
+import ./grid { Axis, Grid }
 import ./motion { Facing, Motion, unturned }
 import ./piece { Piece }
 import ./point { Point }
@@ -35,6 +35,12 @@ pub spec fn Pattern.reaches_line(self, through: Place, along: Place) -> Bool {
 // Whether a copy that's pinned at this place fits when it's given this facing.
 pub spec fn Pattern.pivots(self, facing: Facing, pin: Place) -> Bool {
   @has_symmetry(facing, pin.minus(pin.faced(facing)))
+}
+
+// Whether a copy fits when it's flipped over the line through this pin, and then slid so many of
+// the line's own steps along it.
+pub spec fn Pattern.glides(self, line: Axis, pin: Place, reach: Int) -> Bool {
+  @has_symmetry(line.flip, pin.minus(pin.faced(line.flip)).plus(at(line.along).times(reach)))
 }
 
 // Whether the piece at `from`, if there is one, is like the one at `to` when given this facing.

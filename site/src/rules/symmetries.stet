@@ -34,8 +34,9 @@ pub spec fn are_slides_of(pattern: Pattern, slides: [Point]) -> Bool {
   }
 }
 
-// A symmetry has to carry the first piece onto some piece, so only those shifts need trying.
-fn shifts(pattern: Pattern, facing: Facing) -> List<Point> {
+// The shifts within one block that fit after this facing. A symmetry has to carry the first piece
+// onto some piece, so only those shifts need trying.
+pub fn shifts(pattern: Pattern, facing: Facing) -> List<Point> {
   claim every shift in result { pattern.has_symmetry(facing, at(shift)) }
   claim every shift: Point {
     if pattern.has_symmetry(facing, at(shift)) and pattern.grid.wrap(shift) == shift {
