@@ -64,6 +64,10 @@ pub fn make(tab: BrowserTab, mark: Mark, grid: Grid) {
       pin = on_wall(through, grid)
       [pin, pin + polar(0.6, F64(slope.degrees))]
     }
+    :glide(through, _, _) => [
+      on_wall(through, grid),
+      on_wall(through.plus(mark.slide_along(grid)), grid),
+    ]
     :turn(center, _) => [on_wall(center, grid)]
     :repeat(patch) => patch.corners()[..3].map(corner => on_wall(corner, grid))
   }

@@ -35,7 +35,8 @@ test "a honeycomb's answers can all be marked by hand" {
   set_time_limit(120s)
   plan = Plan { lesson: :fresh(:p6m), seed: 2 }
   tab = open_at(plan)
-  for answer in Survey(puzzle.make(plan).pattern).answers { make(tab, answer, :honeycomb) }
+  survey = Survey(puzzle.make(plan).pattern, counts_glides: false)
+  for answer in survey.answers { make(tab, answer, :honeycomb) }
   tab.click("I've found them all")
   expect tab.is_visible("A flawless eye") and points(tab) == "130 of 130 points"
 }

@@ -50,11 +50,27 @@ fn all_land(shapes: [Shape], near: Vector, move: fn(Vector) -> Vector) -> Bool {
   })
 }
 
+// How far it is from one star to the next along a line.
+fn step_length(slope: Slope, grid: Grid) -> F64 {
+  if grid == :square {
+    return if slope.degrees % 90 == 0 { 1.0 } else { 2.0.sqrt() }
+  }
+
+  if slope.degrees % 60 == 0 { 1.0 } else { 3.0.sqrt() }
+}
+
 fn looks_right(mark: Mark, grid: Grid, shapes: [Shape]) -> Bool {
   match mark {
     :mirror(through, slope) => {
       (pin, normal) = (on_wall(through, grid), polar(1.0, F64(slope.degrees + 90)))
       all_land(shapes, pin, place => place - normal * (2.0 * normal.dot(place - pin)))
+    }
+    :glide(through, slope, reach) => {
+      (pin, normal) = (on_wall(through, grid), polar(1.0, F64(slope.degrees + 90)))
+      step = polar(F64(reach) / 3600.0 * step_length(slope, grid), F64(slope.degrees))
+      all_land(shapes, pin - step * 0.5, place => {
+        place - normal * (2.0 * normal.dot(place - pin)) + step
+      })
     }
     :turn(center, turn) => {
       pin = on_wall(center, grid)
@@ -74,6 +90,7 @@ fn guesses(grid: Grid, edit rng: Rng) -> List<Mark> {
     place = pin.plus(point(rng.between(-1, 0), rng.between(-1, 0)).times(3600))
     marks += Slope.all.map(slope => Mark.mirror(place, slope))
     marks += Turn.all.map(turn => Mark.turn(place, turn))
+    marks += Slope.all.map(slope => Mark.glide(place, slope, rng.between(-3, 3) * 1800))
     across = point(rng.between(1, 4), rng.between(-1, 1) * 2).times(1800)
     marks.push(:repeat(Patch { corner: place, across, down: point(0, rng.between(1, 2) * 3600) }))
   }
@@ -87,8 +104,15 @@ fn check_against_the_picture(pattern: Pattern, edit rng: Rng) {
   for mark in survey.answers + guesses(pattern.grid, edit rng) {
     is_right = mark.is_right(pattern)
     expect (mark, is_right) == (mark, looks_right(mark, pattern.grid, shapes))
-    expect is_right == survey.answers.any(answer => survey.includes(answer, mark))
-      or mark is :repeat(_)
+
+    // A false patch or glide can be larger than the answer that it's tried beside.
+    is_listed = survey.answers.any(answer => survey.includes(answer, mark))
+    expect match mark {
+      :mirror(..) | :turn(..) => is_listed == is_right
+      :glide(through, slope, _) =>
+        not is_right or is_listed != looks_right(:mirror(through, slope), pattern.grid, shapes)
+      :repeat(_) => true
+    }
   }
 }
 

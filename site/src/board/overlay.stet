@@ -35,7 +35,8 @@ view Symbol(mark: Mark, look: Look) {
 pub view Finds() {
   live finds = turns_on_top(workshop.round.finds())
   live echoes = if hand.spread is some(kind) {
-    @finds.filter(mark => spreads(kind, mark))
+    @finds
+      .filter(mark => spreads(kind, mark))
       .flat_map(mark => symbols.echoes(mark, workshop.survey))
   } else {
     []

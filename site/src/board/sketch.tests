@@ -103,6 +103,7 @@ test "every answer can be marked with the board's pins" {
   for answer in Survey(pattern).answers {
     needed: List<Point> = match answer {
       :mirror(place, _) | :turn(place, _) => [place]
+      :glide(place, _, _) => [place, place.plus(answer.slide_along(pattern.grid))]
       :repeat(patch) => patch.corners()
     }
 

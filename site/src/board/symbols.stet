@@ -10,7 +10,7 @@ import ./sketch { pins_on_board }
 
 pub fn path(mark: Mark, grid: Grid, badge_radius: F64) -> Text {
   match mark {
-    :mirror(through, slope) => {
+    :mirror(through, slope) | :glide(through, slope, _) => {
       (pin, length) = (on_wall(through, grid), polar(3.0 * half_width, F64(slope.degrees)))
       line([pin - length, pin + length])
     }
@@ -68,7 +68,7 @@ pub fn echoes(mark: Mark, survey: Survey) -> List<Mark> {
       lines.values().map(pin => Mark.mirror(pin, slope))
     }
     :turn(center, turn) => pins.filter(pin => pin != center).map(pin => Mark.turn(pin, turn))
-    :repeat(_) => []
+    :glide(..) | :repeat(_) => []
   }
 
   others.filter(other => survey.includes(mark, other))

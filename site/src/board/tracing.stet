@@ -1,7 +1,7 @@
 // How the transparent copy moves to test a mark, and what's wrong if it doesn't fit.
 import math { pi }
 import ../making/vector { Vector, on_wall }
-import ../rules/grid { Grid, axis }
+import ../rules/grid { Grid, Slope, axis }
 import ../rules/mark { Mark }
 import ../rules/motion { Motion, slide }
 import ../rules/pattern { Pattern }
@@ -15,15 +15,20 @@ pub const radius = 1.7
 
 pub fn center(mark: Mark, pattern: Pattern) -> Vector {
   pin = match mark {
-    :mirror(place, _) | :turn(place, _) => place
+    :mirror(place, _) | :glide(place, _, _) | :turn(place, _) => place
     :repeat(patch) => patch.corner
   }
 
   on_wall(pin, pattern.grid)
 }
 
-// The slides that test a patch. If the first one fails, the copy stops there to show why.
+// The slides that test a glide or a patch. If a patch's first fails, the copy stops there to show
+// why.
 pub fn legs(mark: Mark, pattern: Pattern) -> List<Vector> {
+  if mark is :glide(..) {
+    return [on_wall(mark.slide_along(pattern.grid), pattern.grid)]
+  }
+
   :repeat(patch) = mark else return []
   first = on_wall(patch.across, pattern.grid)
   if pattern.fits(slide(patch.across)) {
@@ -36,20 +41,26 @@ pub fn legs(mark: Mark, pattern: Pattern) -> List<Vector> {
 // The SVG transform of the copy, as `progress` goes from 0 to 1.
 pub fn transform(mark: Mark, middle: Vector, legs: [Vector], progress: F64) -> Text {
   match mark {
-    :mirror(_, slope) => {
-      // Seen from above, a sheet that's being turned over narrows and then widens again.
-      width = (pi * ease(progress)).cos().round_to(4)
-      "translate({coordinates(middle)}) rotate({slope.degrees}) scale(1 {width}) "
-        + "rotate({-slope.degrees}) translate({coordinates(Vector {} - middle)})"
-    }
+    :mirror(_, slope) => flipping(slope, middle, progress)
+    :glide(_, slope, _) =>
+      "{sliding(legs, 2.0 * progress - 1.0)} {flipping(slope, middle, 2.0 * progress)}"
     :turn(_, turn) =>
       "rotate({(ease(progress) * F64(360 / turn.order)).round_to(2)} {coordinates(middle)})"
-    :repeat(_) => {
-      var shift = Vector {}
-      for i, leg in legs { shift += leg * ease(progress * F64(legs.size) - F64(i)) }
-      "translate({coordinates(shift)})"
-    }
+    :repeat(_) => sliding(legs, progress)
   }
+}
+
+// Seen from above, a sheet that's being turned over narrows and then widens again.
+fn flipping(slope: Slope, middle: Vector, progress: F64) -> Text {
+  width = (pi * ease(progress)).cos().round_to(4)
+  "translate({coordinates(middle)}) rotate({slope.degrees}) scale(1 {width}) "
+    + "rotate({-slope.degrees}) translate({coordinates(Vector {} - middle)})"
+}
+
+fn sliding(legs: [Vector], progress: F64) -> Text {
+  var shift = Vector {}
+  for i, leg in legs { shift += leg * ease(progress * F64(legs.size) - F64(i)) }
+  "translate({coordinates(shift)})"
 }
 
 fn ease(progress: F64) -> F64 { (1.0 - (pi * progress.clamp(0.0, 1.0)).cos()) / 2.0 }

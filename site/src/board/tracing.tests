@@ -41,12 +41,21 @@ test "the copy slides along each side of a patch in turn, and stops at one that 
   expect transform(mark, Vector {}, legs(mark, checkerboard()), 1.0) == "translate(0 200)"
 }
 
+test "for a glide, the copy flips and then slides" {
+  mark = Mark.glide(pin(1, 0), :upright, -3600)
+  (progress, width, y) =
+    each((0.0, 1, 0), (0.25, 0, 0), (0.5, -1, 0), (0.75, -1, -100), (1.0, -1, -200))
+  expect transform(mark, Vector { x: 0.5 }, legs(mark, stripes()), progress)
+    == "translate(0 {y}) translate(100 0) rotate(90) scale(1 {width}) rotate(-90) translate(-100 0)"
+}
+
 test "a false mark on any pin has a fault to show, even at the board's edge" {
   (skill, seed) = each((Skill.quarter_turn, u32(4)), (Skill.third_turn, u32(1)))
   pattern =
     puzzle.make(Plan { lesson: :near_miss(Weakness { skill, slip: :imagined }), seed }).pattern
   for place in pins_on_board(pattern.grid) {
     marks = pattern.grid.slopes().map(slope => Mark.mirror(place, slope))
+      + pattern.grid.slopes().map(slope => Mark.glide(place, slope, 4 * 3600))
       + Turn.all.map(turn => Mark.turn(place, turn))
       + [Mark.repeat(Patch { corner: place, across: place.times(-2), down: pin(0, 2) })]
     for mark in marks {

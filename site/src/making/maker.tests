@@ -23,13 +23,23 @@ table census(family: Wallpaper) -> (Int, List<Int>) {
   :p6m           => (6, [6, 3, 3, 2, 2, 2])
 }
 
+// How many lines of a repeat glide and aren't mirrors, from the same tables.
+table glide_census(family: Wallpaper) -> Int {
+  :p1 or :p2 or :pm or :pmm or :p4 or :p3 or :p6 => 0
+  :cm                         => 1
+  :pg or :pmg or :cmm or :p4m => 2
+  :p3m1 or :p31m              => 3
+  :pgg                        => 4
+  :p4g or :p6m                => 6
+}
+
 fn order_of(mark: Mark) -> Int? {
   if mark is :turn(_, turn) { turn.order } else { none }
 }
 
 expect Wallpaper.all.all(family => recipes.any(recipe => recipe.wallpaper == family))
 
-test "each recipe makes its own family, with the mirrors and centers that the tables give" {
+test "each recipe makes its own family, with the mirrors, glides and centers that the tables give" {
   recipe = recipes[each(0..recipes.size)]
   for seed in 0..4 {
     var rng = random.new(seed)
@@ -37,6 +47,7 @@ test "each recipe makes its own family, with the mirrors and centers that the ta
     expect wallpaper.classify(survey) == recipe.wallpaper
     mirrors = survey.answers.count(answer => answer is :mirror(..))
     expect (mirrors, survey.answers.filter_map(order_of)) == census(recipe.wallpaper)
+    expect survey.answers.count(answer => answer is :glide(..)) == glide_census(recipe.wallpaper)
   }
 }
 

@@ -74,6 +74,8 @@ table recorded_for_near_miss(skill: Skill, slip: Slip, edition: u8) -> u32 {
   :sixth_turn      | :imagined | _ => 0x54d91228
   :repeat          | :missed   | _ => 0xe99618b6
   :repeat          | :imagined | _ => 0xd1d7ff25
+  :glide           | :missed   | _ => 0xdb73fdec
+  :glide           | :imagined | _ => 0x52f1c6ff
 }
 
 test "a saved plan for a new pattern still gives the pattern that it was saved with" {

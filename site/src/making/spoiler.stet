@@ -46,6 +46,7 @@ table families_for(skill: Skill) -> List<Wallpaper> {
   :quarter_turn                    => [:p4, :p4g]
   :sixth_turn                      => [:p6]
   :repeat                          => [:p1, :pm, :cm]
+  :glide                           => [:pg, :pgg]
 }
 
 fn suits(recipe: Recipe, skill: Skill) -> Bool {
@@ -60,7 +61,7 @@ fn suits(recipe: Recipe, skill: Skill) -> Bool {
 fn spoil(panel: Panel, skill: Skill, edit rng: Rng) -> NearMiss? {
   claim if result is some(pair) { skill_for(pair.mark) == skill }
 
-  survey = Survey(panel.pattern)
+  survey = Survey(panel.pattern, counts_glides: skill == :glide)
   if not survey.answers.any(answer => skill_for(answer) == skill) { return none }
   slides = if skill == :repeat { wider_slides(panel.pattern, edit rng) } else { survey.slides }
   for change in rng.sample(changes(panel, edit rng), most_changes) {

@@ -47,7 +47,11 @@ view Chip(mark: Mark, children: view()) {
       trial.review(mark)
     }
   >
-    if slope is some(slant) { <Slant slope={slant}/> } else { <Sign tool={wording.tool_for(mark)}/> }
+    if slope is some(slant) {
+      <Slant slope={slant}/>
+    } else {
+      <Sign tool={wording.tool_for(mark)}/>
+    }
     {skill_for(mark).label}
     children()
   </button>

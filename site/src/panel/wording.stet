@@ -8,7 +8,7 @@ import ../rules/skill { skill_for }
 
 pub fn tool_for(mark: Mark) -> Tool {
   match mark {
-    :mirror(..) => :mirror
+    :mirror(..) | :glide(..) => :mirror
     :turn(_, turn) => :turn(turn)
     :repeat(_) => :repeat
   }
@@ -25,6 +25,7 @@ pub fn slant(slope: Slope) -> Text {
 
 pub table moving(mark: Mark) -> Str {
   :mirror(..) => "Flipping the copy…"
+  :glide(..)  => "Flipping and sliding the copy…"
   :turn(..)   => "Turning the copy…"
   :repeat(_)  => "Sliding the copy…"
 }

@@ -25,7 +25,7 @@ pub spec fn is_candidate(mark: Mark, grid: Grid) -> Bool {
   match mark {
     :mirror(pin, slope) => is_central_pin(pin, grid) and axis(grid, slope) is not none
     :turn(pin, _) => is_central_pin(pin, grid)
-    :repeat(_) => false
+    :glide(..) | :repeat(_) => false
   }
 }
 
@@ -40,11 +40,11 @@ pub spec fn is_finer(mark: Mark, other: Mark) -> Bool {
 }
 
 // The nine cells round the origin cover a block between them.
-spec fn is_central_pin(place: Point, grid: Grid) -> Bool {
+pub spec fn is_central_pin(place: Point, grid: Grid) -> Bool {
   grid.is_pin(place) and -cell <= place.x < 2 * cell and -cell <= place.y < 2 * cell
 }
 
-fn central_pins(grid: Grid) -> List<Point> {
+pub fn central_pins(grid: Grid) -> List<Point> {
   claim every pin in result { is_central_pin(pin, grid) }
   claim every pin: Point {
     if is_central_pin(pin, grid) { result.has(pin) }
@@ -93,10 +93,11 @@ fn turns_about(pins: [Point]) -> List<Mark> {
 
 fn turns_of(turn: Turn, pins: [Point]) -> List<Mark> { pins.map(pin => Mark.turn(pin, turn)) }
 
-// The same mirror or turn, moved by whole blocks to the middle of the board.
+// The same mirror, glide or turn, moved by whole blocks to the middle of the board.
 pub spec fn central(mark: Mark, grid: Grid) -> Mark {
   match mark {
     :mirror(pin, slope) => :mirror(central_place(pin, grid), slope)
+    :glide(pin, slope, reach) => :glide(central_place(pin, grid), slope, reach)
     :turn(pin, turn) => :turn(central_place(pin, grid), turn)
     :repeat(_) => mark
   }

@@ -1,14 +1,31 @@
 // Finds how far a copy has to slide along a line, once it's been flipped over it.
+import ./candidates
 import ./exact { at }
 import ./grid { Axis, Grid, Slope, axis }
+import ./mark { Mark }
 import ./motion { carrying }
 import ./pattern { Pattern }
 import ./point { Point }
 import ./symmetries
 
+// The shortest glide along each line through the middle pins, if it glides and isn't a mirror.
+pub fn shortest_glides(pattern: Pattern) -> List<Mark> {
+  pins = candidates.central_pins(pattern.grid)
+  pattern.grid.slopes().flat_map(slope => glides_through(pattern, slope, pins))
+}
+
+fn glides_through(pattern: Pattern, slope: Slope, pins: [Point]) -> List<Mark> {
+  var glides = List<Mark>()
+  for i, shortest in shortest_slides(pattern, slope, pins) {
+    if shortest is some(reach) and reach != 0 { glides.push(:glide(pins[i], slope, reach)) }
+  }
+
+  glides
+}
+
 // For each of these pins, the shortest slide that fits along the line through it, in the line's own
 // steps. It's 0 for a mirror, and none if no slide fits.
-pub fn shortest_slides(pattern: Pattern, slope: Slope, pins: [Point]) -> List<Int?> {
+fn shortest_slides(pattern: Pattern, slope: Slope, pins: [Point]) -> List<Int?> {
   line = axis(pattern.grid, slope) else return pins.map(_ => none)
   shifts = symmetries.shifts(pattern, line.flip)
   pins.map(pin => shortest_slide(pattern.grid, line, pin, shifts))

@@ -4,15 +4,17 @@ import ./exact { Place, at }
 import ./grid { Grid, Slope, Turn, axis, turning }
 import ./motion { Facing, Motion, carrying, slide }
 import ./pattern { Pattern }
-import ./point { Point }
+import ./point { Point, origin }
 
 // A parallelogram, which claims that the pattern repeats along each of its two sides.
 pub data Patch { corner: Point, across: Point, down: Point }
 
+// A glide flips the copy as a mirror does, and then slides it by `reach` of the line's own steps.
 pub type Mark =
   | mirror(through: Point, slope: Slope)
   | turn(center: Point, turn: Turn)
   | repeat(Patch)
+  | glide(through: Point, slope: Slope, reach: Int)
 
 pub Patch is Json
 pub Mark is Json
@@ -47,22 +49,35 @@ pub fn Patch.has_sides_of(self, other: Patch) -> Bool {
 
 fn is_same_side(side: Point, other: Point) -> Bool { side == other or side == other.times(-1) }
 
+// The step from a glide's pin to the end of its slide. No other mark has one.
+pub fn Mark.slide_along(self, grid: Grid) -> Point {
+  :glide(_, slope, reach) = self else return origin
+  line = axis(grid, slope) else return origin
+  line.along.times(reach)
+}
+
 // The motions that the mark says are symmetries. It's none if there's no way that they could be: a
 // flip or a turn that leaves the grid, or a patch that has no area.
 pub fn Mark.motions(self, grid: Grid) -> List<Motion>? {
   match self {
     :mirror(through, slope) => [carrying(try axis(grid, slope)?.flip, through, through)]
+    :glide(through, slope, _) => [
+      carrying(try axis(grid, slope)?.flip, through, through.plus(@slide_along(grid))),
+    ]
     :turn(center, turn) => [carrying(try turning(grid, turn), center, center)]
     :repeat(patch) if patch.area() == 0 => none
     :repeat(patch) => [slide(patch.across), slide(patch.down)]
   }
 }
 
-// What a mark means. A mirror or a turn keeps its pin in place, and a patch slides along each side.
+// What a mark means. A mirror or a turn keeps its pin in place, a glide takes its pin along its
+// line, and a patch slides along each side.
 pub spec fn Mark.is_true_of(self, pattern: Pattern) -> Bool {
   match self {
     :mirror(through, slope) =>
       axis(pattern.grid, slope) is some(line) and pattern.pivots(line.flip, at(through))
+    :glide(through, slope, reach) =>
+      axis(pattern.grid, slope) is some(line) and pattern.glides(line, at(through), reach)
     :turn(center, turn) =>
       turning(pattern.grid, turn) is some(turned) and pattern.pivots(turned, at(center))
     :repeat(patch) => patch.exact_area() > 0
@@ -86,13 +101,17 @@ pub fn Mark.is_right(self, pattern: Pattern) -> Bool {
 }
 
 // Whether this mark says all that the other does. A mirror does if a slide that fits takes its line
-// onto the other's, and a turn does if one takes its center there and it's as fine. A patch does if
-// it's no larger, whatever its sides.
+// onto the other's, and a glide does if it's also no longer. A turn does if such a slide takes its
+// center there and it's as fine. A patch does if it's no larger, whatever its sides.
 pub spec fn Mark.says_all_of(self, other: Mark, pattern: Pattern) -> Bool {
   match (self, other) {
     (:mirror(here, slope), :mirror(there, other_slope)) => slope == other_slope
       and axis(pattern.grid, slope) is some(line)
       and pattern.reaches_line(at(there).minus(at(here)), at(line.along))
+    (:glide(here, slope, reach), :glide(there, other_slope, other_reach)) => slope == other_slope
+      and axis(pattern.grid, slope) is some(line)
+      and pattern.reaches_line(at(there).minus(at(here)), at(line.along))
+      and length(reach) <= length(other_reach)
     (:turn(here, turn), :turn(there, other_turn)) =>
       turn.order % other_turn.order == 0 and pattern.repeats_by(at(there).minus(at(here)))
     (:repeat(patch), :repeat(other_patch)) => patch.exact_area() <= other_patch.exact_area()
@@ -101,16 +120,16 @@ pub spec fn Mark.says_all_of(self, other: Mark, pattern: Pattern) -> Bool {
 }
 
 // Whether two marks claim the very same thing, be it right or false. Mirrors do if a slide that
-// fits takes one line onto the other, and turns of one size do if one takes center to center.
-// Patches do if they have the same two sides, in either order and either direction.
+// fits takes one line onto the other, and so do glides of one length. Turns of one size do if one
+// takes center to center. Patches do if they have the same two sides, in either order and either
+// direction.
 pub spec fn Mark.is_same_claim(self, other: Mark, pattern: Pattern) -> Bool {
   match (self, other) {
-    (:mirror(here, slope), :mirror(there, other_slope)) => slope == other_slope
-      and match axis(pattern.grid, slope) {
-        some(line) => pattern.reaches_line(at(there).minus(at(here)), at(line.along))
-        // A line at a slope that the grid doesn't have passes through just one of its points.
-        none => pattern.repeats_by(at(there).minus(at(here)))
-      }
+    (:mirror(here, slope), :mirror(there, other_slope)) =>
+      slope == other_slope and is_same_line(here, there, slope, pattern)
+    (:glide(here, slope, reach), :glide(there, other_slope, other_reach)) => slope == other_slope
+      and is_same_line(here, there, slope, pattern)
+      and length(reach) == length(other_reach)
     (:turn(here, turn), :turn(there, other_turn)) =>
       turn == other_turn and pattern.repeats_by(at(there).minus(at(here)))
     (:repeat(patch), :repeat(other_patch)) => every step: Place {
@@ -118,6 +137,22 @@ pub spec fn Mark.is_same_claim(self, other: Mark, pattern: Pattern) -> Bool {
     }
     else => false
   }
+}
+
+// Whether a slide that fits takes the line through one place onto that through the other.
+pub spec fn is_same_line(here: Point, there: Point, slope: Slope, pattern: Pattern) -> Bool {
+  match axis(pattern.grid, slope) {
+    some(line) => pattern.reaches_line(at(there).minus(at(here)), at(line.along))
+    // A line at a slope that the grid doesn't have passes through just one of its points.
+    none => pattern.repeats_by(at(there).minus(at(here)))
+  }
+}
+
+pub spec fn length(reach: Int) -> Int { max(reach, -reach) }
+
+// Whether it's a glide along a true mirror, where the flip fits without any slide.
+pub fn Mark.needs_no_slide(self, pattern: Pattern) -> Bool {
+  self is :glide(through, slope, _) and Mark.mirror(through, slope).is_right(pattern)
 }
 
 pub spec fn Patch.has_side(self, step: Place) -> Bool {
@@ -130,7 +165,7 @@ pub spec fn Patch.has_side(self, step: Place) -> Bool {
 // A patch's corner makes no difference to what it says, so any patch counts.
 pub spec fn Mark.is_pinned(self, grid: Grid) -> Bool {
   match self {
-    :mirror(place, _) | :turn(place, _) => grid.is_pin(place)
+    :mirror(place, _) | :glide(place, _, _) | :turn(place, _) => grid.is_pin(place)
     :repeat(_) => true
   }
 }
@@ -139,6 +174,7 @@ pub spec fn Mark.is_pinned(self, grid: Grid) -> Bool {
 pub fn Mark.shifted(self, shift: Point) -> Mark {
   match self {
     :mirror(through, slope) => :mirror(through.plus(shift), slope)
+    :glide(through, slope, reach) => :glide(through.plus(shift), slope, reach)
     :turn(center, turn) => :turn(center.plus(shift), turn)
     :repeat(patch) => :repeat(Patch { ..patch, corner: patch.corner.plus(shift) })
   }

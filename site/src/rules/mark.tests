@@ -45,3 +45,17 @@ test "shape matters as well as color, even between pieces that have the same cor
   expect Mark.turn(origin, :half).is_right(pattern)
   expect not Mark.turn(origin, :quarter).is_right(pattern)
 }
+
+test "a glide needs both its flip and its slide to fit, either way along its line" {
+  for reach in [2 * half, -2 * half, 6 * half] {
+    expect Mark.glide(pin(1, 0), :upright, reach).is_right(checkerboard())
+    expect not Mark.glide(pin(1, 0), :upright, reach).is_right(stripes())
+  }
+
+  for reach in [0, half, 4 * half] {
+    expect not Mark.glide(pin(1, 0), :upright, reach).is_right(checkerboard())
+  }
+
+  expect Mark.glide(pin(1, 0), :falling, half).is_right(plain())
+  expect not Mark.glide(pin(1, 0), :steep_fall, half).is_right(plain())
+}

@@ -19,18 +19,18 @@ test "a mirror earns its points once, however many repeats it's marked in" {
   expect outcome(edit round, :mirror(pin(5, -1), :rising)) == (:known, 0)
   expect outcome(edit round, :mirror(pin(2, 0), :rising)) == (:found, 10)
   expect outcome(edit round, :mirror(pin(1, 0), :upright)) == (:wrong, 0)
-  expect round.points() == 20 and round.most_points() == 110
-  expect round.missed().size == 9 and round.false_sightings() == [Mark.mirror(pin(1, 0), :upright)]
+  expect round.points() == 20 and round.most_points() == 130
+  expect round.missed().size == 11 and round.false_sightings() == [Mark.mirror(pin(1, 0), :upright)]
 }
 
 test "a half turn where there's a quarter earns half, and the quarter earns the rest" {
   var round = Round(Survey(checkerboard()))
   expect outcome(edit round, :turn(pin(0, 0), :half)) == (:partial, 5)
-  expect round.missed().size == 11
+  expect round.missed().size == 13
   expect outcome(edit round, :turn(pin(2, 2), :quarter)) == (:found, 5)
   expect outcome(edit round, :turn(pin(2, 0), :quarter)) == (:found, 10)
   expect outcome(edit round, :turn(pin(2, 0), :half)) == (:known, 0)
-  expect round.missed().size == 9
+  expect round.missed().size == 11
 }
 
 test "any smallest patch will do, and larger ones earn half between them" {
@@ -58,6 +58,11 @@ test "two false marks are one sighting just when they claim the same" {
     (Mark.mirror(pin(0, 0), :rising), Mark.mirror(pin(0, 0), :falling), 2),
     (Mark.mirror(pin(0, 0), :steep_fall), Mark.mirror(pin(4, 2), :steep_fall), 1),
     (Mark.mirror(pin(0, 0), :steep_fall), Mark.mirror(pin(2, 2), :steep_fall), 2),
+    (Mark.glide(pin(1, 0), :upright, 1800), Mark.glide(pin(-3, 1), :upright, -1800), 1),
+    (Mark.glide(pin(1, 0), :upright, 1800), Mark.glide(pin(1, 0), :upright, 3600), 2),
+    (Mark.glide(pin(1, 0), :upright, 1800), Mark.glide(pin(-1, 0), :upright, 1800), 2),
+    (Mark.glide(pin(1, 0), :upright, 1800), Mark.glide(pin(1, 0), :level, 1800), 2),
+    (Mark.glide(pin(1, 0), :upright, 1800), Mark.mirror(pin(1, 0), :upright), 2),
     (Mark.turn(pin(0, 0), :third), Mark.turn(pin(4, 2), :third), 1),
     (Mark.turn(pin(0, 0), :third), Mark.turn(pin(2, 0), :third), 2),
     (Mark.turn(pin(0, 0), :sixth), Mark.turn(pin(0, 0), :third), 2),

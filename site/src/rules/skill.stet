@@ -12,6 +12,7 @@ pub table Skill   | label: Str        | one: Str {
   quarter_turn    | "Quarter turn"    | "a quarter turn"
   sixth_turn      | "Sixth turn"      | "a sixth turn"
   repeat          | "Repeat"          | "a repeat"
+  glide           | "Glide"           | "a glide"
 }
 
 pub type Slip = missed | imagined
@@ -32,12 +33,16 @@ pub table skill_for(mark: Mark) -> Skill {
   :turn(_, :quarter)             => :quarter_turn
   :turn(_, :sixth)               => :sixth_turn
   :repeat(_)                     => :repeat
+  :glide(..)                     => :glide
 }
 
 // Whether a near miss for this skill may change the verdict on a mark. A third turn and a half turn
-// together make a sixth, so no pattern can lose its sixth turns and keep both.
+// together make a sixth, so no pattern can lose its sixth turns and keep both. Glides are
+// often made of the other kinds, and so can go with any of them.
 pub fn Skill.may_change(self, mark: Mark) -> Bool {
-  skill_for(mark) == self or (self == :sixth_turn and skill_for(mark) == :half_turn)
+  skill_for(mark) == self
+    or mark is :glide(..)
+    or (self == :sixth_turn and skill_for(mark) == :half_turn)
 }
 
 // A mark is filed under the kind that its slope or its size gives.
@@ -52,5 +57,6 @@ pub proof fn skills_match_their_names(mark: Mark) {
     :quarter_turn => mark is :turn(_, turn) and turn.order == 4
     :sixth_turn => mark is :turn(_, turn) and turn.order == 6
     :repeat => mark is :repeat(_)
+    :glide => mark is :glide(..)
   }
 }

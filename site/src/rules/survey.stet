@@ -2,20 +2,23 @@
 import ./candidates { is_finer }
 import ./combining
 import ./exact { at }
-import ./grid { axis }
+import ./gliding
+import ./grid { Slope, axis }
 import ./lattice
-import ./mark { Mark }
+import ./mark { Mark, is_same_line }
 import ./motion { Motion }
 import ./pattern { Pattern }
 import ./point { Point }
 import ./sameness
 import ./symmetries
 
-// The answers are one mark for each mirror and each center of a repeat, and the smallest patch.
+// The answers are one mark for each mirror, center and glide of a repeat, and the smallest patch.
+// Glides are left out for a pattern that was begun before they could be marked.
 pub type Survey {
   pub readonly pattern: Pattern,
   pub readonly slides: List<Point>,
   pub readonly answers: List<Mark>,
+  pub readonly counts_glides: Bool,
 }
   // No slide that fits the pattern is left out, whether it was planned or not.
   claim symmetries.are_slides_of(@pattern, @slides)
@@ -51,14 +54,24 @@ pub spec fn is_listed(mark: Mark, answers: [Mark], pattern: Pattern) -> Bool {
   any answer in answers { answer.says_all_of(mark, pattern) }
 }
 
-pub fn Survey.new(take pattern: Pattern) -> Survey {
+pub fn Survey.new(take pattern: Pattern, counts_glides: Bool = true) -> Survey {
   require not pattern.pieces.is_empty()
   claim identical(result.pattern, old pattern)
 
   slides = symmetries.slides(pattern)
   var answers = mirrors_and_turns(pattern, slides)
+  if counts_glides { answers += glides(pattern, slides) }
   answers.push(:repeat(lattice.smallest_patch(pattern, slides)))
-  Survey { pattern, slides, answers }
+  Survey { pattern, slides, answers, counts_glides }
+}
+
+fn glides(pattern: Pattern, slides: [Point]) -> List<Mark> {
+  var answers = List<Mark>()
+  for mark in gliding.shortest_glides(pattern) {
+    if not answers.any(answer => includes(answer, mark, pattern, slides)) { answers.push(mark) }
+  }
+
+  answers
 }
 
 fn mirrors_and_turns(pattern: Pattern, slides: [Point]) -> List<Mark> {
@@ -117,7 +130,7 @@ proof fn listing_chains(pattern: Pattern, answers: [Mark], mark: Mark, other: Ma
 }
 
 // Whether `mark`, if it's right, already says all that `other` does. It may be the same symmetry in
-// another repeat, a finer turn about a matching center, or a patch that's no larger.
+// another repeat, a finer turn about a matching center, or a glide or a patch that's no larger.
 pub fn Survey.includes(self, mark: Mark, other: Mark) -> Bool {
   claim result == mark.says_all_of(other, @pattern)
 
@@ -130,18 +143,13 @@ fn includes(mark: Mark, other: Mark, pattern: Pattern, slides: [Point]) -> Bool 
 
   grid = pattern.grid
   match (mark, other) {
-    (:mirror(through, slope), :mirror(other_through, other_slope)) if slope == other_slope => {
-      line = axis(grid, slope) else return false
-      gap = grid.wrap(other_through.minus(through))
-      proof sameness.one_block_of_slides_will_do(
-        pattern,
-        slides,
-        slope,
-        line,
-        at(other_through).minus(at(through)),
-      )
-      slides.any(shift => line.along.cross(gap.minus(shift)) % grid.period() == 0)
-    }
+    (:mirror(here, slope), :mirror(there, other_slope)) => slope == other_slope
+      and axis(grid, slope) is not none
+      and lines_match(here, there, slope, pattern, slides)
+    (:glide(here, slope, reach), :glide(there, other_slope, other_reach)) => slope == other_slope
+      and reach.abs() <= other_reach.abs()
+      and axis(grid, slope) is not none
+      and lines_match(here, there, slope, pattern, slides)
     (:turn(center, turn), :turn(other_center, other_turn)) =>
       turn.order % other_turn.order == 0 and slides.has(grid.wrap(other_center.minus(center)))
     (:repeat(patch), :repeat(other_patch)) => patch.area() <= other_patch.area()
@@ -149,13 +157,31 @@ fn includes(mark: Mark, other: Mark, pattern: Pattern, slides: [Point]) -> Bool 
   }
 }
 
+fn lines_match(here: Point, there: Point, slope: Slope, pattern: Pattern, slides: [Point]) -> Bool {
+  proved require symmetries.are_slides_of(pattern, slides)
+  claim result == is_same_line(here, there, slope, pattern)
+
+  gap = pattern.grid.wrap(there.minus(here))
+  line = axis(pattern.grid, slope) else return slides.has(gap)
+  proof sameness.one_block_of_slides_will_do(
+    pattern,
+    slides,
+    slope,
+    line,
+    at(there).minus(at(here)),
+  )
+  slides.any(shift => line.along.cross(gap.minus(shift)) % pattern.grid.period() == 0)
+}
+
 pub fn Survey.is_same_claim(self, mark: Mark, other: Mark) -> Bool {
   claim result == mark.is_same_claim(other, @pattern)
 
   match (mark, other) {
-    (:mirror(here, slope), :mirror(there, other_slope)) if axis(@pattern.grid, slope) is none =>
-      slope == other_slope and @slides.has(@pattern.grid.wrap(there.minus(here)))
-    (:mirror(..), :mirror(..)) => @includes(mark, other)
+    (:mirror(here, slope), :mirror(there, other_slope)) =>
+      slope == other_slope and lines_match(here, there, slope, @pattern, @slides)
+    (:glide(here, slope, reach), :glide(there, other_slope, other_reach)) => slope == other_slope
+      and reach.abs() == other_reach.abs()
+      and lines_match(here, there, slope, @pattern, @slides)
     (:turn(_, turn), :turn(_, other_turn)) => turn == other_turn and @includes(mark, other)
     (:repeat(patch), :repeat(other_patch)) => patch.has_sides_of(other_patch)
     else => false

@@ -44,6 +44,7 @@ pub live preview = if @aim is some(place) { @sketch.preview(place, workshop.grid
 // Until she chooses, it's the kind in her hand. Nothing spreads before she has found the smallest
 // repeat, as that would give it away.
 live has_repeat = not workshop.round.missed().any(answer => answer is :repeat(_))
+
 pub live spread: Spread? = if @chosen_spread is none and @has_repeat {
   spread_for(@sketch.tool)
 } else {

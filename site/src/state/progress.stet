@@ -117,6 +117,7 @@ pub fn Progress.move_on(edit self, seed: u32) {
 fn is_near_board(mark: Mark) -> Bool {
   match mark {
     :mirror(place, _) | :turn(place, _) => is_near(place)
+    :glide(place, _, reach) => is_near(place) and -10 * cell <= reach <= 10 * cell
     :repeat(patch) => is_near(patch.corner) and is_near(patch.across) and is_near(patch.down)
   }
 }

@@ -22,7 +22,7 @@ test "the sample book keeps her best work in a family" {
   survey = survey_for(first_plan)
   var progress = Progress()
   progress.keep_if_best(Round.replay(survey, [upright]))
-  expect progress.samples.get(:p4m)?.percent == 9
+  expect progress.samples.get(:p4m)?.percent == 7
   progress.keep_if_best(Round.replay(survey, survey.answers))
   progress.keep_if_best(Round.replay(survey, survey.answers + [Mark.turn(pin(0, 0), :third)]))
   progress.keep_if_best(Round.replay(survey, []))
