@@ -17,7 +17,11 @@ pub fn in_round(mark: Mark, round: Round, is_repeated: Bool) -> Attempt {
 
   made = round.attempts.first_where(attempt => attempt.mark == mark)
     else return unscored(mark, round.survey.pattern)
-  if is_repeated and made.verdict != :wrong { Attempt { mark, verdict: :known } } else { made }
+  if is_repeated and made.verdict is :found | :partial {
+    Attempt { mark, verdict: :known }
+  } else {
+    made
+  }
 }
 
 // The outcome for a mark that she's only being shown.

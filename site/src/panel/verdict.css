@@ -3,7 +3,7 @@
 
 .note.is-waiting { --tone: var(--muted-foreground) }
 .note.is-found { --tone: var(--right) }
-.note.is-partial, .note.is-known, .note.is-refused { --tone: var(--gold) }
+.note.is-partial, .note.is-known, .note.is-needless, .note.is-refused { --tone: var(--gold) }
 .note.is-wrong { --tone: var(--wrong) }
 .note.verdict:not(.is-waiting) { background: color-mix(in srgb, var(--tone) 7%, var(--paper)) }
 

@@ -31,22 +31,27 @@ pub table moving(mark: Mark) -> Str {
 }
 
 pub table headline(verdict: Verdict, mark: Mark) -> Text {
-  :wrong   | _          => "Not {skill_for(mark).one}"
-  :known   | _          => "Right, but nothing new"
-  :partial | :repeat(_) => "It repeats, but isn't the smallest"
-  :partial | _          => "Right, and there's more here"
-  :found   | :repeat(_) => "The smallest repeat"
-  :found   | _          => skill_for(mark).label
+  :wrong    | _          => "Not {skill_for(mark).one}"
+  :known    | _          => "Right, but nothing new"
+  :needless | _          => "Right, but it needs no slide"
+  :partial  | :glide(..) => "It glides, but isn't the shortest"
+  :partial  | :repeat(_) => "It repeats, but isn't the smallest"
+  :partial  | _          => "Right, and there's more here"
+  :found    | :repeat(_) => "The smallest repeat"
+  :found    | _          => skill_for(mark).label
 }
 
 pub table praise(verdict: Verdict, mark: Mark) -> Str {
-  :known   | :repeat(_)  => "You've already found a patch that's as small as this."
-  :known   | :mirror(..) => "You've already marked this mirror, here or in another repeat."
-  :known   | _           => "You've already marked this turn or a finer one, here or in another repeat."
-  :partial | :repeat(_)  => "Both slides fit. A smaller patch would make the same pattern."
-  :partial | _           => "That turn fits, and so does a finer one around the same pin."
-  _        | :repeat(_)  => "Both slides fit, and no smaller patch would do."
-  _        | _           => "Every piece lands on one of the same shape and color."
+  :known    | :repeat(_)  => "You've already found a patch that's as small as this."
+  :known    | :mirror(..) => "You've already marked this mirror, here or in another repeat."
+  :known    | :glide(..)  => "You've already marked this glide or a shorter one, here or in another repeat."
+  :known    | _           => "You've already marked this turn or a finer one, here or in another repeat."
+  :needless | _           => "This line needs no slide, since the flip fits by itself. Only its mirror earns points."
+  :partial  | :glide(..)  => "That slide fits, and so does a shorter one along the same line."
+  :partial  | :repeat(_)  => "Both slides fit. A smaller patch would make the same pattern."
+  :partial  | _           => "That turn fits, and so does a finer one around the same pin."
+  _         | :repeat(_)  => "Both slides fit, and no smaller patch would do."
+  _         | _           => "Every piece lands on one of the same shape and color."
 }
 
 pub table complaint(fault: Fault) -> Text {

@@ -61,6 +61,21 @@ test "settling for a half turn counts as missing the quarter" {
   expect notebook.next_lesson() == :near_miss(Weakness { skill: :quarter_turn, slip: :missed })
 }
 
+test "glides in any direction are one kind, whose slips arise and clear like the others" {
+  var notebook = Notebook()
+  board = Survey(checkerboard())
+  false_glides = [Mark.glide(pin(0, 0), :upright, 3600), Mark.glide(pin(1, 0), :rising, 1800)]
+  notebook.learn(first_lesson, played(board, skipping: [:glide], also: false_glides))
+  expect notebook.tally(:glide)
+    == Tally { missed: 2, imagined: 2, miss_urgency: 2, false_sighting_urgency: 3 }
+  for (slip, survey) in [(Slip.imagined, Survey(stripes())), (Slip.missed, board)] {
+    expect notebook.next_lesson() == :near_miss(Weakness { skill: :glide, slip })
+    notebook.learn(notebook.next_lesson(), played(survey))
+  }
+
+  expect notebook.tally(:glide) == Tally { found: 2, missed: 2, imagined: 2 }
+}
+
 test "someone who keeps slipping still gets a new pattern every third time" {
   var notebook = Notebook(), lessons = List<Lesson>()
   for _ in 0..7 {

@@ -7,9 +7,10 @@ import ./wages { is_said, owed, paid, total_owed }
 
 pub const points_per_answer = 10
 
-// A mark is `partial` if it's right but its center has a finer turn, or a smaller patch repeats.
-// It's `known` if it's right but an earlier mark has said as much.
-pub type Verdict = found | partial | known | wrong
+// A mark is `partial` if it's right but its center has a finer turn, its line has a shorter glide,
+// or a smaller patch repeats. It's `known` if it's right but an earlier mark has said as much, and
+// `needless` if it's a right glide along a true mirror.
+pub type Verdict = found | partial | known | needless | wrong
 
 pub data Attempt { mark: Mark, verdict: Verdict, points: Int = 0 }
 
@@ -43,11 +44,17 @@ pub fn Round.submit(edit self, mark: Mark) -> Attempt {
   claim (result.verdict != :wrong) == mark.is_right(@survey.pattern)
   claim if result.verdict == :wrong { result.points == 0 }
 
-  // A right mark is old news exactly when an earlier one has said all of it, and then earns
+  // A glide along a true mirror earns nothing.
+  claim (result.verdict == :needless)
+    == (mark.is_true_of(@survey.pattern) and mark.needs_no_slide(@survey.pattern))
+
+  // Another right mark is old news exactly when an earlier one has said all of it, and then earns
   // nothing.
-  claim (result.verdict == :known)
-    == (mark.is_true_of(@survey.pattern) and is_said(mark, old @attempts, @survey.pattern))
-  claim if result.verdict == :known { result.points == 0 }
+  claim if result.verdict is not :wrong | :needless {
+    (result.verdict == :known) == is_said(mark, old @attempts, @survey.pattern)
+  }
+
+  claim if result.verdict is :known | :needless { result.points == 0 }
 
   // Any other right mark is a find exactly when it says all of an answer.
   claim if result.verdict is :found | :partial {
@@ -84,6 +91,7 @@ fn Round.judge(self, mark: Mark) -> Attempt {
   claim wages.is_fair(result, @attempts, @survey)
 
   if not mark.is_right(@survey.pattern) { return Attempt { mark, verdict: :wrong } }
+  if mark.needs_no_slide(@survey.pattern) { return Attempt { mark, verdict: :needless } }
 
   prove every i, answer in @survey.answers {
     if mark.says_all_of(answer, @survey.pattern) { answer.says_all_of(mark, @survey.pattern) }
@@ -131,7 +139,7 @@ fn Round.has_begun(self, answer: Mark) -> Bool {
 pub fn Round.finds(self) -> List<Mark> {
   var finds = List<Mark>()
   for attempt in @attempts {
-    if attempt.verdict is :known | :wrong { continue }
+    if attempt.verdict is :known | :needless | :wrong { continue }
     finds.retain(earlier => not @survey.includes(attempt.mark, earlier))
     finds.push(attempt.mark)
   }

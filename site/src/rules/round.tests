@@ -41,6 +41,28 @@ test "any smallest patch will do, and larger ones earn half between them" {
   expect outcome(edit round, patch(pin(2, 0), pin(0, 2))) == (:known, 0)
 }
 
+test "a line's shortest glide earns 10 either way, and longer ones earn half between them" {
+  var round = Round(Survey(checkerboard()))
+  expect outcome(edit round, :glide(pin(1, 0), :upright, 5 * 3600)) == (:partial, 5)
+  expect outcome(edit round, :glide(pin(-1, 0), :upright, -3 * 3600)) == (:partial, 0)
+  expect outcome(edit round, :glide(pin(1, 0), :upright, 3 * 3600)) == (:known, 0)
+  expect round.missed().size == 13
+  expect outcome(edit round, :glide(pin(3, 1), :upright, -3600)) == (:found, 5)
+  expect outcome(edit round, :glide(pin(1, 0), :upright, 3600)) == (:known, 0)
+  expect outcome(edit round, :mirror(pin(1, 0), :upright)) == (:wrong, 0)
+  expect outcome(edit round, :glide(pin(0, 1), :level, 3600)) == (:found, 10)
+  expect round.missed().size == 11 and round.finds().size == 2
+}
+
+test "a glide along a mirror earns nothing, before or after the mirror is found" {
+  var round = Round(Survey(checkerboard()))
+  expect outcome(edit round, :glide(pin(0, 0), :upright, 2 * 3600)) == (:needless, 0)
+  expect round.missed().size == 13 and round.finds() == [] and round.false_sightings() == []
+  expect outcome(edit round, :mirror(pin(0, 0), :upright)) == (:found, 10)
+  expect outcome(edit round, :glide(pin(2, 0), :upright, 2 * 3600)) == (:needless, 0)
+  expect outcome(edit round, :glide(pin(0, 0), :upright, 3600)) == (:wrong, 0)
+}
+
 test "a false sighting doesn't stand in the way of a right mark" {
   var round = Round(Survey(checkerboard()))
   expect outcome(edit round, :turn(pin(1, 1), :quarter)) == (:wrong, 0)
@@ -79,7 +101,12 @@ test "two false marks are one sighting just when they claim the same" {
 }
 
 type Near = Int where -4 <= it <= 4
-type Guess = mirror(Near, Near, Slope) | turn(Near, Near, Turn) | patch(Near, Near, Near, Near)
+
+type Guess =
+  | mirror(Near, Near, Slope)
+  | glide(Near, Near, Slope, Near)
+  | turn(Near, Near, Turn)
+  | patch(Near, Near, Near, Near)
 
 test "whatever she tries first, finding everything earns exactly full points" (
   is_dark: [Bool; 4],
@@ -89,6 +116,7 @@ test "whatever she tries first, finding everything earns exactly full points" (
   for guess in guesses {
     _ = round.submit(match guess {
       :mirror(x, y, slope) => :mirror(pin(x, y), slope)
+      :glide(x, y, slope, halves) => :glide(pin(x, y), slope, halves * 1800)
       :turn(x, y, turn) => :turn(pin(x, y), turn)
       :patch(x, y, other_x, other_y) => patch(pin(x, y), pin(other_x, other_y))
     })
