@@ -1,7 +1,7 @@
 // The pattern for a lesson. A plan always gives the same one, so only plans need saving.
 import json { Json }
 import random { Rng }
-import ../rules/near_miss { NearMiss }
+import ../rules/near_miss { Gains, NearMiss }
 import ../rules/notebook { Lesson }
 import ../rules/pattern { Pattern }
 import ../rules/skill { Slip, Weakness, skill_for }
@@ -11,14 +11,20 @@ import ./recipe { recipes }
 import ./spoiler
 
 // A change in how patterns are made begins a new edition, and saved plans keep to their own. In the
-// first, a near miss could gain one mirror as it lost another.
-pub const newest_edition = 2
+// first, a near miss could gain one mirror as it lost another, and in the second, a glide.
+pub const newest_edition = 3
 
 pub data Plan { lesson: Lesson, seed: u32, edition: u8 = 1 }
 pub Plan is Json
 
 pub fn Plan.new(lesson: Lesson, seed: u32) -> Plan {
   Plan { lesson, seed, edition: newest_edition }
+}
+
+table gains_in(edition: u8) -> Gains {
+  1     => :anything
+  0..=2 => :only_glides
+  else  => :nothing
 }
 
 // What she's shown is one of the pair, and its twin is the other.
@@ -49,14 +55,16 @@ pub fn make(plan: Plan) -> Puzzle {
   }
 
   // The change only takes symmetry away, and never trades one for another.
-  claim if plan.edition >= 2 and result.trick is some(trick) { trick.pair.gains_nothing() }
+  claim if plan.edition >= 2 and result.trick is some(trick) {
+    trick.pair.gains_at_most(if plan.edition == 2 { :only_glides } else { :nothing })
+  }
 
   var rng = random.new(plan.seed)
   match plan.lesson {
     :fresh(family) => fresh(family, edit rng)
     :near_miss(weakness) => {
       // The search has never been seen to give up, but she'd still get a pattern if it did.
-      found = spoiler.find(weakness.skill, edit rng, may_gain: plan.edition == 1)
+      found = spoiler.find(weakness.skill, edit rng, may_gain: gains_in(plan.edition))
         else return fresh(:p4m, edit rng)
       trick = Trick { pair: found.pair, slip: weakness.slip }
       Puzzle { design_name: found.design_name, pattern: trick.shown(), trick }

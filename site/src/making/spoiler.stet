@@ -1,7 +1,7 @@
 // Searches for a near miss. It only proposes changes, and the checks in near_miss decide.
 import random { Rng }
 import ../rules/motion { slide }
-import ../rules/near_miss { NearMiss }
+import ../rules/near_miss { Gains, NearMiss }
 import ../rules/pattern { Pattern }
 import ../rules/piece { Piece }
 import ../rules/point { Point }
@@ -20,15 +20,15 @@ pub data Found { design_name: Text, pair: NearMiss }
 // A new piece for one spot.
 data Change { spot: Point, piece: Piece }
 
-pub fn find(skill: Skill, edit rng: Rng, may_gain: Bool = false) -> Found? {
+pub fn find(skill: Skill, edit rng: Rng, may_gain: Gains = :nothing) -> Found? {
   claim if result is some(found) {
-    skill_for(found.pair.mark) == skill and (may_gain or found.pair.gains_nothing())
+    skill_for(found.pair.mark) == skill and found.pair.gains_at_most(may_gain)
   }
 
   suitable = recipes.filter(recipe => suits(recipe, skill))
   for _ in 0..most_patterns {
     panel = maker.make(try rng.choice(suitable), edit rng)
-    if spoil(panel, skill, edit rng) is some(pair) and (may_gain or pair.only_destroys()) {
+    if spoil(panel, skill, edit rng) is some(pair) and pair.keeps_within(may_gain) {
       return Found { design_name: panel.design_name, pair }
     }
   }

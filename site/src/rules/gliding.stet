@@ -3,7 +3,7 @@ import ./candidates
 import ./exact { at }
 import ./grid { Axis, Grid, Slope, axis }
 import ./mark { Mark }
-import ./motion { carrying }
+import ./motion { Motion, carrying }
 import ./pattern { Pattern }
 import ./point { Point }
 import ./symmetries
@@ -21,6 +21,21 @@ fn glides_through(pattern: Pattern, slope: Slope, pins: [Point]) -> List<Mark> {
   }
 
   glides
+}
+
+// Whether the pattern has any mirror or glide.
+pub fn has_flip(pattern: Pattern) -> Bool { not flips(pattern).is_empty() }
+
+// Whether every mirror and glide of the first pattern fits the second too.
+pub fn keeps_flips(first: Pattern, second: Pattern) -> Bool {
+  flips(first).all(motion => second.fits(motion))
+}
+
+// The motions of all its mirrors and glides, with one for those that differ by whole blocks.
+fn flips(pattern: Pattern) -> List<Motion> {
+  Slope.all.filter_map(slope => axis(pattern.grid, slope)?.flip).flat_map(facing => {
+    symmetries.shifts(pattern, facing).map(shift => Motion { facing, shift })
+  })
 }
 
 // For each of these pins, the shortest slide that fits along the line through it, in the line's own

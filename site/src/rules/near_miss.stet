@@ -1,6 +1,7 @@
 // Two patterns that differ by one color or one detail, and by one kind of symmetry.
 import ./candidates
 import ./exact { Place, at }
+import ./gliding
 import ./mark { Mark }
 import ./motion { slide }
 import ./pattern { Pattern }
@@ -21,6 +22,8 @@ pub type NearMiss {
   // This is what those two checks come to.
   claim differ_by_one_piece(@whole, @spoiled, @spot)
   claim differ_by_one_kind(@whole, @spoiled, skill_for(@mark))
+  // A near miss for glides leaves none at all.
+  claim if @mark is :glide(..) { has_no_glides(@spoiled) }
 
 // The piece keeps its shape, and changes its color or its inlay. Only its repeats change with it.
 spec fn differ_by_one_piece(whole: Pattern, spoiled: Pattern, spot: Point) -> Bool {
@@ -36,7 +39,7 @@ spec fn differ_by_one_piece(whole: Pattern, spoiled: Pattern, spot: Point) -> Bo
     }
 }
 
-// A mark of any other kind, on any pin of the wall, is right in both patterns or in neither.
+// A mirror, turn or repeat of any other kind, on any pin, is right in both patterns or in neither.
 spec fn differ_by_one_kind(whole: Pattern, spoiled: Pattern, lost: Skill) -> Bool {
   every mark: Mark {
     if mark.is_pinned(whole.grid) and is_spared(mark, lost) {
@@ -46,7 +49,15 @@ spec fn differ_by_one_kind(whole: Pattern, spoiled: Pattern, lost: Skill) -> Boo
 }
 
 spec fn is_spared(mark: Mark, lost: Skill) -> Bool {
-  skill_for(mark) != lost and (lost, mark) is not (:sixth_turn, :turn(_, :half))
+  skill_for(mark) != lost
+    and mark is not :glide(..)
+    and (lost, mark) is not (:sixth_turn, :turn(_, :half))
+}
+
+spec fn has_no_glides(pattern: Pattern) -> Bool {
+  every mark: Mark {
+    if mark is :glide(..) { not mark.is_true_of(pattern) }
+  }
 }
 
 spec fn are_comparable(whole: Pattern, spoiled: Pattern) -> Bool {
@@ -65,26 +76,36 @@ pub fn NearMiss.of(
   if not mark.is_right(whole) or mark.is_right(spoiled) { return none }
   if not is_one_change(whole, spoiled, spot) { return none }
   if not changes_only(skill_for(mark), whole, spoiled) { return none }
+  if mark is :glide(..) and gliding.has_flip(spoiled) { return none }
   NearMiss { whole, spoiled, spot, mark }
 }
 
-// No mark on any pin is right after the change that wasn't right before it.
-pub spec fn NearMiss.gains_nothing(self) -> Bool {
-  every mark: Mark {
-    if mark.is_pinned(@whole.grid) and mark.is_true_of(@spoiled) { mark.is_true_of(@whole) }
+// What a pattern may gain as it loses a symmetry.
+pub type Gains = anything | only_glides | nothing
+
+// No mark on any pin is right after the change that wasn't right before it, apart from these.
+pub spec fn NearMiss.gains_at_most(self, allowed: Gains) -> Bool {
+  allowed == :anything or every mark: Mark {
+    if mark.is_pinned(@whole.grid) and mark.is_true_of(@spoiled) {
+      mark.is_true_of(@whole) or (allowed == :only_glides and mark is :glide(..))
+    }
   }
 }
 
-// One piece can destroy a mirror and make another of the same kind, which `of` lets through.
-pub fn NearMiss.only_destroys(self) -> Bool {
-  claim if result { @gains_nothing() }
+// One piece can destroy a mirror and make a glide or another mirror, which `of` lets through.
+pub fn NearMiss.keeps_within(self, allowed: Gains) -> Bool {
+  claim if result { @gains_at_most(allowed) }
 
+  if allowed == :anything { return true }
+  if allowed == :nothing and not gliding.keeps_flips(@spoiled, @whole) { return false }
   if not keeps_slides(@spoiled, @whole) { return false }
   marks = candidates.all(@whole.grid)
   if marks.any(mark => mark.is_right(@spoiled) and not mark.is_right(@whole)) { return false }
 
   prove every mark: Mark {
-    if mark is not :repeat(_) and mark.is_pinned(@whole.grid) and mark.is_true_of(@spoiled) {
+    if mark is :mirror(..) | :turn(..)
+        and mark.is_pinned(@whole.grid)
+        and mark.is_true_of(@spoiled) {
       mark.is_true_of(@whole)
     }
   } by {
@@ -94,6 +115,11 @@ pub fn NearMiss.only_destroys(self) -> Bool {
   }
 
   true
+}
+
+// Whether a glide that's there to find in the whole pattern doesn't fit the spoiled one.
+pub fn NearMiss.takes_glides(self) -> Bool {
+  gliding.shortest_glides(@whole).any(glide => not glide.is_right(@spoiled))
 }
 
 // The changed piece, in each of the block's repeats.
@@ -122,7 +148,7 @@ fn is_one_change(whole: Pattern, spoiled: Pattern, spot: Point) -> Bool {
     and differences(whole, spoiled).all(other => spoiled.fits(slide(other.minus(spot))))
 }
 
-// Every other kind of mark is just as right or wrong in one pattern as in the other.
+// Every other kind of mark but a glide is just as right or wrong in one pattern as in the other.
 fn changes_only(skill: Skill, whole: Pattern, spoiled: Pattern) -> Bool {
   claim if result and are_comparable(whole, spoiled) { differ_by_one_kind(whole, spoiled, skill) }
 

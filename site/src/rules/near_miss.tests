@@ -1,3 +1,4 @@
+import ./motion { Facing, matrix }
 import ./piece { Glaze, Outline, Piece }
 import ./point { origin, point }
 import ./samples { arrow, checkerboard, pin, plain, square_outline }
@@ -43,4 +44,29 @@ test "a pair is refused if the repeat grows as well" {
   for spot in arrows.grid.cells() { arrows = with_piece(arrows, spot, :ivory, arrow) }
   one_lopsided = with_piece(arrows, origin, :ivory, lopsided)
   expect NearMiss.of(arrows, one_lopsided, origin, level) is none
+}
+
+// Every other tile of the top row has the lopsided detail, and those between have it another way.
+fn alternating(facing: Facing) -> Pattern {
+  other = lopsided.map(corner => facing.apply(corner))
+  with_piece(with_piece(plain(), origin, :ivory, lopsided), pin(2, 0), :ivory, other)
+}
+
+const upside_down = matrix(-1, 0, 0, -1)
+const flipped = matrix(1, 0, 0, -1)
+
+test "a pair that trades its half turns for glides is caught" {
+  half_turn = Mark.turn(pin(1, 0), :half)
+  pair = NearMiss.of(alternating(upside_down), alternating(flipped), pin(2, 0), half_turn)
+    else panic("only half turns and glides change")
+  expect pair.keeps_within(:only_glides) and not pair.keeps_within(:nothing)
+  expect not pair.takes_glides()
+}
+
+test "a near miss for glides is refused if it makes a turn" {
+  glide = Mark.glide(origin, :level, 3600)
+  whole = alternating(flipped)
+  bare = with_piece(whole, pin(2, 0), :ivory, [])
+  expect NearMiss.of(whole, bare, pin(2, 0), glide)?.takes_glides() == true
+  expect NearMiss.of(whole, alternating(upside_down), pin(2, 0), glide) is none
 }

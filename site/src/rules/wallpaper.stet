@@ -1,9 +1,9 @@
 // Every repeating pattern belongs to one of just 17 families, the wallpaper groups.
 import json { Json }
+import ./gliding { has_flip }
 import ./grid { Slope }
 import ./mark { Mark }
 import ./survey { Survey }
-import ./symmetries
 
 // A case's name is the one that crystallographers use.
 pub table Wallpaper | summary: Str {
@@ -32,10 +32,10 @@ pub fn classify(survey: Survey) -> Wallpaper {
   slopes = survey.answers.filter_map(slope_of)
   finest = survey.answers.map(order_of).max() else 1
   match (finest, slopes.size) {
-    (1, 0) => if has_flip(survey) { :pg } else { :p1 }
+    (1, 0) => if has_flip(survey.pattern) { :pg } else { :p1 }
     (1, 1) => :cm
     (1, _) => :pm
-    (2, 0) => if has_flip(survey) { :pgg } else { :p2 }
+    (2, 0) => if has_flip(survey.pattern) { :pgg } else { :p2 }
     (2, 2) => if slopes[0] == slopes[1] { :pmg } else { :cmm }
     (2, _) => :pmm
     (3, 0) => :p3
@@ -54,10 +54,6 @@ fn slope_of(mark: Mark) -> Slope? {
 
 fn order_of(mark: Mark) -> Int {
   if mark is :turn(_, turn) { turn.order } else { 1 }
-}
-
-fn has_flip(survey: Survey) -> Bool {
-  symmetries.all(survey.pattern).any(motion => motion.facing.is_flipped())
 }
 
 // A third turn carries each mirror through its center onto the other two, so one slope will do.
