@@ -44,7 +44,7 @@ test "a rosette's own axis makes no mark, and a closer aim snaps" {
   drag_above_level(tab, 22.5)
   expect verdict(tab) == refusal and points(tab) == "20 points"
   tab.click("I've found them all")
-  expect tab.is_visible("You found 2 of 11") and verdict(tab) == []
+  expect tab.is_visible("You found 2 of 13") and verdict(tab) == []
 }
 
 test "the honeycomb's limit is tighter" {

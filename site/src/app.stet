@@ -6,7 +6,7 @@ import ./board/board { Board }
 import ./dialogs/help_dialog { HelpDialog }
 import ./dialogs/notebook_dialog { NotebookDialog }
 import ./panel/panel { Panel }
-import ./state/commands { Action, commands }
+import ./state/commands { Action }
 import ./state/hand
 import ./state/workshop
 
@@ -32,7 +32,7 @@ view Page() {
   <div
     class="workshop"
     class.marking={not workshop.is_finished}
-    on.keydown={if @listener.press(event, commands) is some(action) { run(action) }}
+    on.keydown={if @listener.press(event, commands.available) is some(action) { run(action) }}
     on.pointerup={hand.note_release(event)}
   >
     <Masthead/>

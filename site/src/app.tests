@@ -177,7 +177,7 @@ test "the drill goes on if the browser can't save" {
   drag(tab, (0.0, 0.0), (1.0, 0.0))
   expect points(tab) == "20 points"
   tab.click("I've found them all")
-  expect tab.is_visible("You found 2 of 11")
+  expect tab.is_visible("You found 2 of 13")
 }
 
 test "a double click on a dialog's button doesn't mark the board behind it" {

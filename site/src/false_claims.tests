@@ -34,7 +34,7 @@ test "a false line counts once, from any of its pins and in any repeat" {
   }
 
   tab.click("I've found them all")
-  expect tab.texts(css("#result")) == ["You found 0 of 11, and imagined {1 + Int(has_level)}"]
+  expect tab.texts(css("#result")) == ["You found 0 of 13, and imagined {1 + Int(has_level)}"]
   expect imagined(tab) == "1 {Int(has_level)} 0 0 0 0 0 0 0"
 }
 
@@ -57,7 +57,7 @@ test "false turns count by size and center, and false patches by their sides" {
   }
 
   tab.click("I've found them all")
-  expect tab.texts(css("#result")) == ["You found 0 of 11, and imagined 4"]
+  expect tab.texts(css("#result")) == ["You found 0 of 13, and imagined 4"]
   expect tab.count(css(".attempts .is-wrong")) == 6
   expect imagined(tab) == "0 0 0 0 1 0 2 0 1"
 }

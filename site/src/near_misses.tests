@@ -12,7 +12,7 @@ import ./state/progress { Progress }
 
 with test_tabs
 
-const first = Plan { lesson: :fresh(:p4m), seed: 36 }
+const first = Plan(:fresh(:p4m), 36)
 
 fn story(tab: BrowserTab) -> List<Text> { tab.texts(css(".trick h3, .trick p")) }
 

@@ -11,11 +11,13 @@ const first = Plan { lesson: :fresh(:p4m), seed: 36 }
 const upright = Mark.mirror(pin(0, 0), :upright)
 const false_quarter = Mark.turn(pin(1, 1), :quarter)
 
-test "finding all eleven by hand is flawless, and leads to a new pattern" {
+test "finding all thirteen by hand is flawless, and leads to a new pattern" {
   set_time_limit(120s)
   tab = open_page()
   for to in [(0.0, 1.0), (1.0, 0.0), (1.0, 1.0), (1.0, -1.0)] { drag(tab, (0.0, 0.0), to) }
   for to in [(2.0, 1.0), (2.0, -1.0)] { drag(tab, (1.0, 0.0), to) }
+  tab.click("Glide")
+  for to in [(0.5, 1.5), (1.5, 0.5)] { drag(tab, (0.5, 0.5), to) }
   tab.click("Quarter turn")
   for x in [0.0, 1.0] { click_at(tab, x, 0.0) }
   tab.click("Half turn")
@@ -23,7 +25,7 @@ test "finding all eleven by hand is flawless, and leads to a new pattern" {
   tab.click("Repeat")
   for (x, y) in [(0.0, 0.0), (2.0, 0.0), (1.0, 1.0)] { click_at(tab, x, y) }
   tab.click("I've found them all")
-  expect tab.is_visible("A flawless eye") and points(tab) == "110 of 110 points"
+  expect tab.is_visible("A flawless eye") and points(tab) == "130 of 130 points"
   expect tab.is_visible("Its family is p4m") and tab.is_focused(css("#result"))
 
   tab.click("Next pattern")
@@ -33,12 +35,11 @@ test "finding all eleven by hand is flawless, and leads to a new pattern" {
 
 test "a honeycomb's answers can all be marked by hand" {
   set_time_limit(120s)
-  plan = Plan { lesson: :fresh(:p6m), seed: 2 }
+  plan = Plan(:fresh(:p6m), 2)
   tab = open_at(plan)
-  survey = Survey(puzzle.make(plan).pattern, counts_glides: false)
-  for answer in survey.answers { make(tab, answer, :honeycomb) }
+  for answer in Survey(puzzle.make(plan).pattern).answers { make(tab, answer, :honeycomb) }
   tab.click("I've found them all")
-  expect tab.is_visible("A flawless eye") and points(tab) == "130 of 130 points"
+  expect tab.is_visible("A flawless eye") and points(tab) == "190 of 190 points"
 }
 
 test "the hint counts what's left, and is put away for the next pattern" {
@@ -93,7 +94,7 @@ test "finishing with no marks has to be confirmed" {
   expect tab.is_visible("Mirror")
   tab.click("I've found them all")
   tab.click("Finish")
-  expect tab.is_visible("You found 0 of 11")
+  expect tab.is_visible("You found 0 of 13")
 }
 
 test "a tab that's halfway through a mark follows another to the next pattern" {

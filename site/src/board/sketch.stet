@@ -1,7 +1,7 @@
 // Turns the places that she points at into a mark. Everything snaps to pins, which lie where the
 // bare grid could have a symmetry, so they give nothing away about the glazes.
 import ../making/vector { Vector, on_wall }
-import ../rules/grid { Grid, Slope, Turn }
+import ../rules/grid { Grid, Slope, Turn, axis }
 import ../rules/mark { Mark, Patch }
 import ../rules/point { Point, cell, point }
 import ./drawing { half_width }
@@ -12,7 +12,9 @@ const margin = 0.1
 // An outermost pin is the nearest however far out she points. Past this, she's giving a direction.
 const pin_reach = 0.45
 
-pub type Tool = mirror | turn(Turn) | repeat
+pub type Tool = mirror | glide | turn(Turn) | repeat
+
+pub fn Tool.draws_line(self) -> Bool { self is :mirror | :glide }
 
 // A mark that's under way, and the pins that it has so far.
 pub type Sketch { pub readonly tool: Tool, pub readonly pins: List<Point> = [] }
@@ -25,6 +27,11 @@ pub fn Sketch.preview(self, aim: Vector, grid: Grid) -> Mark? {
   match (@tool, @pins[..]) {
     (:turn(turn), _) => :turn(pin, turn)
     (:mirror, [through]) => :mirror(through, try slope_near(try @pull(aim, grid), grid))
+    (:glide, [through]) => {
+      slope = try slope_near(try @pull(aim, grid), grid)
+      reach = reach_near(aim, through, slope, grid)
+      if reach == 0 { none } else { :glide(through, slope, reach) }
+    }
     (:repeat, [first, second]) => {
       patch = Patch { corner: first, across: second.minus(first), down: pin.minus(second) }
       if patch.area() == 0 { none } else { :repeat(patch) }
@@ -33,21 +40,21 @@ pub fn Sketch.preview(self, aim: Vector, grid: Grid) -> Mark? {
   }
 }
 
-// Whether she's aiming a mirror along a line that's too far from any of the grid's.
+// Whether she's aiming a mirror or a glide along a line that's too far from any of the grid's.
 pub fn Sketch.is_astray(self, aim: Vector, grid: Grid) -> Bool {
   @pull(aim, grid) is some(pull) and slope_near(pull, grid) is none
 }
 
-// The step from a mirror's pin to her aim, unless she's pointing at that pin.
+// The step from a line's pin to her aim, unless she's pointing at that pin.
 fn Sketch.pull(self, aim: Vector, grid: Grid) -> Vector? {
-  (:mirror, [through]) = (@tool, @pins[..]) else return none
+  (:mirror | :glide, [through]) = (@tool, @pins[..]) else return none
   pull = aim - on_wall(through, grid)
   is_on_own_pin = nearest_pin(aim, grid) == through and pull.length() < pin_reach
   if is_on_own_pin { none } else { pull }
 }
 
 // Adds a pin, or takes back the last if it's chosen again. It returns the mark once that's whole.
-// An aim that's astray lets go of the mirror's pin.
+// An aim that makes no line lets go of the line's pin.
 pub fn Sketch.place(edit self, aim: Vector, grid: Grid) -> Mark? {
   if @preview(aim, grid) is some(mark) {
     @pins.clear()
@@ -55,13 +62,29 @@ pub fn Sketch.place(edit self, aim: Vector, grid: Grid) -> Mark? {
   }
 
   pin = nearest_pin(aim, grid)
-  if @pins.last() == pin or @is_astray(aim, grid) {
+  if @pins.last() == pin or (@tool.draws_line() and not @pins.is_empty()) {
     _ = @pins.pop()
   } else if @pins.is_empty() or (@tool == :repeat and @pins.size == 1) {
     @pins.push(pin)
   }
 
   none
+}
+
+// A slide ends at the board's pin on its line that's nearest to her aim, or the shorter way in a
+// tie. The distances are rounded, so that a tie doesn't hang on a float's last digit.
+fn reach_near(aim: Vector, through: Point, slope: Slope, grid: Grid) -> Int {
+  along = axis(grid, slope)?.along else panic("an aim snaps to its grid's slopes")
+  ends = pins_on_board(grid).filter(pin => along.cross(pin.minus(through)) == 0)
+  nearest = ends.min_by(
+    pin => (
+      (on_wall(pin, grid) - aim).length().round_to(6),
+      grid.length_squared(pin.minus(through)),
+    )
+  )
+
+  step = (nearest else panic("its own pin is on the line")).minus(through)
+  if along.x == 0 { step.y / along.y } else { step.x / along.x }
 }
 
 // An aim snaps to one of the grid's directions from up to a third of the way to the next.

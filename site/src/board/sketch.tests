@@ -1,9 +1,12 @@
 import random
 import ../making/maker
+import ../making/puzzle { Plan }
 import ../making/recipe { recipes }
 import ../making/vector { polar }
+import ../rules/pattern { Pattern }
 import ../rules/point { origin }
 import ../rules/samples { pin }
+import ../rules/skill { Skill, Weakness }
 import ../rules/survey { Survey }
 
 fn at(x: F64, y: F64) -> Vector { Vector { x, y } }
@@ -108,5 +111,80 @@ test "every answer can be marked with the board's pins" {
     }
 
     expect needed.all(place => pins_on_board(pattern.grid).has(place))
+  }
+}
+
+fn glide(from: Vector, to: Vector, grid: Grid) -> Mark? {
+  var sketch = Sketch(:glide)
+  expect sketch.place(from, grid) is none
+  preview = sketch.preview(to, grid)
+  expect sketch.place(to, grid) == preview and sketch.pins.is_empty()
+  preview
+}
+
+test "a slide ends at the nearest pin on its line, or the shorter way in a tie" {
+  cases: List<(Vector, Vector, Mark?)> = [
+    (at(0.5, 0.0), at(0.6, 0.9), :glide(pin(1, 0), :upright, cell)),
+    (at(0.0, 0.0), at(-0.76, 0.0), :glide(origin, :level, -cell)),
+    (at(0.0, 0.0), at(-0.75, 0.0), :glide(origin, :level, -cell / 2)),
+    (at(0.0, 0.0), at(0.75, 0.1), :glide(origin, :level, cell / 2)),
+    (at(0.0, 0.0), at(1.5, 1.0), :glide(origin, :falling, cell)),
+    (at(1.0, 0.0), at(9.0, 0.0), :glide(pin(2, 0), :level, cell)),
+    // In these, her first pin is the nearest on the line.
+    (at(0.5, 0.0), at(0.5, 0.2), none),
+    (at(0.0, 0.0), at(0.3, 0.2), none),
+    (at(2.0, 0.0), at(2.9, 0.0), none),
+  ]
+  for (from, to, expected) in cases { expect glide(from, to, :square) == expected }
+}
+
+test "a glide is aimed as a mirror is, and ends at the nearest pin along that line" (
+  grid: Grid,
+  which: u8,
+  reach: Reach,
+) {
+  through = pins_on_board(grid)[Int(which) % pins_on_board(grid).size]
+  from = on_wall(through, grid)
+  for degrees in 0..360 by 5 {
+    aim = from + polar(F64(reach) / 100.0, F64(degrees))
+    made = glide(from, aim, grid)
+    some(:mirror(_, slope)) = Sketch { tool: :mirror, pins: [through] }.preview(aim, grid) else {
+      expect made is none and Sketch { tool: :glide, pins: [through] }.is_astray(aim, grid)
+      continue
+    }
+
+    normal = polar(1.0, F64(slope.degrees + 90))
+    ends = pins_on_board(grid).filter(end => (on_wall(end, grid) - from).dot(normal).abs() < 0.001)
+    least = ends.map(end => (on_wall(end, grid) - aim).length()).min() else 0.0
+    nearest = ends.filter(end => (on_wall(end, grid) - aim).length() < least + 0.000001)
+    expected = nearest.min_by(end => grid.length_squared(end.minus(through)))
+    expect made.map(mark => through.plus(mark.slide_along(grid)))
+      == if expected == through { none } else { expected }
+  }
+}
+
+test "each glide to find can be dragged on the board, in either of a near miss's patterns" (
+  skill: Skill,
+  seed: u32,
+) {
+  set_time_limit(120s)
+  plan = Plan(:near_miss(Weakness { skill, slip: :missed }), seed)
+  pair = puzzle.make(plan).trick?.pair else panic("the search gave up")
+  for pattern in [pair.whole, pair.spoiled] { expect_glides_can_be_dragged(pattern) }
+}
+
+test "that holds for every recipe too" {
+  index = each(0..recipes.size)
+  for seed in 0..4 {
+    var rng = random.new(seed)
+    expect_glides_can_be_dragged(maker.make(recipes[index], edit rng).pattern)
+  }
+}
+
+fn expect_glides_can_be_dragged(pattern: Pattern) {
+  for answer in Survey(pattern).answers {
+    :glide(from, _, _) = answer else continue
+    to = from.plus(answer.slide_along(pattern.grid))
+    expect glide(on_wall(from, pattern.grid), on_wall(to, pattern.grid), pattern.grid) == answer
   }
 }

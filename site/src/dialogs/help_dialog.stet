@@ -5,7 +5,7 @@ import widgets/shortcuts
 import ../board/sketch { Tool }
 import ../panel/sign { Sign }
 import ../rules/round { points_per_answer }
-import ../state/commands { commands }
+import ../state/commands
 
 pub view HelpDialog(on.close) {
   <dialog.Dialog class="leaf" aria-label="How it works" on.close={on.close()}>
@@ -40,7 +40,7 @@ pub view HelpDialog(on.close) {
     </p>
     <h3>"Keys"</h3>
     <p class="muted">"On the board, the arrow keys move from pin to pin, and Enter chooses one."</p>
-    <div class="keys"><shortcuts.Sheet commands={commands}/></div>
+    <div class="keys"><shortcuts.Sheet commands={commands.available}/></div>
   </dialog.Dialog>
 }
 

@@ -21,6 +21,9 @@ pub fn Plan.new(lesson: Lesson, seed: u32) -> Plan {
   Plan { lesson, seed, edition: newest_edition }
 }
 
+// A pattern that was begun before the third edition has no glides to find, and no tool for them.
+pub fn Plan.counts_glides(self) -> Bool { @edition >= 3 }
+
 table gains_in(edition: u8) -> Gains {
   1     => :anything
   0..=2 => :only_glides

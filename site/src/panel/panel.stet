@@ -24,8 +24,8 @@ pub view Panel() {
       if workshop.shows_loss { <LossNotice/> }
       if trial.current is some(tested) {
         <VerdictCard tested={tested}/>
-      } else if trial.is_refused {
-        <RefusalCard/>
+      } else if trial.refused is some(tool) {
+        <RefusalCard tool={tool}/>
       } else if workshop.is_finished {
         <Family/>
       } else {

@@ -11,6 +11,17 @@ pub view Sign(tool: Tool) {
         <path d="M0 -11V11M4 -6L11 6H4Z" fill="none" stroke="currentColor" stroke-width="1.6"/>
         <path d="M-3.4 -8L-12 6.8H-3.4Z" fill="currentColor"/>
       }
+      :glide => {
+        <path
+          d="M0 -11V11"
+          fill="none"
+          stroke="currentColor"
+          stroke-width="1.6"
+          stroke-dasharray="4 2"
+        />
+        <path d="M4 -9.5L10 -1H4Z" fill="none" stroke="currentColor" stroke-width="1.6"/>
+        <path d="M-3.4 -0.5L-11.4 11H-3.4Z" fill="currentColor"/>
+      }
       :turn(turn) => <path d={symbols.badge(turn, Vector {}, 0.047)} fill="currentColor"/>
       :repeat => {
         <path d="M-6 -9H11L6 9H-11Z" fill="none" stroke="currentColor" stroke-width="1.6"/>

@@ -1,7 +1,7 @@
-.tools { display: grid; grid-template-columns: repeat(4, minmax(0, 1fr)); gap: 0.4rem }
+.tools { display: grid; grid-template-columns: repeat(12, minmax(0, 1fr)); gap: 0.4rem }
 
 button {
-  grid-column: span 2;
+  grid-column: span 6;
   height: auto;
   padding: 0.6rem 0.2rem;
   border: 1px solid var(--rule);
@@ -9,7 +9,8 @@ button {
   font-size: 1rem;
 }
 
-button.turn { grid-column: auto; flex-direction: column; gap: 0.1rem; padding: 0.45rem 0; font-size: 0.8rem }
+.with-glide button:not(.turn) { grid-column: span 4 }
+button.turn { grid-column: span 3; flex-direction: column; gap: 0.1rem; padding: 0.45rem 0; font-size: 0.8rem }
 button:hover { border-color: var(--primary) }
 button[aria-pressed="true"] { border-color: var(--primary); background: var(--primary); color: var(--primary-foreground) }
 
@@ -18,5 +19,6 @@ button[aria-pressed="true"] { border-color: var(--primary); background: var(--pr
 @media (max-width: 54rem) {
   .tools { display: flex; gap: 0.25rem }
   button, button.turn { flex: auto; flex-direction: column; gap: 0; min-width: 2.75rem; padding: 0.25rem 0; font-size: 0.75rem; line-height: 1.1; white-space: normal }
+  .with-glide button { flex: 1; justify-content: start; min-width: min-content }
   .instruction { min-height: 2.6em; font-size: 0.82rem; line-height: 1.3 }
 }

@@ -1,4 +1,5 @@
 // The card that says how the copy landed.
+import ../board/sketch { Tool }
 import ../board/tracing
 import ../rules/round { Attempt, Verdict }
 import ../state/trial { Trial }
@@ -43,10 +44,10 @@ pub view VerdictCard(tested: Trial) {
   </div>
 }
 
-pub view RefusalCard() {
+pub view RefusalCard(tool: Tool) {
   <div class="note verdict is-refused">
     <div role="alert">
-      <h3>"No mirror runs that way"</h3>
+      <h3>"No {if tool == :glide { "glide" } else { "mirror" }} runs that way"</h3>
       <p>"One star may fold along such a line, but the whole wall can't. Nothing was marked."</p>
     </div>
   </div>

@@ -8,7 +8,8 @@ import ../rules/skill { skill_for }
 
 pub fn tool_for(mark: Mark) -> Tool {
   match mark {
-    :mirror(..) | :glide(..) => :mirror
+    :mirror(..) => :mirror
+    :glide(..) => :glide
     :turn(_, turn) => :turn(turn)
     :repeat(_) => :repeat
   }

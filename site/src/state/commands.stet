@@ -1,11 +1,16 @@
 // The keys that work anywhere on the page.
 import widgets/shortcuts { Command }
 import ../board/sketch { Tool }
+import ./workshop
 
 pub type Action = pick_up(Tool) | put_down | toggle_marks | open_notebook | open_help
 
-pub const commands: List<Command<Action>> = [
+pub live available =
+  commands.filter(command => command.id != :pick_up(:glide) or workshop.counts_glides)
+
+const commands: List<Command<Action>> = [
   Command { id: :pick_up(:mirror), label: "Mirror", keys: "m" },
+  Command { id: :pick_up(:glide), label: "Glide", keys: "g" },
   Command { id: :pick_up(:repeat), label: "Repeat", keys: "r" },
   Command { id: :pick_up(:turn(:half)), label: "Half turn", keys: "2" },
   Command { id: :pick_up(:turn(:third)), label: "Third turn", keys: "3" },

@@ -60,6 +60,7 @@ task start_afresh {
 
 pub fn tidy_up() {
   interrupt()
+  if @sketch.tool == :glide and not workshop.counts_glides { pick_up(:mirror) }
   trial.clear()
   @shows_marks = true
   @chosen_spread = none
@@ -111,11 +112,11 @@ pub fn pointer_move(event: PointerEvent) {
 }
 
 // Once a press turns out to be a drag, it's no longer half of a double click, and no longer the
-// click that finishes a mirror.
+// click that finishes a line.
 fn begin_drag(held: Press) {
-  is_new_mirror = @sketch.tool == :mirror and held.purpose != :starts_mark
-  if is_new_mirror { @sketch = Sketch(:mirror) }
-  if is_new_mirror or held.purpose == :doubles_last { begin_press(held.pointer, held.from) }
+  is_new_line = @sketch.tool.draws_line() and held.purpose != :starts_mark
+  if is_new_line { @sketch = Sketch(@sketch.tool) }
+  if is_new_line or held.purpose == :doubles_last { begin_press(held.pointer, held.from) }
 }
 
 pub fn pointer_up(event: PointerEvent) {
@@ -124,8 +125,8 @@ pub fn pointer_up(event: PointerEvent) {
   @press = none
   @aim = place_of(event)
 
-  // Letting go off the board calls a mark off, unless it's a mirror, which only needs a direction.
-  if not is_on_board(place_of(event)) and @sketch.tool != :mirror {
+  // Letting go off the board calls a mark off, unless it's a line, which can run on past the edge.
+  if not is_on_board(place_of(event)) and not @sketch.tool.draws_line() {
     cancel()
   } else if held.purpose == :continues_mark or is_dragged(held, event) {
     place_pin()
@@ -158,7 +159,7 @@ pub fn place_pin() {
   was_covered = trial.is_copy_left
   trial.lift_copy()
   if was_covered or workshop.is_finished { return }
-  if @sketch.is_astray(place, workshop.grid) { trial.refuse() }
+  if @sketch.is_astray(place, workshop.grid) { trial.refuse(@sketch.tool) }
   if @sketch.place(place, workshop.grid) is some(mark) { trial.submit(mark) }
 }
 

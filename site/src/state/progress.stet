@@ -8,7 +8,8 @@ import ../rules/round { Round }
 import ../rules/survey { Survey }
 import ../rules/wallpaper { Wallpaper }
 
-// Everyone begins with the same cobalt rosettes.
+// Everyone begins with the same cobalt rosettes. Work that was saved with no plan is of their first
+// edition, and a first visit gets the newest.
 const first_plan = Plan { lesson: :fresh(:p4m), seed: 36 }
 
 // The saved text could have been edited by hand, and the judge's sums mustn't overflow.
@@ -29,7 +30,11 @@ pub type Progress {
 
 pub Progress is Json
 
-pub fn Progress.new() -> Progress { Progress {} }
+pub fn Progress.new() -> Progress {
+  claim result.plan.counts_glides()
+
+  Progress { plan: Plan(first_plan.lesson, first_plan.seed) }
+}
 
 // Each change names the pattern that it's for, since another tab may have moved on to the next.
 pub fn Progress.add_mark(edit self, plan: Plan, mark: Mark) {
@@ -99,6 +104,7 @@ pub fn Progress.move_on(edit self, seed: u32) {
   claim never panics
   claim if old @is_finished {
     @plan == Plan { lesson: @notebook.next_lesson(), seed, edition: newest_edition }
+      and @plan.counts_glides()
       and @marks.is_empty()
       and not @is_finished
   } else {

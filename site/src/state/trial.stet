@@ -1,4 +1,5 @@
 // The mark that's being tested with the transparent copy.
+import ../board/sketch { Tool }
 import ../board/tracing
 import ../rules/mark { Mark }
 import ../rules/round { Round }
@@ -14,8 +15,8 @@ pub data Trial { mark: Mark, occasion: Occasion }
 
 pub var current: Trial? = none
 
-// Her last mirror was aimed between the grid's directions, so there's no mark to test.
-pub var is_refused = false
+// The tool that she last aimed between the grid's directions, which left no mark to test.
+pub var refused: Tool? = none
 
 // How far the copy has moved, in percent.
 pub var progress = 0.0
@@ -59,9 +60,9 @@ pub fn submit(mark: Mark) {
   play(Trial { mark, occasion })
 }
 
-pub fn refuse() {
+pub fn refuse(tool: Tool) {
   clear()
-  @is_refused = true
+  @refused = tool
 }
 
 pub fn review(mark: Mark, on_twin: Bool = false) {
@@ -76,7 +77,7 @@ action play(trial: Trial) {
   restart if running
 
   (@current, @progress, @is_copy_shown, @has_landed) = (trial, 0.0, true, false)
-  @is_refused = false
+  @refused = none
   show_card()
   if not Window.matches_media("(prefers-reduced-motion: reduce)") {
     start = await Window.next_frame()
@@ -108,7 +109,7 @@ pub fn lift_copy() {
 pub fn clear() {
   lift_copy()
   @current = none
-  @is_refused = false
+  @refused = none
   @shows_twin = false
   show_card()
 }
