@@ -15,6 +15,7 @@
   --alarm: #ff2f92;
   --chalk: #ffe45e;
   --mint: #6dffb8;
+  --lilac: #c79bff;
 }
 
 html { background: var(--plaster) }

@@ -50,7 +50,7 @@ fn outcome(tool: Str, occasion: Occasion, clicks: Int) -> (Text?, Text) {
 
 test "a double click does just what one click does, with any tool" {
   set_time_limit(120s)
-  tool = each("Mirror", "Repeat", "Quarter turn")
+  tool = each("Mirror", "Glide", "Repeat", "Quarter turn")
   occasion = Occasion.all[each(0..Occasion.all.size)]
   expect outcome(tool, occasion, 2) == outcome(tool, occasion, 1)
 }

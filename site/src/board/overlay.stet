@@ -25,10 +25,15 @@ view Symbol(mark: Mark, look: Look) {
   <g
     class="symbol {look.name}"
     class.badge-sign={mark is :turn(..)}
+    class.glide={mark is :glide(..)}
     class.patch={mark is :repeat(_)}
   >
     <path class="edge" d={@path}/>
     <path class="line" d={@path}/>
+    if mark is :glide(..) and look != :echo {
+      arrow = symbols.slide_arrow(mark, workshop.grid)
+      <g class="slide"><path class="edge" d={arrow}/><path class="line" d={arrow}/></g>
+    }
   </g>
 }
 
@@ -82,7 +87,7 @@ pub view Draft() {
   }
 
   if hand.sketch.tool is not :turn(_) {
-    shown = if hand.preview is some(:mirror(..)) { hand.sketch.pins } else { @held }
+    shown = if hand.preview is some(:mirror(..) | :glide(..)) { hand.sketch.pins } else { @held }
     path = symbols.dots(shown, workshop.grid)
     <g class="pins held"><path class="edge" d={path}/><path class="line" d={path}/></g>
   }

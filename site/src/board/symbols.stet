@@ -19,6 +19,15 @@ pub fn path(mark: Mark, grid: Grid, badge_radius: F64) -> Text {
   }
 }
 
+// The arrow from a glide's pin to the end of its slide.
+pub fn slide_arrow(mark: Mark, grid: Grid) -> Text {
+  :glide(through, _, _) = mark else return ""
+  (tail, slide) = (on_wall(through, grid), on_wall(mark.slide_along(grid), grid))
+  tip = tail + slide
+  barb = polar(0.16, slide.degrees() + 180.0)
+  line([tail, tip]) + line([tip + barb.turned(-30.0), tip, tip + barb.turned(30.0)])
+}
+
 pub fn line(places: [Vector]) -> Text { "M{places.map(coordinates).join("L")}" }
 
 // These are the usual signs: a lens for a half turn, and else a polygon with a side for each turn.
@@ -56,19 +65,19 @@ fn circle(center: Vector, radius: F64) -> Text {
   "M{left}A{radii} 0 0 0 {right}A{radii} 0 0 0 {left}Z"
 }
 
-// The same mirror or turn in all the other repeats on the board.
+// The same mirror, glide or turn in all the other repeats on the board.
 pub fn echoes(mark: Mark, survey: Survey) -> List<Mark> {
   grid = survey.pattern.grid
   pins = pins_on_board(grid)
   others: List<Mark> = match mark {
-    :mirror(through, slope) => {
+    :mirror(through, slope) | :glide(through, slope, _) => {
       along = axis(grid, slope)?.along else return []
       var lines = Map.of(pins, pin => (along.cross(pin), pin))
       lines.swap_remove(along.cross(through))
-      lines.values().map(pin => Mark.mirror(pin, slope))
+      lines.values().map(pin => mark.shifted(pin.minus(through)))
     }
     :turn(center, turn) => pins.filter(pin => pin != center).map(pin => Mark.turn(pin, turn))
-    :glide(..) | :repeat(_) => []
+    :repeat(_) => []
   }
 
   others.filter(other => survey.includes(mark, other))

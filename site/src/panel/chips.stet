@@ -37,7 +37,7 @@ pub view MissedList(marks: List<Mark>) {
 }
 
 view Chip(mark: Mark, children: view()) {
-  slope: Slope? = if mark is :mirror(_, line) { line } else { none }
+  slope: Slope? = if mark is :mirror(_, line) | :glide(_, line, _) { line } else { none }
 
   <button
     aria-pressed={trial.tested_mark == mark}
@@ -48,7 +48,7 @@ view Chip(mark: Mark, children: view()) {
     }
   >
     if slope is some(slant) {
-      <Slant slope={slant}/>
+      <Slant slope={slant} is_dashed={mark is :glide(..)}/>
     } else {
       <Sign tool={wording.tool_for(mark)}/>
     }

@@ -31,8 +31,8 @@ pub view Sign(tool: Tool) {
   </svg>
 }
 
-// A small picture of a line, at the slant that it has on the board.
-pub view Slant(slope: Slope) {
+// A small picture of a line, at the slant that it has on the board. A glide's is dashed.
+pub view Slant(slope: Slope, is_dashed: Bool) {
   <svg viewBox="-12 -12 24 24" width="22" height="22" aria-hidden="true">
     <path
       d="M-11.5 0H11.5"
@@ -40,6 +40,7 @@ pub view Slant(slope: Slope) {
       fill="none"
       stroke="currentColor"
       stroke-width="3"
+      stroke-dasharray={if is_dashed { "5.6 3.1" } else { "none" }}
     />
   </svg>
 }

@@ -19,6 +19,6 @@ button[aria-pressed="true"] { border-color: var(--primary); background: var(--pr
 @media (max-width: 54rem) {
   .tools { display: flex; gap: 0.25rem }
   button, button.turn { flex: auto; flex-direction: column; gap: 0; min-width: 2.75rem; padding: 0.25rem 0; font-size: 0.75rem; line-height: 1.1; white-space: normal }
-  .with-glide button { flex: 1; justify-content: start; min-width: min-content }
+  .with-glide button { flex: 1; justify-content: start; min-width: min-content; padding-inline: 0.1rem }
   .instruction { min-height: 2.6em; font-size: 0.82rem; line-height: 1.3 }
 }
