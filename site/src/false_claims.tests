@@ -9,11 +9,11 @@ fn expect_false(tab: BrowserTab, headline: Str) {
   tab.press("escape")
 }
 
-// The notebook's column, from upright mirrors down to repeats.
+// The notebook's column, from upright mirrors down to glides.
 fn imagined(tab: BrowserTab) -> Text {
   tab.click("Notebook")
   List
-    .filled_by(9, i => {
+    .filled_by(10, i => {
       tab.texts(css("tbody tr:nth-child({i + 1}) td")).filter(text => text != "")[3]
     })
     .join(" ")
@@ -35,7 +35,7 @@ test "a false line counts once, from any of its pins and in any repeat" {
 
   tab.click("I've found them all")
   expect tab.texts(css("#result")) == ["You found 0 of 13, and imagined {1 + Int(has_level)}"]
-  expect imagined(tab) == "1 {Int(has_level)} 0 0 0 0 0 0 0"
+  expect imagined(tab) == "1 {Int(has_level)} 0 0 0 0 0 0 0 0"
 }
 
 test "false turns count by size and center, and false patches by their sides" {
@@ -59,5 +59,5 @@ test "false turns count by size and center, and false patches by their sides" {
   tab.click("I've found them all")
   expect tab.texts(css("#result")) == ["You found 0 of 13, and imagined 4"]
   expect tab.count(css(".attempts .is-wrong")) == 6
-  expect imagined(tab) == "0 0 0 0 1 0 2 0 1"
+  expect imagined(tab) == "0 0 0 0 1 0 2 0 1 0"
 }

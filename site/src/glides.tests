@@ -1,6 +1,9 @@
 // Marking glides. The first pattern has two, which run between its columns and between its rows.
 import test_tabs { BrowserTab, css, wait }
-import ./hands { click_at, drag, open_page, paths, point_at, points, settle, verdict }
+import ./hands { click_at, drag, open_at, open_page, paths, point_at, points, settle, verdict }
+import ./making/puzzle { Plan }
+import ./making/vector { polar }
+import ./rules/wallpaper { Wallpaper }
 
 with test_tabs
 
@@ -8,6 +11,24 @@ fn open_with_glide() -> BrowserTab {
   tab = open_page()
   tab.press("g")
   tab
+}
+
+// Drags out a mark and gives its card, and then lifts the copy.
+fn card(tab: BrowserTab, from: (F64, F64), to: (F64, F64)) -> List<Text> {
+  drag(tab, from, to)
+  words = verdict(tab)
+  tab.press("escape")
+  words
+}
+
+fn finish(tab: BrowserTab) -> Text {
+  tab.click("I've found them all")
+  tab.texts(css("#result")).join("")
+}
+
+fn notebook_row(tab: BrowserTab, number: Int) -> List<Text> {
+  if not tab.is_visible("Your eye") { tab.click("Notebook") }
+  tab.texts(css("tbody tr:nth-child({number}) td")).filter(text => text != "")
 }
 
 test "she sees the line and the slide as she aims, and again once it's found" {
@@ -53,4 +74,109 @@ test "a drag begins a new glide though a pin is held, and can be let go off the 
   wait(1s)
   drag(tab, (1.0, 0.5), (2.9, 0.5))
   expect verdict(tab)[0] == "Glide +10" and tab.texts(css(".attempts li")) == ["Glide +10"]
+}
+
+test "a glide earns 10 once, whichever repeat, direction or longer slide comes after" {
+  set_time_limit(120s)
+  tab = open_with_glide()
+  expect card(tab, (0.5, 0.0), (0.5, 1.0))[0] == "Glide +10"
+  expect card(tab, (-0.5, 1.0), (-0.5, 0.0))[0] == "Right, but nothing new"
+  expect card(tab, (0.5, -1.5), (0.5, 1.5))[0] == "Right, but nothing new"
+  tab.click("What's left?")
+  expect tab.is_visible("Still to find: 6 mirrors, 1 glide, 4 turns and the smallest repeat.")
+  expect finish(tab) == "You found 1 of 13" and points(tab) == "10 of 130 points"
+  for label in ["Notebook", "Sample book"] { tab.click(label) }
+  expect tab.is_visible("p4m 7%")
+}
+
+test "a longer glide earns 5, and is missed until the shortest earns the rest" {
+  set_time_limit(120s)
+  goes_on = each(false, true)
+  tab = open_with_glide()
+  expect card(tab, (-1.5, 0.5), (1.5, 0.5))[0] == "It glides, but isn't the shortest +5"
+  if goes_on {
+    expect card(tab, (0.0, -0.5), (1.0, -0.5))[0] == "Glide +5"
+    expect finish(tab) == "You found 1 of 13" and points(tab) == "10 of 130 points"
+  } else {
+    expect finish(tab) == "You found 0 of 13" and points(tab) == "5 of 130 points"
+    expect notebook_row(tab, 10) == ["Glide", "0", "2", "0", "Missing it"]
+  }
+}
+
+test "a glide along a mirror is right, but earns nothing and doesn't find the mirror" {
+  set_time_limit(120s)
+  tab = open_with_glide()
+  for _ in 0..2 {
+    words = card(tab, (0.0, -1.0), (0.0, 1.0))
+    expect words[0] == "Right, but it needs no slide"
+    expect words[1].starts_with("This line needs no slide")
+  }
+
+  expect points(tab) == "0 points" and paths(tab, "found") == 0
+  tab.click("Mirror")
+  expect card(tab, (0.0, 0.0), (0.0, 1.0))[0] == "Upright mirror +10"
+  tab.click("Glide")
+  expect card(tab, (0.0, 0.0), (0.0, 1.0))[0] == "Not a glide"
+  expect finish(tab) == "You found 1 of 13, and imagined 1"
+}
+
+test "false glides count by line and length, and a mirror on a glide's line is false too" {
+  set_time_limit(120s)
+  tab = open_with_glide()
+  expect card(tab, (0.5, 0.0), (0.5, 0.5))[0] == "Not a glide"
+  expect card(tab, (-0.5, 1.0), (-0.5, 0.5))[0] == "Not a glide"
+  expect card(tab, (0.5, -1.0), (0.5, 1.0))[0] == "Not a glide"
+  tab.click("Mirror")
+  words = card(tab, (0.5, 0.0), (0.5, 1.0))
+  expect words[0] == "Not an upright mirror" and words[1].contains("the Glide tool")
+  expect finish(tab) == "You found 0 of 13, and imagined 3"
+  expect notebook_row(tab, 10) == ["Glide", "0", "2", "2", "Unsure"]
+  expect notebook_row(tab, 1) == ["Upright mirror", "0", "1", "1", "Unsure"]
+}
+
+test "an aim between the grid's directions makes no glide, and nor does one with no slide" {
+  set_time_limit(120s)
+  tab = open_with_glide()
+  to = polar(1.5, -22.5)
+  expect card(tab, (0.0, 0.0), (to.x, to.y))[0] == "No glide runs that way"
+  drag(tab, (0.5, 0.0), (0.5, 0.2))
+  expect points(tab) == "0 points" and tab.stored(:local, "zellige") is none
+  expect tab.has_text(css("#instruction"), "Drag from a pin")
+}
+
+test "a pg pattern has two glides and its repeat to find" {
+  set_time_limit(120s)
+  tab = open_at(Plan(:fresh(:pg), 1))
+  expect tab.is_visible("Compass roses")
+  tab.click("Glide")
+  for y in [0.0, 0.5] { expect card(tab, (0.0, y), (1.0, y))[0] == "Glide +10" }
+  tab.click("Repeat")
+  for (x, y) in [(0.0, 0.0), (2.0, 0.0), (2.0, 1.0)] { click_at(tab, x, y) }
+  expect finish(tab) == "A flawless eye" and points(tab) == "30 of 30 points"
+}
+
+test "a honeycomb glides by half of its steps" {
+  set_time_limit(120s)
+  tab = open_at(Plan(:fresh(:p6m), 2))
+  expect tab.is_visible("Six-point stars")
+  tab.click("Glide")
+  expect card(tab, (0.25, 0.433), (0.75, 0.433))[0] == "Glide +10"
+  expect card(tab, (0.25, -0.433), (0.25, 0.433))[0] == "Glide +10"
+  expect card(tab, (0.25, 0.433), (1.25, 0.433))[0] == "Not a glide"
+  expect finish(tab) == "You found 2 of 19, and imagined 1"
+}
+
+test "glides add to the totals of the families that have them" {
+  (family, total) = each((Wallpaper.p4g, 13), (Wallpaper.pgg, 9), (Wallpaper.pmm, 9))
+  tab = open_at(Plan(:fresh(family), 1))
+  for label in ["I've found them all", "Finish"] { tab.click(label) }
+  expect tab.is_visible("You found 0 of {total}")
+}
+
+test "the brief and the help tell her of glides" {
+  tab = open_page()
+  expect tab.has_text(css(".brief"), "every mirror line, every glide, every center")
+  tab.click("How it works")
+  expect tab.texts(css(".kinds h3")) == ["Mirrors", "Glides", "Turns", "The repeat"]
+  expect tab.has_text(css(".keys"), "Glide") and not tab.has_text(css(".kinds"), "next pattern")
 }

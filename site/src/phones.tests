@@ -97,3 +97,26 @@ test "the line on lost work is in view, and moves neither the board nor a verdic
   tab.click("Dismiss")
   expect tab.count(css(".loss")) == 0 and tab.bounding_box(board) == before
 }
+
+test "a glide's verdict fits a small phone, and so does its review after finishing" {
+  set_time_limit(120s)
+  tab = open_page()
+  tab.resize(390, 664)
+  before = tab.bounding_box(board)
+  targets: List<Text> = [board, css(".verdict h3"), css(".verdict input")]
+  tab.click("Glide")
+  for (from, to, headline) in [
+    ((0.5, 0.0), (0.6, 0.9), "Glide +10"),
+    ((-1.5, 0.5), (1.5, 0.5), "It glides, but isn't the shortest +5"),
+    ((0.0, -1.0), (0.0, 1.0), "Right, but it needs no slide"),
+  ] {
+    drag(tab, from, to)
+    expect verdict(tab)[0] == headline and tab.bounding_box(board) == before
+    expect_in_window(tab, targets, 390, 664)
+  }
+
+  tab.click("I've found them all")
+  tab.click(css("section.missed button", text: "Glide"))
+  expect verdict(tab)[0] == "Glide"
+  expect_in_window(tab, targets, 390, 664)
+}

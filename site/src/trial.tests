@@ -38,7 +38,7 @@ test "a false mirror that's really a glide is called one" {
   set_time_limit(120s)
   tab = open_page()
   drag(tab, (0.5, 0.0), (0.5, 1.0))
-  expect verdict(tab)[1].ends_with("That's called a glide.")
+  expect verdict(tab)[1].ends_with("That's a glide, which the Glide tool marks.")
 }
 
 test "she can move the copy by hand, even while it's moving" {

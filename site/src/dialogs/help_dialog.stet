@@ -6,6 +6,7 @@ import ../board/sketch { Tool }
 import ../panel/sign { Sign }
 import ../rules/round { points_per_answer }
 import ../state/commands
+import ../state/workshop
 
 pub view HelpDialog(on.close) {
   <dialog.Dialog class="leaf" aria-label="How it works" on.close={on.close()}>
@@ -23,6 +24,11 @@ pub view HelpDialog(on.close) {
       <Kind tool={:mirror} title="Mirrors">
         "Drag from a pin along the line. The copy flips over it. Lines that run different ways "
         "are different mirrors, and so are two side by side that cross different pieces."
+      </Kind>
+      <Kind tool={:glide} title="Glides">
+        "Drag from a pin along the line, and stop where the slide ends. The copy flips and then "
+        "slides, as footprints do. Mark the shortest slide, on a line that isn't a mirror."
+        if not workshop.counts_glides { " You can mark these from your next pattern on." }
       </Kind>
       <Kind tool={:turn(:quarter)} title="Turns">
         "Choose how far to turn, and then a pin. Look between the stars as well as in them, and "

@@ -81,7 +81,9 @@ view Brief() {
     if workshop.puzzle.trick is none {
       <h3>"See it before you cut it"</h3>
       <p>
-        "Mark every mirror line, every center of a turn, and the smallest patch that repeats. "
+        "Mark every mirror line, "
+        if workshop.counts_glides { "every glide, " }
+        "every center of a turn, and the smallest patch that repeats. "
         "A transparent copy tests each one. Color counts as much as shape, and marking one "
         "repeat is enough."
       </p>

@@ -27,7 +27,7 @@ pub view VerdictCard(tested: Trial) {
           } else {
             {wording.praise(@outcome.verdict, tested.mark)}
           }
-          if @is_glide { " {wording.glide_note}" }
+          if @is_glide { " {wording.glide_note(workshop.counts_glides)}" }
         </p>
       }
     </div>

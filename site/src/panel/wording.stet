@@ -62,15 +62,20 @@ pub table complaint(fault: Fault) -> Text {
   :detail(_)           => "The inlays in the ringed pieces don't match. The copy's are drawn in dashes."
 }
 
-pub const glide_note = "It would fit if it also slid along the line. That's called a glide."
+pub table glide_note(has_tool: Bool) -> Str {
+  true  => "It would fit if it also slid along the line. That's a glide, which the Glide tool marks."
+  false => "It would fit if it also slid along the line. That's called a glide."
+}
 
 pub fn remaining(missed: [Mark]) -> Text {
   mirrors = missed.count(mark => mark is :mirror(..))
+  glides = missed.count(mark => mark is :glide(..))
   turns = missed.count(mark => mark is :turn(..))
   var parts = List<Text>()
   if mirrors > 0 { parts.push(mirrors.with_noun("mirror", "mirrors")) }
+  if glides > 0 { parts.push(glides.with_noun("glide", "glides")) }
   if turns > 0 { parts.push(turns.with_noun("turn", "turns")) }
-  if missed.size > mirrors + turns { parts.push("the smallest repeat") }
+  if missed.size > mirrors + glides + turns { parts.push("the smallest repeat") }
 
   last = parts.pop() else return "There's nothing left to find."
   if parts.is_empty() {
