@@ -84,7 +84,7 @@ test "she's told when she has seen through a near miss, and what its inlay does"
   )
 
   plan = near_miss(:quarter_turn, slip, 4)
-  tab = open_at(plan, marks: Survey(puzzle.make(plan).pattern).answers)
+  tab = open_at(plan, marks: Survey(puzzle.make(plan).pattern, counts_glides: false).answers)
   tab.click("I've found them all")
   expect story(tab)[0] == praise and story(tab)[1].ends_with(difference)
 }
@@ -123,6 +123,67 @@ test "a trap that she finishes with no points showed nothing, and its slip stays
     expect story(tab)[2] == "With no points here, the slip stays until you score on such a pattern."
   }
 
-  saved = json.decode<Progress>(tab.stored(:local, "zellige") else "")
-  expect saved.notebook.urgency(weakness) == if does_score { 0 } else { 3 }
+  expect saved_progress(tab).notebook.urgency(weakness) == if does_score { 0 } else { 3 }
+}
+
+fn saved_progress(tab: BrowserTab) -> Progress {
+  json.decode<Progress>(tab.stored(:local, "zellige") else "")
+}
+
+test "missed glides lead to a pattern whose twin has none, and finding those clears the slip" {
+  set_time_limit(120s)
+  weakness = Weakness { skill: :glide, slip: :missed }
+  tab = open_at(first, marks: Survey(puzzle.make(first).pattern, counts_glides: false).answers)
+  expect paths(tab, "echo") > 0 and paths(tab, "echo.badge-sign") == 0
+  tab.click("Half turn")
+  expect paths(tab, "echo") > 0 and paths(tab, "echo.badge-sign") == paths(tab, "echo")
+  tab.click("I've found them all")
+  expect tab.is_visible("You found 11 of 13") and paths(tab, "missed.glide") == 2
+  expect tab.texts(css("section.missed li")) == ["Glide", "Glide"]
+
+  tab.click("Next pattern")
+  plan = saved_progress(tab).plan
+  expect plan.lesson == :near_miss(weakness)
+  trick = puzzle.make(plan).trick else panic("it's a near miss")
+  answers = Survey(trick.shown()).answers
+  expect Survey(trick.twin()).answers == answers.filter(answer => answer is not :glide(..))
+  for answer in answers {
+    if answer is :glide(..) { make(tab, answer, trick.shown().grid) }
+  }
+
+  tab.click("I've found them all")
+  expect story(tab)[0] == "This time you saw it" and story(tab).size == 2
+  expect story(tab)[1].starts_with("You had missed a glide, so the circled piece creates all")
+  expect saved_progress(tab).notebook.urgency(weakness) == 0
+  tab.click("Test it on the twin")
+  expect verdict(tab)[0] == "Not a glide"
+}
+
+test "an imagined glide leads to a pattern that has none, though its twin does" {
+  answers = Survey(puzzle.make(first).pattern).answers
+  tab = open_at(first, marks: answers + [Mark.glide(pin(0, 0), :level, 3600)])
+  for label in ["I've found them all", "Next pattern", "I've found them all", "Finish"] {
+    tab.click(label)
+  }
+
+  expect story(tab)[1].starts_with("You had imagined a glide, so the circled piece destroys all")
+  expect paths(tab, "missed.glide") == 0
+  tab.click("Test it here")
+  expect verdict(tab)[0] == "Not a glide"
+  tab.click("Test it on the twin")
+  expect verdict(tab)[0] == "Glide"
+}
+
+// A slanted mirror always has glides beside it, and these third turns have none.
+test "a near miss's card says when glides come or go with it, unless they can't be marked" {
+  cases: List<(Skill, Slip, u8, List<Text>)> = [
+    (:slanted_mirror, :missed, 3, ["It creates glides too, which the twin doesn't have."]),
+    (:slanted_mirror, :imagined, 3, ["It destroys glides too, which the twin still has."]),
+    (:slanted_mirror, :imagined, 2, []),
+    (:third_turn, :missed, 3, []),
+  ]
+  (skill, slip, edition, expected) = cases[each(0..cases.size)]
+  tab = open_at(Plan { ..near_miss(skill, slip, 1), edition })
+  for label in ["I've found them all", "Finish"] { tab.click(label) }
+  expect story(tab).filter(line => line.contains("glide")) == expected
 }

@@ -52,7 +52,7 @@ test "the sample book shows each family that she has finished" {
 }
 
 test "starting over erases everything, once she has agreed" {
-  tab = open_at(first, marks: Survey(puzzle.make(first).pattern).answers)
+  tab = open_at(first, marks: Survey(puzzle.make(first).pattern, counts_glides: false).answers)
   tab.click("I've found them all")
   tab.click("Notebook")
   tab.click("Sample book")

@@ -8,11 +8,13 @@ import ../state/workshop
 pub view TrickCard(trick: Trick) {
   live skill = skill_for(trick.pair.mark)
   live showing = notebook.showing(Weakness { skill: @skill, slip: trick.slip }, workshop.round)
+  live takes_glides = workshop.counts_glides and @skill != :glide and trick.pair.takes_glides()
   live is_testing = trial.tested_mark == trick.pair.mark
 
   <div class="note trick">
     <h3>{headline(trick.slip, @showing)}</h3>
     <p>"{effect(trick.slip, @skill)} {difference(trick)}"</p>
+    if @takes_glides { <p>{side_effect(trick.slip)}</p> }
     if trick.slip == :imagined and @showing == :untested {
       <p>"With no points here, the slip stays until you score on such a pattern."</p>
     }
@@ -43,8 +45,15 @@ table headline(slip: Slip, showing: Showing) -> Str {
 
 table effect(slip: Slip, skill: Skill) -> Text {
   :missed   | :repeat => "You had missed the smallest repeat, so the circled piece creates a smaller one."
+  :missed   | :glide  => "You had missed a glide, so the circled piece creates all of those here."
+  :imagined | :glide  => "You had imagined a glide, so the circled piece destroys all of the twin's."
   :missed   | _       => "You had missed {skill.one}, so the circled piece creates one."
   :imagined | _       => "You had imagined {skill.one}, so the circled piece destroys one."
+}
+
+table side_effect(slip: Slip) -> Str {
+  :missed   => "It creates glides too, which the twin doesn't have."
+  :imagined => "It destroys glides too, which the twin still has."
 }
 
 fn difference(trick: Trick) -> Text {
