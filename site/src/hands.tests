@@ -77,8 +77,12 @@ pub fn make(tab: BrowserTab, mark: Mark, grid: Grid) {
 
 // Opens the page as if she had come to this pattern, with these marks made.
 pub fn open_at(plan: Plan, marks: [Mark] = []) -> BrowserTab {
+  open_with(json.fill(`{"plan": ?, "marks": ?}`, plan, marks))
+}
+
+pub fn open_with(saved: Str?) -> BrowserTab {
   tab = open_blank_tab()
-  tab.store(:local, "zellige", json.fill(`{"plan": ?, "marks": ?}`, plan, marks))
+  tab.store(:local, "zellige", saved)
   tab.visit("/")
   tab.set_frame_rate(5)
   tab

@@ -1,7 +1,7 @@
 // What comes back from the browser's storage.
-import test_tabs { BrowserTab, css, open_blank_tab }
+import test_tabs { css }
 import ./board/drawing { whole_board }
-import ./hands { drag, open_at, open_page, points }
+import ./hands { drag, open_at, open_page, open_with, points }
 import ./making/puzzle { Plan }
 import ./rules/notebook { Lesson }
 import ./rules/skill { Skill, Weakness }
@@ -48,14 +48,6 @@ test "agreeing to finish a pattern doesn't finish the one that another tab has m
 
 const loss = "Your saved work couldn't be read, so you're beginning afresh."
 
-fn open_with(saved: Str?) -> BrowserTab {
-  tab = open_blank_tab()
-  tab.store(:local, "zellige", saved)
-  tab.visit("/")
-  tab.set_frame_rate(5)
-  tab
-}
-
 test "she's told if her saved work can't be read, and new work takes its place" {
   set_time_limit(120s)
   tab = open_with("\{not json")
@@ -75,6 +67,7 @@ test "the line shows just when there's saved text that can't be read, until it's
     (`{"number": 3, "marks": [{"tu`, true),
     (`{"plan": {"lesson": {"fresh": "p5"}, "seed": 1}}`, true),
     (`{"marks": [{"turn": [{"x": 99999999, "y": 0}, "half"]}]}`, true),
+    (`{"marks": [{"glide": [{"x": 0, "y": 0}, "level", -9223372036854775808]}]}`, true),
   ]
   (saved, is_lost) = cases[each(0..cases.size)]
 
