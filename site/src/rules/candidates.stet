@@ -114,17 +114,21 @@ spec fn central_place(place: Point, grid: Grid) -> Point {
   Point { x: (place.x + cell).floor_mod(side) - cell, y: (place.y + cell).floor_mod(side) - cell }
 }
 
-// A right mirror or turn, on any pin of the wall, is a repeat of a right candidate.
+// A right mirror or turn, on any pin of the wall, is a repeat of a right candidate. A glide is a
+// repeat of one on a central pin.
 pub proof fn stand_for_every_pin(pattern: Pattern, mark: Mark) {
   require mark.is_pinned(pattern.grid), mark is not :repeat(_)
 
   spec candidate = central(mark, pattern.grid)
   claim candidate.is_true_of(pattern) == mark.is_true_of(pattern)
   claim if mark.is_true_of(pattern) {
-    is_candidate(candidate, pattern.grid) and candidate.says_all_of(mark, pattern)
+    candidate.says_all_of(mark, pattern) and match candidate {
+      :glide(pin, _, _) => is_central_pin(pin, pattern.grid)
+      else => is_candidate(candidate, pattern.grid)
+    }
   }
 
-  if mark is :mirror(pin, _) | :turn(pin, _) {
+  if mark is :mirror(pin, _) | :glide(pin, _, _) | :turn(pin, _) {
     near = at(central_place(pin, pattern.grid))
     (there, back) = (near.minus(at(pin)), at(pin).minus(near))
     staying_put_fits(pattern)

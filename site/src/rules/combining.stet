@@ -1,5 +1,6 @@
 // Lemmas about how a pattern's symmetries combine to make others.
 import ./exact { Place, at }
+import ./grid { Axis, Grid }
 import ./mark { Mark }
 import ./motion { Facing, matrix, unturned }
 import ./pattern { Pattern }
@@ -76,17 +77,29 @@ proof fn places_chain(
   }
 }
 
-// Whole blocks make no difference to whether a slide fits.
-pub proof fn slides_wrap(pattern: Pattern, step: Place) {
-  spec home = at(step.home(pattern.grid))
-  claim pattern.repeats_by(step) == pattern.repeats_by(home)
+// Whole blocks make no difference to whether a shift fits.
+pub proof fn shifts_wrap(pattern: Pattern, facing: Facing, shift: Place) {
+  spec home = at(shift.home(pattern.grid))
+  claim pattern.has_symmetry(facing, shift) == pattern.has_symmetry(facing, home)
 
-  unfold pattern.has_symmetry(unturned, step)
-  unfold pattern.has_symmetry(unturned, home)
+  unfold pattern.has_symmetry(facing, shift)
+  unfold pattern.has_symmetry(facing, home)
   prove every place: Place {
-    place.faced(unturned).plus(step).home(pattern.grid)
-      == place.faced(unturned).plus(home).home(pattern.grid)
+    place.faced(facing).plus(shift).home(pattern.grid)
+      == place.faced(facing).plus(home).home(pattern.grid)
+  } by {
+    sums_wrap(pattern.grid, place.faced(facing), shift)
   }
+}
+
+proof fn sums_wrap(grid: Grid, place: Place, shift: Place) {
+  claim place.plus(shift).home(grid) == place.plus(at(shift.home(grid))).home(grid)
+}
+
+pub proof fn slides_wrap(pattern: Pattern, step: Place) {
+  claim pattern.repeats_by(step) == pattern.repeats_by(at(step.home(pattern.grid)))
+
+  shifts_wrap(pattern, unturned, step)
 }
 
 pub proof fn staying_put_fits(pattern: Pattern) { claim pattern.repeats_by(Place {}) }
@@ -133,19 +146,32 @@ pub proof fn slides_scale(pattern: Pattern, step: Place, count: Int) {
   }
 }
 
-// A flip or a turn that fits at one pin fits at the matching pin of another repeat: slide back,
-// pivot, and slide forward again.
-pub proof fn pivots_repeat(pattern: Pattern, facing: Facing, pin: Place, step: Place) {
-  require pattern.pivots(facing, pin), pattern.repeats_by(step)
-  claim pattern.pivots(facing, pin.plus(step))
+// A symmetry that fits in one repeat fits in another: slide back, make it, and slide forward again.
+proof fn symmetries_repeat(pattern: Pattern, facing: Facing, shift: Place, step: Place) {
+  require pattern.has_symmetry(facing, shift), pattern.repeats_by(step)
+  claim pattern.has_symmetry(facing, shift.plus(step).minus(step.faced(facing)))
 
   back = step.times(-1)
-  shift = pin.minus(pin.faced(facing))
   slides_reverse(pattern, step)
   symmetries_chain(pattern, unturned, back, facing, shift, facing)
   symmetries_chain(pattern, facing, back.faced(facing).plus(shift), unturned, step, facing)
   prove back.faced(facing).plus(shift).faced(unturned).plus(step)
-    == pin.plus(step).minus(pin.plus(step).faced(facing))
+    == shift.plus(step).minus(step.faced(facing))
+}
+
+pub proof fn pivots_repeat(pattern: Pattern, facing: Facing, pin: Place, step: Place) {
+  require pattern.pivots(facing, pin), pattern.repeats_by(step)
+  claim pattern.pivots(facing, pin.plus(step))
+
+  symmetries_repeat(pattern, facing, pin.minus(pin.faced(facing)), step)
+}
+
+pub proof fn glides_repeat(pattern: Pattern, line: Axis, pin: Place, reach: Int, step: Place) {
+  require pattern.glides(line, pin, reach), pattern.repeats_by(step)
+  claim pattern.glides(line, pin.plus(step), reach)
+
+  shift = pin.minus(pin.faced(line.flip)).plus(at(line.along).times(reach))
+  symmetries_repeat(pattern, line.flip, shift, step)
 }
 
 // A center that has both a half turn and a third turn has a sixth.

@@ -6,7 +6,9 @@ import ./point { cell }
 import ./samples { checkerboard, half, pin, plain, stripes }
 
 fn lengths(pattern: Pattern, slope: Slope, pins: [Point]) -> List<Int?> {
-  shortest_slides(pattern, slope, pins).map(reach => reach.map(steps => steps.abs()))
+  line = axis(pattern.grid, slope) else return pins.map(_ => none)
+  shifts = shifts_after(pattern, slope)
+  pins.map(place => shortest_slide(pattern, slope, line, place, shifts).map(reach => reach.abs()))
 }
 
 test "a checkerboard glides between its columns, and plain tiles between their diagonals" {

@@ -139,6 +139,17 @@ pub spec fn Mark.is_same_claim(self, other: Mark, pattern: Pattern) -> Bool {
   }
 }
 
+// Whether both are mirrors or glides on one line, or on two that a slide that fits brings together.
+pub spec fn Mark.shares_line_with(self, other: Mark, pattern: Pattern) -> Bool {
+  (line_of(self), line_of(other)) is (some((here, slope)), some((there, other_slope)))
+    and slope == other_slope
+    and is_same_line(here, there, slope, pattern)
+}
+
+pub spec fn line_of(mark: Mark) -> (Point, Slope)? {
+  if mark is :mirror(through, slope) | :glide(through, slope, _) { (through, slope) } else { none }
+}
+
 // Whether a slide that fits takes the line through one place onto that through the other.
 pub spec fn is_same_line(here: Point, there: Point, slope: Slope, pattern: Pattern) -> Bool {
   match axis(pattern.grid, slope) {
@@ -151,7 +162,13 @@ pub spec fn is_same_line(here: Point, there: Point, slope: Slope, pattern: Patte
 pub spec fn length(reach: Int) -> Int { max(reach, -reach) }
 
 // Whether it's a glide along a true mirror, where the flip fits without any slide.
+pub spec fn Mark.is_along_mirror(self, pattern: Pattern) -> Bool {
+  self is :glide(through, slope, _) and Mark.mirror(through, slope).is_true_of(pattern)
+}
+
 pub fn Mark.needs_no_slide(self, pattern: Pattern) -> Bool {
+  claim result == @is_along_mirror(pattern)
+
   self is :glide(through, slope, _) and Mark.mirror(through, slope).is_right(pattern)
 }
 

@@ -2,7 +2,7 @@
 import ./mark { Mark }
 import ./point { Point }
 import ./sameness
-import ./survey { Survey }
+import ./survey { Survey, is_listed }
 import ./wages { is_said, owed, paid, total_owed }
 
 pub const points_per_answer = 10
@@ -16,7 +16,7 @@ pub data Attempt { mark: Mark, verdict: Verdict, points: Int = 0 }
 
 pub type Round { pub readonly survey: Survey, pub readonly attempts: List<Attempt> }
   claim every attempt in @attempts { attempt.points >= 0 }
-  claim every attempt in @attempts { attempt.verdict != :wrong or attempt.points == 0 }
+  claim every attempt in @attempts { attempt.verdict is :found | :partial or attempt.points == 0 }
   claim every attempt in @attempts {
     (attempt.verdict != :wrong) == attempt.mark.is_true_of(@survey.pattern)
   }
@@ -25,6 +25,9 @@ pub type Round { pub readonly survey: Survey, pub readonly attempts: List<Attemp
     paid(answer, @attempts, @survey.pattern) == owed(answer, @attempts, @survey.pattern)
   }
   // Nothing else has paid anything.
+  claim every attempt in @attempts {
+    attempt.points == 0 or is_listed(attempt.mark, @survey.answers, @survey.pattern)
+  }
   claim @attempts.sum(attempt => attempt.points) == total_owed(@attempts, @survey)
 
 pub fn Round.new(take survey: Survey) -> Round { Round { survey, attempts: [] } }
@@ -46,7 +49,7 @@ pub fn Round.submit(edit self, mark: Mark) -> Attempt {
 
   // A glide along a true mirror earns nothing.
   claim (result.verdict == :needless)
-    == (mark.is_true_of(@survey.pattern) and mark.needs_no_slide(@survey.pattern))
+    == (mark.is_true_of(@survey.pattern) and mark.is_along_mirror(@survey.pattern))
 
   // Another right mark is old news exactly when an earlier one has said all of it, and then earns
   // nothing.
@@ -91,7 +94,10 @@ fn Round.judge(self, mark: Mark) -> Attempt {
   claim wages.is_fair(result, @attempts, @survey)
 
   if not mark.is_right(@survey.pattern) { return Attempt { mark, verdict: :wrong } }
-  if mark.needs_no_slide(@survey.pattern) { return Attempt { mark, verdict: :needless } }
+  if mark.needs_no_slide(@survey.pattern) {
+    proof survey.needless_glides_are_unlisted(@survey, mark)
+    return Attempt { mark, verdict: :needless }
+  }
 
   prove every i, answer in @survey.answers {
     if mark.says_all_of(answer, @survey.pattern) { answer.says_all_of(mark, @survey.pattern) }
@@ -204,4 +210,51 @@ pub proof fn full_points_take_every_answer(round: Round) {
   claim (round.points() == round.most_points()) == round.missed().is_empty()
 
   wages.ten_each_at_most(round.survey.answers, round.attempts, round.survey.pattern)
+}
+
+// Whatever else she has marked, making each of the answers brings her to full points.
+pub proof fn full_points_can_be_reached(round: Round) {
+  require every answer in round.survey.answers {
+    any attempt in round.attempts { attempt.mark == answer }
+  }
+
+  claim round.points() == round.most_points()
+
+  full_points_take_every_answer(round)
+  prove every answer in round.survey.answers {
+    answer.says_all_of(answer, round.survey.pattern)
+  } by {
+    sameness.says_all_of_itself(round.survey.pattern, answer)
+  }
+}
+
+// No line pays more than 10, in all its repeats, as a mirror and a glide together.
+pub proof fn no_line_pays_twice(round: Round, line: Mark) {
+  spec pattern = round.survey.pattern
+  claim wages.paid_on_line(line, round.attempts, pattern) <= 10
+
+  answers = round.survey.answers
+  prove every attempt in round.attempts {
+    every answer in answers {
+      if attempt.mark.shares_line_with(line, pattern)
+          and answer.says_all_of(attempt.mark, pattern) {
+        answer.shares_line_with(line, pattern)
+      }
+    }
+  } by {
+    sameness.sharing_chains(pattern, answer, attempt.mark, line)
+  }
+
+  // At most one answer is on the line, and all that's paid there is paid for that one.
+  if answers.find_where(answer => answer.shares_line_with(line, pattern)) is some(i) {
+    prove every j, answer in answers {
+      if answer.shares_line_with(line, pattern) { j == i }
+    } by {
+      sameness.sharing_chains(pattern, answers[i], line, answer)
+      survey.lines_are_listed_once(round.survey, i, j)
+    }
+
+    prove wages.paid_on_line(line, round.attempts, pattern)
+      <= paid(answers[i], round.attempts, pattern)
+  }
 }

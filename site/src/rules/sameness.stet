@@ -1,8 +1,10 @@
 // Lemmas about when two marks are the same find, or the same claim.
-import ./combining { pivots_repeat, slides_add, slides_reverse, slides_wrap, staying_put_fits }
+import ./combining {
+  glides_repeat, pivots_repeat, slides_add, slides_reverse, slides_wrap, staying_put_fits,
+}
 import ./exact { Place, at }
 import ./grid { Axis, Grid, Slope, axis, turning }
-import ./mark { Mark }
+import ./mark { Mark, is_same_line, length, line_of }
 import ./pattern { Pattern }
 import ./point { Point }
 import ./symmetries { are_slides_of }
@@ -110,10 +112,97 @@ proof fn lines_reverse(pattern: Pattern, through: Place, along: Place) {
   }
 }
 
+// Two lines that are both repeats of a third are repeats of each other.
+pub proof fn lines_meet(pattern: Pattern, a: Point, b: Point, shared: Point, slope: Slope) {
+  require is_same_line(a, shared, slope, pattern), is_same_line(b, shared, slope, pattern)
+  claim is_same_line(a, b, slope, pattern) and is_same_line(b, a, slope, pattern)
+
+  (from_a, from_b) = (at(shared).minus(at(a)), at(shared).minus(at(b)))
+  if axis(pattern.grid, slope) is some(line) {
+    lines_reverse(pattern, from_b, at(line.along))
+    lines_chain(pattern, from_a, from_b.times(-1), at(line.along))
+    lines_reverse(pattern, at(b).minus(at(a)), at(line.along))
+  } else {
+    slides_reverse(pattern, from_b)
+    slides_add(pattern, from_a, from_b.times(-1))
+    slides_reverse(pattern, at(b).minus(at(a)))
+  }
+}
+
+pub proof fn sharing_chains(pattern: Pattern, first: Mark, middle: Mark, last: Mark) {
+  claim if first.shares_line_with(middle, pattern)
+      and (middle.shares_line_with(last, pattern) or last.shares_line_with(middle, pattern)) {
+    first.shares_line_with(last, pattern)
+  }
+
+  if (line_of(first), line_of(middle), line_of(last))
+      is (some((a, slope)), some((b, _)), some((c, _))) {
+    same_claim_as_itself(pattern, :mirror(c, slope))
+    if is_same_line(b, c, slope, pattern) { lines_meet(pattern, b, c, c, slope) }
+    if is_same_line(a, b, slope, pattern) and is_same_line(c, b, slope, pattern) {
+      lines_meet(pattern, a, c, b, slope)
+    }
+  }
+}
+
+// A line glides just as its repeats do, wherever it's pinned. A mirror is a glide of no length.
+pub proof fn lines_glide_alike(
+  pattern: Pattern,
+  here: Point,
+  there: Point,
+  slope: Slope,
+  reach: Int,
+) {
+  require is_same_line(here, there, slope, pattern)
+  claim if axis(pattern.grid, slope) is some(line) {
+    pattern.glides(line, at(here), reach) == pattern.glides(line, at(there), reach)
+  }
+
+  line = axis(pattern.grid, slope) else return
+  lines_reverse(pattern, at(there).minus(at(here)), at(line.along))
+  glides_carry_over(pattern, slope, line, at(here), at(there), reach)
+  glides_carry_over(pattern, slope, line, at(there), at(here), reach)
+}
+
+proof fn glides_carry_over(
+  pattern: Pattern,
+  slope: Slope,
+  line: Axis,
+  here: Place,
+  there: Place,
+  reach: Int,
+) {
+  require axis(pattern.grid, slope) == line, pattern.reaches_line(there.minus(here), at(line.along))
+  claim if pattern.glides(line, here, reach) { pattern.glides(line, there, reach) }
+
+  if not pattern.glides(line, here, reach) { return }
+  prove every step: Place {
+    if pattern.repeats_by(step) and at(line.along).cross(there.minus(here).minus(step)) == 0 {
+      pattern.glides(line, there, reach)
+    }
+  } by {
+    glides_repeat(pattern, line, here, reach, step)
+    pins_on_a_line_flip_alike(pattern.grid, slope, line, here.plus(step), there)
+  }
+}
+
+proof fn pins_on_a_line_flip_alike(
+  grid: Grid,
+  slope: Slope,
+  line: Axis,
+  here: Place,
+  there: Place,
+) {
+  require axis(grid, slope) == line, at(line.along).cross(there.minus(here)) == 0
+  claim here.minus(here.faced(line.flip)) == there.minus(there.faced(line.flip))
+}
+
 spec fn is_moved(mark: Mark, other: Mark, step: Place) -> Bool {
   match (mark, other) {
     (:mirror(here, slope), :mirror(there, same)) =>
       slope == same and at(there) == at(here).plus(step)
+    (:glide(here, slope, reach), :glide(there, same, as_far)) =>
+      slope == same and reach == as_far and at(there) == at(here).plus(step)
     (:turn(here, turn), :turn(there, same)) => turn == same and at(there) == at(here).plus(step)
     (:repeat(patch), :repeat(moved)) => patch.across == moved.across and patch.down == moved.down
     else => false
@@ -127,6 +216,10 @@ pub proof fn repeats_are_right(pattern: Pattern, mark: Mark, other: Mark, step: 
 
   if mark is :mirror(pin, slope) and axis(pattern.grid, slope) is some(line) {
     pivots_repeat(pattern, line.flip, at(pin), step)
+  }
+
+  if mark is :glide(pin, slope, reach) and axis(pattern.grid, slope) is some(line) {
+    glides_repeat(pattern, line, at(pin), reach, step)
   }
 
   // A turn pivots on its pin just as a flip does.
@@ -153,7 +246,8 @@ pub proof fn saying_chains(pattern: Pattern, first: Mark, second: Mark, third: M
   require first.says_all_of(second, pattern), second.says_all_of(third, pattern)
   claim first.says_all_of(third, pattern)
 
-  if (first, second, third) is (:mirror(a, slope), :mirror(b, _), :mirror(c, _))
+  if (line_of(first), line_of(second), line_of(third))
+        is (some((a, slope)), some((b, _)), some((c, _)))
       and axis(pattern.grid, slope) is some(line) {
     lines_chain(pattern, at(b).minus(at(a)), at(c).minus(at(b)), at(line.along))
   }
@@ -169,10 +263,9 @@ pub proof fn overlaps_nest(pattern: Pattern, first: Mark, second: Mark, shared: 
   require first.says_all_of(shared, pattern), second.says_all_of(shared, pattern)
   claim first.says_all_of(second, pattern) or second.says_all_of(first, pattern)
 
-  if (first, second, shared) is (:mirror(a, slope), :mirror(b, _), :mirror(c, _))
-      and axis(pattern.grid, slope) is some(line) {
-    lines_reverse(pattern, at(c).minus(at(b)), at(line.along))
-    lines_chain(pattern, at(c).minus(at(a)), at(b).minus(at(c)), at(line.along))
+  if (line_of(first), line_of(second), line_of(shared))
+      is (some((a, slope)), some((b, _)), some((c, _))) {
+    lines_meet(pattern, a, b, c, slope)
   }
 
   if (first, second, shared) is (:turn(a, _), :turn(b, _), :turn(c, _)) {
@@ -181,13 +274,20 @@ pub proof fn overlaps_nest(pattern: Pattern, first: Mark, second: Mark, shared: 
   }
 }
 
-// Saying all of another goes both ways, unless the other is a coarser turn or a larger patch.
+// Saying all of another goes both ways, unless the other is a coarser turn, a longer glide or a
+// larger patch.
 pub proof fn saying_reverses(pattern: Pattern, mark: Mark, other: Mark) {
   require mark.says_all_of(other, pattern)
   claim other.says_all_of(mark, pattern) or match (mark, other) {
     (:turn(_, turn), :turn(_, coarser)) => coarser.order < turn.order
+    (:glide(_, _, reach), :glide(_, _, longer)) => length(longer) > length(reach)
     (:repeat(patch), :repeat(larger)) => larger.exact_area() > patch.exact_area()
     else => false
+  }
+
+  if (line_of(mark), line_of(other)) is (some((a, slope)), some((b, _)))
+      and axis(pattern.grid, slope) is some(line) {
+    lines_reverse(pattern, at(b).minus(at(a)), at(line.along))
   }
 
   if (mark, other) is (:turn(a, _), :turn(b, _)) { slides_reverse(pattern, at(b).minus(at(a))) }
@@ -204,12 +304,12 @@ pub proof fn claims_never_overlap(pattern: Pattern, first: Mark, second: Mark, s
   require first.is_same_claim(shared, pattern), second.is_same_claim(shared, pattern)
   claim first.is_same_claim(second, pattern)
 
-  if (first, second, shared) is (:mirror(a, slope), :mirror(b, _), :mirror(c, _))
-      and axis(pattern.grid, slope) is some(line) {
-    lines_reverse(pattern, at(c).minus(at(b)), at(line.along))
-    lines_chain(pattern, at(c).minus(at(a)), at(b).minus(at(c)), at(line.along))
-  } else if (first, second, shared)
-      is (:mirror(a, _) | :turn(a, _), :mirror(b, _) | :turn(b, _), :mirror(c, _) | :turn(c, _)) {
+  if (line_of(first), line_of(second), line_of(shared))
+      is (some((a, slope)), some((b, _)), some((c, _))) {
+    lines_meet(pattern, a, b, c, slope)
+  }
+
+  if (first, second, shared) is (:turn(a, _), :turn(b, _), :turn(c, _)) {
     slides_reverse(pattern, at(c).minus(at(b)))
     slides_add(pattern, at(c).minus(at(a)), at(b).minus(at(c)))
   }

@@ -2,10 +2,10 @@
 import ./candidates { is_finer }
 import ./combining
 import ./exact { at }
-import ./gliding
+import ./gliding { is_glide_to_find, is_shortest_glide }
 import ./grid { Slope, axis }
 import ./lattice
-import ./mark { Mark, is_same_line }
+import ./mark { Mark, is_same_line, line_of }
 import ./motion { Motion }
 import ./pattern { Pattern }
 import ./point { Point }
@@ -31,9 +31,16 @@ pub type Survey {
   claim are_right(@answers, @pattern)
   // No two are the same find.
   claim are_distinct(@answers, @pattern)
-  // Each right mark on a pin belongs to one of them, and so no patch is smaller than theirs.
+  // No glide is listed that's along a mirror or has a shorter slide, or if glides don't count.
+  claim every answer in @answers {
+    if answer is :glide(..) { @counts_glides and is_shortest_glide(answer, @pattern) }
+  }
+  // Each right mark on a pin belongs to one of them, and so no patch is smaller than theirs. That
+  // leaves out a glide along a mirror, or where glides don't count.
   claim every mark: Mark {
-    if mark.is_pinned(@pattern.grid) and mark.is_true_of(@pattern) {
+    if mark.is_pinned(@pattern.grid)
+        and mark.is_true_of(@pattern)
+        and (mark is not :glide(..) or (@counts_glides and is_glide_to_find(mark, @pattern))) {
       is_listed(mark, @answers, @pattern)
     }
   }
@@ -56,7 +63,7 @@ pub spec fn is_listed(mark: Mark, answers: [Mark], pattern: Pattern) -> Bool {
 
 pub fn Survey.new(take pattern: Pattern, counts_glides: Bool = true) -> Survey {
   require not pattern.pieces.is_empty()
-  claim identical(result.pattern, old pattern)
+  claim identical(result.pattern, old pattern) and result.counts_glides == counts_glides
 
   slides = symmetries.slides(pattern)
   var answers = mirrors_and_turns(pattern, slides)
@@ -66,20 +73,92 @@ pub fn Survey.new(take pattern: Pattern, counts_glides: Bool = true) -> Survey {
 }
 
 fn glides(pattern: Pattern, slides: [Point]) -> List<Mark> {
+  proved require symmetries.are_slides_of(pattern, slides), not pattern.pieces.is_empty()
+  claim are_right(result, pattern) and are_distinct(result, pattern)
+  claim every answer in result { is_shortest_glide(answer, pattern) }
+  claim every mark: Mark {
+    if mark.is_pinned(pattern.grid) and is_glide_to_find(mark, pattern) {
+      is_listed(mark, result, pattern)
+    }
+  }
+
+  marks = gliding.shortest_glides(pattern)
   var answers = List<Mark>()
-  for mark in gliding.shortest_glides(pattern) {
-    if not answers.any(answer => includes(answer, mark, pattern, slides)) { answers.push(mark) }
+  for i, mark in marks {
+    invariant every answer in answers { marks.has(answer) }
+    invariant are_distinct(answers, pattern)
+    invariant every tried in marks[..i] { is_listed(tried, answers, pattern) }
+
+    if answers.any(answer => includes(answer, mark, pattern, slides)) { continue }
+    prove every answer in answers { not mark.says_all_of(answer, pattern) } by {
+      shortest_says_most(pattern, answer, mark)
+    }
+
+    proof sameness.says_all_of_itself(pattern, mark)
+    answers.push(mark)
+  }
+
+  prove every mark: Mark {
+    if mark.is_pinned(pattern.grid) and is_glide_to_find(mark, pattern) {
+      is_listed(mark, answers, pattern)
+    }
+  } by {
+    central_glides_will_do(pattern, marks, answers, mark)
   }
 
   answers
 }
 
+// A line's shortest glide says all that any other on that line does, in any repeat.
+pub proof fn shortest_says_most(pattern: Pattern, shortest: Mark, mark: Mark) {
+  require is_shortest_glide(shortest, pattern), mark.is_true_of(pattern)
+  claim if mark.says_all_of(shortest, pattern) or line_of(mark) == line_of(shortest) {
+    shortest.says_all_of(mark, pattern)
+  }
+
+  sameness.says_all_of_itself(pattern, shortest)
+  if (mark, shortest) is (:glide(here, slope, reach), :glide(there, _, _))
+      and mark.says_all_of(shortest, pattern) {
+    sameness.lines_glide_alike(pattern, here, there, slope, reach)
+    sameness.saying_reverses(pattern, mark, shortest)
+  }
+}
+
+proof fn central_glides_will_do(pattern: Pattern, central: [Mark], answers: [Mark], mark: Mark) {
+  require mark.is_pinned(pattern.grid), is_glide_to_find(mark, pattern)
+  require every glide in central {
+    is_shortest_glide(glide, pattern) and is_listed(glide, answers, pattern)
+  }
+
+  require every other: Mark {
+    if is_glide_to_find(other, pattern)
+        and other is :glide(pin, _, _)
+        and candidates.is_central_pin(pin, pattern.grid) {
+      any glide in central { line_of(glide) == line_of(other) }
+    }
+  }
+
+  claim is_listed(mark, answers, pattern)
+
+  near = candidates.central(mark, pattern.grid)
+  candidates.stand_for_every_pin(pattern, mark)
+  if mark is :glide(pin, slope, _) { candidates.stand_for_every_pin(pattern, :mirror(pin, slope)) }
+  prove is_glide_to_find(near, pattern)
+  if central.first_where(glide => line_of(glide) == line_of(near)) is some(shortest) {
+    shortest_says_most(pattern, shortest, near)
+    listing_chains(pattern, answers, shortest, near)
+    listing_chains(pattern, answers, near, mark)
+  }
+}
+
 fn mirrors_and_turns(pattern: Pattern, slides: [Point]) -> List<Mark> {
   proved require symmetries.are_slides_of(pattern, slides)
   claim are_right(result, pattern) and are_distinct(result, pattern)
-  claim every answer in result { answer is not :repeat(_) }
+  claim every answer in result { answer is :mirror(..) | :turn(..) }
   claim every mark: Mark {
-    if mark is not :repeat(_) and mark.is_pinned(pattern.grid) and mark.is_true_of(pattern) {
+    if mark is :mirror(..) | :turn(..)
+        and mark.is_pinned(pattern.grid)
+        and mark.is_true_of(pattern) {
       is_listed(mark, result, pattern)
     }
   }
@@ -106,7 +185,9 @@ fn mirrors_and_turns(pattern: Pattern, slides: [Point]) -> List<Mark> {
   }
 
   prove every mark: Mark {
-    if mark is not :repeat(_) and mark.is_pinned(pattern.grid) and mark.is_true_of(pattern) {
+    if mark is :mirror(..) | :turn(..)
+        and mark.is_pinned(pattern.grid)
+        and mark.is_true_of(pattern) {
       is_listed(mark, answers, pattern)
     }
   } by {
@@ -218,8 +299,8 @@ pub proof fn answers_never_overlap(survey: Survey, mark: Mark, i: Int, j: Int) {
   sameness.overlaps_nest(survey.pattern, survey.answers[i], survey.answers[j], mark)
 }
 
-// No right mark says more than an answer does: each turn is its center's finest, and no patch is
-// smaller.
+// No right mark says more than an answer does: each turn is its center's finest, each glide is its
+// line's shortest, and no patch is smaller.
 pub proof fn answers_are_best(survey: Survey, mark: Mark, i: Int) {
   require 0 <= i < survey.answers.size, mark.is_true_of(survey.pattern)
   require mark.says_all_of(survey.answers[i], survey.pattern)
@@ -227,6 +308,7 @@ pub proof fn answers_are_best(survey: Survey, mark: Mark, i: Int) {
 
   (pattern, answer) = (survey.pattern, survey.answers[i])
   sameness.saying_reverses(pattern, mark, answer)
+  if answer is :glide(..) { shortest_says_most(pattern, answer, mark) }
   if (mark, answer) is (:turn(here, turn), :turn(there, _)) {
     // A finer turn would fit on the answer's own pin too, and so would have been listed instead.
     moved = Mark.turn(there, turn)
@@ -255,5 +337,32 @@ pub proof fn centers_are_listed_once(survey: Survey, i: Int, j: Int) {
     combining.turns_share_a_finest(pattern, there)
     sixth = Mark.turn(there, :sixth)
     if sixth.is_true_of(pattern) { answers_are_best(survey, sixth, j) }
+  }
+}
+
+// No line is listed twice in any of its repeats, not even as a mirror and a glide.
+pub proof fn lines_are_listed_once(survey: Survey, i: Int, j: Int) {
+  require 0 <= i < survey.answers.size, 0 <= j < survey.answers.size
+  claim if survey.answers[i].shares_line_with(survey.answers[j], survey.pattern) { i == j }
+
+  (pattern, first, second) = (survey.pattern, survey.answers[i], survey.answers[j])
+  if first.shares_line_with(second, pattern)
+      and (line_of(first), line_of(second)) is (some((here, slope)), some((there, _))) {
+    sameness.lines_glide_alike(pattern, here, there, slope, 0)
+    sameness.same_claim_as_itself(pattern, :mirror(there, slope))
+    sameness.lines_meet(pattern, here, there, there, slope)
+  }
+}
+
+// A glide along a mirror belongs to no answer.
+pub proof fn needless_glides_are_unlisted(survey: Survey, mark: Mark) {
+  require mark.is_along_mirror(survey.pattern)
+  claim not is_listed(mark, survey.answers, survey.pattern)
+
+  prove every answer in survey.answers { not answer.says_all_of(mark, survey.pattern) } by {
+    if (answer, mark) is (:glide(here, slope, _), :glide(there, _, _))
+        and answer.says_all_of(mark, survey.pattern) {
+      sameness.lines_glide_alike(survey.pattern, here, there, slope, 0)
+    }
   }
 }

@@ -17,20 +17,18 @@ pub fn all(pattern: Pattern) -> List<Motion> {
 pub fn slides(pattern: Pattern) -> List<Point> {
   claim pattern.pieces.is_empty() or are_slides_of(pattern, result)
 
-  found = shifts(pattern, unturned)
-  prove every step: Place {
-    pattern.repeats_by(step) == pattern.repeats_by(at(step.home(pattern.grid)))
-  } by {
-    combining.slides_wrap(pattern, step)
-  }
-
-  found
+  shifts(pattern, unturned)
 }
 
-// Whether these slides all fit, and every slide that fits is one of them, apart from whole blocks.
 pub spec fn are_slides_of(pattern: Pattern, slides: [Point]) -> Bool {
-  (every shift in slides { pattern.repeats_by(at(shift)) }) and every step: Place {
-    pattern.repeats_by(step) == slides.has(step.home(pattern.grid))
+  are_shifts_of(pattern, unturned, slides)
+}
+
+// Whether these shifts all fit after this facing, and every one that fits is one of them, apart
+// from whole blocks.
+pub spec fn are_shifts_of(pattern: Pattern, facing: Facing, listed: [Point]) -> Bool {
+  (every shift in listed { pattern.has_symmetry(facing, at(shift)) }) and every step: Place {
+    pattern.has_symmetry(facing, step) == listed.has(step.home(pattern.grid))
   }
 }
 
@@ -43,6 +41,8 @@ pub fn shifts(pattern: Pattern, facing: Facing) -> List<Point> {
       pattern.pieces.is_empty() or result.has(shift)
     }
   }
+
+  claim pattern.pieces.is_empty() or are_shifts_of(pattern, facing, result)
 
   spots = pattern.pieces.keys()
   first = spots.first() else return []
@@ -58,6 +58,12 @@ pub fn shifts(pattern: Pattern, facing: Facing) -> List<Point> {
     blocks.landing_gives_shift(pattern, facing, shift, first)
     prove spots.has(at(first).faced(facing).plus(at(shift)).home(grid))
     prove candidates.has(shift)
+  }
+
+  prove every step: Place {
+    pattern.has_symmetry(facing, step) == pattern.has_symmetry(facing, at(step.home(grid)))
+  } by {
+    combining.shifts_wrap(pattern, facing, step)
   }
 
   found

@@ -40,6 +40,15 @@ pub spec fn paid(answer: Mark, attempts: [Attempt], pattern: Pattern) -> Int {
   })
 }
 
+// What the mirrors and glides on this mark's line have earned between them, in all its repeats.
+pub spec fn paid_on_line(line: Mark, attempts: [Attempt], pattern: Pattern) -> Int {
+  attempts.sum(attempt => if attempt.mark.shares_line_with(line, pattern) {
+    attempt.points
+  } else {
+    0
+  })
+}
+
 pub spec fn total_owed(attempts: [Attempt], survey: Survey) -> Int {
   survey.answers.sum(answer => owed(answer, attempts, survey.pattern))
 }
