@@ -1,6 +1,6 @@
 // Lemmas about how a pattern's symmetries combine to make others.
 import ./exact { Place, at }
-import ./grid { Axis, Grid }
+import ./grid { Axis, Grid, Slope, axis }
 import ./mark { Mark }
 import ./motion { Facing, matrix, unturned }
 import ./pattern { Pattern }
@@ -172,6 +172,31 @@ pub proof fn glides_repeat(pattern: Pattern, line: Axis, pin: Place, reach: Int,
 
   shift = pin.minus(pin.faced(line.flip)).plus(at(line.along).times(reach))
   symmetries_repeat(pattern, line.flip, shift, step)
+}
+
+// A line that glides is a mirror exactly when the glide's slide fits by itself.
+pub proof fn slides_undo_glides(
+  pattern: Pattern,
+  slope: Slope,
+  line: Axis,
+  pin: Place,
+  reach: Int,
+) {
+  require axis(pattern.grid, slope) == line, pattern.glides(line, pin, reach)
+
+  spec step = at(line.along).times(reach)
+  claim pattern.pivots(line.flip, pin) == pattern.repeats_by(step)
+
+  flipped = pin.minus(pin.faced(line.flip))
+  if pattern.pivots(line.flip, pin) {
+    prove flipped.faced(line.flip).plus(flipped.plus(step)) == step
+    symmetries_chain(pattern, line.flip, flipped, line.flip, flipped.plus(step), unturned)
+  }
+
+  if pattern.repeats_by(step) {
+    slides_reverse(pattern, step)
+    symmetries_chain(pattern, line.flip, flipped.plus(step), unturned, step.times(-1), line.flip)
+  }
 }
 
 // A center that has both a half turn and a third turn has a sixth.

@@ -1,7 +1,9 @@
 // Two patterns that differ by one color or one detail, and by one kind of symmetry.
 import ./candidates
+import ./combining
 import ./exact { Place, at }
-import ./gliding
+import ./gliding { is_glide_to_find }
+import ./grid { axis }
 import ./mark { Mark }
 import ./motion { slide }
 import ./pattern { Pattern }
@@ -22,6 +24,7 @@ pub type NearMiss {
   // This is what those two checks come to.
   claim differ_by_one_piece(@whole, @spoiled, @spot)
   claim differ_by_one_kind(@whole, @spoiled, skill_for(@mark))
+  claim @mark is :repeat(_) or have_same_slides(@whole, @spoiled)
   // A near miss for glides leaves none at all.
   claim if @mark is :glide(..) { has_no_glides(@spoiled) }
 
@@ -52,6 +55,10 @@ spec fn is_spared(mark: Mark, lost: Skill) -> Bool {
   skill_for(mark) != lost
     and mark is not :glide(..)
     and (lost, mark) is not (:sixth_turn, :turn(_, :half))
+}
+
+spec fn have_same_slides(whole: Pattern, spoiled: Pattern) -> Bool {
+  every step: Place { whole.repeats_by(step) == spoiled.repeats_by(step) }
 }
 
 spec fn has_no_glides(pattern: Pattern) -> Bool {
@@ -117,6 +124,20 @@ pub fn NearMiss.keeps_within(self, allowed: Gains) -> Bool {
   true
 }
 
+// Nor does a lost mirror leave a glide behind, as one more thing to find.
+pub proof fn no_line_starts_to_glide(pair: NearMiss, mark: Mark) {
+  require pair.gains_at_most(:nothing), mark.is_pinned(pair.whole.grid)
+  claim if is_glide_to_find(mark, pair.spoiled) { is_glide_to_find(mark, pair.whole) }
+
+  if is_glide_to_find(mark, pair.spoiled)
+      and mark is :glide(pin, slope, reach)
+      and axis(pair.whole.grid, slope) is some(line) {
+    prove mark.is_true_of(pair.whole) and Mark.mirror(pin, slope).is_pinned(pair.whole.grid)
+    combining.slides_undo_glides(pair.whole, slope, line, at(pin), reach)
+    combining.slides_undo_glides(pair.spoiled, slope, line, at(pin), reach)
+  }
+}
+
 // Whether a glide that's there to find in the whole pattern doesn't fit the spoiled one.
 pub fn NearMiss.takes_glides(self) -> Bool {
   gliding.shortest_glides(@whole).any(glide => not glide.is_right(@spoiled))
@@ -150,7 +171,10 @@ fn is_one_change(whole: Pattern, spoiled: Pattern, spot: Point) -> Bool {
 
 // Every other kind of mark but a glide is just as right or wrong in one pattern as in the other.
 fn changes_only(skill: Skill, whole: Pattern, spoiled: Pattern) -> Bool {
-  claim if result and are_comparable(whole, spoiled) { differ_by_one_kind(whole, spoiled, skill) }
+  claim if result and are_comparable(whole, spoiled) {
+    differ_by_one_kind(whole, spoiled, skill)
+      and (skill == :repeat or have_same_slides(whole, spoiled))
+  }
 
   if skill != :repeat and not (keeps_slides(whole, spoiled) and keeps_slides(spoiled, whole)) {
     return false
