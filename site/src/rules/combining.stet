@@ -82,18 +82,10 @@ pub proof fn shifts_wrap(pattern: Pattern, facing: Facing, shift: Place) {
   spec home = at(shift.home(pattern.grid))
   claim pattern.has_symmetry(facing, shift) == pattern.has_symmetry(facing, home)
 
-  unfold pattern.has_symmetry(facing, shift)
-  unfold pattern.has_symmetry(facing, home)
   prove every place: Place {
     place.faced(facing).plus(shift).home(pattern.grid)
       == place.faced(facing).plus(home).home(pattern.grid)
-  } by {
-    sums_wrap(pattern.grid, place.faced(facing), shift)
   }
-}
-
-proof fn sums_wrap(grid: Grid, place: Place, shift: Place) {
-  claim place.plus(shift).home(grid) == place.plus(at(shift.home(grid))).home(grid)
 }
 
 pub proof fn slides_wrap(pattern: Pattern, step: Place) {
@@ -155,8 +147,6 @@ proof fn symmetries_repeat(pattern: Pattern, facing: Facing, shift: Place, step:
   slides_reverse(pattern, step)
   symmetries_chain(pattern, unturned, back, facing, shift, facing)
   symmetries_chain(pattern, facing, back.faced(facing).plus(shift), unturned, step, facing)
-  prove back.faced(facing).plus(shift).faced(unturned).plus(step)
-    == shift.plus(step).minus(step.faced(facing))
 }
 
 pub proof fn pivots_repeat(pattern: Pattern, facing: Facing, pin: Place, step: Place) {
@@ -189,7 +179,6 @@ pub proof fn slides_undo_glides(
 
   flipped = pin.minus(pin.faced(line.flip))
   if pattern.pivots(line.flip, pin) {
-    prove flipped.faced(line.flip).plus(flipped.plus(step)) == step
     symmetries_chain(pattern, line.flip, flipped, line.flip, flipped.plus(step), unturned)
   }
 

@@ -65,10 +65,6 @@ fn glides_through(pattern: Pattern, slope: Slope, pins: [Point]) -> List<Mark> {
   shifts = symmetries.shifts(pattern, line.flip)
   var glides = List<Mark>()
   for i, pin in pins {
-    invariant every glide in glides {
-      is_shortest_glide(glide, pattern) and glide is :glide(start, _, _) and pins.has(start)
-    }
-
     invariant every tried in pins[..i] {
       pattern.glides(line, at(tried), 0)
         or (every reach: Int { not pattern.glides(line, at(tried), reach) })

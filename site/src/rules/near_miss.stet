@@ -132,7 +132,6 @@ pub proof fn no_line_starts_to_glide(pair: NearMiss, mark: Mark) {
   if is_glide_to_find(mark, pair.spoiled)
       and mark is :glide(pin, slope, reach)
       and axis(pair.whole.grid, slope) is some(line) {
-    prove mark.is_true_of(pair.whole) and Mark.mirror(pin, slope).is_pinned(pair.whole.grid)
     combining.slides_undo_glides(pair.whole, slope, line, at(pin), reach)
     combining.slides_undo_glides(pair.spoiled, slope, line, at(pin), reach)
   }

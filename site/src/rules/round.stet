@@ -220,6 +220,7 @@ pub proof fn full_points_can_be_reached(round: Round) {
 
   claim round.points() == round.most_points()
 
+  // Each answer finds itself, and so nothing is missed.
   full_points_take_every_answer(round)
   prove every answer in round.survey.answers {
     answer.says_all_of(answer, round.survey.pattern)

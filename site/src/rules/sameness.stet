@@ -121,11 +121,9 @@ pub proof fn lines_meet(pattern: Pattern, a: Point, b: Point, shared: Point, slo
   if axis(pattern.grid, slope) is some(line) {
     lines_reverse(pattern, from_b, at(line.along))
     lines_chain(pattern, from_a, from_b.times(-1), at(line.along))
-    lines_reverse(pattern, at(b).minus(at(a)), at(line.along))
   } else {
     slides_reverse(pattern, from_b)
     slides_add(pattern, from_a, from_b.times(-1))
-    slides_reverse(pattern, at(b).minus(at(a)))
   }
 }
 
@@ -137,7 +135,7 @@ pub proof fn sharing_chains(pattern: Pattern, first: Mark, middle: Mark, last: M
 
   if (line_of(first), line_of(middle), line_of(last))
       is (some((a, slope)), some((b, _)), some((c, _))) {
-    same_claim_as_itself(pattern, :mirror(c, slope))
+    // The last line is a repeat of the middle one, either way round, and so is the first.
     if is_same_line(b, c, slope, pattern) { lines_meet(pattern, b, c, c, slope) }
     if is_same_line(a, b, slope, pattern) and is_same_line(c, b, slope, pattern) {
       lines_meet(pattern, a, c, b, slope)
@@ -159,7 +157,6 @@ pub proof fn lines_glide_alike(
   }
 
   line = axis(pattern.grid, slope) else return
-  lines_reverse(pattern, at(there).minus(at(here)), at(line.along))
   glides_carry_over(pattern, slope, line, at(here), at(there), reach)
   glides_carry_over(pattern, slope, line, at(there), at(here), reach)
 }

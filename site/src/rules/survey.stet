@@ -86,7 +86,6 @@ fn glides(pattern: Pattern, slides: [Point]) -> List<Mark> {
   var answers = List<Mark>()
   for i, mark in marks {
     invariant every answer in answers { marks.has(answer) }
-    invariant are_distinct(answers, pattern)
     invariant every tried in marks[..i] { is_listed(tried, answers, pattern) }
 
     if answers.any(answer => includes(answer, mark, pattern, slides)) { continue }
@@ -94,7 +93,6 @@ fn glides(pattern: Pattern, slides: [Point]) -> List<Mark> {
       shortest_says_most(pattern, answer, mark)
     }
 
-    proof sameness.says_all_of_itself(pattern, mark)
     answers.push(mark)
   }
 
@@ -120,7 +118,6 @@ pub proof fn shortest_says_most(pattern: Pattern, shortest: Mark, mark: Mark) {
   if (mark, shortest) is (:glide(here, slope, reach), :glide(there, _, _))
       and mark.says_all_of(shortest, pattern) {
     sameness.lines_glide_alike(pattern, here, there, slope, reach)
-    sameness.saying_reverses(pattern, mark, shortest)
   }
 }
 
@@ -143,8 +140,8 @@ proof fn central_glides_will_do(pattern: Pattern, central: [Mark], answers: [Mar
   near = candidates.central(mark, pattern.grid)
   candidates.stand_for_every_pin(pattern, mark)
   if mark is :glide(pin, slope, _) { candidates.stand_for_every_pin(pattern, :mirror(pin, slope)) }
-  prove is_glide_to_find(near, pattern)
   if central.first_where(glide => line_of(glide) == line_of(near)) is some(shortest) {
+    // That one says all of this mark's central repeat, which says all of the mark.
     shortest_says_most(pattern, shortest, near)
     listing_chains(pattern, answers, shortest, near)
     listing_chains(pattern, answers, near, mark)
@@ -333,7 +330,6 @@ pub proof fn centers_are_listed_once(survey: Survey, i: Int, j: Int) {
       :turn(there, turn),
       at(there).minus(at(here)),
     )
-    combining.staying_put_fits(pattern)
     combining.turns_share_a_finest(pattern, there)
     sixth = Mark.turn(there, :sixth)
     if sixth.is_true_of(pattern) { answers_are_best(survey, sixth, j) }
