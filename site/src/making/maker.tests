@@ -67,3 +67,20 @@ test "no mirror or center hides between the pins" {
     }
   }
 }
+
+test "no glide hides between the pins" {
+  index = each(0..recipes.size)
+  var rng = random.new(index)
+  survey = Survey(make(recipes[index], edit rng).pattern)
+  for slope in survey.pattern.grid.slopes() {
+    for offset in 0..3 * cell by cell / 12 {
+      through = if slope == :level { point(0, offset) } else { point(offset, 0) }
+      for reach in 0..3 * cell by cell / 12 {
+        glide = Mark.glide(through, slope, reach)
+        if not glide.is_right(survey.pattern) { continue }
+        expect survey.answers.count(answer => survey.includes(answer, glide))
+          == Int(not glide.needs_no_slide(survey.pattern))
+      }
+    }
+  }
+}
