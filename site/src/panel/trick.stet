@@ -45,8 +45,8 @@ table headline(slip: Slip, showing: Showing) -> Str {
 
 table effect(slip: Slip, skill: Skill) -> Text {
   :missed   | :repeat => "You had missed the smallest repeat, so the circled piece creates a smaller one."
-  :missed   | :glide  => "You had missed a glide, so the circled piece creates all of those here."
-  :imagined | :glide  => "You had imagined a glide, so the circled piece destroys all of the twin's."
+  :missed   | :glide  => "You had missed a glide, so the circled piece creates all the glides here."
+  :imagined | :glide  => "You had imagined a glide, so the circled piece destroys all the glides."
   :missed   | _       => "You had missed {skill.one}, so the circled piece creates one."
   :imagined | _       => "You had imagined {skill.one}, so the circled piece destroys one."
 }
