@@ -38,6 +38,7 @@ The brief leaves some things open, and this is how they're settled.
 - A glide's slide ends at the board's pin on its line that's nearest to where you finish, or the shorter way in a tie. If that's the first pin, there's no mark, and the pin is let go.
 - With Mirror or Glide in hand, a drag begins a new line at the pin that's nearest to its start, even if another pin is held. A click or a tap finishes the line from the held pin. While a copy is left on the board, a press only lifts it, dragged or not.
 - The result and the notebook count each false claim once in a pattern, though every try is tested, called false and listed. Two mirrors are one claim if they lie on one line, or a slide that fits takes one line onto the other. Two glides are if their lines are, and their slides are as long. Two turns are if they're of one size, and their centers are the same or such a slide apart. Two patches are if they have the same two sides, in either order and direction, wherever they're put.
+- The sample book compares percentages, so a sample from before glides stays until you do as well on a pattern that counts them.
 - A slip is cleared by getting it right: a miss by finding all of that kind, and a false sighting by scoring on its near miss without falling for it. One that was made in several patterns takes more than one. If you finish that near miss with no points and without falling for it, its card says that this showed nothing, and that the slip stays.
 
 ## What's proved, and what's only tested
@@ -50,14 +51,16 @@ Rule 1, in piece, pattern, grid and mark:
 
 - The judge looks at one block of tiles, and accepts a mark on the grid exactly when every piece of the endless wall lands on its like. It refuses a turn or a slope that the grid doesn't have, and a patch with no area.
 - A piece's like has the same glaze. Its outline and its inlay have as many edges, and each edge lands on one of them.
-- Each turn is clockwise by the part of a circle that its name gives, and each mirror lies at its slope's number of degrees. Both keep distances, and leave their pin in place.
+- Each turn is clockwise by the part of a circle that its name gives, and each mirror lies at its slope's number of degrees. Both keep distances, and leave their pin in place. A glide is that mirror's flip, and then a slide along its line.
 - The round, the verdict for the card and the search for a fault all call a mark wrong exactly when the judge does.
 
-Rule 2, in survey, lattice, round and wages:
+Rule 2, in survey, lattice, gliding, round and wages:
 
-- The things to find are all right, and no two are the same mirror or the same center. Each right mark on a pin belongs to exactly one. No finer turn fits at a listed center, and no patch that repeats is smaller than the listed one.
-- In whatever order the marks come, each thing has paid 10 in all if it's found, 5 if it's only begun, and otherwise nothing. Nothing else pays, and no mark takes points away. So the score never passes the most, and reaches it exactly when nothing is missed.
-- A right mark is "nothing new", and earns nothing, exactly when an earlier one has said all of it. That covers another repeat, a mirror pinned elsewhere on its line, a coarser turn at a matching center, and any patch that's no smaller.
+- The things to find are all right, and no two are the same line or the same center. Each right mark on a pin belongs to exactly one, apart from a glide along a mirror, or on a pattern that has no glides to find, which belongs to none. No finer turn fits at a listed center, no shorter slide fits along a listed glide, and no patch that repeats is smaller than the listed one.
+- In whatever order the marks come, each thing has paid 10 in all if it's found, 5 if it's only begun, and otherwise nothing. Nothing else pays, and no mark takes points away. So the score never passes the most, and reaches it exactly when nothing is missed, as it does once each listed thing has been marked. That the board has the pins for those is only tested.
+- No line pays more than 10, in all its repeats, as a mirror and a glide together.
+- A right glide "needs no slide", and earns nothing, exactly when its line is a mirror.
+- Any other right mark is "nothing new", and earns nothing, exactly when an earlier one has said all of it. That covers another repeat, a mirror pinned elsewhere on its line, a glide on the same line that's no shorter, a coarser turn at a matching center, and any patch that's no smaller.
 
 Rule 3, in near_miss and puzzle:
 
@@ -71,22 +74,27 @@ Rule 4, in round, notebook and progress:
 - The next lesson follows rule 4, and choosing it and clearing the board can't panic, whatever was saved. Saved counts stop at 4,294,967,295.
 - A finished pattern takes no more marks, and a tab that's behind can't mark or finish a pattern with another plan.
 
+Rule 5, in progress:
+
+- A first visit's plan counts glides, and so does each one that you move on to. That the page then shows the tool, and that older work opens as it was, are only tested.
+
 **Checked on every call**
 
-- A pair of patterns is used as a near miss only after a check. It's proved that in a pair which passes, one piece changes its color or its inlay, only its repeats change with it, and no other kind of mark on any pin changes its verdict, apart from the half turns that go with sixths. The pattern that loses the symmetry gains no mirror, turn or repeat, though one that was saved by the first edition of the page may have. That the search finds a pair at all is only tested. If it ever gave up, you'd get an ordinary pattern, which the notebook would still count as the near miss.
+- A pair of patterns is used as a near miss only after a check. It's proved that in a pair which passes, one piece changes its color or its inlay, only its repeats change with it, and no other kind of mark on any pin changes its verdict, apart from glides, and the half turns that go with sixths. A near miss for glides leaves no glide at all, and changes no mirror, turn or repeat. The pattern that loses the symmetry gains no mirror, glide, turn or repeat, and no lost mirror leaves a glide to find. One that was saved by the first edition of the page may have gained any of those, and by the second, a glide. That the search finds a pair at all is only tested. If it ever gave up, you'd get an ordinary pattern, which the notebook would still count as the near miss.
 
 **Only tested**
 
 - The verdicts agree with ruler-and-compass geometry on the shapes that are drawn, for every recipe and every kind of near miss. That includes the turns and slopes that the judge refuses outright.
 - Matching edge for edge means being the same polygon, since no piece or inlay passes a corner twice.
 - A near miss loses all of its kind of mirror or turn, and not just one of them.
+- A near miss's card speaks of glides just when it takes some.
 - No pattern has a symmetry between the pins. One that did would be judged right, and earn nothing.
 - The list of things to find agrees with the standard tables for all 17 families, and each can be marked with the pins that are on the board. Naming the family is only tested too.
-- An aim makes a mirror exactly when it's within the limit, all round the circle on both grids.
+- An aim makes a mirror exactly when it's within the limit, all round the circle on both grids. A glide has the same limit, and its slide ends at the nearest pin on its line.
 - The pieces meet edge to edge, and leave no gaps.
 - A saved plan still gives the pattern that it did, for twelve seeds of every lesson.
 - How many good patterns it takes to clear a slip, and which pattern the sample book keeps.
-- All that the page shows and does: the gestures, the copy, the scores, the notebook, saving, lost work, a second tab and the fit on five upright screens. That includes handing the proved functions the pattern that's on the board.
+- All that the page shows and does: the gestures, the copy, the scores, which marks spread, the notebook, saving, lost work, a second tab and the fit on five upright screens. That includes handing the proved functions the pattern that's on the board.
 
 ## The code
 
@@ -97,6 +105,6 @@ Rule 4, in round, notebook and progress:
 | state/ | What's saved, the tool in hand, and the mark under test |
 | board/, panel/, dialogs/ | The views, and the plain functions that they draw from |
 
-Only a pattern's plan is saved: its lesson, its seed and an edition. A change in making/ could change the pattern that someone is halfway through, and the swatches in their sample book. making/saved_plans.tests has fingerprints to catch that, and such a change needs a new edition. New plans are always of the newest.
+Only a pattern's plan is saved: its lesson, its seed and an edition. A change in making/ could change the pattern that someone is halfway through, and the swatches in their sample book. making/saved_plans.tests has fingerprints to catch that, and such a change needs a new edition. New plans are always of the newest. Glides count from the third edition on, and a page from before it can't read work that has a glide or the notebook's tenth kind.
 
 The page uses Stet's look, icons, dialogs, tabs, shortcuts and data table. It leaves out extra/zoomable, because that pans on a drag, which here draws a mark. It leaves out toasts, because a verdict has to stay beside its slider, and on a small phone, a toast about lost work would cover the board or that slider.
