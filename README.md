@@ -18,6 +18,7 @@ It's written in Stet, whose pages are experimental. It has no server, and has be
 - On an upright phone, the board stays put while you mark, and the panel below it scrolls. Each mark brings the panel back to its verdict and slider. The board shrinks to leave room for those if it must, though not in a window that's under 528 pixels high, where the whole page scrolls.
 - **I've found them all** shows what you missed, and which of the 17 wallpaper families the pattern is in. After a near miss, it circles the piece that was changed, and lets you test the twin.
 - The **Notebook** has your slips, and your best pattern from each family. It's kept in the browser. If saved work can't be read, you begin afresh, and a line says so until you dismiss it. The old text is set aside under `zellige.unread` at the next save.
+- **Glazes** lists the seven that patterns are made in. Pick one, and then its replacement from a shelf of twelve shades. **The usual glazes** puts all seven back.
 
 ## The rules
 
@@ -26,6 +27,7 @@ It's written in Stet, whose pages are experimental. It has no server, and has be
 3. A near miss differs from its twin by the color or the inlay of one piece in each repeat. That creates a kind of symmetry that you missed, or destroys one that you imagined, and changes no other kind of mark, though it may take glides with it. The pattern that loses a symmetry never gains a glide. A near miss for glides creates or destroys all of them, and changes no mirror, turn or repeat.
 4. The next pattern is a near miss for your most urgent slip. If you have none, or have just had two near misses, it's a new pattern.
 5. A pattern that was saved before glides could be marked keeps its pieces, marks, points and total. It has no glides to find and no Glide tool. Every later pattern has the tool, and so does a first visit.
+6. Each glaze is shown in the shade that you chose for it, on every pattern, and a card calls it by that shade's name. No two glazes are ever shown in one shade. Choosing never changes your marks, points or notebook, or which pattern comes next.
 
 The brief leaves some things open, and this is how they're settled.
 
@@ -40,6 +42,8 @@ The brief leaves some things open, and this is how they're settled.
 - The result and the notebook count each false claim once in a pattern, though every try is tested, called false and listed. Two mirrors are one claim if they lie on one line, or a slide that fits takes one line onto the other. Two glides are if their lines are, and their slides are as long. Two turns are if they're of one size, and their centers are the same or such a slide apart. Two patches are if they have the same two sides, in either order and direction, wherever they're put.
 - The sample book compares percentages, so a sample from before glides stays until you do as well on a pattern that counts them.
 - A slip is cleared by getting it right: a miss by finding all of that kind, and a false sighting by scoring on its near miss without falling for it. One that was made in several patterns takes more than one. If you finish that near miss with no points and without falling for it, its card says that this showed nothing, and that the slip stays.
+- If you choose a shade that another glaze is shown in, the two trade shades. Otherwise two pieces could look alike and not match, against rule 1, and a card could say "cobalt lands on cobalt".
+- Your glazes are kept in the browser apart from your work, under `zellige.glazes`, so "Start over" and lost work both leave them. If they can't be read, or give two glazes one shade, you get the usual ones, and Glazes says so until you choose again.
 
 ## What's proved, and what's only tested
 
