@@ -1,4 +1,5 @@
 // One cut piece of tile, and what it takes for one to land on another.
+import json { Json }
 import ./exact { Place, at }
 import ./motion { Facing }
 import ./point { Point }
@@ -13,6 +14,8 @@ pub table Glaze | color: Literal {
   cobalt        | "#1b3d8a"
   charcoal      | "#201e26"
 }
+
+pub Glaze is Json
 
 // A polygon's corners in order, measured from the center of its piece.
 pub type Outline = List<Point>
