@@ -7,7 +7,7 @@ import ./panel/tools
 import ./panel/wording
 import ./rules/grid { Grid }
 import ./rules/mark { Mark }
-import ./rules/piece { Glaze }
+import ./rules/shades { Shade }
 
 const wall = css(".wall")
 
@@ -88,8 +88,8 @@ pub fn open_with(saved: Str?) -> BrowserTab {
   tab
 }
 
-// The outlines that one of the board's layers has in this glaze.
-pub fn shapes(tab: BrowserTab, layer: Str, glaze: Glaze) -> List<Text> {
-  path = tab.attribute(css("{layer} path[fill='{glaze.color}']"), "d") else ""
+// The outlines that one of the board's layers has in this shade.
+pub fn shapes(tab: BrowserTab, layer: Str, shade: Shade) -> List<Text> {
+  path = tab.attribute(css("{layer} path[fill='{shade.color}']"), "d") else ""
   path.split('M').list().filter(shape => not shape.is_empty()).map(shape => Text(shape))
 }

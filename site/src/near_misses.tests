@@ -4,8 +4,8 @@ import ./hands { click_at, make, open_at, open_page, paths, points, shapes, verd
 import ./making/puzzle { Plan }
 import ./rules/mark { Mark }
 import ./rules/notebook { Tally }
-import ./rules/piece { Glaze }
 import ./rules/samples { pin }
+import ./rules/shades { Shade }
 import ./rules/skill { Skill, Slip, Weakness }
 import ./rules/survey { Survey }
 import ./state/progress { Progress }
@@ -20,7 +20,7 @@ fn near_miss(skill: Skill, slip: Slip, seed: u32) -> Plan {
   Plan { lesson: :near_miss(Weakness { skill, slip }), seed }
 }
 
-fn drawn_in(tab: BrowserTab, glaze: Glaze) -> Int { shapes(tab, ".wall", glaze).size }
+fn drawn_in(tab: BrowserTab, shade: Shade) -> Int { shapes(tab, ".wall", shade).size }
 
 test "a false quarter turn leads to a pattern in which one piece destroys a quarter turn" {
   answers = Survey(puzzle.make(first).pattern).answers

@@ -4,6 +4,7 @@ import ./board/drawing { whole_board }
 import ./hands { drag, open_at, open_page, open_with, points }
 import ./making/puzzle { Plan }
 import ./rules/notebook { Lesson }
+import ./rules/shades { usual_shade }
 import ./rules/skill { Skill, Weakness }
 import ./rules/wallpaper { Wallpaper }
 
@@ -23,7 +24,7 @@ test "the page draws the same pattern from a saved plan as the other tests get" 
   for i, layer in layers {
     drawn = css(".wall path:nth-child({i + 1})")
     expect tab.attribute(drawn, "d") == layer.path
-    expect tab.attribute(drawn, "fill") == layer.glaze.color
+    expect tab.attribute(drawn, "fill") == usual_shade(layer.glaze).color
   }
 }
 

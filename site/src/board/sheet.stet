@@ -1,5 +1,6 @@
 // The transparent copy, and the pieces where it fails to fit.
 import ../rules/mark { Mark }
+import ../state/glazes
 import ../state/trial
 import ./drawing { Area, coordinates, edge, inlay_glaze, scale, shape_at }
 import ./tiles { Tiles }
@@ -42,17 +43,24 @@ pub view Clashes(clashes: List<Clash>) {
 // a spot of the copy's glaze on it, or a dashed outline of the copy's inlay.
 view ClashingPiece(clash: Clash) {
   below = trial.wall.piece_at(clash.spot) else return
-  (spot, grid) = (clash.spot, trial.wall.grid)
+  (spot, grid, palette) = (clash.spot, trial.wall.grid, glazes.palette)
 
-  <path class="below" d={shape_at(below.outline, spot, grid)} fill={below.glaze.color}/>
+  <path
+    class="below"
+    d={shape_at(below.outline, spot, grid)}
+    fill={palette.shade(below.glaze).color}
+  />
   match clash.fault {
     :color(above, _) => <path
       class="above"
       d={shape_at(below.outline, spot, grid, size: 0.5)}
-      fill={above.color}
+      fill={palette.shade(above).color}
     />
     :detail(above) => {
-      <path d={shape_at(below.inlay, spot, grid)} fill={inlay_glaze(below.glaze).color}/>
+      <path
+        d={shape_at(below.inlay, spot, grid)}
+        fill={palette.shade(inlay_glaze(below.glaze)).color}
+      />
       <path class="traced-inlay" d={shape_at(above, spot, grid)}/>
     }
     else => {}

@@ -1,7 +1,9 @@
 // The card that gives away a near miss, once she has finished it.
 import ../making/puzzle { Trick }
 import ../rules/notebook { Showing }
+import ../rules/shades { Palette }
 import ../rules/skill { Skill, Slip, Weakness, skill_for }
+import ../state/glazes
 import ../state/trial
 import ../state/workshop
 
@@ -13,7 +15,7 @@ pub view TrickCard(trick: Trick) {
 
   <div class="note trick">
     <h3>{headline(trick.slip, @showing)}</h3>
-    <p>"{effect(trick.slip, @skill)} {difference(trick)}"</p>
+    <p>"{effect(trick.slip, @skill)} {difference(trick, glazes.palette)}"</p>
     if @takes_glides { <p>{side_effect(trick.slip)}</p> }
     if trick.slip == :imagined and @showing == :untested {
       <p>"With no points here, the slip stays until you score on such a pattern."</p>
@@ -56,11 +58,12 @@ table side_effect(slip: Slip) -> Str {
   :imagined => "It destroys glides too, which the twin still has."
 }
 
-fn difference(trick: Trick) -> Text {
+fn difference(trick: Trick, palette: Palette) -> Text {
   here = trick.shown().piece_at(trick.pair.spot) else panic("the changed piece is in both")
   there = trick.twin().piece_at(trick.pair.spot) else panic("the changed piece is in both")
   if here.glaze != there.glaze {
-    return "It's {here.glaze.name} here, and {there.glaze.name} in the twin."
+    (shade, twin_shade) = (palette.shade(here.glaze), palette.shade(there.glaze))
+    return "It's {shade.name} here, and {twin_shade.name} in the twin."
   }
 
   if here.inlay.is_empty() { return "It's plain here, and has an inlay in the twin." }

@@ -2,6 +2,7 @@
 import ../board/sketch { Tool }
 import ../board/tracing
 import ../rules/round { Attempt, Verdict }
+import ../state/glazes
 import ../state/trial { Trial }
 import ../state/workshop
 import ./outcome { in_round, unscored }
@@ -23,7 +24,7 @@ pub view VerdictCard(tested: Trial) {
         </h3>
         <p>
           if trial.mismatch is some(mismatch) {
-            {wording.complaint(mismatch.fault)}
+            {wording.complaint(mismatch.fault, glazes.palette)}
           } else {
             {wording.praise(@outcome.verdict, tested.mark)}
           }

@@ -4,6 +4,7 @@ import ../board/tracing { Fault }
 import ../rules/grid { Slope }
 import ../rules/mark { Mark }
 import ../rules/round { Round, Verdict }
+import ../rules/shades { Palette }
 import ../rules/skill { skill_for }
 
 pub fn tool_for(mark: Mark) -> Tool {
@@ -55,11 +56,14 @@ pub table praise(verdict: Verdict, mark: Mark) -> Str {
   _         | _           => "Every piece lands on one of the same shape and color."
 }
 
-pub table complaint(fault: Fault) -> Text {
-  :off_grid            => "One star by itself may turn that far, but the rows of stars don't line up."
-  :shape               => "The copy's pieces don't line up with the ones beneath."
-  :color(above, below) => "The ringed pieces don't match. For one, {above.name} lands on {below.name}."
-  :detail(_)           => "The inlays in the ringed pieces don't match. The copy's are drawn in dashes."
+pub fn complaint(fault: Fault, palette: Palette) -> Text {
+  match fault {
+    :off_grid => "One star by itself may turn that far, but the rows of stars don't line up."
+    :shape => "The copy's pieces don't line up with the ones beneath."
+    :color(above, below) => "The ringed pieces don't match. For one, "
+      + "{palette.shade(above).name} lands on {palette.shade(below).name}."
+    :detail(_) => "The inlays in the ringed pieces don't match. The copy's are drawn in dashes."
+  }
 }
 
 pub table glide_note(has_tool: Bool) -> Str {

@@ -4,17 +4,8 @@ import ./exact { Place, at }
 import ./motion { Facing }
 import ./point { Point }
 
-// The colors run from light to dark, and no two are alike in lightness.
-pub table Glaze | color: Literal {
-  ivory         | "#f7efdc"
-  saffron       | "#e9b13c"
-  turquoise     | "#3fa9ad"
-  terracotta    | "#bb5234"
-  emerald       | "#17694c"
-  cobalt        | "#1b3d8a"
-  charcoal      | "#201e26"
-}
-
+// The glazes that patterns are made in. A Palette gives the color and the name that she sees.
+pub type Glaze = ivory | saffron | turquoise | terracotta | emerald | cobalt | charcoal
 pub Glaze is Json
 
 // A polygon's corners in order, measured from the center of its piece.
