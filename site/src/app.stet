@@ -3,6 +3,7 @@ import icons { Icon }
 import widgets/dialog
 import widgets/shortcuts
 import ./board/board { Board }
+import ./dialogs/glazes_dialog { GlazesDialog }
 import ./dialogs/help_dialog { HelpDialog }
 import ./dialogs/notebook_dialog { NotebookDialog }
 import ./panel/panel { Panel }
@@ -10,7 +11,7 @@ import ./state/commands { Action }
 import ./state/hand
 import ./state/workshop
 
-type Leaf = notebook | help
+type Leaf = notebook | glazes | help
 
 var open_leaf: Leaf? = none
 var listener = shortcuts.Listener()
@@ -24,6 +25,7 @@ fn run(action: Action) {
     :put_down => hand.cancel()
     :toggle_marks => hand.toggle_marks()
     :open_notebook => @open_leaf = :notebook
+    :open_glazes => @open_leaf = :glazes
     :open_help => @open_leaf = :help
   }
 }
@@ -41,6 +43,7 @@ view Page() {
       <Panel/>
     </main>
     if @open_leaf == :notebook { <NotebookDialog on.close={@open_leaf = none}/> }
+    if @open_leaf == :glazes { <GlazesDialog on.close={@open_leaf = none}/> }
     if @open_leaf == :help { <HelpDialog on.close={@open_leaf = none}/> }
     <dialog.ConfirmDialog/>
   </div>
@@ -59,6 +62,10 @@ view Masthead() {
     <button class="ghost" on.click={run(:open_notebook)}>
       <Icon name={icons.notebook_pen}/>
       <span>"Notebook"</span>
+    </button>
+    <button class="ghost" on.click={run(:open_glazes)}>
+      <Icon name={icons.palette}/>
+      <span>"Glazes"</span>
     </button>
     <button class="ghost" on.click={run(:open_help)}>
       <Icon name={icons.circle_question_mark}/>

@@ -1,7 +1,7 @@
 // Showing patterns in the shades that she has chosen.
 import json
 import test_tabs { BrowserTab, css }
-import ./hands { open_at, verdict }
+import ./hands { choose, drag, open_at, open_page, points, settle, verdict }
 import ./making/puzzle { Plan }
 import ./rules/piece { Glaze }
 import ./rules/shades { Palette, Shade }
@@ -18,6 +18,38 @@ fn fills(tab: BrowserTab, layer: Str) -> List<Text> {
   paths
     .filter(fill => fill is not none)
     .map(fill => Text(Shade.all.first_where(shade => fill == shade.color)?.name else "unknown"))
+}
+
+fn replace_glaze(tab: BrowserTab, shown: Shade, shade: Shade) {
+  tab.click("Glazes")
+  choose(tab, shown, shade)
+  tab.click("Close")
+}
+
+const usual = "ivory saffron turquoise terracotta emerald cobalt charcoal"
+
+fn listed(tab: BrowserTab) -> Text { tab.texts(css(".seven button")).join(" ") }
+
+fn outlines(tab: BrowserTab, layer: Str) -> List<Text> {
+  List.filled_by(tab.count(css("{layer} path")), i => {
+    tab.attribute(css("{layer} path:nth-of-type({i + 1})"), "d") else panic("it has an outline")
+  })
+}
+
+data Picture { outlines: List<Text>, fills: List<Text> }
+
+fn picture(tab: BrowserTab) -> Picture {
+  Picture { outlines: outlines(tab, ".wall"), fills: fills(tab, ".wall") }
+}
+
+// The same picture, with all that's in one shade in another, and the other way round.
+fn traded(before: Picture, one: Shade, other: Shade) -> Picture {
+  expect before.fills.has(one.name)
+  after = before.fills.map(name => {
+    if name == one.name { other.name } else if name == other.name { one.name } else { name }
+  })
+
+  Picture { ..before, fills: after.map(name => Text(name)) }
 }
 
 fn open_near_miss(seed: u32) -> BrowserTab {
@@ -52,4 +84,124 @@ test "with all seven glazes changed, each thing that's drawn or named changes wi
     expect verdict(tab)[1].ends_with("For one, rose lands on cobalt.")
     expect tab.has_text(css(".trick"), "It's cobalt here, and rose in the twin.")
   }
+}
+
+test "Glazes lists the seven as they're shown now, and a shelf of twelve" {
+  tab = open_page()
+  tab.click("Glazes")
+  expect listed(tab) == usual
+  expect tab.texts(css(".shelf button")).join(" ") == "{usual} rose sky plum pistachio honey"
+  choose(tab, :turquoise, :sky)
+  expect listed(tab) == usual.replace("turquoise", "sky")
+  expect tab.texts(css(".shade[aria-pressed=true]")) == ["sky", "sky"]
+  expect tab.is_visible("Replace sky (usually turquoise) with")
+  expect tab.texts(css(".shade:has(.taken)")).join(" ") == usual.replace("turquoise ", "")
+  for shade in Shade.all {
+    expect tab.texts(css(".shade:has(rect[fill='{shade.color}'])")).all(name => name == shade.name)
+    expect tab.count(css(".shelf rect[fill='{shade.color}']")) == 1
+  }
+}
+
+test "rose replaces turquoise on the board, the copy and the sample book" {
+  set_time_limit(120s)
+  tab = open_page()
+  before = picture(tab)
+  tab.click("Glazes")
+  choose(tab, :turquoise, :rose)
+  expect picture(tab) == traded(before, :turquoise, :rose)
+  tab.click("Close")
+
+  in_rose: List<Text> = ["cobalt", "ivory", "rose", "saffron", "terracotta"]
+  drag(tab, (0.0, 0.0), (0.0, 1.0))
+  expect points(tab) == "10 points" and fills(tab, ".tracing").sorted() == in_rose
+  tab.click("I've found them all")
+  expect tab.is_visible("You found 1 of 13")
+  for label in ["Notebook", "Sample book"] { tab.click(label) }
+  settle()
+  expect tab.is_visible("p4m 7%") and fills(tab, ".samples") == fills(tab, ".wall")
+  expect fills(tab, ".samples").sorted() == in_rose
+}
+
+test "a card that's on show takes the new name, and the same pieces stay ringed" {
+  set_time_limit(120s)
+  tab = open_page()
+  drag(tab, (0.5, 0.0), (0.5, 1.0))
+  expect verdict(tab)[1].contains("cobalt lands on turquoise")
+  before = outlines(tab, ".clashes")
+  tab.click("Glazes")
+  choose(tab, :turquoise, :rose)
+  expect tab.has_text(css(".verdict"), "cobalt lands on rose")
+
+  // On the board, Escape would lift the copy, and a press would too.
+  match each("button", "key", "board") {
+    "button" => tab.click("Close")
+    "key" => tab.press("escape")
+    else => {
+      tab.point_at(css("dialog"), -300.0, 0.0)
+      tab.pointer_down()
+      tab.pointer_up()
+    }
+  }
+
+  expect tab.count(css("dialog")) == 0 and verdict(tab)[1].contains("cobalt lands on rose")
+  expect outlines(tab, ".clashes") == before and not before.is_empty()
+  expect tab.count(css(".attempts li")) == 1 and points(tab) == "0 points"
+  tab.click("I've found them all")
+  expect tab.is_visible("You found 0 of 13, and imagined 1")
+}
+
+test "a shade that she has freed can go to another glaze, and the usual glazes undo both" {
+  set_time_limit(120s)
+  tab = open_page()
+  before = picture(tab)
+  replace_glaze(tab, :turquoise, :rose)
+  replace_glaze(tab, :cobalt, :turquoise)
+  expect picture(tab) == traded(traded(before, :turquoise, :rose), :cobalt, :turquoise)
+  drag(tab, (0.5, 0.0), (0.5, 1.0))
+  expect verdict(tab)[0] == "Not an upright mirror"
+  expect verdict(tab)[1].contains("turquoise lands on rose")
+  for label in ["Glazes", "The usual glazes"] { tab.click(label) }
+  expect listed(tab) == usual and picture(tab) == before
+  expect verdict(tab)[1].contains("cobalt lands on turquoise")
+}
+
+test "a shade that's in use is traded, so a false mirror still looks false" {
+  set_time_limit(120s)
+  tab = open_page()
+  before = picture(tab)
+  replace_glaze(tab, :turquoise, :cobalt)
+  expect picture(tab) == traded(before, :turquoise, :cobalt)
+  drag(tab, (0.5, 0.0), (0.5, 1.0))
+  expect verdict(tab)[1].contains("turquoise lands on cobalt")
+}
+
+test "a choice outlasts a reload, and holds for a later near miss and its twin" {
+  set_time_limit(120s)
+  tab = open_page()
+  before = picture(tab)
+  replace_glaze(tab, :emerald, :plum)
+  expect picture(tab) == before
+  tab.reload()
+  tab.click("Glazes")
+  expect listed(tab) == usual.replace("emerald", "plum")
+
+  later = open_near_miss(2)
+  for label in ["I've found them all", "Finish", "Test it on the twin"] { later.click(label) }
+  expect later.is_visible("Compass roses")
+  expect later.has_text(css(".trick"), "It's turquoise here, and plum in the twin.")
+  twin = picture(later)
+  for label in ["Glazes", "The usual glazes"] { later.click(label) }
+  expect twin == traded(picture(later), :emerald, :plum)
+  expect later.has_text(css(".trick"), "It's turquoise here, and emerald in the twin.")
+}
+
+test "inlays take the new shade, and no piece changes with them" {
+  tab = open_near_miss(5)
+  expect tab.is_visible("Eight-fold rosettes")
+  before = picture(tab)
+
+  // The inlays are painted last.
+  expect before.fills.find("cobalt") == before.fills.size - 1
+  replace_glaze(tab, :cobalt, :honey)
+  expect picture(tab) == traded(before, :cobalt, :honey)
 }

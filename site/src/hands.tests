@@ -88,6 +88,12 @@ pub fn open_with(saved: Str?) -> BrowserTab {
   tab
 }
 
+// In the open Glazes dialog, picks the glaze that's shown in one shade, and chooses another for it.
+pub fn choose(tab: BrowserTab, shown: Shade, shade: Shade) {
+  tab.click(css(".seven button", text: shown.name))
+  tab.click(css(".shelf button", text: shade.name))
+}
+
 // The outlines that one of the board's layers has in this shade.
 pub fn shapes(tab: BrowserTab, layer: Str, shade: Shade) -> List<Text> {
   path = tab.attribute(css("{layer} path[fill='{shade.color}']"), "d") else ""

@@ -3,7 +3,7 @@ import widgets/shortcuts { Command }
 import ../board/sketch { Tool }
 import ./workshop
 
-pub type Action = pick_up(Tool) | put_down | toggle_marks | open_notebook | open_help
+pub type Action = pick_up(Tool) | put_down | toggle_marks | open_notebook | open_glazes | open_help
 
 pub live available =
   commands.filter(command => command.id != :pick_up(:glide) or workshop.counts_glides)
@@ -19,5 +19,6 @@ const commands: List<Command<Action>> = [
   Command { id: :put_down, label: "Let go, or lift the copy", keys: "escape" },
   Command { id: :toggle_marks, label: "Hide or show marks", keys: "h" },
   Command { id: :open_notebook, label: "Notebook", keys: "n" },
+  Command { id: :open_glazes, label: "Glazes", keys: "c" },
   Command { id: :open_help, label: "How it works", keys: "?" },
 ]
