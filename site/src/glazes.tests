@@ -11,8 +11,8 @@ with test_tabs
 
 // The shades that one layer is painted in, in the order of its paths.
 fn fills(tab: BrowserTab, layer: Str) -> List<Text> {
-  paths = List.filled_by(tab.count(css("{layer} path")), i => {
-    tab.attribute(css("{layer} path:nth-of-type({i + 1})"), "fill")
+  paths = List.filled_by(tab.count(css("{layer} > path")), i => {
+    tab.attribute(css("{layer} > path:nth-of-type({i + 1})"), "fill")
   })
 
   paths
@@ -31,15 +31,15 @@ const usual = "ivory saffron turquoise terracotta emerald cobalt charcoal"
 fn listed(tab: BrowserTab) -> Text { tab.texts(css(".seven button")).join(" ") }
 
 fn outlines(tab: BrowserTab, layer: Str) -> List<Text> {
-  List.filled_by(tab.count(css("{layer} path")), i => {
-    tab.attribute(css("{layer} path:nth-of-type({i + 1})"), "d") else panic("it has an outline")
+  List.filled_by(tab.count(css("{layer} > path")), i => {
+    tab.attribute(css("{layer} > path:nth-of-type({i + 1})"), "d") else panic("it has an outline")
   })
 }
 
 data Picture { outlines: List<Text>, fills: List<Text> }
 
 fn picture(tab: BrowserTab) -> Picture {
-  Picture { outlines: outlines(tab, ".wall"), fills: fills(tab, ".wall") }
+  Picture { outlines: outlines(tab, ".wall .tiles"), fills: fills(tab, ".wall .tiles") }
 }
 
 // The same picture, with all that's in one shade in another, and the other way round.
@@ -64,7 +64,7 @@ test "with all seven glazes changed, each thing that's drawn or named changes wi
   tab = open_near_miss(seed)
   for label in ["I've found them all", "Finish", "Test it here"] { tab.click(label) }
   expect verdict(tab)[0] == "Not an upright mirror"
-  layers = [".wall", ".tracing", ".clashes"]
+  layers = [".wall .tiles", ".tracing .tiles", ".clashes"]
   before = layers.map(layer => fills(tab, layer))
   expect before.all(names => names.size >= 2)
 
@@ -113,13 +113,13 @@ test "rose replaces turquoise on the board, the copy and the sample book" {
 
   in_rose: List<Text> = ["cobalt", "ivory", "rose", "saffron", "terracotta"]
   drag(tab, (0.0, 0.0), (0.0, 1.0))
-  expect points(tab) == "10 points" and fills(tab, ".tracing").sorted() == in_rose
+  expect points(tab) == "10 points" and fills(tab, ".tracing .tiles").sorted() == in_rose
   tab.click("I've found them all")
   expect tab.is_visible("You found 1 of 13")
   for label in ["Notebook", "Sample book"] { tab.click(label) }
   settle()
-  expect tab.is_visible("p4m 7%") and fills(tab, ".samples") == fills(tab, ".wall")
-  expect fills(tab, ".samples").sorted() == in_rose
+  expect tab.is_visible("p4m 7%") and fills(tab, ".samples .tiles") == fills(tab, ".wall .tiles")
+  expect fills(tab, ".samples .tiles").sorted() == in_rose
 }
 
 test "a card that's on show takes the new name, and the same pieces stay ringed" {
@@ -127,7 +127,7 @@ test "a card that's on show takes the new name, and the same pieces stay ringed"
   tab = open_page()
   drag(tab, (0.5, 0.0), (0.5, 1.0))
   expect verdict(tab)[1].contains("cobalt lands on turquoise")
-  before = outlines(tab, ".clashes")
+  before = outlines(tab, ".rings")
   tab.click("Glazes")
   choose(tab, :turquoise, :rose)
   expect tab.has_text(css(".verdict"), "cobalt lands on rose")
@@ -144,7 +144,7 @@ test "a card that's on show takes the new name, and the same pieces stay ringed"
   }
 
   expect tab.count(css("dialog")) == 0 and verdict(tab)[1].contains("cobalt lands on rose")
-  expect outlines(tab, ".clashes") == before and not before.is_empty()
+  expect outlines(tab, ".rings") == before and not before.is_empty()
   expect tab.count(css(".attempts li")) == 1 and points(tab) == "0 points"
   tab.click("I've found them all")
   expect tab.is_visible("You found 0 of 13, and imagined 1")
@@ -204,4 +204,17 @@ test "inlays take the new shade, and no piece changes with them" {
   expect before.fills.find("cobalt") == before.fills.size - 1
   replace_glaze(tab, :cobalt, :honey)
   expect picture(tab) == traded(before, :cobalt, :honey)
+}
+
+test "each piece that doesn't match is ringed, by a bright line with a dark edge" {
+  tab = open_near_miss(2)
+  for label in ["I've found them all", "Finish", "Test it here"] { tab.click(label) }
+  settle()
+
+  // Each piece is followed by its spot of the copy's glaze.
+  pieces = outlines(tab, ".clashes").chunks(2).map(pair => pair[0])
+  expect pieces.size == tab.count(css(".below")) and pieces.size > 0
+  for stroke in ["edge", "line"] {
+    expect tab.attribute(css(".rings .{stroke}"), "d") == pieces.join("")
+  }
 }

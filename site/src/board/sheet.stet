@@ -1,5 +1,7 @@
 // The transparent copy, and the pieces where it fails to fit.
 import ../rules/mark { Mark }
+import ../rules/pattern { Pattern }
+import ../rules/point { Point }
 import ../state/glazes
 import ../state/trial
 import ./drawing { Area, coordinates, edge, inlay_glaze, scale, shape_at }
@@ -33,10 +35,18 @@ pub view Sheet(mark: Mark) {
 
 // Fades the board, apart from the pieces that the wrong thing has landed on.
 pub view Clashes(clashes: List<Clash>) {
+  live rings = clashes.map(clash => ring(clash.spot, trial.wall)).join("")
+
   <g class="clashes">
     <rect class="veil" x={-edge} y={-edge} width={2.0 * edge} height={2.0 * edge}/>
     for i, clash in clashes key i { <ClashingPiece clash={clash}/> }
+    <Edged class="rings" path={@rings}/>
   </g>
+}
+
+fn ring(spot: Point, wall: Pattern) -> Text {
+  piece = wall.piece_at(spot) else panic("a clash is on a piece")
+  shape_at(piece.outline, spot, wall.grid)
 }
 
 // Two pieces that are laid one on the other only look muddy. So the wall's is drawn plainly, with
@@ -58,11 +68,15 @@ view ClashingPiece(clash: Clash) {
     />
     :detail(above) => {
       <path
+        class="inlay"
         d={shape_at(below.inlay, spot, grid)}
         fill={palette.shade(inlay_glaze(below.glaze)).color}
       />
-      <path class="traced-inlay" d={shape_at(above, spot, grid)}/>
+      <Edged class="traced-inlay" path={shape_at(above, spot, grid)}/>
     }
     else => {}
   }
 }
+
+// A bright line is lost on a shade such as rose, unless it has a dark edge.
+view Edged(path: Str, ...g) {<g ...><path class="edge" d={path}/><path class="line" d={path}/></g>}
