@@ -1,7 +1,7 @@
 // Showing patterns in the shades that she has chosen.
 import json
 import test_tabs { BrowserTab, css }
-import ./hands { choose, drag, open_at, open_page, points, settle, verdict }
+import ./hands { choose, drag, open_at, open_page, open_with, points, settle, verdict }
 import ./making/puzzle { Plan }
 import ./rules/piece { Glaze }
 import ./rules/shades { Palette, Shade }
@@ -217,4 +217,75 @@ test "each piece that doesn't match is ringed, by a bright line with a dark edge
   for stroke in ["edge", "line"] {
     expect tab.attribute(css(".rings .{stroke}"), "d") == pieces.join("")
   }
+}
+
+test "no choice changes her saved work, and her choices hold for the next pattern" {
+  set_time_limit(120s)
+  tab = open_page()
+  for key in ["4", "up", "enter", "6", "enter", "enter"] { tab.press(key) }
+  for step in ["I've found them all", "Next pattern"] {
+    (work, score) = (tab.stored(:local, "zellige"), points(tab))
+    for label in ["Glazes", "The usual glazes"] { tab.click(label) }
+    for shade in Shade.all { tab.click(css(".shelf button", text: shade.name)) }
+    tab.click("Close")
+    expect tab.stored(:local, "zellige") == work and points(tab) == score and work is not none
+    tab.click(step)
+  }
+
+  // Ivory went along the shelf, and traded with each of the others on its way.
+  tab.click("Glazes")
+  expect tab.is_visible("Pattern 2")
+  expect listed(tab) == "honey ivory saffron turquoise terracotta emerald cobalt"
+  expect fills(tab, ".wall .tiles").has("honey")
+}
+
+test "two tabs that choose one shade don't give it to two glazes" {
+  (tab, other) = (open_page(), open_page())
+  for each_tab in [tab, other] { each_tab.click("Glazes") }
+  choose(other, :emerald, :plum)
+  expect listed(tab) == usual.replace("emerald", "plum")
+
+  // This one's change comes before the first tab has heard of it.
+  other.store(:local, "zellige.glazes", `{"chosen":[["cobalt","rose"]]}`, is_heard: false)
+  choose(tab, :ivory, :rose)
+  expect listed(tab) == "rose saffron turquoise terracotta emerald ivory charcoal"
+  expect listed(other) == listed(tab)
+}
+
+test "the rings go if another tab moves on to a new pattern" {
+  tab = open_near_miss(2)
+  for label in ["I've found them all", "Finish", "Test it here"] { tab.click(label) }
+  settle()
+  expect tab.count(css(".rings")) == 1
+  _ = open_at(Plan(:fresh(:p6), 1))
+  expect tab.count(css(".rings")) == 0 and tab.count(css(".wall path")) > 0
+}
+
+test "neither starting over nor lost work takes her glazes" {
+  tab = open_with("\{not json")
+  replace_glaze(tab, :emerald, :plum)
+  for label in ["Notebook", "Start over", "Erase", "Close", "Glazes"] { tab.click(label) }
+  expect listed(tab) == usual.replace("emerald", "plum")
+}
+
+test "glazes that can't be read give way to the usual ones, and cost her no work" {
+  notice = "Your saved glazes couldn't be read, so these are the usual ones."
+  tab = open_with(`{"number": 3}`)
+  saved = each(`{not json`, `{"chosen":[["ivory","teal"]]}`, `{"chosen":[["ivory","cobalt"]]}`)
+  tab.store(:local, "zellige.glazes", saved)
+  tab.reload()
+  expect tab.is_visible("Pattern 3") and tab.count(css(".loss")) == 0
+  tab.click("Glazes")
+  expect listed(tab) == usual and tab.is_visible(notice)
+  if each(true, false) { choose(tab, :ivory, :sky) } else { tab.click("The usual glazes") }
+  expect not tab.is_visible(notice)
+}
+
+test "she can choose even if the browser can't save" {
+  tab = open_page()
+  tab.set_storage_full(true)
+  tab.click("Glazes")
+  choose(tab, :turquoise, :rose)
+  choose(tab, :cobalt, :sky)
+  expect listed(tab) == "ivory saffron rose terracotta emerald sky charcoal"
 }

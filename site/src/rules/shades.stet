@@ -77,6 +77,13 @@ pub fn Palette.choose(edit self, glaze: Glaze, shade: Shade) {
   @chosen[glaze] = shade
 }
 
+// This lists all seven, since a slot doesn't save its default over text that it couldn't read.
+pub fn Palette.restore_usual(edit self) {
+  claim every glaze: Glaze { @shade(glaze).name == glaze.name }
+
+  @chosen = Map.of(Glaze.all, glaze => (glaze, usual_shade(glaze)))
+}
+
 // Whatever she has chosen, two pieces look alike, and are called alike, just when they're of one
 // glaze.
 pub proof fn glazes_stay_apart(palette: Palette, one: Glaze, other: Glaze) {

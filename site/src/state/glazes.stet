@@ -10,4 +10,4 @@ pub live is_unreadable = @saved.is_unreadable
 
 pub fn choose(glaze: Glaze, shade: Shade) { @saved.change(it => it.choose(glaze, shade)) }
 
-pub fn restore_usual() { @saved.set(Palette()) }
+pub fn restore_usual() { @saved.change(it => it.restore_usual()) }
