@@ -1,7 +1,8 @@
-// Work that was saved before glides could be marked. The text is as that page wrote it.
+// Work that was saved before glides could be marked, or glazes chosen. The text is as that page
+// wrote it.
 import json
 import test_tabs { BrowserTab, css }
-import ./hands { drag, open_page, open_with, paths, points, verdict }
+import ./hands { drag, open_page, open_with, paths, points, shapes, verdict }
 import ./state/progress { Progress }
 
 with test_tabs
@@ -64,4 +65,29 @@ test "Glide leaves her hand if a tab with the earlier page saves its own pattern
   tab.press("g")
   tab.store(:local, "zellige", open_work)
   expect tab.texts(css(".tools [aria-pressed=true]")) == ["Mirror"]
+}
+
+test "work from before Glazes has the usual ones, and keeps its mark as she chooses by keyboard" {
+  set_time_limit(120s)
+  saved = open_work.replace(`"edition":1`, `"edition":3`)
+  tab = open_with(saved)
+  tab.resize(390, 664)
+  expect points(tab) == "10 points" and tab.count(css(".alert")) == 0
+  stars = shapes(tab, ".wall", :saffron)
+
+  keys = each("tab tab tab enter", "c")
+  for key in keys.words() { tab.press(key) }
+  expect tab.texts(css(".seven button")).join(" ")
+    == "ivory saffron turquoise terracotta emerald cobalt charcoal"
+  expect tab.count(css(".alert")) == 0
+
+  // The focus begins on ivory. Pistachio is five more glazes and eleven shades on from saffron.
+  for key in ["tab", "space"] { tab.press(key) }
+  for _ in 0..16 { tab.press("tab") }
+  tab.press("enter")
+  expect tab.is_focused(css(".shelf button", text: "pistachio"))
+  tab.press("escape")
+  expect tab.count(css("dialog")) == 0 and shapes(tab, ".wall", :pistachio) == stars
+  expect points(tab) == "10 points" and paths(tab, "found") == 1
+  expect tab.stored(:local, "zellige") == saved
 }

@@ -1,6 +1,7 @@
 // On a phone the panel is below the board, and a verdict has to show without moving the board.
 import test_tabs { BrowserTab, css }
-import ./hands { click_at, drag, open_page, settle, slide_finger, touch, verdict }
+import ./hands { choose, click_at, drag, open_page, settle, slide_finger, touch, verdict }
+import ./rules/shades { Shade }
 
 with test_tabs
 
@@ -119,4 +120,28 @@ test "a glide's verdict fits a small phone, and so does its review after finishi
   tab.click(css("section.missed button", text: "Glide"))
   expect verdict(tab)[0] == "Glide"
   expect_in_window(tab, targets, 390, 664)
+}
+
+test "on any upright phone, a finger reaches the whole shelf, and the verdict still fits after" {
+  set_time_limit(120s)
+  (width, height) = each((390, 664), (320, 568), (375, 553), (412, 915), (768, 900))
+  tab = open_page()
+  tab.resize(width, height)
+  before = tab.bounding_box(board)
+  drag(tab, (0.5, 0.0), (0.5, 1.0))
+  tab.tap("Glazes")
+
+  // This gives the seven their longest names.
+  choose(tab, :ivory, :pistachio)
+  settle()
+  buttons = Shade.all.map(shade => css(".shelf button", text: shade.name))
+  expect_in_window(tab, buttons + [css(".seven"), "The usual glazes", "Close"], width, height)
+  expect not tab.overflows_horizontally(css("html, dialog, fieldset, .shade"))
+  if width == 390 { expect not tab.bounding_box(css("dialog")).overlaps(before) }
+
+  tab.tap(css(".seven button", text: "turquoise"))
+  tab.tap(css(".shelf button", text: "honey"))
+  tab.tap("Close")
+  expect verdict(tab)[1].contains("cobalt lands on honey") and tab.bounding_box(board) == before
+  expect_in_window(tab, [board, css(".verdict h3"), css(".verdict input")], width, height)
 }
