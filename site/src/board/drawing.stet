@@ -4,6 +4,7 @@ import ../rules/grid { Grid }
 import ../rules/pattern { Pattern }
 import ../rules/piece { Glaze, Outline }
 import ../rules/point { Point, point }
+import ../rules/shades { Palette }
 
 // A cell's side in the picture's units.
 pub const scale = 200.0
@@ -72,6 +73,11 @@ pub fn layers(pattern: Pattern, area: Area) -> List<Layer> {
 pub table inlay_glaze(piece: Glaze) -> Glaze {
   :ivory or :saffron => :cobalt
   else               => :ivory
+}
+
+// No choice of shades can hide an inlay by giving it its piece's color.
+pub proof fn inlays_show(palette: Palette, piece: Glaze) {
+  claim palette.shade(inlay_glaze(piece)).color != palette.shade(piece).color
 }
 
 // One outline at one spot, shrunk about its center if `size` is less than 1.
