@@ -46,6 +46,11 @@ html { background: var(--plaster) }
   font-weight: 400;
 }
 
+/* A low window makes the page narrow, and the buttons need the room. */
+@media (max-height: 34rem) {
+  .masthead small { display: none }
+}
+
 /* A slip of paper in the panel. */
 .note {
   --tone: var(--foreground);
