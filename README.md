@@ -18,7 +18,7 @@ It's written in Stet, whose pages are experimental. It has no server, and has be
 - On an upright phone, the board stays put while you mark, and the panel below it scrolls. Each mark brings the panel back to its verdict and slider. The board shrinks to leave room for those if it must, though not in a window that's under 528 pixels high, where the whole page scrolls.
 - **I've found them all** shows what you missed, and which of the 17 wallpaper families the pattern is in. After a near miss, it circles the piece that was changed, and lets you test the twin.
 - The **Notebook** has your slips, and your best pattern from each family. It's kept in the browser. If saved work can't be read, you begin afresh, and a line says so until you dismiss it. The old text is set aside under `zellige.unread` at the next save.
-- **Glazes** lists the seven that patterns are made in. Pick one, and then its replacement from a shelf of twelve shades. **The usual glazes** puts all seven back.
+- **Glazes** lists the seven that patterns are made in. Pick one, and then its replacement from a shelf of twelve shades. The board stays in view, and shows each choice at once. **The usual glazes** puts all seven back.
 
 ## The rules
 
@@ -82,6 +82,12 @@ Rule 5, in progress:
 
 - A first visit's plan counts glides, and so does each one that you move on to. That the page then shows the tool, and that older work opens as it was, are only tested.
 
+Rule 6, in shades and drawing:
+
+- Whatever you choose, two glazes have the same color, or the same name, only if they're one glaze, and no inlay has its piece's color. Saved glazes are checked for that as they're read.
+- A choice gives the glaze that you picked the shade that you chose. No other glaze changes, apart from one that had that shade, which gets the shade that was given up.
+- On a first visit, and after "The usual glazes", each glaze has the shade of its own name.
+
 **Checked on every call**
 
 - A pair of patterns is used as a near miss only after a check. It's proved that in a pair which passes, one piece changes its color or its inlay, only its repeats change with it, and no other kind of mark on any pin changes its verdict, apart from glides, and the half turns that go with sixths. A near miss for glides leaves no glide at all, and changes no mirror, turn or repeat. The pattern that loses the symmetry gains no mirror, glide, turn or repeat, and no lost mirror leaves a glide to find. One that was saved by the first edition of the page may have gained any of those, and by the second, a glide. That the search finds a pair at all is only tested. If it ever gave up, you'd get an ordinary pattern, which the notebook would still count as the near miss.
@@ -98,17 +104,19 @@ Rule 5, in progress:
 - The pieces meet edge to edge, and leave no gaps.
 - A saved plan still gives the pattern that it did, for twelve seeds of every lesson.
 - How many good patterns it takes to clear a slip, and which pattern the sample book keeps.
+- Pieces, inlays, the copy, the twin, the sample book and the cards all follow your glazes, and choosing leaves your saved work as it was, letter for letter.
+- No two shades on the shelf are closer than turquoise and emerald, by their distance in CIELAB. That says nothing about color blindness. Marks and rings are bright lines with dark edges, and that they're easy to see on all twelve was judged from pictures.
 - All that the page shows and does: the gestures, the copy, the scores, which marks spread, the notebook, saving, lost work, a second tab and the fit on five upright screens. That includes handing the proved functions the pattern that's on the board.
 
 ## The code
 
 | In site/src | |
 |-|-|
-| rules/ | Whole-number geometry, the judge, scoring, near misses and the notebook. blocks, combining and sameness hold only lemmas |
+| rules/ | Whole-number geometry, the judge, scoring, near misses, the notebook and the shades. blocks, combining and sameness hold only lemmas |
 | making/ | Cutting star designs into pieces, glazing them, and searching for near misses |
 | state/ | What's saved, the tool in hand, and the mark under test |
 | board/, panel/, dialogs/ | The views, and the plain functions that they draw from |
 
 Only a pattern's plan is saved: its lesson, its seed and an edition. A change in making/ could change the pattern that someone is halfway through, and the swatches in their sample book. making/saved_plans.tests has fingerprints to catch that, and such a change needs a new edition. New plans are always of the newest. Glides count from the third edition on, and a page from before it can't read work that has a glide or the notebook's tenth kind.
 
-The page uses Stet's look, icons, dialogs, tabs, shortcuts and data table. It leaves out extra/zoomable, because that pans on a drag, which here draws a mark. It leaves out toasts, because a verdict has to stay beside its slider, and on a small phone, a toast about lost work would cover the board or that slider.
+The page uses Stet's look, icons, dialogs, tabs, shortcuts and data table. It leaves out extra/zoomable, because that pans on a drag, which here draws a mark. It leaves out toasts, because a verdict has to stay beside its slider, and on a small phone, a toast about lost work would cover the board or that slider. Glazes leaves out extra/themed, which colors an interface from one brand color, and widgets/list_keys, since its swatches are plain buttons that Tab reaches.
