@@ -47,50 +47,61 @@ The brief leaves some things open, and this is how they're settled.
 
 ## What's proved, and what's only tested
 
-The proofs are about calls that return, so they leave out coordinates that are large enough to overflow. Saved marks are bounded as they're read. What it means for a mark to be right is stated in the claims' own geometry, in rules/exact.stet, and not by the judge's sums.
+The proofs cover the rules, and not the page round them. Turning your gesture into a mark, handing the rules the pattern that's on the board, and showing and saving their answers are only tested.
+
+The proofs also leave out coordinates that are large enough to overflow, and saved marks are checked for those as they're read. What makes a mark right is stated apart from the code that judges it, in rules/exact.stet.
 
 **Proved**
 
 Rule 1, in piece, pattern, grid and mark:
 
-- The judge looks at one block of tiles, and accepts a mark on the grid exactly when every piece of the endless wall lands on its like. It refuses a turn or a slope that the grid doesn't have, and a patch with no area.
-- A piece's like has the same glaze. Its outline and its inlay have as many edges, and each edge lands on one of them.
+- A mark is accepted exactly when every piece of the endless wall lands on a matching piece. A turn or a slope that the grid doesn't have is always refused, and so is a patch with no area.
+- Two pieces match when they have the same glaze, and their outlines and inlays lie edge on edge.
 - Each turn is clockwise by the part of a circle that its name gives, and each mirror lies at its slope's number of degrees. Both keep distances, and leave their pin in place. A glide is that mirror's flip, and then a slide along its line.
-- The round, the verdict for the card and the search for a fault all call a mark wrong exactly when the judge does.
+- The score and the card get this same verdict, and a fault is found exactly when the mark is false. Which pieces are ringed, and the reason that the card gives, are only tested.
 
 Rule 2, in survey, lattice, gliding, round and wages:
 
-- The things to find are all right, and no two are the same line or the same center. Each right mark on a pin belongs to exactly one, apart from a glide along a mirror, or on a pattern that has no glides to find, which belongs to none. No finer turn fits at a listed center, no shorter slide fits along a listed glide, and no patch that repeats is smaller than the listed one.
-- In whatever order the marks come, each thing has paid 10 in all if it's found, 5 if it's only begun, and otherwise nothing. Nothing else pays, and no mark takes points away. So the score never passes the most, and reaches it exactly when nothing is missed, as it does once each listed thing has been marked. That the board has the pins for those is only tested.
+- The things to find are all right, and no two are the same line or the same center. Each is the best of its kind: the finest turn at its center, the shortest glide on its line, or the smallest patch.
+- Each right mark on a pin counts toward exactly one of them. But a glide counts toward none if it's along a mirror, or the pattern is from before glides.
+- In whatever order you mark, each thing to find pays 10 in all once it's found. It pays 5 while you have only a coarser turn, a longer glide or a larger patch. Nothing else pays, and no mark takes points away.
+- You have full points exactly when nothing is missed, and never more. Marking each thing to find gets you there. That the board has the pins for those is only tested.
 - No line pays more than 10, in all its repeats, as a mirror and a glide together.
-- A right glide "needs no slide", and earns nothing, exactly when its line is a mirror.
-- Any other right mark is "nothing new", and earns nothing, exactly when an earlier one has said all of it. That covers another repeat, a mirror pinned elsewhere on its line, a glide on the same line that's no shorter, a coarser turn at a matching center, and any patch that's no smaller.
+- A right glide "needs no slide" exactly when its line is a mirror, and then it earns nothing.
+- Any other right mark is "nothing new" exactly when an earlier one has said all of it, and then it earns nothing. That covers another repeat, a mirror pinned elsewhere on its line, a glide on the same line that's no shorter, a coarser turn that a finer one includes, and any patch that's no smaller. A new mark can earn nothing too, as a third turn does after a half turn where a sixth fits.
 
 Rule 3, in near_miss and puzzle:
 
-- A near miss is for the lesson's own kind of symmetry and slip. The symmetry is on the board if it's one that you miss, and on the twin instead if it's one that you imagine.
+- A near miss is for the slip that was chosen. If you miss that kind of symmetry, the board has one that the twin lacks. If you imagine it, the twin has one that the board lacks. The rest of rule 3 is under "Checked on every call".
 
 Rule 4, in round, notebook and progress:
 
 - Finishing a pattern teaches the notebook once, from the saved marks, and leaves those as they were. It counts what you found, missed and imagined of each kind. A slip grows more urgent only when you make it, and less only when you pass a test of it.
 - Each false claim is counted once, in whatever order and however often it's tried. No false claim is left out, and nothing else is counted as imagined.
 - A near miss counts as passed exactly when it eases the slip that it was made for, and one that showed nothing leaves the slip as it was. That its card puts this in the right words is only tested.
-- The next lesson follows rule 4, and choosing it and clearing the board can't panic, whatever was saved. Saved counts stop at 4,294,967,295.
-- A finished pattern takes no more marks, and a tab that's behind can't mark or finish a pattern with another plan.
+- The choice of what comes next follows rule 4. Choosing it and clearing your marks can't fail, whatever was saved, but making the pattern is only tested. Saved counts stop at 4,294,967,295.
+- A finished pattern takes no more marks. A tab that still shows an earlier pattern can't mark or finish the one that has replaced it. That leaves out a tab that's still running the page from before glides. It can't read your newer work, and a mark there replaces that work.
 
 Rule 5, in progress:
 
-- A first visit's plan counts glides, and so does each one that you move on to. That the page then shows the tool, and that older work opens as it was, are only tested.
+- Glides count on a first visit, and on each pattern that you move on to. That the page then shows the tool, and that older work opens as it was, are only tested.
 
 Rule 6, in shades and drawing:
 
-- Whatever you choose, two glazes have the same color, or the same name, only if they're one glaze, and no inlay has its piece's color. Saved glazes are checked for that as they're read.
+- Whatever you choose, no two glazes have the same color or the same name, and no inlay has its piece's color. Saved glazes are checked for that as they're read. Whether two colors are easy to tell apart isn't proved.
 - A choice gives the glaze that you picked the shade that you chose. No other glaze changes, apart from one that had that shade, which gets the shade that was given up.
 - On a first visit, and after "The usual glazes", each glaze has the shade of its own name.
 
 **Checked on every call**
 
-- A pair of patterns is used as a near miss only after a check. It's proved that in a pair which passes, one piece changes its color or its inlay, only its repeats change with it, and no other kind of mark on any pin changes its verdict, apart from glides, and the half turns that go with sixths. A near miss for glides leaves no glide at all, and changes no mirror, turn or repeat. The pattern that loses the symmetry gains no mirror, glide, turn or repeat, and no lost mirror leaves a glide to find. One that was saved by the first edition of the page may have gained any of those, and by the second, a glide. That the search finds a pair at all is only tested. If it ever gave up, you'd get an ordinary pattern, which the notebook would still count as the near miss.
+A pair of patterns is used as a near miss only after a check. These are proved of any pair that passes:
+
+- One piece changes its glaze or its inlay's shape, and only its repeats change with it. An inlay's color follows its piece's, so a change of glaze can change that too.
+- No other kind of mark on any pin changes its verdict, apart from glides, and the half turns that go with sixths.
+- In a near miss for glides, one of the two has no glide at all, and they have the same mirrors, turns and repeats.
+- The pattern that loses the symmetry gains no mirror, glide, turn or repeat, and no lost mirror leaves a glide to find. A near miss that was saved before glides could be marked may have gained a glide, and one from the page's first edition may have gained any of those.
+
+That the search finds a pair at all is only tested. If it ever gave up, you'd get an ordinary pattern, which the notebook would still count as the near miss.
 
 **Only tested**
 
@@ -102,11 +113,11 @@ Rule 6, in shades and drawing:
 - The list of things to find agrees with the standard tables for all 17 families, and each can be marked with the pins that are on the board. Naming the family is only tested too.
 - An aim makes a mirror exactly when it's within the limit, all round the circle on both grids. A glide has the same limit, and its slide ends at the nearest pin on its line.
 - The pieces meet edge to edge, and leave no gaps.
-- A saved plan still gives the pattern that it did, for twelve seeds of every lesson.
+- A saved pattern comes back as it was, for twelve patterns of every family and every kind of near miss.
 - How many good patterns it takes to clear a slip, and which pattern the sample book keeps.
 - Pieces, inlays, the copy, the twin, the sample book and the cards all follow your glazes, and choosing leaves your saved work as it was, letter for letter.
 - No two shades on the shelf are closer than turquoise and emerald, by their distance in CIELAB. That says nothing about color blindness. Marks and rings are bright lines with dark edges, and that they're easy to see on all twelve was judged from pictures.
-- All that the page shows and does: the gestures, the copy, the scores, which marks spread, the notebook, saving, lost work, a second tab and the fit on five upright screens. That includes handing the proved functions the pattern that's on the board.
+- All that the page shows and does: the gestures, the copy, the scores, which marks spread, the notebook, saving, lost work, a second tab and the fit on five upright screens.
 
 ## The code
 
