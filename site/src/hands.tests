@@ -18,6 +18,15 @@ pub fn open_page() -> BrowserTab {
   tab
 }
 
+pub fn open_phone(width: Int, height: Int) -> BrowserTab {
+  tab = open_blank_tab()
+  tab.add_touch_screen()
+  tab.resize(width, height)
+  tab.visit("/")
+  tab.set_frame_rate(5)
+  tab
+}
+
 pub fn point_at(tab: BrowserTab, x: F64, y: F64) { tab.point_at(wall, 200.0 * x, 200.0 * y) }
 
 pub fn click_at(tab: BrowserTab, x: F64, y: F64) {
@@ -39,6 +48,17 @@ pub fn touch(tab: BrowserTab, x: F64, y: F64, finger: Int = 1) {
 
 pub fn slide_finger(tab: BrowserTab, x: F64, y: F64, finger: Int = 1) {
   tab.finger_move(wall, 200.0 * x, 200.0 * y, finger: finger)
+}
+
+pub fn tap_at(tab: BrowserTab, x: F64, y: F64) {
+  touch(tab, x, y)
+  tab.finger_up()
+}
+
+pub fn swipe(tab: BrowserTab, from: (F64, F64), to: (F64, F64)) {
+  touch(tab, from.0, from.1)
+  slide_finger(tab, to.0, to.1)
+  tab.finger_up()
 }
 
 // Waits for the copy to land, and to be lifted off again if it fits.
