@@ -1,6 +1,7 @@
 // A touch that has had two fingers on the board is no mark.
+import random { Rng }
 import test_tabs { BrowserTab, css }
-import ./hands { open_phone, paths, points, slide_finger, swipe, tap_at, touch, verdict }
+import ./hands { open_phone, paths, points, settle, slide_finger, swipe, tap_at, touch, verdict }
 
 with test_tabs
 
@@ -43,4 +44,74 @@ test "a pinch lets go of a patch's corners, though its first finger stays on" {
 
   for (x, y) in [(-1.0, 0.0), (0.0, -1.0), (1.0, 0.0)] { tap_at(tab, x, y) }
   expect verdict(tab)[0] == "The smallest repeat +10" and points(tab) == "10 points"
+}
+
+type Earlier = nothing | tap | two_taps | left_copy
+
+fn any_pin(edit rng: Rng) -> (F64, F64) {
+  (F64(rng.between(-4, 4)) / 2.0, F64(rng.between(-4, 4)) / 2.0)
+}
+
+// Two fingers land, and then up to three come, move and go at random until none is left, or the
+// touch is interrupted. This returns where the last thing happened.
+fn fumble(tab: BrowserTab, edit rng: Rng) -> (F64, F64) {
+  var place = any_pin(edit rng)
+  touch(tab, place.0, place.1)
+  if rng.chance(0.5) { slide_finger(tab, place.0, -place.1) }
+  place = any_pin(edit rng)
+  touch(tab, place.0, place.1, finger: 2)
+
+  var down = Map.of([1, 2], finger => (finger, place))
+  for _ in 0..8 {
+    finger = 1 + rng.below(3)
+    place = any_pin(edit rng)
+    if not down.has(finger) {
+      touch(tab, place.0, place.1, finger: finger)
+      down[finger] = place
+    } else if rng.chance(0.3) {
+      slide_finger(tab, place.0, place.1, finger: finger)
+      down[finger] = place
+    } else {
+      tab.finger_up(finger: finger)
+      place = down.swap_remove(finger) else panic("it was down")
+      if down.is_empty() { return place }
+    }
+  }
+
+  tab.cancel_touch()
+  place
+}
+
+test "whatever her fingers do once two are on the board, only the next touch counts" {
+  set_time_limit(120s)
+  tools = ["Mirror", "Glide", "Repeat", "Quarter turn"]
+  seed = each(0..2 * tools.size)
+  tool = tools[seed % tools.size]
+  var rng = random.new(seed)
+  tab = open_phone(390, 664)
+  tab.tap(tool)
+  unheld = tab.texts(css("#instruction"))
+  for earlier in Earlier.all {
+    tab.tap(css(".tools button", text: tool))
+    settle()
+    match earlier {
+      :nothing => {}
+      :tap => tap_at(tab, 0.0, 0.0)
+      :two_taps => for x in [0.0, 1.0] { tap_at(tab, x, x) }
+      :left_copy => {
+        if tab.count(css(".verdict input")) == 0 { tab.tap("Show me a mirror") }
+        tab.type("Move the copy", "50")
+      }
+    }
+
+    settle()
+    saved = tab.stored(:local, "zellige")
+    (x, y) = fumble(tab, edit rng)
+    expect tab.stored(:local, "zellige") == saved and tab.count(css(".is-refused, .draft")) == 0
+    expect tab.texts(css("#instruction")) == unheld
+
+    // This comes at once and in the same place, but isn't the second half of a double tap.
+    tap_at(tab, x, y)
+    expect tab.texts(css("#instruction")) != unheld or tab.is_visible("Turning the copy…")
+  }
 }
