@@ -39,6 +39,7 @@ The brief leaves some things open, and this is how they're settled.
 - A mirror's or a glide's aim runs from its pin to where you point, as the dashed line shows. So a drag that begins off a pin is judged by that line, and not by its own slant. An aim snaps from up to a third of the way to the grid's next direction, which is 15° on the square grid and 10° on the honeycomb. Further off there's no dashed line, and finishing there lets go of the pin and says why. Nothing is saved, scored or learned.
 - A glide's slide ends at the board's pin on its line that's nearest to where you finish, or the shorter way in a tie. If that's the first pin, there's no mark, and the pin is let go.
 - With Mirror or Glide in hand, a drag begins a new line at the pin that's nearest to its start, even if another pin is held. A click or a tap finishes the line from the held pin. While a copy is left on the board, a press only lifts it, dragged or not.
+- Once a second finger is on the board, that touch makes no mark until every finger has lifted, and any held pin or corners are let go. The board doesn't zoom. A finger that stays off the board doesn't count as a second.
 - The result and the notebook count each false claim once in a pattern, though every try is tested, called false and listed. Two mirrors are one claim if they lie on one line, or a slide that fits takes one line onto the other. Two glides are if their lines are, and their slides are as long. Two turns are if they're of one size, and their centers are the same or such a slide apart. Two patches are if they have the same two sides, in either order and direction, wherever they're put.
 - The sample book compares percentages, so a sample from before glides stays until you do as well on a pattern that counts them.
 - A slip is cleared by getting it right: a miss by finding all of that kind, and a false sighting by scoring on its near miss without falling for it. One that was made in several patterns takes more than one. If you finish that near miss with no points and without falling for it, its card says that this showed nothing, and that the slip stays.
@@ -117,6 +118,7 @@ That the search finds a pair at all is only tested. If it ever gave up, you'd ge
 - How many good patterns it takes to clear a slip, and which pattern the sample book keeps.
 - Pieces, inlays, the copy, the twin, the sample book and the cards all follow your glazes, and choosing leaves your saved work as it was, letter for letter.
 - No two shades on the shelf are closer than turquoise and emerald, by their distance in CIELAB. That says nothing about color blindness. Marks and rings are bright lines with dark edges, and that they're easy to see on all twelve was judged from pictures.
+- A touch with two fingers on the board saves nothing, with each kind of tool and up to three fingers that come and go at random.
 - All that the page shows and does: the gestures, the copy, the scores, which marks spread, the notebook, saving, lost work, a second tab and the fit on five upright screens.
 
 ## The code

@@ -1,7 +1,7 @@
 // The first pattern is a checkerboard of two rosettes, one cell apart, with one in the middle. Its
 // mirrors all pass through rosettes, and the octagons between them have only half turns.
 import test_tabs { css, open_blank_tab, wait }
-import ./hands { click_at, drag, open_page, paths, point_at, points, slide_finger, touch }
+import ./hands { click_at, drag, open_page, paths, point_at, points, slide_finger, swipe, touch }
 
 with test_tabs
 
@@ -93,6 +93,9 @@ test "a finger can mark too, and a second finger or a canceled touch does no har
   tab.finger_up(finger: 2)
   slide_finger(tab, 1.0, 0.0)
   tab.finger_up()
+  expect points(tab) == "0 points" and tab.count(css(".attempts li")) == 0
+
+  swipe(tab, (0.0, 0.0), (1.0, 0.0))
   expect points(tab) == "10 points"
   expect tab.attribute(css(".found .line"), "d") == "M-1380 0L1380 0"
 }

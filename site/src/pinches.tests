@@ -46,6 +46,44 @@ test "a pinch lets go of a patch's corners, though its first finger stays on" {
   expect verdict(tab)[0] == "The smallest repeat +10" and points(tab) == "10 points"
 }
 
+test "a finger that lands beside the board spoils a mark only if it slides onto the board" {
+  set_time_limit(120s)
+  slides_on = each(false, true)
+  tab = open_phone(390, 664)
+  touch(tab, 0.0, 0.0)
+  tab.finger_down(css(".eyebrow"), 20.0, 5.0, finger: 2)
+  tab.finger_move(css(".eyebrow"), 20.0, if slides_on { -60.0 } else { 30.0 }, finger: 2)
+  slide_finger(tab, 0.0, -1.0)
+  for finger in [1, 2] { tab.finger_up(finger: finger) }
+  expect points(tab) == if slides_on { "0 points" } else { "10 points" }
+}
+
+type Ending = off_board | behind_dialog | after_new_tool | after_new_pattern
+
+test "however a pinch ends, the board takes the next touch" {
+  set_time_limit(120s)
+  ending = Ending.all[each(0..Ending.all.size)]
+  tab = open_phone(390, 664)
+  tab.tap("Quarter turn")
+  touch(tab, 0.0, 0.0)
+  touch(tab, 1.0, 0.0, finger: 2)
+  match ending {
+    :off_board => slide_finger(tab, 0.0, 4.0)
+    :behind_dialog => tab.press("n")
+    :after_new_tool => tab.press("2")
+    :after_new_pattern =>
+      tab.store(:local, "zellige", `{"plan":{"lesson":{"fresh":"p6"},"seed":1}}`)
+  }
+
+  settle()
+  for finger in [1, 2] { tab.finger_up(finger: finger) }
+  if tab.count(css("dialog")) > 0 { tab.press("escape") }
+  settle()
+  tap_at(tab, 0.0, 0.0)
+  settle()
+  expect tab.count(css(".attempts li")) == 1
+}
+
 type Earlier = nothing | tap | two_taps | left_copy
 
 fn any_pin(edit rng: Rng) -> (F64, F64) {
@@ -114,4 +152,18 @@ test "whatever her fingers do once two are on the board, only the next touch cou
     tap_at(tab, x, y)
     expect tab.texts(css("#instruction")) != unheld or tab.is_visible("Turning the copy…")
   }
+}
+
+test "a pinch on the board behind Glazes makes no mark either" {
+  set_time_limit(120s)
+  tab = open_phone(390, 664)
+  for label in ["Quarter turn", "Glazes"] { tab.tap(label) }
+  settle()
+  for (finger, x) in [(1, 100.0), (2, 200.0)] {
+    tab.finger_down(css("dialog"), x, -200.0, finger: finger)
+    settle()
+  }
+
+  for finger in [2, 1] { tab.finger_up(finger: finger) }
+  expect points(tab) == "0 points" and tab.count(css(".attempts")) == 0
 }

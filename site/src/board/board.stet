@@ -20,7 +20,7 @@ pub view Board() {
     on.pointerdown={hand.pointer_down(event)}
     on.pointermove={hand.pointer_move(event)}
     on.pointerup={hand.pointer_up(event)}
-    on.pointerleave={hand.pointer_leave()}
+    on.pointerleave={hand.pointer_leave(event)}
     on.pointercancel={hand.interrupt()}
     on.keydown={press_key(event)}
   >

@@ -1,4 +1,5 @@
 // The tool in her hand, and the mark that she's in the middle of making with it.
+import page
 import ../board/drawing { half_width }
 import ../board/sketch as sketches { Sketch, Tool, is_on_board, nearest_pin, next_pin }
 import ../board/spread as spreading { Spread, spread_for }
@@ -37,6 +38,10 @@ var chosen_spread: Spread? = none
 
 var press: Press? = none
 var last_release: Release? = none
+
+// The fingers that are on the board. From when there are two until there are none, it's a pinch.
+var fingers = Set<Int>()
+var is_pinch = false
 
 pub live aimed_pin = @aim.map(place => nearest_pin(place, workshop.grid))
 pub live preview = if @aim is some(place) { @sketch.preview(place, workshop.grid) } else { none }
@@ -83,7 +88,9 @@ pub fn pick_up(tool: Tool) {
 pub fn cancel() { pick_up(@sketch.tool) }
 
 pub fn pointer_down(event: PointerEvent) {
-  if event.button != 0 or is_second_finger(event) { return }
+  if event.touch { @fingers.add(event.id) }
+  if @fingers.size > 1 { begin_pinch() }
+  if event.button != 0 or is_ignored(event) { return }
   if is_double_press(event) {
     @press = Press { pointer: event.id, from: place_of(event), purpose: :doubles_last }
   } else {
@@ -106,7 +113,7 @@ fn begin_press(pointer: Int, from: Vector) {
 }
 
 pub fn pointer_move(event: PointerEvent) {
-  if is_second_finger(event) { return }
+  if is_ignored(event) { return }
   if @press is some(held) and is_dragged(held, event) { begin_drag(held) }
   @aim = place_of(event)
 }
@@ -121,7 +128,7 @@ fn begin_drag(held: Press) {
 
 pub fn pointer_up(event: PointerEvent) {
   held = @press else return
-  if is_second_finger(event) { return }
+  if is_ignored(event) { return }
   @press = none
   @aim = place_of(event)
 
@@ -136,12 +143,34 @@ pub fn pointer_up(event: PointerEvent) {
 }
 
 // This hears the whole page, since half of a double click can close a dialog and bare the board.
+// The end of a pinch is no half of one.
 pub fn note_release(event: PointerEvent) {
-  @last_release = Release { place: in_window(event), time: event.time_stamp }
+  release = Release { place: in_window(event), time: event.time_stamp }
+  @last_release = if @is_pinch { none } else { release }
+  forget_finger(event)
 }
 
-pub fn pointer_leave() {
+// This hears the whole page too, since a second finger may land beside the board and slide onto it.
+pub fn note_move(event: PointerEvent) {
+  if not event.touch or @fingers.is_empty() or @fingers.has(event.id) { return }
+  finger = page.Rect { x: event.client_x, y: event.client_y, width: 1.0, height: 1.0 }
+  if page.rect("#board") is some(board) and board.overlaps(finger) { begin_pinch() }
+}
+
+// A finger also leaves when its touch is interrupted.
+pub fn pointer_leave(event: PointerEvent) {
   if @press is none { @aim = none }
+  forget_finger(event)
+}
+
+fn begin_pinch() {
+  @is_pinch = true
+  interrupt()
+}
+
+fn forget_finger(event: PointerEvent) {
+  @fingers.swap_remove(event.id)
+  if @fingers.is_empty() { @is_pinch = false }
 }
 
 pub fn interrupt() {
@@ -163,8 +192,9 @@ pub fn place_pin() {
   if @sketch.place(place, workshop.grid) is some(mark) { trial.submit(mark) }
 }
 
-fn is_second_finger(event: PointerEvent) -> Bool {
-  @press is some(held) and held.pointer != event.id
+// A press belongs to one pointer, and a pinch to none.
+fn is_ignored(event: PointerEvent) -> Bool {
+  @is_pinch or (@press is some(held) and held.pointer != event.id)
 }
 
 fn is_dragged(held: Press, event: PointerEvent) -> Bool {
