@@ -1,0 +1,59 @@
+// Which slip each near miss is for, over a sitting of several patterns.
+import json
+import test_tabs { BrowserTab }
+import ./hands { open_page }
+import ./making/puzzle
+import ./rules/mark { Mark }
+import ./rules/notebook { Lesson }
+import ./rules/samples { pin }
+import ./rules/skill { Skill, Weakness, skill_for }
+import ./rules/survey { Survey }
+import ./state/progress { Progress }
+
+with test_tabs
+
+const missed_repeat = Lesson.near_miss(Weakness { skill: :repeat, slip: :missed })
+const missed_glide = Lesson.near_miss(Weakness { skill: :glide, slip: :missed })
+const imagined_upright = Lesson.near_miss(Weakness { skill: :upright_mirror, slip: :imagined })
+
+fn saved_progress(tab: BrowserTab) -> Progress {
+  text = tab.stored(:local, "zellige") else return Progress()
+  json.decode<Progress>(text)
+}
+
+// Saves every answer but some kinds, and some other marks too. She then finishes, reloads and moves
+// on, and this returns what the next pattern is for.
+fn play(tab: BrowserTab, skipping: [Skill], also: [Mark] = []) -> Lesson {
+  var progress = saved_progress(tab)
+  plan = progress.plan
+  answers = Survey(puzzle.make(plan).pattern).answers
+  for mark in answers.filter(answer => not skipping.has(skill_for(answer))) + also {
+    progress.add_mark(plan, mark)
+  }
+
+  tab.store(:local, "zellige", json.encode(progress))
+  tab.click("I've found them all")
+  if progress.marks.is_empty() { tab.click("Finish") }
+  tab.reload()
+  tab.click("Next pattern")
+  saved_progress(tab).plan.lesson
+}
+
+test "two slips that she keeps making take turns, over reloads" {
+  set_time_limit(120s)
+  tab = open_page()
+  for lesson in [missed_repeat, missed_glide, :fresh(:p4), missed_repeat, missed_glide] {
+    expect play(tab, skipping: [:repeat, :glide]) == lesson
+  }
+}
+
+test "a slip that she made once comes back, though she keeps making a more urgent one" {
+  set_time_limit(120s)
+  tab = open_page()
+  for lesson in [missed_repeat, missed_repeat, :fresh(:p4)] {
+    expect play(tab, skipping: [:repeat]) == lesson
+  }
+
+  expect play(tab, skipping: [:repeat], also: [Mark.mirror(pin(0, 0), :upright)]) == missed_repeat
+  expect play(tab, skipping: [:repeat]) == imagined_upright
+}
