@@ -221,3 +221,14 @@ fn Notebook.weakest_by(self, slip: Slip) -> Weakness {
   skill = Skill.all.min_by(skill => -@urgency(Weakness { skill, slip }))
   Weakness { skill: skill else panic("there are skills"), slip }
 }
+
+// However she does on each of 60 patterns in a row, a slip that she still has gets one of them.
+pub proof fn no_slip_is_shut_out(weakness: Weakness, notebooks: [Notebook], rounds: [Round]) {
+  require rounds.size == 60 and notebooks.size == rounds.size + 1
+  require every i in 0..rounds.size {
+    notebooks[i].urgency(weakness) > 0
+      and notebooks[i + 1].has_learned(notebooks[i], notebooks[i].next_lesson(), rounds[i])
+  }
+
+  claim any i in 0..rounds.size { notebooks[i].next_lesson() == :near_miss(weakness) }
+}

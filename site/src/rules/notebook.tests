@@ -1,4 +1,5 @@
-import ./mark { Mark }
+import random
+import ./mark { Mark, Patch }
 import ./samples { checkerboard, pin, stripes }
 import ./survey { Survey }
 
@@ -111,4 +112,76 @@ test "a slip that she keeps making takes more than one good pattern to clear, bu
   }
 
   expect notebook.urgency(weakness) == 0
+}
+
+// There's one of each kind, and none fits the checkerboard.
+const false_marks: List<Mark> = [
+  :mirror(pin(1, 0), :upright),
+  :mirror(pin(0, 1), :level),
+  :mirror(pin(1, 0), :rising),
+  :mirror(pin(0, 0), :steep_fall),
+  :turn(pin(1, 0), :half),
+  :turn(pin(0, 0), :third),
+  false_quarter,
+  :turn(pin(0, 0), :sixth),
+  :repeat(Patch { corner: pin(0, 0), across: pin(2, 0), down: pin(0, 2) }),
+  :glide(pin(0, 0), :upright, 3600),
+]
+
+expect played(Survey(checkerboard()), also: false_marks).false_sightings().map(skill_for)
+  == Skill.all
+
+// Rule 4 as the README words it, from all the lessons that she has had.
+fn lesson_by_the_rule(notebook: Notebook, history: [Lesson]) -> Lesson {
+  var slips = List<Weakness>()
+  for slip in [Slip.imagined, Slip.missed] {
+    slips += Skill.all.map(skill => Weakness { skill, slip })
+  }
+
+  slips.retain(slip => notebook.urgency(slip) > 0)
+  in_a_row = history.reversed().find_where(lesson => lesson is :fresh(_)) else 0
+  if slips.is_empty() or in_a_row == 2 {
+    return :fresh(course[history.count(lesson => lesson is :fresh(_)) % course.size])
+  }
+
+  slips.sort_by(slip => {
+    last = history.find_last_where(lesson => lesson == :near_miss(slip)) else -1
+    if in_a_row == 0 { (-notebook.urgency(slip), last) } else { (last, -notebook.urgency(slip)) }
+  })
+
+  :near_miss(slips[0])
+}
+
+test "whatever her habits, each lesson follows rule 4, and no slip waits for 60 patterns" {
+  seed = each(0..24)
+  var rng = random.new(seed)
+  board = Survey(checkerboard())
+
+  // She has a few ways of playing, so that some slips last and others come and go.
+  carelessness = F64(1 + seed % 6) / 6.0
+  habits = List.filled_by(
+    1 + seed % 4,
+    _ => played(
+      board,
+      skipping: Skill.all.filter(_ => rng.chance(carelessness)),
+      also: false_marks.filter(_ => rng.chance(carelessness)),
+    ),
+  )
+
+  var notebook = Notebook(), history = List<Lesson>(), waits = Map<Weakness, Int>()
+  for _ in 0..100 {
+    lesson = notebook.next_lesson()
+    expect lesson == lesson_by_the_rule(notebook, history)
+    for skill in Skill.all {
+      for slip in Slip.all {
+        weakness = Weakness { skill, slip }
+        is_waiting = notebook.urgency(weakness) > 0 and lesson != :near_miss(weakness)
+        waits[weakness] = if is_waiting { (waits.get(weakness) else 0) + 1 } else { 0 }
+      }
+    }
+
+    expect waits.all((_, wait) => wait < 60)
+    history.push(lesson)
+    notebook.learn(lesson, habits[rng.below(habits.size)])
+  }
 }
