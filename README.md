@@ -25,7 +25,7 @@ It's written in Stet, whose pages are experimental. It has no server, and has be
 1. A mark is right exactly when it carries every piece onto one of the same shape and color. The judge sees only the pieces, so a symmetry that arose by accident counts too.
 2. Each mirror, each line that glides and isn't a mirror, each center and the smallest patch earns 10 points. The same symmetry in another repeat earns nothing extra, and a false mark earns nothing. No line pays more than 10, as a mirror and a glide together, and full points can be reached on every pattern.
 3. A near miss differs from its twin by the color or the inlay of one piece in each repeat. That creates a kind of symmetry that you missed, or destroys one that you imagined, and changes no other kind of mark, though it may take glides with it. The pattern that loses a symmetry never gains a glide. A near miss for glides creates or destroys all of them, and changes no mirror, turn or repeat.
-4. The next pattern is a near miss for your most urgent slip. If you have none, or have just had two near misses, it's a new pattern.
+4. The first near miss after a new pattern is for your most urgent slip, and in a tie, for the one that has waited longest. The second in a row is for the slip that has waited longest, and in a tie, for the more urgent. Any tie that's left goes to imagined before missed, and then in the Notebook's order. If you have no slip, or have just had two near misses, the next pattern is a new one. So every slip that you haven't cleared gets a near miss in time.
 5. A pattern that was saved before glides could be marked keeps its pieces, marks, points and total. It has no glides to find and no Glide tool. Every later pattern has the tool, and so does a first visit.
 6. Each glaze is shown in the shade that you chose for it, on every pattern, and a card calls it by that shade's name. No two glazes are ever shown in one shade. Choosing never changes your marks, points or notebook, or which pattern comes next.
 
@@ -43,6 +43,7 @@ The brief leaves some things open, and this is how they're settled.
 - The result and the notebook count each false claim once in a pattern, though every try is tested, called false and listed. Two mirrors are one claim if they lie on one line, or a slide that fits takes one line onto the other. Two glides are if their lines are, and their slides are as long. Two turns are if they're of one size, and their centers are the same or such a slide apart. Two patches are if they have the same two sides, in either order and direction, wherever they're put.
 - The sample book compares percentages, so a sample from before glides stays until you do as well on a pattern that counts them.
 - A slip is cleared by getting it right: a miss by finding all of that kind, and a false sighting by scoring on its near miss without falling for it. One that was made in several patterns takes more than one. If you finish that near miss with no points and without falling for it, its card says that this showed nothing, and that the slip stays.
+- A slip has waited longest when its last near miss is furthest back, and longest of all if it never had one. A near miss counts once you finish it, and still counts if you clear the slip and make it again. Waiting is saved with the notebook, and "Start over" erases it. In work that was saved before slips waited, none has had a near miss, though one that was left open counts when you finish it.
 - If you choose a shade that another glaze is shown in, the two trade shades. Otherwise two pieces could look alike and not match, against rule 1, and a card could say "cobalt lands on cobalt".
 - Your glazes are kept in the browser apart from your work, under `zellige.glazes`, so "Start over" and lost work both leave them. If they can't be read, or give two glazes one shade, you get the usual ones, and Glazes says so until you choose again.
 
@@ -80,7 +81,9 @@ Rule 4, in round, notebook and progress:
 - Finishing a pattern teaches the notebook once, from the saved marks, and leaves those as they were. It counts what you found, missed and imagined of each kind. A slip grows more urgent only when you make it, and less only when you pass a test of it.
 - Each false claim is counted once, in whatever order and however often it's tried. No false claim is left out, and nothing else is counted as imagined.
 - A near miss counts as passed exactly when it eases the slip that it was made for, and one that showed nothing leaves the slip as it was. That its card puts this in the right words is only tested.
-- The choice of what comes next follows rule 4. Choosing it and clearing your marks can't fail, whatever was saved, but making the pattern is only tested. Saved counts stop at 4,294,967,295.
+- Finishing a near miss makes its slip the one that has waited least, and leaves the others in their order. A new pattern changes no slip's place.
+- However you do, a slip that stays uncleared is chosen for one of any 60 patterns in a row. That's three patterns for each of the 20 slips that there are.
+- The choice of what comes next follows rule 4, ties included. Choosing it and clearing your marks can't fail, whatever was saved, but making the pattern is only tested. Saved counts stop at 4,294,967,295.
 - A finished pattern takes no more marks. A tab that still shows an earlier pattern can't mark or finish the one that has replaced it. That leaves out a tab that's still running the page from before glides. It can't read your newer work, and a mark there replaces that work.
 
 Rule 5, in progress:
@@ -115,6 +118,7 @@ That the search finds a pair at all is only tested. If it ever gave up, you'd ge
 - An aim makes a mirror exactly when it's within the limit, all round the circle on both grids. A glide has the same limit, and its slide ends at the nearest pin on its line.
 - The pieces meet edge to edge, and leave no gaps.
 - A saved pattern comes back as it was, for twelve patterns of every family and every kind of near miss.
+- Waiting survives a reload, "Start over" erases it, and earlier work opens with none.
 - How many good patterns it takes to clear a slip, and which pattern the sample book keeps.
 - Pieces, inlays, the copy, the twin, the sample book and the cards all follow your glazes, and choosing leaves your saved work as it was, letter for letter.
 - No two shades on the shelf are closer than turquoise and emerald, by their distance in CIELAB. That says nothing about color blindness. Marks and rings are bright lines with dark edges, and that they're easy to see on all twelve was judged from pictures.
@@ -130,6 +134,6 @@ That the search finds a pair at all is only tested. If it ever gave up, you'd ge
 | state/ | What's saved, the tool in hand, and the mark under test |
 | board/, panel/, dialogs/ | The views, and the plain functions that they draw from |
 
-Only a pattern's plan is saved: its lesson, its seed and an edition. A change in making/ could change the pattern that someone is halfway through, and the swatches in their sample book. making/saved_plans.tests has fingerprints to catch that, and such a change needs a new edition. New plans are always of the newest. Glides count from the third edition on, and a page from before it can't read work that has a glide or the notebook's tenth kind.
+Only a pattern's plan is saved: its lesson, its seed and an edition. A change in making/ could change the pattern that someone is halfway through, and the swatches in their sample book. making/saved_plans.tests has fingerprints to catch that, and such a change needs a new edition. New plans are always of the newest. Glides count from the third edition on, and a page from before it can't read work that has a glide or the notebook's tenth kind. A page from before slips waited reads newer work, but forgets their waiting when it saves.
 
 The page uses Stet's look, icons, dialogs, tabs, shortcuts and data table. It leaves out extra/zoomable, because that pans on a drag, which here draws a mark. It leaves out toasts, because a verdict has to stay beside its slider, and on a small phone, a toast about lost work would cover the board or that slider. Glazes leaves out extra/themed, which colors an interface from one brand color, and widgets/list_keys, since its swatches are plain buttons that Tab reaches.

@@ -1,7 +1,7 @@
 // Which slip each near miss is for, over a sitting of several patterns.
 import json
 import test_tabs { BrowserTab }
-import ./hands { open_page }
+import ./hands { open_page, open_with }
 import ./making/puzzle
 import ./rules/mark { Mark }
 import ./rules/notebook { Lesson }
@@ -56,4 +56,41 @@ test "a slip that she made once comes back, though she keeps making a more urgen
 
   expect play(tab, skipping: [:repeat], also: [Mark.mirror(pin(0, 0), :upright)]) == missed_repeat
   expect play(tab, skipping: [:repeat]) == imagined_upright
+}
+
+test "starting over forgets which slips have had a near miss" {
+  set_time_limit(120s)
+  tab = open_page()
+  for lesson in [missed_repeat, missed_glide] {
+    expect play(tab, skipping: [:repeat, :glide]) == lesson
+  }
+
+  for label in ["Notebook", "Start over", "Erase", "Close"] { tab.click(label) }
+  expect play(tab, skipping: [:repeat, :glide]) == missed_repeat
+}
+
+test "in work from before slips waited, none has had a near miss" {
+  set_time_limit(120s)
+  in_a_row = each(1, 2)
+  plan = `{"lesson":{"near_miss":{"skill":"repeat","slip":"missed"}},"seed":1,"edition":3}`
+  tally = `{"found":0,"missed":3,"imagined":0,"miss_urgency":6,"false_sighting_urgency":0}`
+  notebook = `{"tallies":[["repeat",`
+    + tally
+    + `],["glide",`
+    + tally
+    + `]],"fresh_count":1,`
+    + `"near_misses_in_a_row":`
+    + "{in_a_row}}"
+  saved = `{"plan":` + plan + `,"number":3,"is_finished":true,"notebook":` + notebook + "}"
+  tab = open_with(saved)
+  expect tab.is_visible("It slipped past you again") and tab.stored(:local, "zellige") == saved
+  tab.click("Next pattern")
+  if in_a_row == 1 {
+    expect saved_progress(tab).plan.lesson == missed_repeat
+  } else {
+    expect saved_progress(tab).plan.lesson == :fresh(:p4)
+    for lesson in [missed_repeat, missed_glide] {
+      expect play(tab, skipping: [:repeat, :glide]) == lesson
+    }
+  }
 }

@@ -13,6 +13,9 @@ const false_sighting_weight = 3
 
 const most_near_misses_in_a_row = 2
 
+const weaknesses: List<Weakness> =
+  Slip.all.flat_map(slip => Skill.all.map(skill => Weakness { skill, slip }))
+
 // The order in which new patterns come, from the plainest symmetries to the best hidden.
 const course: List<Wallpaper> = [
   :p4m, :p4, :p6m, :pmm, :p6, :cmm, :p3m1, :pm, :p2, :p31m, :p4g, :cm, :p3, :pmg, :pgg, :p1, :pg,
@@ -33,11 +36,14 @@ pub data Tally {
 
 pub Tally is Json
 
-// `fresh_count` is how many new patterns she has had since the course last began.
+// `fresh_count` is how many new patterns she has had since the course last began. `drilled` has the
+// slips that have had a near miss, the latest first. One that's cleared stays there, or else making
+// it again would jump the queue.
 pub type Notebook {
   tallies: Map<Skill, Tally> = Map(),
   fresh_count: u32 = 0,
   near_misses_in_a_row: u32 = 0,
+  drilled: List<Weakness> = [],
 }
 
 pub Notebook is Json
@@ -51,6 +57,9 @@ pub fn Notebook.urgency(self, weakness: Weakness) -> Int {
   tally = @tally(weakness.skill)
   if weakness.slip == :missed { tally.miss_urgency } else { tally.false_sighting_urgency }
 }
+
+// It's greater the further back a slip's last near miss is, and greatest if it never had one.
+fn Notebook.wait(self, weakness: Weakness) -> Int { @drilled.find(weakness) else @drilled.size }
 
 // Whether she made this slip in the round.
 spec fn is_made(weakness: Weakness, round: Round) -> Bool {
@@ -89,16 +98,31 @@ pub fn showing(weakness: Weakness, round: Round) -> Showing {
 }
 
 // Each kind of symmetry has learned from the round once, in the way that `Tally.after` claims. A
-// new pattern has taken the course a step on, and ended a run of near misses.
+// new pattern has taken the course a step on, and ended a run of near misses. A near miss has sent
+// its slip to the back of the queue.
 pub spec fn Notebook.has_learned(self, earlier: Notebook, lesson: Lesson, round: Round) -> Bool {
   (every skill: Skill {
     @tally(skill) == earlier.tally(skill).after(skill, lesson, round)
   })
-    and if lesson is :fresh(_) {
-      @fresh_count == (earlier.fresh_count + 1) % course.size and @near_misses_in_a_row == 0
-    } else {
-      @fresh_count == earlier.fresh_count
+    and match lesson {
+      :fresh(_) => @fresh_count == (earlier.fresh_count + 1) % course.size
+        and @near_misses_in_a_row == 0
+        and @drilled == earlier.drilled
+      :near_miss(weakness) => @fresh_count == earlier.fresh_count
         and @near_misses_in_a_row == capped(earlier.near_misses_in_a_row + 1)
+        and @has_sent_back(earlier, weakness)
+    }
+}
+
+// This slip has now waited less than any other, and the rest have kept their order.
+spec fn Notebook.has_sent_back(self, earlier: Notebook, weakness: Weakness) -> Bool {
+  (every other: Weakness { other == weakness or @wait(other) > @wait(weakness) })
+    and every one: Weakness {
+      every other: Weakness {
+        if one != weakness and other != weakness {
+          (@wait(one) < @wait(other)) == (earlier.wait(one) < earlier.wait(other))
+        }
+      }
     }
 }
 
@@ -124,12 +148,21 @@ pub fn Notebook.learn(edit self, lesson: Lesson, round: Round) {
   }
 
   for skill in Skill.all { @tallies[skill] = @tally(skill).after(skill, lesson, round) }
-  if lesson is :fresh(_) {
+  if lesson is :near_miss(weakness) {
+    @near_misses_in_a_row = @near_misses_in_a_row.saturating_add(1)
+    @send_back(weakness)
+  } else {
     @fresh_count = u32((Int(@fresh_count) + 1) % course.size)
     @near_misses_in_a_row = 0
-  } else {
-    @near_misses_in_a_row = @near_misses_in_a_row.saturating_add(1)
   }
+}
+
+fn Notebook.send_back(edit self, weakness: Weakness) {
+  claim @has_sent_back(old self, weakness)
+  claim identical(self, Notebook { ..old self, drilled: @drilled })
+
+  if @drilled.find(weakness) is some(place) { _ = @drilled.remove(place) }
+  @drilled.insert(0, weakness)
 }
 
 spec fn capped(count: Int) -> Int { min(count, u32.max_value()) }
@@ -191,44 +224,121 @@ fn adjust(urgency: Urgency, weight: Int, has_slipped: Bool, was_tested: Bool) ->
 }
 
 pub fn Notebook.next_lesson(self) -> Lesson {
-  // A near miss is always for a slip that she has made, and no other slip is more urgent.
+  // A near miss is always for a slip that she has made, and no other such slip comes before it.
   claim if result is :near_miss(chosen) {
-    @urgency(chosen) > 0 and every other: Weakness { @urgency(other) <= @urgency(chosen) }
+    @urgency(chosen) > 0
+      and every other: Weakness { @urgency(other) == 0 or not @comes_before(other, chosen) }
   }
 
   // She gets a new pattern exactly when there's nothing to work on, or she's due a change.
   claim (result is :fresh(_))
     == (@near_misses_in_a_row >= 2 or every weakness: Weakness { @urgency(weakness) == 0 })
 
-  weakest = @weakest()
-  if @urgency(weakest) > 0 and @near_misses_in_a_row < most_near_misses_in_a_row {
-    return :near_miss(weakest)
+  if @near_misses_in_a_row < most_near_misses_in_a_row {
+    slips = weaknesses.filter(weakness => @urgency(weakness) > 0)
+    prove every other: Weakness { weaknesses.has(other) }
+    if slips.min_by(weakness => @rank(weakness)) is some(chosen) {
+      prove every other in slips { not (@rank(other) < @rank(chosen)) }
+      prove every other in slips { not @comes_before(other, chosen) }
+      return :near_miss(chosen)
+    }
   }
 
   :fresh(course[Int(@fresh_count) % course.size])
 }
 
-fn Notebook.weakest(self) -> Weakness {
-  missed = @weakest_by(:missed)
-  imagined = @weakest_by(:imagined)
-  if @urgency(missed) > @urgency(imagined) { missed } else { imagined }
+// The first near miss after a new pattern goes by urgency and then waiting, and the second by
+// waiting and then urgency. The lowest rank comes first.
+fn Notebook.rank(self, weakness: Weakness) -> (Int, Int, Bool, Int) {
+  (urgency, wait) = (@urgency(weakness), @wait(weakness))
+  (first, second) = if @near_misses_in_a_row == 0 { (urgency, wait) } else { (wait, urgency) }
+  (-first, -second, weakness.slip == :missed, Int(weakness.skill))
 }
 
-fn Notebook.weakest_by(self, slip: Slip) -> Weakness {
-  claim result.slip == slip
-  claim every skill: Skill { @urgency(Weakness { skill, slip }) <= @urgency(result) }
+// Rule 4's order, which `rank` has to follow.
+spec fn Notebook.comes_before(self, one: Weakness, other: Weakness) -> Bool {
+  if @urgency(one) != @urgency(other)
+      and (@near_misses_in_a_row == 0 or @wait(one) == @wait(other)) {
+    return @urgency(one) > @urgency(other)
+  }
 
-  skill = Skill.all.min_by(skill => -@urgency(Weakness { skill, slip }))
-  Weakness { skill: skill else panic("there are skills"), slip }
+  if @wait(one) != @wait(other) { return @wait(one) > @wait(other) }
+  if one.slip != other.slip { one.slip == :imagined } else { Int(one.skill) < Int(other.skill) }
+}
+
+spec fn Notebook.is_ahead(self, other: Weakness, weakness: Weakness) -> Bool {
+  other != weakness and @wait(other) >= @wait(weakness)
+}
+
+// The most patterns that it can take to reach this slip's near miss. Every third is a second near
+// miss in a row, and goes to this slip or to one that has waited as long.
+spec fn Notebook.patterns_until(self, weakness: Weakness) -> Int {
+  3 * weaknesses.count(other => @is_ahead(other, weakness)) + match @near_misses_in_a_row {
+    0 => 2
+    1 => 1
+    else => 3
+  }
+}
+
+proof fn each_pattern_brings_it_nearer(
+  weakness: Weakness,
+  earlier: Notebook,
+  later: Notebook,
+  round: Round,
+) {
+  require earlier.urgency(weakness) > 0 and earlier.next_lesson() != :near_miss(weakness)
+  require later.has_learned(earlier, earlier.next_lesson(), round)
+  claim later.patterns_until(weakness) < earlier.patterns_until(weakness)
+
+  if earlier.next_lesson() is :near_miss(chosen) {
+    prove every other: Weakness {
+      later.is_ahead(other, weakness) == (earlier.is_ahead(other, weakness) and other != chosen)
+    }
+
+    at = weaknesses.find(chosen) else 0
+    prove weaknesses[at] == chosen
+    count_differs_at(
+      weaknesses,
+      at,
+      other => later.is_ahead(other, weakness),
+      other => earlier.is_ahead(other, weakness),
+    )
+
+    prove if earlier.near_misses_in_a_row == 1 { earlier.is_ahead(chosen, weakness) }
+  } else {
+    count_same(
+      weaknesses,
+      other => later.is_ahead(other, weakness),
+      other => earlier.is_ahead(other, weakness),
+    )
+  }
+}
+
+// These are her notebooks before and after each of some rounds, none of which begins clear of the
+// slip.
+spec fn lasts(weakness: Weakness, notebooks: [Notebook], rounds: [Round]) -> Bool {
+  notebooks.size == rounds.size + 1 and every i in 0..rounds.size {
+    notebooks[i].urgency(weakness) > 0
+      and notebooks[i + 1].has_learned(notebooks[i], notebooks[i].next_lesson(), rounds[i])
+  }
+}
+
+proof fn comes_in_time(weakness: Weakness, notebooks: [Notebook], rounds: [Round], from: Int) {
+  require lasts(weakness, notebooks, rounds) and 0 <= from <= rounds.size
+  require notebooks[from].patterns_until(weakness) <= rounds.size - from
+  claim any i in 0..rounds.size { notebooks[i].next_lesson() == :near_miss(weakness) }
+  decreases rounds.size - from
+
+  if notebooks[from].next_lesson() != :near_miss(weakness) {
+    each_pattern_brings_it_nearer(weakness, notebooks[from], notebooks[from + 1], rounds[from])
+    comes_in_time(weakness, notebooks, rounds, from + 1)
+  }
 }
 
 // However she does on each of 60 patterns in a row, a slip that she still has gets one of them.
 pub proof fn no_slip_is_shut_out(weakness: Weakness, notebooks: [Notebook], rounds: [Round]) {
-  require rounds.size == 60 and notebooks.size == rounds.size + 1
-  require every i in 0..rounds.size {
-    notebooks[i].urgency(weakness) > 0
-      and notebooks[i + 1].has_learned(notebooks[i], notebooks[i].next_lesson(), rounds[i])
-  }
-
+  require rounds.size == 60 and lasts(weakness, notebooks, rounds)
   claim any i in 0..rounds.size { notebooks[i].next_lesson() == :near_miss(weakness) }
+
+  comes_in_time(weakness, notebooks, rounds, 0)
 }

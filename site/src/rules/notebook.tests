@@ -49,6 +49,11 @@ test "a false sighting isn't cleared by an ordinary pattern, or by skipping its 
   notebook.learn(first_lesson, played(Survey(checkerboard()), also: [false_quarter]))
   notebook.learn(first_lesson, played(Survey(checkerboard())))
   notebook.learn(quarter_trap, Round(Survey(stripes())))
+  expect notebook.tally(:quarter_turn).false_sighting_urgency == 3
+
+  // What she missed there has waited longer, but the trap is first again after a new pattern.
+  expect notebook.next_lesson() == :near_miss(Weakness { skill: :upright_mirror, slip: :missed })
+  notebook.learn(first_lesson, played(Survey(checkerboard())))
   expect notebook.next_lesson() == quarter_trap
 }
 
