@@ -74,6 +74,24 @@ pub fn verdict(tab: BrowserTab) -> List<Text> {
   tab.texts(css(".verdict h3, .verdict p"))
 }
 
+pub fn expect_in_window(tab: BrowserTab, targets: [Text], width: Int, height: Int) {
+  for target in targets {
+    box = tab.bounding_box(target)
+    expect box.x >= 0.0 and box.x + box.width <= F64(width)
+    expect box.y >= 0.0 and box.y + box.height <= F64(height)
+  }
+}
+
+// What's in the notes can also be hidden by scrolling those, or the panel.
+pub fn expect_notes_in_view(tab: BrowserTab, targets: [Text], width: Int, height: Int) {
+  expect_in_window(tab, targets, width, height)
+  for frame in tab.bounding_boxes(css(".panel, .notes")) {
+    for box in targets.map(target => tab.bounding_box(target)) {
+      expect box.y >= frame.y and box.y + box.height <= frame.y + frame.height
+    }
+  }
+}
+
 pub fn paths(tab: BrowserTab, look: Str) -> Int { tab.count(css(".symbol.{look}")) }
 
 // Makes a mark by pointing at its pins, with the tool that it needs.

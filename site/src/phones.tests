@@ -1,19 +1,11 @@
 // On a phone the panel is below the board, and a verdict has to show without moving the board.
 import test_tabs { BrowserTab, css }
-import ./hands { choose, click_at, drag, open_page, settle, slide_finger, touch, verdict }
+import ./hands { choose, click_at, drag, expect_in_window, open_page, settle, slide_finger, touch, verdict }
 import ./rules/shades { Shade }
 
 with test_tabs
 
 const board = css("#board")
-
-fn expect_in_window(tab: BrowserTab, targets: [Text], width: Int, height: Int) {
-  for target in targets {
-    box = tab.bounding_box(target)
-    expect box.x >= 0.0 and box.x + box.width <= F64(width)
-    expect box.y >= 0.0 and box.y + box.height <= F64(height)
-  }
-}
 
 test "a small phone shows the board, the verdict and the slider together" {
   set_time_limit(120s)
