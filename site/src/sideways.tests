@@ -1,6 +1,8 @@
 // In a sideways window, the board, the tools and the verdict have to show together.
-import test_tabs { css }
-import ./hands { expect_in_window, expect_notes_in_view, open_phone, settle, tap_at, verdict }
+import test_tabs { BrowserTab, css }
+import ./hands {
+  expect_in_window, expect_notes_in_view, open_phone, settle, swipe, tap_at, verdict,
+}
 import ./rules/shades { Shade }
 
 with test_tabs
@@ -31,4 +33,78 @@ test "a sideways phone shows the board, the tools and the verdict, and Glazes be
     tab.tap(button)
     expect tab.attribute(button, "aria-pressed") == "true"
   }
+}
+
+// These are the least size, both sides of each size where the styles change, and some between.
+const widths = [667, 760, 864, 865, 1024, 1366, 2560]
+const heights = [360, 440, 527, 528, 544, 545, 600, 624, 625, 666, 860, 1300]
+
+fn expect_fit_in_each_window(tab: BrowserTab) {
+  for width in widths {
+    for height in heights.filter(height => height < width) {
+      tab.resize(width, height)
+      wall = tab.bounding_box(board)
+      expect wall.width >= 280.0 and wall.height == wall.width
+      if tab.count(css("dialog")) > 0 {
+        expect_in_window(tab, [css("dialog"), css(".shelf"), "Close"], width, height)
+        expect not tab.bounding_box(css("dialog")).overlaps(wall)
+      }
+
+      expect_in_window(tab, [board, css(".tools"), css(".masthead")], width, height)
+      expect_notes_in_view(tab, [headline, slider], width, height)
+      expect not tab.overflows_horizontally(css("html, .masthead, .panel, .tools button, dialog"))
+    }
+  }
+}
+
+type Sight = longest_headline | longest_reason | glazes
+
+test "every sideways window has room for the longest verdicts, and for Glazes" {
+  set_time_limit(120s)
+  sight = Sight.all[each(0..Sight.all.size)]
+  tab = open_phone(1366, 860)
+  tab.tap("What's left?")
+  if sight == :longest_headline {
+    tab.tap("Glide")
+    swipe(tab, (-1.5, 0.5), (1.5, 0.5))
+    expect verdict(tab)[0] == "It glides, but isn't the shortest +5"
+  } else {
+    swipe(tab, (0.5, 0.0), (0.5, 1.0))
+    expect verdict(tab)[1].ends_with("which the Glide tool marks.")
+  }
+
+  if sight == :glazes { tab.tap("Glazes") }
+  settle()
+  expect_fit_in_each_window(tab)
+}
+
+// Swipes up the panel, which has to bring its footer into view and leave the board where it was.
+fn swipe_to_footer(tab: BrowserTab, width: Int, height: Int) {
+  before = tab.bounding_box(board)
+  for _ in 0..4 {
+    panel = tab.bounding_box(css(".panel"))
+    tab.finger_down(css(".panel"), 20.0, min(panel.height, F64(height) - panel.y) - 10.0)
+    tab.finger_move(css(".panel"), 20.0, 0.0)
+    tab.finger_up()
+  }
+
+  settle()
+  expect_in_window(tab, [board, css(".panel footer")], width, height)
+  expect tab.bounding_box(board) == before
+}
+
+test "on a sideways phone, she gets through a pattern without swiping on the board" {
+  set_time_limit(120s)
+  (width, height) = each((667, 360), (915, 412))
+  tab = open_phone(width, height)
+  swipe(tab, (0.5, 0.0), (0.5, 1.0))
+  settle()
+  for label in ["I've found them all", "Next pattern"] {
+    swipe_to_footer(tab, width, height)
+    tab.tap(label)
+    settle()
+  }
+
+  expect tab.is_visible("Look twice")
+  expect_in_window(tab, [board, css(".tools"), "Notebook", "How it works"], width, height)
 }
