@@ -46,11 +46,6 @@ html { background: var(--plaster) }
   font-weight: 400;
 }
 
-/* A low window makes the page narrow, and the buttons need the room. */
-@media (max-height: 34rem) {
-  .masthead small { display: none }
-}
-
 /* A slip of paper in the panel. */
 .note {
   --tone: var(--foreground);
@@ -80,7 +75,7 @@ dialog.leaf > * { flex: none; margin-block: 0 }
 dialog.leaf h2 { margin: 0; font: 700 1.5rem/1.2 var(--font-heading) }
 dialog.leaf > :is(header, footer) { display: flex; align-items: center; justify-content: space-between }
 
-@media (max-width: 54rem) {
+@media (max-width: 54rem), (max-height: 34rem) {
   .workshop { width: auto; max-width: 38rem; padding: 0 0.75rem 2rem }
   .workshop > main { grid-template-columns: minmax(0, 1fr); gap: 0.6rem }
   .masthead { gap: 0.3rem; height: 3rem }
@@ -94,11 +89,31 @@ dialog.leaf > :is(header, footer) { display: flex; align-items: center; justify-
 
 /* On an upright phone the board leaves room for a verdict. While she's marking, it also stays put,
    and only the panel below it scrolls. */
-@media (max-width: 54rem) and (min-height: 33rem) {
+@media (orientation: portrait) and (max-width: 54rem) and (min-height: 33rem) {
   .workshop .board { justify-self: center; width: min(100%, 100svh - 17.5rem) }
   .workshop.marking { display: grid; grid-template: auto minmax(0, 1fr) / minmax(0, 1fr); height: 100svh; padding-bottom: 0 }
   .workshop.marking > main { grid-template-rows: auto minmax(0, 1fr) }
   .workshop.marking .panel { margin-inline: -0.75rem; padding: 0 0.75rem 1rem; overflow-y: auto }
+}
+
+/* In a small sideways window the board takes the whole height and stays put. The masthead goes
+   beside it, above the panel, and only the panel scrolls. */
+@media (orientation: landscape) and (min-width: 33rem) and ((max-width: 54rem) or (max-height: 34rem)) {
+  .workshop {
+    --board-size: min(100svh - 1rem, 100vw - 21.5rem);
+    --page-width: min(100vw, var(--board-size) + 29rem);
+    display: grid;
+    grid-template: 2.75rem minmax(0, 1fr) / var(--board-size) minmax(0, 1fr);
+    width: var(--page-width);
+    max-width: none;
+    height: 100svh;
+    padding: 0 0 0 0.5rem;
+  }
+
+  .workshop > main { display: contents }
+  .workshop .board { grid-area: 1 / 1 / span 2; align-self: center }
+  .masthead { height: auto; padding-inline: 0.75rem 0.5rem }
+  .workshop .panel { padding: 0 0.5rem 0.5rem 0.75rem; overflow-y: auto }
 }
 
 @media (max-width: 30rem) {

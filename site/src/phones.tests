@@ -1,6 +1,8 @@
 // On a phone the panel is below the board, and a verdict has to show without moving the board.
 import test_tabs { BrowserTab, css }
-import ./hands { choose, click_at, drag, expect_in_window, open_page, settle, slide_finger, touch, verdict }
+import ./hands {
+  choose, click_at, drag, expect_in_window, open_page, settle, slide_finger, touch, verdict,
+}
 import ./rules/shades { Shade }
 
 with test_tabs

@@ -1,7 +1,7 @@
 // In a sideways window, the board, the tools and the verdict have to show together.
 import test_tabs { BrowserTab, css }
 import ./hands {
-  expect_in_window, expect_notes_in_view, open_phone, settle, swipe, tap_at, verdict,
+  choose, expect_in_window, expect_notes_in_view, open_phone, settle, swipe, tap_at, verdict,
 }
 import ./rules/shades { Shade }
 
@@ -36,7 +36,7 @@ test "a sideways phone shows the board, the tools and the verdict, and Glazes be
 }
 
 // These are the least size, both sides of each size where the styles change, and some between.
-const widths = [667, 760, 864, 865, 1024, 1366, 2560]
+const widths = [667, 740, 760, 864, 865, 1024, 1366, 2560]
 const heights = [360, 440, 527, 528, 544, 545, 600, 624, 625, 666, 860, 1300]
 
 fn expect_fit_in_each_window(tab: BrowserTab) {
@@ -52,7 +52,9 @@ fn expect_fit_in_each_window(tab: BrowserTab) {
 
       expect_in_window(tab, [board, css(".tools"), css(".masthead")], width, height)
       expect_notes_in_view(tab, [headline, slider], width, height)
-      expect not tab.overflows_horizontally(css("html, .masthead, .panel, .tools button, dialog"))
+      expect not tab.overflows_horizontally(
+        css("html, .masthead, .panel > *, .tools button, dialog")
+      )
     }
   }
 }
@@ -73,7 +75,12 @@ test "every sideways window has room for the longest verdicts, and for Glazes" {
     expect verdict(tab)[1].ends_with("which the Glide tool marks.")
   }
 
-  if sight == :glazes { tab.tap("Glazes") }
+  if sight == :glazes {
+    // This gives the seven their longest names.
+    tab.tap("Glazes")
+    choose(tab, :ivory, :pistachio)
+  }
+
   settle()
   expect_fit_in_each_window(tab)
 }

@@ -23,7 +23,7 @@ path { fill: none; stroke-linecap: round; stroke-linejoin: round }
 .pins:not(.held) { --tone: white; --width: 6px }
 .held { --width: 18px }
 
-@media (max-width: 54rem) {
+@media (max-width: 54rem), (max-height: 34rem) {
   .symbol:not(.echo) { --width: 7px }
   .slide { --width: 10px }
   .pins:not(.held) { --width: 10px }

@@ -21,12 +21,12 @@ footer button { height: 2.75rem; font-size: 1rem }
 footer .primary { flex: 1 }
 .hint { width: 100%; margin: 0; color: var(--muted-foreground) }
 
-@media (min-width: 54.01rem) {
-  .panel { height: max(var(--board-size), 34rem) }
+@media (width > 54rem) and (height > 34rem) {
+  .panel { height: max(var(--board-size), min(34rem, 100dvh - 5rem)) }
   .notes { min-height: 0; margin: -3px; padding: 3px; overflow-y: auto }
 }
 
-@media (max-width: 54rem) {
+@media (max-width: 54rem), (max-height: 34rem) {
   .panel { gap: 0.3rem }
   .eyebrow { margin: 0; line-height: 1.2 }
   h2, .points b { font-size: 1.15rem }

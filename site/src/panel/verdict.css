@@ -13,7 +13,7 @@ label { display: flex; align-items: center; gap: 0.75rem; color: var(--muted-for
 input { flex: 1; min-width: 0 }
 
 /* The slider comes before the reason, so that a long one can't push it off a small screen. */
-@media (max-width: 54rem) {
+@media (max-width: 54rem), (max-height: 39rem) {
   .note.verdict { gap: 0 }
   .note.verdict > div { display: contents }
   .note.verdict p { order: 1; margin: 0 }
