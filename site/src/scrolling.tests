@@ -1,0 +1,57 @@
+// However far she has scrolled beside the board, the page's next answer has to come into view.
+import test_tabs { BrowserTab, css }
+import ./hands {
+  click_at, drag, expect_in_window, expect_notes_in_view, open_page, points, settle, verdict,
+}
+
+with test_tabs
+
+const card: List<Text> = [css(".verdict h3"), css(".verdict input")]
+
+fn expect_ending_in_view(tab: BrowserTab, width: Int, height: Int) {
+  expect_notes_in_view(tab, [css(".family h3")], width, height)
+  expect_in_window(tab, [css("#result")], width, height)
+  expect tab.bounding_box(css("#result")).y >= tab.bounding_box(css(".panel")).y
+}
+
+// Scrolls to the last of her marks, and sees that this has hidden the first note's headline.
+fn scroll_to_end(tab: BrowserTab) {
+  settle()
+  tab.scroll_by(css(".attempts li:last-child"), 0.0, 2000.0)
+  settle()
+  tops = tab.bounding_boxes(css(".panel, .notes")).map(box => box.y)
+  headline = tab.bounding_boxes(css(".note h3"))[0]
+  expect tops.any(top => headline.y < top)
+}
+
+test "on a laptop, a mark, finishing and a missed mark each bring their headline back" {
+  set_time_limit(120s)
+  tab = open_page()
+  tab.resize(1366, 657)
+  for to in [(0.0, 1.0), (1.0, 0.0), (1.0, 1.0), (1.0, -1.0)] { drag(tab, (0.0, 0.0), to) }
+  for to in [(2.0, 1.0), (2.0, -1.0)] { drag(tab, (1.0, 0.0), to) }
+  tab.click("Quarter turn")
+  for x in [0.0, 1.0] { click_at(tab, x, 0.0) }
+  tab.click("Half turn")
+  for x in [-0.5, 0.5] { click_at(tab, x, 0.5) }
+  tab.click("Glide")
+  drag(tab, (0.5, 0.0), (0.5, 1.0))
+  expect points(tab) == "110 points"
+
+  tab.click("Mirror")
+  scroll_to_end(tab)
+  drag(tab, (0.5, 0.0), (0.5, 1.0))
+  expect verdict(tab)[0] == "Not an upright mirror"
+  expect_notes_in_view(tab, card, 1366, 657)
+
+  scroll_to_end(tab)
+  tab.click("I've found them all")
+  expect tab.texts(css("#result, .family h3"))
+    == ["You found 11 of 13, and imagined 1", "Its family is p4m"]
+  expect_ending_in_view(tab, 1366, 657)
+
+  scroll_to_end(tab)
+  tab.click(css("section.missed button", text: "Glide"))
+  expect verdict(tab)[0] == "Glide"
+  expect_notes_in_view(tab, card, 1366, 657)
+}
