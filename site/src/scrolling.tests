@@ -1,8 +1,13 @@
 // However far she has scrolled beside the board, the page's next answer has to come into view.
 import test_tabs { BrowserTab, css }
 import ./hands {
-  click_at, drag, expect_in_window, expect_notes_in_view, open_page, points, settle, verdict,
+  click_at, drag, expect_in_window, expect_notes_in_view, open_at, open_page, points, settle,
+  verdict,
 }
+import ./making/puzzle { Plan }
+import ./rules/mark { Mark }
+import ./rules/samples { pin }
+import ./rules/skill { Weakness }
 
 with test_tabs
 
@@ -54,4 +59,47 @@ test "on a laptop, a mark, finishing and a missed mark each bring their headline
   tab.click(css("section.missed button", text: "Glide"))
   expect verdict(tab)[0] == "Glide"
   expect_notes_in_view(tab, card, 1366, 657)
+}
+
+test "in any sideways window, whatever changes the first note brings it into view" {
+  set_time_limit(120s)
+  (width, height) = each((667, 360), (915, 412), (800, 600), (1280, 545), (1366, 657), (1920, 1080))
+
+  // This near miss has a square grid, so all of these are false. They make a long list.
+  var marks = List<Mark>()
+  for y in -4..=4 {
+    for x in -4..=4 { marks.push(:turn(pin(x, y), :third)) }
+  }
+
+  weakness = Weakness { skill: :quarter_turn, slip: :imagined }
+  tab = open_at(Plan(:near_miss(weakness), 4), marks: marks)
+  tab.resize(width, height)
+
+  // The first is new, and the second is the same mark again.
+  for _ in 0..2 {
+    scroll_to_end(tab)
+    drag(tab, (0.0, 0.0), (0.0, 1.0))
+    settle()
+    expect_notes_in_view(tab, card, width, height)
+    tab.press("escape")
+  }
+
+  scroll_to_end(tab)
+  drag(tab, (0.0, 0.0), (1.0, 0.5))
+  expect verdict(tab)[0] == "No mirror runs that way"
+  expect_notes_in_view(tab, [css(".verdict h3")], width, height)
+
+  last_chip = css(".attempts li:last-child button")
+  for control in [last_chip, "I've found them all", last_chip, "Test it on the twin"] {
+    scroll_to_end(tab)
+    tab.click(control)
+    settle()
+    if control == "I've found them all" {
+      expect_ending_in_view(tab, width, height)
+    } else {
+      expect_notes_in_view(tab, card, width, height)
+    }
+
+    expect_in_window(tab, [css("#board")], width, height)
+  }
 }
