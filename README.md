@@ -17,6 +17,7 @@ It's written in Stet, whose pages are experimental. It has no server, and has be
 - Once you've found the smallest repeat, the kind of mark that's in your hand spreads to all the others: mirrors, glides or turns. With Repeat, all do. After finishing, you can choose one kind or all, even if you missed the repeat.
 - On an upright phone, the board stays put while you mark, and the panel below it scrolls. Each mark brings the panel back to its verdict and slider. The board shrinks to leave room for those if it must, though not in a window that's under 528 pixels high, where the whole page scrolls.
 - In a sideways window of at least 667 by 360, the whole board, the tools, and each mark's headline and slider are in view together, and the board is at least 280 pixels across. On a phone, the board is on the left and stays put, and the panel beside it scrolls. Glazes lies over the panel.
+- On a laptop or a sideways phone, making a mark or picking a chip brings its headline and slider into view, and finishing brings the result and the family's headline. You can scroll away again afterwards.
 - **I've found them all** shows what you missed, and which of the 17 wallpaper families the pattern is in. After a near miss, it circles the piece that was changed, and lets you test the twin.
 - The **Notebook** has your slips, and your best pattern from each family. It's kept in the browser. If saved work can't be read, you begin afresh, and a line says so until you dismiss it. The old text is set aside under `zellige.unread` at the next save.
 - **Glazes** lists the seven that patterns are made in. Pick one, and then its replacement from a shelf of twelve shades. The board stays in view, and shows each choice at once. **The usual glazes** puts all seven back.
@@ -124,7 +125,7 @@ That the search finds a pair at all is only tested. If it ever gave up, you'd ge
 - Pieces, inlays, the copy, the twin, the sample book and the cards all follow your glazes, and choosing leaves your saved work as it was, letter for letter.
 - No two shades on the shelf are closer than turquoise and emerald, by their distance in CIELAB. That says nothing about color blindness. Marks and rings are bright lines with dark edges, and that they're easy to see on all twelve was judged from pictures.
 - A touch with two fingers on the board saves nothing, with each kind of tool and up to three fingers that come and go at random.
-- All that the page shows and does: the gestures, the copy, the scores, which marks spread, the notebook, saving, lost work, a second tab and the fit on five upright screens and in sideways windows from 667 by 360 to 2560 by 1300.
+- All that the page shows and does: the gestures, the copy, the scores, which marks spread, what's scrolled into view, the notebook, saving, lost work, a second tab and the fit on five upright screens and in sideways windows from 667 by 360 to 2560 by 1300.
 
 ## The code
 

@@ -20,7 +20,7 @@ pub view Panel() {
     } else {
       <Tools/>
     }
-    <div class="notes">
+    <div id="notes" class="notes">
       if workshop.shows_loss { <LossNotice/> }
       if trial.current is some(tested) {
         <VerdictCard tested={tested}/>

@@ -114,5 +114,8 @@ pub fn clear() {
   show_card()
 }
 
-// On a phone the panel scrolls apart from the board, so this doesn't move the board.
-fn show_card() { Window.scroll("panel", 0, 0) }
+// On a phone it's the panel that scrolls, and on a laptop its notes. Neither moves the board.
+fn show_card() {
+  Window.scroll("panel", 0, 0)
+  Window.scroll("notes", 0, 0)
+}
