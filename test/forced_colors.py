@@ -1,0 +1,159 @@
+#!/usr/bin/env python3
+# A page test can't force colors or read the screen's pixels, so this drives Chromium by itself.
+import contextlib, functools, http.server, json, os, signal, subprocess, sys, tempfile
+import threading, time
+
+# Counts the colors in a PNG, with the commonest first.
+COUNT_COLORS = """async png => {
+  const picture = await createImageBitmap(new Blob([Uint8Array.from(atob(png), c => c.charCodeAt())]))
+  const canvas = new OffscreenCanvas(picture.width, picture.height).getContext("2d")
+  canvas.drawImage(picture, 0, 0)
+  const bytes = canvas.getImageData(0, 0, picture.width, picture.height).data, counts = new Map()
+  for (let at = 0; at < bytes.length; at += 4) {
+    const color = bytes[at] << 16 | bytes[at + 1] << 8 | bytes[at + 2]
+    counts.set(color, (counts.get(color) ?? 0) + 1)
+  }
+  return [...counts].sort((a, b) => b[1] - a[1]).map(([color]) => color)
+}"""
+
+# The box of each piece of text in the matching elements.
+FIND_TEXTS = """selector => [...document.querySelectorAll(selector)].flatMap(element => {
+  const walk = document.createTreeWalker(element, NodeFilter.SHOW_TEXT), texts = []
+  while (walk.nextNode()) {
+    const range = new Range(), words = walk.currentNode.data.trim()
+    range.selectNode(walk.currentNode)
+    if (words) texts.push([words, range.getBoundingClientRect().toJSON()])
+  }
+  return texts
+})"""
+
+FIND_BOX = """(selector, text) => [...document.querySelectorAll(selector)]
+  .find(element => !text || element.textContent.trim() == text || element.ariaLabel == text)
+  ?.getBoundingClientRect().toJSON()"""
+
+
+class Tab:
+    def __init__(self, browser):
+        self.browser, self.calls, self.session = browser, 0, {}
+        target = self.send("Target.createTarget", url="about:blank")
+        self.session = self.send("Target.attachToTarget", **target, flatten=True)
+
+    def send(self, method, **params):
+        self.calls += 1
+        call = {"id": self.calls, "method": method, "params": params, **self.session}
+        self.browser.stdin.write(json.dumps(call) + "\0")
+        self.browser.stdin.flush()
+        while True:
+            reply = json.loads("".join(iter(self.read_letter, "\0")))
+            if reply.get("id") == self.calls:
+                return reply.get("result") if "result" in reply else sys.exit(f"{method}: {reply}")
+
+    def read_letter(self):
+        return self.browser.stdout.read(1) or sys.exit("Chromium has stopped")
+
+    def run(self, function, *arguments):
+        code = f"({function})(...{json.dumps(arguments)})"
+        reply = self.send("Runtime.evaluate", expression=code, awaitPromise=True, returnByValue=True)
+        assert "exceptionDetails" not in reply, reply
+        return reply["result"].get("value")
+
+    def wait_for(self, selector, text=""):
+        for _ in range(600):
+            if box := self.run(FIND_BOX, selector, text):
+                return box
+            time.sleep(0.05)
+        sys.exit(f"The page never showed {selector} {text}")
+
+    def mouse(self, kind, box, across=0.5, down=0.5):
+        x, y = box["x"] + across * box["width"], box["y"] + down * box["height"]
+        button = {} if kind == "mouseMoved" else {"button": "left", "clickCount": 1}
+        self.send("Input.dispatchMouseEvent", type=kind, x=x, y=y, **button)
+
+    # The pause keeps two clicks from counting as a double click.
+    def click(self, box, across=0.5, down=0.5):
+        for kind in ["mouseMoved", "mousePressed", "mouseReleased"]:
+            self.mouse(kind, box, across, down)
+        time.sleep(0.6)
+
+    def press(self, label, within="body"):
+        self.click(self.wait_for(f"{within} button", label))
+
+    def colors(self, box):
+        clip = {side: box[side] for side in ["x", "y", "width", "height"]}
+        png = self.send("Page.captureScreenshot", clip={**clip, "scale": 1})["data"]
+        return self.run(COUNT_COLORS, png)
+
+
+@contextlib.contextmanager
+def open_tab():
+    class Quiet(http.server.SimpleHTTPRequestHandler):
+        def log_message(self, *_): pass
+
+    files = functools.partial(Quiet, directory=os.environ["SITE"])
+    server = http.server.ThreadingHTTPServer(("127.0.0.1", 0), files)
+    threading.Thread(target=server.serve_forever, daemon=True).start()
+    with tempfile.TemporaryDirectory(ignore_cleanup_errors=True) as profile:
+        chromium = os.environ.get("CHROME_PATH", "chromium")
+        flags = ["--headless", "--no-sandbox", "--remote-debugging-pipe", f"--user-data-dir={profile}"]
+
+        # Chromium's pipe is descriptors 3 and 4, and it stops when that's closed.
+        command = ["sh", "-c", 'exec "$@" 3<&0 4>&1 >/dev/null 2>&1', "sh", chromium, *flags]
+        with subprocess.Popen(command, stdin=subprocess.PIPE, stdout=subprocess.PIPE, text=True) as browser:
+            yield Tab(browser), f"http://127.0.0.1:{server.server_port}"
+
+
+def contrast(one, other):
+    def light(color):
+        parts = [(color >> shift & 255) / 255 for shift in [16, 8, 0]]
+        red, green, blue = [p / 12.92 if p <= 0.04045 else ((p + 0.055) / 1.055) ** 2.4 for p in parts]
+        return 0.2126 * red + 0.7152 * green + 0.0722 * blue + 0.05
+
+    return max(light(one), light(other)) / min(light(one), light(other))
+
+
+# Each text's ground is the commonest color in its box, and its ink is the furthest from that.
+def read_texts(tab, selector):
+    for words, box in tab.run(FIND_TEXTS, selector):
+        colors = tab.colors(box)
+        yield words, colors[0], max(contrast(color, colors[0]) for color in colors)
+
+
+PICKED = ":is([aria-pressed=true], [aria-selected=true])"
+faults = []
+
+
+def expect_picked(tab, theme, within, expected):
+    picked = list(read_texts(tab, f"{within} {PICKED}"))
+    assert [words for words, _, _ in picked] == expected, picked
+    _, plain, _ = next(read_texts(tab, f"{within} button:not({PICKED})"))
+    for words, ground, ratio in picked:
+        if ratio < 4.5:
+            faults.append(f'{theme}: "{words}" has a contrast of {ratio:.1f} in {within}')
+        if contrast(ground, plain) < 3:
+            faults.append(f'{theme}: "{words}" doesn\'t look picked in {within}')
+
+
+def try_theme(tab, site, theme):
+    media = {"forced-colors": "active", "prefers-color-scheme": theme, "prefers-reduced-motion": "reduce"}
+    tab.send("Emulation.setEmulatedMedia", features=[{"name": k, "value": v} for k, v in media.items()])
+    tab.send("Emulation.setDeviceMetricsOverride", width=1280, height=1000, deviceScaleFactor=2, mobile=False)
+    tab.send("Page.navigate", url=site)
+
+    board = tab.wait_for("#board")
+    for down in [0.5, 0.25]:
+        tab.click(board, down=down)
+    tab.press("Quarter turn")
+    tab.click(board)
+    tab.wait_for(".attempts button", "Quarter turn +10")
+    expect_picked(tab, theme, ".attempts", ["Quarter turn", "+10"])
+
+    tab.press("Glazes")
+    for group in [".seven", ".shelf"]:
+        expect_picked(tab, theme, group, ["ivory"])
+
+
+signal.alarm(300)
+for theme in ["light", "dark"]:
+    with open_tab() as (tab, site):
+        try_theme(tab, site, theme)
+sys.exit("\n".join(faults) or None)
