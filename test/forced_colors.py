@@ -27,6 +27,11 @@ FIND_TEXTS = """selector => [...document.querySelectorAll(selector)].flatMap(ele
   return texts
 })"""
 
+FIND_FILLS = """selector => [...document.querySelectorAll(selector)].map(picture => [
+  picture.getBoundingClientRect().toJSON(),
+  [...picture.querySelectorAll("[fill]")].map(shape => shape.getAttribute("fill")),
+])"""
+
 FIND_BOX = """(selector, text) => [...document.querySelectorAll(selector)]
   .find(element => !text || element.textContent.trim() == text || element.ariaLabel == text)
   ?.getBoundingClientRect().toJSON()"""
@@ -75,8 +80,8 @@ class Tab:
             self.mouse(kind, box, across, down)
         time.sleep(0.6)
 
-    def press(self, label, within="body"):
-        self.click(self.wait_for(f"{within} button", label))
+    def press(self, label):
+        self.click(self.wait_for("button", label))
 
     def colors(self, box):
         clip = {side: box[side] for side in ["x", "y", "width", "height"]}
@@ -119,18 +124,32 @@ def read_texts(tab, selector):
 
 
 PICKED = ":is([aria-pressed=true], [aria-selected=true])"
-faults = []
+faults = set()
 
 
+# Whatever is picked has to be readable, and to stand out from the buttons beside it, with the mouse
+# on it or not. `expected` is all of its text, so that a new kind of picked button is noticed.
 def expect_picked(tab, theme, within, expected):
-    picked = list(read_texts(tab, f"{within} {PICKED}"))
-    assert [words for words, _, _ in picked] == expected, picked
-    _, plain, _ = next(read_texts(tab, f"{within} button:not({PICKED})"))
-    for words, ground, ratio in picked:
-        if ratio < 4.5:
-            faults.append(f'{theme}: "{words}" has a contrast of {ratio:.1f} in {within}')
-        if contrast(ground, plain) < 3:
-            faults.append(f'{theme}: "{words}" doesn\'t look picked in {within}')
+    selector = f"{within} {PICKED}"
+    texts = tab.run(FIND_TEXTS, selector)
+    assert [words for words, _ in texts] == expected, texts
+    for box in [tab.wait_for("h1")] + [box for _, box in texts]:
+        tab.mouse("mouseMoved", box)
+        tab.run("() => document.getAnimations().forEach(animation => animation.finish())")
+        _, plain, _ = next(read_texts(tab, f"{within} button:not({PICKED})"))
+        for words, ground, ratio in read_texts(tab, selector):
+            if ratio < 4.5:
+                faults.add(f'{theme}: "{words}" has a contrast of {ratio:.1f}')
+            if contrast(ground, plain) < 3:
+                faults.add(f'{theme}: "{words}" doesn\'t look picked')
+
+
+def expect_glazes(tab, theme, selector):
+    pictures = tab.run(FIND_FILLS, selector)
+    assert pictures, selector
+    for box, fills in pictures:
+        if not {int(fill[1:], 16) for fill in fills} <= set(tab.colors(box)):
+            faults.add(f"{theme}: {selector} has lost a glaze")
 
 
 def try_theme(tab, site, theme):
@@ -140,20 +159,38 @@ def try_theme(tab, site, theme):
     tab.send("Page.navigate", url=site)
 
     board = tab.wait_for("#board")
+    expect_glazes(tab, theme, ".wall")
     for down in [0.5, 0.25]:
         tab.click(board, down=down)
     tab.press("Quarter turn")
     tab.click(board)
     tab.wait_for(".attempts button", "Quarter turn +10")
-    expect_picked(tab, theme, ".attempts", ["Quarter turn", "+10"])
+    tab.press("What's left?")
+    expect_picked(tab, theme, ".panel", ["Quarter turn", "Quarter turn", "+10", "What's left?"])
 
     tab.press("Glazes")
-    for group in [".seven", ".shelf"]:
-        expect_picked(tab, theme, group, ["ivory"])
+    expect_picked(tab, theme, "dialog", ["ivory", "ivory"])
+    expect_glazes(tab, theme, ".tile")
+    tab.press("Close")
+
+    tab.press("I've found them all")
+    tab.press("All")
+    tab.press("Level mirror")
+    expect_picked(tab, theme, ".panel", ["All", "Level mirror"])
+
+    tab.press("Notebook")
+    tab.press("Sample book")
+    expect_picked(tab, theme, "dialog", ["Sample book"])
+    expect_glazes(tab, theme, "svg.swatch")
+    tab.press("Close")
+
+    for label in ["Next pattern", "I've found them all", "Finish", "Test it on the twin"]:
+        tab.press(label)
+    expect_picked(tab, theme, ".trick", ["Test it on the twin"])
 
 
 signal.alarm(300)
 for theme in ["light", "dark"]:
     with open_tab() as (tab, site):
         try_theme(tab, site, theme)
-sys.exit("\n".join(faults) or None)
+sys.exit("\n".join(sorted(faults)) or None)
