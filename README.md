@@ -6,6 +6,7 @@ It's written in Stet, whose pages are experimental. It has no server, and has be
 
     stet run --watch    # serves it at http://127.0.0.1:8080, and needs Node 22.15 or later
     stet test           # the page tests need Chromium
+    stet test --scripts # also tests forced colors, with Python 3
     stet prove
     stet release        # writes the site to site/dist
 
@@ -21,6 +22,7 @@ It's written in Stet, whose pages are experimental. It has no server, and has be
 - **I've found them all** shows what you missed, and which of the 17 wallpaper families the pattern is in. After a near miss, it circles the piece that was changed, and lets you test the twin.
 - The **Notebook** has your slips, and your best pattern from each family. It's kept in the browser. If saved work can't be read, you begin afresh, and a line says so until you dismiss it. The old text is set aside under `zellige.unread` at the next save.
 - **Glazes** lists the seven that patterns are made in. Pick one, and then its replacement from a shelf of twelve shades. The board stays in view, and shows each choice at once. **The usual glazes** puts all seven back.
+- With forced colors, whatever is picked has the system's highlight. The board and the swatches keep their glazes.
 
 ## The rules
 
@@ -125,6 +127,7 @@ That the search finds a pair at all is only tested. If it ever gave up, you'd ge
 - Pieces, inlays, the copy, the twin, the sample book and the cards all follow your glazes, and choosing leaves your saved work as it was, letter for letter.
 - No two shades on the shelf are closer than turquoise and emerald, by their distance in CIELAB. That says nothing about color blindness. Marks and rings are bright lines with dark edges, and that they're easy to see on all twelve was judged from pictures.
 - A touch with two fingers on the board saves nothing, with each kind of tool and up to three fingers that come and go at random.
+- With forced colors, each kind of picked button has text with a contrast of at least 4.5 to 1, and stands out from the others. test/forced_colors.py measures that in Chromium's light and dark themes.
 - All that the page shows and does: the gestures, the copy, the scores, which marks spread, what's scrolled into view, the notebook, saving, lost work, a second tab and the fit on five upright screens and in sideways windows from 667 by 360 to 2560 by 1300.
 
 ## The code

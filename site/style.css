@@ -60,6 +60,18 @@ html { background: var(--plaster) }
 .note h3 { margin: 0; color: var(--tone); font: 700 1.15rem/1.3 var(--font-heading) }
 .note p { margin: 0.3rem 0 0; line-height: 1.45 }
 
+/* The browser leaves a picked button's colors to the page. Half of the system's pair can't be read
+   against one of ours, so this outranks every button's own rules. */
+@media (forced-colors: active) {
+  button[aria-pressed="true"] {
+    --tone: HighlightText;
+    border-color: Highlight !important;
+    background: Highlight !important;
+    box-shadow: none !important;
+    color: HighlightText !important;
+  }
+}
+
 /* A leaf of the notebook, or of the help. */
 dialog.leaf {
   --background: var(--paper);
