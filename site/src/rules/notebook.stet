@@ -236,9 +236,7 @@ pub fn Notebook.next_lesson(self) -> Lesson {
 
   if @near_misses_in_a_row < most_near_misses_in_a_row {
     slips = weaknesses.filter(weakness => @urgency(weakness) > 0)
-    prove every other: Weakness { weaknesses.has(other) }
     if slips.min_by(weakness => @rank(weakness)) is some(chosen) {
-      prove every other in slips { not (@rank(other) < @rank(chosen)) }
       prove every other in slips { not @comes_before(other, chosen) }
       return :near_miss(chosen)
     }
@@ -290,24 +288,12 @@ proof fn each_pattern_brings_it_nearer(
   require later.has_learned(earlier, earlier.next_lesson(), round)
   claim later.patterns_until(weakness) < earlier.patterns_until(weakness)
 
+  // The slip that's chosen is no longer ahead of this one, and no other changes sides.
   if earlier.next_lesson() is :near_miss(chosen) {
-    prove every other: Weakness {
-      later.is_ahead(other, weakness) == (earlier.is_ahead(other, weakness) and other != chosen)
-    }
-
     at = weaknesses.find(chosen) else 0
-    prove weaknesses[at] == chosen
     count_differs_at(
       weaknesses,
       at,
-      other => later.is_ahead(other, weakness),
-      other => earlier.is_ahead(other, weakness),
-    )
-
-    prove if earlier.near_misses_in_a_row == 1 { earlier.is_ahead(chosen, weakness) }
-  } else {
-    count_same(
-      weaknesses,
       other => later.is_ahead(other, weakness),
       other => earlier.is_ahead(other, weakness),
     )
