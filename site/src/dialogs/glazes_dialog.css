@@ -41,7 +41,7 @@ legend { margin: 0 0 0.2rem; padding: 0; font-size: 0.85rem }
   }
 }
 
-@container (max-width: 21.8rem) {
+@container (max-width: 21.7rem) {
   .shade { font-size: 0.62rem }
   .tile { width: 1.9rem }
 }
