@@ -147,7 +147,7 @@ pub fn Notebook.learn(edit self, lesson: Lesson, round: Round) {
     }
   }
 
-  for skill in Skill.all { @tallies[skill] = @tally(skill).after(skill, lesson, round) }
+  @count(lesson, round)
   if lesson is :near_miss(weakness) {
     @near_misses_in_a_row = @near_misses_in_a_row.saturating_add(1)
     @send_back(weakness)
@@ -155,6 +155,16 @@ pub fn Notebook.learn(edit self, lesson: Lesson, round: Round) {
     @fresh_count = u32((Int(@fresh_count) + 1) % course.size)
     @near_misses_in_a_row = 0
   }
+}
+
+fn Notebook.count(edit self, lesson: Lesson, round: Round) {
+  claim every skill: Skill {
+    @tally(skill) == (old self).tally(skill).after(skill, lesson, round)
+  }
+
+  claim identical(self, Notebook { ..old self, tallies: @tallies })
+
+  for skill in Skill.all { @tallies[skill] = @tally(skill).after(skill, lesson, round) }
 }
 
 fn Notebook.send_back(edit self, weakness: Weakness) {
