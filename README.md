@@ -88,7 +88,7 @@ Rule 4, in round, notebook and progress:
 - Finishing a near miss makes its slip the one that has waited least, and leaves the others in their order. A new pattern changes no slip's place.
 - However you do, a slip that stays uncleared is chosen for one of any 60 patterns in a row. That's three patterns for each of the 20 slips that there are.
 - The choice of what comes next follows rule 4, ties included. Choosing it and clearing your marks can't fail, whatever was saved, but making the pattern is only tested. Saved counts stop at 4,294,967,295.
-- A finished pattern takes no more marks. A tab that still shows an earlier pattern can't mark or finish the one that has replaced it. That leaves out a tab that's still running the page from before glides. It can't read your newer work, and a mark there replaces that work.
+- A finished pattern takes no more marks. A tab that still shows an earlier pattern can't mark or finish the one that has replaced it. That leaves out a tab that's still running the page from before glides.
 
 Rule 5, in progress:
 
@@ -129,6 +129,14 @@ That the search finds a pair at all is only tested. If it ever gave up, you'd ge
 - A touch with two fingers on the board saves nothing, with each kind of tool and up to three fingers that come and go at random.
 - With forced colors, each kind of picked button has text with a contrast of at least 4.5 to 1, and stands out from the others. test/forced_colors.py measures that in Chromium's light and dark themes.
 - All that the page shows and does: the gestures, the copy, the scores, which marks spread, what's scrolled into view, the notebook, saving, lost work, a second tab and the fit on five upright screens and in sideways windows from 667 by 360 to 2560 by 1300.
+
+## Limits
+
+- Rose and turquoise, or honey and terracotta, can look alike to someone who is color-blind.
+- An inlay's color follows its piece's, so a near miss that changes a glaze can change the inlay's color too.
+- "Start over" leaves saved text that can't be read, so its notice is back after a reload, until you make a mark.
+- On a small phone, the notice that work couldn't be saved covers the verdict until you dismiss it.
+- A tab that still runs the page from before glides can't read newer work, and a mark there can replace it. It doesn't always, since its save was refused after an ordinary update.
 
 ## The code
 
