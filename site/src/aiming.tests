@@ -1,9 +1,8 @@
 // Which line a gesture with the Mirror tool stands for.
 import json
 import test_tabs { BrowserTab, css, wait }
-import ./hands {
-  click_at, drag, open_at, open_page, paths, point_at, points, slide_finger, touch, verdict,
-}
+import ./helpers/hands { click_at, drag, paths, point_at, points, slide_finger, touch, verdict }
+import ./helpers/opening { open_at, open_page }
 import ./making/puzzle { Plan }
 import ./making/vector { polar }
 import ./rules/mark { Mark }

@@ -1,7 +1,7 @@
-// The first pattern is a checkerboard of two rosettes, one cell apart, with one in the middle. Its
-// mirrors all pass through rosettes, and the octagons between them have only half turns.
-import test_tabs { css, open_blank_tab, wait }
-import ./hands { click_at, drag, open_page, paths, point_at, points, slide_finger, swipe, touch }
+// Making marks on the first pattern, which helpers/opening.tests describes.
+import test_tabs { css, open_blank_tab }
+import ./helpers/hands { click_at, drag, paths, points, slide_finger, swipe, touch }
+import ./helpers/opening { load, open_page }
 
 with test_tabs
 
@@ -80,8 +80,7 @@ test "a finger can mark too, and a second finger or a canceled touch does no har
   set_time_limit(120s)
   tab = open_blank_tab()
   tab.add_touch_screen()
-  tab.visit("/")
-  tab.set_frame_rate(5)
+  _ = load(tab)
   touch(tab, 0.0, 0.0)
   slide_finger(tab, 0.0, 1.0)
   expect paths(tab, "draft") == 1

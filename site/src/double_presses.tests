@@ -1,6 +1,7 @@
 // Some people double-click everything. Whatever is in her hand, that has to do what one click does.
-import test_tabs { BrowserTab, css, open_tab, wait }
-import ./hands { click_at, drag, open_page, point_at, points, settle, touch, verdict }
+import test_tabs { BrowserTab, css, open_blank_tab, wait }
+import ./helpers/hands { click_at, drag, point_at, points, settle, touch, verdict }
+import ./helpers/opening { load, open_page }
 
 with test_tabs
 
@@ -13,8 +14,7 @@ fn hover_over_board(tab: BrowserTab, button: Str) {
 
 // What's saved after the clicks, and all that the page says.
 fn outcome(tool: Str, occasion: Occasion, clicks: Int) -> (Text?, Text) {
-  tab = open_tab("/", browser: "{clicks} clicks")
-  tab.set_frame_rate(5)
+  tab = load(open_blank_tab(browser: "{clicks} clicks"))
   tab.click(tool)
   match occasion {
     :on_pin => {}

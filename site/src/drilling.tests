@@ -1,7 +1,7 @@
 // Which slip each near miss is for, over a sitting of several patterns.
 import json
 import test_tabs { BrowserTab }
-import ./hands { open_page, open_with }
+import ./helpers/opening { open_page, open_with }
 import ./making/puzzle
 import ./rules/mark { Mark }
 import ./rules/notebook { Lesson }

@@ -2,7 +2,8 @@
 // wrote it.
 import json
 import test_tabs { BrowserTab, css }
-import ./hands { drag, open_page, open_with, paths, points, shapes, verdict }
+import ./helpers/hands { drag, paths, points, shapes, verdict }
+import ./helpers/opening { open_page, open_with }
 import ./state/progress { Progress }
 
 with test_tabs

@@ -1,6 +1,7 @@
 // How often a false claim counts, when she tries it in more than one place.
 import test_tabs { BrowserTab, css }
-import ./hands { click_at, drag, open_page, verdict }
+import ./helpers/hands { click_at, drag, verdict }
+import ./helpers/opening { open_page }
 
 with test_tabs
 

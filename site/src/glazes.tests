@@ -1,7 +1,8 @@
 // Showing patterns in the shades that she has chosen.
 import json
 import test_tabs { BrowserTab, css }
-import ./hands { choose, drag, open_at, open_page, open_with, points, settle, verdict }
+import ./helpers/hands { choose, drag, points, settle, verdict }
+import ./helpers/opening { open_at, open_page, open_with }
 import ./making/puzzle { Plan }
 import ./rules/piece { Glaze }
 import ./rules/shades { Palette, Shade }

@@ -1,6 +1,7 @@
 // Marking glides. The first pattern has two, which run between its columns and between its rows.
 import test_tabs { BrowserTab, css, wait }
-import ./hands { click_at, drag, open_at, open_page, paths, point_at, points, settle, verdict }
+import ./helpers/hands { click_at, drag, paths, point_at, points, verdict }
+import ./helpers/opening { open_at, open_page }
 import ./making/puzzle { Plan }
 import ./making/vector { polar }
 import ./rules/wallpaper { Wallpaper }

@@ -1,6 +1,7 @@
 import json
 import test_tabs { BrowserTab, css }
-import ./hands { click_at, make, open_at, open_page, paths, points, shapes, verdict }
+import ./helpers/hands { click_at, make, paths, points, shapes, verdict }
+import ./helpers/opening { first_plan, open_at, open_page }
 import ./making/puzzle { Plan }
 import ./rules/mark { Mark }
 import ./rules/notebook { Tally }
@@ -12,8 +13,6 @@ import ./state/progress { Progress }
 
 with test_tabs
 
-const first = Plan(:fresh(:p4m), 36)
-
 fn story(tab: BrowserTab) -> List<Text> { tab.texts(css(".trick h3, .trick p")) }
 
 fn near_miss(skill: Skill, slip: Slip, seed: u32) -> Plan {
@@ -23,8 +22,8 @@ fn near_miss(skill: Skill, slip: Slip, seed: u32) -> Plan {
 fn drawn_in(tab: BrowserTab, shade: Shade) -> Int { shapes(tab, ".wall", shade).size }
 
 test "a false quarter turn leads to a pattern in which one piece destroys a quarter turn" {
-  answers = Survey(puzzle.make(first).pattern).answers
-  tab = open_at(first, marks: answers + [Mark.turn(pin(1, 1), :quarter)])
+  answers = Survey(puzzle.make(first_plan).pattern).answers
+  tab = open_at(first_plan, marks: answers + [Mark.turn(pin(1, 1), :quarter)])
   tab.click("I've found them all")
   expect tab.is_visible("The next is a near miss, made from your slips.")
   tab.click("Next pattern")
@@ -44,8 +43,8 @@ test "a false quarter turn leads to a pattern in which one piece destroys a quar
 }
 
 test "a missed mirror leads to a pattern in which one piece creates that mirror" {
-  answers = Survey(puzzle.make(first).pattern).answers
-  tab = open_at(first, marks: answers.filter(answer => answer is not :mirror(_, :level)))
+  answers = Survey(puzzle.make(first_plan).pattern).answers
+  tab = open_at(first_plan, marks: answers.filter(answer => answer is not :mirror(_, :level)))
   tab.click("I've found them all")
   tab.click("Next pattern")
   tab.click("I've found them all")
@@ -133,7 +132,10 @@ fn saved_progress(tab: BrowserTab) -> Progress {
 test "missed glides lead to a pattern whose twin has none, and finding those clears the slip" {
   set_time_limit(120s)
   weakness = Weakness { skill: :glide, slip: :missed }
-  tab = open_at(first, marks: Survey(puzzle.make(first).pattern, counts_glides: false).answers)
+  tab = open_at(
+    first_plan,
+    marks: Survey(puzzle.make(first_plan).pattern, counts_glides: false).answers,
+  )
   expect paths(tab, "echo") > 0 and paths(tab, "echo.badge-sign") == 0
   tab.click("Half turn")
   expect paths(tab, "echo") > 0 and paths(tab, "echo.badge-sign") == paths(tab, "echo")
@@ -160,8 +162,8 @@ test "missed glides lead to a pattern whose twin has none, and finding those cle
 }
 
 test "an imagined glide leads to a pattern that has none, though its twin does" {
-  answers = Survey(puzzle.make(first).pattern).answers
-  tab = open_at(first, marks: answers + [Mark.glide(pin(0, 0), :level, 3600)])
+  answers = Survey(puzzle.make(first_plan).pattern).answers
+  tab = open_at(first_plan, marks: answers + [Mark.glide(pin(0, 0), :level, 3600)])
   for label in ["I've found them all", "Next pattern", "I've found them all", "Finish"] {
     tab.click(label)
   }

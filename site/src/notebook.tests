@@ -1,13 +1,12 @@
 import test_tabs { BrowserTab, css, wait }
-import ./hands { open_at, points }
-import ./making/puzzle { Plan }
+import ./helpers/hands { points }
+import ./helpers/opening { first_plan_before_glides, open_at }
+import ./making/puzzle
 import ./rules/mark { Mark }
 import ./rules/samples { pin }
 import ./rules/survey { Survey }
 
 with test_tabs
-
-const first = Plan { lesson: :fresh(:p4m), seed: 36 }
 
 const some_marks: List<Mark> = [
   :mirror(pin(0, 0), :upright),
@@ -24,7 +23,7 @@ fn row(tab: BrowserTab, number: Int) -> List<Text> {
 }
 
 test "the notebook counts a pattern once it's finished, and only once" {
-  tab = open_at(first, marks: some_marks)
+  tab = open_at(first_plan_before_glides, marks: some_marks)
   tab.click("Notebook")
   expect row(tab, 1) == ["Upright mirror", "0", "0", "0"]
   tab.click("Close")
@@ -41,7 +40,7 @@ test "the notebook counts a pattern once it's finished, and only once" {
 }
 
 test "the sample book shows each family that she has finished" {
-  tab = open_at(first, marks: some_marks)
+  tab = open_at(first_plan_before_glides, marks: some_marks)
   tab.click("I've found them all")
   tab.click("Notebook")
   tab.click("Sample book")
@@ -52,7 +51,10 @@ test "the sample book shows each family that she has finished" {
 }
 
 test "starting over erases everything, once she has agreed" {
-  tab = open_at(first, marks: Survey(puzzle.make(first).pattern, counts_glides: false).answers)
+  tab = open_at(
+    first_plan_before_glides,
+    marks: Survey(puzzle.make(first_plan_before_glides).pattern, counts_glides: false).answers,
+  )
   tab.click("I've found them all")
   tab.click("Notebook")
   tab.click("Sample book")
@@ -67,7 +69,7 @@ test "starting over erases everything, once she has agreed" {
 }
 
 test "starting over on the first pattern clears the last verdict too" {
-  tab = open_at(first, marks: some_marks)
+  tab = open_at(first_plan_before_glides, marks: some_marks)
   tab.click("Sixth turn false")
   expect tab.count(css(".verdict")) == 1
   for label in ["Notebook", "Start over", "Erase", "Close"] { tab.click(label) }

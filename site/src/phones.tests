@@ -1,8 +1,9 @@
 // On a phone the panel is below the board, and a verdict has to show without moving the board.
 import test_tabs { BrowserTab, css }
-import ./hands {
-  choose, click_at, drag, expect_in_window, open_page, settle, slide_finger, touch, verdict,
+import ./helpers/hands {
+  choose, click_at, drag, expect_in_window, settle, slide_finger, touch, verdict,
 }
+import ./helpers/opening { open_page }
 import ./rules/shades { Shade }
 
 with test_tabs

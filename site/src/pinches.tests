@@ -1,7 +1,8 @@
 // A touch that has had two fingers on the board is no mark.
 import random { Rng }
 import test_tabs { BrowserTab, css }
-import ./hands { open_phone, paths, points, settle, slide_finger, swipe, tap_at, touch, verdict }
+import ./helpers/hands { paths, points, settle, slide_finger, swipe, tap_at, touch, verdict }
+import ./helpers/opening { open_phone }
 
 with test_tabs
 

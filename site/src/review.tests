@@ -1,5 +1,6 @@
-import test_tabs { css, open_tab }
-import ./hands { click_at, drag, make, open_at, open_page, paths, points, verdict }
+import test_tabs { css }
+import ./helpers/hands { click_at, drag, make, paths, points, verdict }
+import ./helpers/opening { first_plan_before_glides, open_at, open_page }
 import ./making/puzzle { Plan }
 import ./rules/mark { Mark }
 import ./rules/samples { pin }
@@ -7,7 +8,6 @@ import ./rules/survey { Survey }
 
 with test_tabs
 
-const first = Plan { lesson: :fresh(:p4m), seed: 36 }
 const upright = Mark.mirror(pin(0, 0), :upright)
 const false_quarter = Mark.turn(pin(1, 1), :quarter)
 
@@ -43,7 +43,11 @@ test "a honeycomb's answers can all be marked by hand" {
 }
 
 test "the hint counts what's left, and is put away for the next pattern" {
-  tab = open_at(first, marks: [upright, Mark.turn(pin(0, 0), :half), Mark.turn(pin(1, 1), :half)])
+  tab = open_at(first_plan_before_glides, marks: [
+    upright,
+    Mark.turn(pin(0, 0), :half),
+    Mark.turn(pin(1, 1), :half),
+  ])
   expect tab.texts(css(".hint")).join("") == ""
   tab.click("What's left?")
   expect tab.is_visible("Still to find: 5 mirrors, 3 turns and the smallest repeat.")
@@ -54,7 +58,11 @@ test "the hint counts what's left, and is put away for the next pattern" {
 
 test "the review shows what she missed, and takes no more marks" {
   set_time_limit(120s)
-  tab = open_at(first, marks: [upright, false_quarter, Mark.turn(pin(0, 0), :quarter)])
+  tab = open_at(first_plan_before_glides, marks: [
+    upright,
+    false_quarter,
+    Mark.turn(pin(0, 0), :quarter),
+  ])
   tab.click("I've found them all")
   expect tab.is_visible("You found 2 of 11, and imagined 1") and points(tab) == "20 of 110 points"
   diagonal = "Diagonal mirror"
@@ -79,7 +87,7 @@ test "the review shows what she missed, and takes no more marks" {
 
 test "a double click doesn't skip the review, or the next pattern" {
   set_time_limit(120s)
-  tab = open_at(first, marks: [upright])
+  tab = open_at(first_plan_before_glides, marks: [upright])
   tab.double_click("I've found them all")
   expect tab.is_visible("You found 1 of 11")
   tab.double_click("Next pattern")
@@ -99,9 +107,9 @@ test "finishing with no marks has to be confirmed" {
 
 test "a tab that's halfway through a mark follows another to the next pattern" {
   set_time_limit(120s)
-  tab = open_at(first, marks: [upright])
+  tab = open_at(first_plan_before_glides, marks: [upright])
   click_at(tab, 1.0, 1.0)
-  other = open_tab("/")
+  other = open_page()
   other.click("I've found them all")
   other.click("Next pattern")
   click_at(tab, 0.0, 0.0)

@@ -1,7 +1,8 @@
 // What comes back from the browser's storage.
 import test_tabs { css }
+import ./helpers/hands { drag, points }
+import ./helpers/opening { open_at, open_page, open_with }
 import ./board/drawing { whole_board }
-import ./hands { drag, open_at, open_page, open_with, points }
 import ./making/puzzle { Plan }
 import ./rules/notebook { Lesson }
 import ./rules/shades { usual_shade }

@@ -1,9 +1,9 @@
 // However far she has scrolled beside the board, the page's next answer has to come into view.
 import test_tabs { BrowserTab, css }
-import ./hands {
-  click_at, drag, expect_in_window, expect_notes_in_view, open_at, open_page, points, settle,
-  verdict,
+import ./helpers/hands {
+  click_at, drag, expect_in_window, expect_notes_in_view, points, settle, verdict,
 }
+import ./helpers/opening { open_at, open_page }
 import ./making/puzzle { Plan }
 import ./rules/mark { Mark }
 import ./rules/samples { pin }

@@ -1,8 +1,9 @@
 // In a sideways window, the board, the tools and the verdict have to show together.
 import test_tabs { BrowserTab, css }
-import ./hands {
-  choose, expect_in_window, expect_notes_in_view, open_phone, settle, swipe, tap_at, verdict,
+import ./helpers/hands {
+  choose, expect_in_window, expect_notes_in_view, settle, swipe, tap_at, verdict,
 }
+import ./helpers/opening { open_phone }
 import ./rules/shades { Shade }
 
 with test_tabs

@@ -1,13 +1,12 @@
 // Which of her marks spread to the other repeats.
 import test_tabs { BrowserTab, css }
-import ./hands { open_at, paths, settle }
-import ./making/puzzle { Plan }
+import ./helpers/hands { paths, settle }
+import ./helpers/opening { first_plan, open_at }
+import ./making/puzzle
 import ./rules/mark { Mark, Patch }
 import ./rules/samples { pin }
 
 with test_tabs
-
-const first = Plan(:fresh(:p4m), 36)
 
 // On the board, this mirror has 4 other repeats, this glide has 3, and this center has 12.
 const marks: List<Mark> = [
@@ -25,7 +24,7 @@ fn echoes(tab: BrowserTab) -> (Int, Int, Int) {
 fn chosen(tab: BrowserTab) -> List<Text> { tab.texts(css(".spread [aria-pressed=true]")) }
 
 test "only the kind in her hand spreads, and with Repeat all do" {
-  tab = open_at(first, marks: marks + [smallest])
+  tab = open_at(first_plan, marks: marks + [smallest])
   expect echoes(tab) == (4, 0, 0) and tab.count(css(".spread")) == 0
   tab.click("Half turn")
   expect echoes(tab) == (0, 0, 12) and paths(tab, "found") == 4
@@ -36,7 +35,7 @@ test "only the kind in her hand spreads, and with Repeat all do" {
 }
 
 test "after finishing she can choose one kind, or all" {
-  tab = open_at(first, marks: marks + [smallest])
+  tab = open_at(first_plan, marks: marks + [smallest])
   tab.click("I've found them all")
   expect chosen(tab) == ["Mirrors"] and echoes(tab) == (4, 0, 0)
   tab.click("Glides")
@@ -54,7 +53,7 @@ test "after finishing she can choose one kind, or all" {
 }
 
 test "if she missed the repeat, nothing spreads until she chooses, and then only on that pattern" {
-  tab = open_at(first, marks: marks)
+  tab = open_at(first_plan, marks: marks)
   expect echoes(tab) == (0, 0, 0)
   tab.click("I've found them all")
   expect chosen(tab) == [] and echoes(tab) == (0, 0, 0)

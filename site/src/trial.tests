@@ -1,5 +1,6 @@
 import test_tabs { css, open_blank_tab, wait }
-import ./hands { click_at, drag, open_page, paths, points, settle, shapes, verdict }
+import ./helpers/hands { click_at, drag, paths, points, settle, shapes, verdict }
+import ./helpers/opening { load, open_page }
 
 with test_tabs
 
@@ -78,8 +79,7 @@ test "with reduced motion, the copy lands at once" {
   set_time_limit(120s)
   tab = open_blank_tab()
   tab.set_reduced_motion(true)
-  tab.visit("/")
-  tab.set_frame_rate(5)
+  _ = load(tab)
   drag(tab, (0.0, 0.0), (1.0, 1.0))
   expect tab.is_visible("Diagonal mirror +10")
 }

@@ -1,31 +1,13 @@
 // Helpers that work the board as a person does. Places are in cells from its middle.
-import json
-import test_tabs { BrowserTab, css, open_blank_tab, open_tab, wait }
-import ./making/puzzle { Plan }
-import ./making/vector { Vector, on_wall, polar }
-import ./panel/tools
-import ./panel/wording
-import ./rules/grid { Grid }
-import ./rules/mark { Mark }
-import ./rules/shades { Shade }
+import test_tabs { BrowserTab, css, wait }
+import ../making/vector { Vector, on_wall, polar }
+import ../panel/tools
+import ../panel/wording
+import ../rules/grid { Grid }
+import ../rules/mark { Mark }
+import ../rules/shades { Shade }
 
 const wall = css(".wall")
-
-// The copy's every frame has to be drawn, so the tests make do with a few.
-pub fn open_page() -> BrowserTab {
-  tab = open_tab("/")
-  tab.set_frame_rate(5)
-  tab
-}
-
-pub fn open_phone(width: Int, height: Int) -> BrowserTab {
-  tab = open_blank_tab()
-  tab.add_touch_screen()
-  tab.resize(width, height)
-  tab.visit("/")
-  tab.set_frame_rate(5)
-  tab
-}
 
 pub fn point_at(tab: BrowserTab, x: F64, y: F64) { tab.point_at(wall, 200.0 * x, 200.0 * y) }
 
@@ -111,19 +93,6 @@ pub fn make(tab: BrowserTab, mark: Mark, grid: Grid) {
   }
 
   for place in places { click_at(tab, place.x, place.y) }
-}
-
-// Opens the page as if she had come to this pattern, with these marks made.
-pub fn open_at(plan: Plan, marks: [Mark] = []) -> BrowserTab {
-  open_with(json.fill(`{"plan": ?, "marks": ?}`, plan, marks))
-}
-
-pub fn open_with(saved: Str?) -> BrowserTab {
-  tab = open_blank_tab()
-  tab.store(:local, "zellige", saved)
-  tab.visit("/")
-  tab.set_frame_rate(5)
-  tab
 }
 
 // In the open Glazes dialog, picks the glaze that's shown in one shade, and chooses another for it.
