@@ -1,13 +1,15 @@
 // Which line a gesture with the Mirror tool stands for.
 import json
 import test_tabs { BrowserTab, css, wait }
-import ./helpers/hands { click_at, drag, paths, point_at, points, slide_finger, touch, verdict }
+import ./helpers/eyes { paths, points, saved_progress, saved_text, verdict }
+import ./helpers/hands { click_at, drag, point_at, slide_finger, touch }
 import ./helpers/opening { open_at, open_page }
+import ./helpers/parts
 import ./making/puzzle { Plan }
 import ./making/vector { polar }
 import ./rules/mark { Mark }
 import ./rules/samples { pin }
-import ./state/progress { Progress }
+import ./state/progress
 
 with test_tabs
 
@@ -22,8 +24,8 @@ fn drag_above_level(tab: BrowserTab, degrees: F64) {
 }
 
 fn expect_refusal(tab: BrowserTab) {
-  expect points(tab) == "0 points" and tab.stored(:local, "zellige") is none
-  expect verdict(tab) == refusal and tab.has_text(css("#instruction"), "Drag from a pin")
+  expect points(tab) == "0 points" and saved_text(tab) is none
+  expect verdict(tab) == refusal and tab.has_text(parts.instruction, "Drag from a pin")
 }
 
 test "a rosette's own axis makes no mark, and a closer aim snaps" {
@@ -51,7 +53,7 @@ test "the honeycomb's limit is tighter" {
   tab = open_at(Plan { lesson: :fresh(:p6m), seed: 1, edition: 2 })
   expect tab.is_visible("Twelve-point suns")
   drag_above_level(tab, 15.0)
-  expect verdict(tab) == refusal and tab.count(css(".attempts li")) == 0
+  expect verdict(tab) == refusal and tab.count(parts.attempts) == 0
   drag_above_level(tab, 8.0)
   expect verdict(tab)[0] == "Level mirror +10"
   drag_above_level(tab, 22.0)
@@ -60,7 +62,7 @@ test "the honeycomb's limit is tighter" {
 
 test "the keyboard can't mark a line between the grid's either" {
   tab = open_page()
-  tab.focus(css("#board"))
+  tab.focus(parts.board)
   for key in ["right", "enter", "right", "right"] { tab.press(key) }
   expect paths(tab, "draft") == 1
   tab.press("up")
@@ -88,7 +90,7 @@ test "a drag begins a new mirror though a pin is held, and a click finishes the 
   wait(1s)
   drag(tab, (0.0, -1.0), (0.0, 2.0))
   expect verdict(tab)[0] == "Upright mirror +10"
-  expect tab.texts(css(".attempts li")) == ["Upright mirror +10"]
+  expect tab.texts(parts.attempts) == ["Upright mirror +10"]
   click_at(tab, 0.5, 0.0)
   click_at(tab, 0.5, 1.0)
   expect verdict(tab)[0] == "Not an upright mirror"
@@ -120,9 +122,9 @@ test "a drag saves the same mirror, whatever was left held before it" {
 
   expect tab.attribute(css(".draft .line"), "d") == "M200 -1580L200 1180"
   if is_finger { tab.finger_up() } else { tab.pointer_up() }
-  saved = json.decode<Progress>(tab.stored(:local, "zellige") else "")
+  saved = saved_progress(tab)
   expect saved.marks.map(mark => mark) == [Mark.mirror(pin(2, -2), :upright)]
-  expect tab.has_text(css("#instruction"), "Drag from a pin")
+  expect tab.has_text(parts.instruction, "Drag from a pin")
 }
 
 test "a shaky tap still finishes a held mirror, and a drag still goes on with a patch" {

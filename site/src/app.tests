@@ -1,7 +1,9 @@
 // Making marks on the first pattern, which helpers/opening.tests describes.
 import test_tabs { css, open_blank_tab }
-import ./helpers/hands { click_at, drag, paths, points, slide_finger, swipe, touch }
+import ./helpers/eyes { paths, points }
+import ./helpers/hands { click_at, drag, slide_finger, swipe, touch }
 import ./helpers/opening { load, open_page }
+import ./helpers/parts
 
 with test_tabs
 
@@ -92,7 +94,7 @@ test "a finger can mark too, and a second finger or a canceled touch does no har
   tab.finger_up(finger: 2)
   slide_finger(tab, 1.0, 0.0)
   tab.finger_up()
-  expect points(tab) == "0 points" and tab.count(css(".attempts li")) == 0
+  expect points(tab) == "0 points" and tab.count(parts.attempts) == 0
 
   swipe(tab, (0.0, 0.0), (1.0, 0.0))
   expect points(tab) == "10 points"
@@ -101,7 +103,7 @@ test "a finger can mark too, and a second finger or a canceled touch does no har
 
 test "the keyboard can make a mark" {
   tab = open_page()
-  tab.focus(css("#board"))
+  tab.focus(parts.board)
   for key in ["right", "enter", "right", "up", "enter"] { tab.press(key) }
   expect points(tab) == "10 points"
 }
@@ -138,18 +140,18 @@ test "her marks can be hidden for a clear look" {
 test "keys choose a tool, let go of a mark, and open the help" {
   tab = open_page()
   tab.press("4")
-  expect tab.texts(css(".tools [aria-pressed=true]")) == ["Quarter turn"]
+  expect tab.texts(parts.picked_tool) == ["Quarter turn"]
   tab.press("r")
   for key in ["up", "enter"] { tab.press(key) }
   expect tab.is_visible("Choose the next corner, where the pattern begins again.")
   tab.press("escape")
-  expect tab.has_text(css("#instruction"), "first corner")
+  expect tab.has_text(parts.instruction, "first corner")
 
   tab.press("?")
   expect tab.is_visible("Keys")
   tab.press("m")
   tab.press("escape")
-  expect not tab.is_visible("Keys") and tab.texts(css(".tools [aria-pressed=true]")) == ["Repeat"]
+  expect not tab.is_visible("Keys") and tab.texts(parts.picked_tool) == ["Repeat"]
 }
 
 test "the page fits a phone" {
@@ -157,7 +159,7 @@ test "the page fits a phone" {
   tab = open_page()
   tab.resize(360, 740)
   expect not tab.overflows_horizontally(css("html"))
-  tools = tab.bounding_box(css(".tools"))
+  tools = tab.bounding_box(parts.tools)
   expect tools.y + tools.height < 740.0
   tab.click("Notebook")
   last_column = tab.bounding_box(css("th", text: "Lately"))
@@ -168,7 +170,7 @@ test "no run of presses breaks the page" {
   set_time_limit(120s)
   tab = open_page()
   tab.run_random_steps(80)
-  expect tab.count(css(".wall path")) > 0
+  expect tab.count(parts.wall_paths) > 0
 }
 
 test "the drill goes on if the browser can't save" {
@@ -188,5 +190,5 @@ test "a double click on a dialog's button doesn't mark the board behind it" {
   tab.click("Third turn")
   tab.click("I've found them all")
   tab.double_click("Cancel")
-  expect points(tab) == "0 points" and tab.texts(css(".attempts li")) == []
+  expect points(tab) == "0 points" and tab.texts(parts.attempts) == []
 }

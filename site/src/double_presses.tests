@@ -1,14 +1,16 @@
 // Some people double-click everything. Whatever is in her hand, that has to do what one click does.
-import test_tabs { BrowserTab, css, open_blank_tab, wait }
-import ./helpers/hands { click_at, drag, point_at, points, settle, touch, verdict }
+import test_tabs { BrowserTab, open_blank_tab, wait }
+import ./helpers/eyes { points, saved_text, settle, verdict }
+import ./helpers/hands { click_at, drag, point_at, touch }
 import ./helpers/opening { load, open_page }
+import ./helpers/parts
 
 with test_tabs
 
 type Occasion = on_pin | on_second_pin | on_left_copy | on_cancel | on_close
 
 fn hover_over_board(tab: BrowserTab, button: Str) {
-  expect tab.bounding_box(button).overlaps(tab.bounding_box(css("#board")))
+  expect tab.bounding_box(button).overlaps(tab.bounding_box(parts.board))
   tab.hover(button)
 }
 
@@ -22,7 +24,7 @@ fn outcome(tool: Str, occasion: Occasion, clicks: Int) -> (Text?, Text) {
     :on_left_copy => {
       tab.click("Show me a mirror")
       tab.type("Move the copy", "50")
-      tab.focus(css("#board"))
+      tab.focus(parts.board)
     }
     :on_cancel => tab.click("I've found them all")
     :on_close => {
@@ -45,7 +47,7 @@ fn outcome(tool: Str, occasion: Occasion, clicks: Int) -> (Text?, Text) {
   }
 
   settle()
-  (tab.stored(:local, "zellige"), tab.screen())
+  (saved_text(tab), tab.screen())
 }
 
 test "a double click does just what one click does, with any tool" {
@@ -84,7 +86,7 @@ test "a pin that's chosen again after a pause is let go" {
   tab = open_page()
   click_at(tab, 0.0, 0.0)
   wait(600ms)
-  expect tab.has_text(css("#instruction"), "choose the same pin to let go")
+  expect tab.has_text(parts.instruction, "choose the same pin to let go")
   click_at(tab, 0.0, 0.0)
-  expect tab.has_text(css("#instruction"), "Drag from a pin")
+  expect tab.has_text(parts.instruction, "Drag from a pin")
 }

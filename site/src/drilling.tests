@@ -1,6 +1,7 @@
 // Which slip each near miss is for, over a sitting of several patterns.
 import json
 import test_tabs { BrowserTab }
+import ./helpers/eyes { saved_progress, saved_text }
 import ./helpers/opening { open_page, open_with }
 import ./making/puzzle
 import ./rules/mark { Mark }
@@ -16,15 +17,10 @@ const missed_repeat = Lesson.near_miss(Weakness { skill: :repeat, slip: :missed 
 const missed_glide = Lesson.near_miss(Weakness { skill: :glide, slip: :missed })
 const imagined_upright = Lesson.near_miss(Weakness { skill: :upright_mirror, slip: :imagined })
 
-fn saved_progress(tab: BrowserTab) -> Progress {
-  text = tab.stored(:local, "zellige") else return Progress()
-  json.decode<Progress>(text)
-}
-
 // Saves every answer but some kinds, and some other marks too. She then finishes, reloads and moves
 // on, and this returns what the next pattern is for.
 fn play(tab: BrowserTab, skipping: [Skill], also: [Mark] = []) -> Lesson {
-  var progress = saved_progress(tab)
+  var progress = if saved_text(tab) is none { Progress() } else { saved_progress(tab) }
   plan = progress.plan
   answers = Survey(puzzle.make(plan).pattern).answers
   for mark in answers.filter(answer => not skipping.has(skill_for(answer))) + also {
@@ -83,7 +79,7 @@ test "in work from before slips waited, none has had a near miss" {
     + "{in_a_row}}"
   saved = `{"plan":` + plan + `,"number":3,"is_finished":true,"notebook":` + notebook + "}"
   tab = open_with(saved)
-  expect tab.is_visible("It slipped past you again") and tab.stored(:local, "zellige") == saved
+  expect tab.is_visible("It slipped past you again") and saved_text(tab) == saved
   tab.click("Next pattern")
   if in_a_row == 1 {
     expect saved_progress(tab).plan.lesson == missed_repeat

@@ -2,9 +2,11 @@
 // wrote it.
 import json
 import test_tabs { BrowserTab, css }
-import ./helpers/hands { drag, paths, points, shapes, verdict }
+import ./helpers/eyes { notebook_row, paths, points, saved_progress, saved_text, shapes, verdict }
+import ./helpers/hands { drag }
 import ./helpers/opening { open_page, open_with }
-import ./state/progress { Progress }
+import ./helpers/parts
+import ./state/progress
 
 with test_tabs
 
@@ -27,13 +29,13 @@ test "open work keeps its points and total, and only the next pattern has glides
   tab.click("I've found them all")
   expect tab.is_visible("You found 1 of 11") and points(tab) == "10 of 110 points"
   expect tab.texts(css(".spread button")) == ["Mirrors", "Turns", "All"]
-  saved = json.decode<Progress>(tab.stored(:local, "zellige") else "")
+  saved = saved_progress(tab)
   expect saved.notebook.tally(:glide).missed == 0 and paths(tab, "glide") == 0
 
   tab.click("Next pattern")
   tab.press("g")
   expect tools(tab) == ["Mirror", "Glide", "Repeat"]
-  expect tab.texts(css(".tools [aria-pressed=true]")) == ["Glide"]
+  expect tab.texts(parts.picked_tool) == ["Glide"]
 }
 
 test "finished work keeps its result, its notebook and its sample" {
@@ -43,9 +45,8 @@ test "finished work keeps its result, its notebook and its sample" {
   tab = open_with(open_work.replace("false", "true").replace(blank, notebook + samples))
   expect tab.is_visible("You found 1 of 11") and points(tab) == "10 of 110 points"
   tab.click("Notebook")
-  cells = tab.texts(css("tbody td")).filter(text => text != "")
-  expect cells[..5] == ["Upright mirror", "1", "0", "0", "Sure"]
-  expect cells[cells.size - 4..] == ["Glide", "0", "0", "0"]
+  expect notebook_row(tab, :upright_mirror) == ["Upright mirror", "1", "0", "0", "Sure"]
+  expect notebook_row(tab, :glide) == ["Glide", "0", "0", "0"]
   tab.click("Sample book")
   expect tab.is_visible("p4m 9%")
 }
@@ -65,7 +66,7 @@ test "Glide leaves her hand if a tab with the earlier page saves its own pattern
   tab = open_page()
   tab.press("g")
   tab.store(:local, "zellige", open_work)
-  expect tab.texts(css(".tools [aria-pressed=true]")) == ["Mirror"]
+  expect tab.texts(parts.picked_tool) == ["Mirror"]
 }
 
 test "work from before Glazes has the usual ones, and keeps its mark as she chooses by keyboard" {
@@ -86,9 +87,9 @@ test "work from before Glazes has the usual ones, and keeps its mark as she choo
   for key in ["tab", "space"] { tab.press(key) }
   for _ in 0..16 { tab.press("tab") }
   tab.press("enter")
-  expect tab.is_focused(css(".shelf button", text: "pistachio"))
+  expect tab.is_focused(parts.shelf_button(:pistachio))
   tab.press("escape")
-  expect tab.count(css("dialog")) == 0 and shapes(tab, ".wall", :pistachio) == stars
+  expect tab.count(parts.dialog) == 0 and shapes(tab, ".wall", :pistachio) == stars
   expect points(tab) == "10 points" and paths(tab, "found") == 1
-  expect tab.stored(:local, "zellige") == saved
+  expect saved_text(tab) == saved
 }

@@ -1,7 +1,10 @@
 // How often a false claim counts, when she tries it in more than one place.
 import test_tabs { BrowserTab, css }
-import ./helpers/hands { click_at, drag, verdict }
+import ./helpers/eyes { notebook_row, verdict }
+import ./helpers/hands { click_at, drag }
 import ./helpers/opening { open_page }
+import ./helpers/parts
+import ./rules/skill { Skill }
 
 with test_tabs
 
@@ -13,11 +16,7 @@ fn expect_false(tab: BrowserTab, headline: Str) {
 // The notebook's column, from upright mirrors down to glides.
 fn imagined(tab: BrowserTab) -> Text {
   tab.click("Notebook")
-  List
-    .filled_by(10, i => {
-      tab.texts(css("tbody tr:nth-child({i + 1}) td")).filter(text => text != "")[3]
-    })
-    .join(" ")
+  Skill.all.map(skill => notebook_row(tab, skill)[3]).join(" ")
 }
 
 test "a false line counts once, from any of its pins and in any repeat" {
@@ -35,7 +34,7 @@ test "a false line counts once, from any of its pins and in any repeat" {
   }
 
   tab.click("I've found them all")
-  expect tab.texts(css("#result")) == ["You found 0 of 13, and imagined {1 + Int(has_level)}"]
+  expect tab.texts(parts.result) == ["You found 0 of 13, and imagined {1 + Int(has_level)}"]
   expect imagined(tab) == "1 {Int(has_level)} 0 0 0 0 0 0 0 0"
 }
 
@@ -58,7 +57,7 @@ test "false turns count by size and center, and false patches by their sides" {
   }
 
   tab.click("I've found them all")
-  expect tab.texts(css("#result")) == ["You found 0 of 13, and imagined 4"]
+  expect tab.texts(parts.result) == ["You found 0 of 13, and imagined 4"]
   expect tab.count(css(".attempts .is-wrong")) == 6
   expect imagined(tab) == "0 0 0 0 1 0 2 0 1 0"
 }

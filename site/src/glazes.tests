@@ -1,8 +1,10 @@
 // Showing patterns in the shades that she has chosen.
 import json
 import test_tabs { BrowserTab, css }
-import ./helpers/hands { choose, drag, points, settle, verdict }
+import ./helpers/eyes { points, saved_text, settle, verdict }
+import ./helpers/hands { choose, drag }
 import ./helpers/opening { open_at, open_page, open_with }
+import ./helpers/parts
 import ./making/puzzle { Plan }
 import ./rules/piece { Glaze }
 import ./rules/shades { Palette, Shade }
@@ -83,7 +85,7 @@ test "with all seven glazes changed, each thing that's drawn or named changes wi
 
   if seed == 2 {
     expect verdict(tab)[1].ends_with("For one, rose lands on cobalt.")
-    expect tab.has_text(css(".trick"), "It's cobalt here, and rose in the twin.")
+    expect tab.has_text(parts.trick_card, "It's cobalt here, and rose in the twin.")
   }
 }
 
@@ -131,22 +133,22 @@ test "a card that's on show takes the new name, and the same pieces stay ringed"
   before = outlines(tab, ".rings")
   tab.click("Glazes")
   choose(tab, :turquoise, :rose)
-  expect tab.has_text(css(".verdict"), "cobalt lands on rose")
+  expect tab.has_text(parts.verdict_card, "cobalt lands on rose")
 
   // On the board, Escape would lift the copy, and a press would too.
   match each("button", "key", "board") {
     "button" => tab.click("Close")
     "key" => tab.press("escape")
     else => {
-      tab.point_at(css("dialog"), -300.0, 0.0)
+      tab.point_at(parts.dialog, -300.0, 0.0)
       tab.pointer_down()
       tab.pointer_up()
     }
   }
 
-  expect tab.count(css("dialog")) == 0 and verdict(tab)[1].contains("cobalt lands on rose")
+  expect tab.count(parts.dialog) == 0 and verdict(tab)[1].contains("cobalt lands on rose")
   expect outlines(tab, ".rings") == before and not before.is_empty()
-  expect tab.count(css(".attempts li")) == 1 and points(tab) == "0 points"
+  expect tab.count(parts.attempts) == 1 and points(tab) == "0 points"
   tab.click("I've found them all")
   expect tab.is_visible("You found 0 of 13, and imagined 1")
 }
@@ -189,11 +191,11 @@ test "a choice outlasts a reload, and holds for a later near miss and its twin" 
   later = open_near_miss(2)
   for label in ["I've found them all", "Finish", "Test it on the twin"] { later.click(label) }
   expect later.is_visible("Compass roses")
-  expect later.has_text(css(".trick"), "It's turquoise here, and plum in the twin.")
+  expect later.has_text(parts.trick_card, "It's turquoise here, and plum in the twin.")
   twin = picture(later)
   for label in ["Glazes", "The usual glazes"] { later.click(label) }
   expect twin == traded(picture(later), :emerald, :plum)
-  expect later.has_text(css(".trick"), "It's turquoise here, and emerald in the twin.")
+  expect later.has_text(parts.trick_card, "It's turquoise here, and emerald in the twin.")
 }
 
 test "inlays take the new shade, and no piece changes with them" {
@@ -225,11 +227,11 @@ test "no choice changes her saved work, and her choices hold for the next patter
   tab = open_page()
   for key in ["4", "up", "enter", "6", "enter", "enter"] { tab.press(key) }
   for step in ["I've found them all", "Next pattern"] {
-    (work, score) = (tab.stored(:local, "zellige"), points(tab))
+    (work, score) = (saved_text(tab), points(tab))
     for label in ["Glazes", "The usual glazes"] { tab.click(label) }
-    for shade in Shade.all { tab.click(css(".shelf button", text: shade.name)) }
+    for shade in Shade.all { tab.click(parts.shelf_button(shade)) }
     tab.click("Close")
-    expect tab.stored(:local, "zellige") == work and points(tab) == score and work is not none
+    expect saved_text(tab) == work and points(tab) == score and work is not none
     tab.click(step)
   }
 
@@ -259,7 +261,7 @@ test "the rings go if another tab moves on to a new pattern" {
   settle()
   expect tab.count(css(".rings")) == 1
   _ = open_at(Plan(:fresh(:p6), 1))
-  expect tab.count(css(".rings")) == 0 and tab.count(css(".wall path")) > 0
+  expect tab.count(css(".rings")) == 0 and tab.count(parts.wall_paths) > 0
 }
 
 test "neither starting over nor lost work takes her glazes" {
@@ -275,7 +277,7 @@ test "glazes that can't be read give way to the usual ones, and cost her no work
   saved = each(`{not json`, `{"chosen":[["ivory","teal"]]}`, `{"chosen":[["ivory","cobalt"]]}`)
   tab.store(:local, "zellige.glazes", saved)
   tab.reload()
-  expect tab.is_visible("Pattern 3") and tab.count(css(".loss")) == 0
+  expect tab.is_visible("Pattern 3") and tab.count(parts.loss_notice) == 0
   tab.click("Glazes")
   expect listed(tab) == usual and tab.is_visible(notice)
   if each(true, false) { choose(tab, :ivory, :sky) } else { tab.click("The usual glazes") }

@@ -1,7 +1,9 @@
 // Marking glides. The first pattern has two, which run between its columns and between its rows.
 import test_tabs { BrowserTab, css, wait }
-import ./helpers/hands { click_at, drag, paths, point_at, points, verdict }
+import ./helpers/eyes { notebook_row, paths, points, saved_text, verdict }
+import ./helpers/hands { click_at, drag, point_at }
 import ./helpers/opening { open_at, open_page }
+import ./helpers/parts
 import ./making/puzzle { Plan }
 import ./making/vector { polar }
 import ./rules/wallpaper { Wallpaper }
@@ -24,12 +26,7 @@ fn card(tab: BrowserTab, from: (F64, F64), to: (F64, F64)) -> List<Text> {
 
 fn finish(tab: BrowserTab) -> Text {
   tab.click("I've found them all")
-  tab.texts(css("#result")).join("")
-}
-
-fn notebook_row(tab: BrowserTab, number: Int) -> List<Text> {
-  if not tab.is_visible("Your eye") { tab.click("Notebook") }
-  tab.texts(css("tbody tr:nth-child({number}) td")).filter(text => text != "")
+  tab.texts(parts.result).join("")
 }
 
 test "she sees the line and the slide as she aims, and again once it's found" {
@@ -57,7 +54,7 @@ test "the slider moves the copy through the flip and the slide, and a misfit is 
   expect tab.count(css(".clashes .below")) > 0
   for (percent, x, width) in [("0", 0, 1), ("25", 0, 0), ("50", 0, -1), ("75", 100, -1)] {
     tab.type("Move the copy", percent)
-    expect tab.attribute(css(".sheet"), "transform")
+    expect tab.attribute(parts.sheet, "transform")
       == "translate({x} 0) translate(0 0) rotate(0) scale(1 {width}) rotate(0) translate(0 0)"
   }
 }
@@ -74,7 +71,7 @@ test "a drag begins a new glide though a pin is held, and can be let go off the 
   click_at(tab, -1.0, -1.0)
   wait(1s)
   drag(tab, (1.0, 0.5), (2.9, 0.5))
-  expect verdict(tab)[0] == "Glide +10" and tab.texts(css(".attempts li")) == ["Glide +10"]
+  expect verdict(tab)[0] == "Glide +10" and tab.texts(parts.attempts) == ["Glide +10"]
 }
 
 test "a glide earns 10 once, whichever repeat, direction or longer slide comes after" {
@@ -100,7 +97,8 @@ test "a longer glide earns 5, and is missed until the shortest earns the rest" {
     expect finish(tab) == "You found 1 of 13" and points(tab) == "10 of 130 points"
   } else {
     expect finish(tab) == "You found 0 of 13" and points(tab) == "5 of 130 points"
-    expect notebook_row(tab, 10) == ["Glide", "0", "2", "0", "Missing it"]
+    tab.click("Notebook")
+    expect notebook_row(tab, :glide) == ["Glide", "0", "2", "0", "Missing it"]
   }
 }
 
@@ -131,8 +129,9 @@ test "false glides count by line and length, and a mirror on a glide's line is f
   words = card(tab, (0.5, 0.0), (0.5, 1.0))
   expect words[0] == "Not an upright mirror" and words[1].contains("the Glide tool")
   expect finish(tab) == "You found 0 of 13, and imagined 3"
-  expect notebook_row(tab, 10) == ["Glide", "0", "2", "2", "Unsure"]
-  expect notebook_row(tab, 1) == ["Upright mirror", "0", "1", "1", "Unsure"]
+  tab.click("Notebook")
+  expect notebook_row(tab, :glide) == ["Glide", "0", "2", "2", "Unsure"]
+  expect notebook_row(tab, :upright_mirror) == ["Upright mirror", "0", "1", "1", "Unsure"]
 }
 
 test "an aim between the grid's directions makes no glide, and nor does one with no slide" {
@@ -141,8 +140,8 @@ test "an aim between the grid's directions makes no glide, and nor does one with
   to = polar(1.5, -22.5)
   expect card(tab, (0.0, 0.0), (to.x, to.y))[0] == "No glide runs that way"
   drag(tab, (0.5, 0.0), (0.5, 0.2))
-  expect points(tab) == "0 points" and tab.stored(:local, "zellige") is none
-  expect tab.has_text(css("#instruction"), "Drag from a pin")
+  expect points(tab) == "0 points" and saved_text(tab) is none
+  expect tab.has_text(parts.instruction, "Drag from a pin")
 }
 
 test "a pg pattern has two glides and its repeat to find" {

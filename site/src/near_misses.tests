@@ -1,7 +1,9 @@
 import json
 import test_tabs { BrowserTab, css }
-import ./helpers/hands { click_at, make, paths, points, shapes, verdict }
+import ./helpers/eyes { paths, points, saved_progress, shapes, verdict }
+import ./helpers/hands { click_at, make }
 import ./helpers/opening { first_plan, open_at, open_page }
+import ./helpers/parts
 import ./making/puzzle { Plan }
 import ./rules/mark { Mark }
 import ./rules/notebook { Tally }
@@ -9,7 +11,7 @@ import ./rules/samples { pin }
 import ./rules/shades { Shade }
 import ./rules/skill { Skill, Slip, Weakness }
 import ./rules/survey { Survey }
-import ./state/progress { Progress }
+import ./state/progress
 
 with test_tabs
 
@@ -115,7 +117,8 @@ test "a trap that she finishes with no points showed nothing, and its slip stays
     tab.click("Repeat")
     for (x, y) in [(0.0, 0.0), (1.0, 0.0), (1.0, 1.0)] { click_at(tab, x, y) }
     tab.click("I've found them all")
-    expect story(tab)[0] == "You weren't fooled" and not tab.has_text(css(".trick"), "slip stays")
+    expect story(tab)[0] == "You weren't fooled"
+      and not tab.has_text(parts.trick_card, "slip stays")
   } else {
     for label in ["I've found them all", "Finish"] { tab.click(label) }
     expect story(tab)[0] == "This showed nothing"
@@ -123,10 +126,6 @@ test "a trap that she finishes with no points showed nothing, and its slip stays
   }
 
   expect saved_progress(tab).notebook.urgency(weakness) == if does_score { 0 } else { 3 }
-}
-
-fn saved_progress(tab: BrowserTab) -> Progress {
-  json.decode<Progress>(tab.stored(:local, "zellige") else "")
 }
 
 test "missed glides lead to a pattern whose twin has none, and finding those clears the slip" {
@@ -141,7 +140,7 @@ test "missed glides lead to a pattern whose twin has none, and finding those cle
   expect paths(tab, "echo") > 0 and paths(tab, "echo.badge-sign") == paths(tab, "echo")
   tab.click("I've found them all")
   expect tab.is_visible("You found 11 of 13") and paths(tab, "missed.glide") == 2
-  expect tab.texts(css("section.missed li")) == ["Glide", "Glide"]
+  expect tab.texts(parts.missed_chips) == ["Glide", "Glide"]
 
   tab.click("Next pattern")
   plan = saved_progress(tab).plan

@@ -1,6 +1,7 @@
-import test_tabs { BrowserTab, css, wait }
-import ./helpers/hands { points }
+import test_tabs { css, wait }
+import ./helpers/eyes { notebook_row, points }
 import ./helpers/opening { first_plan_before_glides, open_at }
+import ./helpers/parts
 import ./making/puzzle
 import ./rules/mark { Mark }
 import ./rules/samples { pin }
@@ -18,25 +19,21 @@ const some_marks: List<Mark> = [
   :turn(pin(0, 0), :sixth),
 ]
 
-fn row(tab: BrowserTab, number: Int) -> List<Text> {
-  tab.texts(css("tbody tr:nth-child({number}) td")).filter(text => text != "")
-}
-
 test "the notebook counts a pattern once it's finished, and only once" {
   tab = open_at(first_plan_before_glides, marks: some_marks)
   tab.click("Notebook")
-  expect row(tab, 1) == ["Upright mirror", "0", "0", "0"]
+  expect notebook_row(tab, :upright_mirror) == ["Upright mirror", "0", "0", "0"]
   tab.click("Close")
   tab.click("I've found them all")
   tab.reload()
   tab.click("Notebook")
-  expect row(tab, 1) == ["Upright mirror", "1", "0", "1", "Imagining it"]
-  expect row(tab, 2) == ["Level mirror", "1", "0", "0", "Sure"]
-  expect row(tab, 3) == ["Diagonal mirror", "1", "3", "0", "Missing it"]
-  expect row(tab, 4) == ["Slanted mirror", "0", "0", "0"]
-  expect row(tab, 7) == ["Quarter turn", "0", "2", "2", "Unsure"]
-  expect row(tab, 8) == ["Sixth turn", "0", "0", "1", "Imagining it"]
-  expect row(tab, 9) == ["Repeat", "0", "1", "0", "Missing it"]
+  expect notebook_row(tab, :upright_mirror) == ["Upright mirror", "1", "0", "1", "Imagining it"]
+  expect notebook_row(tab, :level_mirror) == ["Level mirror", "1", "0", "0", "Sure"]
+  expect notebook_row(tab, :diagonal_mirror) == ["Diagonal mirror", "1", "3", "0", "Missing it"]
+  expect notebook_row(tab, :slanted_mirror) == ["Slanted mirror", "0", "0", "0"]
+  expect notebook_row(tab, :quarter_turn) == ["Quarter turn", "0", "2", "2", "Unsure"]
+  expect notebook_row(tab, :sixth_turn) == ["Sixth turn", "0", "0", "1", "Imagining it"]
+  expect notebook_row(tab, :repeat) == ["Repeat", "0", "1", "0", "Missing it"]
 }
 
 test "the sample book shows each family that she has finished" {
@@ -47,7 +44,7 @@ test "the sample book shows each family that she has finished" {
   wait(1s)
   expect tab.is_visible("You've met 1 of the 17 families, and read 0 flawlessly.")
   expect tab.is_visible("p4m 27%") and tab.count(css(".blank")) == 16
-  expect tab.count(css(".swatch path")) == tab.count(css(".wall path"))
+  expect tab.count(css(".swatch path")) == tab.count(parts.wall_paths)
 }
 
 test "starting over erases everything, once she has agreed" {
@@ -71,7 +68,7 @@ test "starting over erases everything, once she has agreed" {
 test "starting over on the first pattern clears the last verdict too" {
   tab = open_at(first_plan_before_glides, marks: some_marks)
   tab.click("Sixth turn false")
-  expect tab.count(css(".verdict")) == 1
+  expect tab.count(parts.verdict_card) == 1
   for label in ["Notebook", "Start over", "Erase", "Close"] { tab.click(label) }
-  expect tab.count(css(".verdict")) == 0
+  expect tab.count(parts.verdict_card) == 0
 }

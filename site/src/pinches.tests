@@ -1,8 +1,10 @@
 // A touch that has had two fingers on the board is no mark.
 import random { Rng }
 import test_tabs { BrowserTab, css }
-import ./helpers/hands { paths, points, settle, slide_finger, swipe, tap_at, touch, verdict }
+import ./helpers/eyes { paths, points, saved_text, settle, verdict }
+import ./helpers/hands { slide_finger, swipe, tap_at, touch }
 import ./helpers/opening { open_phone }
+import ./helpers/parts
 
 with test_tabs
 
@@ -27,7 +29,7 @@ test "a pinch makes no mark, and nothing is learned from it" {
   swipe(tab, (0.0, 0.0), (0.0, -1.0))
   expect verdict(tab)[0] == "Upright mirror +10" and points(tab) == "10 points"
   tab.tap("I've found them all")
-  expect tab.texts(css("#result")) == ["You found 1 of 13"]
+  expect tab.texts(parts.result) == ["You found 1 of 13"]
 }
 
 test "a pinch lets go of a patch's corners, though its first finger stays on" {
@@ -35,13 +37,13 @@ test "a pinch lets go of a patch's corners, though its first finger stays on" {
   tab = open_phone(390, 664)
   tab.tap("Repeat")
   for (x, y) in [(0.0, 0.0), (1.0, 1.0)] { tap_at(tab, x, y) }
-  expect tab.has_text(css("#instruction"), "third corner")
+  expect tab.has_text(parts.instruction, "third corner")
   spread_fingers(tab)
   tab.finger_up(finger: 2)
   expect points(tab) == "0 points" and paths(tab, "draft") == 0
   tab.finger_up()
   expect points(tab) == "0 points" and tab.count(css(".verdict, .attempts")) == 0
-  expect tab.has_text(css("#instruction"), "first corner")
+  expect tab.has_text(parts.instruction, "first corner")
 
   for (x, y) in [(-1.0, 0.0), (0.0, -1.0), (1.0, 0.0)] { tap_at(tab, x, y) }
   expect verdict(tab)[0] == "The smallest repeat +10" and points(tab) == "10 points"
@@ -52,8 +54,8 @@ test "a finger that lands beside the board spoils a mark only if it slides onto 
   slides_on = each(false, true)
   tab = open_phone(390, 664)
   touch(tab, 0.0, 0.0)
-  tab.finger_down(css(".eyebrow"), 20.0, 5.0, finger: 2)
-  tab.finger_move(css(".eyebrow"), 20.0, if slides_on { -60.0 } else { 30.0 }, finger: 2)
+  tab.finger_down(parts.eyebrow, 20.0, 5.0, finger: 2)
+  tab.finger_move(parts.eyebrow, 20.0, if slides_on { -60.0 } else { 30.0 }, finger: 2)
   slide_finger(tab, 0.0, -1.0)
   for finger in [1, 2] { tab.finger_up(finger: finger) }
   expect points(tab) == if slides_on { "0 points" } else { "10 points" }
@@ -78,11 +80,11 @@ test "however a pinch ends, the board takes the next touch" {
 
   settle()
   for finger in [1, 2] { tab.finger_up(finger: finger) }
-  if tab.count(css("dialog")) > 0 { tab.press("escape") }
+  if tab.count(parts.dialog) > 0 { tab.press("escape") }
   settle()
   tap_at(tab, 0.0, 0.0)
   settle()
-  expect tab.count(css(".attempts li")) == 1
+  expect tab.count(parts.attempts) == 1
 }
 
 type Earlier = nothing | tap | two_taps | left_copy
@@ -129,29 +131,29 @@ test "whatever her fingers do once two are on the board, only the next touch cou
   var rng = random.new(seed)
   tab = open_phone(390, 664)
   tab.tap(tool)
-  unheld = tab.texts(css("#instruction"))
+  unheld = tab.texts(parts.instruction)
   for earlier in Earlier.all {
-    tab.tap(css(".tools button", text: tool))
+    tab.tap(parts.tool_button(tool))
     settle()
     match earlier {
       :nothing => {}
       :tap => tap_at(tab, 0.0, 0.0)
       :two_taps => for x in [0.0, 1.0] { tap_at(tab, x, x) }
       :left_copy => {
-        if tab.count(css(".verdict input")) == 0 { tab.tap("Show me a mirror") }
+        if tab.count(parts.slider) == 0 { tab.tap("Show me a mirror") }
         tab.type("Move the copy", "50")
       }
     }
 
     settle()
-    saved = tab.stored(:local, "zellige")
+    saved = saved_text(tab)
     (x, y) = fumble(tab, edit rng)
-    expect tab.stored(:local, "zellige") == saved and tab.count(css(".is-refused, .draft")) == 0
-    expect tab.texts(css("#instruction")) == unheld
+    expect saved_text(tab) == saved and tab.count(css(".is-refused, .draft")) == 0
+    expect tab.texts(parts.instruction) == unheld
 
     // This comes at once and in the same place, but isn't the second half of a double tap.
     tap_at(tab, x, y)
-    expect tab.texts(css("#instruction")) != unheld or tab.is_visible("Turning the copy…")
+    expect tab.texts(parts.instruction) != unheld or tab.is_visible("Turning the copy…")
   }
 }
 
@@ -161,7 +163,7 @@ test "a pinch on the board behind Glazes makes no mark either" {
   for label in ["Quarter turn", "Glazes"] { tab.tap(label) }
   settle()
   for (finger, x) in [(1, 100.0), (2, 200.0)] {
-    tab.finger_down(css("dialog"), x, -200.0, finger: finger)
+    tab.finger_down(parts.dialog, x, -200.0, finger: finger)
     settle()
   }
 

@@ -1,6 +1,8 @@
 import test_tabs { css }
-import ./helpers/hands { click_at, drag, make, paths, points, verdict }
+import ./helpers/eyes { paths, points, verdict }
+import ./helpers/hands { click_at, drag, make }
 import ./helpers/opening { first_plan_before_glides, open_at, open_page }
+import ./helpers/parts
 import ./making/puzzle { Plan }
 import ./rules/mark { Mark }
 import ./rules/samples { pin }
@@ -26,11 +28,11 @@ test "finding all thirteen by hand is flawless, and leads to a new pattern" {
   for (x, y) in [(0.0, 0.0), (2.0, 0.0), (1.0, 1.0)] { click_at(tab, x, y) }
   tab.click("I've found them all")
   expect tab.is_visible("A flawless eye") and points(tab) == "130 of 130 points"
-  expect tab.is_visible("Its family is p4m") and tab.is_focused(css("#result"))
+  expect tab.is_visible("Its family is p4m") and tab.is_focused(parts.result)
 
   tab.click("Next pattern")
-  expect tab.texts(css(".eyebrow")) == ["Pattern 2"] and points(tab) == "0 points"
-  expect paths(tab, "found") == 0 and tab.count(css(".verdict")) == 0
+  expect tab.texts(parts.eyebrow) == ["Pattern 2"] and points(tab) == "0 points"
+  expect paths(tab, "found") == 0 and tab.count(parts.verdict_card) == 0
 }
 
 test "a honeycomb's answers can all be marked by hand" {
@@ -66,7 +68,7 @@ test "the review shows what she missed, and takes no more marks" {
   tab.click("I've found them all")
   expect tab.is_visible("You found 2 of 11, and imagined 1") and points(tab) == "20 of 110 points"
   diagonal = "Diagonal mirror"
-  expect tab.texts(css("section.missed li")) == [
+  expect tab.texts(parts.missed_chips) == [
     "Level mirror",
     diagonal,
     diagonal,
@@ -113,8 +115,8 @@ test "a tab that's halfway through a mark follows another to the next pattern" {
   other.click("I've found them all")
   other.click("Next pattern")
   click_at(tab, 0.0, 0.0)
-  expect points(tab) == "0 points" and tab.count(css(".attempts li")) == 0
-  expect tab.texts(css(".eyebrow")) == ["Pattern 2 · a near miss"]
+  expect points(tab) == "0 points" and tab.count(parts.attempts) == 0
+  expect tab.texts(parts.eyebrow) == ["Pattern 2 · a near miss"]
 }
 
 test "each slanted mirror's chip shows its own slant" {

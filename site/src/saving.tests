@@ -1,7 +1,9 @@
 // What comes back from the browser's storage.
 import test_tabs { css }
-import ./helpers/hands { drag, points }
+import ./helpers/eyes { points }
+import ./helpers/hands { drag }
 import ./helpers/opening { open_at, open_page, open_with }
+import ./helpers/parts
 import ./board/drawing { whole_board }
 import ./making/puzzle { Plan }
 import ./rules/notebook { Lesson }
@@ -21,7 +23,7 @@ test "the page draws the same pattern from a saved plan as the other tests get" 
   plan = Plan { lesson: lessons[index], seed: u32(index % 10) }
   tab = open_at(plan)
   layers = drawing.layers(puzzle.make(plan).pattern, whole_board)
-  expect tab.count(css(".wall path")) == layers.size
+  expect tab.count(parts.wall_paths) == layers.size
   for i, layer in layers {
     drawn = css(".wall path:nth-child({i + 1})")
     expect tab.attribute(drawn, "d") == layer.path

@@ -1,9 +1,9 @@
 // However far she has scrolled beside the board, the page's next answer has to come into view.
 import test_tabs { BrowserTab, css }
-import ./helpers/hands {
-  click_at, drag, expect_in_window, expect_notes_in_view, points, settle, verdict,
-}
+import ./helpers/eyes { expect_in_window, expect_notes_in_view, points, settle, verdict }
+import ./helpers/hands { click_at, drag }
 import ./helpers/opening { open_at, open_page }
+import ./helpers/parts
 import ./making/puzzle { Plan }
 import ./rules/mark { Mark }
 import ./rules/samples { pin }
@@ -11,12 +11,12 @@ import ./rules/skill { Weakness }
 
 with test_tabs
 
-const card: List<Text> = [css(".verdict h3"), css(".verdict input")]
+const card: List<Text> = [parts.headline, parts.slider]
 
 fn expect_ending_in_view(tab: BrowserTab, width: Int, height: Int) {
   expect_notes_in_view(tab, [css(".family h3")], width, height)
-  expect_in_window(tab, [css("#result")], width, height)
-  expect tab.bounding_box(css("#result")).y >= tab.bounding_box(css(".panel")).y
+  expect_in_window(tab, [parts.result], width, height)
+  expect tab.bounding_box(parts.result).y >= tab.bounding_box(parts.panel).y
 }
 
 // Scrolls to the last of her marks, and sees that this has hidden the first note's headline.
@@ -24,7 +24,7 @@ fn scroll_to_end(tab: BrowserTab) {
   settle()
   tab.scroll_by(css(".attempts li:last-child"), 0.0, 2000.0)
   settle()
-  tops = tab.bounding_boxes(css(".panel, .notes")).map(box => box.y)
+  tops = tab.bounding_boxes(parts.scrolling_boxes).map(box => box.y)
   headline = tab.bounding_boxes(css(".note h3"))[0]
   expect tops.any(top => headline.y < top)
 }
@@ -56,7 +56,7 @@ test "on a laptop, a mark, finishing and a missed mark each bring their headline
   expect_ending_in_view(tab, 1366, 657)
 
   scroll_to_end(tab)
-  tab.click(css("section.missed button", text: "Glide"))
+  tab.click(parts.missed_chip("Glide"))
   expect verdict(tab)[0] == "Glide"
   expect_notes_in_view(tab, card, 1366, 657)
 }
@@ -87,7 +87,7 @@ test "in any sideways window, whatever changes the first note brings it into vie
   scroll_to_end(tab)
   drag(tab, (0.0, 0.0), (1.0, 0.5))
   expect verdict(tab)[0] == "No mirror runs that way"
-  expect_notes_in_view(tab, [css(".verdict h3")], width, height)
+  expect_notes_in_view(tab, [parts.headline], width, height)
 
   last_chip = css(".attempts li:last-child button")
   for control in [last_chip, "I've found them all", last_chip, "Test it on the twin"] {
@@ -100,6 +100,6 @@ test "in any sideways window, whatever changes the first note brings it into vie
       expect_notes_in_view(tab, card, width, height)
     }
 
-    expect_in_window(tab, [css("#board")], width, height)
+    expect_in_window(tab, [parts.board], width, height)
   }
 }

@@ -1,35 +1,32 @@
 // In a sideways window, the board, the tools and the verdict have to show together.
 import test_tabs { BrowserTab, css }
-import ./helpers/hands {
-  choose, expect_in_window, expect_notes_in_view, settle, swipe, tap_at, verdict,
-}
+import ./helpers/eyes { expect_in_window, expect_notes_in_view, settle, verdict }
+import ./helpers/hands { choose, swipe, tap_at }
 import ./helpers/opening { open_phone }
+import ./helpers/parts
 import ./rules/shades { Shade }
 
 with test_tabs
-
-const board = css("#board")
-const headline = css(".verdict h3")
-const slider = css(".verdict input")
 
 test "a sideways phone shows the board, the tools and the verdict, and Glazes beside the board" {
   set_time_limit(120s)
   (width, height) = each((667, 375), (740, 360), (844, 390), (915, 412))
   tab = open_phone(width, height)
-  before = tab.bounding_box(board)
-  expect_in_window(tab, [board, css(".tools")], width, height)
+  before = tab.bounding_box(parts.board)
+  expect_in_window(tab, [parts.board, parts.tools], width, height)
   tab.tap("Quarter turn")
   tap_at(tab, 0.0, 0.0)
   expect verdict(tab)[0] == "Quarter turn +10" and tab.count(css(".tools button")) == 7
-  expect tab.bounding_box(board) == before and before.width >= 280.0
-  expect_in_window(tab, [css(".tools")], width, height)
-  expect_notes_in_view(tab, [headline, slider], width, height)
+  expect tab.bounding_box(parts.board) == before and before.width >= 280.0
+  expect_in_window(tab, [parts.tools], width, height)
+  expect_notes_in_view(tab, [parts.headline, parts.slider], width, height)
 
   tab.tap("Glazes")
   settle()
-  expect tab.bounding_box(board) == before and not tab.bounding_box(css("dialog")).overlaps(before)
+  expect tab.bounding_box(parts.board) == before
+    and not tab.bounding_box(parts.dialog).overlaps(before)
   for shade in Shade.all {
-    button = css(".shelf button", text: shade.name)
+    button = parts.shelf_button(shade)
     expect_in_window(tab, [button], width, height)
     tab.tap(button)
     expect tab.attribute(button, "aria-pressed") == "true"
@@ -44,15 +41,15 @@ fn expect_fit_in_each_window(tab: BrowserTab) {
   for width in widths {
     for height in heights.filter(height => height < width) {
       tab.resize(width, height)
-      wall = tab.bounding_box(board)
+      wall = tab.bounding_box(parts.board)
       expect wall.width >= 280.0 and wall.height == wall.width
-      if tab.count(css("dialog")) > 0 {
-        expect_in_window(tab, [css("dialog"), css(".shelf"), "Close"], width, height)
-        expect not tab.bounding_box(css("dialog")).overlaps(wall)
+      if tab.count(parts.dialog) > 0 {
+        expect_in_window(tab, [parts.dialog, css(".shelf"), "Close"], width, height)
+        expect not tab.bounding_box(parts.dialog).overlaps(wall)
       }
 
-      expect_in_window(tab, [board, css(".tools"), css(".masthead")], width, height)
-      expect_notes_in_view(tab, [headline, slider], width, height)
+      expect_in_window(tab, [parts.board, parts.tools, css(".masthead")], width, height)
+      expect_notes_in_view(tab, [parts.headline, parts.slider], width, height)
       expect not tab.overflows_horizontally(
         css("html, .masthead, .panel > *, .tools button, dialog")
       )
@@ -88,17 +85,17 @@ test "every sideways window has room for the longest verdicts, and for Glazes" {
 
 // Swipes up the panel, which has to bring its footer into view and leave the board where it was.
 fn swipe_to_footer(tab: BrowserTab, width: Int, height: Int) {
-  before = tab.bounding_box(board)
+  before = tab.bounding_box(parts.board)
   for _ in 0..4 {
-    panel = tab.bounding_box(css(".panel"))
-    tab.finger_down(css(".panel"), 20.0, min(panel.height, F64(height) - panel.y) - 10.0)
-    tab.finger_move(css(".panel"), 20.0, 0.0)
+    panel = tab.bounding_box(parts.panel)
+    tab.finger_down(parts.panel, 20.0, min(panel.height, F64(height) - panel.y) - 10.0)
+    tab.finger_move(parts.panel, 20.0, 0.0)
     tab.finger_up()
   }
 
   settle()
-  expect_in_window(tab, [board, css(".panel footer")], width, height)
-  expect tab.bounding_box(board) == before
+  expect_in_window(tab, [parts.board, parts.footer], width, height)
+  expect tab.bounding_box(parts.board) == before
 }
 
 test "on a sideways phone, she gets through a pattern without swiping on the board" {
@@ -114,5 +111,5 @@ test "on a sideways phone, she gets through a pattern without swiping on the boa
   }
 
   expect tab.is_visible("Look twice")
-  expect_in_window(tab, [board, css(".tools"), "Notebook", "How it works"], width, height)
+  expect_in_window(tab, [parts.board, parts.tools, "Notebook", "How it works"], width, height)
 }

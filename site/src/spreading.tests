@@ -1,6 +1,6 @@
 // Which of her marks spread to the other repeats.
 import test_tabs { BrowserTab, css }
-import ./helpers/hands { paths, settle }
+import ./helpers/eyes { paths, settle }
 import ./helpers/opening { first_plan, open_at }
 import ./making/puzzle
 import ./rules/mark { Mark, Patch }

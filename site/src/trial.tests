@@ -1,6 +1,8 @@
 import test_tabs { css, open_blank_tab, wait }
-import ./helpers/hands { click_at, drag, paths, points, settle, shapes, verdict }
+import ./helpers/eyes { paths, points, settle, shapes, verdict }
+import ./helpers/hands { click_at, drag }
 import ./helpers/opening { load, open_page }
+import ./helpers/parts
 
 with test_tabs
 
@@ -10,12 +12,12 @@ test "the copy flips over a mirror, and the verdict waits for it to land" {
   drag(tab, (1.0, 0.0), (1.0, 1.0))
   wait(300ms)
   expect tab.is_visible("Flipping the copy…") and tab.is_visible("0 points")
-  expect tab.count(css(".attempts li")) == 0
+  expect tab.count(parts.attempts) == 0
   expect verdict(tab)
     == ["Upright mirror +10", "Every piece lands on one of the same shape and color."]
-  expect tab.attribute(css(".sheet"), "transform")
+  expect tab.attribute(parts.sheet, "transform")
     == "translate(200 0) rotate(90) scale(1 -1) rotate(-90) translate(-200 0)"
-  expect tab.count(css(".sheet.lifted")) == 1 and tab.count(css(".clashes")) == 0
+  expect tab.count(parts.lifted_sheet) == 1 and tab.count(css(".clashes")) == 0
 }
 
 test "a copy that doesn't fit stays, with the pieces at fault ringed" {
@@ -25,14 +27,14 @@ test "a copy that doesn't fit stays, with the pieces at fault ringed" {
   click_at(tab, 0.5, -0.5)
   expect verdict(tab)
     == ["Not a quarter turn", "The ringed pieces don't match. For one, turquoise lands on cobalt."]
-  expect tab.attribute(css(".sheet"), "transform") == "rotate(90 100 -100)"
-  expect tab.count(css(".clashes")) == 1 and tab.count(css(".sheet.lifted")) == 0
+  expect tab.attribute(parts.sheet, "transform") == "rotate(90 100 -100)"
+  expect tab.count(css(".clashes")) == 1 and tab.count(parts.lifted_sheet) == 0
 
   // The first clash is drawn as the words say, with turquoise on cobalt.
   expect tab.attribute(css(".below:nth-of-type(1)"), "fill") == "#1b3d8a"
   expect tab.attribute(css(".above:nth-of-type(2)"), "fill") == "#3fa9ad"
   tab.click("Half turn")
-  expect tab.count(css(".clashes")) == 0 and tab.count(css(".sheet.lifted")) == 1
+  expect tab.count(css(".clashes")) == 0 and tab.count(parts.lifted_sheet) == 1
 }
 
 test "a false mirror that's really a glide is called one" {
@@ -50,8 +52,8 @@ test "she can move the copy by hand, even while it's moving" {
   wait(200ms)
   tab.type("Move the copy", "50")
   settle()
-  expect tab.attribute(css(".sheet"), "transform") == "rotate(90 100 100)"
-  expect tab.count(css(".sheet.lifted")) == 0 and points(tab) == "10 points"
+  expect tab.attribute(parts.sheet, "transform") == "rotate(90 100 100)"
+  expect tab.count(parts.lifted_sheet) == 0 and points(tab) == "10 points"
 }
 
 test "the list has each mark once, with what it earned" {
@@ -67,7 +69,7 @@ test "the list has each mark once, with what it earned" {
   }
 
   expect verdict(tab)[0] == "Right, but nothing new" and points(tab) == "10 points"
-  expect tab.texts(css(".attempts li"))
+  expect tab.texts(parts.attempts)
     == ["Half turn +5", "Quarter turn +5", "Quarter turn +0", "Quarter turn false"]
   expect paths(tab, "found") == 1
 
@@ -93,8 +95,8 @@ test "a press that lifts the copy doesn't make a mark too" {
     and tab.is_visible("Press the board to lift the copy")
   click_at(tab, 1.0, 1.0)
   settle()
-  expect tab.count(css(".sheet.lifted")) == 1 and tab.count(css(".caption")) == 0
-  expect tab.texts(css(".attempts li")) == ["Third turn false"]
+  expect tab.count(parts.lifted_sheet) == 1 and tab.count(css(".caption")) == 0
+  expect tab.texts(parts.attempts) == ["Third turn false"]
 }
 
 test "a newcomer can be shown a mirror, and still has to mark it herself" {

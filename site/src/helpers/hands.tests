@@ -1,5 +1,6 @@
 // Helpers that work the board as a person does. Places are in cells from its middle.
-import test_tabs { BrowserTab, css, wait }
+import test_tabs { BrowserTab }
+import ./parts
 import ../making/vector { Vector, on_wall, polar }
 import ../panel/tools
 import ../panel/wording
@@ -7,9 +8,7 @@ import ../rules/grid { Grid }
 import ../rules/mark { Mark }
 import ../rules/shades { Shade }
 
-const wall = css(".wall")
-
-pub fn point_at(tab: BrowserTab, x: F64, y: F64) { tab.point_at(wall, 200.0 * x, 200.0 * y) }
+pub fn point_at(tab: BrowserTab, x: F64, y: F64) { tab.point_at(parts.wall, 200.0 * x, 200.0 * y) }
 
 pub fn click_at(tab: BrowserTab, x: F64, y: F64) {
   point_at(tab, x, y)
@@ -25,11 +24,11 @@ pub fn drag(tab: BrowserTab, from: (F64, F64), to: (F64, F64)) {
 }
 
 pub fn touch(tab: BrowserTab, x: F64, y: F64, finger: Int = 1) {
-  tab.finger_down(wall, 200.0 * x, 200.0 * y, finger: finger)
+  tab.finger_down(parts.wall, 200.0 * x, 200.0 * y, finger: finger)
 }
 
 pub fn slide_finger(tab: BrowserTab, x: F64, y: F64, finger: Int = 1) {
-  tab.finger_move(wall, 200.0 * x, 200.0 * y, finger: finger)
+  tab.finger_move(parts.wall, 200.0 * x, 200.0 * y, finger: finger)
 }
 
 pub fn tap_at(tab: BrowserTab, x: F64, y: F64) {
@@ -43,42 +42,9 @@ pub fn swipe(tab: BrowserTab, from: (F64, F64), to: (F64, F64)) {
   tab.finger_up()
 }
 
-// Waits for the copy to land, and to be lifted off again if it fits.
-pub fn settle() { wait(3s) }
-
-pub fn points(tab: BrowserTab) -> Text {
-  settle()
-  tab.texts(css(".points")).join("")
-}
-
-pub fn verdict(tab: BrowserTab) -> List<Text> {
-  settle()
-  tab.texts(css(".verdict h3, .verdict p"))
-}
-
-pub fn expect_in_window(tab: BrowserTab, targets: [Text], width: Int, height: Int) {
-  for target in targets {
-    box = tab.bounding_box(target)
-    expect box.x >= 0.0 and box.x + box.width <= F64(width)
-    expect box.y >= 0.0 and box.y + box.height <= F64(height)
-  }
-}
-
-// What's in the notes can also be hidden by scrolling those, or the panel.
-pub fn expect_notes_in_view(tab: BrowserTab, targets: [Text], width: Int, height: Int) {
-  expect_in_window(tab, targets, width, height)
-  for frame in tab.bounding_boxes(css(".panel, .notes")) {
-    for box in targets.map(target => tab.bounding_box(target)) {
-      expect box.y >= frame.y and box.y + box.height <= frame.y + frame.height
-    }
-  }
-}
-
-pub fn paths(tab: BrowserTab, look: Str) -> Int { tab.count(css(".symbol.{look}")) }
-
 // Makes a mark by pointing at its pins, with the tool that it needs.
 pub fn make(tab: BrowserTab, mark: Mark, grid: Grid) {
-  tab.click(css(".tools button", text: tools.label(wording.tool_for(mark))))
+  tab.click(parts.tool_button(tools.label(wording.tool_for(mark))))
   places: List<Vector> = match mark {
     :mirror(through, slope) => {
       pin = on_wall(through, grid)
@@ -97,12 +63,6 @@ pub fn make(tab: BrowserTab, mark: Mark, grid: Grid) {
 
 // In the open Glazes dialog, picks the glaze that's shown in one shade, and chooses another for it.
 pub fn choose(tab: BrowserTab, shown: Shade, shade: Shade) {
-  tab.click(css(".seven button", text: shown.name))
-  tab.click(css(".shelf button", text: shade.name))
-}
-
-// The outlines that one of the board's layers has in this shade.
-pub fn shapes(tab: BrowserTab, layer: Str, shade: Shade) -> List<Text> {
-  path = tab.attribute(css("{layer} path[fill='{shade.color}']"), "d") else ""
-  path.split('M').list().filter(shape => not shape.is_empty()).map(shape => Text(shape))
+  tab.click(parts.glaze_button(shown))
+  tab.click(parts.shelf_button(shade))
 }
