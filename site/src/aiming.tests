@@ -1,15 +1,13 @@
 // Which line a gesture with the Mirror tool stands for.
-import json
 import test_tabs { BrowserTab, css, wait }
 import ./helpers/eyes { paths, points, saved_progress, saved_text, verdict }
-import ./helpers/hands { click_at, drag, point_at, slide_finger, touch }
+import ./helpers/hands { click_at, drag, point_at, press_each, slide_finger, touch }
 import ./helpers/opening { open_at, open_page }
 import ./helpers/parts
 import ./making/puzzle { Plan }
 import ./making/vector { polar }
 import ./rules/mark { Mark }
 import ./rules/samples { pin }
-import ./state/progress
 
 with test_tabs
 
@@ -63,7 +61,7 @@ test "the honeycomb's limit is tighter" {
 test "the keyboard can't mark a line between the grid's either" {
   tab = open_page()
   tab.focus(parts.board)
-  for key in ["right", "enter", "right", "right"] { tab.press(key) }
+  press_each(tab, ["right", "enter", "right", "right"])
   expect paths(tab, "draft") == 1
   tab.press("up")
   expect paths(tab, "draft") == 0
@@ -108,7 +106,7 @@ test "a drag saves the same mirror, whatever was left held before it" {
     :click_elsewhere => click_at(tab, -0.5, 1.0)
     :click_on_start => click_at(tab, 1.0, -1.0)
     :click_on_end => click_at(tab, 1.0, 1.0)
-    :key_press => for key in ["m", "left", "enter"] { tab.press(key) }
+    :key_press => press_each(tab, ["m", "left", "enter"])
   }
 
   if is_finger {

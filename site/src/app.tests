@@ -1,7 +1,9 @@
 // Making marks on the first pattern, which helpers/opening.tests describes.
 import test_tabs { css, open_blank_tab }
 import ./helpers/eyes { paths, points }
-import ./helpers/hands { click_at, drag, slide_finger, swipe, touch }
+import ./helpers/hands {
+  click_at, click_each, drag, press_each, slide_finger, store_work, swipe, touch,
+}
 import ./helpers/opening { load, open_page }
 import ./helpers/parts
 
@@ -53,7 +55,7 @@ test "her marks spread to every repeat once she has found the smallest" {
   tab.click("Quarter turn")
   click_at(tab, 0.0, 0.0)
   tab.click("Repeat")
-  for (x, y) in [(0.0, 0.0), (2.0, 0.0), (2.0, 2.0)] { click_at(tab, x, y) }
+  click_each(tab, [(0.0, 0.0), (2.0, 0.0), (2.0, 2.0)])
   expect points(tab) == "25 points" and paths(tab, "echo") == 0
 
   drag(tab, (0.0, -1.0), (1.0, 0.0))
@@ -104,7 +106,7 @@ test "a finger can mark too, and a second finger or a canceled touch does no har
 test "the keyboard can make a mark" {
   tab = open_page()
   tab.focus(parts.board)
-  for key in ["right", "enter", "right", "up", "enter"] { tab.press(key) }
+  press_each(tab, ["right", "enter", "right", "up", "enter"])
   expect points(tab) == "10 points"
 }
 
@@ -122,7 +124,7 @@ test "marks are kept over a reload, and shared with another tab" {
 
 test "saved marks that make no sense are set aside" {
   tab = open_page()
-  tab.store(:local, "zellige", `{"marks":[{"turn":[{"x":9223372036854775807,"y":0},"half"]}]}`)
+  store_work(tab, `{"marks":[{"turn":[{"x":9223372036854775807,"y":0},"half"]}]}`)
   tab.reload()
   expect points(tab) == "0 points"
 }
@@ -142,7 +144,7 @@ test "keys choose a tool, let go of a mark, and open the help" {
   tab.press("4")
   expect tab.texts(parts.picked_tool) == ["Quarter turn"]
   tab.press("r")
-  for key in ["up", "enter"] { tab.press(key) }
+  press_each(tab, ["up", "enter"])
   expect tab.is_visible("Choose the next corner, where the pattern begins again.")
   tab.press("escape")
   expect tab.has_text(parts.instruction, "first corner")

@@ -2,6 +2,7 @@
 import json
 import test_tabs { BrowserTab }
 import ./helpers/eyes { saved_progress, saved_text }
+import ./helpers/hands { finish_unmarked, start_over, store_work }
 import ./helpers/opening { open_page, open_with }
 import ./making/puzzle
 import ./rules/mark { Mark }
@@ -27,9 +28,8 @@ fn play(tab: BrowserTab, skipping: [Skill], also: [Mark] = []) -> Lesson {
     progress.add_mark(plan, mark)
   }
 
-  tab.store(:local, "zellige", json.encode(progress))
-  tab.click("I've found them all")
-  if progress.marks.is_empty() { tab.click("Finish") }
+  store_work(tab, json.encode(progress))
+  if progress.marks.is_empty() { finish_unmarked(tab) } else { tab.click("I've found them all") }
   tab.reload()
   tab.click("Next pattern")
   saved_progress(tab).plan.lesson
@@ -61,7 +61,7 @@ test "starting over forgets which slips have had a near miss" {
     expect play(tab, skipping: [:repeat, :glide]) == lesson
   }
 
-  for label in ["Notebook", "Start over", "Erase", "Close"] { tab.click(label) }
+  start_over(tab)
   expect play(tab, skipping: [:repeat, :glide]) == missed_repeat
 }
 

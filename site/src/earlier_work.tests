@@ -1,12 +1,10 @@
 // Work that was saved before glides could be marked, or glazes chosen. The text is as that page
 // wrote it.
-import json
 import test_tabs { BrowserTab, css }
 import ./helpers/eyes { notebook_row, paths, points, saved_progress, saved_text, shapes, verdict }
-import ./helpers/hands { drag }
+import ./helpers/hands { drag, press_each, start_over, store_work }
 import ./helpers/opening { open_page, open_with }
 import ./helpers/parts
-import ./state/progress
 
 with test_tabs
 
@@ -21,7 +19,7 @@ test "open work keeps its points and total, and only the next pattern has glides
   editions: List<Text> = [`,"edition":1`, `,"edition":2`, ""]
   tab = open_with(open_work.replace(`,"edition":1`, editions[each(0..3)]))
   expect points(tab) == "10 points" and tools(tab) == ["Mirror", "Repeat"]
-  for key in ["r", "up", "enter"] { tab.press(key) }
+  press_each(tab, ["r", "up", "enter"])
   before = tab.screen()
   tab.press("g")
   expect tab.screen() == before and not before.lower_ascii().contains("glide")
@@ -58,14 +56,15 @@ test "it doesn't point her to a tool that she hasn't got, until she starts over"
   expect verdict(tab)[1].ends_with("That's called a glide.")
   tab.click("How it works")
   expect tab.has_text(css(".kinds"), "next pattern") and not tab.has_text(css(".keys"), "Glide")
-  for label in ["Close", "Notebook", "Start over", "Erase", "Close"] { tab.click(label) }
+  tab.click("Close")
+  start_over(tab)
   expect tools(tab) == ["Mirror", "Glide", "Repeat"]
 }
 
 test "Glide leaves her hand if a tab with the earlier page saves its own pattern" {
   tab = open_page()
   tab.press("g")
-  tab.store(:local, "zellige", open_work)
+  store_work(tab, open_work)
   expect tab.texts(parts.picked_tool) == ["Mirror"]
 }
 
@@ -84,7 +83,7 @@ test "work from before Glazes has the usual ones, and keeps its mark as she choo
   expect tab.count(css(".alert")) == 0
 
   // The focus begins on ivory. Pistachio is five more glazes and eleven shades on from saffron.
-  for key in ["tab", "space"] { tab.press(key) }
+  press_each(tab, ["tab", "space"])
   for _ in 0..16 { tab.press("tab") }
   tab.press("enter")
   expect tab.is_focused(parts.shelf_button(:pistachio))

@@ -1,7 +1,7 @@
 // How often a false claim counts, when she tries it in more than one place.
 import test_tabs { BrowserTab, css }
 import ./helpers/eyes { notebook_row, verdict }
-import ./helpers/hands { click_at, drag }
+import ./helpers/hands { click_at, click_each, drag }
 import ./helpers/opening { open_page }
 import ./helpers/parts
 import ./rules/skill { Skill }
@@ -52,7 +52,7 @@ test "false turns count by size and center, and false patches by their sides" {
   expect_false(tab, "Not a half turn")
   tab.click("Repeat")
   for corners in [[(0.0, 0.0), (1.0, 0.0), (1.0, 1.0)], [(-1.0, 0.0), (-1.0, 1.0), (0.0, 1.0)]] {
-    for (x, y) in corners { click_at(tab, x, y) }
+    click_each(tab, corners)
     expect_false(tab, "Not a repeat")
   }
 

@@ -2,7 +2,7 @@
 import json
 import test_tabs { BrowserTab, css }
 import ./helpers/eyes { points, saved_text, settle, verdict }
-import ./helpers/hands { choose, drag }
+import ./helpers/hands { choose, drag, finish_unmarked, press_each, start_over }
 import ./helpers/opening { open_at, open_page, open_with }
 import ./helpers/parts
 import ./making/puzzle { Plan }
@@ -65,7 +65,8 @@ test "with all seven glazes changed, each thing that's drawn or named changes wi
   // The first hangs on a color, and the second on an inlay.
   seed = each(u32(2), u32(5))
   tab = open_near_miss(seed)
-  for label in ["I've found them all", "Finish", "Test it here"] { tab.click(label) }
+  finish_unmarked(tab)
+  tab.click("Test it here")
   expect verdict(tab)[0] == "Not an upright mirror"
   layers = [".wall .tiles", ".tracing .tiles", ".clashes"]
   before = layers.map(layer => fills(tab, layer))
@@ -189,7 +190,8 @@ test "a choice outlasts a reload, and holds for a later near miss and its twin" 
   expect listed(tab) == usual.replace("emerald", "plum")
 
   later = open_near_miss(2)
-  for label in ["I've found them all", "Finish", "Test it on the twin"] { later.click(label) }
+  finish_unmarked(later)
+  later.click("Test it on the twin")
   expect later.is_visible("Compass roses")
   expect later.has_text(parts.trick_card, "It's turquoise here, and plum in the twin.")
   twin = picture(later)
@@ -211,7 +213,8 @@ test "inlays take the new shade, and no piece changes with them" {
 
 test "each piece that doesn't match is ringed, by a bright line with a dark edge" {
   tab = open_near_miss(2)
-  for label in ["I've found them all", "Finish", "Test it here"] { tab.click(label) }
+  finish_unmarked(tab)
+  tab.click("Test it here")
   settle()
 
   // Each piece is followed by its spot of the copy's glaze.
@@ -225,7 +228,7 @@ test "each piece that doesn't match is ringed, by a bright line with a dark edge
 test "no choice changes her saved work, and her choices hold for the next pattern" {
   set_time_limit(120s)
   tab = open_page()
-  for key in ["4", "up", "enter", "6", "enter", "enter"] { tab.press(key) }
+  press_each(tab, ["4", "up", "enter", "6", "enter", "enter"])
   for step in ["I've found them all", "Next pattern"] {
     (work, score) = (saved_text(tab), points(tab))
     for label in ["Glazes", "The usual glazes"] { tab.click(label) }
@@ -257,7 +260,8 @@ test "two tabs that choose one shade don't give it to two glazes" {
 
 test "the rings go if another tab moves on to a new pattern" {
   tab = open_near_miss(2)
-  for label in ["I've found them all", "Finish", "Test it here"] { tab.click(label) }
+  finish_unmarked(tab)
+  tab.click("Test it here")
   settle()
   expect tab.count(css(".rings")) == 1
   _ = open_at(Plan(:fresh(:p6), 1))
@@ -267,7 +271,8 @@ test "the rings go if another tab moves on to a new pattern" {
 test "neither starting over nor lost work takes her glazes" {
   tab = open_with("\{not json")
   replace_glaze(tab, :emerald, :plum)
-  for label in ["Notebook", "Start over", "Erase", "Close", "Glazes"] { tab.click(label) }
+  start_over(tab)
+  tab.click("Glazes")
   expect listed(tab) == usual.replace("emerald", "plum")
 }
 

@@ -1,7 +1,7 @@
 // Marking glides. The first pattern has two, which run between its columns and between its rows.
 import test_tabs { BrowserTab, css, wait }
 import ./helpers/eyes { notebook_row, paths, points, saved_text, verdict }
-import ./helpers/hands { click_at, drag, point_at }
+import ./helpers/hands { click_at, click_each, drag, finish_unmarked, point_at, press_each }
 import ./helpers/opening { open_at, open_page }
 import ./helpers/parts
 import ./making/puzzle { Plan }
@@ -61,7 +61,7 @@ test "the slider moves the copy through the flip and the slide, and a misfit is 
 
 test "the keyboard can mark a glide" {
   tab = open_with_glide()
-  for key in ["right", "right", "enter", "down", "down", "enter"] { tab.press(key) }
+  press_each(tab, ["right", "right", "enter", "down", "down", "enter"])
   expect verdict(tab)[0] == "Glide +10"
 }
 
@@ -151,7 +151,7 @@ test "a pg pattern has two glides and its repeat to find" {
   tab.click("Glide")
   for y in [0.0, 0.5] { expect card(tab, (0.0, y), (1.0, y))[0] == "Glide +10" }
   tab.click("Repeat")
-  for (x, y) in [(0.0, 0.0), (2.0, 0.0), (2.0, 1.0)] { click_at(tab, x, y) }
+  click_each(tab, [(0.0, 0.0), (2.0, 0.0), (2.0, 1.0)])
   expect finish(tab) == "A flawless eye" and points(tab) == "30 of 30 points"
 }
 
@@ -169,7 +169,7 @@ test "a honeycomb glides by half of its steps" {
 test "glides add to the totals of the families that have them" {
   (family, total) = each((Wallpaper.p4g, 13), (Wallpaper.pgg, 9), (Wallpaper.pmm, 9))
   tab = open_at(Plan(:fresh(family), 1))
-  for label in ["I've found them all", "Finish"] { tab.click(label) }
+  finish_unmarked(tab)
   expect tab.is_visible("You found 0 of {total}")
 }
 

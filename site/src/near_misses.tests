@@ -1,7 +1,7 @@
 import json
 import test_tabs { BrowserTab, css }
 import ./helpers/eyes { paths, points, saved_progress, shapes, verdict }
-import ./helpers/hands { click_at, make }
+import ./helpers/hands { click_each, finish_unmarked, make, store_work }
 import ./helpers/opening { first_plan, open_at, open_page }
 import ./helpers/parts
 import ./making/puzzle { Plan }
@@ -11,7 +11,6 @@ import ./rules/samples { pin }
 import ./rules/shades { Shade }
 import ./rules/skill { Skill, Slip, Weakness }
 import ./rules/survey { Survey }
-import ./state/progress
 
 with test_tabs
 
@@ -31,8 +30,7 @@ test "a false quarter turn leads to a pattern in which one piece destroys a quar
   tab.click("Next pattern")
   expect tab.is_visible("Look twice") and tab.count(css(".trick, .changed")) == 0
 
-  tab.click("I've found them all")
-  tab.click("Finish")
+  finish_unmarked(tab)
   expect story(tab)[1].starts_with("You had imagined a quarter turn, so the circled piece destroys")
   expect tab.count(css(".changed")) == 1
   tab.click("Test it here")
@@ -49,8 +47,7 @@ test "a missed mirror leads to a pattern in which one piece creates that mirror"
   tab = open_at(first_plan, marks: answers.filter(answer => answer is not :mirror(_, :level)))
   tab.click("I've found them all")
   tab.click("Next pattern")
-  tab.click("I've found them all")
-  tab.click("Finish")
+  finish_unmarked(tab)
   expect story(tab)[0] == "It slipped past you again"
   expect story(tab)[1].starts_with("You had missed a level mirror, so the circled piece creates")
   tab.click("Test it here")
@@ -92,7 +89,8 @@ test "she's told when she has seen through a near miss, and what its inlay does"
 
 test "an inlay that spoils a turn is traced in dashes where it lands" {
   tab = open_at(near_miss(:quarter_turn, :imagined, 4))
-  for label in ["I've found them all", "Finish", "Test it here"] { tab.click(label) }
+  finish_unmarked(tab)
+  tab.click("Test it here")
   expect verdict(tab)[1].starts_with("The inlays in the ringed pieces don't match.")
   expect tab.count(css(".traced-inlay")) > 0 and tab.count(css(".above")) == 0
 }
@@ -102,9 +100,8 @@ test "a trap that she finishes with no points showed nothing, and its slip stays
   does_score = each(false, true)
   weakness = Weakness { skill: :upright_mirror, slip: :imagined }
   tab = open_page()
-  tab.store(
-    :local,
-    "zellige",
+  store_work(
+    tab,
     json.fill(
       `{"plan": ?, "notebook": {"tallies": ?}}`,
       Plan { lesson: :near_miss(weakness), seed: 5, edition: 2 },
@@ -115,12 +112,12 @@ test "a trap that she finishes with no points showed nothing, and its slip stays
   tab.reload()
   if does_score {
     tab.click("Repeat")
-    for (x, y) in [(0.0, 0.0), (1.0, 0.0), (1.0, 1.0)] { click_at(tab, x, y) }
+    click_each(tab, [(0.0, 0.0), (1.0, 0.0), (1.0, 1.0)])
     tab.click("I've found them all")
     expect story(tab)[0] == "You weren't fooled"
       and not tab.has_text(parts.trick_card, "slip stays")
   } else {
-    for label in ["I've found them all", "Finish"] { tab.click(label) }
+    finish_unmarked(tab)
     expect story(tab)[0] == "This showed nothing"
     expect story(tab)[2] == "With no points here, the slip stays until you score on such a pattern."
   }
@@ -163,9 +160,9 @@ test "missed glides lead to a pattern whose twin has none, and finding those cle
 test "an imagined glide leads to a pattern that has none, though its twin does" {
   answers = Survey(puzzle.make(first_plan).pattern).answers
   tab = open_at(first_plan, marks: answers + [Mark.glide(pin(0, 0), :level, 3600)])
-  for label in ["I've found them all", "Next pattern", "I've found them all", "Finish"] {
-    tab.click(label)
-  }
+  tab.click("I've found them all")
+  tab.click("Next pattern")
+  finish_unmarked(tab)
 
   expect story(tab)[1].starts_with("You had imagined a glide, so the circled piece destroys all")
   expect paths(tab, "missed.glide") == 0
@@ -185,6 +182,6 @@ test "a near miss's card says when glides come or go with it, unless they can't 
   ]
   (skill, slip, edition, expected) = cases[each(0..cases.size)]
   tab = open_at(Plan { ..near_miss(skill, slip, 1), edition })
-  for label in ["I've found them all", "Finish"] { tab.click(label) }
+  finish_unmarked(tab)
   expect story(tab).filter(line => line.contains("glide")) == expected
 }

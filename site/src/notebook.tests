@@ -1,5 +1,6 @@
 import test_tabs { css, wait }
 import ./helpers/eyes { notebook_row, points }
+import ./helpers/hands { start_over }
 import ./helpers/opening { first_plan_before_glides, open_at }
 import ./helpers/parts
 import ./making/puzzle
@@ -69,6 +70,6 @@ test "starting over on the first pattern clears the last verdict too" {
   tab = open_at(first_plan_before_glides, marks: some_marks)
   tab.click("Sixth turn false")
   expect tab.count(parts.verdict_card) == 1
-  for label in ["Notebook", "Start over", "Erase", "Close"] { tab.click(label) }
+  start_over(tab)
   expect tab.count(parts.verdict_card) == 0
 }

@@ -1,7 +1,7 @@
 // On a phone the panel is below the board, and a verdict has to show without moving the board.
 import test_tabs { BrowserTab, css }
 import ./helpers/eyes { expect_in_window, settle, verdict }
-import ./helpers/hands { choose, click_at, drag, slide_finger, touch }
+import ./helpers/hands { choose, click_each, drag, slide_finger, store_work, touch }
 import ./helpers/opening { open_page }
 import ./helpers/parts
 import ./rules/shades { Shade }
@@ -44,7 +44,7 @@ test "on any upright phone, each answer shows beside a still board, even if she 
   // This has the longest headline.
   tab.click("Repeat")
   scroll_to_footer(tab, width, height)
-  for (x, y) in [(0.0, 0.0), (2.0, 0.0), (2.0, 2.0)] { click_at(tab, x, y) }
+  click_each(tab, [(0.0, 0.0), (2.0, 0.0), (2.0, 2.0)])
   expect verdict(tab)[0] == "It repeats, but isn't the smallest +5"
   expect_in_window(tab, [parts.board, parts.headline, parts.slider], width, height)
   expect tab.bounding_box(parts.board) == before
@@ -81,7 +81,7 @@ test "the line on lost work is in view, and moves neither the board nor a verdic
   tab = open_page()
   tab.resize(390, 664)
   before = tab.bounding_box(parts.board)
-  tab.store(:local, "zellige", "\{not json")
+  store_work(tab, "\{not json")
   tab.reload()
   expect_in_window(tab, [parts.loss_notice], 390, 664)
   drag(tab, (0.5, 0.0), (0.5, 1.0))

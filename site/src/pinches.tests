@@ -2,7 +2,7 @@
 import random { Rng }
 import test_tabs { BrowserTab, css }
 import ./helpers/eyes { paths, points, saved_text, settle, verdict }
-import ./helpers/hands { slide_finger, swipe, tap_at, touch }
+import ./helpers/hands { slide_finger, store_work, swipe, tap_at, touch }
 import ./helpers/opening { open_phone }
 import ./helpers/parts
 
@@ -74,8 +74,7 @@ test "however a pinch ends, the board takes the next touch" {
     :off_board => slide_finger(tab, 0.0, 4.0)
     :behind_dialog => tab.press("n")
     :after_new_tool => tab.press("2")
-    :after_new_pattern =>
-      tab.store(:local, "zellige", `{"plan":{"lesson":{"fresh":"p6"},"seed":1}}`)
+    :after_new_pattern => store_work(tab, `{"plan":{"lesson":{"fresh":"p6"},"seed":1}}`)
   }
 
   settle()

@@ -1,6 +1,6 @@
 import test_tabs { css }
 import ./helpers/eyes { paths, points, verdict }
-import ./helpers/hands { click_at, drag, make }
+import ./helpers/hands { click_at, click_each, drag, make, mark_glides, mark_mirrors_and_turns }
 import ./helpers/opening { first_plan_before_glides, open_at, open_page }
 import ./helpers/parts
 import ./making/puzzle { Plan }
@@ -16,16 +16,10 @@ const false_quarter = Mark.turn(pin(1, 1), :quarter)
 test "finding all thirteen by hand is flawless, and leads to a new pattern" {
   set_time_limit(120s)
   tab = open_page()
-  for to in [(0.0, 1.0), (1.0, 0.0), (1.0, 1.0), (1.0, -1.0)] { drag(tab, (0.0, 0.0), to) }
-  for to in [(2.0, 1.0), (2.0, -1.0)] { drag(tab, (1.0, 0.0), to) }
-  tab.click("Glide")
-  for to in [(0.5, 1.5), (1.5, 0.5)] { drag(tab, (0.5, 0.5), to) }
-  tab.click("Quarter turn")
-  for x in [0.0, 1.0] { click_at(tab, x, 0.0) }
-  tab.click("Half turn")
-  for x in [-0.5, 0.5] { click_at(tab, x, 0.5) }
+  mark_mirrors_and_turns(tab)
+  mark_glides(tab)
   tab.click("Repeat")
-  for (x, y) in [(0.0, 0.0), (2.0, 0.0), (1.0, 1.0)] { click_at(tab, x, y) }
+  click_each(tab, [(0.0, 0.0), (2.0, 0.0), (1.0, 1.0)])
   tab.click("I've found them all")
   expect tab.is_visible("A flawless eye") and points(tab) == "130 of 130 points"
   expect tab.is_visible("Its family is p4m") and tab.is_focused(parts.result)

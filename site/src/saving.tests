@@ -1,7 +1,7 @@
 // What comes back from the browser's storage.
 import test_tabs { css }
 import ./helpers/eyes { points }
-import ./helpers/hands { drag }
+import ./helpers/hands { drag, finish_unmarked, press_each, store_work }
 import ./helpers/opening { open_at, open_page, open_with }
 import ./helpers/parts
 import ./board/drawing { whole_board }
@@ -33,7 +33,7 @@ test "the page draws the same pattern from a saved plan as the other tests get" 
 
 test "the largest pattern number that can be saved doesn't stop her moving on" {
   tab = open_page()
-  tab.store(:local, "zellige", `{"number":4294967295,"is_finished":true}`)
+  store_work(tab, `{"number":4294967295,"is_finished":true}`)
   tab.reload()
   tab.click("Next pattern")
   expect tab.is_visible("I've found them all") and tab.is_visible("Pattern 4294967295")
@@ -41,11 +41,12 @@ test "the largest pattern number that can be saved doesn't stop her moving on" {
 
 test "agreeing to finish a pattern doesn't finish the one that another tab has moved on to" {
   tab = open_page()
-  tab.store(:local, "zellige", each(`{"number":1}`, `{"number":4294967295}`))
+  store_work(tab, each(`{"number":1}`, `{"number":4294967295}`))
   tab.reload()
   tab.click("I've found them all")
   other = open_page()
-  for label in ["I've found them all", "Finish", "Next pattern"] { other.click(label) }
+  finish_unmarked(other)
+  other.click("Next pattern")
   tab.click("Finish")
   expect tab.is_visible("I've found them all") and other.is_visible("I've found them all")
 }
@@ -78,9 +79,9 @@ test "the line shows just when there's saved text that can't be read, until it's
   // The text is there when the page opens, or else another tab writes it.
   is_written_later = each(false, true)
   tab = open_with(if is_written_later { none } else { saved })
-  if is_written_later { tab.store(:local, "zellige", saved) }
+  if is_written_later { store_work(tab, saved) }
   expect tab.is_visible(loss) == is_lost
-  for key in ["4", "up", "enter"] { tab.press(key) }
+  press_each(tab, ["4", "up", "enter"])
   expect points(tab) == "10 points" and tab.is_visible(loss) == is_lost
   expect tab.stored(:local, "zellige.unread") == if is_lost { saved } else { none }
   if is_lost { tab.click("Dismiss") }

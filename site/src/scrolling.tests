@@ -1,7 +1,7 @@
 // However far she has scrolled beside the board, the page's next answer has to come into view.
 import test_tabs { BrowserTab, css }
 import ./helpers/eyes { expect_in_window, expect_notes_in_view, points, settle, verdict }
-import ./helpers/hands { click_at, drag }
+import ./helpers/hands { drag, mark_mirrors_and_turns }
 import ./helpers/opening { open_at, open_page }
 import ./helpers/parts
 import ./making/puzzle { Plan }
@@ -33,12 +33,7 @@ test "on a laptop, a mark, finishing and a missed mark each bring their headline
   set_time_limit(120s)
   tab = open_page()
   tab.resize(1366, 657)
-  for to in [(0.0, 1.0), (1.0, 0.0), (1.0, 1.0), (1.0, -1.0)] { drag(tab, (0.0, 0.0), to) }
-  for to in [(2.0, 1.0), (2.0, -1.0)] { drag(tab, (1.0, 0.0), to) }
-  tab.click("Quarter turn")
-  for x in [0.0, 1.0] { click_at(tab, x, 0.0) }
-  tab.click("Half turn")
-  for x in [-0.5, 0.5] { click_at(tab, x, 0.5) }
+  mark_mirrors_and_turns(tab)
   tab.click("Glide")
   drag(tab, (0.5, 0.0), (0.5, 1.0))
   expect points(tab) == "110 points"

@@ -1,8 +1,8 @@
 // Which of her marks spread to the other repeats.
 import test_tabs { BrowserTab, css }
 import ./helpers/eyes { paths, settle }
+import ./helpers/hands { finish_unmarked }
 import ./helpers/opening { first_plan, open_at }
-import ./making/puzzle
 import ./rules/mark { Mark, Patch }
 import ./rules/samples { pin }
 
@@ -59,6 +59,7 @@ test "if she missed the repeat, nothing spreads until she chooses, and then only
   expect chosen(tab) == [] and echoes(tab) == (0, 0, 0)
   tab.click("Turns")
   expect echoes(tab) == (0, 0, 12)
-  for label in ["Next pattern", "I've found them all", "Finish"] { tab.click(label) }
+  tab.click("Next pattern")
+  finish_unmarked(tab)
   expect tab.is_visible("Turns") and chosen(tab) == []
 }

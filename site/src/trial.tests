@@ -1,6 +1,6 @@
 import test_tabs { css, open_blank_tab, wait }
 import ./helpers/eyes { paths, points, settle, shapes, verdict }
-import ./helpers/hands { click_at, drag }
+import ./helpers/hands { click_at, drag, press_each }
 import ./helpers/opening { load, open_page }
 import ./helpers/parts
 
@@ -123,9 +123,9 @@ test "the copy is traced from the tiles round its own pin" {
 
 test "a false mark is still false when it's made again" {
   tab = open_page()
-  for key in ["3", "up", "enter"] { tab.press(key) }
+  press_each(tab, ["3", "up", "enter"])
   first = verdict(tab)
-  for key in ["escape", "enter"] { tab.press(key) }
+  press_each(tab, ["escape", "enter"])
   expect tab.is_visible("Turning the copy…")
   expect verdict(tab) == first and first[0] == "Not a third turn"
   expect tab.count(css(".verdict.is-wrong")) == 1

@@ -1,6 +1,7 @@
 // Helpers that open the page in a tab.
 import json
 import test_tabs { BrowserTab, open_blank_tab }
+import ./hands { store_work }
 import ../making/puzzle { Plan }
 import ../rules/mark { Mark }
 
@@ -33,7 +34,7 @@ pub fn open_phone(width: Int, height: Int) -> BrowserTab {
 // Opens the page with this text saved as her work.
 pub fn open_with(saved: Str?) -> BrowserTab {
   tab = open_blank_tab()
-  tab.store(:local, "zellige", saved)
+  store_work(tab, saved)
   load(tab)
 }
 
