@@ -2,7 +2,7 @@
 import test_tabs { BrowserTab, open_blank_tab, wait }
 import ./helpers/eyes { points, saved_text, settle, verdict }
 import ./helpers/hands { click_at, drag, point_at, touch }
-import ./helpers/opening { load, open_page }
+import ./helpers/opening { first_plan_before_glides, load, middle_mirror, open_at, open_page }
 import ./helpers/parts
 
 with test_tabs
@@ -89,4 +89,22 @@ test "a pin that's chosen again after a pause is let go" {
   expect tab.has_text(parts.instruction, "choose the same pin to let go")
   click_at(tab, 0.0, 0.0)
   expect tab.has_text(parts.instruction, "Drag from a pin")
+}
+
+test "a double click on a dialog's button doesn't mark the board behind it" {
+  set_time_limit(120s)
+  tab = open_page()
+  tab.click("Third turn")
+  tab.click("I've found them all")
+  tab.double_click("Cancel")
+  expect points(tab) == "0 points" and tab.texts(parts.attempts) == []
+}
+
+test "a double click doesn't skip the review, or the next pattern" {
+  set_time_limit(120s)
+  tab = open_at(first_plan_before_glides, marks: [middle_mirror])
+  tab.double_click("I've found them all")
+  expect tab.is_visible("You found 1 of 11")
+  tab.double_click("Next pattern")
+  expect tab.is_visible("I've found them all") and not tab.is_visible("Finish without a mark?")
 }

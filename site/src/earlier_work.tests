@@ -1,8 +1,10 @@
 // Work that was saved before glides could be marked, or glazes chosen. The text is as that page
 // wrote it.
 import test_tabs { BrowserTab, css }
-import ./helpers/eyes { notebook_row, paths, points, saved_progress, saved_text, shapes, verdict }
-import ./helpers/hands { drag, press_each, start_over, store_work }
+import ./helpers/eyes {
+  listed_glazes, notebook_row, paths, points, saved_progress, saved_text, shapes, verdict,
+}
+import ./helpers/hands { choose, drag, press_each, start_over, store_work }
 import ./helpers/opening { open_page, open_with }
 import ./helpers/parts
 
@@ -68,27 +70,17 @@ test "Glide leaves her hand if a tab with the earlier page saves its own pattern
   expect tab.texts(parts.picked_tool) == ["Mirror"]
 }
 
-test "work from before Glazes has the usual ones, and keeps its mark as she chooses by keyboard" {
-  set_time_limit(120s)
+test "work from before Glazes has the usual ones, and keeps its mark as she chooses" {
   saved = open_work.replace(`"edition":1`, `"edition":3`)
   tab = open_with(saved)
-  tab.resize(390, 664)
   expect points(tab) == "10 points" and tab.count(css(".alert")) == 0
   stars = shapes(tab, ".wall", :saffron)
 
-  keys = each("tab tab tab enter", "c")
-  for key in keys.words() { tab.press(key) }
-  expect tab.texts(css(".seven button")).join(" ")
-    == "ivory saffron turquoise terracotta emerald cobalt charcoal"
+  tab.click("Glazes")
+  expect listed_glazes(tab) == "ivory saffron turquoise terracotta emerald cobalt charcoal"
   expect tab.count(css(".alert")) == 0
-
-  // The focus begins on ivory. Pistachio is five more glazes and eleven shades on from saffron.
-  press_each(tab, ["tab", "space"])
-  for _ in 0..16 { tab.press("tab") }
-  tab.press("enter")
-  expect tab.is_focused(parts.shelf_button(:pistachio))
-  tab.press("escape")
-  expect tab.count(parts.dialog) == 0 and shapes(tab, ".wall", :pistachio) == stars
-  expect points(tab) == "10 points" and paths(tab, "found") == 1
-  expect saved_text(tab) == saved
+  choose(tab, :saffron, :pistachio)
+  tab.click("Close")
+  expect shapes(tab, ".wall", :pistachio) == stars
+  expect points(tab) == "10 points" and paths(tab, "found") == 1 and saved_text(tab) == saved
 }

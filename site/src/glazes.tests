@@ -1,14 +1,18 @@
 // Showing patterns in the shades that she has chosen.
 import json
 import test_tabs { BrowserTab, css }
-import ./helpers/eyes { points, saved_text, settle, verdict }
+import ./helpers/eyes {
+  listed_glazes, outlines, paths, points, saved_text, settle, shapes, verdict,
+}
 import ./helpers/hands { choose, drag, finish_unmarked, press_each, start_over }
-import ./helpers/opening { open_at, open_page, open_with }
+import ./helpers/opening {
+  first_plan, middle_mirror, open_at, open_near_miss, open_page, open_with,
+}
 import ./helpers/parts
-import ./making/puzzle { Plan }
+import ./making/puzzle
 import ./rules/piece { Glaze }
 import ./rules/shades { Palette, Shade }
-import ./rules/skill { Weakness }
+import ./rules/skill
 
 with test_tabs
 
@@ -31,14 +35,6 @@ fn replace_glaze(tab: BrowserTab, shown: Shade, shade: Shade) {
 
 const usual = "ivory saffron turquoise terracotta emerald cobalt charcoal"
 
-fn listed(tab: BrowserTab) -> Text { tab.texts(css(".seven button")).join(" ") }
-
-fn outlines(tab: BrowserTab, layer: Str) -> List<Text> {
-  List.filled_by(tab.count(css("{layer} > path")), i => {
-    tab.attribute(css("{layer} > path:nth-of-type({i + 1})"), "d") else panic("it has an outline")
-  })
-}
-
 data Picture { outlines: List<Text>, fills: List<Text> }
 
 fn picture(tab: BrowserTab) -> Picture {
@@ -55,16 +51,12 @@ fn traded(before: Picture, one: Shade, other: Shade) -> Picture {
   Picture { ..before, fills: after.map(name => Text(name)) }
 }
 
-fn open_near_miss(seed: u32) -> BrowserTab {
-  open_at(Plan(:near_miss(Weakness { skill: :upright_mirror, slip: :imagined }), seed))
-}
-
 test "with all seven glazes changed, each thing that's drawn or named changes with its glaze" {
   set_time_limit(120s)
 
   // The first hangs on a color, and the second on an inlay.
   seed = each(u32(2), u32(5))
-  tab = open_near_miss(seed)
+  tab = open_near_miss(:upright_mirror, :imagined, seed)
   finish_unmarked(tab)
   tab.click("Test it here")
   expect verdict(tab)[0] == "Not an upright mirror"
@@ -93,10 +85,10 @@ test "with all seven glazes changed, each thing that's drawn or named changes wi
 test "Glazes lists the seven as they're shown now, and a shelf of twelve" {
   tab = open_page()
   tab.click("Glazes")
-  expect listed(tab) == usual
+  expect listed_glazes(tab) == usual
   expect tab.texts(css(".shelf button")).join(" ") == "{usual} rose sky plum pistachio honey"
   choose(tab, :turquoise, :sky)
-  expect listed(tab) == usual.replace("turquoise", "sky")
+  expect listed_glazes(tab) == usual.replace("turquoise", "sky")
   expect tab.texts(css(".shade[aria-pressed=true]")) == ["sky", "sky"]
   expect tab.is_visible("Replace sky (usually turquoise) with")
   expect tab.texts(css(".shade:has(.taken)")).join(" ") == usual.replace("turquoise ", "")
@@ -104,6 +96,30 @@ test "Glazes lists the seven as they're shown now, and a shelf of twelve" {
     expect tab.texts(css(".shade:has(rect[fill='{shade.color}'])")).all(name => name == shade.name)
     expect tab.count(css(".shelf rect[fill='{shade.color}']")) == 1
   }
+}
+
+test "she can choose a glaze by keyboard, and that leaves her mark as it was" {
+  set_time_limit(120s)
+  tab = open_at(first_plan, marks: [middle_mirror])
+  saved = saved_text(tab)
+  tab.resize(390, 664)
+  expect points(tab) == "10 points" and tab.count(css(".alert")) == 0
+  stars = shapes(tab, ".wall", :saffron)
+
+  keys = each("tab tab tab enter", "c")
+  for key in keys.words() { tab.press(key) }
+  expect listed_glazes(tab) == usual
+  expect tab.count(css(".alert")) == 0
+
+  // The focus begins on ivory. Pistachio is five more glazes and eleven shades on from saffron.
+  press_each(tab, ["tab", "space"])
+  for _ in 0..16 { tab.press("tab") }
+  tab.press("enter")
+  expect tab.is_focused(parts.shelf_button(:pistachio))
+  tab.press("escape")
+  expect tab.count(parts.dialog) == 0 and shapes(tab, ".wall", :pistachio) == stars
+  expect points(tab) == "10 points" and paths(tab, "found") == 1
+  expect saved_text(tab) == saved
 }
 
 test "rose replaces turquoise on the board, the copy and the sample book" {
@@ -165,7 +181,7 @@ test "a shade that she has freed can go to another glaze, and the usual glazes u
   expect verdict(tab)[0] == "Not an upright mirror"
   expect verdict(tab)[1].contains("turquoise lands on rose")
   for label in ["Glazes", "The usual glazes"] { tab.click(label) }
-  expect listed(tab) == usual and picture(tab) == before
+  expect listed_glazes(tab) == usual and picture(tab) == before
   expect verdict(tab)[1].contains("cobalt lands on turquoise")
 }
 
@@ -187,9 +203,9 @@ test "a choice outlasts a reload, and holds for a later near miss and its twin" 
   expect picture(tab) == before
   tab.reload()
   tab.click("Glazes")
-  expect listed(tab) == usual.replace("emerald", "plum")
+  expect listed_glazes(tab) == usual.replace("emerald", "plum")
 
-  later = open_near_miss(2)
+  later = open_near_miss(:upright_mirror, :imagined, 2)
   finish_unmarked(later)
   later.click("Test it on the twin")
   expect later.is_visible("Compass roses")
@@ -201,7 +217,7 @@ test "a choice outlasts a reload, and holds for a later near miss and its twin" 
 }
 
 test "inlays take the new shade, and no piece changes with them" {
-  tab = open_near_miss(5)
+  tab = open_near_miss(:upright_mirror, :imagined, 5)
   expect tab.is_visible("Eight-fold rosettes")
   before = picture(tab)
 
@@ -209,20 +225,6 @@ test "inlays take the new shade, and no piece changes with them" {
   expect before.fills.find("cobalt") == before.fills.size - 1
   replace_glaze(tab, :cobalt, :honey)
   expect picture(tab) == traded(before, :cobalt, :honey)
-}
-
-test "each piece that doesn't match is ringed, by a bright line with a dark edge" {
-  tab = open_near_miss(2)
-  finish_unmarked(tab)
-  tab.click("Test it here")
-  settle()
-
-  // Each piece is followed by its spot of the copy's glaze.
-  pieces = outlines(tab, ".clashes").chunks(2).map(pair => pair[0])
-  expect pieces.size == tab.count(css(".below")) and pieces.size > 0
-  for stroke in ["edge", "line"] {
-    expect tab.attribute(css(".rings .{stroke}"), "d") == pieces.join("")
-  }
 }
 
 test "no choice changes her saved work, and her choices hold for the next pattern" {
@@ -241,7 +243,7 @@ test "no choice changes her saved work, and her choices hold for the next patter
   // Ivory went along the shelf, and traded with each of the others on its way.
   tab.click("Glazes")
   expect tab.is_visible("Pattern 2")
-  expect listed(tab) == "honey ivory saffron turquoise terracotta emerald cobalt"
+  expect listed_glazes(tab) == "honey ivory saffron turquoise terracotta emerald cobalt"
   expect fills(tab, ".wall .tiles").has("honey")
 }
 
@@ -249,23 +251,13 @@ test "two tabs that choose one shade don't give it to two glazes" {
   (tab, other) = (open_page(), open_page())
   for each_tab in [tab, other] { each_tab.click("Glazes") }
   choose(other, :emerald, :plum)
-  expect listed(tab) == usual.replace("emerald", "plum")
+  expect listed_glazes(tab) == usual.replace("emerald", "plum")
 
   // This one's change comes before the first tab has heard of it.
   other.store(:local, "zellige.glazes", `{"chosen":[["cobalt","rose"]]}`, is_heard: false)
   choose(tab, :ivory, :rose)
-  expect listed(tab) == "rose saffron turquoise terracotta emerald ivory charcoal"
-  expect listed(other) == listed(tab)
-}
-
-test "the rings go if another tab moves on to a new pattern" {
-  tab = open_near_miss(2)
-  finish_unmarked(tab)
-  tab.click("Test it here")
-  settle()
-  expect tab.count(css(".rings")) == 1
-  _ = open_at(Plan(:fresh(:p6), 1))
-  expect tab.count(css(".rings")) == 0 and tab.count(parts.wall_paths) > 0
+  expect listed_glazes(tab) == "rose saffron turquoise terracotta emerald ivory charcoal"
+  expect listed_glazes(other) == listed_glazes(tab)
 }
 
 test "neither starting over nor lost work takes her glazes" {
@@ -273,7 +265,7 @@ test "neither starting over nor lost work takes her glazes" {
   replace_glaze(tab, :emerald, :plum)
   start_over(tab)
   tab.click("Glazes")
-  expect listed(tab) == usual.replace("emerald", "plum")
+  expect listed_glazes(tab) == usual.replace("emerald", "plum")
 }
 
 test "glazes that can't be read give way to the usual ones, and cost her no work" {
@@ -284,7 +276,7 @@ test "glazes that can't be read give way to the usual ones, and cost her no work
   tab.reload()
   expect tab.is_visible("Pattern 3") and tab.count(parts.loss_notice) == 0
   tab.click("Glazes")
-  expect listed(tab) == usual and tab.is_visible(notice)
+  expect listed_glazes(tab) == usual and tab.is_visible(notice)
   if each(true, false) { choose(tab, :ivory, :sky) } else { tab.click("The usual glazes") }
   expect not tab.is_visible(notice)
 }
@@ -295,5 +287,5 @@ test "she can choose even if the browser can't save" {
   tab.click("Glazes")
   choose(tab, :turquoise, :rose)
   choose(tab, :cobalt, :sky)
-  expect listed(tab) == "ivory saffron rose terracotta emerald sky charcoal"
+  expect listed_glazes(tab) == "ivory saffron rose terracotta emerald sky charcoal"
 }

@@ -8,6 +8,18 @@ import ./rules/shades { Shade }
 
 with test_tabs
 
+test "the page fits a phone" {
+  set_time_limit(120s)
+  tab = open_page()
+  tab.resize(360, 740)
+  expect not tab.overflows_horizontally(css("html"))
+  tools = tab.bounding_box(parts.tools)
+  expect tools.y + tools.height < 740.0
+  tab.click("Notebook")
+  last_column = tab.bounding_box(css("th", text: "Lately"))
+  expect last_column.x + last_column.width < 360.0
+}
+
 test "a small phone shows the board, the verdict and the slider together" {
   set_time_limit(120s)
   tab = open_page()

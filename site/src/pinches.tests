@@ -1,9 +1,9 @@
-// A touch that has had two fingers on the board is no mark.
+// One finger can make a mark, but a touch that has had two on the board can't.
 import random { Rng }
-import test_tabs { BrowserTab, css }
+import test_tabs { BrowserTab, css, open_blank_tab }
 import ./helpers/eyes { paths, points, saved_text, settle, verdict }
 import ./helpers/hands { slide_finger, store_work, swipe, tap_at, touch }
-import ./helpers/opening { open_phone }
+import ./helpers/opening { load, open_phone }
 import ./helpers/parts
 
 with test_tabs
@@ -13,6 +13,29 @@ fn spread_fingers(tab: BrowserTab) {
   touch(tab, 0.5, 0.5, finger: 2)
   slide_finger(tab, 0.5, -1.5)
   slide_finger(tab, 0.5, 1.5, finger: 2)
+}
+
+test "a finger can mark too, and a second finger or a canceled touch does no harm" {
+  set_time_limit(120s)
+  tab = open_blank_tab()
+  tab.add_touch_screen()
+  _ = load(tab)
+  touch(tab, 0.0, 0.0)
+  slide_finger(tab, 0.0, 1.0)
+  expect paths(tab, "draft") == 1
+  tab.cancel_touch()
+  expect paths(tab, "draft") == 0 and points(tab) == "0 points"
+
+  touch(tab, 0.0, 0.0)
+  touch(tab, 1.5, 0.5, finger: 2)
+  tab.finger_up(finger: 2)
+  slide_finger(tab, 1.0, 0.0)
+  tab.finger_up()
+  expect points(tab) == "0 points" and tab.count(parts.attempts) == 0
+
+  swipe(tab, (0.0, 0.0), (1.0, 0.0))
+  expect points(tab) == "10 points"
+  expect tab.attribute(css(".found .line"), "d") == "M-1380 0L1380 0"
 }
 
 test "a pinch makes no mark, and nothing is learned from it" {

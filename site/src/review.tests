@@ -1,7 +1,7 @@
 import test_tabs { css }
 import ./helpers/eyes { paths, points, verdict }
-import ./helpers/hands { click_at, click_each, drag, make, mark_glides, mark_mirrors_and_turns }
-import ./helpers/opening { first_plan_before_glides, open_at, open_page }
+import ./helpers/hands { click_each, drag, make, mark_glides, mark_mirrors_and_turns }
+import ./helpers/opening { first_plan_before_glides, middle_mirror, open_at, open_page }
 import ./helpers/parts
 import ./making/puzzle { Plan }
 import ./rules/mark { Mark }
@@ -10,7 +10,6 @@ import ./rules/survey { Survey }
 
 with test_tabs
 
-const upright = Mark.mirror(pin(0, 0), :upright)
 const false_quarter = Mark.turn(pin(1, 1), :quarter)
 
 test "finding all thirteen by hand is flawless, and leads to a new pattern" {
@@ -40,7 +39,7 @@ test "a honeycomb's answers can all be marked by hand" {
 
 test "the hint counts what's left, and is put away for the next pattern" {
   tab = open_at(first_plan_before_glides, marks: [
-    upright,
+    middle_mirror,
     Mark.turn(pin(0, 0), :half),
     Mark.turn(pin(1, 1), :half),
   ])
@@ -55,7 +54,7 @@ test "the hint counts what's left, and is put away for the next pattern" {
 test "the review shows what she missed, and takes no more marks" {
   set_time_limit(120s)
   tab = open_at(first_plan_before_glides, marks: [
-    upright,
+    middle_mirror,
     false_quarter,
     Mark.turn(pin(0, 0), :quarter),
   ])
@@ -81,15 +80,6 @@ test "the review shows what she missed, and takes no more marks" {
   expect points(tab) == "20 of 110 points"
 }
 
-test "a double click doesn't skip the review, or the next pattern" {
-  set_time_limit(120s)
-  tab = open_at(first_plan_before_glides, marks: [upright])
-  tab.double_click("I've found them all")
-  expect tab.is_visible("You found 1 of 11")
-  tab.double_click("Next pattern")
-  expect tab.is_visible("I've found them all") and not tab.is_visible("Finish without a mark?")
-}
-
 test "finishing with no marks has to be confirmed" {
   tab = open_page()
   tab.click("I've found them all")
@@ -99,18 +89,6 @@ test "finishing with no marks has to be confirmed" {
   tab.click("I've found them all")
   tab.click("Finish")
   expect tab.is_visible("You found 0 of 13")
-}
-
-test "a tab that's halfway through a mark follows another to the next pattern" {
-  set_time_limit(120s)
-  tab = open_at(first_plan_before_glides, marks: [upright])
-  click_at(tab, 1.0, 1.0)
-  other = open_page()
-  other.click("I've found them all")
-  other.click("Next pattern")
-  click_at(tab, 0.0, 0.0)
-  expect points(tab) == "0 points" and tab.count(parts.attempts) == 0
-  expect tab.texts(parts.eyebrow) == ["Pattern 2 · a near miss"]
 }
 
 test "each slanted mirror's chip shows its own slant" {

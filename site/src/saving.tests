@@ -1,8 +1,8 @@
-// What comes back from the browser's storage.
+// What comes back from the browser's storage, after a reload or from another tab.
 import test_tabs { css }
 import ./helpers/eyes { points }
-import ./helpers/hands { drag, finish_unmarked, press_each, store_work }
-import ./helpers/opening { open_at, open_page, open_with }
+import ./helpers/hands { click_at, drag, finish_unmarked, press_each, store_work }
+import ./helpers/opening { first_plan_before_glides, middle_mirror, open_at, open_page, open_with }
 import ./helpers/parts
 import ./board/drawing { whole_board }
 import ./making/puzzle { Plan }
@@ -31,6 +31,36 @@ test "the page draws the same pattern from a saved plan as the other tests get" 
   }
 }
 
+test "marks are kept over a reload, and shared with another tab" {
+  set_time_limit(120s)
+  tab = open_page()
+  drag(tab, (0.0, 0.0), (0.0, 1.0))
+  tab.reload()
+  expect points(tab) == "10 points"
+  other = open_page()
+  drag(other, (0.0, 0.0), (1.0, 0.0))
+  drag(tab, (0.0, 0.0), (1.0, 1.0))
+  expect points(tab) == "30 points" and points(other) == "30 points"
+}
+
+test "saved marks that make no sense are set aside" {
+  tab = open_page()
+  store_work(tab, `{"marks":[{"turn":[{"x":9223372036854775807,"y":0},"half"]}]}`)
+  tab.reload()
+  expect points(tab) == "0 points"
+}
+
+test "the drill goes on if the browser can't save" {
+  set_time_limit(120s)
+  tab = open_page()
+  tab.set_storage_full(true)
+  drag(tab, (0.0, 0.0), (0.0, 1.0))
+  drag(tab, (0.0, 0.0), (1.0, 0.0))
+  expect points(tab) == "20 points"
+  tab.click("I've found them all")
+  expect tab.is_visible("You found 2 of 13")
+}
+
 test "the largest pattern number that can be saved doesn't stop her moving on" {
   tab = open_page()
   store_work(tab, `{"number":4294967295,"is_finished":true}`)
@@ -49,6 +79,18 @@ test "agreeing to finish a pattern doesn't finish the one that another tab has m
   other.click("Next pattern")
   tab.click("Finish")
   expect tab.is_visible("I've found them all") and other.is_visible("I've found them all")
+}
+
+test "a tab that's halfway through a mark follows another to the next pattern" {
+  set_time_limit(120s)
+  tab = open_at(first_plan_before_glides, marks: [middle_mirror])
+  click_at(tab, 1.0, 1.0)
+  other = open_page()
+  other.click("I've found them all")
+  other.click("Next pattern")
+  click_at(tab, 0.0, 0.0)
+  expect points(tab) == "0 points" and tab.count(parts.attempts) == 0
+  expect tab.texts(parts.eyebrow) == ["Pattern 2 · a near miss"]
 }
 
 const loss = "Your saved work couldn't be read, so you're beginning afresh."

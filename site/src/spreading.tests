@@ -1,8 +1,8 @@
-// Which of her marks spread to the other repeats.
+// Which of her marks show, and which spread to the other repeats.
 import test_tabs { BrowserTab, css }
-import ./helpers/eyes { paths, settle }
-import ./helpers/hands { finish_unmarked }
-import ./helpers/opening { first_plan, open_at }
+import ./helpers/eyes { paths, points, settle }
+import ./helpers/hands { click_at, click_each, drag, finish_unmarked }
+import ./helpers/opening { first_plan, open_at, open_page }
 import ./rules/mark { Mark, Patch }
 import ./rules/samples { pin }
 
@@ -22,6 +22,25 @@ fn echoes(tab: BrowserTab) -> (Int, Int, Int) {
 }
 
 fn chosen(tab: BrowserTab) -> List<Text> { tab.texts(css(".spread [aria-pressed=true]")) }
+
+test "her marks spread to every repeat once she has found the smallest" {
+  set_time_limit(120s)
+  tab = open_page()
+  drag(tab, (0.0, 0.0), (0.0, 1.0))
+  tab.click("Quarter turn")
+  click_at(tab, 0.0, 0.0)
+  tab.click("Repeat")
+  click_each(tab, [(0.0, 0.0), (2.0, 0.0), (2.0, 2.0)])
+  expect points(tab) == "25 points" and paths(tab, "echo") == 0
+
+  drag(tab, (0.0, -1.0), (1.0, 0.0))
+  click_at(tab, 0.0, 1.0)
+  expect points(tab) == "30 points"
+  expect tab.attribute(css(".found.patch .line"), "d") == "M0 -200L200 0L0 200L-200 0Z"
+
+  // Thirteen of the 25 rosettes match the middle one, and all five upright mirrors match.
+  expect tab.count(css(".echo.badge-sign")) == 12 and paths(tab, "echo") == 12 + 4
+}
 
 test "only the kind in her hand spreads, and with Repeat all do" {
   tab = open_at(first_plan, marks: marks + [smallest])
@@ -62,4 +81,14 @@ test "if she missed the repeat, nothing spreads until she chooses, and then only
   tab.click("Next pattern")
   finish_unmarked(tab)
   expect tab.is_visible("Turns") and chosen(tab) == []
+}
+
+test "her marks can be hidden for a clear look" {
+  set_time_limit(120s)
+  tab = open_page()
+  drag(tab, (0.0, 0.0), (0.0, 1.0))
+  tab.click("Hide marks")
+  expect points(tab) == "10 points" and paths(tab, "found") == 0
+  tab.click("Show marks")
+  expect paths(tab, "found") == 1
 }

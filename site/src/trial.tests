@@ -1,8 +1,9 @@
 import test_tabs { css, open_blank_tab, wait }
-import ./helpers/eyes { paths, points, settle, shapes, verdict }
-import ./helpers/hands { click_at, drag, press_each }
-import ./helpers/opening { load, open_page }
+import ./helpers/eyes { outlines, paths, points, settle, shapes, verdict }
+import ./helpers/hands { click_at, drag, finish_unmarked, press_each }
+import ./helpers/opening { load, open_at, open_near_miss, open_page }
 import ./helpers/parts
+import ./making/puzzle { Plan }
 
 with test_tabs
 
@@ -35,6 +36,30 @@ test "a copy that doesn't fit stays, with the pieces at fault ringed" {
   expect tab.attribute(css(".above:nth-of-type(2)"), "fill") == "#3fa9ad"
   tab.click("Half turn")
   expect tab.count(css(".clashes")) == 0 and tab.count(parts.lifted_sheet) == 1
+}
+
+test "each piece that doesn't match is ringed, by a bright line with a dark edge" {
+  tab = open_near_miss(:upright_mirror, :imagined, 2)
+  finish_unmarked(tab)
+  tab.click("Test it here")
+  settle()
+
+  // Each piece is followed by its spot of the copy's glaze.
+  pieces = outlines(tab, ".clashes").chunks(2).map(pair => pair[0])
+  expect pieces.size == tab.count(css(".below")) and pieces.size > 0
+  for stroke in ["edge", "line"] {
+    expect tab.attribute(css(".rings .{stroke}"), "d") == pieces.join("")
+  }
+}
+
+test "the rings go if another tab moves on to a new pattern" {
+  tab = open_near_miss(:upright_mirror, :imagined, 2)
+  finish_unmarked(tab)
+  tab.click("Test it here")
+  settle()
+  expect tab.count(css(".rings")) == 1
+  _ = open_at(Plan(:fresh(:p6), 1))
+  expect tab.count(css(".rings")) == 0 and tab.count(parts.wall_paths) > 0
 }
 
 test "a false mirror that's really a glide is called one" {

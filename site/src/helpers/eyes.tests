@@ -27,6 +27,16 @@ pub fn shapes(tab: BrowserTab, layer: Str, shade: Shade) -> List<Text> {
   path.split('M').list().filter(shape => not shape.is_empty()).map(shape => Text(shape))
 }
 
+// The outline of each path in a layer, in the order that they're painted.
+pub fn outlines(tab: BrowserTab, layer: Str) -> List<Text> {
+  List.filled_by(tab.count(css("{layer} > path")), i => {
+    tab.attribute(css("{layer} > path:nth-of-type({i + 1})"), "d") else panic("it has an outline")
+  })
+}
+
+// The seven that the open Glazes dialog lists, by the shades that they're shown in.
+pub fn listed_glazes(tab: BrowserTab) -> Text { tab.texts(css(".seven button")).join(" ") }
+
 // The cells of the open Notebook's row for this kind, less any that are blank.
 pub fn notebook_row(tab: BrowserTab, skill: Skill) -> List<Text> {
   tab.texts(css("tbody tr:nth-child({Int(skill) + 1}) td")).filter(text => text != "")

@@ -1,6 +1,8 @@
 // Helpers that open the page in a tab.
 import json
 import test_tabs { BrowserTab, open_blank_tab }
+import ../rules/skill { Skill, Slip, Weakness }
+import ../rules/samples { pin }
 import ./hands { store_work }
 import ../making/puzzle { Plan }
 import ../rules/mark { Mark }
@@ -12,6 +14,9 @@ pub const first_plan = Plan(:fresh(:p4m), 36)
 
 // The same pieces, in work that was saved before glides could be marked. That leaves 11 to find.
 pub const first_plan_before_glides = Plan { ..first_plan, edition: 1 }
+
+// One of that pattern's mirrors.
+pub const middle_mirror = Mark.mirror(pin(0, 0), :upright)
 
 // Loads the page in a blank tab, once that has been set up.
 pub fn load(tab: BrowserTab) -> BrowserTab {
@@ -41,4 +46,8 @@ pub fn open_with(saved: Str?) -> BrowserTab {
 // Opens the page as if she had come to this pattern, with these marks made.
 pub fn open_at(plan: Plan, marks: [Mark] = []) -> BrowserTab {
   open_with(json.fill(`{"plan": ?, "marks": ?}`, plan, marks))
+}
+
+pub fn open_near_miss(skill: Skill, slip: Slip, seed: u32) -> BrowserTab {
+  open_at(Plan(:near_miss(Weakness { skill, slip }), seed))
 }
