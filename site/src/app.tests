@@ -1,7 +1,7 @@
 // Making marks by mouse and by keyboard. helpers/opening.tests describes the first pattern.
 import test_tabs { css }
-import ./helpers/eyes { paths, points }
-import ./helpers/hands { click_at, drag, press_each }
+import ./helpers/eyes { paths, points, saved_text, verdict }
+import ./helpers/hands { click_at, drag, point_at, press_each }
 import ./helpers/opening { open_page }
 import ./helpers/parts
 
@@ -57,6 +57,18 @@ test "a mark that's half made is dropped by a change of tool, or by letting go o
   tab.click("Quarter turn")
   drag(tab, (2.0, 0.0), (2.6, 0.0))
   expect points(tab) == "0 points"
+}
+
+// A page test can't press the middle button, so test/mouse_buttons.py does that.
+test "the mouse's right button marks nothing, and its left does" {
+  set_time_limit(120s)
+  tab = open_page()
+  tab.click("Quarter turn")
+  point_at(tab, 0.0, 0.0)
+  tab.right_click(parts.wall)
+  expect points(tab) == "0 points" and verdict(tab) == [] and saved_text(tab) is none
+  click_at(tab, 0.0, 0.0)
+  expect verdict(tab)[0] == "Quarter turn +10"
 }
 
 test "the keyboard can make a mark" {

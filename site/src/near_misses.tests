@@ -2,7 +2,7 @@ import json
 import test_tabs { BrowserTab, css }
 import ./helpers/eyes { paths, points, saved_progress, shapes, verdict }
 import ./helpers/hands { click_each, finish_unmarked, make, store_work }
-import ./helpers/opening { first_plan, open_at, open_page }
+import ./helpers/opening { first_plan, open_at, open_near_miss, open_page }
 import ./helpers/parts
 import ./making/puzzle { Plan }
 import ./rules/mark { Mark }
@@ -184,4 +184,44 @@ test "a near miss's card says when glides come or go with it, unless they can't 
   tab = open_at(Plan { ..near_miss(skill, slip, 1), edition })
   finish_unmarked(tab)
   expect story(tab).filter(line => line.contains("glide")) == expected
+}
+
+test "a near miss for a missed repeat has a smaller one than its twin" {
+  tab = open_near_miss(:repeat, :missed, 2)
+  finish_unmarked(tab)
+  expect tab.is_visible("Compass roses") and tab.is_visible("Its family is p1")
+  expect tab.is_visible("You found 0 of 1")
+  expect story(tab)[1]
+    == "You had missed the smallest repeat, so the circled piece creates a smaller one. "
+      + "It's saffron here, and ivory in the twin."
+  tab.click("Test it here")
+  expect verdict(tab)[0] == "The smallest repeat"
+  tab.click("Test it on the twin")
+  expect verdict(tab)[0] == "Not a repeat" and verdict(tab)[1].ends_with("saffron lands on ivory.")
+}
+
+test "a near miss for an imagined sixth turn keeps its third turns, and has no half turn" {
+  tab = open_near_miss(:sixth_turn, :imagined, 2)
+  finish_unmarked(tab)
+  expect tab.is_visible("Twelve-point suns") and tab.is_visible("Its family is p3")
+  expect tab.texts(parts.missed_chips) == ["Third turn", "Third turn", "Third turn", "Repeat"]
+  expect story(tab)[1].ends_with("It's charcoal here, and terracotta in the twin.")
+  tab.click("Test it here")
+  expect verdict(tab)[0] == "Not a sixth turn"
+  tab.click("Test it on the twin")
+  expect verdict(tab)[0] == "Sixth turn"
+}
+
+test "a near miss can hang on which of two inlays a piece has" {
+  tab = open_near_miss(:upright_mirror, :imagined, 1)
+  finish_unmarked(tab)
+  expect tab.is_visible("Rosettes and sparks")
+  expect story(tab)[1].ends_with("It has a different inlay in the twin.")
+  tab.click("Test it here")
+  expect verdict(tab) == [
+    "Not an upright mirror",
+    "The inlays in the ringed pieces don't match. The copy's are drawn in dashes.",
+  ]
+  tab.click("Test it on the twin")
+  expect verdict(tab)[0] == "Upright mirror"
 }

@@ -92,3 +92,15 @@ test "her marks can be hidden for a clear look" {
   tab.click("Show marks")
   expect paths(tab, "found") == 1
 }
+
+test "H hides her marks, and shows them again" {
+  set_time_limit(120s)
+  tab = open_page()
+  tab.click("Quarter turn")
+  click_at(tab, 0.0, 0.0)
+  settle()
+  tab.press("h")
+  expect paths(tab, "found") == 0 and tab.is_visible("Show marks")
+  tab.press("h")
+  expect paths(tab, "found") == 1 and tab.is_visible("Hide marks")
+}

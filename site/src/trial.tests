@@ -57,9 +57,9 @@ test "the rings go if another tab moves on to a new pattern" {
   finish_unmarked(tab)
   tab.click("Test it here")
   settle()
-  expect tab.count(css(".rings")) == 1
+  expect tab.count(parts.rings) == 1
   _ = open_at(Plan(:fresh(:p6), 1))
-  expect tab.count(css(".rings")) == 0 and tab.count(parts.wall_paths) > 0
+  expect tab.count(parts.rings) == 0 and tab.count(parts.wall_paths) > 0
 }
 
 test "a false mirror that's really a glide is called one" {

@@ -7,6 +7,7 @@ pub const wall = css(".wall")
 pub const wall_paths = css(".wall path")
 pub const sheet = css(".sheet")
 pub const lifted_sheet = css(".sheet.lifted")
+pub const rings = css(".rings")
 
 pub const panel = css(".panel")
 pub const scrolling_boxes = css(".panel, .notes")
