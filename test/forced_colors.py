@@ -1,7 +1,9 @@
 #!/usr/bin/env python3
 # A page test can't force colors or read the screen's pixels, so this drives Chromium by itself.
-import contextlib, functools, http.server, json, os, signal, subprocess, sys, tempfile
-import threading, time
+import signal, sys
+
+sys.dont_write_bytecode = True
+from chromium import open_tab
 
 # Counts the colors in a PNG, with the commonest first.
 COUNT_COLORS = """async png => {
@@ -32,79 +34,11 @@ FIND_FILLS = """selector => [...document.querySelectorAll(selector)].map(picture
   [...picture.querySelectorAll("[fill]")].map(shape => shape.getAttribute("fill")),
 ])"""
 
-FIND_BOX = """(selector, text) => [...document.querySelectorAll(selector)]
-  .find(element => !text || element.textContent.trim() == text || element.ariaLabel == text)
-  ?.getBoundingClientRect().toJSON()"""
 
-
-class Tab:
-    def __init__(self, browser):
-        self.browser, self.calls, self.session = browser, 0, {}
-        target = self.send("Target.createTarget", url="about:blank")
-        self.session = self.send("Target.attachToTarget", **target, flatten=True)
-
-    def send(self, method, **params):
-        self.calls += 1
-        call = {"id": self.calls, "method": method, "params": params, **self.session}
-        self.browser.stdin.write(json.dumps(call) + "\0")
-        self.browser.stdin.flush()
-        while True:
-            reply = json.loads("".join(iter(self.read_letter, "\0")))
-            if reply.get("id") == self.calls:
-                return reply.get("result") if "result" in reply else sys.exit(f"{method}: {reply}")
-
-    def read_letter(self):
-        return self.browser.stdout.read(1) or sys.exit("Chromium has stopped")
-
-    def run(self, function, *arguments):
-        code = f"({function})(...{json.dumps(arguments)})"
-        reply = self.send("Runtime.evaluate", expression=code, awaitPromise=True, returnByValue=True)
-        assert "exceptionDetails" not in reply, reply
-        return reply["result"].get("value")
-
-    def wait_for(self, selector, text=""):
-        for _ in range(600):
-            if box := self.run(FIND_BOX, selector, text):
-                return box
-            time.sleep(0.05)
-        sys.exit(f"The page never showed {selector} {text}")
-
-    def mouse(self, kind, box, across=0.5, down=0.5):
-        x, y = box["x"] + across * box["width"], box["y"] + down * box["height"]
-        button = {} if kind == "mouseMoved" else {"button": "left", "clickCount": 1}
-        self.send("Input.dispatchMouseEvent", type=kind, x=x, y=y, **button)
-
-    # The pause keeps two clicks from counting as a double click.
-    def click(self, box, across=0.5, down=0.5):
-        for kind in ["mouseMoved", "mousePressed", "mouseReleased"]:
-            self.mouse(kind, box, across, down)
-        time.sleep(0.6)
-
-    def press(self, label):
-        self.click(self.wait_for("button", label))
-
-    def colors(self, box):
-        clip = {side: box[side] for side in ["x", "y", "width", "height"]}
-        png = self.send("Page.captureScreenshot", clip={**clip, "scale": 1})["data"]
-        return self.run(COUNT_COLORS, png)
-
-
-@contextlib.contextmanager
-def open_tab():
-    class Quiet(http.server.SimpleHTTPRequestHandler):
-        def log_message(self, *_): pass
-
-    files = functools.partial(Quiet, directory=os.environ["SITE"])
-    server = http.server.ThreadingHTTPServer(("127.0.0.1", 0), files)
-    threading.Thread(target=server.serve_forever, daemon=True).start()
-    with tempfile.TemporaryDirectory(ignore_cleanup_errors=True) as profile:
-        chromium = os.environ.get("CHROME_PATH", "chromium")
-        flags = ["--headless", "--no-sandbox", "--remote-debugging-pipe", f"--user-data-dir={profile}"]
-
-        # Chromium's pipe is descriptors 3 and 4, and it stops when that's closed.
-        command = ["sh", "-c", 'exec "$@" 3<&0 4>&1 >/dev/null 2>&1', "sh", chromium, *flags]
-        with subprocess.Popen(command, stdin=subprocess.PIPE, stdout=subprocess.PIPE, text=True) as browser:
-            yield Tab(browser), f"http://127.0.0.1:{server.server_port}"
+def colors_in(tab, box):
+    clip = {side: box[side] for side in ["x", "y", "width", "height"]}
+    png = tab.send("Page.captureScreenshot", clip={**clip, "scale": 1})["data"]
+    return tab.run(COUNT_COLORS, png)
 
 
 def contrast(one, other):
@@ -119,7 +53,7 @@ def contrast(one, other):
 # Each text's ground is the commonest color in its box, and its ink is the furthest from that.
 def read_texts(tab, selector):
     for words, box in tab.run(FIND_TEXTS, selector):
-        colors = tab.colors(box)
+        colors = colors_in(tab, box)
         yield words, colors[0], max(contrast(color, colors[0]) for color in colors)
 
 
@@ -148,7 +82,7 @@ def expect_glazes(tab, theme, selector):
     pictures = tab.run(FIND_FILLS, selector)
     assert pictures, selector
     for box, fills in pictures:
-        if not {int(fill[1:], 16) for fill in fills} <= set(tab.colors(box)):
+        if not {int(fill[1:], 16) for fill in fills} <= set(colors_in(tab, box)):
             faults.add(f"{theme}: {selector} has lost a glaze")
 
 
