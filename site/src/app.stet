@@ -2,6 +2,8 @@
 import icons { Icon }
 import widgets/dialog
 import widgets/shortcuts
+import ./state/display
+import ./state/trial
 import ./board/board { Board }
 import ./dialogs/glazes_dialog { GlazesDialog }
 import ./dialogs/help_dialog { HelpDialog }
@@ -22,8 +24,11 @@ fn run(action: Action) {
       hand.pick_up(tool)
       Window.focus("board")
     }
-    :put_down => hand.cancel()
-    :toggle_marks => hand.toggle_marks()
+    :put_down => {
+      hand.drop_pins()
+      trial.lift_copy()
+    }
+    :toggle_marks => display.toggle_marks()
     :open_notebook => @open_leaf = :notebook
     :open_glazes => @open_leaf = :glazes
     :open_help => @open_leaf = :help
@@ -55,9 +60,9 @@ view Masthead() {
     <img src="/star.svg" alt=""/>
     <h1>"Zellige " <small>"Finding a pattern's symmetries"</small></h1>
     <button class="ghost" on.click={run(:toggle_marks)}>
-      <Icon name={if hand.shows_marks { icons.eye_off } else { icons.eye }}/>
+      <Icon name={if display.shows_marks { icons.eye_off } else { icons.eye }}/>
       <span>
-        if hand.shows_marks { "Hide marks" } else { "Show marks" }
+        if display.shows_marks { "Hide marks" } else { "Show marks" }
       </span>
     </button>
     <button class="ghost" on.click={run(:open_notebook)}>

@@ -1,4 +1,5 @@
 // The wall of tiles that she works on.
+import ../state/display
 import ../making/vector { Vector }
 import ../state/hand
 import ../state/trial
@@ -21,7 +22,7 @@ pub view Board() {
     on.pointermove={hand.pointer_move(event)}
     on.pointerup={hand.pointer_up(event)}
     on.pointerleave={hand.pointer_leave(event)}
-    on.pointercancel={hand.interrupt()}
+    on.pointercancel={hand.pointer_cancel()}
     on.keydown={press_key(event)}
   >
     <Layer class="wall"><Tiles pattern={trial.wall} area={whole_board}/></Layer>
@@ -31,7 +32,7 @@ pub view Board() {
     <Layer class="marks">
       if not trial.clashes.is_empty() { <Clashes clashes={trial.clashes}/> }
       if not trial.is_copy_shown and not workshop.is_finished { <Pins/> }
-      if hand.shows_marks {
+      if display.shows_marks {
         if workshop.revealed_trick is some(trick) { <Changed pair={trick.pair}/> }
         if not trial.is_copy_shown and not trial.shows_twin {
           <Finds/>

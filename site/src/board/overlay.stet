@@ -1,4 +1,5 @@
 // What's drawn over the tiles: the pins, her marks, and the one that she's making.
+import ../state/display
 import ../making/vector { on_wall }
 import ../rules/mark { Mark }
 import ../rules/near_miss { NearMiss }
@@ -39,7 +40,7 @@ view Symbol(mark: Mark, look: Look) {
 
 pub view Finds() {
   live finds = turns_on_top(workshop.round.finds())
-  live echoes = if hand.spread is some(kind) {
+  live echoes = if display.spread is some(kind) {
     @finds
       .filter(mark => spreads(kind, mark))
       .flat_map(mark => symbols.echoes(mark, workshop.survey))

@@ -2,8 +2,7 @@
 import icons { Icon }
 import widgets/dialog
 import widgets/tabs
-import ../state/hand
-import ../state/workshop
+import ../state/fresh_start
 import ./eye_table { EyeTable }
 import ./sample_book { SampleBook }
 
@@ -47,7 +46,6 @@ pub view NotebookDialog(on.close) {
 fn start_over() {
   detail = "This erases your notebook, your sample book and the marks on this pattern."
   if await dialog.confirm("Start over?", detail: detail, accept: "Erase", is_destructive: true) {
-    workshop.start_over()
-    hand.tidy_up()
+    fresh_start.start_over()
   }
 }

@@ -43,7 +43,7 @@ view Chip(mark: Mark, children: view()) {
     aria-pressed={trial.tested_mark == mark}
     title={slope.map(wording.slant)}
     on.click={
-      hand.cancel()
+      hand.drop_pins()
       trial.review(mark)
     }
   >

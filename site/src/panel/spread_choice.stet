@@ -1,4 +1,5 @@
 // Once she has finished and the tools have gone, this chooses which of her marks spread.
+import ../state/display
 import ../board/spread { Spread }
 import ../state/hand
 import ../state/workshop
@@ -8,7 +9,7 @@ pub view SpreadChoice() {
     <span id="spread-label">"Spread"</span>
     <div class="segmented" role="group" aria-labelledby="spread-label">
       for choice in Spread.all.filter(kind => kind != :glides or workshop.counts_glides) {
-        <button aria-pressed={hand.spread == choice} on.click={hand.choose_spread(choice)}>
+        <button aria-pressed={display.spread == choice} on.click={display.choose_spread(choice)}>
           {choice.label}
         </button>
       }

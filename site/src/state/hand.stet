@@ -2,7 +2,6 @@
 import page
 import ../board/drawing { half_width }
 import ../board/sketch as sketches { Sketch, Tool, is_on_board, nearest_pin, next_pin }
-import ../board/spread as spreading { Spread, spread_for }
 import ../making/vector { Vector, on_wall }
 import ../rules/point { origin }
 import ./trial
@@ -30,12 +29,6 @@ pub var sketch = Sketch(:mirror)
 // Where the pointer or the keyboard's cursor is, while it's on the board.
 pub var aim: Vector? = none
 
-// She can hide her marks to get a clear look at the tiles.
-pub var shows_marks = true
-
-// Once she has finished, she can choose which of her marks spread.
-var chosen_spread: Spread? = none
-
 var press: Press? = none
 var last_release: Release? = none
 
@@ -46,46 +39,19 @@ var is_pinch = false
 pub live aimed_pin = @aim.map(place => nearest_pin(place, workshop.grid))
 pub live preview = if @aim is some(place) { @sketch.preview(place, workshop.grid) } else { none }
 
-// Until she chooses, it's the kind in her hand. Nothing spreads before she has found the smallest
-// repeat, as that would give it away.
-live has_repeat = not workshop.round.missed().any(answer => answer is :repeat(_))
-
-pub live spread: Spread? = if @chosen_spread is none and @has_repeat {
-  spread_for(@sketch.tool)
-} else {
-  @chosen_spread
-}
-
-// This also hears when another tab finishes the pattern or moves on.
-task start_afresh {
-  restart on workshop.plan, workshop.is_finished
-
-  tidy_up()
-}
-
-pub fn tidy_up() {
-  interrupt()
-  if @sketch.tool == :glide and not workshop.counts_glides { pick_up(:mirror) }
-  trial.clear()
-  @shows_marks = true
-  @chosen_spread = none
-}
-
-// Her marks are hidden under the copy and on the twin, so this puts those away.
-pub fn choose_spread(choice: Spread) {
-  trial.clear()
-  @chosen_spread = choice
-}
-
-pub fn toggle_marks() { @shows_marks = not @shows_marks }
-
 pub fn pick_up(tool: Tool) {
   trial.lift_copy()
   @sketch = Sketch(tool)
   @press = none
 }
 
-pub fn cancel() { pick_up(@sketch.tool) }
+// Lets go of the held pins, and of any press that would have added to them. She keeps her tool.
+pub fn drop_pins() {
+  @sketch = Sketch(@sketch.tool)
+  @press = none
+}
+
+pub fn drop_aim() { @aim = none }
 
 pub fn pointer_down(event: PointerEvent) {
   if event.touch { @fingers.add(event.id) }
@@ -134,7 +100,8 @@ pub fn pointer_up(event: PointerEvent) {
 
   // Letting go off the board calls a mark off, unless it's a line, which can run on past the edge.
   if not is_on_board(place_of(event)) and not @sketch.tool.draws_line() {
-    cancel()
+    drop_pins()
+    trial.lift_copy()
   } else if held.purpose == :continues_mark or is_dragged(held, event) {
     place_pin()
   }
@@ -165,17 +132,18 @@ pub fn pointer_leave(event: PointerEvent) {
 
 fn begin_pinch() {
   @is_pinch = true
-  interrupt()
+  pointer_cancel()
+}
+
+pub fn pointer_cancel() {
+  drop_pins()
+  drop_aim()
+  trial.lift_copy()
 }
 
 fn forget_finger(event: PointerEvent) {
   @fingers.swap_remove(event.id)
   if @fingers.is_empty() { @is_pinch = false }
-}
-
-pub fn interrupt() {
-  cancel()
-  @aim = none
 }
 
 pub fn step(direction: Vector) {

@@ -48,4 +48,4 @@ pub fn move_on() {
   @saved.change(it => it.move_on(seed))
 }
 
-pub fn start_over() { @saved.set(Progress()) }
+pub fn erase_work() { @saved.set(Progress()) }
