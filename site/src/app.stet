@@ -40,8 +40,8 @@ view Page() {
     class="workshop"
     class.marking={not workshop.is_finished}
     on.keydown={if @listener.press(event, commands.available) is some(action) { run(action) }}
-    on.pointermove={hand.note_move(event)}
-    on.pointerup={hand.note_release(event)}
+    on.pointermove={hand.follow_pointer(:page_move, event)}
+    on.pointerup={hand.follow_pointer(:page_up, event)}
   >
     <Masthead/>
     <main>

@@ -18,11 +18,11 @@ pub view Board() {
     tabindex="0"
     aria-label="The pattern"
     aria-describedby="instruction"
-    on.pointerdown={hand.pointer_down(event)}
-    on.pointermove={hand.pointer_move(event)}
-    on.pointerup={hand.pointer_up(event)}
-    on.pointerleave={hand.pointer_leave(event)}
-    on.pointercancel={hand.pointer_cancel()}
+    on.pointerdown={hand.follow_pointer(:down, event)}
+    on.pointermove={hand.follow_pointer(:move, event)}
+    on.pointerup={hand.follow_pointer(:up, event)}
+    on.pointerleave={hand.follow_pointer(:leave, event)}
+    on.pointercancel={hand.follow_pointer(:cancel, event)}
     on.keydown={press_key(event)}
   >
     <Layer class="wall"><Tiles pattern={trial.wall} area={whole_board}/></Layer>
