@@ -8,15 +8,15 @@ import ./making/puzzle
 import ./rules/mark { Mark }
 import ./rules/notebook { Lesson }
 import ./rules/samples { pin }
-import ./rules/skill { Skill, Weakness, skill_for }
+import ./rules/skill { Skill, Slip, skill_for }
 import ./rules/survey { Survey }
 import ./state/progress { Progress }
 
 with test_tabs
 
-const missed_repeat = Lesson.near_miss(Weakness { skill: :repeat, slip: :missed })
-const missed_glide = Lesson.near_miss(Weakness { skill: :glide, slip: :missed })
-const imagined_upright = Lesson.near_miss(Weakness { skill: :upright_mirror, slip: :imagined })
+const missed_repeat = Lesson.near_miss(Slip { skill: :repeat, way: :missed })
+const missed_glide = Lesson.near_miss(Slip { skill: :glide, way: :missed })
+const imagined_upright = Lesson.near_miss(Slip { skill: :upright_mirror, way: :imagined })
 
 // Saves every answer but some kinds, and some other marks too. She then finishes, reloads and moves
 // on, and this returns what the next pattern is for.

@@ -9,15 +9,15 @@ import ./rules/mark { Mark }
 import ./rules/notebook { Tally }
 import ./rules/samples { pin }
 import ./rules/shades { Shade }
-import ./rules/skill { Skill, Slip, Weakness }
+import ./rules/skill { Skill, Way, Slip }
 import ./rules/survey { Survey }
 
 with test_tabs
 
 fn story(tab: BrowserTab) -> List<Text> { tab.texts(css(".trick h3, .trick p")) }
 
-fn near_miss(skill: Skill, slip: Slip, seed: u32) -> Plan {
-  Plan { lesson: :near_miss(Weakness { skill, slip }), seed }
+fn near_miss(skill: Skill, way: Way, seed: u32) -> Plan {
+  Plan { lesson: :near_miss(Slip { skill, way }), seed }
 }
 
 fn drawn_in(tab: BrowserTab, shade: Shade) -> Int { shapes(tab, ".wall", shade).size }
@@ -76,12 +76,12 @@ test "falling for a near miss is a false sighting, and the twin differs as the c
 }
 
 test "she's told when she has seen through a near miss, and what its inlay does" {
-  (slip, praise, difference) = each(
-    (Slip.imagined, "You weren't fooled", "It has an inlay here, and is plain in the twin."),
-    (Slip.missed, "This time you saw it", "It's plain here, and has an inlay in the twin."),
+  (way, praise, difference) = each(
+    (Way.imagined, "You weren't fooled", "It has an inlay here, and is plain in the twin."),
+    (Way.missed, "This time you saw it", "It's plain here, and has an inlay in the twin."),
   )
 
-  plan = near_miss(:quarter_turn, slip, 4)
+  plan = near_miss(:quarter_turn, way, 4)
   tab = open_at(plan, marks: Survey(puzzle.make(plan).pattern, counts_glides: false).answers)
   tab.click("I've found them all")
   expect story(tab)[0] == praise and story(tab)[1].ends_with(difference)
@@ -98,14 +98,14 @@ test "an inlay that spoils a turn is traced in dashes where it lands" {
 test "a trap that she finishes with no points showed nothing, and its slip stays" {
   set_time_limit(120s)
   does_score = each(false, true)
-  weakness = Weakness { skill: :upright_mirror, slip: :imagined }
+  slip = Slip { skill: :upright_mirror, way: :imagined }
   tab = open_page()
   store_work(
     tab,
     json.fill(
       `{"plan": ?, "notebook": {"tallies": ?}}`,
-      Plan { lesson: :near_miss(weakness), seed: 5, edition: 2 },
-      Map.of([weakness.skill], skill => (skill, Tally { imagined: 1, false_sighting_urgency: 3 })),
+      Plan { lesson: :near_miss(slip), seed: 5, edition: 2 },
+      Map.of([slip.skill], skill => (skill, Tally { imagined: 1, false_sighting_urgency: 3 })),
     ),
   )
 
@@ -122,12 +122,12 @@ test "a trap that she finishes with no points showed nothing, and its slip stays
     expect story(tab)[2] == "With no points here, the slip stays until you score on such a pattern."
   }
 
-  expect saved_progress(tab).notebook.urgency(weakness) == if does_score { 0 } else { 3 }
+  expect saved_progress(tab).notebook.urgency(slip) == if does_score { 0 } else { 3 }
 }
 
 test "missed glides lead to a pattern whose twin has none, and finding those clears the slip" {
   set_time_limit(120s)
-  weakness = Weakness { skill: :glide, slip: :missed }
+  slip = Slip { skill: :glide, way: :missed }
   tab = open_at(
     first_plan,
     marks: Survey(puzzle.make(first_plan).pattern, counts_glides: false).answers,
@@ -141,7 +141,7 @@ test "missed glides lead to a pattern whose twin has none, and finding those cle
 
   tab.click("Next pattern")
   plan = saved_progress(tab).plan
-  expect plan.lesson == :near_miss(weakness)
+  expect plan.lesson == :near_miss(slip)
   trick = puzzle.make(plan).trick else panic("it's a near miss")
   answers = Survey(trick.shown()).answers
   expect Survey(trick.twin()).answers == answers.filter(answer => answer is not :glide(..))
@@ -152,7 +152,7 @@ test "missed glides lead to a pattern whose twin has none, and finding those cle
   tab.click("I've found them all")
   expect story(tab)[0] == "This time you saw it" and story(tab).size == 2
   expect story(tab)[1].starts_with("You had missed a glide, so the circled piece creates all")
-  expect saved_progress(tab).notebook.urgency(weakness) == 0
+  expect saved_progress(tab).notebook.urgency(slip) == 0
   tab.click("Test it on the twin")
   expect verdict(tab)[0] == "Not a glide"
 }
@@ -174,14 +174,14 @@ test "an imagined glide leads to a pattern that has none, though its twin does" 
 
 // A slanted mirror always has glides beside it, and these third turns have none.
 test "a near miss's card says when glides come or go with it, unless they can't be marked" {
-  cases: List<(Skill, Slip, u8, List<Text>)> = [
+  cases: List<(Skill, Way, u8, List<Text>)> = [
     (:slanted_mirror, :missed, 3, ["It creates glides too, which the twin doesn't have."]),
     (:slanted_mirror, :imagined, 3, ["It destroys glides too, which the twin still has."]),
     (:slanted_mirror, :imagined, 2, []),
     (:third_turn, :missed, 3, []),
   ]
-  (skill, slip, edition, expected) = cases[each(0..cases.size)]
-  tab = open_at(Plan { ..near_miss(skill, slip, 1), edition })
+  (skill, way, edition, expected) = cases[each(0..cases.size)]
+  tab = open_at(Plan { ..near_miss(skill, way, 1), edition })
   finish_unmarked(tab)
   expect story(tab).filter(line => line.contains("glide")) == expected
 }

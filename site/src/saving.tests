@@ -8,7 +8,7 @@ import ./board/drawing { whole_board }
 import ./making/puzzle { Plan }
 import ./rules/notebook { Lesson }
 import ./rules/shades { usual_shade }
-import ./rules/skill { Skill, Weakness }
+import ./rules/skill { Skill, Slip }
 import ./rules/wallpaper { Wallpaper }
 
 with test_tabs
@@ -18,7 +18,7 @@ with test_tabs
 test "the page draws the same pattern from a saved plan as the other tests get" {
   set_time_limit(120s)
   lessons = Wallpaper.all.map(family => Lesson.fresh(family))
-    + Skill.all.map(skill => Lesson.near_miss(Weakness { skill, slip: :imagined }))
+    + Skill.all.map(skill => Lesson.near_miss(Slip { skill, way: :imagined }))
   index = each(0..lessons.size)
   plan = Plan { lesson: lessons[index], seed: u32(index % 10) }
   tab = open_at(plan)

@@ -7,7 +7,7 @@ import ./helpers/parts
 import ./making/puzzle { Plan }
 import ./rules/mark { Mark }
 import ./rules/samples { pin }
-import ./rules/skill { Weakness }
+import ./rules/skill { Slip }
 
 with test_tabs
 
@@ -66,8 +66,8 @@ test "in any sideways window, whatever changes the first note brings it into vie
     for x in -4..=4 { marks.push(:turn(pin(x, y), :third)) }
   }
 
-  weakness = Weakness { skill: :quarter_turn, slip: :imagined }
-  tab = open_at(Plan(:near_miss(weakness), 4), marks: marks)
+  slip = Slip { skill: :quarter_turn, way: :imagined }
+  tab = open_at(Plan(:near_miss(slip), 4), marks: marks)
   tab.resize(width, height)
 
   // The first is new, and the second is the same mark again.

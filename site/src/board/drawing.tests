@@ -6,7 +6,7 @@ import ../making/recipe { recipes }
 import ../making/vector { polar }
 import ../rules/grid { Slope, Turn }
 import ../rules/mark { Mark, Patch }
-import ../rules/skill { Skill, Weakness }
+import ../rules/skill { Skill, Slip }
 import ../rules/survey { Survey }
 
 // A disk of this radius holds every piece of a block.
@@ -125,8 +125,8 @@ test "a mark is right exactly when it carries the drawn shapes onto their like" 
 
 test "that holds for near misses too" {
   set_time_limit(120s)
-  weakness = Weakness { skill: Skill.all[each(0..Skill.all.size)], slip: :imagined }
+  slip = Slip { skill: Skill.all[each(0..Skill.all.size)], way: :imagined }
   var rng = random.new(1)
-  made = puzzle.make(Plan { lesson: :near_miss(weakness), seed: 3 })
+  made = puzzle.make(Plan { lesson: :near_miss(slip), seed: 3 })
   check_against_the_picture(made.pattern, edit rng)
 }

@@ -6,7 +6,7 @@ import ../making/vector { polar }
 import ../rules/pattern { Pattern }
 import ../rules/point { origin }
 import ../rules/samples { pin }
-import ../rules/skill { Skill, Weakness }
+import ../rules/skill { Skill, Slip }
 import ../rules/survey { Survey }
 
 fn at(x: F64, y: F64) -> Vector { Vector { x, y } }
@@ -168,7 +168,7 @@ test "each glide to find can be dragged on the board, in either of a near miss's
   seed: u32,
 ) {
   set_time_limit(120s)
-  plan = Plan(:near_miss(Weakness { skill, slip: :missed }), seed)
+  plan = Plan(:near_miss(Slip { skill, way: :missed }), seed)
   pair = puzzle.make(plan).trick?.pair else panic("the search gave up")
   for pattern in [pair.whole, pair.spoiled] { expect_glides_can_be_dragged(pattern) }
 }

@@ -4,7 +4,7 @@ import ../rules/mark { Patch }
 import ../rules/piece { Piece }
 import ../rules/point { origin, point }
 import ../rules/samples { arrow, checkerboard, pin, plain, square_outline, squares, stripes }
-import ../rules/skill { Skill, Weakness }
+import ../rules/skill { Skill, Slip }
 import ./sketch { pins_on_board }
 
 test "a mismatch names the fault, and the pieces that are landed on" {
@@ -51,8 +51,7 @@ test "for a glide, the copy flips and then slides" {
 
 test "a false mark on any pin has a fault to show, even at the board's edge" {
   (skill, seed) = each((Skill.quarter_turn, u32(4)), (Skill.third_turn, u32(1)))
-  pattern =
-    puzzle.make(Plan { lesson: :near_miss(Weakness { skill, slip: :imagined }), seed }).pattern
+  pattern = puzzle.make(Plan { lesson: :near_miss(Slip { skill, way: :imagined }), seed }).pattern
   for place in pins_on_board(pattern.grid) {
     marks = pattern.grid.slopes().map(slope => Mark.mirror(place, slope))
       + pattern.grid.slopes().map(slope => Mark.glide(place, slope, 4 * 3600))

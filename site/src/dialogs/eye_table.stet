@@ -2,7 +2,7 @@
 import fields
 import extra/data_table
 import ../rules/notebook { Notebook }
-import ../rules/skill { Skill, Weakness }
+import ../rules/skill { Skill, Slip }
 import ../state/workshop
 
 data Line { symmetry: Text, found: Int, missed: Int, imagined: Int, standing: Text }
@@ -42,8 +42,8 @@ pub view EyeTable() {
 
 fn line_for(skill: Skill, notebook: Notebook) -> Line {
   tally = notebook.tally(skill)
-  misses = notebook.urgency(Weakness { skill, slip: :missed }) > 0
-  imagines = notebook.urgency(Weakness { skill, slip: :imagined }) > 0
+  misses = notebook.urgency(Slip { skill, way: :missed }) > 0
+  imagines = notebook.urgency(Slip { skill, way: :imagined }) > 0
   Line {
     symmetry: skill.label,
     found: tally.found,

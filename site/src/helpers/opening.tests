@@ -1,7 +1,7 @@
 // Helpers that open the page in a tab.
 import json
 import test_tabs { BrowserTab, open_blank_tab }
-import ../rules/skill { Skill, Slip, Weakness }
+import ../rules/skill { Skill, Way, Slip }
 import ../rules/samples { pin }
 import ./hands { store_work }
 import ../making/puzzle { Plan }
@@ -48,6 +48,6 @@ pub fn open_at(plan: Plan, marks: [Mark] = []) -> BrowserTab {
   open_with(json.fill(`{"plan": ?, "marks": ?}`, plan, marks))
 }
 
-pub fn open_near_miss(skill: Skill, slip: Slip, seed: u32) -> BrowserTab {
-  open_at(Plan(:near_miss(Weakness { skill, slip }), seed))
+pub fn open_near_miss(skill: Skill, way: Way, seed: u32) -> BrowserTab {
+  open_at(Plan(:near_miss(Slip { skill, way }), seed))
 }

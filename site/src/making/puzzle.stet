@@ -4,7 +4,7 @@ import random { Rng }
 import ../rules/near_miss { Gains, NearMiss }
 import ../rules/notebook { Lesson }
 import ../rules/pattern { Pattern }
-import ../rules/skill { Slip, Weakness, skill_for }
+import ../rules/skill { Way, Slip, skill_for }
 import ../rules/wallpaper { Wallpaper }
 import ./maker
 import ./recipe { recipes }
@@ -31,20 +31,20 @@ table gains_in(edition: u8) -> Gains {
 }
 
 // What she's shown is one of the pair, and its twin is the other.
-pub data Trick { pair: NearMiss, slip: Slip }
+pub data Trick { pair: NearMiss, way: Way }
 
 // A symmetry that she misses is there to be found, and one that she imagines only seems to be.
 pub fn Trick.shown(self) -> read Pattern {
-  if @slip == :missed { @pair.whole } else { @pair.spoiled }
+  if @way == :missed { @pair.whole } else { @pair.spoiled }
 }
 
 pub fn Trick.twin(self) -> read Pattern {
-  if @slip == :missed { @pair.spoiled } else { @pair.whole }
+  if @way == :missed { @pair.spoiled } else { @pair.whole }
 }
 
 pub proof fn tricks_go_the_right_way(trick: Trick) {
-  claim trick.pair.mark.is_right(trick.shown()) == (trick.slip == :missed)
-  claim trick.pair.mark.is_right(trick.twin()) == (trick.slip == :imagined)
+  claim trick.pair.mark.is_right(trick.shown()) == (trick.way == :missed)
+  claim trick.pair.mark.is_right(trick.twin()) == (trick.way == :imagined)
 }
 
 pub data Puzzle { design_name: Text, pattern: Pattern, trick: Trick? = none }
@@ -53,7 +53,7 @@ pub fn make(plan: Plan) -> Puzzle {
   // A near miss is for the lesson's own skill and slip, and the board gets the right one of its
   // pair.
   claim if result.trick is some(trick) {
-    plan.lesson == :near_miss(Weakness { skill: skill_for(trick.pair.mark), slip: trick.slip })
+    plan.lesson == :near_miss(Slip { skill: skill_for(trick.pair.mark), way: trick.way })
       and identical(result.pattern, trick.shown())
   }
 
@@ -65,11 +65,11 @@ pub fn make(plan: Plan) -> Puzzle {
   var rng = random.new(plan.seed)
   match plan.lesson {
     :fresh(family) => fresh(family, edit rng)
-    :near_miss(weakness) => {
+    :near_miss(slip) => {
       // The search has never been seen to give up, but she'd still get a pattern if it did.
-      found = spoiler.find(weakness.skill, edit rng, may_gain: gains_in(plan.edition))
+      found = spoiler.find(slip.skill, edit rng, may_gain: gains_in(plan.edition))
         else return fresh(:p4m, edit rng)
-      trick = Trick { pair: found.pair, slip: weakness.slip }
+      trick = Trick { pair: found.pair, way: slip.way }
       Puzzle { design_name: found.design_name, pattern: trick.shown(), trick }
     }
   }

@@ -5,7 +5,7 @@ import crc
 import ../rules/notebook { Lesson }
 import ../rules/pattern { Pattern }
 import ../rules/point { Point }
-import ../rules/skill { Skill, Slip, Weakness }
+import ../rules/skill { Skill, Way, Slip }
 import ../rules/wallpaper { Wallpaper }
 import ./puzzle { Plan, newest_edition }
 
@@ -53,7 +53,7 @@ table recorded_for_family(family: Wallpaper) -> u32 {
   :p6m  => 0xe5d4ba6b
 }
 
-table recorded_for_near_miss(skill: Skill, slip: Slip, edition: u8) -> u32 {
+table recorded_for_near_miss(skill: Skill, way: Way, edition: u8) -> u32 {
   :upright_mirror  | :missed   | _ => 0xbed906bd
   :upright_mirror  | :imagined | _ => 0x9db046cf
   :level_mirror    | :missed   | _ => 0x80cbde81
@@ -87,8 +87,8 @@ test "a saved plan for a new pattern still gives the pattern that it was saved w
 
 test "a saved plan for a near miss still gives the pair that it was saved with" {
   set_time_limit(120s)
-  (skill, slip) = (Skill.all[each(0..Skill.all.size)], each(Slip.missed, Slip.imagined))
+  (skill, way) = (Skill.all[each(0..Skill.all.size)], each(Way.missed, Way.imagined))
   edition = u8(each(1..=newest_edition))
-  expect fingerprint(:near_miss(Weakness { skill, slip }), edition)
-    == recorded_for_near_miss(skill, slip, edition)
+  expect fingerprint(:near_miss(Slip { skill, way }), edition)
+    == recorded_for_near_miss(skill, way, edition)
 }

@@ -2,22 +2,22 @@
 import ../making/puzzle { Trick }
 import ../rules/notebook { Showing }
 import ../rules/shades { Palette }
-import ../rules/skill { Skill, Slip, Weakness, skill_for }
+import ../rules/skill { Skill, Way, Slip, skill_for }
 import ../state/glazes
 import ../state/trial
 import ../state/workshop
 
 pub view TrickCard(trick: Trick) {
   live skill = skill_for(trick.pair.mark)
-  live showing = notebook.showing(Weakness { skill: @skill, slip: trick.slip }, workshop.round)
+  live showing = notebook.showing(Slip { skill: @skill, way: trick.way }, workshop.round)
   live takes_glides = workshop.counts_glides and @skill != :glide and trick.pair.takes_glides()
   live is_testing = trial.tested_mark == trick.pair.mark
 
   <div class="note trick">
-    <h3>{headline(trick.slip, @showing)}</h3>
-    <p>"{effect(trick.slip, @skill)} {difference(trick, glazes.palette)}"</p>
-    if @takes_glides { <p>{side_effect(trick.slip)}</p> }
-    if trick.slip == :imagined and @showing == :untested {
+    <h3>{headline(trick.way, @showing)}</h3>
+    <p>"{effect(trick.way, @skill)} {difference(trick, glazes.palette)}"</p>
+    if @takes_glides { <p>{side_effect(trick.way)}</p> }
+    if trick.way == :imagined and @showing == :untested {
       <p>"With no points here, the slip stays until you score on such a pattern."</p>
     }
     <div class="segmented" role="group" aria-label="Compare">
@@ -37,7 +37,7 @@ pub view TrickCard(trick: Trick) {
   </div>
 }
 
-table headline(slip: Slip, showing: Showing) -> Str {
+table headline(way: Way, showing: Showing) -> Str {
   :missed   | :slipped  => "It slipped past you again"
   :missed   | :passed   => "This time you saw it"
   :imagined | :slipped  => "You imagined it again"
@@ -45,7 +45,7 @@ table headline(slip: Slip, showing: Showing) -> Str {
   _         | :untested => "This showed nothing"
 }
 
-table effect(slip: Slip, skill: Skill) -> Text {
+table effect(way: Way, skill: Skill) -> Text {
   :missed   | :repeat => "You had missed the smallest repeat, so the circled piece creates a smaller one."
   :missed   | :glide  => "You had missed a glide, so the circled piece creates all the glides here."
   :imagined | :glide  => "You had imagined a glide, so the circled piece destroys all the glides."
@@ -53,7 +53,7 @@ table effect(slip: Slip, skill: Skill) -> Text {
   :imagined | _       => "You had imagined {skill.one}, so the circled piece destroys one."
 }
 
-table side_effect(slip: Slip) -> Str {
+table side_effect(way: Way) -> Str {
   :missed   => "It creates glides too, which the twin doesn't have."
   :imagined => "It destroys glides too, which the twin still has."
 }

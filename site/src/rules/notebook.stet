@@ -1,7 +1,7 @@
 // What the page has learned about the apprentice's eye, and what it sets her next.
 import json { Json }
 import ./round { Round }
-import ./skill { Skill, Slip, Weakness, skill_for }
+import ./skill { Skill, Way, Slip, skill_for }
 import ./wallpaper { Wallpaper }
 
 // However often she has slipped, a few good patterns are enough to clear it.
@@ -13,15 +13,14 @@ const false_sighting_weight = 3
 
 const most_near_misses_in_a_row = 2
 
-const weaknesses: List<Weakness> =
-  Slip.all.flat_map(slip => Skill.all.map(skill => Weakness { skill, slip }))
+const all_slips: List<Slip> = Way.all.flat_map(way => Skill.all.map(skill => Slip { skill, way }))
 
 // The order in which new patterns come, from the plainest symmetries to the best hidden.
 const course: List<Wallpaper> = [
   :p4m, :p4, :p6m, :pmm, :p6, :cmm, :p3m1, :pm, :p2, :p31m, :p4g, :cm, :p3, :pmg, :pgg, :p1, :pg,
 ]
 
-pub type Lesson = fresh(Wallpaper) | near_miss(Weakness)
+pub type Lesson = fresh(Wallpaper) | near_miss(Slip)
 pub Lesson is Json
 
 type Urgency = Int where 0 <= it <= most_urgent
@@ -43,7 +42,7 @@ pub type Notebook {
   tallies: Map<Skill, Tally> = Map(),
   fresh_count: u32 = 0,
   near_misses_in_a_row: u32 = 0,
-  drilled: List<Weakness> = [],
+  drilled: List<Slip> = [],
 }
 
 pub Notebook is Json
@@ -53,44 +52,44 @@ pub fn Notebook.new() -> Notebook { Notebook {} }
 pub fn Notebook.tally(self, skill: Skill) -> Tally { @tallies.get(skill) else Tally {} }
 
 // It's zero for a slip that she hasn't made, or has since got over.
-pub fn Notebook.urgency(self, weakness: Weakness) -> Int {
-  tally = @tally(weakness.skill)
-  if weakness.slip == :missed { tally.miss_urgency } else { tally.false_sighting_urgency }
+pub fn Notebook.urgency(self, slip: Slip) -> Int {
+  tally = @tally(slip.skill)
+  if slip.way == :missed { tally.miss_urgency } else { tally.false_sighting_urgency }
 }
 
 // It's greater the further back a slip's last near miss is, and greatest if it never had one.
-fn Notebook.wait(self, weakness: Weakness) -> Int { @drilled.find(weakness) else @drilled.size }
+fn Notebook.wait(self, slip: Slip) -> Int { @drilled.find(slip) else @drilled.size }
 
 // Whether she made this slip in the round.
-spec fn is_made(weakness: Weakness, round: Round) -> Bool {
-  match weakness.slip {
-    :missed => any answer in round.missed() { skill_for(answer) == weakness.skill }
+spec fn is_made(slip: Slip, round: Round) -> Bool {
+  match slip.way {
+    :missed => any answer in round.missed() { skill_for(answer) == slip.skill }
     :imagined => any attempt in round.attempts {
-      attempt.verdict == :wrong and skill_for(attempt.mark) == weakness.skill
+      attempt.verdict == :wrong and skill_for(attempt.mark) == slip.skill
     }
   }
 }
 
 // Whether the round gave her the chance to show that she's over this slip.
-spec fn is_tested(weakness: Weakness, lesson: Lesson, round: Round) -> Bool {
-  match weakness.slip {
-    :missed => any answer in round.survey.answers { skill_for(answer) == weakness.skill }
-    :imagined => lesson == :near_miss(weakness) and round.points() > 0
+spec fn is_tested(slip: Slip, lesson: Lesson, round: Round) -> Bool {
+  match slip.way {
+    :missed => any answer in round.survey.answers { skill_for(answer) == slip.skill }
+    :imagined => lesson == :near_miss(slip) and round.points() > 0
   }
 }
 
 // What her round on a near miss has shown about the slip that it was made for.
 pub type Showing = slipped | passed | untested
 
-pub fn showing(weakness: Weakness, round: Round) -> Showing {
-  claim (result == :slipped) == is_made(weakness, round)
+pub fn showing(slip: Slip, round: Round) -> Showing {
+  claim (result == :slipped) == is_made(slip, round)
   claim (result == :passed)
-    == (not is_made(weakness, round) and is_tested(weakness, :near_miss(weakness), round))
+    == (not is_made(slip, round) and is_tested(slip, :near_miss(slip), round))
 
-  slips = if weakness.slip == :missed { round.missed() } else { round.false_sightings() }
-  if slips.any(mark => skill_for(mark) == weakness.skill) { return :slipped }
-  was_tested = match weakness.slip {
-    :missed => round.survey.answers.any(answer => skill_for(answer) == weakness.skill)
+  slips = if slip.way == :missed { round.missed() } else { round.false_sightings() }
+  if slips.any(mark => skill_for(mark) == slip.skill) { return :slipped }
+  was_tested = match slip.way {
+    :missed => round.survey.answers.any(answer => skill_for(answer) == slip.skill)
     :imagined => round.points() > 0
   }
 
@@ -108,49 +107,48 @@ pub spec fn Notebook.has_learned(self, earlier: Notebook, lesson: Lesson, round:
       :fresh(_) => @fresh_count == (earlier.fresh_count + 1) % course.size
         and @near_misses_in_a_row == 0
         and @drilled == earlier.drilled
-      :near_miss(weakness) => @fresh_count == earlier.fresh_count
+      :near_miss(slip) => @fresh_count == earlier.fresh_count
         and @near_misses_in_a_row == capped(earlier.near_misses_in_a_row + 1)
-        and @has_sent_back(earlier, weakness)
+        and @has_sent_back(earlier, slip)
     }
 }
 
 // This slip has now waited less than any other, and the rest have kept their order.
-spec fn Notebook.has_sent_back(self, earlier: Notebook, weakness: Weakness) -> Bool {
-  (every other: Weakness { other == weakness or @wait(other) > @wait(weakness) })
-    and every one: Weakness {
-      every other: Weakness {
-        if one != weakness and other != weakness {
-          (@wait(one) < @wait(other)) == (earlier.wait(one) < earlier.wait(other))
-        }
+spec fn Notebook.has_sent_back(self, earlier: Notebook, slip: Slip) -> Bool {
+  (every other: Slip { other == slip or @wait(other) > @wait(slip) }) and every one: Slip {
+    every other: Slip {
+      if one != slip and other != slip {
+        (@wait(one) < @wait(other)) == (earlier.wait(one) < earlier.wait(other))
       }
     }
+  }
 }
 
 pub fn Notebook.learn(edit self, lesson: Lesson, round: Round) {
   claim @has_learned(old self, lesson, round)
 
   // A slip never goes unnoticed, and she's never blamed for one that she didn't make.
-  claim every weakness: Weakness {
-    if is_made(weakness, round) {
-      @urgency(weakness) > 0
+  claim every slip: Slip {
+    if is_made(slip, round) {
+      @urgency(slip) > 0
     } else {
-      @urgency(weakness) <= (old self).urgency(weakness)
+      @urgency(slip) <= (old self).urgency(slip)
     }
   }
 
   // A near miss does to its slip what she's told that it has.
-  claim if lesson is :near_miss(weakness) and (old self).urgency(weakness) > 0 {
-    match showing(weakness, round) {
-      :passed => @urgency(weakness) < (old self).urgency(weakness)
-      :untested => @urgency(weakness) == (old self).urgency(weakness)
-      :slipped => @urgency(weakness) >= (old self).urgency(weakness)
+  claim if lesson is :near_miss(slip) and (old self).urgency(slip) > 0 {
+    match showing(slip, round) {
+      :passed => @urgency(slip) < (old self).urgency(slip)
+      :untested => @urgency(slip) == (old self).urgency(slip)
+      :slipped => @urgency(slip) >= (old self).urgency(slip)
     }
   }
 
   @count(lesson, round)
-  if lesson is :near_miss(weakness) {
+  if lesson is :near_miss(slip) {
     @near_misses_in_a_row = @near_misses_in_a_row.saturating_add(1)
-    @send_back(weakness)
+    @send_back(slip)
   } else {
     @fresh_count = u32((Int(@fresh_count) + 1) % course.size)
     @near_misses_in_a_row = 0
@@ -167,19 +165,19 @@ fn Notebook.count(edit self, lesson: Lesson, round: Round) {
   for skill in Skill.all { @tallies[skill] = @tally(skill).after(skill, lesson, round) }
 }
 
-fn Notebook.send_back(edit self, weakness: Weakness) {
-  claim @has_sent_back(old self, weakness)
+fn Notebook.send_back(edit self, slip: Slip) {
+  claim @has_sent_back(old self, slip)
   claim identical(self, Notebook { ..old self, drilled: @drilled })
 
-  if @drilled.find(weakness) is some(place) { _ = @drilled.remove(place) }
-  @drilled.insert(0, weakness)
+  if @drilled.find(slip) is some(place) { _ = @drilled.remove(place) }
+  @drilled.insert(0, slip)
 }
 
 spec fn capped(count: Int) -> Int { min(count, u32.max_value()) }
 
 fn Tally.after(self, skill: Skill, lesson: Lesson, round: Round) -> Tally {
-  spec miss = Weakness { skill, slip: :missed }
-  spec sighting = Weakness { skill, slip: :imagined }
+  spec miss = Slip { skill, way: :missed }
+  spec sighting = Slip { skill, way: :imagined }
   spec answer_count = round.survey.answers.count(answer => skill_for(answer) == skill)
   spec miss_count = round.missed().count(answer => skill_for(answer) == skill)
   spec sighting_count = round.false_sightings().count(mark => skill_for(mark) == skill)
@@ -213,7 +211,7 @@ fn Tally.after(self, skill: Skill, lesson: Lesson, round: Round) -> Tally {
   imagined = round.false_sightings().count(mark => skill_for(mark) == skill)
 
   // Walking past a trap shows nothing unless she was looking.
-  was_tempted = lesson == :near_miss(Weakness { skill, slip: :imagined }) and round.points() > 0
+  was_tempted = lesson == :near_miss(Slip { skill, way: :imagined }) and round.points() > 0
   Tally {
     found: @found.saturating_add(u32(present - missed)),
     missed: @missed.saturating_add(u32(missed)),
@@ -237,16 +235,16 @@ pub fn Notebook.next_lesson(self) -> Lesson {
   // A near miss is always for a slip that she has made, and no other such slip comes before it.
   claim if result is :near_miss(chosen) {
     @urgency(chosen) > 0
-      and every other: Weakness { @urgency(other) == 0 or not @comes_before(other, chosen) }
+      and every other: Slip { @urgency(other) == 0 or not @comes_before(other, chosen) }
   }
 
   // She gets a new pattern exactly when there's nothing to work on, or she's due a change.
   claim (result is :fresh(_))
-    == (@near_misses_in_a_row >= 2 or every weakness: Weakness { @urgency(weakness) == 0 })
+    == (@near_misses_in_a_row >= 2 or every slip: Slip { @urgency(slip) == 0 })
 
   if @near_misses_in_a_row < most_near_misses_in_a_row {
-    slips = weaknesses.filter(weakness => @urgency(weakness) > 0)
-    if slips.min_by(weakness => @rank(weakness)) is some(chosen) {
+    slips = all_slips.filter(slip => @urgency(slip) > 0)
+    if slips.min_by(slip => @rank(slip)) is some(chosen) {
       prove every other in slips { not @comes_before(other, chosen) }
       return :near_miss(chosen)
     }
@@ -257,31 +255,31 @@ pub fn Notebook.next_lesson(self) -> Lesson {
 
 // The first near miss after a new pattern goes by urgency and then waiting, and the second by
 // waiting and then urgency. The lowest rank comes first.
-fn Notebook.rank(self, weakness: Weakness) -> (Int, Int, Bool, Int) {
-  (urgency, wait) = (@urgency(weakness), @wait(weakness))
+fn Notebook.rank(self, slip: Slip) -> (Int, Int, Bool, Int) {
+  (urgency, wait) = (@urgency(slip), @wait(slip))
   (first, second) = if @near_misses_in_a_row == 0 { (urgency, wait) } else { (wait, urgency) }
-  (-first, -second, weakness.slip == :missed, Int(weakness.skill))
+  (-first, -second, slip.way == :missed, Int(slip.skill))
 }
 
 // Rule 4's order, which `rank` has to follow.
-spec fn Notebook.comes_before(self, one: Weakness, other: Weakness) -> Bool {
+spec fn Notebook.comes_before(self, one: Slip, other: Slip) -> Bool {
   if @urgency(one) != @urgency(other)
       and (@near_misses_in_a_row == 0 or @wait(one) == @wait(other)) {
     return @urgency(one) > @urgency(other)
   }
 
   if @wait(one) != @wait(other) { return @wait(one) > @wait(other) }
-  if one.slip != other.slip { one.slip == :imagined } else { Int(one.skill) < Int(other.skill) }
+  if one.way != other.way { one.way == :imagined } else { Int(one.skill) < Int(other.skill) }
 }
 
-spec fn Notebook.is_ahead(self, other: Weakness, weakness: Weakness) -> Bool {
-  other != weakness and @wait(other) >= @wait(weakness)
+spec fn Notebook.is_ahead(self, other: Slip, slip: Slip) -> Bool {
+  other != slip and @wait(other) >= @wait(slip)
 }
 
 // The most patterns that it can take to reach this slip's near miss. Every third is a second near
 // miss in a row, and goes to this slip or to one that has waited as long.
-spec fn Notebook.patterns_until(self, weakness: Weakness) -> Int {
-  3 * weaknesses.count(other => @is_ahead(other, weakness)) + match @near_misses_in_a_row {
+spec fn Notebook.patterns_until(self, slip: Slip) -> Int {
+  3 * all_slips.count(other => @is_ahead(other, slip)) + match @near_misses_in_a_row {
     0 => 2
     1 => 1
     else => 3
@@ -289,52 +287,52 @@ spec fn Notebook.patterns_until(self, weakness: Weakness) -> Int {
 }
 
 proof fn each_pattern_brings_it_nearer(
-  weakness: Weakness,
+  slip: Slip,
   earlier: Notebook,
   later: Notebook,
   round: Round,
 ) {
-  require earlier.urgency(weakness) > 0 and earlier.next_lesson() != :near_miss(weakness)
+  require earlier.urgency(slip) > 0 and earlier.next_lesson() != :near_miss(slip)
   require later.has_learned(earlier, earlier.next_lesson(), round)
-  claim later.patterns_until(weakness) < earlier.patterns_until(weakness)
+  claim later.patterns_until(slip) < earlier.patterns_until(slip)
 
   // The slip that's chosen is no longer ahead of this one, and no other changes sides.
   if earlier.next_lesson() is :near_miss(chosen) {
-    at = weaknesses.find(chosen) else 0
+    at = all_slips.find(chosen) else 0
     count_differs_at(
-      weaknesses,
+      all_slips,
       at,
-      other => later.is_ahead(other, weakness),
-      other => earlier.is_ahead(other, weakness),
+      other => later.is_ahead(other, slip),
+      other => earlier.is_ahead(other, slip),
     )
   }
 }
 
 // These are her notebooks before and after each of some rounds, none of which begins clear of the
 // slip.
-spec fn lasts(weakness: Weakness, notebooks: [Notebook], rounds: [Round]) -> Bool {
+spec fn lasts(slip: Slip, notebooks: [Notebook], rounds: [Round]) -> Bool {
   notebooks.size == rounds.size + 1 and every i in 0..rounds.size {
-    notebooks[i].urgency(weakness) > 0
+    notebooks[i].urgency(slip) > 0
       and notebooks[i + 1].has_learned(notebooks[i], notebooks[i].next_lesson(), rounds[i])
   }
 }
 
-proof fn comes_in_time(weakness: Weakness, notebooks: [Notebook], rounds: [Round], from: Int) {
-  require lasts(weakness, notebooks, rounds) and 0 <= from <= rounds.size
-  require notebooks[from].patterns_until(weakness) <= rounds.size - from
-  claim any i in 0..rounds.size { notebooks[i].next_lesson() == :near_miss(weakness) }
+proof fn comes_in_time(slip: Slip, notebooks: [Notebook], rounds: [Round], from: Int) {
+  require lasts(slip, notebooks, rounds) and 0 <= from <= rounds.size
+  require notebooks[from].patterns_until(slip) <= rounds.size - from
+  claim any i in 0..rounds.size { notebooks[i].next_lesson() == :near_miss(slip) }
   decreases rounds.size - from
 
-  if notebooks[from].next_lesson() != :near_miss(weakness) {
-    each_pattern_brings_it_nearer(weakness, notebooks[from], notebooks[from + 1], rounds[from])
-    comes_in_time(weakness, notebooks, rounds, from + 1)
+  if notebooks[from].next_lesson() != :near_miss(slip) {
+    each_pattern_brings_it_nearer(slip, notebooks[from], notebooks[from + 1], rounds[from])
+    comes_in_time(slip, notebooks, rounds, from + 1)
   }
 }
 
 // However she does on each of 60 patterns in a row, a slip that she still has gets one of them.
-pub proof fn no_slip_is_shut_out(weakness: Weakness, notebooks: [Notebook], rounds: [Round]) {
-  require rounds.size == 60 and lasts(weakness, notebooks, rounds)
-  claim any i in 0..rounds.size { notebooks[i].next_lesson() == :near_miss(weakness) }
+pub proof fn no_slip_is_shut_out(slip: Slip, notebooks: [Notebook], rounds: [Round]) {
+  require rounds.size == 60 and lasts(slip, notebooks, rounds)
+  claim any i in 0..rounds.size { notebooks[i].next_lesson() == :near_miss(slip) }
 
-  comes_in_time(weakness, notebooks, rounds, 0)
+  comes_in_time(slip, notebooks, rounds, 0)
 }

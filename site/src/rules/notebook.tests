@@ -5,8 +5,8 @@ import ./survey { Survey }
 
 const first_lesson = Lesson.fresh(:p4m)
 const false_quarter = Mark.turn(pin(1, 1), :quarter)
-const quarter_trap = Lesson.near_miss(Weakness { skill: :quarter_turn, slip: :imagined })
-const diagonal_drill = Lesson.near_miss(Weakness { skill: :diagonal_mirror, slip: :missed })
+const quarter_trap = Lesson.near_miss(Slip { skill: :quarter_turn, way: :imagined })
+const diagonal_drill = Lesson.near_miss(Slip { skill: :diagonal_mirror, way: :missed })
 
 // A round in which she finds everything but some skills, and makes some other marks too.
 fn played(survey: Survey, skipping: [Skill] = [], also: [Mark] = []) -> Round {
@@ -52,7 +52,7 @@ test "a false sighting isn't cleared by an ordinary pattern, or by skipping its 
   expect notebook.tally(:quarter_turn).false_sighting_urgency == 3
 
   // What she missed there has waited longer, but the trap is first again after a new pattern.
-  expect notebook.next_lesson() == :near_miss(Weakness { skill: :upright_mirror, slip: :missed })
+  expect notebook.next_lesson() == :near_miss(Slip { skill: :upright_mirror, way: :missed })
   notebook.learn(first_lesson, played(Survey(checkerboard())))
   expect notebook.next_lesson() == quarter_trap
 }
@@ -64,7 +64,7 @@ test "settling for a half turn counts as missing the quarter" {
     first_lesson,
     played(Survey(checkerboard()), skipping: [:quarter_turn], also: halves),
   )
-  expect notebook.next_lesson() == :near_miss(Weakness { skill: :quarter_turn, slip: :missed })
+  expect notebook.next_lesson() == :near_miss(Slip { skill: :quarter_turn, way: :missed })
 }
 
 test "glides in any direction are one kind, whose slips arise and clear like the others" {
@@ -74,8 +74,8 @@ test "glides in any direction are one kind, whose slips arise and clear like the
   notebook.learn(first_lesson, played(board, skipping: [:glide], also: false_glides))
   expect notebook.tally(:glide)
     == Tally { missed: 2, imagined: 2, miss_urgency: 2, false_sighting_urgency: 3 }
-  for (slip, survey) in [(Slip.imagined, Survey(stripes())), (Slip.missed, board)] {
-    expect notebook.next_lesson() == :near_miss(Weakness { skill: :glide, slip })
+  for (way, survey) in [(Way.imagined, Survey(stripes())), (Way.missed, board)] {
+    expect notebook.next_lesson() == :near_miss(Slip { skill: :glide, way })
     notebook.learn(notebook.next_lesson(), played(survey))
   }
 
@@ -95,16 +95,16 @@ test "someone who keeps slipping still gets a new pattern every third time" {
 }
 
 test "a slip that she keeps making takes more than one good pattern to clear, but only a few" {
-  (slip, times_made, times_needed) = each(
-    (Slip.missed, 1, 1),
-    (Slip.missed, 2, 2),
-    (Slip.missed, 9, 3),
-    (Slip.imagined, 1, 1),
-    (Slip.imagined, 2, 2),
-    (Slip.imagined, 9, 2),
+  (way, times_made, times_needed) = each(
+    (Way.missed, 1, 1),
+    (Way.missed, 2, 2),
+    (Way.missed, 9, 3),
+    (Way.imagined, 1, 1),
+    (Way.imagined, 2, 2),
+    (Way.imagined, 9, 2),
   )
 
-  weakness = Weakness { skill: :quarter_turn, slip }
+  slip = Slip { skill: :quarter_turn, way }
   board = Survey(checkerboard())
   var notebook = Notebook()
   for _ in 0..times_made {
@@ -112,11 +112,11 @@ test "a slip that she keeps making takes more than one good pattern to clear, bu
   }
 
   for _ in 0..times_needed {
-    expect notebook.urgency(weakness) > 0
-    notebook.learn(:near_miss(weakness), played(board))
+    expect notebook.urgency(slip) > 0
+    notebook.learn(:near_miss(slip), played(board))
   }
 
-  expect notebook.urgency(weakness) == 0
+  expect notebook.urgency(slip) == 0
 }
 
 // There's one of each kind, and none fits the checkerboard.
@@ -138,10 +138,8 @@ expect played(Survey(checkerboard()), also: false_marks).false_sightings().map(s
 
 // Rule 4 as the README words it, from all the lessons that she has had.
 fn lesson_by_the_rule(notebook: Notebook, history: [Lesson]) -> Lesson {
-  var slips = List<Weakness>()
-  for slip in [Slip.imagined, Slip.missed] {
-    slips += Skill.all.map(skill => Weakness { skill, slip })
-  }
+  var slips = List<Slip>()
+  for way in [Way.imagined, Way.missed] { slips += Skill.all.map(skill => Slip { skill, way }) }
 
   slips.retain(slip => notebook.urgency(slip) > 0)
   in_a_row = history.reversed().find_where(lesson => lesson is :fresh(_)) else 0
@@ -173,15 +171,15 @@ test "whatever her habits, each lesson follows rule 4, and no slip waits for 60 
     ),
   )
 
-  var notebook = Notebook(), history = List<Lesson>(), waits = Map<Weakness, Int>()
+  var notebook = Notebook(), history = List<Lesson>(), waits = Map<Slip, Int>()
   for _ in 0..100 {
     lesson = notebook.next_lesson()
     expect lesson == lesson_by_the_rule(notebook, history)
     for skill in Skill.all {
-      for slip in Slip.all {
-        weakness = Weakness { skill, slip }
-        is_waiting = notebook.urgency(weakness) > 0 and lesson != :near_miss(weakness)
-        waits[weakness] = if is_waiting { (waits.get(weakness) else 0) + 1 } else { 0 }
+      for way in Way.all {
+        slip = Slip { skill, way }
+        is_waiting = notebook.urgency(slip) > 0 and lesson != :near_miss(slip)
+        waits[slip] = if is_waiting { (waits.get(slip) else 0) + 1 } else { 0 }
       }
     }
 

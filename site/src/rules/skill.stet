@@ -15,13 +15,14 @@ pub table Skill   | label: Str        | one: Str {
   glide           | "Glide"           | "a glide"
 }
 
-pub type Slip = missed | imagined
+pub type Way = missed | imagined
 
-pub data Weakness { skill: Skill, slip: Slip }
+// A slip is one kind of symmetry, got wrong in one way.
+pub data Slip { skill: Skill, way: Way }
 
 pub Skill is Json
-pub Slip is Json
-pub Weakness is Json
+pub Way is Json
+pub Slip is Json { way as "slip" }
 
 pub table skill_for(mark: Mark) -> Skill {
   :mirror(_, :upright)           => :upright_mirror

@@ -1,7 +1,7 @@
 import ../making/puzzle
 import ../rules/notebook { Tally }
 import ../rules/samples { pin }
-import ../rules/skill { Skill, Weakness }
+import ../rules/skill { Skill, Slip }
 
 const first = Progress().plan
 const upright = Mark.mirror(pin(0, 0), :upright)
@@ -31,8 +31,7 @@ test "the sample book keeps her best work in a family" {
 }
 
 test "saved counts that can't go any higher don't stop her finishing a pattern" {
-  plan =
-    each(first, Plan { lesson: :near_miss(Weakness { skill: :repeat, slip: :missed }), seed: 1 })
+  plan = each(first, Plan { lesson: :near_miss(Slip { skill: :repeat, way: :missed }), seed: 1 })
 
   most = u32.max_value()
   tallies = Map.of(Skill.all, skill => (skill, Tally { found: most, missed: most, imagined: most }))
@@ -62,6 +61,20 @@ test "a near miss for an imagined slanted mirror doesn't have another in its pla
 
   progress.finish(first, survey)
   progress.move_on(each(6, 13, 57))
-  expect progress.plan.lesson == :near_miss(Weakness { skill: :slanted_mirror, slip: :imagined })
+  expect progress.plan.lesson == :near_miss(Slip { skill: :slanted_mirror, way: :imagined })
   expect survey_for(progress.plan).answers.filter(answer => answer is :mirror(..)) == []
+}
+
+test "work is saved in the words that earlier pages wrote, and still read" {
+  slip = `{"skill":"repeat","slip":"missed"}`
+  plan = `{"lesson":{"near_miss":` + slip + `},"seed":1,"edition":3}`
+  tally = `{"found":1,"missed":2,"imagined":3,"miss_urgency":4,"false_sighting_urgency":6}`
+  tallies = `"tallies":[["repeat",` + tally + `]]`
+  notebook = "\{{tallies}," + `"fresh_count":1,"near_misses_in_a_row":1,"drilled":[` + slip + "]}"
+  rest = `"number":3,"marks":[],"is_finished":false,"notebook":` + notebook + `,"samples":[]`
+  saved = `{"plan":` + plan + "," + rest + "}"
+
+  progress = json.decode<Progress>(saved)
+  expect progress.plan.lesson == :near_miss(Slip { skill: :repeat, way: :missed })
+  expect json.encode(progress) == saved
 }
