@@ -2,15 +2,15 @@
 import icons { Icon }
 import widgets/dialog
 import widgets/shortcuts
-import ./state/display
-import ./state/trial
 import ./board/board { Board }
 import ./dialogs/glazes_dialog { GlazesDialog }
 import ./dialogs/help_dialog { HelpDialog }
 import ./dialogs/notebook_dialog { NotebookDialog }
 import ./panel/panel { Panel }
 import ./state/commands { Action }
+import ./state/display
 import ./state/hand
+import ./state/trial
 import ./state/workshop
 
 type Leaf = notebook | glazes | help

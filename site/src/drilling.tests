@@ -5,8 +5,8 @@ import ./helpers/eyes { saved_progress, saved_text }
 import ./helpers/hands { finish_unmarked, start_over, store_work }
 import ./helpers/opening { open_page, open_with }
 import ./making/puzzle
+import ./rules/lesson { Lesson }
 import ./rules/mark { Mark }
-import ./rules/notebook { Lesson }
 import ./rules/samples { pin }
 import ./rules/skill { Skill, Slip, skill_for }
 import ./rules/survey { Survey }

@@ -6,11 +6,11 @@ import ./helpers/opening { first_plan, open_at, open_near_miss, open_page }
 import ./helpers/parts
 import ./making/puzzle { Plan }
 import ./rules/mark { Mark }
-import ./rules/notebook { Tally }
 import ./rules/samples { pin }
 import ./rules/shades { Shade }
 import ./rules/skill { Skill, Way, Slip }
 import ./rules/survey { Survey }
+import ./rules/tally { Tally }
 
 with test_tabs
 

@@ -1,12 +1,12 @@
 // What comes back from the browser's storage, after a reload or from another tab.
 import test_tabs { css }
+import ./board/drawing { whole_board }
 import ./helpers/eyes { points }
 import ./helpers/hands { click_at, drag, finish_unmarked, press_each, store_work }
 import ./helpers/opening { first_plan_before_glides, middle_mirror, open_at, open_page, open_with }
 import ./helpers/parts
-import ./board/drawing { whole_board }
 import ./making/puzzle { Plan }
-import ./rules/notebook { Lesson }
+import ./rules/lesson { Lesson }
 import ./rules/shades { usual_shade }
 import ./rules/skill { Skill, Slip }
 import ./rules/wallpaper { Wallpaper }

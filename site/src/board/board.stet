@@ -1,6 +1,6 @@
 // The wall of tiles that she works on.
-import ../state/display
 import ../making/vector { Vector }
+import ../state/display
 import ../state/hand
 import ../state/trial
 import ../state/workshop

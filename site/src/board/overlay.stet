@@ -1,8 +1,8 @@
 // What's drawn over the tiles: the pins, her marks, and the one that she's making.
-import ../state/display
 import ../making/vector { on_wall }
 import ../rules/mark { Mark }
 import ../rules/near_miss { NearMiss }
+import ../state/display
 import ../state/hand
 import ../state/trial
 import ../state/workshop

@@ -1,12 +1,12 @@
 // Helpers that work the board as a person does. Places are in cells from its middle.
 import test_tabs { BrowserTab }
-import ./parts
 import ../making/vector { Vector, on_wall, polar }
 import ../panel/tools
 import ../panel/wording
 import ../rules/grid { Grid }
 import ../rules/mark { Mark }
 import ../rules/shades { Shade }
+import ./parts
 
 pub fn point_at(tab: BrowserTab, x: F64, y: F64) { tab.point_at(parts.wall, 200.0 * x, 200.0 * y) }
 

@@ -1,11 +1,11 @@
 // Helpers that open the page in a tab.
 import json
 import test_tabs { BrowserTab, open_blank_tab }
-import ../rules/skill { Skill, Way, Slip }
-import ../rules/samples { pin }
-import ./hands { store_work }
 import ../making/puzzle { Plan }
 import ../rules/mark { Mark }
+import ../rules/samples { pin }
+import ../rules/skill { Skill, Way, Slip }
+import ./hands { store_work }
 
 // A first visit's pattern is a checkerboard of two rosettes, one cell apart, with one in the
 // middle. Its mirrors all pass through rosettes, and the octagons between them have only half

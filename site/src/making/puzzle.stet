@@ -1,8 +1,8 @@
 // The pattern for a lesson. A plan always gives the same one, so only plans need saving.
 import json { Json }
 import random { Rng }
+import ../rules/lesson { Lesson }
 import ../rules/near_miss { Gains, NearMiss }
-import ../rules/notebook { Lesson }
 import ../rules/pattern { Pattern }
 import ../rules/skill { Way, Slip, skill_for }
 import ../rules/wallpaper { Wallpaper }

@@ -2,7 +2,7 @@
 // these fails, the change would put people's saved marks and swatches on other patterns. Don't
 // update the fingerprint. Begin a new edition, and keep the old way for the plans before it.
 import crc
-import ../rules/notebook { Lesson }
+import ../rules/lesson { Lesson }
 import ../rules/pattern { Pattern }
 import ../rules/point { Point }
 import ../rules/skill { Skill, Way, Slip }

@@ -1,6 +1,7 @@
 // The column beside the board.
 import icons { Icon }
 import widgets/dialog
+import ../rules/choosing { next_lesson }
 import ../rules/wallpaper
 import ../state/trial
 import ../state/workshop
@@ -141,7 +142,7 @@ fn finish() {
 }
 
 view NextFooter() {
-  live is_near_miss = workshop.notebook.next_lesson() is :near_miss(_)
+  live is_near_miss = next_lesson(workshop.notebook) is :near_miss(_)
 
   <footer>
     <p class="hint">

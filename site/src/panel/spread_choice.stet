@@ -1,6 +1,6 @@
 // Once she has finished and the tools have gone, this chooses which of her marks spread.
-import ../state/display
 import ../board/spread { Spread }
+import ../state/display
 import ../state/hand
 import ../state/workshop
 

@@ -1,15 +1,15 @@
 // The card that gives away a near miss, once she has finished it.
 import ../making/puzzle { Trick }
-import ../rules/notebook { Showing }
 import ../rules/shades { Palette }
 import ../rules/skill { Skill, Way, Slip, skill_for }
+import ../rules/tally { Showing }
 import ../state/glazes
 import ../state/trial
 import ../state/workshop
 
 pub view TrickCard(trick: Trick) {
   live skill = skill_for(trick.pair.mark)
-  live showing = notebook.showing(Slip { skill: @skill, way: trick.way }, workshop.round)
+  live showing = tally.showing(Slip { skill: @skill, way: trick.way }, workshop.round)
   live takes_glides = workshop.counts_glides and @skill != :glide and trick.pair.takes_glides()
   live is_testing = trial.tested_mark == trick.pair.mark
 

@@ -1,9 +1,9 @@
 import ./grid { Slope, Turn }
 import ./mark { Patch }
 import ./pattern { Pattern }
+import ./piece { Glaze }
 import ./point { origin, point }
 import ./samples { checkerboard, pin, plain, squares, stripes }
-import ./piece { Glaze }
 
 fn outcome(edit round: Round, mark: Mark) -> (Verdict, Int) {
   attempt = round.submit(mark)

@@ -1,6 +1,7 @@
 // What's kept in the browser. The pattern and the verdicts are worked out again from this.
 import json { Json }
 import ../making/puzzle { Plan, newest_edition }
+import ../rules/choosing { next_lesson }
 import ../rules/mark { Mark }
 import ../rules/notebook { Notebook }
 import ../rules/point { Point, cell }
@@ -103,7 +104,7 @@ pub fn Progress.move_on(edit self, seed: u32) {
   // Whatever was saved, a finished pattern leads to a clean board with the notebook's next lesson.
   claim never panics
   claim if old @is_finished {
-    @plan == Plan { lesson: @notebook.next_lesson(), seed, edition: newest_edition }
+    @plan == Plan { lesson: next_lesson(@notebook), seed, edition: newest_edition }
       and @plan.counts_glides()
       and @marks.is_empty()
       and not @is_finished
@@ -114,7 +115,7 @@ pub fn Progress.move_on(edit self, seed: u32) {
   claim identical(@notebook, old @notebook) and identical(@samples, old @samples)
 
   if not @is_finished { return }
-  @plan = Plan(@notebook.next_lesson(), seed)
+  @plan = Plan(next_lesson(@notebook), seed)
   @number = @number.saturating_add(1)
   @marks.clear()
   @is_finished = false

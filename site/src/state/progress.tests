@@ -1,7 +1,7 @@
 import ../making/puzzle
-import ../rules/notebook { Tally }
 import ../rules/samples { pin }
 import ../rules/skill { Skill, Slip }
+import ../rules/tally { Tally }
 
 const first = Progress().plan
 const upright = Mark.mirror(pin(0, 0), :upright)
