@@ -49,14 +49,26 @@ pub fn showing(slip: Slip, round: Round) -> Showing {
   claim (result == :passed)
     == (not is_made(slip, round) and is_tested(slip, :near_miss(slip), round))
 
-  slips = if slip.way == :missed { round.missed() } else { round.false_sightings() }
-  if slips.any(mark => skill_for(mark) == slip.skill) { return :slipped }
-  was_tested = match slip.way {
-    :missed => round.survey.answers.any(answer => skill_for(answer) == slip.skill)
-    :imagined => round.points() > 0
-  }
+  if times_made(slip, round) > 0 { return :slipped }
+  if was_tested(slip, :near_miss(slip), round) { :passed } else { :untested }
+}
 
-  if was_tested { :passed } else { :untested }
+// The answers of its kind that she missed, or the false claims of its kind that she made.
+fn times_made(slip: Slip, round: Round) -> Int {
+  marks = if slip.way == :missed { round.missed() } else { round.false_sightings() }
+  marks.count(mark => skill_for(mark) == slip.skill)
+}
+
+// The claims check this against `is_tested`, so the two are kept apart.
+fn was_tested(slip: Slip, lesson: Lesson, round: Round) -> Bool {
+  if slip.way == :missed { return answers_of(slip.skill, round) > 0 }
+
+  // Walking past a trap shows nothing unless she was looking.
+  lesson == :near_miss(slip) and round.points() > 0
+}
+
+fn answers_of(skill: Skill, round: Round) -> Int {
+  round.survey.answers.count(answer => skill_for(answer) == skill)
 }
 
 pub spec fn capped(count: Int) -> Int { min(count, u32.max_value()) }
@@ -92,27 +104,28 @@ pub fn Tally.after(self, skill: Skill, lesson: Lesson, round: Round) -> Tally {
       @false_sighting_urgency
     }
 
-  present = round.survey.answers.count(answer => skill_for(answer) == skill)
-  missed = round.missed().count(answer => skill_for(answer) == skill)
-  imagined = round.false_sightings().count(mark => skill_for(mark) == skill)
-
-  // Walking past a trap shows nothing unless she was looking.
-  was_tempted = lesson == :near_miss(Slip { skill, way: :imagined }) and round.points() > 0
+  (missing, imagining) = (Slip { skill, way: :missed }, Slip { skill, way: :imagined })
+  (missed, imagined) = (times_made(missing, round), times_made(imagining, round))
   Tally {
-    found: @found.saturating_add(u32(present - missed)),
+    found: @found.saturating_add(u32(answers_of(skill, round) - missed)),
     missed: @missed.saturating_add(u32(missed)),
     imagined: @imagined.saturating_add(u32(imagined)),
-    miss_urgency: adjust(@miss_urgency, miss_weight, missed > 0, present > 0),
+    miss_urgency: adjust(
+      @miss_urgency,
+      miss_weight,
+      missed > 0,
+      was_tested(missing, lesson, round),
+    ),
     false_sighting_urgency: adjust(
       @false_sighting_urgency,
       false_sighting_weight,
       imagined > 0,
-      was_tempted,
+      was_tested(imagining, lesson, round),
     ),
   }
 }
 
-fn adjust(urgency: Urgency, weight: Int, has_slipped: Bool, was_tested: Bool) -> Urgency {
+fn adjust(urgency: Urgency, weight: Int, has_slipped: Bool, had_test: Bool) -> Urgency {
   if has_slipped { return min(urgency + weight, most_urgent) }
-  if was_tested { max(urgency - weight, 0) } else { urgency }
+  if had_test { max(urgency - weight, 0) } else { urgency }
 }
