@@ -86,15 +86,10 @@ pub spec fn Mark.is_true_of(self, pattern: Pattern) -> Bool {
   }
 }
 
-// The pattern's own pieces decide this, and so a symmetry that nobody planned is as good as any.
 pub fn Mark.is_right(self, pattern: Pattern) -> Bool {
+  // A mark is right exactly when it carries every piece onto one of the same shape and color. Only
+  // the pieces decide that, so a symmetry that arose by accident is accepted too.
   claim result == @is_true_of(pattern)
-  claim result
-    == (@motions(pattern.grid) is some(motions) and every motion in motions {
-      every spot: Point {
-        if pattern.carries(motion, spot) returns is_carried { is_carried }
-      }
-    })
 
   motions = @motions(pattern.grid) else return false
   motions.all(motion => pattern.fits(motion))

@@ -63,9 +63,6 @@ pub fn Pattern.carries(self, motion: Motion, spot: Point) -> Bool {
 // Whether the motion is a symmetry. Looking at one block settles it for the whole wall.
 pub fn Pattern.fits(self, motion: Motion) -> Bool {
   claim result == @has_symmetry(motion.facing, at(motion.shift))
-  claim result == every spot: Point {
-    if @carries(motion, spot) returns is_carried { is_carried }
-  }
 
   proof blocks.one_block_settles_it(self, motion.facing, at(motion.shift))
   @pieces.all((spot, _) => @carries(motion, spot))

@@ -16,6 +16,7 @@ pub data Attempt { mark: Mark, verdict: Verdict, points: Int = 0 }
 
 pub type Round { pub readonly survey: Survey, pub readonly attempts: List<Attempt> }
   claim every attempt in @attempts { attempt.points >= 0 }
+  // A mark that's false, needless or old news earns nothing.
   claim every attempt in @attempts { attempt.verdict is :found | :partial or attempt.points == 0 }
   claim every attempt in @attempts {
     (attempt.verdict != :wrong) == attempt.mark.is_true_of(@survey.pattern)
@@ -45,19 +46,15 @@ pub fn Round.submit(edit self, mark: Mark) -> Attempt {
   claim @attempts == old @attempts + [result] and result.mark == mark
   claim identical(@survey, old @survey)
   claim (result.verdict != :wrong) == mark.is_right(@survey.pattern)
-  claim if result.verdict == :wrong { result.points == 0 }
 
-  // A glide along a true mirror earns nothing.
+  // A right glide is needless exactly when it's along a true mirror.
   claim (result.verdict == :needless)
     == (mark.is_true_of(@survey.pattern) and mark.is_along_mirror(@survey.pattern))
 
-  // Another right mark is old news exactly when an earlier one has said all of it, and then earns
-  // nothing.
+  // Another right mark is old news exactly when an earlier one has said all of it.
   claim if result.verdict is not :wrong | :needless {
     (result.verdict == :known) == is_said(mark, old @attempts, @survey.pattern)
   }
-
-  claim if result.verdict is :known | :needless { result.points == 0 }
 
   // Any other right mark is a find exactly when it says all of an answer.
   claim if result.verdict is :found | :partial {

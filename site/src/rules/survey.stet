@@ -22,11 +22,6 @@ pub type Survey {
 }
   // No slide that fits the pattern is left out, whether it was planned or not.
   claim symmetries.are_slides_of(@pattern, @slides)
-  claim every shift: Point {
-    if @pattern.fits(Motion { shift }) returns true {
-      @pattern.pieces.is_empty() or @slides.has(@pattern.grid.wrap(shift))
-    }
-  }
   // Every answer is right, and is on a pin.
   claim are_right(@answers, @pattern)
   // No two are the same find.

@@ -35,13 +35,6 @@ pub spec fn are_shifts_of(pattern: Pattern, facing: Facing, listed: [Point]) -> 
 // The shifts within one block that fit after this facing. A symmetry has to carry the first piece
 // onto some piece, so only those shifts need trying.
 pub fn shifts(pattern: Pattern, facing: Facing) -> List<Point> {
-  claim every shift in result { pattern.has_symmetry(facing, at(shift)) }
-  claim every shift: Point {
-    if pattern.has_symmetry(facing, at(shift)) and pattern.grid.wrap(shift) == shift {
-      pattern.pieces.is_empty() or result.has(shift)
-    }
-  }
-
   claim pattern.pieces.is_empty() or are_shifts_of(pattern, facing, result)
 
   spots = pattern.pieces.keys()

@@ -61,16 +61,10 @@ pub fn Progress.finish(edit self, plan: Plan, survey: Survey) {
   // A pattern is counted only once.
   claim if old @is_finished { identical(self, old self) }
 
-  // A tab that's behind finishes nothing. Otherwise the notebook learns from just her saved marks.
+  // A tab that's behind finishes nothing.
   claim if plan != old @plan { identical(self, old self) } else { @is_finished }
-  claim if plan == old @plan and not old @is_finished { Notebook.learn.calls.size == 1 }
-  claim before Notebook.learn(_, lesson, played) {
-    lesson == plan.lesson
-      and identical(played.survey, survey)
-      and played.attempts.map(attempt => attempt.mark) == (old @marks).map(mark => mark)
-  }
 
-  // What it learned is kept, and her pattern and marks stay as they were.
+  // The notebook learns once, from just her saved marks. Her pattern and marks stay as they were.
   claim if plan == old @plan and not old @is_finished {
     @notebook.has_learned(
       old @notebook,
