@@ -4,7 +4,7 @@ import ./helpers/eyes { paths, points, saved_progress, saved_text, verdict }
 import ./helpers/hands { click_at, drag, point_at, press_each, slide_finger, touch }
 import ./helpers/opening { open_at, open_page }
 import ./helpers/parts
-import ./making/puzzle { Plan }
+import ./making/plan { Plan }
 import ./making/vector { polar }
 import ./rules/mark { Mark }
 import ./rules/samples { pin }
@@ -48,7 +48,7 @@ test "a rosette's own axis makes no mark, and a closer aim snaps" {
 
 test "the honeycomb's limit is tighter" {
   set_time_limit(120s)
-  tab = open_at(Plan { lesson: :fresh(:p6m), seed: 1, edition: 2 })
+  tab = open_at(Plan.of_edition(2, :fresh(:p6m), 1))
   expect tab.is_visible("Twelve-point suns")
   drag_above_level(tab, 15.0)
   expect verdict(tab) == refusal and tab.count(parts.attempts) == 0

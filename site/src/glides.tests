@@ -4,7 +4,7 @@ import ./helpers/eyes { notebook_row, paths, points, saved_text, verdict }
 import ./helpers/hands { click_at, click_each, drag, finish_unmarked, point_at, press_each }
 import ./helpers/opening { open_at, open_page }
 import ./helpers/parts
-import ./making/puzzle { Plan }
+import ./making/plan { Plan }
 import ./making/vector { polar }
 import ./rules/wallpaper { Wallpaper }
 
@@ -146,7 +146,7 @@ test "an aim between the grid's directions makes no glide, and nor does one with
 
 test "a pg pattern has two glides and its repeat to find" {
   set_time_limit(120s)
-  tab = open_at(Plan(:fresh(:pg), 1))
+  tab = open_at(Plan.newest(:fresh(:pg), 1))
   expect tab.is_visible("Compass roses")
   tab.click("Glide")
   for y in [0.0, 0.5] { expect card(tab, (0.0, y), (1.0, y))[0] == "Glide +10" }
@@ -157,7 +157,7 @@ test "a pg pattern has two glides and its repeat to find" {
 
 test "a honeycomb glides by half of its steps" {
   set_time_limit(120s)
-  tab = open_at(Plan(:fresh(:p6m), 2))
+  tab = open_at(Plan.newest(:fresh(:p6m), 2))
   expect tab.is_visible("Six-point stars")
   tab.click("Glide")
   expect card(tab, (0.25, 0.433), (0.75, 0.433))[0] == "Glide +10"
@@ -168,7 +168,7 @@ test "a honeycomb glides by half of its steps" {
 
 test "glides add to the totals of the families that have them" {
   (family, total) = each((Wallpaper.p4g, 13), (Wallpaper.pgg, 9), (Wallpaper.pmm, 9))
-  tab = open_at(Plan(:fresh(family), 1))
+  tab = open_at(Plan.newest(:fresh(family), 1))
   finish_unmarked(tab)
   expect tab.is_visible("You found 0 of {total}")
 }

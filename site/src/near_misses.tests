@@ -4,7 +4,8 @@ import ./helpers/eyes { paths, points, saved_progress, shapes, verdict }
 import ./helpers/hands { click_each, finish_unmarked, make, store_work }
 import ./helpers/opening { first_plan, open_at, open_near_miss, open_page }
 import ./helpers/parts
-import ./making/puzzle { Plan }
+import ./making/plan { Plan }
+import ./making/puzzle
 import ./rules/mark { Mark }
 import ./rules/samples { pin }
 import ./rules/shades { Shade }
@@ -16,8 +17,9 @@ with test_tabs
 
 fn story(tab: BrowserTab) -> List<Text> { tab.texts(css(".trick h3, .trick p")) }
 
-fn near_miss(skill: Skill, way: Way, seed: u32) -> Plan {
-  Plan { lesson: :near_miss(Slip { skill, way }), seed }
+// Its pattern has no glides to find.
+fn first_edition_near_miss(skill: Skill, way: Way, seed: u32) -> Plan {
+  Plan.of_edition(1, :near_miss(Slip { skill, way }), seed)
 }
 
 fn drawn_in(tab: BrowserTab, shade: Shade) -> Int { shapes(tab, ".wall", shade).size }
@@ -58,7 +60,7 @@ test "a missed mirror leads to a pattern in which one piece creates that mirror"
 
 test "falling for a near miss is a false sighting, and the twin differs as the card says" {
   set_time_limit(120s)
-  plan = near_miss(:half_turn, :imagined, 2)
+  plan = first_edition_near_miss(:half_turn, :imagined, 2)
   made = puzzle.make(plan)
   tab = open_at(plan)
   make(tab, made.trick?.pair.mark else panic("it's a near miss"), made.pattern.grid)
@@ -81,14 +83,14 @@ test "she's told when she has seen through a near miss, and what its inlay does"
     (Way.missed, "This time you saw it", "It's plain here, and has an inlay in the twin."),
   )
 
-  plan = near_miss(:quarter_turn, way, 4)
+  plan = first_edition_near_miss(:quarter_turn, way, 4)
   tab = open_at(plan, marks: Survey(puzzle.make(plan).pattern, counts_glides: false).answers)
   tab.click("I've found them all")
   expect story(tab)[0] == praise and story(tab)[1].ends_with(difference)
 }
 
 test "an inlay that spoils a turn is traced in dashes where it lands" {
-  tab = open_at(near_miss(:quarter_turn, :imagined, 4))
+  tab = open_at(first_edition_near_miss(:quarter_turn, :imagined, 4))
   finish_unmarked(tab)
   tab.click("Test it here")
   expect verdict(tab)[1].starts_with("The inlays in the ringed pieces don't match.")
@@ -104,7 +106,7 @@ test "a trap that she finishes with no points showed nothing, and its slip stays
     tab,
     json.fill(
       `{"plan": ?, "notebook": {"tallies": ?}}`,
-      Plan { lesson: :near_miss(slip), seed: 5, edition: 2 },
+      Plan.of_edition(2, :near_miss(slip), 5),
       Map.of([slip.skill], skill => (skill, Tally { imagined: 1, false_sighting_urgency: 3 })),
     ),
   )
@@ -181,7 +183,7 @@ test "a near miss's card says when glides come or go with it, unless they can't 
     (:third_turn, :missed, 3, []),
   ]
   (skill, way, edition, expected) = cases[each(0..cases.size)]
-  tab = open_at(Plan { ..near_miss(skill, way, 1), edition })
+  tab = open_at(Plan.of_edition(edition, :near_miss(Slip { skill, way }), 1))
   finish_unmarked(tab)
   expect story(tab).filter(line => line.contains("glide")) == expected
 }

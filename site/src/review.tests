@@ -3,7 +3,8 @@ import ./helpers/eyes { paths, points, verdict }
 import ./helpers/hands { click_each, drag, make, mark_glides, mark_mirrors_and_turns }
 import ./helpers/opening { first_plan_before_glides, middle_mirror, open_at, open_page }
 import ./helpers/parts
-import ./making/puzzle { Plan }
+import ./making/plan { Plan }
+import ./making/puzzle
 import ./rules/mark { Mark }
 import ./rules/samples { pin }
 import ./rules/survey { Survey }
@@ -30,7 +31,7 @@ test "finding all thirteen by hand is flawless, and leads to a new pattern" {
 
 test "a honeycomb's answers can all be marked by hand" {
   set_time_limit(120s)
-  plan = Plan(:fresh(:p6m), 2)
+  plan = Plan.newest(:fresh(:p6m), 2)
   tab = open_at(plan)
   for answer in Survey(puzzle.make(plan).pattern).answers { make(tab, answer, :honeycomb) }
   tab.click("I've found them all")
@@ -93,7 +94,7 @@ test "finishing with no marks has to be confirmed" {
 
 test "each slanted mirror's chip shows its own slant" {
   marks = [Mark.mirror(pin(0, 0), :gentle_rise)]
-  tab = open_at(Plan { lesson: :fresh(:p6m), seed: 2 }, marks: marks)
+  tab = open_at(Plan.of_edition(1, :fresh(:p6m), 2), marks: marks)
   tab.click("I've found them all")
   for (chip, degrees, words) in [
     (".attempts li", 150, "Rises 30° to the right"),

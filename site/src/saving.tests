@@ -5,7 +5,8 @@ import ./helpers/eyes { points }
 import ./helpers/hands { click_at, drag, finish_unmarked, press_each, store_work }
 import ./helpers/opening { first_plan_before_glides, middle_mirror, open_at, open_page, open_with }
 import ./helpers/parts
-import ./making/puzzle { Plan }
+import ./making/plan { Plan }
+import ./making/puzzle
 import ./rules/lesson { Lesson }
 import ./rules/shades { usual_shade }
 import ./rules/skill { Skill, Slip }
@@ -20,7 +21,7 @@ test "the page draws the same pattern from a saved plan as the other tests get" 
   lessons = Wallpaper.all.map(family => Lesson.fresh(family))
     + Skill.all.map(skill => Lesson.near_miss(Slip { skill, way: :imagined }))
   index = each(0..lessons.size)
-  plan = Plan { lesson: lessons[index], seed: u32(index % 10) }
+  plan = Plan.of_edition(1, lessons[index], u32(index % 10))
   tab = open_at(plan)
   layers = drawing.layers(puzzle.make(plan).pattern, whole_board)
   expect tab.count(parts.wall_paths) == layers.size

@@ -4,7 +4,7 @@ import ./helpers/eyes { expect_in_window, expect_notes_in_view, points, settle, 
 import ./helpers/hands { drag, mark_mirrors_and_turns }
 import ./helpers/opening { open_at, open_page }
 import ./helpers/parts
-import ./making/puzzle { Plan }
+import ./making/plan { Plan }
 import ./rules/mark { Mark }
 import ./rules/samples { pin }
 import ./rules/skill { Slip }
@@ -67,7 +67,7 @@ test "in any sideways window, whatever changes the first note brings it into vie
   }
 
   slip = Slip { skill: :quarter_turn, way: :imagined }
-  tab = open_at(Plan(:near_miss(slip), 4), marks: marks)
+  tab = open_at(Plan.newest(:near_miss(slip), 4), marks: marks)
   tab.resize(width, height)
 
   // The first is new, and the second is the same mark again.

@@ -3,7 +3,7 @@ import ./helpers/eyes { outlines, paths, points, settle, shapes, verdict }
 import ./helpers/hands { click_at, drag, finish_unmarked, press_each }
 import ./helpers/opening { load, open_at, open_near_miss, open_page }
 import ./helpers/parts
-import ./making/puzzle { Plan }
+import ./making/plan { Plan }
 
 with test_tabs
 
@@ -58,7 +58,7 @@ test "the rings go if another tab moves on to a new pattern" {
   tab.click("Test it here")
   settle()
   expect tab.count(parts.rings) == 1
-  _ = open_at(Plan(:fresh(:p6), 1))
+  _ = open_at(Plan.newest(:fresh(:p6), 1))
   expect tab.count(parts.rings) == 0 and tab.count(parts.wall_paths) > 0
 }
 

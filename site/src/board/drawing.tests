@@ -1,7 +1,8 @@
 // These check the judge against the picture, with ruler and compass and none of the judge's code.
 import random { Rng }
 import ../making/maker
-import ../making/puzzle { Plan }
+import ../making/plan { Plan }
+import ../making/puzzle
 import ../making/recipe { recipes }
 import ../making/vector { polar }
 import ../rules/grid { Slope, Turn }
@@ -127,6 +128,6 @@ test "that holds for near misses too" {
   set_time_limit(120s)
   slip = Slip { skill: Skill.all[each(0..Skill.all.size)], way: :imagined }
   var rng = random.new(1)
-  made = puzzle.make(Plan { lesson: :near_miss(slip), seed: 3 })
+  made = puzzle.make(Plan.of_edition(1, :near_miss(slip), 3))
   check_against_the_picture(made.pattern, edit rng)
 }

@@ -1,6 +1,7 @@
 import random
 import ../making/maker
-import ../making/puzzle { Plan }
+import ../making/plan { Plan }
+import ../making/puzzle
 import ../making/recipe { recipes }
 import ../making/vector { polar }
 import ../rules/pattern { Pattern }
@@ -168,7 +169,7 @@ test "each glide to find can be dragged on the board, in either of a near miss's
   seed: u32,
 ) {
   set_time_limit(120s)
-  plan = Plan(:near_miss(Slip { skill, way: :missed }), seed)
+  plan = Plan.newest(:near_miss(Slip { skill, way: :missed }), seed)
   pair = puzzle.make(plan).trick?.pair else panic("the search gave up")
   for pattern in [pair.whole, pair.spoiled] { expect_glides_can_be_dragged(pattern) }
 }

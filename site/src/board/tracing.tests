@@ -1,4 +1,5 @@
-import ../making/puzzle { Plan }
+import ../making/plan { Plan }
+import ../making/puzzle
 import ../rules/grid { Turn }
 import ../rules/mark { Patch }
 import ../rules/piece { Piece }
@@ -51,7 +52,8 @@ test "for a glide, the copy flips and then slides" {
 
 test "a false mark on any pin has a fault to show, even at the board's edge" {
   (skill, seed) = each((Skill.quarter_turn, u32(4)), (Skill.third_turn, u32(1)))
-  pattern = puzzle.make(Plan { lesson: :near_miss(Slip { skill, way: :imagined }), seed }).pattern
+  pattern =
+    puzzle.make(Plan.of_edition(1, :near_miss(Slip { skill, way: :imagined }), seed)).pattern
   for place in pins_on_board(pattern.grid) {
     marks = pattern.grid.slopes().map(slope => Mark.mirror(place, slope))
       + pattern.grid.slopes().map(slope => Mark.glide(place, slope, 4 * 3600))

@@ -1,7 +1,8 @@
 // Her best pattern from each of the 17 families.
 import ../board/drawing { Area }
 import ../board/tiles { Tiles }
-import ../making/puzzle { Plan }
+import ../making/plan { Plan }
+import ../making/puzzle
 import ../rules/pattern { Pattern }
 import ../rules/wallpaper { Wallpaper }
 import ../state/workshop

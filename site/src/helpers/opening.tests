@@ -1,7 +1,7 @@
 // Helpers that open the page in a tab.
 import json
 import test_tabs { BrowserTab, open_blank_tab }
-import ../making/puzzle { Plan }
+import ../making/plan { Plan }
 import ../rules/mark { Mark }
 import ../rules/samples { pin }
 import ../rules/skill { Skill, Way, Slip }
@@ -10,10 +10,10 @@ import ./hands { store_work }
 // A first visit's pattern is a checkerboard of two rosettes, one cell apart, with one in the
 // middle. Its mirrors all pass through rosettes, and the octagons between them have only half
 // turns. It has 13 things to find: 6 mirrors, 2 glides, 4 turns and the repeat.
-pub const first_plan = Plan(:fresh(:p4m), 36)
+pub const first_plan = Plan.newest(:fresh(:p4m), 36)
 
 // The same pieces, in work that was saved before glides could be marked. That leaves 11 to find.
-pub const first_plan_before_glides = Plan { ..first_plan, edition: 1 }
+pub const first_plan_before_glides = Plan.of_edition(1, first_plan.lesson, first_plan.seed)
 
 // One of that pattern's mirrors.
 pub const middle_mirror = Mark.mirror(pin(0, 0), :upright)
@@ -49,5 +49,5 @@ pub fn open_at(plan: Plan, marks: [Mark] = []) -> BrowserTab {
 }
 
 pub fn open_near_miss(skill: Skill, way: Way, seed: u32) -> BrowserTab {
-  open_at(Plan(:near_miss(Slip { skill, way }), seed))
+  open_at(Plan.newest(:near_miss(Slip { skill, way }), seed))
 }

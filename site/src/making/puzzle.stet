@@ -1,34 +1,13 @@
 // The pattern for a lesson. A plan always gives the same one, so only plans need saving.
-import json { Json }
 import random { Rng }
-import ../rules/lesson { Lesson }
-import ../rules/near_miss { Gains, NearMiss }
+import ../rules/near_miss { NearMiss }
 import ../rules/pattern { Pattern }
 import ../rules/skill { Way, Slip, skill_for }
 import ../rules/wallpaper { Wallpaper }
 import ./maker
+import ./plan { Plan }
 import ./recipe { recipes }
 import ./spoiler
-
-// A change in how patterns are made begins a new edition, and saved plans keep to their own. In the
-// first, a near miss could gain one mirror as it lost another, and in the second, a glide.
-pub const newest_edition = 3
-
-pub data Plan { lesson: Lesson, seed: u32, edition: u8 = 1 }
-pub Plan is Json
-
-pub fn Plan.new(lesson: Lesson, seed: u32) -> Plan {
-  Plan { lesson, seed, edition: newest_edition }
-}
-
-// A pattern that was begun before the third edition has no glides to find, and no tool for them.
-pub fn Plan.counts_glides(self) -> Bool { @edition >= 3 }
-
-table gains_in(edition: u8) -> Gains {
-  1     => :anything
-  0..=2 => :only_glides
-  else  => :nothing
-}
 
 // What she's shown is one of the pair, and its twin is the other.
 pub data Trick { pair: NearMiss, way: Way }
@@ -67,7 +46,7 @@ pub fn make(plan: Plan) -> Puzzle {
     :fresh(family) => fresh(family, edit rng)
     :near_miss(slip) => {
       // The search has never been seen to give up, but she'd still get a pattern if it did.
-      found = spoiler.find(slip.skill, edit rng, may_gain: gains_in(plan.edition))
+      found = spoiler.find(slip.skill, edit rng, may_gain: plan.may_gain())
         else return fresh(:p4m, edit rng)
       trick = Trick { pair: found.pair, way: slip.way }
       Puzzle { design_name: found.design_name, pattern: trick.shown(), trick }

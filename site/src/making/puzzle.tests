@@ -2,21 +2,22 @@ import ../rules/mark { Mark }
 import ../rules/point { cell, point }
 import ../rules/skill { Skill, Slip, skill_for }
 import ../rules/survey { Survey }
+import ./plan { newest_edition }
 
 fn count(pattern: Pattern, skill: Skill) -> Int {
   Survey(pattern).answers.count(answer => skill_for(answer) == skill)
 }
 
 test "a plan always gives the same pattern" {
-  plan = Plan { lesson: :near_miss(Slip { skill: :half_turn, way: :missed }), seed: 7 }
-  expect make(plan) == make(plan) and make(plan) != make(Plan { ..plan, seed: 8 })
+  plan = Plan.of_edition(1, :near_miss(Slip { skill: :half_turn, way: :missed }), 7)
+  expect make(plan) == make(plan) and make(plan) != make(Plan.of_edition(1, plan.lesson, 8))
 }
 
 test "what she misses is there to find, and what she imagines has gone" {
   skill = Skill.all[each(0..Skill.all.size)]
   for seed in 0..3 {
     for way in Way.all {
-      puzzle = make(Plan { lesson: :near_miss(Slip { skill, way }), seed: u32(seed) })
+      puzzle = make(Plan.of_edition(1, :near_miss(Slip { skill, way }), u32(seed)))
       trick = puzzle.trick else panic("this is a near miss")
       expect skill_for(trick.pair.mark) == skill
       expect trick.pair.mark.is_right(puzzle.pattern) == (way == :missed)
@@ -32,7 +33,7 @@ test "a near miss loses all of its kind of mirror, glide or turn, from any seed"
   seed: u32,
 ) {
   set_time_limit(120s)
-  plan = Plan(:near_miss(Slip { skill, way: :imagined }), seed)
+  plan = Plan.newest(:near_miss(Slip { skill, way: :imagined }), seed)
   trick = make(plan).trick else panic("the search gave up")
   expect count(trick.pair.whole, skill) > 0
   expect count(trick.pair.spoiled, skill) == if skill == :repeat { 1 } else { 0 }
@@ -59,7 +60,7 @@ fn glides_to_find(pattern: Pattern) -> List<Mark> {
 }
 
 fn pair_for(skill: Skill, seed: u32, edition: u8 = newest_edition) -> NearMiss {
-  plan = Plan { lesson: :near_miss(Slip { skill, way: :missed }), seed, edition }
+  plan = Plan.of_edition(edition, :near_miss(Slip { skill, way: :missed }), seed)
   make(plan).trick?.pair else panic("the search gave up")
 }
 

@@ -7,7 +7,8 @@ import ../rules/pattern { Pattern }
 import ../rules/point { Point }
 import ../rules/skill { Skill, Way, Slip }
 import ../rules/wallpaper { Wallpaper }
-import ./puzzle { Plan, newest_edition }
+import ./plan { Plan, newest_edition }
+import ./puzzle
 
 // These have the first pattern's seed, and the largest that the page draws.
 const seeds: List<u32> = [0, 1, 2, 3, 4, 5, 6, 7, 8, 9, 36, 999_999_999]
@@ -25,7 +26,7 @@ fn description(pattern: Pattern) -> Text {
 fn fingerprint(lesson: Lesson, edition: u8) -> u32 {
   var text = ""
   for seed in seeds {
-    made = puzzle.make(Plan { lesson, seed, edition })
+    made = puzzle.make(Plan.of_edition(edition, lesson, seed))
     text += description(made.pattern)
     if made.trick is some(trick) { text += description(trick.twin()) }
   }

@@ -1,7 +1,8 @@
 // What's kept in the browser. The pattern and the verdicts are worked out again from this.
 import json { Json }
-import ../making/puzzle { Plan, newest_edition }
+import ../making/plan { Plan, newest_edition }
 import ../rules/choosing { next_lesson }
+import ../rules/lesson { Lesson }
 import ../rules/mark { Mark }
 import ../rules/notebook { Notebook }
 import ../rules/point { Point, cell }
@@ -9,9 +10,9 @@ import ../rules/round { Round }
 import ../rules/survey { Survey }
 import ../rules/wallpaper { Wallpaper }
 
-// Everyone begins with the same cobalt rosettes. Work that was saved with no plan is of their first
-// edition, and a first visit gets the newest.
-const first_plan = Plan { lesson: :fresh(:p4m), seed: 36 }
+// Everyone begins with the same cobalt rosettes.
+const first_lesson = Lesson.fresh(:p4m)
+const first_seed = 36
 
 // The saved text could have been edited by hand, and the judge's sums mustn't overflow.
 type SavedMark = Mark where is_near_board(it)
@@ -21,7 +22,8 @@ pub data Sample { plan: Plan, percent: u8, is_flawless: Bool }
 pub Sample is Json
 
 pub type Progress {
-  pub readonly plan: Plan = first_plan,
+  // Work that was saved with no plan is from the first edition.
+  pub readonly plan: Plan = Plan.of_edition(1, first_lesson, first_seed),
   pub readonly number: u32 = 1,
   pub readonly marks: List<SavedMark> = [],
   pub readonly is_finished: Bool = false,
@@ -34,7 +36,7 @@ pub Progress is Json
 pub fn Progress.new() -> Progress {
   claim result.plan.counts_glides()
 
-  Progress { plan: Plan(first_plan.lesson, first_plan.seed) }
+  Progress { plan: Plan.newest(first_lesson, first_seed) }
 }
 
 // Each change names the pattern that it's for, since another tab may have moved on to the next.
@@ -98,7 +100,7 @@ pub fn Progress.move_on(edit self, seed: u32) {
   // Whatever was saved, a finished pattern leads to a clean board with the notebook's next lesson.
   claim never panics
   claim if old @is_finished {
-    @plan == Plan { lesson: next_lesson(@notebook), seed, edition: newest_edition }
+    (@plan.lesson, @plan.seed, @plan.edition) == (next_lesson(@notebook), seed, newest_edition)
       and @plan.counts_glides()
       and @marks.is_empty()
       and not @is_finished
@@ -109,7 +111,7 @@ pub fn Progress.move_on(edit self, seed: u32) {
   claim identical(@notebook, old @notebook) and identical(@samples, old @samples)
 
   if not @is_finished { return }
-  @plan = Plan(next_lesson(@notebook), seed)
+  @plan = Plan.newest(next_lesson(@notebook), seed)
   @number = @number.saturating_add(1)
   @marks.clear()
   @is_finished = false

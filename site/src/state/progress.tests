@@ -31,7 +31,7 @@ test "the sample book keeps her best work in a family" {
 }
 
 test "saved counts that can't go any higher don't stop her finishing a pattern" {
-  plan = each(first, Plan { lesson: :near_miss(Slip { skill: :repeat, way: :missed }), seed: 1 })
+  plan = each(first, Plan.of_edition(1, :near_miss(Slip { skill: :repeat, way: :missed }), 1))
 
   most = u32.max_value()
   tallies = Map.of(Skill.all, skill => (skill, Tally { found: most, missed: most, imagined: most }))
