@@ -84,7 +84,7 @@ test "she's told when she has seen through a near miss, and what its inlay does"
   )
 
   plan = first_edition_near_miss(:quarter_turn, way, 4)
-  tab = open_at(plan, marks: Survey(puzzle.make(plan).pattern, counts_glides: false).answers)
+  tab = open_at(plan, marks: Survey(puzzle.make(plan).pattern, lists_glides: false).answers)
   tab.click("I've found them all")
   expect story(tab)[0] == praise and story(tab)[1].ends_with(difference)
 }
@@ -132,7 +132,7 @@ test "missed glides lead to a pattern whose twin has none, and finding those cle
   slip = Slip { skill: :glide, way: :missed }
   tab = open_at(
     first_plan,
-    marks: Survey(puzzle.make(first_plan).pattern, counts_glides: false).answers,
+    marks: Survey(puzzle.make(first_plan).pattern, lists_glides: false).answers,
   )
   expect paths(tab, "echo") > 0 and paths(tab, "echo.badge-sign") == 0
   tab.click("Half turn")

@@ -51,7 +51,7 @@ test "the sample book shows each family that she has finished" {
 test "starting over erases everything, once she has agreed" {
   tab = open_at(
     first_plan_before_glides,
-    marks: Survey(puzzle.make(first_plan_before_glides).pattern, counts_glides: false).answers,
+    marks: Survey(puzzle.make(first_plan_before_glides).pattern, lists_glides: false).answers,
   )
   tab.click("I've found them all")
   tab.click("Notebook")

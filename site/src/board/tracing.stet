@@ -114,8 +114,8 @@ fn fault_at(spot: Point, motion: Motion, pattern: Pattern) -> Fault {
   :detail(above.faced(motion.facing).inlay)
 }
 
-// Whether a false mirror would fit if the copy also slid along its line, as footprints do.
-pub fn is_glide(mark: Mark, pattern: Pattern) -> Bool {
+// Whether this is a mirror that would fit if the copy also slid along its line, as footprints do.
+pub fn is_mirror_that_glides(mark: Mark, pattern: Pattern) -> Bool {
   :mirror(_, slope) = mark else return false
   along = axis(pattern.grid, slope)?.along else return false
   some([flip]) = mark.motions(pattern.grid) else return false

@@ -30,8 +30,8 @@ test "a mismatch names the fault, and the pieces that are landed on" {
 }
 
 test "a line between a checkerboard's columns is a glide, and one between stripes isn't" {
-  expect is_glide(:mirror(pin(1, 0), :upright), checkerboard())
-  expect not is_glide(:mirror(pin(1, 0), :upright), stripes())
+  expect is_mirror_that_glides(:mirror(pin(1, 0), :upright), checkerboard())
+  expect not is_mirror_that_glides(:mirror(pin(1, 0), :upright), stripes())
 }
 
 test "the copy slides along each side of a patch in turn, and stops at one that fails" {

@@ -61,7 +61,8 @@ fn suits(recipe: Recipe, skill: Skill) -> Bool {
 fn spoil(panel: Panel, skill: Skill, edit rng: Rng) -> NearMiss? {
   claim if result is some(pair) { skill_for(pair.mark) == skill }
 
-  survey = Survey(panel.pattern, counts_glides: skill == :glide)
+  // A near miss for another kind may take any glides with it, so there's no need to look for them.
+  survey = Survey(panel.pattern, lists_glides: skill == :glide)
   if not survey.answers.any(answer => skill_for(answer) == skill) { return none }
   slides = if skill == :repeat { wider_slides(panel.pattern, edit rng) } else { survey.slides }
   for change in rng.sample(changes(panel, edit rng), most_changes) {

@@ -10,7 +10,8 @@ import ./wording
 
 pub view VerdictCard(tested: Trial) {
   live outcome = outcome_of(tested)
-  live is_glide = trial.mismatch is not none and tracing.is_glide(tested.mark, trial.wall)
+  live needs_slide =
+    trial.mismatch is not none and tracing.is_mirror_that_glides(tested.mark, trial.wall)
   live tone = if trial.has_landed { @outcome.verdict.name } else { "waiting" }
 
   <div class="note verdict is-{@tone}">
@@ -28,7 +29,7 @@ pub view VerdictCard(tested: Trial) {
           } else {
             {wording.praise(@outcome.verdict, tested.mark)}
           }
-          if @is_glide { " {wording.glide_note(workshop.counts_glides)}" }
+          if @needs_slide { " {wording.glide_note(workshop.counts_glides)}" }
         </p>
       }
     </div>

@@ -7,7 +7,7 @@ import ./point { Point, cell, point }
 // The axes of a square grid meet at 90°, and those of a honeycomb at 60°.
 pub type Grid = square | honeycomb
 
-// The direction of a mirror line, clockwise from level as it's seen on the screen.
+// The direction of a mirror's or a glide's line, clockwise from level as it's seen on the screen.
 pub table Slope | degrees: Int {
   level         | 0
   gentle_fall   | 30
@@ -89,12 +89,13 @@ pub table turning(grid: Grid, turn: Turn) -> Facing? {
   _          | _        => none
 }
 
-// The shortest whole step along a mirror line, and the flip across that line.
+// The line of a mirror or a glide: the shortest whole step along it, and the flip across it. A
+// glide's slide is counted in those steps.
 pub data Axis { along: Point, flip: Facing }
 
 fn axis_of(along: Point, flip: Facing) -> Axis { Axis { along, flip } }
 
-// It's none for a mirror that no pattern on this grid can have.
+// It's none for a slope at which no pattern on this grid can have a mirror or a glide.
 pub table axis(grid: Grid, slope: Slope) -> Axis? {
   :square    | :level       => axis_of(point(1, 0), matrix(1, 0, 0, -1))
   :square    | :falling     => axis_of(point(1, 1), matrix(0, 1, 1, 0))

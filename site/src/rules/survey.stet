@@ -13,12 +13,13 @@ import ./sameness
 import ./symmetries
 
 // The answers are one mark for each mirror, center and glide of a repeat, and the smallest patch.
-// Glides are left out for a pattern that was begun before they could be marked.
+// Glides can be left out: of a pattern that was begun before they could be marked, or to save the
+// time of finding them where they aren't needed.
 pub type Survey {
   pub readonly pattern: Pattern,
   pub readonly slides: List<Point>,
   pub readonly answers: List<Mark>,
-  pub readonly counts_glides: Bool,
+  pub readonly lists_glides: Bool,
 }
   // No slide that fits the pattern is left out, whether it was planned or not.
   claim symmetries.are_slides_of(@pattern, @slides)
@@ -26,16 +27,16 @@ pub type Survey {
   claim are_right(@answers, @pattern)
   // No two are the same find.
   claim are_distinct(@answers, @pattern)
-  // No glide is listed that's along a mirror or has a shorter slide, or if glides don't count.
+  // No glide is listed that's along a mirror or has a shorter slide, or if glides are left out.
   claim every answer in @answers {
-    if answer is :glide(..) { @counts_glides and is_shortest_glide(answer, @pattern) }
+    if answer is :glide(..) { @lists_glides and is_shortest_glide(answer, @pattern) }
   }
   // Each right mark on a pin belongs to one of them, and so no patch is smaller than theirs. That
-  // leaves out a glide along a mirror, or where glides don't count.
+  // leaves out a glide along a mirror, and every glide if those are left out.
   claim every mark: Mark {
     if mark.is_pinned(@pattern.grid)
         and mark.is_true_of(@pattern)
-        and (mark is not :glide(..) or (@counts_glides and is_glide_to_find(mark, @pattern))) {
+        and (mark is not :glide(..) or (@lists_glides and is_glide_to_find(mark, @pattern))) {
       is_listed(mark, @answers, @pattern)
     }
   }
@@ -56,15 +57,15 @@ pub spec fn is_listed(mark: Mark, answers: [Mark], pattern: Pattern) -> Bool {
   any answer in answers { answer.says_all_of(mark, pattern) }
 }
 
-pub fn Survey.new(take pattern: Pattern, counts_glides: Bool = true) -> Survey {
+pub fn Survey.new(take pattern: Pattern, lists_glides: Bool = true) -> Survey {
   require not pattern.pieces.is_empty()
-  claim identical(result.pattern, old pattern) and result.counts_glides == counts_glides
+  claim identical(result.pattern, old pattern) and result.lists_glides == lists_glides
 
   slides = symmetries.slides(pattern)
   var answers = mirrors_and_turns(pattern, slides)
-  if counts_glides { answers += glides(pattern, slides) }
+  if lists_glides { answers += glides(pattern, slides) }
   answers.push(:repeat(lattice.smallest_patch(pattern, slides)))
-  Survey { pattern, slides, answers, counts_glides }
+  Survey { pattern, slides, answers, lists_glides }
 }
 
 fn glides(pattern: Pattern, slides: [Point]) -> List<Mark> {

@@ -12,7 +12,7 @@ live saved = storage.slot("zellige", Progress())
 pub live plan = @saved.value.plan
 pub live puzzle = puzzles.make(@plan)
 pub live counts_glides = @plan.counts_glides()
-pub live survey = Survey(@puzzle.pattern, counts_glides: @counts_glides)
+pub live survey = Survey(@puzzle.pattern, lists_glides: @counts_glides)
 pub live grid = @puzzle.pattern.grid
 pub live marks: List<Mark> = @saved.value.marks.map(mark => mark)
 pub live round = Round.replay(@survey, @marks)
