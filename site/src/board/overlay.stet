@@ -6,6 +6,7 @@ import ../state/display
 import ../state/hand
 import ../state/trial
 import ../state/workshop
+import ./edged { Edged }
 import ./sketch { pins_on_board }
 import ./spread { spreads }
 import ./symbols
@@ -19,23 +20,20 @@ table Look | badge_radius: F64 {
   missed   | 0.08
 }
 
-// A dark edge keeps the line clear on any glaze.
 view Symbol(mark: Mark, look: Look) {
   live path = symbols.path(mark, workshop.grid, look.badge_radius)
 
-  <g
+  <Edged
+    path={@path}
     class="symbol {look.name}"
     class.badge-sign={mark is :turn(..)}
     class.glide={mark is :glide(..)}
     class.patch={mark is :repeat(_)}
   >
-    <path class="edge" d={@path}/>
-    <path class="line" d={@path}/>
     if mark is :glide(..) and look != :echo {
-      arrow = symbols.slide_arrow(mark, workshop.grid)
-      <g class="slide"><path class="edge" d={arrow}/><path class="line" d={arrow}/></g>
+      <Edged class="slide" path={symbols.slide_arrow(mark, workshop.grid)}/>
     }
-  </g>
+  </Edged>
 }
 
 pub view Finds() {
@@ -62,7 +60,7 @@ pub view Missed() {
 pub view Changed(pair: NearMiss) {
   live path = symbols.circles(pair.whole, pair.changed_spots())
 
-  <g class="changed"><path class="edge" d={@path}/><path class="line" d={@path}/></g>
+  <Edged class="changed" path={@path}/>
 }
 
 pub view Tested() {
@@ -74,7 +72,7 @@ pub view Tested() {
 pub view Pins() {
   live path = symbols.dots(pins_on_board(workshop.grid), workshop.grid)
 
-  <g class="pins"><path class="edge" d={@path}/><path class="line" d={@path}/></g>
+  <Edged class="pins" path={@path}/>
 }
 
 pub view Draft() {
@@ -84,13 +82,13 @@ pub view Draft() {
     <Symbol mark={mark} look={:draft}/>
   } else if hand.sketch.tool == :repeat and @held.size > 1 {
     side = symbols.line(@held.map(pin => on_wall(pin, workshop.grid)))
-    <g class="symbol draft"><path class="edge" d={side}/><path class="line" d={side}/></g>
+    <Edged class="symbol draft" path={side}/>
   }
 
   if hand.sketch.tool is not :turn(_) {
     shown = if hand.preview is some(:mirror(..) | :glide(..)) { hand.sketch.pins } else { @held }
     path = symbols.dots(shown, workshop.grid)
-    <g class="pins held"><path class="edge" d={path}/><path class="line" d={path}/></g>
+    <Edged class="pins held" path={path}/>
   }
 }
 

@@ -11,10 +11,8 @@
 .veil { fill: rgb(250 245 235 / 0.6) }
 .above { stroke: white; stroke-width: 1.5 }
 .inlay { stroke: #b9ab90; stroke-width: 1.8; stroke-linejoin: round }
+.rings, .traced-inlay { --tone: var(--alarm); --edge: 3px }
 .rings { --width: 3.5px }
 .traced-inlay { --width: 2.6px; stroke-dasharray: 7 4 }
-.edge, .line { fill: none; stroke-linejoin: round }
-.edge { stroke: var(--ink); stroke-width: calc(var(--width) + 3px) }
-.line { stroke: var(--alarm); stroke-width: var(--width) }
 
 @keyframes appear { from { opacity: 0 } }

@@ -5,6 +5,7 @@ import ../rules/point { Point }
 import ../state/glazes
 import ../state/trial
 import ./drawing { Area, coordinates, edge, inlay_glaze, scale, shape_at }
+import ./edged { Edged }
 import ./tiles { Tiles }
 import ./tracing { Clash }
 
@@ -77,6 +78,3 @@ view ClashingPiece(clash: Clash) {
     else => {}
   }
 }
-
-// A bright line is lost on a shade such as rose, unless it has a dark edge.
-view Edged(path: Str, ...g) {<g ...><path class="edge" d={path}/><path class="line" d={path}/></g>}
