@@ -10,8 +10,8 @@ dialog.leaf.glazes {
 
 dialog.glazes::backdrop { background: none; backdrop-filter: none }
 
-header { gap: 0.4rem }
-h2 { flex: 1 }
+.glazes :global(header) { gap: 0.4rem }
+.glazes :global(h2) { flex: 1 }
 
 fieldset { display: grid; gap: 0.1rem 0; margin: 0; padding: 0; border: 0 }
 legend { margin: 0 0 0.2rem; padding: 0; font-size: 0.85rem }

@@ -1,9 +1,9 @@
 // The dialog in which she chooses the shade that each glaze is shown in.
 import icons { Icon }
-import widgets/dialog
 import ../rules/piece { Glaze }
 import ../rules/shades { Shade, usual_shade }
 import ../state/glazes
+import ./leaf_dialog { LeafDialog }
 
 pub view GlazesDialog(on.close) {
   var picked = Glaze.ivory
@@ -11,14 +11,10 @@ pub view GlazesDialog(on.close) {
   live shown = glazes.palette.shade(@picked)
   live usual = usual_shade(@picked)
 
-  <dialog.Dialog class="leaf glazes" aria-label="Glazes" on.close={on.close()}>
-    <header>
-      <h2>"Glazes"</h2>
+  <LeafDialog class="glazes" title="Glazes" on.close={on.close()}>
+    view actions() {
       <button class="small" on.click={glazes.restore_usual()}>"The usual glazes"</button>
-      <button class="ghost icon" aria-label="Close" on.click={on.close()}>
-        <Icon name={icons.x}/>
-      </button>
-    </header>
+    }
     if glazes.is_unreadable {
       <p class="alert warning" role="alert">
         "Your saved glazes couldn't be read, so these are the usual ones."
@@ -56,7 +52,7 @@ pub view GlazesDialog(on.close) {
       <Icon name={icons.arrow_left_right}/>
       "In use. Choose it, and the two trade places."
     </p>
-  </dialog.Dialog>
+  </LeafDialog>
 }
 
 view ShadeButton(shade: Shade, is_taken: Bool = false, ...button) {

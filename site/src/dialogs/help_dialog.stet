@@ -1,21 +1,14 @@
 // The rules of the drill, and its keys.
-import icons { Icon }
-import widgets/dialog
 import widgets/shortcuts
 import ../board/sketch { Tool }
 import ../panel/sign { Sign }
 import ../rules/round { points_per_answer }
 import ../state/commands
 import ../state/workshop
+import ./leaf_dialog { LeafDialog }
 
 pub view HelpDialog(on.close) {
-  <dialog.Dialog class="leaf" aria-label="How it works" on.close={on.close()}>
-    <header>
-      <h2>"How it works"</h2>
-      <button class="ghost icon" aria-label="Close" on.click={on.close()}>
-        <Icon name={icons.x}/>
-      </button>
-    </header>
+  <LeafDialog title="How it works" on.close={on.close()}>
     <p>
       "A tile cutter has to see how a pattern repeats before cutting a single piece. A mark is "
       "right when it carries every piece onto one of the same shape and color."
@@ -47,7 +40,7 @@ pub view HelpDialog(on.close) {
     <h3>"Keys"</h3>
     <p class="muted">"On the board, the arrow keys move from pin to pin, and Enter chooses one."</p>
     <div class="keys"><shortcuts.Sheet commands={commands.available}/></div>
-  </dialog.Dialog>
+  </LeafDialog>
 }
 
 view Kind(tool: Tool, title: Str, children: view()) {

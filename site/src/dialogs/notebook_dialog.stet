@@ -1,9 +1,9 @@
 // The dialog that shows what the page has learned about her.
-import icons { Icon }
 import widgets/dialog
 import widgets/tabs
 import ../state/fresh_start
 import ./eye_table { EyeTable }
+import ./leaf_dialog { LeafDialog }
 import ./sample_book { SampleBook }
 
 table Section | title: Str {
@@ -14,13 +14,7 @@ table Section | title: Str {
 pub view NotebookDialog(on.close) {
   var section = Section.eye
 
-  <dialog.Dialog class="leaf" aria-label="Notebook" on.close={on.close()}>
-    <header>
-      <h2>"Notebook"</h2>
-      <button class="ghost icon" aria-label="Close" on.click={on.close()}>
-        <Icon name={icons.x}/>
-      </button>
-    </header>
+  <LeafDialog title="Notebook" on.close={on.close()}>
     <tabs.Tabs
       id="notebook"
       aria-label="Sections"
@@ -40,7 +34,7 @@ pub view NotebookDialog(on.close) {
       <small>"The notebook is kept in this browser only."</small>
       <button class="ghost small" on.click={await start_over()}>"Start over"</button>
     </footer>
-  </dialog.Dialog>
+  </LeafDialog>
 }
 
 fn start_over() {
