@@ -23,12 +23,12 @@ test "the page draws the same pattern from a saved plan as the other tests get" 
   index = each(0..lessons.size)
   plan = Plan.of_edition(1, lessons[index], u32(index % 10))
   tab = open_at(plan)
-  layers = drawing.layers(puzzle.make(plan).pattern, whole_board)
-  expect tab.count(parts.wall_paths) == layers.size
-  for i, layer in layers {
+  coats = drawing.coats(puzzle.make(plan).pattern, whole_board)
+  expect tab.count(parts.wall_paths) == coats.size
+  for i, coat in coats {
     drawn = css(".wall path:nth-child({i + 1})")
-    expect tab.attribute(drawn, "d") == layer.path
-    expect tab.attribute(drawn, "fill") == usual_shade(layer.glaze).color
+    expect tab.attribute(drawn, "d") == coat.path
+    expect tab.attribute(drawn, "fill") == usual_shade(coat.glaze).color
   }
 }
 

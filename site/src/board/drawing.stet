@@ -17,7 +17,7 @@ pub const edge = (half_width * scale).round()
 const piece_reach = 0.6
 
 // All the shapes of one color.
-pub data Layer { glaze: Glaze, path: Text }
+pub data Coat { glaze: Glaze, path: Text }
 
 // The part of the wall that's drawn.
 pub data Area { center: Vector = Vector {}, half_width: F64 }
@@ -56,7 +56,7 @@ fn shapes(outline: Outline, spot: Point, grid: Grid, area: Area) -> Text {
 }
 
 // The pieces, and then their inlays, in the order that they're painted.
-pub fn layers(pattern: Pattern, area: Area) -> List<Layer> {
+pub fn coats(pattern: Pattern, area: Area) -> List<Coat> {
   var tiles = Map<Glaze, Text>(), inlays = Map<Glaze, Text>()
   for spot, piece in pattern.pieces {
     tiles.get_or_insert(piece.glaze, "").add(shapes(piece.outline, spot, pattern.grid, area))
@@ -65,8 +65,8 @@ pub fn layers(pattern: Pattern, area: Area) -> List<Layer> {
       .add(shapes(piece.inlay, spot, pattern.grid, area))
   }
 
-  tiles.map((glaze, path) => Layer { glaze, path })
-    + inlays.map((glaze, path) => Layer { glaze, path })
+  tiles.map((glaze, path) => Coat { glaze, path })
+    + inlays.map((glaze, path) => Coat { glaze, path })
 }
 
 // An inlay's color follows from its piece's, so it never affects which pieces match.

@@ -23,13 +23,13 @@ fn read_place(text: Str) -> Vector {
 
 fn read_shapes(pattern: Pattern) -> List<Shape> {
   var found = List<Shape>()
-  for layer in layers(pattern, Area { half_width: 4.0 }) {
-    for part in layer.path.replace("M", "").split('Z') {
+  for coat in coats(pattern, Area { half_width: 4.0 }) {
+    for part in coat.path.replace("M", "").split('Z') {
       if part.is_empty() { continue }
       corners = part.split('L').list().map(read_place)
       var total = Vector {}
       for corner in corners { total += corner }
-      found.push(Shape { glaze: layer.glaze, corners, middle: total / F64(corners.size) })
+      found.push(Shape { glaze: coat.glaze, corners, middle: total / F64(corners.size) })
     }
   }
 

@@ -1,6 +1,7 @@
 // A bright line is lost on a shade such as rose, unless it has a dark edge.
 
-// Its class sets the line's --tone and --width, and the --edge that shows on its two sides together.
+// Its class sets the line's --tone and --width, and the --edge that shows on its two sides
+// together.
 pub view Edged(path: Str, children: view(), ...g) {
   <g ...>
     <path class="edge" d={path}/>

@@ -4,11 +4,11 @@ import ./drawing { Area }
 
 // The pieces of a pattern, for the inside of an <svg>.
 pub view Tiles(pattern: Pattern, area: Area) {
-  live layers = drawing.layers(pattern, area)
+  live coats = drawing.coats(pattern, area)
 
   <g class="tiles">
-    for i, layer in @layers key i {
-      <path d={layer.path} fill={glazes.palette.shade(layer.glaze).color}/>
+    for i, coat in @coats key i {
+      <path d={coat.path} fill={glazes.palette.shade(coat.glaze).color}/>
     }
   </g>
 }

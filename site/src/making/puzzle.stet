@@ -56,6 +56,6 @@ pub fn make(plan: Plan) -> Puzzle {
 
 fn fresh(family: Wallpaper, edit rng: Rng) -> Puzzle {
   recipe = rng.choice(recipes.filter(recipe => recipe.wallpaper == family))
-  panel = maker.make(recipe else panic("each family has a recipe"), edit rng)
-  Puzzle { design_name: panel.design_name, pattern: panel.pattern }
+  glazed = maker.make(recipe else panic("each family has a recipe"), edit rng)
+  Puzzle { design_name: glazed.design_name, pattern: glazed.pattern }
 }

@@ -9,7 +9,7 @@ import ../rules/skill { Skill, skill_for }
 import ../rules/survey { Survey }
 import ../rules/wallpaper { Wallpaper }
 import ./inlay
-import ./maker { Panel }
+import ./maker { Glazed }
 import ./recipe { Recipe, recipes }
 
 const most_patterns = 200
@@ -27,9 +27,9 @@ pub fn find(skill: Skill, edit rng: Rng, may_gain: Gains = :nothing) -> Found? {
 
   suitable = recipes.filter(recipe => suits(recipe, skill))
   for _ in 0..most_patterns {
-    panel = maker.make(try rng.choice(suitable), edit rng)
-    if spoil(panel, skill, edit rng) is some(pair) and pair.keeps_within(may_gain) {
-      return Found { design_name: panel.design_name, pair }
+    glazed = maker.make(try rng.choice(suitable), edit rng)
+    if spoil(glazed, skill, edit rng) is some(pair) and pair.keeps_within(may_gain) {
+      return Found { design_name: glazed.design_name, pair }
     }
   }
 
@@ -58,22 +58,22 @@ fn suits(recipe: Recipe, skill: Skill) -> Bool {
   }
 }
 
-fn spoil(panel: Panel, skill: Skill, edit rng: Rng) -> NearMiss? {
+fn spoil(glazed: Glazed, skill: Skill, edit rng: Rng) -> NearMiss? {
   claim if result is some(pair) { skill_for(pair.mark) == skill }
 
   // A near miss for another kind may take any glides with it, so there's no need to look for them.
-  survey = Survey(panel.pattern, lists_glides: skill == :glide)
+  survey = Survey(glazed.pattern, lists_glides: skill == :glide)
   if not survey.answers.any(answer => skill_for(answer) == skill) { return none }
-  slides = if skill == :repeat { wider_slides(panel.pattern, edit rng) } else { survey.slides }
-  for change in rng.sample(changes(panel, edit rng), most_changes) {
-    var spoiled = copy panel.pattern
+  slides = if skill == :repeat { wider_slides(glazed.pattern, edit rng) } else { survey.slides }
+  for change in rng.sample(changes(glazed, edit rng), most_changes) {
+    var spoiled = copy glazed.pattern
     for shift in slides { spoiled.lay(change.spot.plus(shift), change.piece) }
 
     // Trying just the answers is quick, and rules out most changes.
     lost = survey.answers.filter(answer => not answer.is_right(spoiled))
     if not lost.all(answer => skill.may_change(answer)) { continue }
     mark = lost.first_where(answer => skill_for(answer) == skill) else continue
-    if NearMiss.of(copy panel.pattern, spoiled, change.spot, mark) is some(pair) { return pair }
+    if NearMiss.of(copy glazed.pattern, spoiled, change.spot, mark) is some(pair) { return pair }
   }
 
   none
@@ -87,18 +87,18 @@ fn wider_slides(pattern: Pattern, edit rng: Rng) -> List<Point> {
 }
 
 // A few changes to each family, apart from the inner rings, whose pieces are too thin to notice.
-fn changes(panel: Panel, edit rng: Rng) -> List<Change> {
+fn changes(glazed: Glazed, edit rng: Rng) -> List<Change> {
   var found = List<Change>()
-  for family in panel.families {
+  for family in glazed.families {
     if family.role is :ring(depth) and depth > 0 { continue }
     for spot in rng.sample(family.spots, 4) {
-      piece = panel.pattern.piece_at(spot) else panic("a family's spots all have pieces")
-      for glaze in panel.scheme.glazes_for(family.role) {
+      piece = glazed.pattern.piece_at(spot) else panic("a family's spots all have pieces")
+      for glaze in glazed.scheme.glazes_for(family.role) {
         if glaze != piece.glaze { found.push(Change { spot, piece: Piece { ..piece, glaze } }) }
       }
 
       if family.role != :heart { continue }
-      for shape in rng.sample(inlay.choices(piece.outline, panel.pattern.grid), 2) {
+      for shape in rng.sample(inlay.choices(piece.outline, glazed.pattern.grid), 2) {
         found.push(Change { spot, piece: Piece { ..piece, inlay: shape } })
       }
     }
