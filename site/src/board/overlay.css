@@ -18,9 +18,3 @@
 
 .pins:not(.held) { --tone: white; --width: 6px }
 .held { --width: 18px }
-
-@media (max-width: 54rem), (max-height: 34rem) {
-  .symbol:not(.echo) { --width: 7px }
-  .slide { --width: 10px }
-  .pins:not(.held) { --width: 10px }
-}

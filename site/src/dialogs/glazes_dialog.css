@@ -1,9 +1,10 @@
 /* This lies over the foot of the panel and dims nothing, so that she sees each choice on the board. */
 dialog.leaf.glazes {
+  --overhang: 1rem;
   container-type: inline-size;
-  width: min(25rem, 100vw);
+  width: min(var(--panel-width) + 2 * var(--overhang), 100vw);
   max-height: 100dvh;
-  margin: auto max(0px, 50vw - var(--board-size) / 2 - 13.5rem) 0 auto;
+  margin: auto max(0px, var(--page-margin) - var(--overhang)) 0 auto;
   padding: 0.8rem;
   border-radius: var(--radius) var(--radius) 0 0;
 }
@@ -26,21 +27,7 @@ legend { margin: 0 0 0.2rem; padding: 0; font-size: 0.85rem }
 .taken :global(svg), #trade :global(svg) { width: 0.75rem; height: 0.75rem }
 #trade { display: flex; align-items: center; gap: 0.4rem; font-size: 0.78rem }
 
-@media (max-width: 54rem), (max-height: 34rem) {
-  dialog.leaf.glazes { margin-inline: auto; padding: 0.2rem 0.6rem 0.4rem }
-  dialog.leaf.glazes[open] { gap: 0.25rem }
-  legend { margin: 0 }
-  .tile { height: 1.4rem }
-}
-
-/* In a small sideways window, it keeps to the panel's column. */
-@media (orientation: landscape) and (min-width: 33rem) and ((max-width: 54rem) or (max-height: 34rem)) {
-  dialog.leaf.glazes {
-    width: calc(var(--page-width) - var(--board-size) - 1rem);
-    margin-inline: auto calc(50vw - var(--page-width) / 2);
-  }
-}
-
+/* Each of the seven needs 3.1rem of the row for its tile and its name. */
 @container (max-width: 21.7rem) {
   .shade { font-size: 0.62rem }
   .tile { width: 1.9rem }

@@ -11,10 +11,3 @@ h3 { display: flex; justify-content: space-between; gap: 0.5rem }
 
 label { display: flex; align-items: center; gap: 0.75rem; color: var(--muted-foreground); font-size: 0.85rem; font-weight: 400; white-space: nowrap }
 input { flex: 1; min-width: 0 }
-
-/* The slider comes before the reason, so that a long one can't push it off a small screen. */
-@media (max-width: 54rem), (max-height: 39rem) {
-  .note.verdict { gap: 0 }
-  .note.verdict > div { display: contents }
-  .note.verdict p { order: 1; margin: 0 }
-}
